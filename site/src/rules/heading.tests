@@ -1,0 +1,47 @@
+fn heading_of(line: Str) -> Heading { Heading.read(line) else panic("it should be a heading") }
+
+test "a heading gives its setting, its location and whether it's dark" {
+  expect heading_of("  ext. Cliff  path - dusk") == Heading {
+    number: none,
+    text: "EXT. CLIFF PATH - DUSK",
+    setting: :exterior,
+    location: "CLIFF PATH",
+    is_night: true,
+  }
+
+  expect not heading_of("INT. NIGHT CLUB - DAY").is_night
+  expect heading_of("INT CAFÉ—NIGHT (FLASHBACK)").location == "CAFÉ"
+  expect heading_of("INT.DRIVE-IN").location == "DRIVE-IN"
+  expect heading_of(".A dream").setting == :unstated
+}
+
+test "a scene can be both inside and out" {
+  heading = heading_of(each("INT./EXT. CAR", "INT/EXT CAR", "I/E. CAR", "EXT. / INT. CAR"))
+  expect heading.setting == :both and heading.location == "CAR"
+}
+
+test "a scene's own number is taken out of its heading" {
+  heading = heading_of(each("12A  INT. BARN   12A", "12A. INT. BARN", "INT. BARN #12A#"))
+  expect heading.number == "12A" and heading.text == "INT. BARN"
+  expect heading_of("INT. ROOM 12").text == "INT. ROOM 12"
+}
+
+test "a line that only looks like a heading isn't one" {
+  line = each(
+    "",
+    "INTO THE WOODS",
+    "EXTRA",
+    "Interior design bores me.",
+    "interior. She goes.",
+    "...and then",
+    ".45 shells litter the floor.",
+    "12 monkeys",
+    "INTERCUT - PHONE CALL",
+  )
+  expect Heading.read(line) is none
+}
+
+test "any line can be read" (start: Text, rest: Text) {
+  _ = Heading.read(start + rest)
+  expect Heading.read("INT. A{rest}") is not none
+}

@@ -1,0 +1,82 @@
+// Lays each scene out as paragraphs of action and speech.
+import unicode
+import ./heading { Heading }
+import ./script { Script }
+import ./words { Word }
+
+pub type Style = heading | action | cue | aside | speech | transition
+pub data Paragraph { style: Style, words: List<Word>, ending: Text }
+
+// The rest of the program knows a scene by its `index` in the script, and people by its `number`.
+// Its first paragraph is its heading.
+pub data Scene { key index: Size, number: Text, heading: Heading, paragraphs: List<Paragraph> }
+
+pub fn read_scenes(script: Script) -> List<Scene> {
+  var scenes = List<Scene>()
+  for index, lines in script.scenes {
+    heading = Heading.read(lines[0]) else panic("a scene begins with its heading")
+    var paragraphs: List<Paragraph> = [Paragraph(:heading, heading.text)]
+    for (style, text) in join_wrapped_lines(lines[1..]) { paragraphs.push(Paragraph(style, text)) }
+    scenes.push(Scene { index, number: heading.number else "{index + 1}", heading, paragraphs })
+  }
+
+  // The screenplay's own numbers are no use unless they tell the scenes apart.
+  if Set.of(scenes.map(scene => scene.number)).size < scenes.size {
+    for edit scene in scenes { scene.number = "{scene.index + 1}" }
+  }
+
+  scenes
+}
+
+pub fn Paragraph.new(style: Style, text: Str) -> Paragraph {
+  (found, ending) = words.split(text)
+  Paragraph { style, words: found, ending }
+}
+
+pub fn Paragraph.text(self) -> Text {
+  @words.map(word => word.before + word.text).join("") + @ending
+}
+
+// Text that's copied from a PDF has a break at the end of every line, even in the middle of a name.
+fn join_wrapped_lines(lines: [Text]) -> List<(Style, Text)> {
+  var joined = List<(Style, Text)>()
+  trimmed = lines.map(line => Text(unicode.trim(line)))
+  for block in trimmed.split_where(line => line.is_empty()) {
+    var previous: Style? = none
+    for at, line in block {
+      style = style_of(line, previous, is_last: at == block.size - 1)
+      if previous == style and edit joined.last() is some((_, text)) {
+        text += " {line}"
+      } else {
+        joined.push((style, line))
+      }
+
+      previous = style
+    }
+  }
+
+  joined
+}
+
+// `previous` and `is_last` place the line among those that have no blank line between them.
+fn style_of(line: Str, previous: Style?, is_last: Bool) -> Style {
+  if is_capitals(line) and (line.ends_with("TO:") or line.starts_with("FADE ")) {
+    return :transition
+  }
+
+  if is_cue(line) and not is_last and previous != :cue { return :cue }
+  if previous is not some(:cue | :aside | :speech) { return :action }
+  if line.starts_with("(") and line.ends_with(")") { :aside } else { :speech }
+}
+
+fn is_cue(line: Str) -> Bool {
+  name = speaker(line)
+  is_capitals(name) and name[name.size - 1] is not '.' | ',' | '!' | '?'
+}
+
+// The name in a cue such as "MARA (V.O.)".
+pub fn speaker(cue: Str) -> Str { cue.cut('(').0.trim() }
+
+pub fn is_capitals(text: Str) -> Bool {
+  text == unicode.upper(text) and text != unicode.lower(text)
+}

@@ -1,0 +1,41 @@
+fn numbers(text: Str) -> List<Text> { read_scenes(Script.read(text)).map(scene => scene.number) }
+
+expect numbers("INT. A\nINT. B") == ["1", "2"]
+expect numbers("4 INT. A\n4A INT. B") == ["4", "4A"]
+expect numbers("2 INT. A\nINT. B\n7 INT. C") == ["1", "2", "3"]
+
+test "a scene is laid out as a screenplay, with its wrapped lines joined" {
+  text = """
+    3 int. hut - day
+    Ana pulls on a red
+       coat.
+
+    BANG!
+    The door flies open.
+
+            ANA (cont'd)
+        (quietly)
+      Who's
+      there?
+    BEN
+    ME!
+
+    CUT TO:
+    """
+  paragraphs = read_scenes(Script.read(text))[0].paragraphs
+  expect paragraphs.map(paragraph => "{paragraph.style.name}: {paragraph.text()}") == [
+    "heading: INT. HUT - DAY",
+    "action: Ana pulls on a red coat.",
+    "action: BANG! The door flies open.",
+    "cue: ANA (cont'd)",
+    "aside: (quietly)",
+    "speech: Who's there?",
+    "cue: BEN",
+    "speech: ME!",
+    "transition: CUT TO:",
+  ]
+}
+
+test "any text can be laid out" (lines: List<Text>) {
+  expect read_scenes(Script.read("INT. HUT\n" + lines.join("\n"))).size >= 1
+}

@@ -1,0 +1,54 @@
+// Splits text into words, which are the smallest things that can be highlighted.
+import unicode
+
+// `before` is the spaces and punctuation since the last word, and `key` is the word in lower case.
+pub data Word { before: Text, text: Text, key: Text }
+
+// Returns the words, and whatever follows the last of them.
+pub fn split(text: Str) -> (List<Word>, Text) {
+  var words = List<Word>(), rest = text
+  loop {
+    (before, from_word) = unicode.split_prefix_where(rest, c => not unicode.is_word_char(c))
+    if from_word.is_empty() { return (words, before) }
+    word = from_word[..word_size(from_word)]
+    words.push(Word { before, text: word, key: unicode.name_key(word).replace("’", "'") })
+    rest = from_word[word.size..]
+  }
+}
+
+// "don't" is one word, so Don isn't in it. But "Mara's" is two, so Mara is.
+fn word_size(text: Str) -> Int {
+  (stem, rest) = unicode.split_prefix_where(text, unicode.is_word_char)
+  after_apostrophe = (rest.strip_prefix("'") else rest.strip_prefix("’")) else return stem.size
+  (ending, after) = unicode.split_prefix_where(after_apostrophe, unicode.is_word_char)
+  if ending is "" | "s" | "S" { stem.size } else { text.size - after.size }
+}
+
+// The words as they were written, from the start of the first to the end of the last.
+pub fn phrase(words: [Word]) -> Text {
+  var text = ""
+  for at, word in words {
+    text += if at == 0 { word.text } else { word.before + word.text }
+  }
+
+  text
+}
+
+// Two phrases are the same name if they have the same key. Case, spaces and hyphens make no
+// difference, but other punctuation does, so "red. Coat" isn't a red coat.
+pub fn phrase_key(words: [Word]) -> Text {
+  var key = ""
+  for at, word in words {
+    if at > 0 { key += "{punctuation(word.before)} " }
+    key += word.key
+  }
+
+  key
+}
+
+fn punctuation(gap: Str) -> Text {
+  if gap == "-" { "" } else { unicode.trim(gap).replace("’", "'") }
+}
+
+// It's empty if the name has no words.
+pub fn name_key(name: Str) -> Text { phrase_key(split(name).0) }
