@@ -1,0 +1,90 @@
+// Follows one item's condition through the story. Nothing here knows the filming order.
+import json { Json }
+
+// `lasts` is whether such a change is usually permanent.
+pub table Kind | lasts: Bool {
+  torn         | true
+  soaked       | false
+  muddied      | false
+  bloodied     | false
+  burnt        | true
+  broken       | true
+  destroyed    | true
+  cleaned      | false
+}
+
+pub Kind is Json
+
+// Nothing comes back from being destroyed, and a cleaning does no damage.
+pub fn Kind.leaves_a_choice(self) -> Bool { self is not :destroyed | :cleaned }
+
+pub fn Kind.label(self) -> Text {
+  if self == :cleaned { "dry and clean" } else { @name }
+}
+
+// Some words in a row, from `start` up to `end`, in one paragraph of the script.
+pub data Passage is Json { scene: Size, paragraph: Size, start: Size, end: Size } where start < end
+
+pub data Change is Json { passage: Passage, kind: Kind, is_permanent: Bool }
+  where kind.leaves_a_choice() or is_permanent == kind.lasts
+
+// `time` is the place of the change's scene in the story, counting from 0.
+pub data Event { time: Int, change: Change }
+
+// Changes in one scene happen in the order that they're read in.
+fn Event.comes_before(self, other: Event) -> Bool {
+  (here, there) = (@change.passage, other.change.passage)
+  (@time, here.paragraph, here.start) < (other.time, there.paragraph, there.start)
+}
+
+// Returns the damage that shows as the scene at `time` begins. The events may be in any order.
+pub fn damage_at(events: [Event], time: Int) -> List<Event> {
+  // Damage never shows before it has happened, and none is made up.
+  claim every event in result {
+    event.time < time and events.has(event) and event.change.kind != :cleaned
+  }
+
+  // Permanent damage never goes away.
+  claim every event in events {
+    if event.change.is_permanent and event.time < time { result.has(event) }
+  }
+
+  // Other damage shows until the item has been cleaned.
+  claim every event in events {
+    if event.change.kind != :cleaned and not event.change.is_permanent and event.time < time {
+      result.has(event) == every later in events {
+        not (later.change.kind == :cleaned and event.comes_before(later) and later.time < time)
+      }
+    }
+  }
+
+  cleanings = events.filter(event => event.time < time and event.change.kind == :cleaned)
+  events.filter(event => {
+    is_cleaned_off = not event.change.is_permanent and cleanings.any(it => event.comes_before(it))
+    event.time < time and event.change.kind != :cleaned and not is_cleaned_off
+  })
+}
+
+pub type Severity = intact | messy | damaged | destroyed
+
+// How an item looks at one moment. `text` is such as "torn ×2, soaked".
+pub data Condition { text: Text, severity: Severity }
+
+pub fn condition_at(events: [Event], time: Int) -> Condition {
+  damage = damage_at(events, time).map(event => event.change)
+  if damage.is_empty() { return Condition { text: "intact", severity: :intact } }
+  if damage.any(change => change.kind == :destroyed) {
+    return Condition { text: "destroyed", severity: :destroyed }
+  }
+
+  // A second tear makes a different coat, but a second soaking doesn't.
+  var parts = List<Text>()
+  for kind in Kind.all {
+    if not damage.any(change => change.kind == kind) { continue }
+    times = damage.count(change => change.kind == kind and change.is_permanent)
+    parts.push(if times > 1 { "{kind.name} ×{times}" } else { kind.name })
+  }
+
+  severity: Severity = if damage.any(change => change.is_permanent) { :damaged } else { :messy }
+  Condition { text: parts.join(", "), severity }
+}

@@ -1,0 +1,40 @@
+fn event(
+  time: Size,
+  kind: Kind,
+  is_permanent: Bool? = none,
+  paragraph: Size = 1,
+  word: u8 = 0,
+) -> Event {
+  passage = Passage { scene: time, paragraph, start: word, end: Int(word) + 1 }
+  Event { time, change: Change { passage, kind, is_permanent: is_permanent else kind.lasts } }
+}
+
+// The condition as each of five scenes begins.
+fn story(events: [Event]) -> List<Text> {
+  List.filled_by(5, time => condition_at(events, time).text)
+}
+
+test "a tear stays, and a soaking lasts until the item is dried" {
+  events = [event(3, :cleaned), event(0, :torn), event(1, :soaked)]
+  expect story(events) == ["intact", "torn", "torn, soaked", "torn, soaked", "torn"]
+}
+
+test "a soaking that's marked permanent doesn't dry out" {
+  expect story([event(0, :soaked, is_permanent: true), event(1, :cleaned)])[4] == "soaked"
+}
+
+test "tears are counted, and nothing else matters once an item is destroyed" {
+  events = [event(0, :torn), event(1, :torn), event(2, :destroyed), event(3, :cleaned)]
+  expect story(events) == ["intact", "torn", "torn ×2", "destroyed", "destroyed"]
+}
+
+test "changes in one scene happen in reading order" {
+  expect story([event(0, :cleaned, word: 9), event(0, :soaked, word: 2)])[1] == "intact"
+  expect story([event(0, :soaked, paragraph: 2), event(0, :cleaned, word: 9)])[1] == "soaked"
+  expect story([event(0, :soaked), event(0, :cleaned)])[1] == "soaked"
+}
+
+test "the severity is that of the worst damage" {
+  events = [event(0, :muddied), event(1, :burnt), event(2, :destroyed)]
+  expect List.filled_by(4, time => condition_at(events, time).severity) == Severity.all
+}
