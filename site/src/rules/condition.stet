@@ -25,8 +25,18 @@ pub fn Kind.label(self) -> Text {
 // Some words in a row, from `start` up to `end`, in one paragraph of the script.
 pub data Passage is Json { scene: Size, paragraph: Size, start: Size, end: Size } where start < end
 
+pub fn Passage.overlaps(self, other: Passage) -> Bool {
+  (@scene, @paragraph) == (other.scene, other.paragraph)
+    and @start < other.end
+    and other.start < @end
+}
+
 pub data Change is Json { passage: Passage, kind: Kind, is_permanent: Bool }
   where kind.leaves_a_choice() or is_permanent == kind.lasts
+
+pub fn Change.repeats(self, other: Change) -> Bool {
+  @kind == other.kind and @passage.overlaps(other.passage)
+}
 
 // `time` is the place of the change's scene in the story, counting from 0.
 pub data Event { time: Int, change: Change }

@@ -1,0 +1,146 @@
+// The people and things that have been highlighted, and what's been said about each.
+import json { Json }
+import unicode
+import ./condition { Change }
+import ./words { name_key }
+
+pub table Category | label: Str | plural: Str {
+  cast             | "Cast"     | "Cast"
+  prop             | "Prop"     | "Props"
+  costume          | "Costume"  | "Costumes"
+  effect           | "Effect"   | "Effects"
+}
+
+pub Category is Json
+
+pub data Item is Json {
+  label: Text,  // What the sheets call it.
+  category: Category,
+  names: List<Text>,             // What the screenplay calls it.
+  added_to: List<Size> = [],     // The scenes that need it without naming it.
+  left_out_of: List<Size> = [],  // The scenes that name it without needing it.
+  changes: List<Change> = [],
+}
+
+pub fn Item.changes_in(self, scene: Size) -> Bool {
+  @changes.any(change => change.passage.scene == scene)
+}
+
+pub fn Item.is_needed(self, scene: Size, is_named: Bool) -> Bool {
+  // Nothing that a scene names is missed, unless someone has chosen to leave it out.
+  claim if is_named and not @left_out_of.has(scene) { result }
+
+  // Nothing is torn in a scene that doesn't have it.
+  claim every change in @changes {
+    if change.passage.scene == scene { result }
+  }
+
+  @changes_in(scene) or @added_to.has(scene) or (is_named and not @left_out_of.has(scene))
+}
+
+pub fn Item.set_needed(edit self, scene: Size, is_named: Bool, is_needed: Bool) {
+  claim @is_needed(scene, is_named) == (is_needed or @changes_in(scene))
+
+  @added_to.retain(other => other != scene)
+  @left_out_of.retain(other => other != scene)
+  if is_needed and not is_named { @added_to.push(scene) }
+  if is_named and not is_needed { @left_out_of.push(scene) }
+}
+
+// Marking the same change on any of the same words corrects the first mark, and isn't a second
+// tear.
+pub fn Item.mark(edit self, change: Change) {
+  @changes.retain(other => not change.repeats(other))
+  @changes.push(change)
+}
+
+// Makes one item of two. `named_in` and `other_named_in` are the scenes that name each.
+pub fn Item.joined(self, named_in: [Size], other: Item, other_named_in: [Size]) -> Item {
+  claim result.names == @names + other.names
+
+  // It's needed in just the scenes that needed either.
+  claim every scene: Size {
+    result.is_needed(scene, named_in.has(scene) or other_named_in.has(scene))
+      == (@is_needed(scene, named_in.has(scene))
+        or other.is_needed(scene, other_named_in.has(scene)))
+  }
+
+  left_out_of = (@left_out_of + other.left_out_of).filter(scene => {
+    not @is_needed(scene, named_in.has(scene))
+      and not other.is_needed(scene, other_named_in.has(scene))
+  })
+
+  new_changes = other.changes.filter(change => not @changes.any(own => change.repeats(own)))
+  Item {
+    ..self,
+    names: @names + other.names,
+    added_to: @added_to + other.added_to,
+    left_out_of,
+    changes: @changes + new_changes,
+  }
+}
+
+// The items by their ids. No name belongs to two of them.
+pub data Catalog is Json { items: Map<Int, Item> = Map() }
+
+pub fn Catalog.owner_of(self, name: Str) -> Int? {
+  key = name_key(name)
+  for id, item in @items {
+    if item.names.any(other => name_key(other) == key) { return id }
+  }
+
+  none
+}
+
+fn Catalog.is_free(self, name: Str) -> Bool { name_key(name) != "" and @owner_of(name) is none }
+
+// These two do nothing if the name is taken, or has no words in it.
+pub fn Catalog.add(edit self, name: Str, category: Category) {
+  if not @is_free(name) { return }
+  id = (@items.keys().max() else 0) + 1
+  @items[id] = Item { label: label_for(name, category), category, names: [unicode.trim(name)] }
+}
+
+pub fn Catalog.add_name(edit self, id: Int, name: Str) {
+  if @is_free(name) and edit @items.get(id) is some(item) { item.names.push(unicode.trim(name)) }
+}
+
+pub fn Catalog.remove_name(edit self, name: Str) {
+  key = name_key(name)
+  for _, edit item in @items { item.names.retain(other => name_key(other) != key) }
+}
+
+pub fn Catalog.remove(edit self, id: Int) { @items.retain((other, _) => other != id) }
+
+// The ids of the items on a scene's sheet. `named` has an id for each time that the scene names
+// one.
+pub fn Catalog.needs(self, scene: Size, named: [Int]) -> List<Int> {
+  // However often an item is named, it's on the sheet once.
+  claim every id, item in @items {
+    result.count_of(id) == if item.is_needed(scene, named.has(id)) { 1 } else { 0 }
+  }
+
+  claim every id in result { @items.has(id) }
+
+  var needed = List<Int>()
+  for id, item in @items {
+    if item.is_needed(scene, named.has(id)) { needed.push(id) }
+  }
+
+  needed
+}
+
+// By custom the cast are in capitals. A screenplay shouts other things too, but a sheet needn't.
+fn label_for(name: Str, category: Category) -> Text {
+  written = unicode.trim(name)
+  capitals = unicode.upper(written)
+  if category == :cast { return capitals }
+  quiet = if written == capitals and written.size > 2 {
+    unicode.lower(written)
+  } else {
+    Text(written)
+  }
+
+  initial = unicode.first_graphemes(quiet, 1)
+  unicode.upper(initial) + quiet[initial.size..]
+}

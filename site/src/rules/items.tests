@@ -1,0 +1,53 @@
+import ./condition { Passage }
+
+fn coat_and_key() -> Catalog {
+  var catalog = Catalog {}
+  catalog.add("RED COAT", :costume)
+  catalog.add("key", :prop)
+  catalog
+}
+
+fn tear(start: Size, end: Size) -> Change {
+  Change {
+    passage: Passage { scene: 3, paragraph: 1, start, end },
+    kind: :torn,
+    is_permanent: true,
+  }
+}
+
+expect label_for("Ana", :cast) == "ANA"
+expect label_for("RED COAT", :costume) == "Red coat"
+expect label_for(" old Ford", :prop) == "Old Ford"
+expect label_for("TV", :prop) == "TV"
+
+test "a name belongs to one item, however it's written" {
+  var catalog = coat_and_key()
+  catalog.add("red  coat", :prop)
+  catalog.add("?", :prop)
+  catalog.add_name(2, "Red Coat")
+  expect catalog == coat_and_key()
+  catalog.remove_name("red coat")
+  catalog.add_name(2, "Red Coat")
+  expect catalog.owner_of("RED COAT") == 2
+}
+
+test "an item that's named twice is needed once" { expect coat_and_key().needs(0, [2, 2]) == [2] }
+
+test "a tear that's marked twice is one tear" {
+  var coat = copy coat_and_key().items[1]
+  coat.mark(tear(0, 1))
+  coat.mark(tear(0, 2))
+  coat.mark(tear(2, 3))
+  expect coat.changes == [tear(0, 2), tear(2, 3)]
+}
+
+test "a joined item has the changes of both, but a tear that both had only once" {
+  coat = Item { label: "Coat", category: :costume, names: ["coat"], changes: [tear(0, 1)] }
+  mac = Item { label: "Mac", category: :prop, names: ["mac"], changes: [tear(0, 1), tear(5, 6)] }
+  expect coat.joined([], mac, []) == Item {
+    label: "Coat",
+    category: :costume,
+    names: ["coat", "mac"],
+    changes: [tear(0, 1), tear(5, 6)],
+  }
+}
