@@ -1,0 +1,33 @@
+import ./scenes { read_scenes }
+import ./script { Script }
+
+// Makes an item of each name, and returns the words that mention them, each after its item's id.
+fn found_in(action: Str, names: [Str]) -> List<Text> {
+  var catalog = Catalog {}
+  for name in names { catalog.add(name, :prop) }
+  scenes = read_scenes(Script.read("INT. HUT\n{action}"))
+  find_mentions(scenes, catalog)[0].map(mention => {
+    at = mention.passage
+    "{mention.item} {words.phrase(scenes[0].paragraphs[at.paragraph].words[at.start..at.end])}"
+  })
+}
+
+test "a name is found in any case, and as a possessive, but not inside a word" {
+  expect found_in("ANA eats Ana's banana.", ["Ana"]) == ["1 ANA", "1 Ana"]
+}
+
+test "a name is found across a line break, but not across a sentence's end" {
+  expect found_in("A red\ncoat. She sees red. Coat off. Red", ["red coat"]) == ["1 red coat"]
+}
+
+test "the longest name wins" {
+  expect found_in("A coat hook, a red coat, a coat.", ["coat", "coat hook", "red coat"])
+    == ["2 coat hook", "3 red coat", "1 coat"]
+}
+
+test "two names that only share a word are both found" {
+  expect found_in("The front door key.", ["front door", "door key"])
+    == ["1 front door", "2 door key"]
+}
+
+expect found_in("Nothing here.", []) == []
