@@ -1,0 +1,28 @@
+// The document that's saved. All else that the page shows is worked out from it.
+import json { Json }
+import ./items { Catalog }
+import ./script { Script }
+
+// `story` and `filming` each have every scene's index once. They differ from the script's order by
+// its flashbacks, and by the schedule.
+pub data Breakdown { script: Script, catalog: Catalog, story: List<Size>, filming: List<Size> }
+  where story.sorted() == as_written(script)
+    and filming.sorted() == as_written(script)
+    and catalog.items.all(
+      (_, item) => item.changes.all(it => it.passage.scene < script.scenes.size)
+    )
+
+pub Breakdown is Json { is_saved = true }
+
+pub fn Breakdown.new(script: Script) -> Breakdown {
+  Breakdown { script, catalog: Catalog {}, story: as_written(script), filming: as_written(script) }
+}
+
+pub fn as_written(script: Script) -> List<Size> {
+  List.filled_by(script.scenes.size, index => index)
+}
+
+// Where a scene comes in the story or in the filming, counting from 0.
+pub fn place_in(order: [Size], scene: Size) -> Int {
+  order.find(scene) else panic("an order has every scene")
+}

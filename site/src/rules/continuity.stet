@@ -1,0 +1,72 @@
+// Follows one item through the filming: how it looks in each scene, and which copy plays it.
+import ./breakdown { place_in }
+import ./condition { Change, Condition, Event, condition_at }
+import ./spares { assign_copies, spoils }
+
+// Why a spare is called for. `scene` is filmed earlier, and leaves the original in that
+// `condition`.
+pub data Clash { scene: Size, condition: Condition }
+
+// `spare` is 0 for the original, 1 for the first spare, and so on.
+pub data Appearance {
+  key scene: Size,
+  opening: Condition,
+  closing: Condition,
+  spare: Size,
+  clash: Clash?,
+}
+
+fn events_of(changes: [Change], story: [Size]) -> List<Event> {
+  changes.map(change => Event { time: place_in(story, change.passage.scene), change })
+}
+
+// `shots` has the scenes that need the item, in filming order.
+pub fn follow(changes: [Change], shots: [Size], story: [Size]) -> List<Appearance> {
+  claim result.size == shots.size and every at, shot in result { shot.scene == shots[at] }
+
+  // The condition depends on the story alone, whatever else is filmed before or after.
+  claim every shot in result {
+    shot.opening == condition_at(events_of(changes, story), place_in(story, shot.scene))
+  }
+
+  // A spare is called for just when a scene comes before a permanent change that's been filmed.
+  claim every later, shot in result {
+    (shot.spare > 0)
+      == any earlier in 0..later { is_spoiled(changes, story, shots[earlier], shot.scene) }
+  }
+
+  // No scene is handed a copy that has already been ruined for it.
+  claim every later, shot in result {
+    every earlier in 0..later {
+      if result[earlier].spare == shot.spare {
+        not is_spoiled(changes, story, shots[earlier], shot.scene)
+      }
+    }
+  }
+
+  events = events_of(changes, story)
+  permanent = events.filter(event => event.change.is_permanent)
+  ruins = permanent.map(event => event.time)
+  times = shots.map(scene => place_in(story, scene))
+  copies = assign_copies(times, ruins)
+  List.filled_by(shots.size, at => Appearance {
+    scene: shots[at],
+    opening: condition_at(events, times[at]),
+    closing: condition_at(events, times[at] + 1),
+    spare: copies[at],
+    clash: times[..at].find_where(time => spoils(ruins, time, times[at])).map(first => Clash {
+      scene: shots[first],
+      condition: condition_at(permanent, times[first] + 1),
+    }),
+  })
+}
+
+// Some permanent change has happened by the end of `filmed`, but not by the start of `needed`.
+spec fn is_spoiled(changes: [Change], story: [Size], filmed: Size, needed: Size) -> Bool {
+  any change in changes {
+    change.is_permanent
+      and place_in(story, needed)
+        <= place_in(story, change.passage.scene)
+        <= place_in(story, filmed)
+  }
+}

@@ -1,0 +1,79 @@
+import json
+import random
+import ./condition { Change, Kind, Passage }
+import ./scenes { read_scenes }
+import ./script { Script }
+
+// Six scenes, each of which names the coat twice. The coat's id is 1.
+fn coat_story(changes: [(Size, Kind)]) -> Breakdown {
+  var breakdown = Breakdown(Script.read("INT. HUT\nA coat. What a coat!\n".repeat(6)))
+  breakdown.catalog.add("coat", :costume)
+  for at, (scene, kind) in changes {
+    passage = Passage { scene, paragraph: 1, start: at, end: at + 1 }
+    breakdown.catalog.items[1].mark(Change { passage, kind, is_permanent: kind.lasts })
+  }
+
+  breakdown
+}
+
+fn report_on(breakdown: Breakdown) -> Report { Report(breakdown, read_scenes(breakdown.script)) }
+
+test "a coat that's filmed torn, and then needed intact, takes a spare" {
+  var breakdown = coat_story([(1, :soaked), (3, :torn)])
+  breakdown.filming = [2, 3, 4, 0, 1, 5]
+  report = report_on(breakdown)
+  expect report.sheets.all(sheet => sheet.size == 1)
+  shots = report.sheets.map(sheet => sheet[0].appearance)
+  expect shots.map(shot => shot.opening.text)
+    == ["intact", "intact", "soaked", "soaked", "torn, soaked", "torn, soaked"]
+  expect shots.map(shot => shot.spare) == [1, 1, 0, 0, 0, 0]
+  expect shots[0].clash?.scene == 3 and shots[0].clash?.condition.text == "torn"
+  expect report.spare_count() == 1
+}
+
+test "a soaking calls for no spare, even if the film is shot backward" {
+  var breakdown = coat_story([(3, :soaked)])
+  breakdown.filming = [5, 4, 3, 2, 1, 0]
+  expect report_on(breakdown).spare_count() == 0
+}
+
+test "a flashback shows the coat as it was then" {
+  var breakdown = coat_story([(2, :destroyed)])
+  breakdown.story = [4, 0, 1, 2, 3, 5]
+  flashback = report_on(breakdown).sheets[4][0].appearance
+  expect flashback.opening.text == "intact" and flashback.spare == 1
+}
+
+type SceneIndex = Size where it < 6
+
+// This plays the wardrobe department, which can add damage to a copy but never take any away.
+test "in any order, the copies on the rail are enough" (
+  changes: List<(SceneIndex, Kind)>,
+  seed: u8,
+) {
+  var breakdown = coat_story(changes.map(((scene, kind)) => (Size(scene), kind)))
+  var rng = random.new(seed), story = copy breakdown.story, filming = copy breakdown.filming
+  rng.shuffle(edit story)
+  rng.shuffle(edit filming)
+  in_story_order = report_on(Breakdown { ..breakdown, story, filming: story })
+  report = report_on(Breakdown { ..breakdown, story, filming })
+  expect in_story_order.spare_count() == 0
+
+  var rail = List.filled(report.spare_count() + 1, 0)
+  for scene in filming {
+    shot = report.sheets[scene][0].appearance
+    expect shot.opening == in_story_order.sheets[scene][0].appearance.opening
+    past = story[..story.find(scene) else 0]
+    wanted = changes.count(((at, kind)) => kind.lasts and past.has(at))
+    expect rail[shot.spare] <= wanted
+    expect (shot.spare > 0) == (rail[0] > wanted) and (shot.spare > 0) == (shot.clash is not none)
+    rail[shot.spare] = wanted + changes.count(((at, kind)) => kind.lasts and at == scene)
+  }
+}
+
+test "a saved breakdown is refused if it loses a scene, or has a change outside the script" {
+  saved = json.encode(coat_story([(3, :torn)]))
+  expect json.try_decode<Breakdown>(saved) == coat_story([(3, :torn)])
+  expect json.try_decode<Breakdown>(saved.replace(`"filming":[0,`, `"filming":[1,`)) is none
+  expect json.try_decode<Breakdown>(saved.replace(`"scene":3`, `"scene":6`)) is none
+}
