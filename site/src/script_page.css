@@ -1,0 +1,56 @@
+.script {
+  padding: 2.5rem 1.25rem 4rem 0;
+  border: 1px solid var(--border);
+  border-radius: 3px;
+  background: var(--paper);
+  box-shadow: var(--paper-shadow);
+  font: 1rem/1.55 var(--font-script);
+}
+
+.scene {
+  position: relative;
+  padding-inline-start: 4.25rem;
+  scroll-margin-top: 6rem;
+}
+
+.scene + .scene { margin-top: 2.5rem }
+
+.scene-number {
+  position: absolute;
+  inset-inline-start: 0;
+  width: 3rem;
+  color: var(--muted-foreground);
+  font-weight: 700;
+  text-align: end;
+}
+
+.line {
+  display: grid;
+  grid-template-columns: minmax(0, 1fr) 12.5rem;
+  column-gap: 1.25rem;
+}
+
+.line p { margin: 0; overflow-wrap: anywhere }
+.action, .cue, .transition { margin-top: 1em }
+.heading p { font-weight: 700 }
+.cue p { padding-inline-start: 36% }
+.aside p { padding-inline: 27% 20% }
+.speech p { padding-inline: 17% 20% }
+.transition p { text-align: end }
+
+mark {
+  margin-inline: -0.15em;
+  padding: 0.1em 0.15em;
+  border-radius: 0.35em 0.15em 0.4em 0.2em;
+  background: var(--highlight);
+  box-decoration-break: clone;
+  color: inherit;
+}
+
+@media (width < 46rem) {
+  .script { padding-block: 1.5rem; font-size: 0.9rem }
+  .scene { padding-inline-start: 2.5rem }
+  .scene-number { width: 1.9rem }
+  .line { display: block }
+  .speech p, .aside p { padding-inline-end: 0 }
+}
