@@ -1,19 +1,94 @@
 import icons { Icon }
 import site
+import widgets/menus { Menu, MenuItem }
+import widgets/shortcuts { Command, Listener }
+import widgets/tooltips { Tooltips }
 import ./desk
+import ./paste_dialog { NewScreenplayDialog }
 import ./script_page { ScriptPage }
 
 const config = site.Config { base: "./" }
 
+type Shortcut = undo | redo
+
+const commands = [
+  Command { id: Shortcut.undo, label: "Undo", keys: "mod+z" },
+  Command { id: Shortcut.redo, label: "Redo", keys: "mod+shift+z" },
+]
+
+var is_pasting = false
+
 view Page() {
-  <div class="app">
-    <header class="top-bar dark">
-      <hgroup>
-        <Icon name={icons.clapperboard}/>
-        <p>"Breakdown Marker"</p>
-        <h1>{desk.title}</h1>
-      </hgroup>
-    </header>
-    <main><ScriptPage/></main>
+  var listener = Listener()
+
+  <div
+    class="app"
+    on.keydown={match @listener.press(event, commands) else return {
+      :undo => desk.undo()
+      :redo => desk.redo()
+    }}
+  >
+    <TopBar/>
+    <main>
+      <Welcome/>
+      <ScriptPage/>
+    </main>
+    if @is_pasting { <NewScreenplayDialog on.close={@is_pasting = false}/> }
+    <Tooltips/>
   </div>
+}
+
+view TopBar() {
+  <header class="top-bar dark">
+    <hgroup>
+      <Icon name={icons.clapperboard}/>
+      <p>"Breakdown Marker"</p>
+      <h1>{desk.title}</h1>
+    </hgroup>
+    <div class="tools">
+      <button
+        class="ghost icon"
+        aria-label="Undo"
+        data-tip="Undo"
+        disabled={not desk.can_undo}
+        on.click={desk.undo()}
+      >
+        <Icon name={icons.undo_2}/>
+      </button>
+      <button
+        class="ghost icon"
+        aria-label="Redo"
+        data-tip="Redo"
+        disabled={not desk.can_redo}
+        on.click={desk.redo()}
+      >
+        <Icon name={icons.redo_2}/>
+      </button>
+      <Menu aria-label="Screenplay menu">
+        view label() {
+          <Icon name={icons.folder_open}/>
+          <span class="wide-only">"Screenplay"</span>
+        }
+        <MenuItem on.click={@is_pasting = true}>"New screenplay…"</MenuItem>
+      </Menu>
+    </div>
+  </header>
+}
+
+view Welcome() {
+  if desk.is_unreadable {
+    <p class="alert danger" role="alert">"The breakdown that was saved here can't be read."</p>
+  }
+  if desk.is_sample {
+    <div class="welcome">
+      <p>
+        <strong>"Find the spares before you ruin the original. "</strong>
+        "This sample is marked up already, so try anything on it."
+      </p>
+      <button class="primary" on.click={@is_pasting = true}>
+        <Icon name={icons.clipboard_paste}/>
+        "Paste your screenplay"
+      </button>
+    </div>
+  }
 }

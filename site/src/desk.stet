@@ -1,13 +1,41 @@
 // The breakdown that's open, and all that follows from it.
+import storage
+import extra/undo { History }
 import ./rules/breakdown { Breakdown }
 import ./rules/report { Report }
 import ./rules/sample { sample }
 import ./rules/scenes { read_scenes }
 
-pub var breakdown: Breakdown = sample()
+var history = History<Breakdown>.new(max_steps: 100)
+
+// Undo mustn't erase what another tab has done.
+live saved = storage.slot("breakdown", sample(), area: :unsent, on.outside_change: @history.clear())
+
+pub live breakdown = @saved.value
+pub live is_unreadable = @saved.is_unreadable
+pub live can_undo = @history.can_undo()
+pub live can_redo = @history.can_redo()
 
 // This step spares the scenes from being read again at every highlight.
 live script = @breakdown.script
 pub live title = @script.title()
+pub live is_sample = @script == sample().script
 pub live scenes = read_scenes(@script)
 pub live report = Report(@breakdown, @scenes)
+
+// Every change comes through here, and is one step for Undo.
+pub fn save(changed: Breakdown) {
+  if changed == @breakdown { return }
+  @history.record(@breakdown)
+  @saved.set(changed)
+}
+
+pub fn undo() {
+  var restored = copy @breakdown
+  if @history.undo(edit restored) { @saved.set(restored) }
+}
+
+pub fn redo() {
+  var restored = copy @breakdown
+  if @history.redo(edit restored) { @saved.set(restored) }
+}

@@ -1,0 +1,91 @@
+// Where a screenplay is pasted in.
+import uploads { DropZone, FileButton }
+import widgets/dialog { AlertDialog }
+import ./desk
+import ./rules/breakdown { Breakdown }
+import ./rules/script { Script }
+
+// This outlasts the dialog, so that a stray Escape loses nothing.
+var draft = ""
+
+pub view NewScreenplayDialog(on.close) {
+  fn start(script: Script) {
+    desk.save(Breakdown(script))
+    @draft = ""
+    on.close()
+  }
+
+  <ScriptForm
+    title="New screenplay"
+    accept="Split into scenes"
+    text={edit @draft}
+    on.accept={start(value)}
+    on.close={on.close()}
+  >
+    if not desk.is_sample {
+      <p class="alert warning">"This takes the place of “{desk.title}” and all its marks."</p>
+    }
+  </ScriptForm>
+}
+
+view ScriptForm(
+  title: Str,
+  accept: Str,
+  edit text: Text,
+  children: view(),
+  on.accept: Script,
+  on.close,
+) {
+  var has_bad_file = false
+  live script = Script.read(@text)
+
+  action read_file(files: List<File>) {
+    restart if running
+
+    contents = await Files.read_text(files.first() else return)
+    @has_bad_file = contents?.starts_with("%PDF") else true
+    if not @has_bad_file and contents is some(plain) { @text = plain }
+  }
+
+  <AlertDialog class="paste" aria-label={title} on.close={on.close()}>
+    <form on.submit={on.accept(@script)}>
+      <h2>{title}</h2>
+      <DropZone on.files={read_file(value)}>
+        <textarea
+          aria-label="Screenplay text"
+          placeholder="INT. KITCHEN - DAY\n\nPaste the screenplay here, or drop a text file."
+          spellcheck="false"
+          autofocus
+          value={edit @text}
+          on.input={@has_bad_file = false}
+        ></textarea>
+      </DropZone>
+      <p role="status" class="found">
+        if @has_bad_file {
+          <span class="danger">
+            "That file isn't plain text. Open it, and paste its words here."
+          </span>
+        } else if @script.scenes.is_empty() {
+          <span class={if @text.is_blank() { "muted" } else { "danger" }}>
+            "No scenes yet. Each needs a heading that starts with INT. or EXT."
+          </span>
+        } else {
+          <span class="success">"Found {@script.scenes.size.with_noun("scene", "scenes")}."</span>
+        }
+      </p>
+      children()
+      <footer>
+        <FileButton
+          class="ghost choose"
+          accept=".txt,.fountain"
+          multiple={false}
+          on.files={read_file(value)}
+        >
+          "Choose a file"
+        </FileButton>
+        <button type="button" on.click={on.close()}>"Cancel"</button>
+        <button class="primary" disabled={@script.scenes.is_empty()}>{accept}</button>
+      </footer>
+    </form>
+  </AlertDialog>
+}
