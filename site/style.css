@@ -15,8 +15,19 @@
   body { background: light-dark(#f1ece2, #161513) }
 }
 
+p { margin: 0 }
+
 /* Each category has a highlighter pen, and an ink of the same hue. */
 .cast { --highlight: light-dark(#ffcdc7, #70302b); --ink: light-dark(#b02a20, #ffa69c) }
 .prop { --highlight: light-dark(#e3d0ff, #4f3880); --ink: light-dark(#6a35c2, #c9abff) }
 .costume { --highlight: light-dark(#c2eec2, #235733); --ink: light-dark(#1b6e35, #8fdca3) }
 .effect { --highlight: light-dark(#c2e3ff, #1f4b73); --ink: light-dark(#14609f, #8fc9fb) }
+
+/* A small heading over a group of controls or a list. */
+.eyebrow {
+  color: var(--ink, var(--muted-foreground));
+  font-size: 0.72rem;
+  font-weight: 700;
+  letter-spacing: 0.07em;
+  text-transform: uppercase;
+}

@@ -2,6 +2,7 @@
 import storage
 import extra/undo { History }
 import ./rules/breakdown { Breakdown }
+import ./rules/items { Catalog }
 import ./rules/report { Report }
 import ./rules/sample { sample }
 import ./rules/scenes { read_scenes }
@@ -12,12 +13,13 @@ var history = History<Breakdown>.new(max_steps: 100)
 live saved = storage.slot("breakdown", sample(), area: :unsent, on.outside_change: @history.clear())
 
 pub live breakdown = @saved.value
+pub live catalog = @breakdown.catalog
 pub live is_unreadable = @saved.is_unreadable
 pub live can_undo = @history.can_undo()
 pub live can_redo = @history.can_redo()
 
 // This step spares the scenes from being read again at every highlight.
-live script = @breakdown.script
+pub live script = @breakdown.script
 pub live title = @script.title()
 pub live is_sample = @script == sample().script
 pub live scenes = read_scenes(@script)
@@ -28,6 +30,12 @@ pub fn save(changed: Breakdown) {
   if changed == @breakdown { return }
   @history.record(@breakdown)
   @saved.set(changed)
+}
+
+pub fn change_catalog(make_change: fn(edit Catalog)) {
+  var changed = copy @breakdown.catalog
+  make_change(edit changed)
+  save(Breakdown { ..@breakdown, catalog: changed })
 }
 
 pub fn undo() {

@@ -30,7 +30,7 @@
   column-gap: 1.25rem;
 }
 
-.line p { margin: 0; overflow-wrap: anywhere }
+.line p { margin: 0; overflow-wrap: anywhere; -webkit-user-select: none; user-select: none }
 .action, .cue, .transition { margin-top: 1em }
 .heading p { font-weight: 700 }
 .cue p { padding-inline-start: 36% }
@@ -46,6 +46,11 @@ mark {
   box-decoration-break: clone;
   color: inherit;
 }
+
+/* Each word reaches halfway across the spaces beside it, so a stroke can begin anywhere. */
+.word { margin-inline: -0.5ch; padding: 0.15em 0.5ch; cursor: pointer }
+.word:hover { background: color-mix(in srgb, var(--slate-yellow) 35%, transparent) }
+.word.picked { background: var(--slate-yellow); color: #1d1b19 }
 
 @media (width < 46rem) {
   .script { padding-block: 1.5rem; font-size: 0.9rem }

@@ -1,50 +1,78 @@
 // The screenplay, set out as on paper, with its highlights.
 import ./desk
+import ./pen_box { PenBox }
+import ./picking { highlight_id, pick }
+import ./rules/condition { Passage }
 import ./rules/mentions { Mention }
 import ./rules/runs { runs }
 import ./rules/scenes { Paragraph, Scene }
 
 pub view ScriptPage() {
   <article class="script" aria-label="Screenplay">
-    for scene in desk.scenes { <SceneText scene={scene}/> }
-  </article>
-}
-
-view SceneText(scene: Scene) {
-  live mentions = desk.report.mentions[scene.index]
-
-  <section class="scene" id="scene-{scene.index}" aria-label="Scene {scene.number}">
-    <span class="scene-number">{scene.number}</span>
-    for index, paragraph in scene.paragraphs key index {
-      <div class="line {paragraph.style.name}">
-        <Words
-          paragraph={paragraph}
-          mentions={@mentions.filter(it => it.passage.paragraph == index)}
-        />
-      </div>
+    for scene in desk.scenes {
+      <section class="scene" id="scene-{scene.index}" aria-label="Scene {scene.number}">
+        <span class="scene-number">{scene.number}</span>
+        for index, paragraph in scene.paragraphs key index {
+          <Line scene={scene.index} index={index} paragraph={paragraph}/>
+        }
+      </section>
     }
-  </section>
+  </article>
+  if picking.picked is some(passage) and not picking.is_stroking {
+    <PenBox key={passage} passage={passage}/>
+  }
 }
 
-view Words(paragraph: Paragraph, mentions: List<Mention>) {
-  <p>
-    for run in runs(paragraph.words.size, mentions) {
-      {paragraph.words[run.start].before}
-      if run.mention is some(mention) {
-        item = desk.breakdown.catalog.items[mention.item]
-        <mark class="{item.category.name}">
-          for at in run.start..run.end {
-            if at > run.start { {paragraph.words[at].before} }
-            <span>{paragraph.words[at].text}</span>
-          }
-        </mark>
-      } else {
-        for at in run.start..run.end {
-          if at > run.start { {paragraph.words[at].before} }
-          <span>{paragraph.words[at].text}</span>
+view Line(scene: Size, index: Size, paragraph: Paragraph) {
+  live mentions = desk.report.mentions[scene].filter(it => it.passage.paragraph == index)
+
+  <div class="line {paragraph.style.name}">
+    <p>
+      for run in runs(paragraph.words.size, @mentions) {
+        passage = Passage { scene, paragraph: index, start: run.start, end: run.end }
+        {paragraph.words[run.start].before}
+        if run.mention is some(mention) {
+          <Highlight mention={mention}><Words paragraph={paragraph} passage={passage}/></Highlight>
+        } else {
+          <Words paragraph={paragraph} passage={passage}/>
         }
       }
-    }
-    {paragraph.ending}
-  </p>
+      {paragraph.ending}
+    </p>
+  </div>
+}
+
+// A click reaches the word first and then this, so it's the whole name that ends up picked.
+view Highlight(mention: Mention, children: view()) {
+  item = desk.catalog.items.get(mention.item) else return
+
+  <mark
+    id={highlight_id(mention.passage)}
+    class="{item.category.name}"
+    role="button"
+    tabindex="0"
+    on.click={pick(mention.passage)}
+    on.keydown.enter.prevent={pick(mention.passage)}
+    on.keydown.space.prevent={pick(mention.passage)}
+  >
+    children()
+  </mark>
+}
+
+view Words(paragraph: Paragraph, passage: Passage) {
+  for at in passage.start..passage.end {
+    here = Passage.word(passage.scene, passage.paragraph, at)
+    is_picked = picking.picked?.overlaps(here) else false
+    if at > passage.start { {paragraph.words[at].before} }
+    <span
+      class="word"
+      class.picked={is_picked}
+      class.last-picked={is_picked and picking.picked?.end == here.end}
+      on.click={pick(here)}
+      on.pointerdown={if event.button == 0 { picking.begin_stroke(here) }}
+      on.pointerenter={picking.stroke_over(here)}
+    >
+      {paragraph.words[at].text}
+    </span>
+  }
 }

@@ -25,6 +25,10 @@ pub fn Kind.label(self) -> Text {
 // Some words in a row, from `start` up to `end`, in one paragraph of the script.
 pub data Passage is Json { scene: Size, paragraph: Size, start: Size, end: Size } where start < end
 
+pub fn Passage.word(scene: Size, paragraph: Size, word: Size) -> Passage {
+  Passage { scene, paragraph, start: word, end: word + 1 }
+}
+
 pub fn Passage.overlaps(self, other: Passage) -> Bool {
   (@scene, @paragraph) == (other.scene, other.paragraph)
     and @start < other.end

@@ -110,6 +110,14 @@ pub fn Catalog.remove_name(edit self, name: Str) {
   for _, edit item in @items { item.names.retain(other => name_key(other) != key) }
 }
 
+// An item goes with its last name, unless it's still wanted for a change or a scene.
+pub fn Catalog.erase(edit self, name: Str) {
+  id = @owner_of(name) else return
+  @remove_name(name)
+  item = @items[id]
+  if item.names.is_empty() and item.changes.is_empty() and item.added_to.is_empty() { @remove(id) }
+}
+
 pub fn Catalog.remove(edit self, id: Int) { @items.retain((other, _) => other != id) }
 
 // The ids of the items on a scene's sheet. `named` has an id for each time that the scene names

@@ -31,6 +31,14 @@ test "a name belongs to one item, however it's written" {
   expect catalog.owner_of("RED COAT") == 2
 }
 
+test "erasing an item's last name doesn't lose its changes" {
+  var catalog = coat_and_key()
+  catalog.items[1].mark(tear(0, 1))
+  catalog.erase("red coat")
+  catalog.erase("key")
+  expect catalog.items.keys() == [1]
+}
+
 test "an item that's named twice is needed once" { expect coat_and_key().needs(0, [2, 2]) == [2] }
 
 test "a tear that's marked twice is one tear" {

@@ -51,7 +51,7 @@ fn item(category: Category, label: Str, names: List<Text>) -> Item {
 fn change(scene: Scene, word: Str, kind: Kind) -> Change {
   for index, paragraph in scene.paragraphs {
     start = paragraph.words.find_where(it => it.key == word) else continue
-    passage = Passage { scene: scene.index, paragraph: index, start, end: start + 1 }
+    passage = Passage.word(scene.index, index, start)
     return Change { passage, kind, is_permanent: kind.lasts }
   }
 
