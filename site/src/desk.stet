@@ -2,7 +2,7 @@
 import storage
 import extra/undo { History }
 import ./rules/breakdown { Breakdown }
-import ./rules/items { Catalog }
+import ./rules/items { Catalog, Item }
 import ./rules/report { Report }
 import ./rules/sample { sample }
 import ./rules/scenes { read_scenes }
@@ -36,6 +36,10 @@ pub fn change_catalog(make_change: fn(edit Catalog)) {
   var changed = copy @breakdown.catalog
   make_change(edit changed)
   save(Breakdown { ..@breakdown, catalog: changed })
+}
+
+pub fn change_item(id: Int, make_change: fn(edit Item)) {
+  change_catalog(it => if edit it.items.get(id) is some(item) { make_change(edit item) })
 }
 
 pub fn undo() {

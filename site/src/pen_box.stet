@@ -1,6 +1,7 @@
 // The box that opens under the picked words, and offers what can be done with them.
 import icons { Icon }
 import widgets/floating { Panel, Placement }
+import ./changes { ChangeForm }
 import ./desk
 import ./item_parts { ItemName, ItemPicker }
 import ./picking { finish, pick }
@@ -16,7 +17,8 @@ pub view PenBox(passage: Passage) {
 
   // Undo or another tab can replace the script, a moment before this box closes.
   paragraph = desk.scenes.get(passage.scene)?.paragraphs.get(passage.paragraph) else return
-  name = phrase(paragraph.words.slice(passage.start, passage.end) else return)
+  picked_words = paragraph.words.slice(passage.start, passage.end) else return
+  name = phrase(picked_words)
 
   <Panel
     id="pen-box"
@@ -36,6 +38,12 @@ pub view PenBox(passage: Passage) {
         <KnownName id={id} name={name}/>
       } else {
         <NewName name={name}/>
+      }
+      if desk.catalog.items.size > 0 {
+        <section>
+          <h2 class="eyebrow">"Mark a change at this moment"</h2>
+          <ChangeForm passage={passage} words={picked_words} on.done={finish()}/>
+        </section>
       }
     </div>
   </Panel>

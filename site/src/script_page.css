@@ -52,10 +52,16 @@ mark {
 .word:hover { background: color-mix(in srgb, var(--slate-yellow) 35%, transparent) }
 .word.picked { background: var(--slate-yellow); color: #1d1b19 }
 
+.hint { text-decoration: underline dotted var(--destructive) 2px; text-underline-offset: 0.25em }
+.marked { color: var(--destructive); font-weight: 700; text-decoration: underline 2px; text-underline-offset: 0.25em }
+
+.notes { display: grid; align-content: start; gap: 0.25rem; margin: 0; padding: 0; list-style: none }
+
 @media (width < 46rem) {
   .script { padding-block: 1.5rem; font-size: 0.9rem }
   .scene { padding-inline-start: 2.5rem }
   .scene-number { width: 1.9rem }
   .line { display: block }
+  .notes { margin-top: 0.4rem }
   .speech p, .aside p { padding-inline-end: 0 }
 }

@@ -1,8 +1,10 @@
 // The screenplay, set out as on paper, with its highlights.
+import ./changes { ChangeNote }
 import ./desk
 import ./pen_box { PenBox }
 import ./picking { highlight_id, pick }
 import ./rules/condition { Passage }
+import ./rules/guesses { kind_suggested_by }
 import ./rules/mentions { Mention }
 import ./rules/runs { runs }
 import ./rules/scenes { Paragraph, Scene }
@@ -25,6 +27,8 @@ pub view ScriptPage() {
 
 view Line(scene: Size, index: Size, paragraph: Paragraph) {
   live mentions = desk.report.mentions[scene].filter(it => it.passage.paragraph == index)
+  live changes = desk.catalog.changes_at(scene, index)
+  live marked = @changes.map(((_, change)) => change.passage)
 
   <div class="line {paragraph.style.name}">
     <p>
@@ -32,13 +36,20 @@ view Line(scene: Size, index: Size, paragraph: Paragraph) {
         passage = Passage { scene, paragraph: index, start: run.start, end: run.end }
         {paragraph.words[run.start].before}
         if run.mention is some(mention) {
-          <Highlight mention={mention}><Words paragraph={paragraph} passage={passage}/></Highlight>
+          <Highlight mention={mention}>
+            <Words paragraph={paragraph} passage={passage} marked={@marked}/>
+          </Highlight>
         } else {
-          <Words paragraph={paragraph} passage={passage}/>
+          <Words paragraph={paragraph} passage={passage} marked={@marked}/>
         }
       }
       {paragraph.ending}
     </p>
+    if not @changes.is_empty() {
+      <ul class="notes" aria-label="Changes">
+        for at, (id, change) in @changes key at { <ChangeNote item_id={id} change={change}/> }
+      </ul>
+    }
   </div>
 }
 
@@ -59,13 +70,18 @@ view Highlight(mention: Mention, children: view()) {
   </mark>
 }
 
-view Words(paragraph: Paragraph, passage: Passage) {
+// `marked` has the passages where something changes.
+view Words(paragraph: Paragraph, passage: Passage, marked: [Passage]) {
   for at in passage.start..passage.end {
     here = Passage.word(passage.scene, passage.paragraph, at)
     is_picked = picking.picked?.overlaps(here) else false
     if at > passage.start { {paragraph.words[at].before} }
     <span
       class="word"
+      class.marked={marked.any(other => other.overlaps(here))}
+      class.hint={
+        paragraph.style == :action and kind_suggested_by(paragraph.words[at].key) is not none
+      }
       class.picked={is_picked}
       class.last-picked={is_picked and picking.picked?.end == here.end}
       on.click={pick(here)}

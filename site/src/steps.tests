@@ -43,3 +43,20 @@ pub fn pick_item(tab: BrowserTab, field: Str, search: Str) {
   tab.type(field, search)
   tab.press("enter")
 }
+
+pub fn mark_change(tab: BrowserTab, scene: Int, text: Str) {
+  tab.click(word(scene, text))
+  tab.click("Mark it")
+}
+
+// The coat, which is also the parka, is soaked in scene 2 and torn in scene 3.
+pub fn open_marked_thaw() -> BrowserTab {
+  tab = open_thaw()
+  highlight(tab, 1, "Ana", "Cast")
+  highlight(tab, 3, "coat", "Costume")
+  tab.click(word(2, "parka"))
+  pick_item(tab, "Or as another name for…", "coat")
+  mark_change(tab, 2, "drenches")
+  mark_change(tab, 3, "rips")
+  tab
+}

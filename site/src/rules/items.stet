@@ -120,6 +120,20 @@ pub fn Catalog.erase(edit self, name: Str) {
 
 pub fn Catalog.remove(edit self, id: Int) { @items.retain((other, _) => other != id) }
 
+// The changes that are marked in one paragraph, each after its item's id.
+pub fn Catalog.changes_at(self, scene: Size, paragraph: Size) -> List<(Int, Change)> {
+  var found = List<(Int, Change)>()
+  for id, item in @items {
+    for change in item.changes {
+      if (change.passage.scene, change.passage.paragraph) == (scene, paragraph) {
+        found.push((id, change))
+      }
+    }
+  }
+
+  found.sorted_by(((_, change)) => change.passage.start)
+}
+
 // The ids of the items on a scene's sheet. `named` has an id for each time that the scene names
 // one.
 pub fn Catalog.needs(self, scene: Size, named: [Int]) -> List<Int> {

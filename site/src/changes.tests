@@ -1,0 +1,47 @@
+import test_tabs { css }
+import ./steps { highlight, mark_change, open_marked_thaw, open_thaw, word }
+
+with test_tabs
+
+const permanent = "Permanent: can't be undone on set"
+
+test "a change is noted in the margin, once, until it's unmarked" {
+  tab = open_marked_thaw()
+  mark_change(tab, 3, "rips")
+  expect tab.texts(css(".note")) == ["Coat soaked", "Coat torn for good"]
+  tab.click("Unmark Coat soaked")
+  expect tab.texts(css(".note")) == ["Coat torn for good"]
+  expect tab.texts(css(".marked")) == ["rips"]
+    and tab.texts(css(".hint:not(.marked)")) == ["drenches"]
+}
+
+test "the form's guesses can be overruled, but destruction is always permanent" {
+  tab = open_marked_thaw()
+  tab.click(word(1, "buttons"))
+  tab.type("What happens to it", "destroyed")
+  expect tab.is_checked(permanent) and tab.is_disabled(permanent)
+  tab.type("Item that changes", "ANA")
+  tab.type("What happens to it", "burnt")
+  expect not tab.is_checked(permanent)
+  tab.click(permanent)
+  tab.click("Mark it")
+  expect tab.texts(css("#scene-0 .note")) == ["ANA burnt for good"]
+}
+
+test "a half-filled form marks nothing, and isn't carried to the next word" {
+  tab = open_marked_thaw()
+  tab.click(word(1, "buttons"))
+  tab.type("What happens to it", "destroyed")
+  tab.click(word(1, "HUT"))
+  expect tab.value("What happens to it") == "torn" and tab.count(css(".note")) == 2
+}
+
+test "in a scene that names no item, one has to be chosen" {
+  tab = open_thaw()
+  highlight(tab, 3, "branch", "Prop")
+  tab.click(word(2, "drenches"))
+  expect tab.is_disabled("Mark it")
+  tab.type("Item that changes", "Branch")
+  tab.click("Mark it")
+  expect tab.texts(css("#scene-1 .note")) == ["Branch soaked"]
+}
