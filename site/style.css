@@ -23,6 +23,23 @@ p { margin: 0 }
 .costume { --highlight: light-dark(#c2eec2, #235733); --ink: light-dark(#1b6e35, #8fdca3) }
 .effect { --highlight: light-dark(#c2e3ff, #1f4b73); --ink: light-dark(#14609f, #8fc9fb) }
 
+/* The worse an item's condition, the darker its color. */
+.intact { --wear: light-dark(#e9e6df, #3a3733); --wear-ink: light-dark(#4a453e, #d8d3ca) }
+.messy { --wear: light-dark(#fbdf9a, #6b5213); --wear-ink: light-dark(#5e4300, #ffe7ad) }
+.damaged { --wear: #b9401f; --wear-ink: #fff }
+.destroyed { --wear: light-dark(#26221f, #000); --wear-ink: #fff }
+
+.spare-tag {
+  padding: 0.05rem 0.4rem;
+  border: 1px solid #1d1b19;
+  border-radius: 3px;
+  background: var(--slate-yellow);
+  color: #1d1b19;
+  font-size: 0.72rem;
+  font-weight: 700;
+  white-space: nowrap;
+}
+
 /* A small heading over a group of controls or a list. */
 .eyebrow {
   color: var(--ink, var(--muted-foreground));

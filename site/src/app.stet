@@ -2,8 +2,10 @@ import icons { Icon }
 import site
 import widgets/menus { Menu, MenuItem }
 import widgets/shortcuts { Command, Listener }
+import widgets/toasts { ToastList }
 import widgets/tooltips { Tooltips }
 import ./desk
+import ./item_drawer { ItemDrawer }
 import ./paste_dialog { NewScreenplayDialog }
 import ./script_page { ScriptPage }
 
@@ -34,6 +36,8 @@ view Page() {
       <ScriptPage/>
     </main>
     if @is_pasting { <NewScreenplayDialog on.close={@is_pasting = false}/> }
+    <ItemDrawer/>
+    <ToastList/>
     <Tooltips/>
   </div>
 }

@@ -42,6 +42,24 @@ pub fn change_item(id: Int, make_change: fn(edit Item)) {
   change_catalog(it => if edit it.items.get(id) is some(item) { make_change(edit item) })
 }
 
+pub fn set_needed(id: Int, in_scenes: [Size], is_needed: Bool) {
+  thread = @report.thread(id) else return
+  change_item(id, item => {
+    for scene in in_scenes {
+      item.set_needed(scene, thread.named_in.has(scene), is_needed)
+    }
+  })
+}
+
+pub fn join(id: Int, other_id: Int) {
+  kept = @report.thread(id) else return
+  other = @report.thread(other_id) else return
+  change_catalog(it => {
+    it.items[id] = kept.item.joined(kept.named_in, other.item, other.named_in)
+    it.remove(other_id)
+  })
+}
+
 pub fn undo() {
   var restored = copy @breakdown
   if @history.undo(edit restored) { @saved.set(restored) }

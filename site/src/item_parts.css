@@ -10,3 +10,6 @@
   background: var(--highlight);
   content: "";
 }
+
+.conditions { display: inline-flex; flex-wrap: wrap; align-items: center; gap: 0.25rem; font-size: 0.8rem }
+.condition { padding: 0.05rem 0.45rem; border-radius: 4px; background: var(--wear); color: var(--wear-ink) }

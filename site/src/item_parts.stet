@@ -2,10 +2,27 @@
 import unicode
 import widgets/combobox { Combobox }
 import ./desk
+import ./rules/condition { Condition }
+import ./rules/continuity { Appearance }
 import ./rules/items { Item }
 
 pub view ItemName(item: Item) {
   <span class="item-name {item.category.name}">{item.label}</span>
+}
+
+// How an item begins a scene, and how it ends it if that's different.
+pub view Conditions(appearance: Appearance) {
+  <span class="conditions">
+    <ConditionTag condition={appearance.opening}/>
+    if appearance.closing != appearance.opening {
+      " → "
+      <ConditionTag condition={appearance.closing}/>
+    }
+  </span>
+}
+
+pub view ConditionTag(condition: Condition) {
+  <span class="condition {condition.severity.name}">{condition.text}</span>
 }
 
 // A field in which to find an item, by its label or by any of its names.

@@ -14,6 +14,7 @@ header strong {
 }
 
 section { display: grid; gap: 0.5rem; padding: 0.7rem 0.65rem; border-top: 1px solid var(--border) }
+label { font-size: 0.85rem; font-weight: 400 }
 
 .pens { display: flex; gap: 0.4rem }
 .pens button { flex: auto; border-color: transparent; background: var(--highlight) }

@@ -3,6 +3,7 @@ import icons { Icon }
 import widgets/floating { Panel, Placement }
 import ./changes { ChangeForm }
 import ./desk
+import ./item_drawer
 import ./item_parts { ItemName, ItemPicker }
 import ./picking { finish, pick }
 import ./rules/condition { Passage }
@@ -35,7 +36,7 @@ pub view PenBox(passage: Passage) {
     >
       <PickedWords words={paragraph.words} passage={passage}/>
       if desk.catalog.owner_of(name) is some(id) {
-        <KnownName id={id} name={name}/>
+        <KnownName id={id} name={name} scene={passage.scene}/>
       } else {
         <NewName name={name}/>
       }
@@ -100,17 +101,34 @@ view NewName(name: Text) {
   </section>
 }
 
-view KnownName(id: Int, name: Text) {
+view KnownName(id: Int, name: Text, scene: Size) {
   fn erase() {
     desk.change_catalog(catalog => catalog.erase(name))
     finish()
   }
 
-  item = desk.catalog.items.get(id) else return
+  fn show_details() {
+    finish()
+    item_drawer.open(id)
+  }
+
+  thread = desk.report.thread(id) else return
 
   <section>
     <div class="row">
-      <ItemName item={item}/>
+      <ItemName item={thread.item}/>
+      <button class="small end" on.click={show_details()}>"Details"</button>
+    </div>
+    <div class="row">
+      <label>
+        <input
+          type="checkbox"
+          checked={thread.in_scene(scene) is not none}
+          disabled={thread.item.changes_in(scene)}
+          on.change={desk.set_needed(id, [scene], checked)}
+        />
+        "Needed in this scene"
+      </label>
       <button class="small ghost end" on.click={erase()}>
         <Icon name={icons.eraser}/>"Erase this name"
       </button>

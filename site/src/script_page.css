@@ -1,3 +1,5 @@
+.marking { display: grid; grid-template-columns: minmax(0, 1fr) 18.5rem; align-items: start; gap: 1.5rem }
+
 .script {
   padding: 2.5rem 1.25rem 4rem 0;
   border: 1px solid var(--border);
@@ -47,6 +49,8 @@ mark {
   color: inherit;
 }
 
+mark.left-out { background: none; box-shadow: inset 0 0 0 1.5px var(--highlight) }
+
 /* Each word reaches halfway across the spaces beside it, so a stroke can begin anywhere. */
 .word { margin-inline: -0.5ch; padding: 0.15em 0.5ch; cursor: pointer }
 .word:hover { background: color-mix(in srgb, var(--slate-yellow) 35%, transparent) }
@@ -56,6 +60,10 @@ mark {
 .marked { color: var(--destructive); font-weight: 700; text-decoration: underline 2px; text-underline-offset: 0.25em }
 
 .notes { display: grid; align-content: start; gap: 0.25rem; margin: 0; padding: 0; list-style: none }
+
+@media (width < 62rem) {
+  .marking { grid-template-columns: minmax(0, 1fr) }
+}
 
 @media (width < 46rem) {
   .script { padding-block: 1.5rem; font-size: 0.9rem }

@@ -1,6 +1,7 @@
 // The screenplay, set out as on paper, with its highlights.
 import ./changes { ChangeNote }
 import ./desk
+import ./item_list { ItemList }
 import ./pen_box { PenBox }
 import ./picking { highlight_id, pick }
 import ./rules/condition { Passage }
@@ -10,6 +11,13 @@ import ./rules/runs { runs }
 import ./rules/scenes { Paragraph, Scene }
 
 pub view ScriptPage() {
+  <div class="marking">
+    <Screenplay/>
+    <ItemList/>
+  </div>
+}
+
+view Screenplay() {
   <article class="script" aria-label="Screenplay">
     for scene in desk.scenes {
       <section class="scene" id="scene-{scene.index}" aria-label="Scene {scene.number}">
@@ -60,6 +68,7 @@ view Highlight(mention: Mention, children: view()) {
   <mark
     id={highlight_id(mention.passage)}
     class="{item.category.name}"
+    class.left-out={not item.is_needed(mention.passage.scene, true)}
     role="button"
     tabindex="0"
     on.click={pick(mention.passage)}

@@ -60,3 +60,5 @@ pub fn open_marked_thaw() -> BrowserTab {
   mark_change(tab, 3, "rips")
   tab
 }
+
+pub fn open_item(tab: BrowserTab, label: Str) { tab.click(css(".item-row", showing: label)) }

@@ -105,7 +105,12 @@ pub fn Catalog.add_name(edit self, id: Int, name: Str) {
   if @is_free(name) and edit @items.get(id) is some(item) { item.names.push(unicode.trim(name)) }
 }
 
-pub fn Catalog.remove_name(edit self, name: Str) {
+pub fn Catalog.set_names(edit self, id: Int, names: [Text]) {
+  if edit @items.get(id) is some(item) { item.names.clear() }
+  for name in names { @add_name(id, name) }
+}
+
+fn Catalog.remove_name(edit self, name: Str) {
   key = name_key(name)
   for _, edit item in @items { item.names.retain(other => name_key(other) != key) }
 }
