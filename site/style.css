@@ -42,6 +42,7 @@ p { margin: 0 }
 
 /* A small heading over a group of controls or a list. */
 .eyebrow {
+  margin: 0;
   color: var(--ink, var(--muted-foreground));
   font-size: 0.72rem;
   font-weight: 700;

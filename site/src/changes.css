@@ -13,7 +13,7 @@ label { font-size: 0.85rem; font-weight: 400 }
   align-items: center;
   justify-content: space-between;
   margin: 0;
-  padding: 0.1rem 0 0.1rem 0.6rem;
+  padding: 0.25rem 0 0.25rem 0.6rem;
   border-radius: var(--radius);
   background: var(--warning-soft);
   color: var(--warning);
@@ -21,4 +21,5 @@ label { font-size: 0.85rem; font-weight: 400 }
   overflow-wrap: anywhere;
 }
 
+.note strong { display: block }
 .note.permanent { background: var(--destructive-soft); color: var(--destructive) }

@@ -61,8 +61,8 @@ pub view ChangeNote(item_id: Int, change: Change) {
 
   <li class="note" class.permanent={change.is_permanent}>
     <span>
-      "{item.label} "
-      <strong>{change.kind.label()}</strong>
+      <strong>{item.label}</strong>
+      {change.kind.label()}
       if change.is_permanent { " for good" }
     </span>
     <button

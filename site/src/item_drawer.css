@@ -2,7 +2,7 @@
 .parts { display: grid; grid-template-columns: minmax(0, 1fr); gap: 1.25rem }
 
 header { display: flex; align-items: center; justify-content: space-between }
-h2 { font-size: 1.3rem }
+h2 { margin: 0; font-size: 1.3rem }
 section { display: grid; grid-template-columns: minmax(0, 1fr); gap: 0.5rem }
 
 .identity { display: grid; grid-template-columns: minmax(0, 1fr) 8rem; gap: 0.75rem }
@@ -21,5 +21,5 @@ section { display: grid; grid-template-columns: minmax(0, 1fr); gap: 0.5rem }
   border-bottom: 1px solid var(--border);
 }
 
-.journey label { font: 0.85rem/1.4rem var(--font-script) }
+.journey label { display: flex; align-items: center; gap: 0.6rem; font: 0.85rem/1.4rem var(--font-script) }
 .journey label:not(:has(:checked)) { color: var(--muted-foreground) }

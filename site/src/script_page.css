@@ -6,7 +6,7 @@
   border-radius: 3px;
   background: var(--paper);
   box-shadow: var(--paper-shadow);
-  font: 1rem/1.55 var(--font-script);
+  font: 1rem/1.5 var(--font-script);
 }
 
 .scene {
@@ -42,7 +42,7 @@
 
 mark {
   margin-inline: -0.15em;
-  padding: 0.1em 0.15em;
+  padding: 2px 0.15em;
   border-radius: 0.35em 0.15em 0.4em 0.2em;
   background: var(--highlight);
   box-decoration-break: clone;
@@ -52,7 +52,7 @@ mark {
 mark.left-out { background: none; box-shadow: inset 0 0 0 1.5px var(--highlight) }
 
 /* Each word reaches halfway across the spaces beside it, so a stroke can begin anywhere. */
-.word { margin-inline: -0.5ch; padding: 0.15em 0.5ch; cursor: pointer }
+.word { margin-inline: -0.5ch; padding: 2px 0.5ch; cursor: pointer }
 .word:hover { background: color-mix(in srgb, var(--slate-yellow) 35%, transparent) }
 .word.picked { background: var(--slate-yellow); color: #1d1b19 }
 
