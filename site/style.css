@@ -49,3 +49,9 @@ p { margin: 0 }
   letter-spacing: 0.07em;
   text-transform: uppercase;
 }
+
+/* A screen's title and its line of help, followed by its buttons. */
+.screen-header { display: flex; flex-wrap: wrap; align-items: center; gap: 0.5rem }
+.screen-header hgroup { margin: 0 auto 0 0 }
+.screen-header h2 { margin: 0; font-size: 1.3rem }
+.screen-header > button:not(.primary) { border: 1px solid var(--border); background: var(--paper) }

@@ -32,6 +32,10 @@ h1 {
   white-space: nowrap;
 }
 
+.screens { align-self: stretch; gap: 1.5rem; margin: 0; border: 0; box-shadow: none }
+.screens :global([role=tab]) { height: auto; min-height: 2.75rem; font-size: 0.95rem }
+.screen { margin: 0; padding: 0 }
+
 .tools { display: flex; justify-content: end; gap: 0.25rem }
 
 .welcome {
@@ -49,7 +53,8 @@ h1 {
 
 main { max-width: 80rem; margin-inline: auto; padding: 1.5rem 1.5rem 4rem }
 
-@media (width < 46rem) {
-  .top-bar { padding-inline: 0.75rem }
+@media (width < 56rem) {
+  .top-bar { grid-template-columns: minmax(0, 1fr) auto; padding: 1rem 0.75rem 0 }
+  .screens { grid-area: 2 / 1 / auto / -1; justify-content: space-between; gap: 0 }
   main { padding: 1rem 0.75rem 3rem }
 }

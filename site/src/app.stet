@@ -2,14 +2,21 @@ import icons { Icon }
 import site
 import widgets/menus { Menu, MenuItem }
 import widgets/shortcuts { Command, Listener }
+import widgets/tabs { Panel, Tabs }
 import widgets/toasts { ToastList }
 import widgets/tooltips { Tooltips }
 import ./desk
+import ./filming_page { FilmingPage }
 import ./item_drawer { ItemDrawer }
 import ./paste_dialog { NewScreenplayDialog }
 import ./script_page { ScriptPage }
 
 const config = site.Config { base: "./" }
+
+table Screen | label: Str {
+  script     | "Script"
+  filming    | "Filming"
+}
 
 type Shortcut = undo | redo
 
@@ -18,13 +25,14 @@ const commands = [
   Command { id: Shortcut.redo, label: "Redo", keys: "mod+shift+z" },
 ]
 
+var screen = Screen.script
 var is_pasting = false
 
 view Page() {
   var listener = Listener()
 
   <div
-    class="app"
+    id="app"
     on.keydown={match @listener.press(event, commands) else return {
       :undo => desk.undo()
       :redo => desk.redo()
@@ -32,8 +40,15 @@ view Page() {
   >
     <TopBar/>
     <main>
-      <Welcome/>
-      <ScriptPage/>
+      <Panel id="screens" class="screen">
+        match @screen {
+          :script => {
+            <Welcome/>
+            <ScriptPage/>
+          }
+          :filming => <FilmingPage/>
+        }
+      </Panel>
     </main>
     if @is_pasting { <NewScreenplayDialog on.close={@is_pasting = false}/> }
     <ItemDrawer/>
@@ -49,6 +64,7 @@ view TopBar() {
       <p>"Breakdown Marker"</p>
       <h1>{desk.title}</h1>
     </hgroup>
+    <ScreenTabs/>
     <div class="tools">
       <button
         class="ghost icon"
@@ -77,6 +93,31 @@ view TopBar() {
       </Menu>
     </div>
   </header>
+}
+
+view ScreenTabs() {
+  live spares = desk.report.spare_count()
+
+  fn show(chosen: Screen) {
+    @screen = chosen
+    Window.scroll_to("app")
+  }
+
+  <Tabs
+    id="screens"
+    class="screens"
+    aria-label="Screens"
+    items={Screen.all}
+    selected={@screen}
+    on.select={show(value)}
+  >
+    view label(tab) {
+      {tab.label}
+      if tab == :filming and @spares > 0 {
+        <span class="spare-tag">{@spares.with_noun("spare", "spares")}</span>
+      }
+    }
+  </Tabs>
 }
 
 view Welcome() {

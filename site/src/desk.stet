@@ -25,12 +25,16 @@ pub live is_sample = @script == sample().script
 pub live scenes = read_scenes(@script)
 pub live report = Report(@breakdown, @scenes)
 
+pub fn number_of(scene: Size) -> Text { @scenes[scene].number }
+
 // Every change comes through here, and is one step for Undo.
 pub fn save(changed: Breakdown) {
   if changed == @breakdown { return }
   @history.record(@breakdown)
   @saved.set(changed)
 }
+
+pub fn set_filming(filming: List<Size>) { save(Breakdown { ..@breakdown, filming }) }
 
 pub fn change_catalog(make_change: fn(edit Catalog)) {
   var changed = copy @breakdown.catalog

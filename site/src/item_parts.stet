@@ -3,7 +3,7 @@ import unicode
 import widgets/combobox { Combobox }
 import ./desk
 import ./rules/condition { Condition }
-import ./rules/continuity { Appearance }
+import ./rules/continuity { Appearance, copy_name }
 import ./rules/items { Item }
 
 pub view ItemName(item: Item) {
@@ -23,6 +23,12 @@ pub view Conditions(appearance: Appearance) {
 
 pub view ConditionTag(condition: Condition) {
   <span class="condition {condition.severity.name}">{condition.text}</span>
+}
+
+pub view SpareTag(appearance: Appearance) {
+  if appearance.spare > 0 {
+    <span class="spare-tag">{copy_name(appearance.spare)}</span>
+  }
 }
 
 // A field in which to find an item, by its label or by any of its names.

@@ -62,3 +62,13 @@ pub fn open_marked_thaw() -> BrowserTab {
 }
 
 pub fn open_item(tab: BrowserTab, label: Str) { tab.click(css(".item-row", showing: label)) }
+
+pub fn show(tab: BrowserTab, screen: Str) { tab.click(css("[role=tab]", showing: screen)) }
+
+// Lifts a scene's strip with the keyboard, and puts it down some places higher.
+pub fn move_up(tab: BrowserTab, board: Str, heading: Str, places: Int) {
+  position = tab.texts(css("{board} .strip-heading")).find(heading) else panic("no such strip")
+  tab.press_in(css("{board} .stripboard > li:nth-child({position + 1}) button"), "space")
+  for _ in 0..places { tab.press("up") }
+  tab.press("space")
+}

@@ -16,6 +16,14 @@ pub data Appearance {
   clash: Clash?,
 }
 
+pub fn Appearance.summary(self) -> Text {
+  if @closing == @opening { @opening.text } else { "{@opening.text} → {@closing.text}" }
+}
+
+pub fn copy_name(spare: Int) -> Text {
+  if spare == 0 { "Original" } else { "Spare {spare}" }
+}
+
 fn events_of(changes: [Change], story: [Size]) -> List<Event> {
   changes.map(change => Event { time: place_in(story, change.passage.scene), change })
 }
