@@ -37,8 +37,8 @@ test "the sample's spares are counted, drawn and explained" {
   expect tab.texts(css("{lantern} .stop:has(i.damaged)")) == ["4"]
   expect tab.texts(css("{lantern} .reasons li")) == [
     "Scene 4 needs it intact, after it's filmed broken in 7.",
-    "Scene 1 needs it intact, after it's filmed broken in 7.",
-    "Scene 5 needs it intact, after it's filmed broken in 7.",
+    "Scene 1 needs it intact, after it's filmed broken in 4.",
+    "Scene 5 needs it intact, after it's filmed broken in 4.",
   ]
 }
 

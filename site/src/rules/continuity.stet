@@ -3,7 +3,7 @@ import ./breakdown { place_in }
 import ./condition { Change, Condition, Event, condition_at }
 import ./spares { assign_copies, spoils }
 
-// Why a spare is called for. `scene` is filmed earlier, and leaves the original in that
+// Why a spare is called for. `scene` is filmed earlier, and leaves the copy before this one in that
 // `condition`.
 pub data Clash { scene: Size, condition: Condition }
 
@@ -57,16 +57,30 @@ pub fn follow(changes: [Change], shots: [Size], story: [Size]) -> List<Appearanc
   ruins = permanent.map(event => event.time)
   times = shots.map(scene => place_in(story, scene))
   copies = assign_copies(times, ruins)
-  List.filled_by(shots.size, at => Appearance {
-    scene: shots[at],
-    opening: condition_at(events, times[at]),
-    closing: condition_at(events, times[at] + 1),
-    spare: copies[at],
-    clash: times[..at].find_where(time => spoils(ruins, time, times[at])).map(first => Clash {
-      scene: shots[first],
-      condition: condition_at(permanent, times[first] + 1),
-    }),
+  List.filled_by(shots.size, at => {
+    spoiler = spoiler_of(at, times, ruins, copies)
+    Appearance {
+      scene: shots[at],
+      opening: condition_at(events, times[at]),
+      closing: condition_at(events, times[at] + 1),
+      spare: copies[at],
+      clash: spoiler.map(it => Clash {
+        scene: shots[it],
+        condition: condition_at(permanent, times[it] + 1),
+      }),
+    }
   })
+}
+
+// The first shot to spoil the copy that comes before the one which the shot `at` uses.
+fn spoiler_of(at: Size, times: [Int], ruins: [Int], copies: [Size]) -> Size? {
+  for earlier in 0..at {
+    if copies[earlier] + 1 == copies[at] and spoils(ruins, times[earlier], times[at]) {
+      return earlier
+    }
+  }
+
+  none
 }
 
 // Some permanent change has happened by the end of `filmed`, but not by the start of `needed`.
