@@ -12,7 +12,7 @@
 }
 
 @media screen {
-  body { background: light-dark(#f1ece2, #161513) }
+  html, body { background: light-dark(#f1ece2, #161513) }
 }
 
 p { margin: 0 }
@@ -48,6 +48,11 @@ p { margin: 0 }
   font-weight: 700;
   letter-spacing: 0.07em;
   text-transform: uppercase;
+}
+
+@media print {
+  html { print-color-adjust: exact }
+  main .screen-header { display: none }
 }
 
 /* A screen's title and its line of help, followed by its buttons. */

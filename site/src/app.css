@@ -58,3 +58,8 @@ main { max-width: 80rem; margin-inline: auto; padding: 1.5rem 1.5rem 4rem }
   .screens { grid-area: 2 / 1 / auto / -1; justify-content: space-between; gap: 0 }
   main { padding: 1rem 0.75rem 3rem }
 }
+
+@media print {
+  .top-bar, .welcome { display: none }
+  main { padding: 0 }
+}

@@ -10,12 +10,14 @@ import ./filming_page { FilmingPage }
 import ./item_drawer { ItemDrawer }
 import ./paste_dialog { NewScreenplayDialog }
 import ./script_page { ScriptPage }
+import ./sheets_page { SheetsPage }
 
 const config = site.Config { base: "./" }
 
 table Screen | label: Str {
   script     | "Script"
   filming    | "Filming"
+  sheets     | "Sheets"
 }
 
 type Shortcut = undo | redo
@@ -47,6 +49,7 @@ view Page() {
             <ScriptPage/>
           }
           :filming => <FilmingPage/>
+          :sheets => <SheetsPage key={desk.scenes.size}/>
         }
       </Panel>
     </main>

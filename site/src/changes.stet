@@ -62,8 +62,7 @@ pub view ChangeNote(item_id: Int, change: Change) {
   <li class="note" class.permanent={change.is_permanent}>
     <span>
       <strong>{item.label}</strong>
-      {change.kind.label()}
-      if change.is_permanent { " for good" }
+      {change.text()}
     </span>
     <button
       class="ghost small icon"

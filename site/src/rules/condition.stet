@@ -38,6 +38,10 @@ pub fn Passage.overlaps(self, other: Passage) -> Bool {
 pub data Change is Json { passage: Passage, kind: Kind, is_permanent: Bool }
   where kind.leaves_a_choice() or is_permanent == kind.lasts
 
+pub fn Change.text(self) -> Text {
+  if @is_permanent and @kind.leaves_a_choice() { "{@kind.label()} for good" } else { @kind.label() }
+}
+
 pub fn Change.repeats(self, other: Change) -> Bool {
   @kind == other.kind and @passage.overlaps(other.passage)
 }

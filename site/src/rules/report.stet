@@ -1,6 +1,6 @@
 // Everything that follows from a breakdown, ready to be drawn.
 import ./breakdown { Breakdown }
-import ./continuity { Appearance, follow }
+import ./continuity { Appearance, copy_name, follow }
 import ./items { Item }
 import ./mentions { Mention, find_mentions }
 import ./scenes { Scene }
@@ -34,6 +34,30 @@ fn need_of(threads: [Thread], id: Int, scene: Size) -> Need {
   thread = threads.first_where(it => it.id == id) else panic("every item has a thread")
   appearance = thread.in_scene(scene) else panic("an item appears wherever it's needed")
   Need { id, item: thread.item, appearance }
+}
+
+// What the crew should know about an item in this scene, besides its condition.
+pub fn Need.notes(self, scenes: [Scene]) -> List<Text> {
+  var notes = List<Text>()
+  if @appearance.clash is some(clash) {
+    spoiled = copy_name(Int(@appearance.spare) - 1)
+    notes.push(
+      "{spoiled} is already {clash.condition.text}, from scene {scenes[clash.scene].number}."
+    )
+  }
+
+  if @appearance.opening.severity == :destroyed {
+    notes.push("It's destroyed earlier in the story. Bring what's left of it.")
+  }
+
+  changes = @item.changes
+    .filter(change => change.passage.scene == @appearance.scene)
+    .sorted_by(change => (change.passage.paragraph, change.passage.start))
+  if not changes.is_empty() {
+    notes.push("Gets {changes.map(change => change.text()).join(", then ")} in this scene.")
+  }
+
+  notes
 }
 
 pub fn Report.thread(self, id: Int) -> Thread? { @threads.first_where(thread => thread.id == id) }

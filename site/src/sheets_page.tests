@@ -1,0 +1,52 @@
+import test_tabs { css, open_tab }
+import ./steps { open_marked_thaw, open_thaw, show, word }
+
+with test_tabs
+
+test "a sheet lists each item once, in its condition, with the copy to use" {
+  tab = open_tab("/")
+  show(tab, "Sheets")
+  expect tab.texts(css("#sheet-3 .place")) == ["Filmed 5 of 8"]
+  expect tab.texts(css("#sheet-3 .cast .need")) == ["MARA soaked", "JUNE"]
+  expect tab.texts(css("#sheet-3 .prop .need > *")) == [
+    "Letter intact Spare 1",
+    "Original is already destroyed, from scene 6.",
+    "Storm lantern intact → broken Spare 1",
+    "Original is already broken, from scene 7.",
+    "Gets broken for good in this scene.",
+  ]
+  expect tab.texts(css("#sheet-3 .costume .need")) == ["Yellow raincoat torn, soaked"]
+  expect tab.texts(css("#sheet-3 .effect")) == ["Effects None"]
+  expect tab.texts(css("#sheet-7 .prop .need")) == ["Storm lantern broken", "Teapot"]
+}
+
+test "the printout has the sheets in filming order, or just the one that's chosen" {
+  tab = open_tab("/")
+  show(tab, "Sheets")
+  expect tab.is_visible("Print") and tab.is_visible("Undo")
+  tab.set_printing(true)
+  expect tab.texts(css(".slate")) == [2, 7, 3, 6, 4, 1, 8, 5].map(number => "Scene {number}")
+  expect tab.is_visible("SPARES TO ORDER: 4")
+  expect not tab.is_visible("Print") and not tab.is_visible("Undo")
+  tab.set_printing(false)
+  tab.type("Sheets to print", "Scene 3")
+  expect tab.texts(css(".paper h3")) == ["EXT. JETTY - DUSK"]
+}
+
+test "a sheet warns of an item that the story has already destroyed" {
+  tab = open_marked_thaw()
+  tab.click(word(3, "coat"))
+  tab.type("What happens to it", "destroyed")
+  tab.click("Mark it")
+  show(tab, "Sheets")
+  expect tab.texts(css("#sheet-2 .need small"))
+    == ["Gets torn for good, then destroyed in this scene."]
+  expect tab.texts(css("#sheet-3 .need"))
+    == ["Coat destroyed It's destroyed earlier in the story. Bring what's left of it."]
+}
+
+test "with nothing highlighted, each scene still has a sheet" {
+  tab = open_thaw()
+  show(tab, "Sheets")
+  expect tab.count(css(".paper")) == 4 and tab.count(css(".need")) == 0
+}
