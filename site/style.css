@@ -51,7 +51,7 @@ p { margin: 0 }
 }
 
 @media print {
-  html { print-color-adjust: exact }
+  html, body { background: #fff; print-color-adjust: exact }
   main .screen-header { display: none }
 }
 

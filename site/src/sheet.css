@@ -40,19 +40,10 @@ h3 { margin: 0; font: 700 1.25rem/1.3 var(--font-script) }
 .boxes ul { margin: 0; padding: 0; list-style: none }
 .boxes .muted { margin: 0.6rem 0.8rem 0 }
 
-.need { position: relative; margin: 0.6rem 0.8rem 0; padding-inline-start: 1.4rem; break-inside: avoid; overflow-wrap: anywhere }
+.need { margin: 0.6rem 0.8rem 0; break-inside: avoid; overflow-wrap: anywhere }
 .need p { display: flex; flex-wrap: wrap; align-items: center; gap: 0.2rem 0.5rem }
+.need .original { border-color: var(--input); background: none; color: inherit; font-weight: 400 }
 .need small { display: block; margin-top: 0.15rem; color: var(--muted-foreground) }
-
-/* A box to tick with a pencil. */
-.need::before {
-  position: absolute;
-  inset: 0.25rem auto auto 0;
-  width: 0.8rem;
-  height: 0.8rem;
-  border: 1px solid var(--input);
-  content: "";
-}
 
 @media screen {
   .paper {
@@ -74,4 +65,15 @@ h3 { margin: 0; font: 700 1.25rem/1.3 var(--font-script) }
   .paper + .paper { break-before: page }
   .boxes section { min-height: 6cm }
   .room-for-notes { margin-top: 1rem }
+  .need { position: relative; padding-inline-start: 1.4rem }
+
+  /* A box to tick with a pencil. */
+  .need::before {
+    position: absolute;
+    inset: 0.25rem auto auto 0;
+    width: 0.8rem;
+    height: 0.8rem;
+    border: 1px solid var(--input);
+    content: "";
+  }
 }

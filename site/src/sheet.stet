@@ -49,6 +49,7 @@ view NeedLine(need: Need) {
       <strong>{need.item.label}</strong>
       if not need.item.changes.is_empty() { <Conditions appearance={shot}/> }
       <SpareTag appearance={shot}/>
+      if need.has_spares and shot.spare == 0 { <span class="spare-tag original">"Original"</span> }
     </p>
     for note in need.notes(desk.scenes) { <small>{note}</small> }
   </li>

@@ -15,9 +15,9 @@ test "a sheet lists each item once, in its condition, with the copy to use" {
     "Original is already broken, from scene 7.",
     "Gets broken for good in this scene.",
   ]
-  expect tab.texts(css("#sheet-3 .costume .need")) == ["Yellow raincoat torn, soaked"]
+  expect tab.texts(css("#sheet-3 .costume .need")) == ["Yellow raincoat torn, soaked Original"]
   expect tab.texts(css("#sheet-3 .effect")) == ["Effects None"]
-  expect tab.texts(css("#sheet-7 .prop .need")) == ["Storm lantern broken", "Teapot"]
+  expect tab.texts(css("#sheet-7 .prop .need")) == ["Storm lantern broken Original", "Teapot"]
 }
 
 test "the printout has the sheets in filming order, or just the one that's chosen" {

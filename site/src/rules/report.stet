@@ -9,7 +9,7 @@ import ./scenes { Scene }
 pub data Thread { key id: Int, item: Item, named_in: List<Size>, appearances: List<Appearance> }
 
 // One line of a scene's sheet.
-pub data Need { key id: Int, item: Item, appearance: Appearance }
+pub data Need { key id: Int, item: Item, appearance: Appearance, has_spares: Bool }
 
 // `mentions` and `sheets` have an entry for each scene.
 pub data Report { mentions: List<List<Mention>>, threads: List<Thread>, sheets: List<List<Need>> }
@@ -33,7 +33,7 @@ pub fn Report.new(breakdown: Breakdown, scenes: [Scene]) -> Report {
 fn need_of(threads: [Thread], id: Int, scene: Size) -> Need {
   thread = threads.first_where(it => it.id == id) else panic("every item has a thread")
   appearance = thread.in_scene(scene) else panic("an item appears wherever it's needed")
-  Need { id, item: thread.item, appearance }
+  Need { id, item: thread.item, appearance, has_spares: thread.spare_count() > 0 }
 }
 
 // What the crew should know about an item in this scene, besides its condition.
