@@ -5,6 +5,7 @@ import widgets/shortcuts { Command, Listener }
 import widgets/tabs { Panel, Tabs }
 import widgets/toasts { ToastList }
 import widgets/tooltips { Tooltips }
+import ./chart_page { ChartPage }
 import ./desk
 import ./filming_page { FilmingPage }
 import ./item_drawer { ItemDrawer }
@@ -16,6 +17,7 @@ const config = site.Config { base: "./" }
 
 table Screen | label: Str {
   script     | "Script"
+  continuity | "Continuity"
   filming    | "Filming"
   sheets     | "Sheets"
 }
@@ -48,6 +50,7 @@ view Page() {
             <Welcome/>
             <ScriptPage/>
           }
+          :continuity => <ChartPage/>
           :filming => <FilmingPage/>
           :sheets => <SheetsPage key={desk.scenes.size}/>
         }
