@@ -6,18 +6,19 @@
   background: var(--background);
 }
 
-.chart :global(td.scene-cell) { padding: 0.55rem 1px 0.35rem }
+.chart :global(td.scene-cell) { padding: 0.6rem 1px }
 
-.band { position: relative; display: flex; min-width: 5rem; min-height: 2.1rem; font-size: 0.75rem; line-height: 1.1 }
+.bar { height: 0.7rem; border-radius: 2px; background: var(--highlight) }
+
+.band { position: relative; display: flex; min-width: 4.5rem; min-height: 1.8rem; font-size: 0.75rem; line-height: 1.1 }
 
 .band > span {
   display: flex;
-  flex: 1;
+  flex: auto;
   align-items: center;
   padding: 0.15rem 0.4rem;
   background: var(--wear);
   color: var(--wear-ink);
-  white-space: normal;
 }
 
-.band :global(.spare-tag) { position: absolute; inset: -0.45rem 0.2rem auto auto; font-size: 0.65rem }
+.band :global(.spare-tag) { position: absolute; inset: -0.6rem auto auto 0.2rem; font-size: 0.65rem }

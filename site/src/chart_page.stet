@@ -70,7 +70,12 @@ view Cell(id: Int, field: Text) {
   thread = desk.report.thread(id) else return
 
   if field.to_int() is some(scene) {
-    if thread.in_scene(scene) is some(shot) { <Band shot={shot}/> }
+    shot = thread.in_scene(scene) else return
+    if thread.item.changes.is_empty() {
+      <div class="bar {thread.item.category.name}" role="img" aria-label="Needed"></div>
+    } else {
+      <Band shot={shot}/>
+    }
   } else if field == "item" {
     <button class="plain" on.click={item_drawer.open(id)}><ItemName item={thread.item}/></button>
   } else if field == "category" {
