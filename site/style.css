@@ -50,9 +50,22 @@ p { margin: 0 }
   text-transform: uppercase;
 }
 
+.notice {
+  display: flex;
+  flex-wrap: wrap;
+  align-items: center;
+  justify-content: space-between;
+  gap: 0.5rem 1.5rem;
+  margin-bottom: 1.5rem;
+  padding: 0.6rem 0.75rem 0.6rem 1rem;
+  border: 1px solid light-dark(#e6cf87, #5a4a1a);
+  border-radius: var(--radius);
+  background: light-dark(#fcf1c9, #302913);
+}
+
 @media print {
   html, body { background: #fff; print-color-adjust: exact }
-  main .screen-header { display: none }
+  .notice, main .screen-header { display: none }
 }
 
 /* A screen's title and its line of help, followed by its buttons. */

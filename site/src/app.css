@@ -38,19 +38,6 @@ h1 {
 
 .tools { display: flex; justify-content: end; gap: 0.25rem }
 
-.welcome {
-  display: flex;
-  flex-wrap: wrap;
-  align-items: center;
-  justify-content: space-between;
-  gap: 0.5rem 1.5rem;
-  margin-bottom: 1.5rem;
-  padding: 0.6rem 0.75rem 0.6rem 1rem;
-  border: 1px solid light-dark(#e6cf87, #5a4a1a);
-  border-radius: var(--radius);
-  background: light-dark(#fcf1c9, #302913);
-}
-
 main { max-width: 80rem; margin-inline: auto; padding: 1.5rem 1.5rem 4rem }
 
 @media (width < 56rem) {
@@ -60,6 +47,6 @@ main { max-width: 80rem; margin-inline: auto; padding: 1.5rem 1.5rem 4rem }
 }
 
 @media print {
-  .top-bar, .welcome { display: none }
+  .top-bar { display: none }
   main { padding: 0 }
 }

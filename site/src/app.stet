@@ -12,6 +12,7 @@ import ./item_drawer { ItemDrawer }
 import ./paste_dialog { NewScreenplayDialog }
 import ./script_page { ScriptPage }
 import ./sheets_page { SheetsPage }
+import ./story_order { FlashbackNotice, StoryOrderDialog }
 
 const config = site.Config { base: "./" }
 
@@ -44,6 +45,7 @@ view Page() {
   >
     <TopBar/>
     <main>
+      <FlashbackNotice/>
       <Panel id="screens" class="screen">
         match @screen {
           :script => {
@@ -58,6 +60,7 @@ view Page() {
     </main>
     if @is_pasting { <NewScreenplayDialog on.close={@is_pasting = false}/> }
     <ItemDrawer/>
+    <StoryOrderDialog/>
     <ToastList/>
     <Tooltips/>
   </div>
@@ -131,7 +134,7 @@ view Welcome() {
     <p class="alert danger" role="alert">"The breakdown that was saved here can't be read."</p>
   }
   if desk.is_sample {
-    <div class="welcome">
+    <div class="notice">
       <p>
         <strong>"Find the spares before you ruin the original. "</strong>
         "This sample is marked up already, so try anything on it."

@@ -5,6 +5,7 @@ import ./desk
 import ./item_drawer
 import ./item_parts { ItemName, SpareTag }
 import ./rules/continuity { Appearance }
+import ./story_order { StoryOrderButton }
 
 data Row { id: Int, item: Text, category: Text, spares: Int }
 pub Row is fields.Fields
@@ -43,6 +44,7 @@ pub view ChartPage() {
         <h2>"Continuity"</h2>
         <p>"Each item's condition follows the story, whatever order you film in."</p>
       </hgroup>
+      <StoryOrderButton/>
       <div class="segmented" role="group" aria-label="Order of the scenes">
         <button aria-pressed={not @is_in_filming_order} on.click={@is_in_filming_order = false}>
           "Story order"

@@ -34,6 +34,8 @@ pub fn save(changed: Breakdown) {
   @saved.set(changed)
 }
 
+pub fn set_story(story: List<Size>) { save(Breakdown { ..@breakdown, story }) }
+
 pub fn set_filming(filming: List<Size>) { save(Breakdown { ..@breakdown, filming }) }
 
 pub fn change_catalog(make_change: fn(edit Catalog)) {
