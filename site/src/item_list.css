@@ -4,6 +4,17 @@ aside { display: grid; align-content: start; gap: 0.9rem; padding: 3px }
 .help strong { color: var(--foreground) }
 .help :global(svg) { flex: none; margin-top: 0.15rem }
 
+.speakers {
+  display: grid;
+  gap: 0.5rem;
+  padding: 0.75rem;
+  border: 1px dashed var(--ink);
+  border-radius: var(--radius);
+  background: var(--paper);
+}
+
+.speakers button { background: var(--highlight) }
+
 h2 { margin-bottom: 0.2rem; padding-inline: 0.4rem }
 
 .item-row {

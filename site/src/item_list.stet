@@ -3,6 +3,7 @@ import icons { Icon }
 import ./desk
 import ./item_drawer
 import ./item_parts { ItemName }
+import ./rules/guesses { unmarked_speakers }
 import ./rules/items { Category }
 import ./rules/report { Thread }
 import ./rules/words { name_key }
@@ -16,6 +17,7 @@ pub view ItemList() {
         " to highlight an item or mark a change to one."
       </span>
     </p>
+    <Speakers/>
     for category in Category.all {
       threads = desk.report.threads.filter(thread => thread.item.category == category)
       if threads.is_empty() { continue }
@@ -26,6 +28,24 @@ pub view ItemList() {
     }
     <AddForm/>
   </aside>
+}
+
+view Speakers() {
+  live names = unmarked_speakers(desk.scenes, desk.report.mentions)
+
+  fn add_all(speakers: List<Text>) {
+    desk.change_catalog(catalog => {
+      for name in speakers { catalog.add(name, :cast) }
+    })
+  }
+
+  if @names.is_empty() { return }
+  <div class="speakers cast">
+    <p>"Speaking parts: " <strong>{@names.join(", ")}</strong></p>
+    <button class="small" on.click={add_all(@names)}>
+      <Icon name={icons.users}/>"Add them to the cast"
+    </button>
+  </div>
 }
 
 view ItemRow(thread: Thread) {

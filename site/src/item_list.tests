@@ -1,5 +1,5 @@
-import test_tabs { css }
-import ./steps { open_marked_thaw, word }
+import test_tabs { css, open_tab }
+import ./steps { highlight, open_marked_thaw, paste_screenplay, word }
 
 with test_tabs
 
@@ -20,4 +20,14 @@ test "an item can be typed in, unless its name is taken" {
   tab.type("New item's category", "Effect")
   tab.click("Add item")
   expect tab.texts(css("mark.effect")) == ["ice"] and tab.value("New item's name") == ""
+}
+
+test "the speaking parts that aren't highlighted yet are added in one click" {
+  tab = open_tab("/")
+  paste_screenplay(tab, "INT. HUT\nANA\nHo.\n\nBEN (O.S.)\nHi.\n\nCY\nOh.\n\nBEN\nAh.\n\nTHE END")
+  highlight(tab, 1, "ANA", "Cast")
+  expect tab.texts(css(".speakers strong")) == ["BEN, CY"]
+  tab.click("Add them to the cast")
+  expect tab.texts(css("mark.cast")) == ["ANA", "BEN", "CY", "BEN"]
+    and tab.count(css(".speakers")) == 0
 }

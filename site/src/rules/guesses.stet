@@ -2,6 +2,8 @@
 import ./condition { Kind, Passage }
 import ./items { Catalog }
 import ./mentions { Mention }
+import ./scenes { Scene, speaker }
+import ./words { name_key }
 
 // The change that a word suggests, given its key.
 pub table kind_suggested_by(word: Str) -> Kind? {
@@ -29,4 +31,20 @@ pub fn likely_item(passage: Passage, mentions: [Mention], catalog: Catalog) -> I
   })
 
   nearest?.item
+}
+
+// The names above the speeches, once each, apart from those that are highlighted already.
+pub fn unmarked_speakers(scenes: [Scene], mentions: [List<Mention>]) -> List<Text> {
+  var speakers = Map<Text, Text>()
+  for scene in scenes {
+    for index, paragraph in scene.paragraphs {
+      if paragraph.style != :cue { continue }
+      first_word = Passage.word(scene.index, index, 0)
+      if mentions[scene.index].any(mention => mention.passage.overlaps(first_word)) { continue }
+      name = Text(speaker(paragraph.text()))
+      speakers[name_key(name)] = name
+    }
+  }
+
+  speakers.values()
 }
