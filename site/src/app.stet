@@ -1,5 +1,6 @@
 import icons { Icon }
 import site
+import widgets/dialog { ConfirmDialog }
 import widgets/menus { Menu, MenuItem }
 import widgets/shortcuts { Command, Listener }
 import widgets/tabs { Panel, Tabs }
@@ -9,7 +10,7 @@ import ./chart_page { ChartPage }
 import ./desk
 import ./filming_page { FilmingPage }
 import ./item_drawer { ItemDrawer }
-import ./paste_dialog { NewScreenplayDialog }
+import ./paste_dialog { NewScreenplayDialog, ReviseDialog }
 import ./script_page { ScriptPage }
 import ./sheets_page { SheetsPage }
 import ./story_order { FlashbackNotice, StoryOrderDialog }
@@ -32,6 +33,7 @@ const commands = [
 
 var screen = Screen.script
 var is_pasting = false
+var is_revising = false
 
 view Page() {
   var listener = Listener()
@@ -59,8 +61,10 @@ view Page() {
       </Panel>
     </main>
     if @is_pasting { <NewScreenplayDialog on.close={@is_pasting = false}/> }
+    if @is_revising { <ReviseDialog on.close={@is_revising = false}/> }
     <ItemDrawer/>
     <StoryOrderDialog/>
+    <ConfirmDialog/>
     <ToastList/>
     <Tooltips/>
   </div>
@@ -99,6 +103,7 @@ view TopBar() {
           <span class="wide-only">"Screenplay"</span>
         }
         <MenuItem on.click={@is_pasting = true}>"New screenplay…"</MenuItem>
+        <MenuItem on.click={@is_revising = true}>"Revise the text…"</MenuItem>
       </Menu>
     </div>
   </header>

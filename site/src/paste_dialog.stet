@@ -1,8 +1,10 @@
-// Where a screenplay is pasted in.
+// Where a screenplay is pasted in, or revised.
 import uploads { DropZone, FileButton }
-import widgets/dialog { AlertDialog }
+import widgets/dialog { AlertDialog, confirm }
+import widgets/toasts
 import ./desk
 import ./rules/breakdown { Breakdown }
+import ./rules/revision { revise }
 import ./rules/script { Script }
 
 // This outlasts the dialog, so that a stray Escape loses nothing.
@@ -25,6 +27,43 @@ pub view NewScreenplayDialog(on.close) {
     if not desk.is_sample {
       <p class="alert warning">"This takes the place of “{desk.title}” and all its marks."</p>
     }
+  </ScriptForm>
+}
+
+pub view ReviseDialog(on.close) {
+  var text = desk.script.text()
+
+  fn carry_over(script: Script) {
+    revision = revise(desk.breakdown, script)
+    desk.save(revision.breakdown)
+    if not revision.lost.is_empty() {
+      lost = revision.lost.join("; ")
+      toasts.show("These marks went with their words: {lost}.", kind: :warning, duration: 0s)
+    }
+
+    on.close()
+  }
+
+  action cancel() {
+    skip if running
+
+    is_unchanged = @text == desk.script.text()
+    if is_unchanged
+        or await confirm("Discard your edits?", accept: "Discard", decline: "Keep editing") {
+      await on.close()
+    }
+  }
+
+  <ScriptForm
+    title="Revise the text"
+    accept="Use this draft"
+    text={edit @text}
+    on.accept={carry_over(value)}
+    on.close={cancel()}
+  >
+    <p class="muted">
+      "Edit it, or paste a new draft. Your highlights, marks and filming order carry over."
+    </p>
   </ScriptForm>
 }
 

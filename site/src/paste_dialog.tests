@@ -1,5 +1,5 @@
 import test_tabs { css, open_tab }
-import ./steps { open_thaw, thaw }
+import ./steps { open_marked_thaw, open_thaw, thaw }
 
 with test_tabs
 
@@ -35,4 +35,28 @@ test "a text file can be dropped in, but not a PDF" {
   expect tab.has_text(css(".found"), "That file isn't plain text.")
   tab.drop_files("Screenplay text", ["thaw.txt"])
   expect tab.texts(css(".found")) == ["Found 4 scenes."]
+}
+
+test "a new draft keeps the marks that it can, and names the others" {
+  tab = open_marked_thaw()
+  tab.click("Screenplay menu")
+  tab.click("Revise the text…")
+  tab.press_in("Screenplay text", "ctrl+a")
+  tab.paste("Screenplay text", thaw.replace("THAW", "INT. CAR").replace("drenches", "spares"))
+  tab.click("Use this draft")
+  expect tab.texts(css("#scene-3 .note")) == ["Coat torn for good"] and tab.count(css(".note")) == 1
+  expect tab.has_text(css(".toast"), "These marks went with their words: Coat soaked in scene 2.")
+}
+
+test "edits aren't thrown away without asking" {
+  tab = open_thaw()
+  tab.click("Screenplay menu")
+  tab.click("Revise the text…")
+  tab.type("Screenplay text", "INT. CAR")
+  tab.press("escape")
+  tab.click("Keep editing")
+  expect tab.value("Screenplay text") == "INT. CAR"
+  tab.click("Cancel")
+  tab.click("Discard")
+  expect tab.count(css("dialog")) == 0 and tab.count(css(".scene")) == 4
 }

@@ -1,0 +1,119 @@
+// Carries a breakdown over to a new draft of its screenplay.
+import diff
+import ./breakdown { Breakdown, as_written, place_in }
+import ./condition { Change, Passage }
+import ./scenes { Scene, read_scenes }
+import ./script { Script }
+
+// `lost` describes each marked change whose words aren't in the new draft.
+pub data Revision { breakdown: Breakdown, lost: List<Text> }
+
+pub fn revise(earlier: Breakdown, script: Script) -> Revision {
+  (before, after) = (read_scenes(earlier.script), read_scenes(script))
+  moved_to = match_scenes(before, after)
+  var catalog = copy earlier.catalog, lost = List<Text>()
+  for _, edit item in catalog.items {
+    item.added_to = follow_moves(item.added_to, moved_to)
+    item.left_out_of = follow_moves(item.left_out_of, moved_to)
+    for change in replace(edit item.changes, []) {
+      scene = before[change.passage.scene]
+      if moved_to[scene.index] is some(index)
+          and find_again(change.passage, scene, after[index]) is some(passage) {
+        item.changes.push(Change { ..change, passage })
+      } else {
+        lost.push("{item.label} {change.kind.label()} in scene {scene.number}")
+      }
+    }
+  }
+
+  story = carry_story(earlier, moved_to, script)
+  filming = carry_filming(earlier, moved_to, script)
+  Revision { breakdown: Breakdown { script, catalog, story, filming }, lost }
+}
+
+fn follow_moves(scenes: [Size], moved_to: [Size?]) -> List<Size> {
+  scenes.filter_map(scene => try moved_to.get(scene))
+}
+
+// Two scenes may be the same one if they share a heading, or this percentage of their words.
+const least_likeness = 50
+
+// Returns each old scene's index in the new draft, pairing off the most alike first.
+fn match_scenes(before: [Scene], after: [Scene]) -> List<Size?> {
+  var pairs = List<(Int, Size, Size)>()
+  new_words = after.map(scene => Set.of(keys_of(scene)))
+  for was in before {
+    old_words = Set.of(keys_of(was))
+    for now in after {
+      bonus = if was.heading.text == now.heading.text { least_likeness } else { 0 }
+      likeness = percent_shared(old_words, new_words[now.index]) + bonus
+      if likeness >= least_likeness { pairs.push((-likeness, was.index, now.index)) }
+    }
+  }
+
+  var moved_to: List<Size?> = List.filled(before.size, none)
+  for (_, from, to) in pairs.sorted() {
+    if moved_to[from] is none and not moved_to.has(to) { moved_to[from] = to }
+  }
+
+  moved_to
+}
+
+fn percent_shared(one: Set<Text>, other: Set<Text>) -> Int {
+  var in_both = 0
+  for word in one {
+    if other.has(word) { in_both += 1 }
+  }
+
+  100 * in_both / (one.size + other.size - in_both)
+}
+
+fn keys_of(scene: Scene) -> List<Text> {
+  scene.paragraphs.flat_map(paragraph => paragraph.words.map(word => word.key))
+}
+
+fn places_of(scene: Scene) -> List<Passage> {
+  var places = List<Passage>()
+  for index, paragraph in scene.paragraphs {
+    for word in 0..paragraph.words.size { places.push(Passage.word(scene.index, index, word)) }
+  }
+
+  places
+}
+
+// Returns what's left of a passage in the new draft of its scene.
+fn find_again(passage: Passage, before: Scene, after: Scene) -> Passage? {
+  (old_places, new_places) = (places_of(before), places_of(after))
+  kept = diff.items(keys_of(before), keys_of(after)).filter_map(step => {
+    if step is :same(from, to) and old_places[from].overlaps(passage) {
+      new_places[to]
+    } else {
+      none
+    }
+  })
+
+  first = try kept.first()
+  last = try kept.last_where(word => word.paragraph == first.paragraph)
+  Passage { ..first, end: last.end }
+}
+
+// The story follows the new draft, except that each flashback stays where it had been placed.
+fn carry_story(earlier: Breakdown, moved_to: [Size?], script: Script) -> List<Size> {
+  placed = diff.items(as_written(earlier.script), earlier.story)
+    .filter_map(step => if step is :added(at) { moved_to[earlier.story[at]] } else { none })
+  survivors = follow_moves(earlier.story, moved_to)
+  var story = as_written(script).filter(scene => not placed.has(scene))
+  for at, scene in survivors {
+    if not placed.has(scene) { continue }
+    story.insert(if at == 0 { 0 } else { place_in(story, survivors[at - 1]) + 1 }, scene)
+  }
+
+  story
+}
+
+// Once there's a schedule, new scenes go at the end of it.
+fn carry_filming(earlier: Breakdown, moved_to: [Size?], script: Script) -> List<Size> {
+  if earlier.filming == as_written(earlier.script) { return as_written(script) }
+  scheduled = follow_moves(earlier.filming, moved_to)
+  scheduled + as_written(script).filter(scene => not scheduled.has(scene))
+}
