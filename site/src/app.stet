@@ -1,7 +1,6 @@
 import icons { Icon }
 import site
 import widgets/dialog { ConfirmDialog }
-import widgets/menus { Menu, MenuItem }
 import widgets/shortcuts { Command, Listener }
 import widgets/tabs { Panel, Tabs }
 import widgets/toasts { ToastList }
@@ -10,7 +9,7 @@ import ./chart_page { ChartPage }
 import ./desk
 import ./filming_page { FilmingPage }
 import ./item_drawer { ItemDrawer }
-import ./paste_dialog { NewScreenplayDialog, ReviseDialog }
+import ./screenplay_menu { ScreenplayDialogs, ScreenplayMenu, ask_for_screenplay }
 import ./script_page { ScriptPage }
 import ./sheets_page { SheetsPage }
 import ./story_order { FlashbackNotice, StoryOrderDialog }
@@ -32,8 +31,6 @@ const commands = [
 ]
 
 var screen = Screen.script
-var is_pasting = false
-var is_revising = false
 
 view Page() {
   var listener = Listener()
@@ -60,8 +57,7 @@ view Page() {
         }
       </Panel>
     </main>
-    if @is_pasting { <NewScreenplayDialog on.close={@is_pasting = false}/> }
-    if @is_revising { <ReviseDialog on.close={@is_revising = false}/> }
+    <ScreenplayDialogs/>
     <ItemDrawer/>
     <StoryOrderDialog/>
     <ConfirmDialog/>
@@ -97,14 +93,7 @@ view TopBar() {
       >
         <Icon name={icons.redo_2}/>
       </button>
-      <Menu aria-label="Screenplay menu">
-        view label() {
-          <Icon name={icons.folder_open}/>
-          <span class="wide-only">"Screenplay"</span>
-        }
-        <MenuItem on.click={@is_pasting = true}>"New screenplay…"</MenuItem>
-        <MenuItem on.click={@is_revising = true}>"Revise the text…"</MenuItem>
-      </Menu>
+      <ScreenplayMenu/>
     </div>
   </header>
 }
@@ -144,7 +133,7 @@ view Welcome() {
         <strong>"Find the spares before you ruin the original. "</strong>
         "This sample is marked up already, so try anything on it."
       </p>
-      <button class="primary" on.click={@is_pasting = true}>
+      <button class="primary" on.click={ask_for_screenplay()}>
         <Icon name={icons.clipboard_paste}/>
         "Paste your screenplay"
       </button>

@@ -24,10 +24,14 @@ pub view NewScreenplayDialog(on.close) {
     on.accept={start(value)}
     on.close={on.close()}
   >
-    if not desk.is_sample {
-      <p class="alert warning">"This takes the place of “{desk.title}” and all its marks."</p>
-    }
+    <ReplacementWarning/>
   </ScriptForm>
+}
+
+pub view ReplacementWarning() {
+  if not desk.is_sample {
+    <p class="alert warning">"This takes the place of “{desk.title}” and all its marks."</p>
+  }
 }
 
 pub view ReviseDialog(on.close) {

@@ -1,0 +1,32 @@
+import test_tabs { css, open_tab }
+import ./steps { open_marked_thaw, open_thaw }
+
+with test_tabs
+
+test "a saved copy opens in another browser, but a damaged one changes nothing" {
+  tab = open_marked_thaw()
+  tab.click("Screenplay menu")
+  tab.click("Save a copy")
+  saved = tab.downloads()[0]
+  expect saved.name == "THAW.breakdown.json"
+
+  other = open_tab("/", browser: "laptop")
+  other.add_file("cut.json", "application/json", saved.body[..100])
+  other.add_file("whole.json", "application/json", saved.body)
+  other.click("Screenplay menu")
+  other.click("Open a saved copy…")
+  other.drop_files(css(".drop-zone"), ["cut.json"])
+  expect other.is_visible("That file isn't a saved breakdown.") and other.count(css(".scene")) == 8
+  other.drop_files(css(".drop-zone"), ["whole.json"])
+  expect other.texts(css(".note")) == ["Coat soaked", "Coat torn for good"]
+}
+
+test "the sample replaces someone's work only if they agree" {
+  tab = open_thaw()
+  for (answer, title) in [("Cancel", "THAW"), ("Replace", "THE LAST FERRY")] {
+    tab.click("Screenplay menu")
+    tab.click("Open the sample")
+    tab.click(answer)
+    expect tab.texts(css("h1")) == [title]
+  }
+}
