@@ -8,6 +8,8 @@
 
 .chart :global(td.scene-cell) { padding: 0.6rem 1px }
 
+.chart button { width: max-content; max-width: min(14rem, 30vw) }
+
 .bar { height: 0.7rem; border-radius: 2px; background: var(--highlight) }
 
 .band { position: relative; display: flex; min-width: 4.5rem; min-height: 1.8rem; font-size: 0.75rem; line-height: 1.1 }

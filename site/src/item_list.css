@@ -33,6 +33,10 @@ h2 { margin-bottom: 0.2rem; padding-inline: 0.4rem }
 form { display: grid; grid-template-columns: minmax(0, 1fr) auto auto; gap: 0.3rem }
 form small { grid-column: 1 / -1 }
 
+@media (width < 62rem) {
+  .beside { display: none }
+}
+
 @media screen and (width >= 62rem) {
   aside {
     position: sticky;

@@ -10,13 +10,7 @@ import ./rules/words { name_key }
 
 pub view ItemList() {
   <aside aria-label="Items">
-    <p class="help">
-      <Icon name={icons.highlighter}/>
-      <span>
-        <strong>"Click a word, or drag across several,"</strong>
-        " to highlight an item or mark a change to one."
-      </span>
-    </p>
+    <div class="beside"><Help/></div>
     <Speakers/>
     for category in Category.all {
       threads = desk.report.threads.filter(thread => thread.item.category == category)
@@ -28,6 +22,16 @@ pub view ItemList() {
     }
     <AddForm/>
   </aside>
+}
+
+pub view Help() {
+  <p class="help">
+    <Icon name={icons.highlighter}/>
+    <span>
+      <strong>"Click a word, or drag across several,"</strong>
+      " to highlight an item or mark a change to one."
+    </span>
+  </p>
 }
 
 view Speakers() {

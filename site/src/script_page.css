@@ -61,8 +61,12 @@ mark.left-out { background: none; box-shadow: inset 0 0 0 1.5px var(--highlight)
 
 .notes { display: grid; align-content: start; gap: 0.25rem; margin: 0; padding: 0; list-style: none }
 
+@media (width >= 62rem) {
+  .above { display: none }
+}
+
 @media (width < 62rem) {
-  .marking { grid-template-columns: minmax(0, 1fr) }
+  .marking { grid-template-columns: minmax(0, 1fr); gap: 1rem }
 }
 
 @media (width < 46rem) {

@@ -1,7 +1,7 @@
 // The screenplay, set out as on paper, with its highlights.
 import ./changes { ChangeNote }
 import ./desk
-import ./item_list { ItemList }
+import ./item_list { Help, ItemList }
 import ./pen_box { PenBox }
 import ./picking { highlight_id, pick }
 import ./rules/condition { Passage }
@@ -12,6 +12,7 @@ import ./rules/scenes { Paragraph, Scene }
 
 pub view ScriptPage() {
   <div class="marking">
+    <div class="above"><Help/></div>
     <Screenplay/>
     <ItemList/>
   </div>
