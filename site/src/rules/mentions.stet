@@ -6,7 +6,10 @@ import ./words { Word, phrase_key }
 
 pub data Mention { item: Int, passage: Passage }
 
-data Name { item: Int, key: Text, word_count: Size }
+data Name { item: Int, key: Text, word_count: Size, needs_capital: Bool }
+
+// Without a capital these are everyday words, and don't call anyone to the set.
+const everyday_names = "art bill bob chase dawn don faith frank grace guy hope jack joy mark may pat ray rob rose sue will"
 
 // Returns each scene's mentions, in reading order.
 pub fn find_mentions(scenes: [Scene], catalog: Catalog) -> List<List<Mention>> {
@@ -20,7 +23,10 @@ fn names_by_first_word(catalog: Catalog) -> Map<Text, List<Name>> {
     for written in item.names {
       (parts, _) = words.split(written)
       first = parts.first() else continue
-      name = Name { item: id, key: phrase_key(parts), word_count: parts.size }
+      key = phrase_key(parts)
+      needs_capital =
+        item.category == :cast and written != key and everyday_names.split(' ').any(it => it == key)
+      name = Name { item: id, key, word_count: parts.size, needs_capital }
       names.get_or_insert(first.key, []).push(name)
     }
   }
@@ -50,5 +56,6 @@ fn mentions_in(scene: Scene, names: Map<Text, List<Name>>) -> List<Mention> {
 fn longest_match(text: [Word], candidates: [Name]) -> Name? {
   candidates
     .filter(name => phrase_key(text.first_items(name.word_count)) == name.key)
+    .filter(name => not name.needs_capital or text[0].text != name.key)
     .max_by(name => name.word_count)
 }

@@ -1,10 +1,11 @@
+import ./items { Category }
 import ./scenes { read_scenes }
 import ./script { Script }
 
 // Makes an item of each name, and returns the words that mention them, each after its item's id.
-fn found_in(action: Str, names: [Str]) -> List<Text> {
+fn found_in(action: Str, names: [Str], category: Category = :prop) -> List<Text> {
   var catalog = Catalog {}
-  for name in names { catalog.add(name, :prop) }
+  for name in names { catalog.add(name, category) }
   scenes = read_scenes(Script.read("INT. HUT\n{action}"))
   find_mentions(scenes, catalog)[0].map(mention => {
     at = mention.passage
@@ -18,6 +19,12 @@ test "a name is found in any case, and as a possessive, but not inside a word" {
 
 test "a name is found across a line break, but not across a sentence's end" {
   expect found_in("A red\ncoat. She sees red. Coat off. Red", ["red coat"]) == ["1 red coat"]
+}
+
+test "Will isn't in every sentence that has a will, though the ferryman needs no capital" {
+  expect found_in("Will will pay the ferryman.", ["WILL", "FERRYMAN"], category: :cast)
+    == ["1 Will", "2 ferryman"]
+  expect found_in("She reads the will.", ["WILL"]) == ["1 will"]
 }
 
 test "the longest name wins" {
