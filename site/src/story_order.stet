@@ -3,6 +3,7 @@ import icons { Icon }
 import widgets/dialog { Dialog }
 import ./desk
 import ./rules/breakdown { as_written }
+import ./rules/guesses { unplaced_flashback }
 import ./stripboard { Stripboard }
 
 var is_open = false
@@ -15,14 +16,11 @@ pub view StoryOrderButton() {
 
 // A flashback that's left where it's written would show damage that hasn't happened yet.
 pub view FlashbackNotice() {
-  if not @is_as_written { return }
-
-  flashback = desk.scenes.first_where(it => it.index > 0 and it.heading.text.contains("FLASHBACK"))
-    else return
+  flashback = unplaced_flashback(desk.scenes, desk.breakdown.story) else return
 
   <div class="notice">
     <p>
-      "Scene {flashback.number} is a flashback. Say when it happens, so that things look as they did then."
+      "Scene {desk.number_of(flashback)} is a flashback. Say when it happens, so that things look as they did then."
     </p>
     <StoryOrderButton/>
   </div>

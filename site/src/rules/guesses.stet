@@ -1,4 +1,5 @@
 // Guesses that save some clicks. None of them marks anything until a person agrees.
+import ./breakdown { place_in }
 import ./condition { Kind, Passage }
 import ./items { Catalog }
 import ./mentions { Mention }
@@ -47,4 +48,20 @@ pub fn unmarked_speakers(scenes: [Scene], mentions: [List<Mention>]) -> List<Tex
   }
 
   speakers.values()
+}
+
+// The first flashback that still comes after the scene which leads into it.
+pub fn unplaced_flashback(scenes: [Scene], story: [Size]) -> Size? {
+  for index in 1..scenes.size {
+    goes_back = is_flashback(scenes[index]) and not is_flashback(scenes[index - 1])
+    if goes_back and place_in(story, index) > place_in(story, index - 1) { return index }
+  }
+
+  none
+}
+
+fn is_flashback(scene: Scene) -> Bool {
+  keys = scene.paragraphs[0].words.map(word => word.key)
+  keys.has("flashback")
+    and not name_key(scene.heading.text).replace(" of ", " ").contains("end flashback")
 }
