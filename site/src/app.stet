@@ -32,6 +32,11 @@ const commands = [
 
 var screen = Screen.script
 
+fn go_to(chosen: Screen) {
+  @screen = chosen
+  Window.scroll_to("app")
+}
+
 view Page() {
   var listener = Listener()
 
@@ -57,7 +62,7 @@ view Page() {
         }
       </Panel>
     </main>
-    <ScreenplayDialogs/>
+    <ScreenplayDialogs on.start={go_to(:script)}/>
     <ItemDrawer/>
     <StoryOrderDialog/>
     <ConfirmDialog/>
@@ -101,18 +106,13 @@ view TopBar() {
 view ScreenTabs() {
   live spares = desk.report.spare_count()
 
-  fn show(chosen: Screen) {
-    @screen = chosen
-    Window.scroll_to("app")
-  }
-
   <Tabs
     id="screens"
     class="screens"
     aria-label="Screens"
     items={Screen.all}
     selected={@screen}
-    on.select={show(value)}
+    on.select={go_to(value)}
   >
     view label(tab) {
       {tab.label}

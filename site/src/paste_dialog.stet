@@ -10,10 +10,11 @@ import ./rules/script { Script }
 // This outlasts the dialog, so that a stray Escape loses nothing.
 var draft = ""
 
-pub view NewScreenplayDialog(on.close) {
+pub view NewScreenplayDialog(on.start, on.close) {
   fn start(script: Script) {
     desk.save(Breakdown(script))
     @draft = ""
+    on.start()
     on.close()
   }
 

@@ -1,5 +1,5 @@
 import test_tabs { css, open_tab }
-import ./steps { open_marked_thaw, open_thaw, thaw }
+import ./steps { open_marked_thaw, open_thaw, paste_screenplay, show, thaw }
 
 with test_tabs
 
@@ -14,6 +14,13 @@ test "a pasted screenplay is split at its headings" {
   tab.click("New screenplay…")
   expect tab.value("Screenplay text") == ""
   expect tab.has_text(css("dialog"), "This takes the place of “THAW” and all its marks.")
+}
+
+test "a new screenplay is shown from its start, with any lines that are in no scene" {
+  tab = open_tab("/")
+  show(tab, each("Continuity", "Filming", "Sheets"))
+  paste_screenplay(tab, "FROST\nOVER BLACK, a wolf.\nINT. CAVE")
+  expect tab.texts(css(".front p")) == ["OVER BLACK, a wolf."]
 }
 
 test "text with no headings is refused, and is still there after an Escape" {

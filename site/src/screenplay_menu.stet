@@ -32,11 +32,12 @@ pub view ScreenplayMenu() {
   </Menu>
 }
 
-pub view ScreenplayDialogs() {
+// `on.start` is called when a new screenplay has been pasted.
+pub view ScreenplayDialogs(on.start) {
   current = @errand else return
 
   match current {
-    :paste => <NewScreenplayDialog on.close={@errand = none}/>
+    :paste => <NewScreenplayDialog on.start={on.start()} on.close={@errand = none}/>
     :revise => <ReviseDialog on.close={@errand = none}/>
     :open => <OpenDialog/>
   }

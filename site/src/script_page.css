@@ -9,6 +9,9 @@
   font: 1rem/1.5 var(--font-script);
 }
 
+.front { margin: 0 0 2rem; padding-inline-start: 4.25rem; color: var(--muted-foreground); overflow-wrap: anywhere }
+.front small { font-family: var(--font-sans) }
+
 .scene {
   position: relative;
   padding-inline-start: 4.25rem;
@@ -71,7 +74,7 @@ mark.left-out { background: none; box-shadow: inset 0 0 0 1.5px var(--highlight)
 
 @media (width < 46rem) {
   .script { padding-block: 1.5rem; font-size: 0.9rem }
-  .scene { padding-inline-start: 2.5rem }
+  .scene, .front { padding-inline-start: 2.5rem }
   .scene-number { width: 1.9rem }
   .line { display: block }
   .notes { margin-top: 0.4rem }

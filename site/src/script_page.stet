@@ -20,6 +20,7 @@ pub view ScriptPage() {
 
 view Screenplay() {
   <article class="script" aria-label="Screenplay">
+    <FrontMatter/>
     for scene in desk.scenes {
       <section class="scene" id="scene-{scene.index}" aria-label="Scene {scene.number}">
         <span class="scene-number">{scene.number}</span>
@@ -32,6 +33,17 @@ view Screenplay() {
   if picking.picked is some(passage) and not picking.is_stroking {
     <PenBox key={passage} passage={passage}/>
   }
+}
+
+// The top bar has the title, so this shows only if there's more than that.
+view FrontMatter() {
+  lines = desk.script.front.filter(line => not line.is_blank() and not line.contains(desk.title))
+
+  if lines.is_empty() { return }
+  <div class="front">
+    <small class="eyebrow">"Before the first heading, and so on no sheet"</small>
+    for at, line in lines key at { <p>{line}</p> }
+  </div>
 }
 
 view Line(scene: Size, index: Size, paragraph: Paragraph) {
