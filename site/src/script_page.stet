@@ -51,6 +51,10 @@ view Line(scene: Size, index: Size, paragraph: Paragraph) {
   live changes = desk.catalog.changes_at(scene, index)
   live marked = @changes.map(((_, change)) => change.passage)
 
+  // Only the line that has the picked words needs to be drawn again.
+  live has_pick = picking.picked?.scene == scene and picking.picked?.paragraph == index
+  live picked = if @has_pick { picking.picked } else { none }
+
   <div class="line {paragraph.style.name}">
     <p>
       for run in runs(paragraph.words.size, @mentions) {
@@ -58,10 +62,10 @@ view Line(scene: Size, index: Size, paragraph: Paragraph) {
         {paragraph.words[run.start].before}
         if run.mention is some(mention) {
           <Highlight mention={mention}>
-            <Words paragraph={paragraph} passage={passage} marked={@marked}/>
+            <Words paragraph={paragraph} passage={passage} marked={@marked} picked={@picked}/>
           </Highlight>
         } else {
-          <Words paragraph={paragraph} passage={passage} marked={@marked}/>
+          <Words paragraph={paragraph} passage={passage} marked={@marked} picked={@picked}/>
         }
       }
       {paragraph.ending}
@@ -93,19 +97,20 @@ view Highlight(mention: Mention, children: view()) {
 }
 
 // `marked` has the passages where something changes.
-view Words(paragraph: Paragraph, passage: Passage, marked: [Passage]) {
+view Words(paragraph: Paragraph, passage: Passage, marked: [Passage], picked: Passage?) {
   for at in passage.start..passage.end {
     here = Passage.word(passage.scene, passage.paragraph, at)
-    is_picked = picking.picked?.overlaps(here) else false
+    is_picked = picked?.overlaps(here) else false
     if at > passage.start { {paragraph.words[at].before} }
     <span
       class="word"
+      role="presentation"
       class.marked={marked.any(other => other.overlaps(here))}
       class.hint={
         paragraph.style == :action and kind_suggested_by(paragraph.words[at].key) is not none
       }
       class.picked={is_picked}
-      class.last-picked={is_picked and picking.picked?.end == here.end}
+      class.last-picked={is_picked and picked?.end == here.end}
       on.click={pick(here)}
       on.pointerdown={if event.button == 0 { picking.begin_stroke(here) }}
       on.pointerenter={picking.stroke_over(here)}
