@@ -42,6 +42,11 @@ pub fn Change.text(self) -> Text {
   if @is_permanent and @kind.leaves_a_choice() { "{@kind.label()} for good" } else { @kind.label() }
 }
 
+// A scene's changes happen in the order that they're read in. On the same word, a cleaning is last.
+pub fn Change.place_in_scene(self) -> (Size, Size, Bool) {
+  (@passage.paragraph, @passage.start, @kind == :cleaned)
+}
+
 pub fn Change.repeats(self, other: Change) -> Bool {
   @kind == other.kind and @passage.overlaps(other.passage)
 }
@@ -49,10 +54,8 @@ pub fn Change.repeats(self, other: Change) -> Bool {
 // `time` is the place of the change's scene in the story, counting from 0.
 pub data Event { time: Int, change: Change }
 
-// Changes in one scene happen in the order that they're read in.
 fn Event.comes_before(self, other: Event) -> Bool {
-  (here, there) = (@change.passage, other.change.passage)
-  (@time, here.paragraph, here.start) < (other.time, there.paragraph, there.start)
+  (@time, @change.place_in_scene()) < (other.time, other.change.place_in_scene())
 }
 
 // Returns the damage that shows as the scene at `time` begins. The events may be in any order.

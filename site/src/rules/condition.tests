@@ -31,7 +31,7 @@ test "tears are counted, and nothing else matters once an item is destroyed" {
 test "changes in one scene happen in reading order" {
   expect story([event(0, :cleaned, word: 9), event(0, :soaked, word: 2)])[1] == "intact"
   expect story([event(0, :soaked, paragraph: 2), event(0, :cleaned, word: 9)])[1] == "soaked"
-  expect story([event(0, :soaked), event(0, :cleaned)])[1] == "soaked"
+  expect story([event(0, :soaked), event(0, :cleaned)])[1] == "intact"
 }
 
 test "the severity is that of the worst damage" {

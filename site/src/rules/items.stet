@@ -136,7 +136,7 @@ pub fn Catalog.changes_at(self, scene: Size, paragraph: Size) -> List<(Int, Chan
     }
   }
 
-  found.sorted_by(((_, change)) => change.passage.start)
+  found.sorted_by(((_, change)) => change.place_in_scene())
 }
 
 // The ids of the items on a scene's sheet. `named` has an id for each time that the scene names

@@ -52,7 +52,7 @@ pub fn Need.notes(self, scenes: [Scene]) -> List<Text> {
 
   changes = @item.changes
     .filter(change => change.passage.scene == @appearance.scene)
-    .sorted_by(change => (change.passage.paragraph, change.passage.start))
+    .sorted_by(change => change.place_in_scene())
   if not changes.is_empty() {
     notes.push("Gets {changes.map(change => change.text()).join(", then ")} in this scene.")
   }
