@@ -11,7 +11,7 @@ pub view ChangeForm(passage: Passage, words: [Word], on.done) {
   var chosen_permanence: Bool? = none
 
   // An actor's injuries are make-up, so they aren't permanent unless someone says so.
-  live is_cast = desk.catalog.items.get(@item_id else 0)?.category == :cast
+  live is_cast = desk.catalog.item(@item_id)?.category == :cast
   live is_permanent = if @kind.leaves_a_choice() {
     @chosen_permanence else (@kind.lasts and not @is_cast)
   } else {
@@ -57,7 +57,7 @@ pub view ChangeForm(passage: Passage, words: [Word], on.done) {
 }
 
 pub view ChangeNote(item_id: Int, change: Change) {
-  item = desk.catalog.items.get(item_id) else return
+  item = desk.catalog.item(item_id) else return
 
   <li class="note" class.permanent={change.is_permanent}>
     <span>

@@ -14,7 +14,7 @@ pub fn open(id: Int) { @open_id = id }
 
 fn close() { @open_id = none }
 
-live open_thread = desk.report.thread(@open_id else 0)
+live open_thread = desk.report.thread(@open_id)
 
 // Otherwise the drawer would spring open again when Undo brought the item back.
 task close_when_the_item_goes {

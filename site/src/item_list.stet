@@ -66,7 +66,7 @@ view ItemRow(thread: Thread) {
 view AddForm() {
   var name = ""
   var category = Category.prop
-  live owner = desk.catalog.items.get(desk.catalog.owner_of(@name) else 0)
+  live owner = desk.catalog.item(desk.catalog.owner_of(@name))
 
   fn add() {
     desk.change_catalog(catalog => catalog.add(@name, @category))

@@ -52,7 +52,7 @@ pub view ItemPicker(label: Str, except: Int? = none, on.pick: Int) {
     }
   >
     view row(id) {
-      if desk.catalog.items.get(id) is some(item) { <ItemName item={item}/> }
+      if desk.catalog.item(id) is some(item) { <ItemName item={item}/> }
     }
   </Combobox>
 }

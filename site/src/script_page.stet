@@ -80,7 +80,7 @@ view Line(scene: Size, index: Size, paragraph: Paragraph) {
 
 // A click reaches the word first and then this, so it's the whole name that ends up picked.
 view Highlight(mention: Mention, children: view()) {
-  item = desk.catalog.items.get(mention.item) else return
+  item = desk.catalog.item(mention.item) else return
 
   <mark
     id={highlight_id(mention.passage)}

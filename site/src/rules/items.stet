@@ -83,6 +83,8 @@ pub fn Item.joined(self, named_in: [Size], other: Item, other_named_in: [Size]) 
 // The items by their ids. No name belongs to two of them.
 pub data Catalog is Json { items: Map<Int, Item> = Map() }
 
+pub fn Catalog.item(self, id: Int?) -> read Item? { @items.get(try id) }
+
 pub fn Catalog.owner_of(self, name: Str) -> Int? {
   key = name_key(name)
   for id, item in @items {

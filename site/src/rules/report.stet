@@ -60,7 +60,7 @@ pub fn Need.notes(self, scenes: [Scene]) -> List<Text> {
   notes
 }
 
-pub fn Report.thread(self, id: Int) -> Thread? { @threads.first_where(thread => thread.id == id) }
+pub fn Report.thread(self, id: Int?) -> Thread? { @threads.first_where(thread => thread.id == id) }
 
 pub fn Report.spare_count(self) -> Int { @threads.sum(thread => thread.spare_count()) }
 
