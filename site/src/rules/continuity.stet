@@ -35,6 +35,7 @@ pub fn follow(changes: [Change], shots: [Size], story: [Size]) -> List<Appearanc
   // The condition depends on the story alone, whatever else is filmed before or after.
   claim every shot in result {
     shot.opening == condition_at(events_of(changes, story), place_in(story, shot.scene))
+      and shot.closing == condition_at(events_of(changes, story), place_in(story, shot.scene) + 1)
   }
 
   // A spare is called for just when a scene comes before a permanent change that's been filmed.
@@ -52,12 +53,28 @@ pub fn follow(changes: [Change], shots: [Size], story: [Size]) -> List<Appearanc
     }
   }
 
+  // A scene goes on to the next spare only when each copy before that has been ruined for it.
+  claim every later, shot in result {
+    every passed in 0..shot.spare {
+      any earlier in 0..later {
+        result[earlier].spare == passed and is_spoiled(changes, story, shots[earlier], shot.scene)
+      }
+    }
+  }
+
   events = events_of(changes, story)
   permanent = events.filter(event => event.change.is_permanent)
   ruins = permanent.map(event => event.time)
   times = shots.map(scene => place_in(story, scene))
   copies = assign_copies(times, ruins)
-  List.filled_by(shots.size, at => {
+  prove every later in 0..shots.size {
+    every earlier in 0..later {
+      spoils(ruins, times[earlier], times[later])
+        == is_spoiled(changes, story, shots[earlier], shots[later])
+    }
+  }
+
+  appearances = List.filled_by(shots.size, at => {
     spoiler = spoiler_of(at, times, ruins, copies)
     Appearance {
       scene: shots[at],
@@ -70,6 +87,9 @@ pub fn follow(changes: [Change], shots: [Size], story: [Size]) -> List<Appearanc
       }),
     }
   })
+
+  prove every at in 0..shots.size { appearances[at].spare == copies[at] }
+  appearances
 }
 
 // The first shot to spoil the copy that comes before the one which the shot `at` uses.

@@ -30,6 +30,9 @@ pub fn Item.is_needed(self, scene: Size, is_named: Bool) -> Bool {
   // Nothing that a scene names is missed, unless someone has chosen to leave it out.
   claim if is_named and not @left_out_of.has(scene) { result }
 
+  // Nothing is called for without a reason.
+  claim if result { is_named or @added_to.has(scene) or @changes_in(scene) }
+
   // Nothing is torn in a scene that doesn't have it.
   claim every change in @changes {
     if change.passage.scene == scene { result }
