@@ -46,6 +46,7 @@ pub fn assign_copies(shots: [Int], ruins: [Int]) -> List<Size> {
   // `furthest` has the latest time that each copy has been filmed at.
   var copies = List<Size>(), furthest = List<Int>()
   for at, time in shots {
+    // Both promises hold for the shots so far, and `furthest` is true to those shots.
     invariant can_be_filmed(shots[..at], ruins, copies)
     invariant wastes_nothing(shots[..at], ruins, copies)
     invariant every shot in 0..at {
@@ -102,7 +103,6 @@ proof fn stock_covers(
   claim copies[shot] < stock.size
 
   rest = stock.filter(used => used != rival[shot])
-  prove rest.size < stock.size
   prove every earlier in 0..shot {
     if spoils(ruins, shots[earlier], shots[shot]) { copies[earlier] < rest.size }
   } by {
