@@ -14,6 +14,7 @@ test "the chart shows the same conditions in either order" {
   // Fog is in scenes 2 and 7, which are the third and seventh in the story.
   fog = List.filled_by(8, at => tab.count(css("tbody tr:nth-child(9) > :nth-child({at + 2}) .bar")))
   expect fog == [0, 0, 1, 0, 0, 0, 1, 0]
+  expect tab.texts(css(".band .destroyed")) == ["→ destroyed"]
   tab.click("Filming order")
   expect tab.texts(css("thead th"))[1..9] == [2, 7, 3, 6, 4, 1, 8, 5].map(n => "Scene {n}")
   expect tab.texts(letter).join("|")

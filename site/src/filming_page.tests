@@ -64,3 +64,13 @@ test "grouping by location brings the hut's scenes together, at the cost of a sp
   expect tab.texts(css(".strip-number")) == ["1", "4", "2", "3"]
     and tab.is_visible("1 spare needed")
 }
+
+test "as the story goes, the flashback is filmed first, and each strip keeps its color" {
+  tab = open_tab("/")
+  show(tab, "Filming")
+  tab.click("As the story goes")
+  expect tab.texts(css(".strip-number")) == ["5", "1", "2", "3", "4", "6", "7", "8"]
+  expect tab.is_visible("No spares needed")
+  expect tab.texts(css(".night .strip-number")) == ["5", "3", "4", "6"]
+  expect tab.texts(css(".exterior .strip-number")) == ["2", "3", "7"]
+}

@@ -1,4 +1,4 @@
-import test_tabs { css }
+import test_tabs { css, open_tab }
 import ./steps { highlight, mark_change, open_item, open_marked_thaw, open_thaw, pick_item }
 
 with test_tabs
@@ -54,4 +54,20 @@ test "a deleted item takes its marks with it, and Undo brings them back" {
   expect tab.count(css("mark.costume, .note, dialog")) == 0
   tab.click("Undo")
   expect tab.count(css(".note")) == 2 and tab.count(css("dialog")) == 0
+}
+
+// The letter is only talked of in scene 8, and the fog is in 2 and 7. Scene 5 is a flashback.
+test "a join doesn't bring back a scene that was left out" {
+  tab = open_tab("/")
+  open_item(tab, "Letter")
+  pick_item(tab, "Join with an item that's the same thing…", "fog")
+  expect tab.texts(css(".journey li:has(:checked) b")) == ["5", "1", "2", "3", "4", "6", "7"]
+}
+
+test "a name that's still being typed is kept when the drawer is closed" {
+  tab = open_marked_thaw()
+  open_item(tab, "Coat")
+  tab.type("Names in the screenplay", "branch")
+  tab.click("Close")
+  expect tab.texts(css("#scene-2 mark")) == ["branch", "coat"]
 }
