@@ -40,8 +40,6 @@ p { margin: 0 }
   white-space: nowrap;
 }
 
-#pen-box { width: auto; max-width: none; padding: 0.35rem; border: 1px solid var(--input) }
-
 /* A small heading over a group of controls or a list. */
 .eyebrow {
   margin: 0;

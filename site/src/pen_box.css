@@ -1,4 +1,4 @@
-#pens { width: min(23rem, 100vw - 1.5rem); outline: none }
+#pens { width: min(23rem, 100vw - 1.5rem); padding: 0.4rem; border: 1px solid var(--input); outline: none }
 
 header { display: flex; align-items: center; gap: 0.25rem; padding: 0.25rem 0.25rem 0.5rem }
 header button { max-width: 6.5rem; overflow: hidden; color: var(--muted-foreground); font-weight: 400 }
