@@ -24,3 +24,12 @@ test "the page says so if what was saved can't be read" {
   tab.reload()
   expect tab.is_visible("The breakdown that was saved here can't be read.")
 }
+
+const old_work: Str = embed "saved_in_version_1/church.json"
+
+test "work that version 1 left in the browser opens with its marks on the same words" {
+  tab = open_tab("/")
+  tab.store(:unsent, "breakdown", old_work)
+  tab.reload()
+  expect tab.texts(css(".marked")) == ["explodes", "burns", "cracks"]
+}

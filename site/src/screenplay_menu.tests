@@ -1,5 +1,5 @@
 import test_tabs { css, open_tab }
-import ./steps { open_marked_thaw, open_thaw }
+import ./steps { open_marked_thaw, open_thaw, show }
 
 with test_tabs
 
@@ -29,4 +29,19 @@ test "the sample replaces someone's work only if they agree" {
     tab.click(answer)
     expect tab.texts(css("h1")) == [title]
   }
+}
+
+const old_copy: [u8] = embed "saved_in_version_1/flat.json"
+
+test "a copy that version 1 saved opens with its mark on the same word" {
+  tab = open_tab("/")
+  tab.add_file("flat.json", "application/json", old_copy)
+  tab.click("Screenplay menu")
+  tab.click("Open a saved copy…")
+  tab.drop_files(css(".drop-zone"), ["flat.json"])
+  if each(false, true) { tab.reload() }
+  expect tab.texts(css(".marked")) == ["drops"]
+  expect tab.texts(css(".line:has(.marked) .note")) == ["Cake destroyed"]
+  show(tab, "Sheets")
+  expect tab.texts(css(".need p")) == ["Cake intact → destroyed"]
 }

@@ -2,6 +2,7 @@
 import json { Json }
 import ./items { Catalog }
 import ./script { Script }
+import ./version_1 { BreakdownV1 }
 
 // `story` and `filming` each have every scene's index once. They differ from the script's order by
 // its flashbacks, and by the schedule.
@@ -12,7 +13,11 @@ pub data Breakdown { script: Script, catalog: Catalog, story: List<Size>, filmin
       (_, item) => item.changes.all(it => it.passage.scene < script.scenes.size)
     )
 
-pub Breakdown is Json { is_saved = true }
+pub Breakdown is Json {
+  is_saved = true
+  version = 2
+  fn upgrade(take old: BreakdownV1) -> Breakdown { old.upgraded() }
+}
 
 pub fn Breakdown.new(script: Script) -> Breakdown {
   Breakdown { script, catalog: Catalog {}, story: as_written(script), filming: as_written(script) }

@@ -72,7 +72,7 @@ fn keys_of(scene: Scene) -> List<Text> {
   scene.paragraphs.flat_map(paragraph => paragraph.words.map(word => word.key))
 }
 
-fn places_of(scene: Scene) -> List<Passage> {
+pub fn places_of(scene: Scene) -> List<Passage> {
   var places = List<Passage>()
   for index, paragraph in scene.paragraphs {
     for word in 0..paragraph.words.size { places.push(Passage.word(scene.index, index, word)) }
@@ -92,8 +92,13 @@ fn find_again(passage: Passage, before: Scene, after: Scene) -> Passage? {
     }
   })
 
-  first = try kept.first()
-  last = try kept.last_where(word => word.paragraph == first.paragraph)
+  first_stretch(kept)
+}
+
+// The passage from the first of these words to the last of them that's in the same paragraph.
+pub fn first_stretch(places: [Passage]) -> Passage? {
+  first = try places.first()
+  last = try places.last_where(it => (it.scene, it.paragraph) == (first.scene, first.paragraph))
   Passage { ..first, end: last.end }
 }
 

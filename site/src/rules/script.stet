@@ -9,11 +9,15 @@ pub data Script is Json { front: List<Text>, scenes: List<List<Text>> }
 
 pub fn Script.read(text: Str) -> Script {
   plain = text.replace("\u{feff}", "").replace("\r\n", "\n").replace("\r", "\n")
-  (front, scenes) = split_before(plain.lines().map(line => Text(line)), line => is_heading(line))
+  Script.split(plain.lines().map(line => Text(line)))
+}
+
+pub fn Script.split(lines: [Text]) -> Script {
+  (front, scenes) = split_before(lines, line => is_heading(line))
   Script { front, scenes }
 }
 
-fn is_heading(line: Str) -> Bool { Heading.read(line) is not none }
+pub fn is_heading(line: Str) -> Bool { Heading.read(line) is not none }
 
 // Returns the lines that come before any scene, and then each scene's.
 fn split_before(

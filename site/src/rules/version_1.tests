@@ -1,0 +1,90 @@
+import random
+
+// Each % becomes a word that's nowhere else in the screenplay.
+table Line        | text: Str                        | began_scene: Bool {
+  heading         | "INT. % - DAY"                   | true
+  starred_heading | "4 EXT. % 4 *"                   | true
+  flashback       | "2 FLASHBACK - INT. % - NIGHT 2" | false
+  dream           | "DREAM: 3 INT. %"                | false
+  blank           | ""                               | false
+  star            | "  *"                            | false
+  action          | "A % and a %  *"                 | false
+  entrance        | "% (30) brings a %"              | false
+  shot            | "INSERT - %"                     | false
+  cue             | "% & %"                          | false
+  shout           | "%! *"                           | false
+  aside           | "(to %) *"                       | false
+  transition      | "% TO: *"                        | false
+}
+
+// A breakdown with shuffled orders, and a change on each word that stands for a %. The item that
+// changes has that word as its label.
+fn saved_with_every_word_marked(lines: [Line], seed: u8) -> BreakdownV1 {
+  var parts: List<List<Text>> = [[]]
+  for at, line in lines {
+    if line.began_scene { parts.push([]) }
+    parts[parts.size - 1].push(line.text.replace_first("%", "W{at}").replace("%", "WW{at}"))
+  }
+
+  var catalog = Catalog {}
+  for scene, pasted in parts[1..] {
+    var places = [Passage.word(scene, 0, 1)].list()
+    for at, size in paragraph_sizes(pasted[1..]) {
+      for word in 0..size { places.push(Passage.word(scene, at + 1, word)) }
+    }
+
+    location = words.split(pasted[0]).0.filter(word => word.text.starts_with("W"))
+    for at, word in location + words.split(pasted[1..].join(" ")).0 {
+      if not word.text.starts_with("W") { continue }
+      change = Change { passage: places[at], kind: :torn, is_permanent: true }
+      item = items.Item { label: word.text, category: :prop, names: [], changes: [change] }
+      catalog.items[catalog.items.size + 1] = item
+    }
+  }
+
+  var rng = random.new(seed), story: List<Size> = List.filled_by(parts.size - 1, at => at)
+  var filming = copy story
+  rng.shuffle(edit story)
+  rng.shuffle(edit filming)
+  BreakdownV1 { script: ScriptV1 { front: parts[0], scenes: parts[1..] }, catalog, story, filming }
+}
+
+fn open(saved: BreakdownV1) -> Breakdown {
+  json.try_decode<Breakdown>(json.encode(saved)) else panic("it should open")
+}
+
+fn marked_words(breakdown: Breakdown) -> List<Text> {
+  scenes = read_scenes(breakdown.script)
+  breakdown.catalog.items.values().flat_map(item => item.changes).map(change => {
+    at = change.passage
+    words.phrase(scenes[at.scene].paragraphs[at.paragraph].words[at.start..at.end])
+  })
+}
+
+test "any old breakdown opens with its orders, and each mark on its word" (
+  lines: List<Line>,
+  seed: u8,
+) {
+  saved = saved_with_every_word_marked(lines, seed)
+  opened = open(saved)
+  expect marked_words(opened) == saved.catalog.items.values().map(item => item.label)
+  for (was, now) in [(saved.story, opened.story), (saved.filming, opened.filming)] {
+    expect opened.script.front + now.flat_map(scene => opened.script.scenes[scene])
+      == saved.script.front + was.flat_map(scene => saved.script.scenes[scene])
+  }
+
+  // Once it has been saved again, nothing moves a second time.
+  expect json.try_decode<Breakdown>(json.encode(opened)) == opened
+}
+
+test "an old breakdown is refused if it loses a scene or a heading, or has a change outside them" {
+  saved = json.encode(saved_with_every_word_marked([:heading], 0))
+  expect json.try_decode<Breakdown>(saved) is not none
+  (whole, damaged) = each(
+    (`"story":[0]`, `"story":[]`),
+    (`"filming":[0]`, `"filming":[1]`),
+    (`"scene":0`, `"scene":1`),
+    ("INT.", "IN"),
+  )
+  expect json.try_decode<Breakdown>(saved.replace(whole, damaged)) is none
+}
