@@ -45,3 +45,32 @@ test "any line can be read" (start: Text, rest: Text) {
   _ = Heading.read(start + rest)
   expect Heading.read("INT. A{rest}") is not none
 }
+
+const lead_in_words: List<Text> = ["FLASHBACK", "FLASH  FORWARD", "Dream", "DREAM SEQUENCE"]
+const separators: List<Text> = [" - ", "-", " -- ", " – ", "—", ": ", ":", "\t: "]
+
+test "a flashback or a dream keeps its words, and takes all else from the heading after them" {
+  ordinary = each("INT. NIGHT CLUB - DAY", "ext. pier—dusk", "I/E CAR", "INTERIOR HALL", ".A void")
+  numbered = each("%", "2 % 2", "12A. %", "% #7#")
+  plain = heading_of(numbered.replace("%", ordinary))
+  for lead_in in lead_in_words.flat_map(word => separators.map(separator => word + separator)) {
+    shown = unicode.words(lead_in.upper_ascii() + plain.text).map(word => Text(word)).join(" ")
+    expect Heading.read(numbered.replace("%", lead_in + ordinary))
+      == Heading { ..plain, text: shown }
+    expect Heading.read(lead_in + numbered.replace("%", ordinary))
+      == Heading { ..plain, text: shown }
+  }
+}
+
+test "a flashback or a dream is no heading without a dash or a colon, and a heading after that" {
+  for word in lead_in_words {
+    expect Heading.read("{word} INT. HALL") is none and Heading.read("END {word}") is none
+    for separator in separators {
+      for rest in ["", "INTO THE PAST", "interior design is her life."] {
+        expect Heading.read("{word}{separator}{rest}") is none
+      }
+
+      expect Heading.read("{word}S{separator}INT. HALL") is none
+    }
+  }
+}
