@@ -27,7 +27,13 @@ Ctrl+Z or ⌘Z undoes a change. The **Screenplay** menu carries your marks over 
 - **You say whether a change is permanent,** except that destruction always is. A change that isn't permanent lasts until you mark the item dry and clean, and never calls for a spare.
 - **Any mention puts an item on the sheet,** even in dialogue, until you untick that scene. It's safer to bring too much. An item that's needed after it's destroyed is listed as destroyed, with a note.
 - **Names match whole words,** so a plural is another name. A name inside a longer one doesn't count. Case doesn't matter, except that a character called Will or Rose needs a capital.
+
+## How a screenplay is read
+
+These are simple rules, and won't guess every screenplay right. Where one is wrong, use **Revise the text**.
+
 - **A heading** starts with INT., EXT. or the like, and may have a scene number. A period in front makes a heading of any other line, as in `.A DREAM`.
+- **FLASHBACK, FLASH FORWARD, DREAM or DREAM SEQUENCE,** and then a dash or a colon, may come before a heading. It keeps those words, and takes its location and strip color from the rest. Other wordings, such as `FLASHBACK TO:`, `FLASH-FORWARD` or `MONTAGE`, start no scene. Only flashbacks are pointed out as scenes to place.
 
 ## The rules that it keeps
 

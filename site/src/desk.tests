@@ -1,5 +1,5 @@
 import test_tabs { css, open_tab }
-import ./steps { open_thaw, paste_screenplay }
+import ./steps { open_thaw, paste_screenplay, show }
 
 with test_tabs
 
@@ -27,9 +27,12 @@ test "the page says so if what was saved can't be read" {
 
 const old_work: Str = embed "saved_in_version_1/church.json"
 
-test "work that version 1 left in the browser opens with its marks on the same words" {
+test "work that version 1 left in the browser opens with its marks and its orders" {
   tab = open_tab("/")
   tab.store(:unsent, "breakdown", old_work)
   tab.reload()
   expect tab.texts(css(".marked")) == ["explodes", "burns", "cracks"]
+  show(tab, "Filming")
+  expect tab.texts(css(".strip-heading")).map(heading => heading.split_text(" - ")[0].text())
+    == ["DREAM: INT. HALL", "INT. TAXI", "EXT. CHURCH", "FLASHBACK"]
 }

@@ -15,10 +15,30 @@ table setting_for(prefix: Str) -> Setting? {
 
 const dashes: List<Text> = [" - ", "--", "–", "—"]
 const dark_hours: List<Text> = ["NIGHT", "EVENING", "DUSK"]
+const lead_ins: List<Text> = ["FLASHBACK", "FLASH FORWARD", "DREAM", "DREAM SEQUENCE"]
 
 // Returns none if the line isn't a scene heading.
 pub fn Heading.read(line: Str) -> Heading? {
-  (number, written) = cut_number(unicode.words(line).map(word => Text(word)))
+  (number, written) = cut_number(line)
+  (lead_in, rest) = cut_lead_in(written) else return read_ordinary(number, written)
+
+  // The number may be on either side of the lead-in.
+  (inner_number, ordinary) = cut_number(rest)
+  heading = try read_ordinary(number else inner_number, ordinary)
+  Heading { ..heading, text: lead_in + heading.text }
+}
+
+// Cuts a lead-in such as "FLASHBACK - " from what follows it.
+fn cut_lead_in(line: Str) -> (Text, Str)? {
+  (name, after) = unicode.split_prefix_where(line, c => not is_dash_or_colon(c))
+  if not lead_ins.has(name.trim().upper_ascii()) { return none }
+  (gap, rest) = unicode.split_prefix_where(after, c => is_dash_or_colon(c) or c == ' ')
+  (name.upper_ascii() + gap, rest)
+}
+
+fn is_dash_or_colon(c: Char) -> Bool { c is '-' | '–' | '—' | ':' }
+
+fn read_ordinary(number: Text?, written: Str) -> Heading? {
   forced = strip_forcing_period(written)
   text = unicode.upper(forced else written)
   (setting, place) = cut_setting(text)
@@ -31,7 +51,8 @@ pub fn Heading.read(line: Str) -> Heading? {
 }
 
 // A shooting script has the number in both margins, and Fountain writes "#12#" at the end.
-fn cut_number(words: [Text]) -> (Text?, Text) {
+fn cut_number(line: Str) -> (Text?, Text) {
+  words = unicode.words(line).map(word => Text(word))
   if words.size < 2 { return (none, words.join(" ")) }
   last = words.size - 1
   if words[last].strip_prefix("#")?.strip_suffix("#") is some(number) and is_number(number) {

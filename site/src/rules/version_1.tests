@@ -88,3 +88,28 @@ test "an old breakdown is refused if it loses a scene or a heading, or has a cha
   )
   expect json.try_decode<Breakdown>(saved.replace(whole, damaged)) is none
 }
+
+test "a flashback that was missed follows the scene that it was in, and is ticked as that was" {
+  saved = saved_with_every_word_marked([:dream, :heading, :flashback, :heading], 0)
+  var catalog = copy saved.catalog
+  catalog.items[1].left_out_of = [0]
+  catalog.items[1].added_to = [1]
+  opened = open(BreakdownV1 { ..saved, catalog, story: [0, 1], filming: [1, 0] })
+  expect opened.story == [0, 1, 2, 3] and opened.filming == [0, 3, 1, 2]
+  expect opened.catalog.items[1].left_out_of == [1, 2] and opened.catalog.items[1].added_to == [3]
+}
+
+// One old scene, in which a hat is torn at the words from `start` up to `end` of a paragraph.
+fn saved_with_a_mark(lines: List<Text>, paragraph: Size, start: Size, end: Size) -> BreakdownV1 {
+  var catalog = Catalog {}
+  catalog.add("hat", :costume)
+  passage = Passage { scene: 0, paragraph, start, end }
+  catalog.items[1].mark(Change { passage, kind: :torn, is_permanent: true })
+  BreakdownV1 { script: ScriptV1 { front: [], scenes: [lines] }, catalog, story: [0], filming: [0] }
+}
+
+test "a mark on what turns out to be a scene's number stays in that scene's heading" {
+  (start, end, marked) = each((0, 1, "FLASHBACK"), (0, 5, "FLASHBACK - INT. BAR"), (4, 5, "BAR"))
+  saved = saved_with_a_mark(["INT. HUT", "2 FLASHBACK - INT. BAR 2"], 1, start, end)
+  expect marked_words(open(saved)) == [marked]
+}
