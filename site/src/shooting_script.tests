@@ -26,3 +26,22 @@ test "a flashback has its own sheet, and a spare for the cake that's been destro
   expect tab.texts(css(".slate")) == ["Scene 1", "Scene 2"]
   expect tab.texts(css("#sheet-1 .need p")) == ["Cake intact Spare 1"]
 }
+
+fn add_item(tab: BrowserTab, name: Str, category: Str) {
+  tab.type("New item's name", name)
+  tab.type("New item's category", category)
+  tab.click("Add item")
+}
+
+test "revision stars hide no item, and are still there when the text is revised" {
+  text = "4   INT. TAXI - DAY   4 *\n   *\nNadia gathers up the wedding   *\ndress. It is *very* long.   *"
+  tab = open_with(text)
+  add_item(tab, "wedding dress", "Costume")
+  show(tab, "Sheets")
+  expect tab.texts(css(".need")) == ["Wedding dress"]
+  expect tab.texts(css(".slate, .paper h3, .opening"))
+    == ["Scene 4", "INT. TAXI - DAY", "Nadia gathers up the wedding dress. It is *very* long."]
+  tab.click("Screenplay menu")
+  tab.click("Revise the text…")
+  expect tab.value("Screenplay text") == text
+}
