@@ -1,6 +1,6 @@
 // What the page makes of the things that a numbered shooting script has.
 import test_tabs { BrowserTab, css, open_tab }
-import ./steps { highlight, mark_change, move_up, paste_screenplay, show }
+import ./steps { highlight, mark_change, move_up, paste_screenplay, show, thaw }
 
 with test_tabs
 
@@ -44,4 +44,19 @@ test "revision stars hide no item, and are still there when the text is revised"
   tab.click("Screenplay menu")
   tab.click("Revise the text…")
   expect tab.value("Screenplay text") == text
+}
+
+test "with a star on every line, every screen shows just what it did without them" {
+  text = thaw.replace("THAW", "\nTHAW\nby Ana") + "\n"
+  tab = open_tab("/")
+  screens = [text, text.replace("\n", "   *\n")].map(draft => {
+    paste_screenplay(tab, draft)
+    add_item(tab, "coat", "Costume")
+    ["Script", "Continuity", "Filming", "Sheets"].map(screen => {
+      show(tab, screen)
+      tab.screen()
+    })
+  })
+
+  expect screens[1] == screens[0]
 }

@@ -39,3 +39,44 @@ test "a scene is laid out as a screenplay, with its wrapped lines joined" {
 test "any text can be laid out" (lines: List<Text>) {
   expect read_scenes(Script.read("INT. HUT\n" + lines.join("\n"))).size >= 1
 }
+
+const sorts_of_line: List<Text> = [
+  "",
+  "Title: Thaw",
+  "4 INT. HUT - DAY 4",
+  "EXT. LAKE NIGHT #5#",
+  "DREAM: INT. HALL",
+  "INT",
+  "Ana's red",
+  "*very* 2 * 3*",
+  "ANA",
+  "BANG!",
+  "(softly)",
+  "CUT TO:",
+  "* *",
+]
+
+type LineSort = Size where it < sorts_of_line.size
+
+table Margin | text: Str {
+  bare       | ""
+  near       | " *"
+  far        | "      *  "
+  tab        | "\t*"
+  no_break   | "\u{a0}*"
+}
+
+// The title and the scenes are all that a sheet takes from the text.
+test "stars in the margin, on any lines, change neither the title nor any scene" (
+  lines: List<(LineSort, Text?, Margin)>,
+) {
+  var plain = "", starred = ""
+  for (sort, more, margin) in lines {
+    line = sorts_of_line[sort] + (more else "").replace("\r", "\n")
+    plain += "{line}\n"
+    starred += "{line}{margin.text}\n"
+  }
+
+  expect read_scenes(Script.read(starred)) == read_scenes(Script.read(plain))
+  expect Script.read(starred).title() == Script.read(plain).title()
+}
