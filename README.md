@@ -34,6 +34,7 @@ These are simple rules, and won't guess every screenplay right. Where one is wro
 
 - **A heading** starts with INT., EXT. or the like, and may have a scene number. A period in front makes a heading of any other line, as in `.A DREAM`.
 - **FLASHBACK, FLASH FORWARD, DREAM or DREAM SEQUENCE,** and then a dash or a colon, may come before a heading. It keeps those words, and takes its location and strip color from the rest. Other wordings, such as `FLASHBACK TO:`, `FLASH-FORWARD` or `MONTAGE`, start no scene. Only flashbacks are pointed out as scenes to place.
+- **A star that ends a line,** after a space or a tab or on its own, is a margin mark, and never changes a sheet. The line is read as if it weren't there, so a lone star is a blank line, and so is `* * *`. Other stars stay, even a margin's if it touches the last word, and **Revise the text** shows them all.
 
 ## The rules that it keeps
 

@@ -1,5 +1,6 @@
 // Reads scene headings, such as "12 INT. KITCHEN - NIGHT".
 import unicode
+import ./margin { without_margin }
 
 pub type Setting = interior | exterior | both | unstated
 
@@ -19,7 +20,7 @@ const lead_ins: List<Text> = ["FLASHBACK", "FLASH FORWARD", "DREAM", "DREAM SEQU
 
 // Returns none if the line isn't a scene heading.
 pub fn Heading.read(line: Str) -> Heading? {
-  (number, written) = cut_number(line)
+  (number, written) = cut_number(without_margin(line))
   (lead_in, rest) = cut_lead_in(written) else return read_ordinary(number, written)
 
   // The number may be on either side of the lead-in.

@@ -1,6 +1,7 @@
 // Lays each scene out as paragraphs of action and speech.
 import unicode
 import ./heading { Heading }
+import ./margin { without_margin }
 import ./script { Script }
 import ./words { Word }
 
@@ -40,7 +41,7 @@ pub fn Paragraph.text(self) -> Text {
 // Text that's copied from a PDF has a break at the end of every line, even in the middle of a name.
 fn join_wrapped_lines(lines: [Text]) -> List<(Style, Text)> {
   var joined = List<(Style, Text)>()
-  trimmed = lines.map(line => Text(unicode.trim(line)))
+  trimmed = lines.map(line => Text(unicode.trim(without_margin(line))))
   for block in trimmed.split_where(line => line.is_empty()) {
     var previous: Style? = none
     for at, line in block {

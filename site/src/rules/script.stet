@@ -2,6 +2,7 @@
 import json { Json }
 import unicode
 import ./heading { Heading }
+import ./margin { without_margin }
 
 // `front` has the lines before the first heading. Each scene's lines begin with its heading.
 pub data Script is Json { front: List<Text>, scenes: List<List<Text>> }
@@ -51,9 +52,12 @@ fn split_before(
 
 pub fn Script.text(self) -> Text { (@front + @scenes.flatten()).join("\n") }
 
+// The lines before the first heading, as they're shown.
+pub fn Script.front_matter(self) -> List<Text> { @front.map(line => Text(without_margin(line))) }
+
 // The title is the first line, unless the screenplay gets straight down to business.
 pub fn Script.title(self) -> Text {
-  for line in @front {
+  for line in @front_matter() {
     title = unicode.trim(line.strip_prefix("Title:") else line)
     if title.upper_ascii().starts_with("FADE IN") { break }
     if not title.is_empty() { return title }

@@ -11,7 +11,7 @@ import ./script { Script, is_heading }
 import ./words
 
 pub data ScriptV1 is Json { front: List<Text>, scenes: List<List<Text>> }
-  where scenes.all(lines => lines.size > 0 and is_heading(lines[0]))
+  where scenes.all(lines => lines.size > 0 and is_heading(kept_as_heading(lines[0])))
 
 pub data BreakdownV1 { script: ScriptV1, catalog: Catalog, story: List<Size>, filming: List<Size> }
   where story.sorted() == List.filled_by(script.scenes.size, index => index)
@@ -23,13 +23,14 @@ pub data BreakdownV1 { script: ScriptV1, catalog: Catalog, story: List<Size>, fi
 pub BreakdownV1 is Json
 
 pub fn BreakdownV1.upgraded(self) -> Breakdown {
-  script = Script.split(@script.front + @script.scenes.flatten())
+  old_scenes = @script.scenes.map(lines => [kept_as_heading(lines[0])] + lines[1..])
+  script = Script.split(@script.front + old_scenes.flatten())
   scenes = read_scenes(script)
 
   // A heading that was missed divides its scene into pieces, which take that scene's place.
   from_front: List<Size> = List.filled_by(@script.front.count(line => is_heading(line)), at => at)
   var pieces = List<List<Size>>(), next = from_front.size
-  for lines in @script.scenes {
+  for lines in old_scenes {
     count = lines.count(line => is_heading(line))
     pieces.push(List.filled_by(count, at => next + at))
     next += count
@@ -42,12 +43,28 @@ pub fn BreakdownV1.upgraded(self) -> Breakdown {
     item.changes = item.changes.map(change => {
       was_in = change.passage.scene
       now_in = pieces[was_in].map(index => scenes[index])
-      Change { ..change, passage: moved(change.passage, @script.scenes[was_in], now_in, script) }
+      Change { ..change, passage: moved(change.passage, old_scenes[was_in], now_in, script) }
     })
+  }
+
+  // A name that was highlighted across a margin star has that star in it.
+  for id, item in @catalog.items {
+    for name in item.names.filter(it => it.has('*')) {
+      catalog.add_name(
+        id,
+        unicode.words(name).filter(it => it != "*").map(it => Text(it)).join(" "),
+      )
+    }
   }
 
   story = from_front + pieces_of(@story, pieces)
   Breakdown { script, catalog, story, filming: from_front + pieces_of(@filming, pieces) }
+}
+
+// "EXT *" was a heading, though "EXT" isn't. A period takes its star out of the margin, so that the
+// scene isn't lost.
+fn kept_as_heading(line: Str) -> Text {
+  if is_heading(line) { line } else { "{line}." }
 }
 
 fn pieces_of(scenes: [Size], pieces: [List<Size>]) -> List<Size> {

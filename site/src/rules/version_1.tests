@@ -1,4 +1,5 @@
 import random
+import ./report { Report }
 
 // Each % becomes a word that's nowhere else in the screenplay.
 table Line        | text: Str                        | began_scene: Bool {
@@ -112,4 +113,27 @@ test "a mark on what turns out to be a scene's number stays in that scene's head
   (start, end, marked) = each((0, 1, "FLASHBACK"), (0, 5, "FLASHBACK - INT. BAR"), (4, 5, "BAR"))
   saved = saved_with_a_mark(["INT. HUT", "2 FLASHBACK - INT. BAR 2"], 1, start, end)
   expect marked_words(open(saved)) == [marked]
+}
+
+test "a mark in a starred heading stays there, even if only the star made it a heading" {
+  (heading, start, end, marked) = each(
+    ("4 INT. TAXI - DAY 4 *", 1, 4, "TAXI - DAY"),
+    ("4 INT. TAXI - DAY 4 *", 3, 4, "INT"),
+    ("4 EXT 4 * ", 0, 1, "EXT"),
+    ("4 INT. TAXI #5# *", 1, 2, "TAXI"),
+  )
+  expect marked_words(open(saved_with_a_mark([heading, "Rain."], 0, start, end))) == [marked]
+}
+
+test "a mark whose words are now in two paragraphs keeps those in the first" {
+  saved = saved_with_a_mark(["INT. HUT", "The hat rips.", " *", "It falls."], 1, 1, 4)
+  expect marked_words(open(saved)) == ["hat rips"]
+}
+
+test "an item that was highlighted across a margin star stays on its sheet" {
+  var catalog = Catalog {}
+  catalog.add("wedding  * dress", :costume)
+  script = ScriptV1 { front: [], scenes: [["INT. TAXI", "A wedding  *", "dress."]] }
+  opened = open(BreakdownV1 { script, catalog, story: [0], filming: [0] })
+  expect Report(opened, read_scenes(opened.script)).sheets[0].map(need => need.id) == [1]
 }
