@@ -60,3 +60,17 @@ test "with a star on every line, every screen shows just what it did without the
 
   expect screens[1] == screens[0]
 }
+
+test "a scene with no number gets a letter, and the others keep their numbers on every screen" {
+  (given, shown) = each(("1,2,,3,10", "1,2,2A,3,10"), (",10,,10A,11,11", "A10,10,10B,10A,11,11A"))
+  tab = open_with(given.split_text(",").map(number => "{number} INT. HUT\nA coat.\n").join(""))
+  add_item(tab, "coat", "Costume")
+  expect tab.texts(css(".scene-number")).join(",") == shown
+  show(tab, "Continuity")
+  expect tab.texts(css("thead th")).filter_map(it => it.strip_prefix("Scene ")?.text()).join(",")
+    == shown
+  show(tab, "Filming")
+  expect tab.texts(css(".strip-number")).join(",") == shown
+  show(tab, "Sheets")
+  expect tab.texts(css(".slate")).join(",").replace("Scene ", "") == shown
+}
