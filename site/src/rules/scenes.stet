@@ -13,6 +13,18 @@ pub data Paragraph { style: Style, words: List<Word>, ending: Text }
 pub data Scene { key index: Size, number: Text, heading: Heading, paragraphs: List<Paragraph> }
 
 pub fn read_scenes(script: Script) -> List<Scene> {
+  // No two scenes share a number.
+  claim every at, scene in result {
+    every earlier in 0..at { result[earlier].number != scene.number }
+  }
+
+  // The first scene to be given a number keeps it.
+  claim every at, scene in result {
+    if scene.heading.number is some(given) {
+      scene.number == given or any earlier in 0..at { result[earlier].heading.number == given }
+    }
+  }
+
   var scenes = List<Scene>()
   for index, lines in script.scenes {
     heading = Heading.read(lines[0]) else panic("a scene begins with its heading")
