@@ -35,6 +35,7 @@ These are simple rules, and won't guess every screenplay right. Where one is wro
 - **A heading** starts with INT., EXT. or the like, and may have a scene number. A period in front makes a heading of any other line, as in `.A DREAM`.
 - **FLASHBACK, FLASH FORWARD, DREAM or DREAM SEQUENCE,** and then a dash or a colon, may come before a heading. It keeps those words, and takes its location and strip color from the rest. Other wordings, such as `FLASHBACK TO:`, `FLASH-FORWARD` or `MONTAGE`, start no scene. Only flashbacks are pointed out as scenes to place.
 - **A star that ends a line,** after a space or a tab or on its own, is a margin mark, and never changes a sheet. The line is read as if it weren't there, so a lone star is a blank line, and so is `* * *`. Other stars stay, even a margin's if it touches the last word, and **Revise the text** shows them all.
+- **A scene keeps the number that the screenplay gives it.** If a number is given twice, the later scene counts as unnumbered. An unnumbered scene takes the digits of the last numbered scene before it, and the first letter that makes a number no other scene has: 2A, or else 2B, with 2AA after 2Z. Before the first numbered scene, the letter goes in front: A1, B1. A screenplay with no numbers counts 1, 2, 3. The letters are worked out again for each draft, so to keep one, write it into the heading.
 
 ## The rules that it keeps
 
@@ -49,10 +50,11 @@ The rules are in site/src/rules, which has no state or views. These are **proved
 | However often a scene names an item, it's on that scene's list once. It's there if it's named and not left out, or changes there, and is never there without a reason. | items |
 | Two joined items keep all their names, and are needed in just the scenes that needed either. | items |
 | Splitting loses, repeats and moves no line, and starts a scene at every heading and nowhere else. | script |
+| No two scenes share a number, and the first scene to be given a number keeps it. | scenes |
 
 That each order has every scene exactly once is **checked on every change,** and when a saved breakdown is opened.
 
-The rest is **only tested**: telling which lines are headings, finding names in the text, the order of changes within a scene, putting a condition into words, keeping both items' changes in a join, and carrying marks to a new draft. So is report.stet, which feeds the proved rules and gathers their answers into sheets, and so is all that the page draws, prints and saves.
+The rest is **only tested**: telling which lines are headings and reading their numbers, choosing an unnumbered scene's letter, leaving out margin stars, finding names in the text, the order of changes within a scene, putting a condition into words, keeping both items' changes in a join, and carrying marks to a new draft. So is report.stet, which feeds the proved rules and gathers their answers into sheets, and so is all that the page draws, prints and saves.
 
 ## Stet's parts
 

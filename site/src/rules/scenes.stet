@@ -2,6 +2,7 @@
 import unicode
 import ./heading { Heading }
 import ./margin { without_margin }
+import ./numbering { number_scenes }
 import ./script { Script }
 import ./words { Word }
 
@@ -13,6 +14,8 @@ pub data Paragraph { style: Style, words: List<Word>, ending: Text }
 pub data Scene { key index: Size, number: Text, heading: Heading, paragraphs: List<Paragraph> }
 
 pub fn read_scenes(script: Script) -> List<Scene> {
+  claim result.size == script.scenes.size
+
   // No two scenes share a number.
   claim every at, scene in result {
     every earlier in 0..at { result[earlier].number != scene.number }
@@ -25,17 +28,19 @@ pub fn read_scenes(script: Script) -> List<Scene> {
     }
   }
 
+  headings =
+    script.scenes.map(lines => Heading.read(lines[0]) else panic("a scene begins with its heading"))
+  numbers = number_scenes(headings.map(heading => heading.number))
   var scenes = List<Scene>()
   for index, lines in script.scenes {
-    heading = Heading.read(lines[0]) else panic("a scene begins with its heading")
+    invariant scenes.size == index and every at, scene in scenes {
+      scene.number == numbers[at] and scene.heading == headings[at]
+    }
+
+    heading = headings[index]
     var paragraphs: List<Paragraph> = [Paragraph(:heading, heading.text)]
     for (style, text) in join_wrapped_lines(lines[1..]) { paragraphs.push(Paragraph(style, text)) }
-    scenes.push(Scene { index, number: heading.number else "{index + 1}", heading, paragraphs })
-  }
-
-  // The screenplay's own numbers are no use unless they tell the scenes apart.
-  if Set.of(scenes.map(scene => scene.number)).size < scenes.size {
-    for edit scene in scenes { scene.number = "{scene.index + 1}" }
+    scenes.push(Scene { index, number: numbers[index], heading, paragraphs })
   }
 
   scenes

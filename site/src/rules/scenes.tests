@@ -2,7 +2,7 @@ fn numbers(text: Str) -> List<Text> { read_scenes(Script.read(text)).map(scene =
 
 expect numbers("INT. A\nINT. B") == ["1", "2"]
 expect numbers("4 INT. A\n4A INT. B") == ["4", "4A"]
-expect numbers("2 INT. A\nINT. B\n7 INT. C") == ["1", "2", "3"]
+expect numbers("2 INT. A\nINT. B\n7 INT. C") == ["2", "2A", "7"]
 
 test "a scene is laid out as a screenplay, with its wrapped lines joined" {
   text = """
