@@ -74,3 +74,18 @@ test "a scene with no number gets a letter, and the others keep their numbers on
   show(tab, "Sheets")
   expect tab.texts(css(".slate")).join(",").replace("Scene ", "") == shown
 }
+
+test "two who speak together are added separately, and an insert is nobody" {
+  tab = open_with("INT. TAXI - DAY\n\nNADIA & WILL\nFaster!\n\nINSERT - THE RINGS\nThey roll away.")
+  add_item(tab, "rings", "Prop")
+  expect tab.texts(css(".speakers strong")) == ["NADIA, WILL"]
+  if each(false, true) {
+    highlight(tab, 1, "NADIA", "Cast")
+    expect tab.texts(css(".speakers strong")) == ["WILL"]
+  }
+
+  tab.click("Add them to the cast")
+  show(tab, "Sheets")
+  expect tab.texts(css(".cast .need")) == ["NADIA", "WILL"]
+  expect tab.texts(css(".prop .need")) == ["Rings"]
+}
