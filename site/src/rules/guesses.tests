@@ -21,3 +21,46 @@ test "each flashback is pointed out until it has been moved" {
   expect unplaced_flashback(scenes, [1, 0, 2, 3]) == 3
   expect unplaced_flashback(scenes, [1, 3, 0, 2]) is none
 }
+
+table Part | written: Str {
+  nadia    | "NADIA"
+  will     | "WILL"
+  sandy    | "SANDY RAND"
+  doctor   | "DR. ANDRÉ"
+  cop      | "COP #2"
+  junior   | "BEN JR."
+  singer   | "ROCK-AND-ROLL SINGER"
+}
+
+table Extension | written: Str {
+  bare          | ""
+  off           | " (V.O./O.S.) (cont'd)"
+  aside         | " (TO WILL & NADIA AND ZOË'S DOG)"
+}
+
+table Joiner | written: Str {
+  ampersand  | " & "
+  tight      | "&"
+  slash      | "/"
+  loose      | " / "
+  word       | " AND "
+  wide       | "\tAND\u{a0}"
+}
+
+test "however people share a speech, each is offered once, unless they're highlighted" (
+  first: Part,
+  others: List<(Extension, Joiner, Part)>,
+  ending: Extension,
+  highlighted: List<Part>,
+) {
+  var cue = Text(first.written), speaking: List<Part> = [first], catalog = Catalog {}
+  for (extension, joiner, part) in others {
+    cue += "{extension.written}{joiner.written}{part.written}"
+    if not speaking.has(part) { speaking.push(part) }
+  }
+
+  for part in highlighted { catalog.add(part.written, :cast) }
+  scenes = read_scenes(Script.read("INT. HUT\n{cue}{ending.written}\nFaster!"))
+  expect unmarked_speakers(scenes, find_mentions(scenes, catalog))
+    == speaking.filter(part => not highlighted.has(part)).map(part => Text(part.written))
+}

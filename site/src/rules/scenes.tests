@@ -80,3 +80,30 @@ test "stars in the margin, on any lines, change neither the title nor any scene"
   expect read_scenes(Script.read(starred)) == read_scenes(Script.read(plain))
   expect Script.read(starred).title() == Script.read(plain).title()
 }
+
+const lines_around: List<Text> = ["", "Rain falls.", "ANA", "ANA\n(softly)", "ANA\nHo.", "CUT TO:"]
+
+// The style that a line gets between each pair of those.
+fn styles_anywhere(line: Str) -> List<Style> {
+  lines_around.flat_map(above => lines_around.map(below => {
+    paragraphs = read_scenes(Script.read("INT. HUT\n{above}\n{line}\n{below}"))[0].paragraphs
+    paragraphs.first_where(it => it.text().contains(line))?.style else panic("no line is lost")
+  }))
+}
+
+test "a line that calls a shot is action, wherever it stands" {
+  shot = each("INSERT", "CLOSE ON", "ANGLE  ON", "BACK TO")
+  rest = each("", ":", " - THE RINGS", "—RINGS", " NADIA (30)", " the rings.")
+  expect styles_anywhere(shot + rest).all(style => style == :action)
+}
+
+test "a name, an aside or a speech that only looks like a shot isn't one" {
+  (line, like) = each(
+    ("INSERTER", "BEN"),
+    ("CLOSE ONE", "BEN"),
+    ("BACK TOM", "BEN"),
+    ("(BACK TO BEN)", "(sighs)"),
+    ("Back to work, you.", "Hello."),
+  )
+  expect styles_anywhere(line) == styles_anywhere(like)
+}
