@@ -1,9 +1,10 @@
 // Guesses that save some clicks. None of them marks anything until a person agrees.
 import ./breakdown { place_in }
 import ./condition { Kind, Passage }
+import ./cue { speakers_in }
 import ./items { Catalog }
 import ./mentions { Mention }
-import ./scenes { Scene, speaker }
+import ./scenes { Scene }
 import ./words { name_key }
 
 // The change that a word suggests, given its key.
@@ -40,10 +41,11 @@ pub fn unmarked_speakers(scenes: [Scene], mentions: [List<Mention>]) -> List<Tex
   for scene in scenes {
     for index, paragraph in scene.paragraphs {
       if paragraph.style != :cue { continue }
-      first_word = Passage.word(scene.index, index, 0)
-      if mentions[scene.index].any(mention => mention.passage.overlaps(first_word)) { continue }
-      name = Text(speaker(paragraph.text()))
-      speakers[name_key(name)] = name
+      for speaker in speakers_in(paragraph.text()) {
+        first_word = Passage.word(scene.index, index, speaker.first_word)
+        if mentions[scene.index].any(mention => mention.passage.overlaps(first_word)) { continue }
+        speakers[name_key(speaker.name)] = speaker.name
+      }
     }
   }
 

@@ -59,6 +59,9 @@ test "however people share a speech, each is offered once, unless they're highli
     if not speaking.has(part) { speaking.push(part) }
   }
 
+  // Capitals that end in a period are a shouted sentence, and so aren't above a speech.
+  if cue.cut('(').0.trim().ends_with(".") { speaking.clear() }
+
   for part in highlighted { catalog.add(part.written, :cast) }
   scenes = read_scenes(Script.read("INT. HUT\n{cue}{ending.written}\nFaster!"))
   expect unmarked_speakers(scenes, find_mentions(scenes, catalog))

@@ -1,5 +1,6 @@
 // Lays each scene out as paragraphs of action and speech.
 import unicode
+import ./cue { before_brackets }
 import ./heading { Heading }
 import ./margin { without_margin }
 import ./numbering { number_scenes }
@@ -78,6 +79,7 @@ fn join_wrapped_lines(lines: [Text]) -> List<(Style, Text)> {
 
 // `previous` and `is_last` place the line among those that have no blank line between them.
 fn style_of(line: Str, previous: Style?, is_last: Bool) -> Style {
+  if calls_a_shot(line) { return :action }
   if is_capitals(line) and (line.ends_with("TO:") or line.starts_with("FADE ")) {
     return :transition
   }
@@ -87,13 +89,19 @@ fn style_of(line: Str, previous: Style?, is_last: Bool) -> Style {
   if line.starts_with("(") and line.ends_with(")") { :aside } else { :speech }
 }
 
-fn is_cue(line: Str) -> Bool {
-  name = speaker(line)
-  is_capitals(name) and name[name.size - 1] is not '.' | ',' | '!' | '?'
+// These only count in capitals, since a line of speech may well begin "back to".
+const shots: List<Text> = ["INSERT", "CLOSE ON", "ANGLE ON", "BACK TO"]
+
+fn calls_a_shot(line: Str) -> Bool {
+  (first, rest) = unicode.split_prefix_where(line, unicode.is_word_char)
+  (second, _) = unicode.split_prefix_where(unicode.trim(rest), unicode.is_word_char)
+  shots.has(first) or shots.has("{first} {second}")
 }
 
-// The name in a cue such as "MARA (V.O.)".
-pub fn speaker(cue: Str) -> Str { cue.cut('(').0.trim() }
+fn is_cue(line: Str) -> Bool {
+  name = before_brackets(line)
+  is_capitals(name) and name[name.size - 1] is not '.' | ',' | '!' | '?'
+}
 
 pub fn is_capitals(text: Str) -> Bool {
   text == unicode.upper(text) and text != unicode.lower(text)
