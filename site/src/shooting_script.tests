@@ -89,3 +89,15 @@ test "two who speak together are added separately, and an insert is nobody" {
   expect tab.texts(css(".cast .need")) == ["NADIA", "WILL"]
   expect tab.texts(css(".prop .need")) == ["Rings"]
 }
+
+test "a character's entrance is action, and opens the sheet" {
+  tab = open_with(
+    "INT. FLAT - DAY\n\nNADIA (30) steps into a wedding dress. Her brother\ndrops a cake.\n\nNADIA (V.O.) (cont'd)\nOh."
+  )
+  entrance = "NADIA (30) steps into a wedding dress. Her brother drops a cake."
+  expect tab.texts(css(".action > p")) == [entrance]
+  expect tab.texts(css(".cue > p")) == ["NADIA (V.O.) (cont'd)"]
+  expect tab.texts(css(".speech > p")) == ["Oh."]
+  show(tab, "Sheets")
+  expect tab.texts(css(".opening")) == [entrance]
+}
