@@ -107,3 +107,23 @@ test "a name, an aside or a speech that only looks like a shot isn't one" {
   )
   expect styles_anywhere(line) == styles_anywhere(like)
 }
+
+table Piece  | written: Str                      | is_prose: Bool {
+  age        | " (30)"                           | false
+  extension  | " (cont'd)"                       | false
+  nested     | " (on the phone (again), crying)" | false
+  partner    | " & WILL"                         | false
+  verb       | " steps"                          | true
+  possessive | "'s"                              | true
+  accent     | " à"                              | true
+}
+
+test "a line is a speaker's name only if its small letters are all in brackets" (
+  pieces: List<Piece>,
+) {
+  line = "NADIA" + pieces.map(piece => Text(piece.written)).join("")
+  like = if pieces.any(piece => piece.is_prose) { "She steps in." } else { "NADIA" }
+  expect styles_anywhere(line) == styles_anywhere(like)
+}
+
+expect styles_anywhere("NADIA (V.O.) [filtered]") == styles_anywhere("NADIA")
