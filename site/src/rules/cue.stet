@@ -27,7 +27,7 @@ pub fn speakers_in(line: Str) -> List<Speaker> {
 pub fn before_brackets(cue: Str) -> Str { cue.cut('(').0.trim() }
 
 // Turns each byte of the brackets and what's in them into "(". One that isn't closed runs to the end.
-fn blot_brackets(line: Str) -> Text {
+pub fn blot_brackets(line: Str) -> Text {
   var blotted = "", depth = 0
   for c in line.chars {
     if c is '(' | '[' { depth += 1 }

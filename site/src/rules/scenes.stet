@@ -1,6 +1,6 @@
 // Lays each scene out as paragraphs of action and speech.
 import unicode
-import ./cue { before_brackets }
+import ./cue { before_brackets, blot_brackets }
 import ./heading { Heading }
 import ./margin { without_margin }
 import ./numbering { number_scenes }
@@ -100,7 +100,9 @@ fn calls_a_shot(line: Str) -> Bool {
 
 fn is_cue(line: Str) -> Bool {
   name = before_brackets(line)
-  is_capitals(name) and name[name.size - 1] is not '.' | ',' | '!' | '?'
+  is_capitals(name)
+    and name[name.size - 1] is not '.' | ',' | '!' | '?'
+    and not blot_brackets(line).char_list().any(unicode.is_lower)
 }
 
 pub fn is_capitals(text: Str) -> Bool {
