@@ -13,7 +13,7 @@ pub fn speakers_in(line: Str) -> List<Speaker> {
   joined = blot_brackets(cue).replace("/", "&").replace(" AND ", " &&& ")
   var found = List<Speaker>(), start = 0
   for part in joined.split('&') {
-    name = before_brackets(part)
+    name = before_brackets(cue[start..start + part.size])
     if name_key(name) != "" {
       found.push(Speaker { name, first_word: words.split(cue[..start]).0.size })
     }
@@ -26,7 +26,8 @@ pub fn speakers_in(line: Str) -> List<Speaker> {
 
 pub fn before_brackets(cue: Str) -> Str { cue.cut('(').0.trim() }
 
-// Turns each byte of the brackets and what's in them into "(". One that isn't closed runs to the end.
+// Turns each byte of the brackets and what's in them into "(". One that isn't closed runs to the
+// end of the line.
 pub fn blot_brackets(line: Str) -> Text {
   var blotted = "", depth = 0
   for c in line.chars {
