@@ -22,7 +22,7 @@ Ctrl+Z or ⌘Z undoes a change. The **Screenplay** menu carries your marks over 
 
 ## Where the brief left a choice
 
-- **Does filming the aftermath count as filming the change?** Here it does. If you film the broken lantern before the scene where it breaks, that scene gets a spare. Retakes aren't counted.
+- **Filming the aftermath counts as filming the change.** If you film the broken lantern before the scene where it breaks, that scene gets a spare. Retakes aren't counted.
 - **Story order** is the script's order, until you move a flashback.
 - **You say whether a change is permanent,** except that destruction always is. A change that isn't permanent lasts until you mark the item dry and clean, and never calls for a spare.
 - **Any mention puts an item on the sheet,** even in dialogue, until you untick that scene. It's safer to bring too much. An item that's needed after it's destroyed is listed as destroyed, with a note.
@@ -39,6 +39,17 @@ These are simple rules, and won't guess every screenplay right. Where one is wro
 - **A speaker's name** is a line in capitals with another right below it. It has no small letters outside its brackets, and doesn't end in a period, a comma, ! or ?, so `McCOY` and `BEN JR.` are missed. A bracket that isn't closed runs to the end of its line, so an entrance that wraps inside its bracket is still taken for a name. Action right below a speech, with no blank line, is set as more speech, though its items are still found.
 - **Names above a speech that are joined by &, / or AND** are offered separately, each unless its first word is highlighted already. A comma doesn't part them, and nor does anything in brackets. `BAR AND GRILL OWNER` is offered as two people.
 - **A line that begins with INSERT, CLOSE ON, ANGLE ON or BACK TO,** in capitals, is action. So is a shouted `BACK TO WORK!`, and the rest of that speech. Other shots, such as `WIDE ON`, may be taken for a speaker.
+
+## Breakdowns saved in version 1
+
+One still opens, from the browser or a file, with its orders and with each marked change on its words. Its text is read again by the rules above.
+
+- **A flashback or dream that had been missed** becomes a scene. In both orders it follows the scene that it was part of, and it's ticked as that was. One that was above the first heading goes first.
+- **A mark** whose words are now in two paragraphs keeps those in the first. One that was on a scene's number moves to a word of its heading.
+- **Items stay,** so delete a "NADIA & WILL" yourself, and the two will be offered. A name that was highlighted across a star is also found without it.
+- **A line such as `EXT *`,** which only its star made a heading, gains a period so that it stays one.
+
+A saved mark counts scenes, paragraphs and words. So changing how those are found takes a new version of `Breakdown`, with an upgrade like that in version_1.stet.
 
 ## The rules that it keeps
 
@@ -57,7 +68,7 @@ The rules are in site/src/rules, which has no state or views. These are **proved
 
 That each order has every scene exactly once is **checked on every change,** and when a saved breakdown is opened.
 
-The rest is **only tested**: telling which lines are headings and reading their numbers, choosing an unnumbered scene's letter, leaving out margin stars, finding names in the text, the order of changes within a scene, putting a condition into words, keeping both items' changes in a join, and carrying marks to a new draft. So is report.stet, which feeds the proved rules and gathers their answers into sheets, and so is all that the page draws, prints and saves.
+The rest is **only tested**: telling which lines are headings and reading their numbers, choosing an unnumbered scene's letter, leaving out margin stars, telling action from speech, offering the speaking parts, finding names in the text, the order of changes within a scene, putting a condition into words, keeping both items' changes in a join, carrying marks to a new draft, and opening a breakdown from version 1. So is report.stet, which feeds the proved rules and gathers their answers into sheets, and so is all that the page draws, prints and saves.
 
 ## Stet's parts
 
