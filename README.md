@@ -65,10 +65,11 @@ The rules are in site/src/rules, which has no state or views. These are **proved
 | Two joined items keep all their names, and are needed in just the scenes that needed either. | items |
 | Splitting loses, repeats and moves no line, and starts a scene at every heading and nowhere else. | script |
 | No two scenes share a number, and the first scene to be given a number keeps it. | scenes |
+| Upgrading a breakdown from version 1 never panics, and leaves every scene in each order once. | version_1 |
 
 That each order has every scene exactly once is **checked on every change,** and when a saved breakdown is opened.
 
-The rest is **only tested**: telling which lines are headings and reading their numbers, choosing an unnumbered scene's letter, leaving out margin stars, telling action from speech, offering the speaking parts, finding names in the text, the order of changes within a scene, putting a condition into words, keeping both items' changes in a join, carrying marks to a new draft, and opening a breakdown from version 1. So is report.stet, which feeds the proved rules and gathers their answers into sheets, and so is all that the page draws, prints and saves.
+The rest is **only tested**: telling which lines are headings and reading their numbers, choosing an unnumbered scene's letter, leaving out margin stars, telling action from speech, offering the speaking parts, finding names in the text, the order of changes within a scene, putting a condition into words, keeping both items' changes in a join, carrying marks to a new draft, and that a breakdown from version 1 is accepted, and keeps its orders and its marks' words. So is report.stet, which feeds the proved rules and gathers their answers into sheets, and so is all that the page draws, prints and saves.
 
 ## Stet's parts
 

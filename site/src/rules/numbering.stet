@@ -15,7 +15,7 @@ pub fn number_scenes(given: [Text?]) -> List<Text> {
   written = given.filter_map(number => number)
   first = written.first() else return List.filled_by(given.size, index => "{index + 1}")
 
-  var numbers = List<Text>(), last_kept: Text? = none, letters_tried = 0
+  var numbers = List<Text>(), last_kept: Text? = none, letters = List<Ascii>()
   for at, own in given {
     // A number that has been made up is none of the screenplay's.
     invariant numbers.size == at
@@ -24,15 +24,15 @@ pub fn number_scenes(given: [Text?]) -> List<Text> {
     if own is some(number) and not numbers.has(number) {
       numbers.push(number)
       last_kept = number
-      letters_tried = 0
+      letters.clear()
       continue
     }
 
     loop {
-      letters_tried += 1
+      advance(edit letters)
       number = match last_kept {
-        some(last) => digits(last) + letters(letters_tried)
-        none => letters(letters_tried) + digits(first)
+        some(last) => digits(last) + letters.as_str()
+        none => letters.as_str() + digits(first)
       }
 
       if not given.has(number) and not numbers.has(number) {
@@ -47,13 +47,16 @@ pub fn number_scenes(given: [Text?]) -> List<Text> {
 
 fn digits(number: Str) -> Text { number.bytes.filter(c => c.is_digit()).utf8_lossy() }
 
-// 1 is A, 26 is Z, and 27 is AA.
-fn letters(position: Int) -> Text {
-  var text = "", rest = position
-  while rest > 0 {
-    text = "{Char('A' + u8((rest - 1) % 26))}{text}"
-    rest = (rest - 1) / 26
+// Goes from no letters to A, from A to B, and from Z to AA.
+fn advance(edit letters: List<Ascii>) {
+  for at in reverse 0..letters.size {
+    if letters[at] < 'Z' {
+      letters[at] += 1
+      return
+    }
+
+    letters[at] = 'A'
   }
 
-  text
+  letters.push('A')
 }

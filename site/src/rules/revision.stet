@@ -98,8 +98,8 @@ fn find_again(passage: Passage, before: Scene, after: Scene) -> Passage? {
 // The passage from the first of these words to the last of them that's in the same paragraph.
 pub fn first_stretch(places: [Passage]) -> Passage? {
   first = try places.first()
-  last = try places.last_where(it => (it.scene, it.paragraph) == (first.scene, first.paragraph))
-  Passage { ..first, end: last.end }
+  beside = places.filter(it => (it.scene, it.paragraph) == (first.scene, first.paragraph))
+  Passage { ..first, end: try beside.map(it => it.end).max() }
 }
 
 // The story follows the new draft, except that each flashback stays where it had been placed.

@@ -16,6 +16,7 @@ pub data Scene { key index: Size, number: Text, heading: Heading, paragraphs: Li
 
 pub fn read_scenes(script: Script) -> List<Scene> {
   claim result.size == script.scenes.size
+  claim every at, scene in result { scene.index == at and scene.paragraphs.size > 0 }
 
   // No two scenes share a number.
   claim every at, scene in result {
@@ -29,6 +30,7 @@ pub fn read_scenes(script: Script) -> List<Scene> {
     }
   }
 
+  prove every lines in script.scenes { lines.size > 0 and Heading.read(lines[0]) is not none }
   headings =
     script.scenes.map(lines => Heading.read(lines[0]) else panic("a scene begins with its heading"))
   numbers = number_scenes(headings.map(heading => heading.number))
@@ -101,7 +103,7 @@ fn calls_a_shot(line: Str) -> Bool {
 fn is_cue(line: Str) -> Bool {
   name = before_brackets(line)
   is_capitals(name)
-    and name[name.size - 1] is not '.' | ',' | '!' | '?'
+    and name.bytes.last() is not some('.' | ',' | '!' | '?')
     and not blot_brackets(line).char_list().any(unicode.is_lower)
 }
 

@@ -14,6 +14,8 @@ pub fn Script.read(text: Str) -> Script {
 }
 
 pub fn Script.split(lines: [Text]) -> Script {
+  claim if lines.size > 0 and is_heading(lines[0]) { result.scenes.size > 0 }
+
   (front, scenes) = split_before(lines, line => is_heading(line))
   Script { front, scenes }
 }

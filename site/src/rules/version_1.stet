@@ -2,11 +2,11 @@
 // paragraphs as that version's rules found them, so they have to move when the text is read again.
 import json { Json }
 import unicode
-import ./breakdown { Breakdown }
+import ./breakdown { Breakdown, as_written }
 import ./condition { Change, Passage }
-import ./items { Catalog }
+import ./items { Catalog, Item }
 import ./revision { first_stretch, places_of }
-import ./scenes { Scene, Style, is_capitals, read_scenes }
+import ./scenes { Paragraph, Scene, Style, is_capitals, read_scenes }
 import ./script { Script, is_heading }
 import ./words
 
@@ -23,42 +23,72 @@ pub data BreakdownV1 { script: ScriptV1, catalog: Catalog, story: List<Size>, fi
 pub BreakdownV1 is Json
 
 pub fn BreakdownV1.upgraded(self) -> Breakdown {
-  old_scenes = @script.scenes.map(lines => [kept_as_heading(lines[0])] + lines[1..])
-  script = Script.split(@script.front + old_scenes.flatten())
+  claim never panics
+
+  (script, pieces) = @script.divided()
   scenes = read_scenes(script)
-
-  // A heading that was missed divides its scene into pieces, which take that scene's place.
-  from_front: List<Size> = List.filled_by(@script.front.count(line => is_heading(line)), at => at)
-  var pieces = List<List<Size>>(), next = from_front.size
-  for lines in old_scenes {
-    count = lines.count(line => is_heading(line))
-    pieces.push(List.filled_by(count, at => next + at))
-    next += count
-  }
-
-  var catalog = copy @catalog
-  for _, edit item in catalog.items {
-    item.added_to = pieces_of(item.added_to, pieces)
-    item.left_out_of = pieces_of(item.left_out_of, pieces)
-    item.changes = item.changes.map(change => {
-      was_in = change.passage.scene
-      now_in = pieces[was_in].map(index => scenes[index])
-      Change { ..change, passage: moved(change.passage, old_scenes[was_in], now_in, script) }
-    })
-  }
-
-  // A name that was highlighted across a margin star has that star in it.
+  var catalog = Catalog {}
   for id, item in @catalog.items {
-    for name in item.names.filter(it => it.has('*')) {
-      catalog.add_name(
-        id,
-        unicode.words(name).filter(it => it != "*").map(it => Text(it)).join(" "),
-      )
+    invariant every _, done in catalog.items {
+      every change in done.changes { change.passage.scene < scenes.size }
+    }
+
+    var changes = List<Change>()
+    for change in item.changes {
+      invariant every done in changes { done.passage.scene < scenes.size }
+
+      was_in = change.passage.scene
+      passage = moved(change.passage, @script.scenes[was_in], pieces[was_in], script, scenes)
+      changes.push(Change { ..change, passage })
+    }
+
+    catalog.items[id] = Item {
+      ..item,
+      names: item.names + starless_names(item).filter(name => @catalog.owner_of(name) is none),
+      added_to: pieces_of(item.added_to, pieces),
+      left_out_of: pieces_of(item.left_out_of, pieces),
+      changes,
     }
   }
 
-  story = from_front + pieces_of(@story, pieces)
-  Breakdown { script, catalog, story, filming: from_front + pieces_of(@filming, pieces) }
+  story = in_order(script, pieces_of(@story, pieces))
+  Breakdown { script, catalog, story, filming: in_order(script, pieces_of(@filming, pieces)) }
+}
+
+// A heading that was missed divides its scene into pieces. Returns the script as it's now split,
+// and the indexes there of each old scene's pieces.
+fn ScriptV1.divided(self) -> (Script, List<List<Size>>) {
+  claim never panics
+  claim result.1.size == @scenes.size and every own in result.1 {
+    own.size > 0 and every piece in own { piece < result.0.scenes.size }
+  }
+
+  above = Script.split(@front)
+  var scenes = copy above.scenes, pieces = List<List<Size>>()
+  for index, lines in @scenes {
+    invariant pieces.size == index and every done in pieces {
+      done.size > 0 and every piece in done { piece < scenes.size }
+    }
+
+    invariant every scene in scenes { scene.size > 0 and is_heading(scene[0]) }
+
+    var own = List<Size>()
+    for piece in Script.split([kept_as_heading(lines[0])] + lines[1..]).scenes {
+      own.push(scenes.size)
+      scenes.push(piece)
+    }
+
+    pieces.push(own)
+  }
+
+  (Script { front: above.front, scenes }, pieces)
+}
+
+// The scenes that were above the first heading had no place in the order, and go first.
+fn in_order(script: Script, order: [Size]) -> List<Size> {
+  claim result.sorted() == as_written(script)
+
+  as_written(script).sorted_by(scene => order.find(scene) else -1)
 }
 
 // "EXT *" was a heading, though "EXT" isn't. A period takes its star out of the margin, so that the
@@ -67,33 +97,53 @@ fn kept_as_heading(line: Str) -> Text {
   if is_heading(line) { line } else { "{line}." }
 }
 
+// A name that was highlighted across a margin star has that star in it.
+// A name that was highlighted across a margin star has that star in it.
+fn starless_names(item: Item) -> List<Text> {
+  item.names
+    .filter(name => name.has('*'))
+    .map(name => unicode.words(name).filter(it => it != "*").map(it => Text(it)).join(" "))
+}
+
 fn pieces_of(scenes: [Size], pieces: [List<Size>]) -> List<Size> {
   scenes.filter_map(scene => pieces.get(scene)).flatten()
 }
 
 // Finds a passage in the pieces of its old scene, which had these lines. A scene's words keep their
 // order however they're laid out, so it's enough to count them.
-fn moved(passage: Passage, lines: [Text], pieces: [Scene], script: Script) -> Passage {
-  is_in_heading = passage.paragraph == 0
-  var places = places_of(pieces[0]).filter(word => (word.paragraph == 0) == is_in_heading)
-  var words_before = 0
-  if not is_in_heading {
-    for piece in pieces[1..] {
-      places += places_as_pasted(script.scenes[piece.index][0], piece)
-    }
+fn moved(
+  passage: Passage,
+  lines: [Text],
+  pieces: [Size],
+  script: Script,
+  scenes: [Scene],
+) -> Passage {
+  require lines.size > 0 and pieces.size > 0 and scenes.size == script.scenes.size
+  require pieces.all(
+    it => it < scenes.size and scenes[it].index == it and scenes[it].paragraphs.size > 0
+  )
+  claim never panics
+  claim result.scene < scenes.size
 
-    words_before = paragraph_sizes(lines[1..]).first_items(passage.paragraph - 1).sum()
+  first = scenes[pieces[0]]
+  paragraphs = [first.paragraphs[0]] + old_paragraphs(lines[1..])
+  before = places_of(Scene { ..first, index: passage.scene, paragraphs })
+  after = places_of(first)
+    + pieces[1..].flat_map(piece => places_as_pasted(script.scenes[piece][0], scenes[piece]))
+  var kept = List<Passage>()
+  for at, place in after {
+    if before.get(at) is some(was) and was.overlaps(passage) { kept.push(place) }
   }
 
-  reached = places[words_before..].first_items(passage.end)
-
   // All that can be missing is a scene number that had been taken for a word of the heading.
-  first_stretch(reached[min(passage.start, reached.size)..])
-    else Passage.word(pieces[0].index, 0, 0)
+  first_stretch(kept) else Passage.word(first.index, 0, 0)
 }
 
 // A place for each of a scene's pasted words. Its number gets that of the heading's nearest word.
 fn places_as_pasted(heading_line: Str, scene: Scene) -> List<Passage> {
+  require scene.paragraphs.size > 0
+  claim every place in result { place.scene == scene.index }
+
   shown = scene.paragraphs[0].words
   var places = List<Passage>(), at: Size = 0
   for word in words.split(heading_line).0 {
@@ -104,22 +154,26 @@ fn places_as_pasted(heading_line: Str, scene: Scene) -> List<Passage> {
   places + places_of(scene).filter(word => word.paragraph > 0)
 }
 
-// How many words version 1 put in each paragraph below a heading. This and `style_of` are that
+// The paragraphs that version 1 made of the lines below a heading. This and `style_of` are that
 // version's rules, and mustn't follow those in scenes.stet.
-fn paragraph_sizes(lines: [Text]) -> List<Int> {
-  var sizes = List<Int>()
+fn old_paragraphs(lines: [Text]) -> List<Paragraph> {
+  var joined = List<(Style, Text)>()
   trimmed = lines.map(line => Text(unicode.trim(line)))
   for block in trimmed.split_where(line => line.is_empty()) {
     var previous: Style? = none
     for at, line in block {
       style = style_of(line, previous, is_last: at == block.size - 1)
-      if previous != style { sizes.push(0) }
-      sizes[sizes.size - 1] += words.split(line).0.size
+      if previous == style and edit joined.last() is some((_, text)) {
+        text += " {line}"
+      } else {
+        joined.push((style, line))
+      }
+
       previous = style
     }
   }
 
-  sizes
+  joined.map(((style, text)) => Paragraph(style, text))
 }
 
 fn style_of(line: Str, previous: Style?, is_last: Bool) -> Style {
@@ -128,7 +182,7 @@ fn style_of(line: Str, previous: Style?, is_last: Bool) -> Style {
   }
 
   name = line.cut('(').0.trim()
-  is_cue = is_capitals(name) and name[name.size - 1] is not '.' | ',' | '!' | '?'
+  is_cue = is_capitals(name) and name.bytes.last() is not some('.' | ',' | '!' | '?')
   if is_cue and not is_last and previous != :cue { return :cue }
   if previous is not some(:cue | :aside | :speech) { return :action }
   if line.starts_with("(") and line.ends_with(")") { :aside } else { :speech }

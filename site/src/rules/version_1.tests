@@ -30,8 +30,8 @@ fn saved_with_every_word_marked(lines: [Line], seed: u8) -> BreakdownV1 {
   var catalog = Catalog {}
   for scene, pasted in parts[1..] {
     var places = [Passage.word(scene, 0, 1)].list()
-    for at, size in paragraph_sizes(pasted[1..]) {
-      for word in 0..size { places.push(Passage.word(scene, at + 1, word)) }
+    for at, paragraph in old_paragraphs(pasted[1..]) {
+      for word in 0..paragraph.words.size { places.push(Passage.word(scene, at + 1, word)) }
     }
 
     location = words.split(pasted[0]).0.filter(word => word.text.starts_with("W"))

@@ -10,18 +10,18 @@ pub fn split(text: Str) -> (List<Word>, Text) {
   loop {
     (before, from_word) = unicode.split_prefix_where(rest, c => not unicode.is_word_char(c))
     if from_word.is_empty() { return (words, before) }
-    word = from_word[..word_size(from_word)]
+    (word, after) = cut_word(from_word)
     words.push(Word { before, text: word, key: unicode.name_key(word).replace("’", "'") })
-    rest = from_word[word.size..]
+    rest = after
   }
 }
 
 // "don't" is one word, so Don isn't in it. But "Mara's" is two, so Mara is.
-fn word_size(text: Str) -> Int {
+fn cut_word(text: Str) -> (Str, Str) {
   (stem, rest) = unicode.split_prefix_where(text, unicode.is_word_char)
-  after_apostrophe = (rest.strip_prefix("'") else rest.strip_prefix("’")) else return stem.size
+  after_apostrophe = (rest.strip_prefix("'") else rest.strip_prefix("’")) else return (stem, rest)
   (ending, after) = unicode.split_prefix_where(after_apostrophe, unicode.is_word_char)
-  if ending is "" | "s" | "S" { stem.size } else { text.size - after.size }
+  if ending is "" | "s" | "S" { (stem, rest) } else { (text.trim_suffix(after), after) }
 }
 
 // The words as they were written, from the start of the first to the end of the last.
