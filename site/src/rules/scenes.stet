@@ -30,6 +30,7 @@ pub fn read_scenes(script: Script) -> List<Scene> {
     }
   }
 
+  // So the panic below can't happen, which upgrading an old breakdown relies on.
   prove every lines in script.scenes { lines.size > 0 and Heading.read(lines[0]) is not none }
   headings =
     script.scenes.map(lines => Heading.read(lines[0]) else panic("a scene begins with its heading"))

@@ -29,10 +29,6 @@ pub fn BreakdownV1.upgraded(self) -> Breakdown {
   scenes = read_scenes(script)
   var catalog = Catalog {}
   for id, item in @catalog.items {
-    invariant every _, done in catalog.items {
-      every change in done.changes { change.passage.scene < scenes.size }
-    }
-
     var changes = List<Change>()
     for change in item.changes {
       invariant every done in changes { done.passage.scene < scenes.size }
@@ -65,11 +61,7 @@ fn ScriptV1.divided(self) -> (Script, List<List<Size>>) {
 
   above = Script.split(@front)
   var scenes = copy above.scenes, pieces = List<List<Size>>()
-  for index, lines in @scenes {
-    invariant pieces.size == index and every done in pieces {
-      done.size > 0 and every piece in done { piece < scenes.size }
-    }
-
+  for lines in @scenes {
     invariant every scene in scenes { scene.size > 0 and is_heading(scene[0]) }
 
     var own = List<Size>()
