@@ -47,6 +47,14 @@ pub fn Change.place_in_scene(self) -> (Size, Size, Bool) {
   (@passage.paragraph, @passage.start, @kind == :cleaned)
 }
 
+// The order that `place_in_scene` has to give. A mark on several words counts from its first.
+pub spec fn is_read_before(one: Change, other: Change) -> Bool {
+  (here, there) = (one.passage, other.passage)
+  if here.paragraph != there.paragraph { return here.paragraph < there.paragraph }
+  if here.start != there.start { return here.start < there.start }
+  one.kind != :cleaned and other.kind == :cleaned
+}
+
 pub fn Change.repeats(self, other: Change) -> Bool {
   @kind == other.kind and @passage.overlaps(other.passage)
 }
@@ -56,6 +64,10 @@ pub data Event { time: Int, change: Change }
 
 fn Event.comes_before(self, other: Event) -> Bool {
   (@time, @change.place_in_scene()) < (other.time, other.change.place_in_scene())
+}
+
+spec fn happens_before(one: Event, other: Event) -> Bool {
+  one.time < other.time or (one.time == other.time and is_read_before(one.change, other.change))
 }
 
 // Returns the damage that shows as the scene at `time` begins. The events may be in any order.
@@ -70,11 +82,11 @@ pub fn damage_at(events: [Event], time: Int) -> List<Event> {
     if event.change.is_permanent and event.time < time { result.has(event) }
   }
 
-  // Other damage shows until the item has been cleaned.
+  // Other damage shows until the item is cleaned, in a later scene or further on in the same one.
   claim every event in events {
     if event.change.kind != :cleaned and not event.change.is_permanent and event.time < time {
       result.has(event) == every later in events {
-        not (later.change.kind == :cleaned and event.comes_before(later) and later.time < time)
+        not (later.change.kind == :cleaned and happens_before(event, later) and later.time < time)
       }
     }
   }

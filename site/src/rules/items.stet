@@ -1,7 +1,7 @@
 // The people and things that have been highlighted, and what's been said about each.
 import json { Json }
 import unicode
-import ./condition { Change }
+import ./condition { Change, is_read_before }
 import ./words { name_key }
 
 pub table Category | label: Str | plural: Str {
@@ -23,7 +23,21 @@ pub data Item is Json {
 }
 
 pub fn Item.changes_in(self, scene: Size) -> Bool {
+  claim result == any change in @changes { change.passage.scene == scene }
+
   @changes.any(change => change.passage.scene == scene)
+}
+
+// What happens to it in one scene, in the order of the words.
+pub fn Item.changes_during(self, scene: Size) -> List<Change> {
+  claim is_permutation(result, @changes.filter(change => change.passage.scene == scene))
+  claim every later in 0..result.size {
+    every earlier in 0..later { not is_read_before(result[later], result[earlier]) }
+  }
+
+  @changes
+    .filter(change => change.passage.scene == scene)
+    .sorted_by(change => change.place_in_scene())
 }
 
 pub fn Item.is_needed(self, scene: Size, is_named: Bool) -> Bool {

@@ -50,9 +50,7 @@ pub fn Need.notes(self, scenes: [Scene]) -> List<Text> {
     notes.push("It's destroyed earlier in the story. Bring what's left of it.")
   }
 
-  changes = @item.changes
-    .filter(change => change.passage.scene == @appearance.scene)
-    .sorted_by(change => change.place_in_scene())
+  changes = @item.changes_during(@appearance.scene)
   if not changes.is_empty() {
     notes.push("Gets {changes.map(change => change.text()).join(", then ")} in this scene.")
   }

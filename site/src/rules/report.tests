@@ -44,6 +44,15 @@ test "a flashback shows the coat as it was then" {
   expect flashback.opening.text == "intact" and flashback.spare == 1
 }
 
+test "a sheet tells a scene's changes in the order of their words, and not of their marking" {
+  var breakdown = coat_story([(1, :soaked), (1, :cleaned), (2, :burnt), (1, :muddied)])
+  breakdown.catalog.items[1].changes.reverse()
+  need = report_on(breakdown).sheets[1][0]
+  expect need.notes(read_scenes(breakdown.script))
+    == ["Gets soaked, then dry and clean, then muddied in this scene."]
+  expect need.appearance.summary() == "intact → muddied"
+}
+
 type SceneIndex = Size where it < 6
 
 // This plays the wardrobe department, which can add damage to a copy but never take any away.
