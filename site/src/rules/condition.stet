@@ -38,6 +38,12 @@ pub fn Passage.overlaps(self, other: Passage) -> Bool {
 pub data Change is Json { passage: Passage, kind: Kind, is_permanent: Bool }
   where kind.leaves_a_choice() or is_permanent == kind.lasts
 
+// Destruction is always permanent, and a cleaning never is.
+claim every change: Change {
+  (change.kind != :destroyed or change.is_permanent)
+    and not (change.kind == :cleaned and change.is_permanent)
+}
+
 pub fn Change.text(self) -> Text {
   if @is_permanent and @kind.leaves_a_choice() { "{@kind.label()} for good" } else { @kind.label() }
 }
@@ -104,6 +110,24 @@ pub type Severity = intact | messy | damaged | destroyed
 pub data Condition { text: Text, severity: Severity }
 
 pub fn condition_at(events: [Event], time: Int) -> Condition {
+  spec showing = damage_at(events, time).map(event => event.change)
+  spec is_destroyed = any change in showing { change.kind == :destroyed }
+  spec is_ruined = any change in showing { change.is_permanent }
+
+  // The severity is that of the worst damage.
+  claim (result.severity == :intact) == showing.is_empty()
+  claim (result.severity == :destroyed) == is_destroyed
+  claim (result.severity == :damaged) == (is_ruined and not is_destroyed)
+
+  // The words name each kind of damage once, and no other, unless there's nothing left to describe.
+  claim if is_destroyed { result.text == "destroyed" }
+  claim if not is_destroyed and not showing.is_empty() {
+    result.text == Kind.all.flat_map(kind => words_for(kind, showing)).join(", ")
+  }
+
+  // Nothing that's damaged is ever called intact.
+  claim (result.text == "intact") == showing.is_empty()
+
   damage = damage_at(events, time).map(event => event.change)
   if damage.is_empty() { return Condition { text: "intact", severity: :intact } }
   if damage.any(change => change.kind == :destroyed) {
@@ -112,7 +136,9 @@ pub fn condition_at(events: [Event], time: Int) -> Condition {
 
   // A second tear makes a different coat, but a second soaking doesn't.
   var parts = List<Text>()
-  for kind in Kind.all {
+  for at, kind in Kind.all {
+    invariant parts == Kind.all[..at].flat_map(done => words_for(done, showing))
+
     if not damage.any(change => change.kind == kind) { continue }
     times = damage.count(change => change.kind == kind and change.is_permanent)
     parts.push(if times > 1 { "{kind.name} ×{times}" } else { kind.name })
@@ -120,4 +146,10 @@ pub fn condition_at(events: [Event], time: Int) -> Condition {
 
   severity: Severity = if damage.any(change => change.is_permanent) { :damaged } else { :messy }
   Condition { text: parts.join(", "), severity }
+}
+
+spec fn words_for(kind: Kind, damage: [Change]) -> [Text] {
+  lasting = damage.count(change => change.kind == kind and change.is_permanent)
+  if lasting >= 2 { return ["{kind.name} ×{lasting}"] }
+  if any change in damage { change.kind == kind } { ["{kind.name}"] } else { [] }
 }

@@ -38,3 +38,18 @@ test "the severity is that of the worst damage" {
   events = [event(0, :muddied), event(1, :burnt), event(2, :destroyed)]
   expect List.filled_by(4, time => condition_at(events, time).severity) == Severity.all
 }
+
+test "each kind of damage is named once, and only the permanent kind is counted" {
+  events = [
+    event(0, :broken),
+    event(0, :burnt),
+    event(0, :bloodied),
+    event(0, :muddied),
+    event(0, :soaked),
+    event(0, :torn),
+    event(1, :soaked),
+    event(1, :burnt),
+    event(1, :torn, is_permanent: false),
+  ]
+  expect story(events)[2] == "torn, soaked, muddied, bloodied, burnt ×2, broken"
+}
