@@ -62,6 +62,13 @@ pub spec fn is_read_before(one: Change, other: Change) -> Bool {
 }
 
 pub fn Change.repeats(self, other: Change) -> Bool {
+  // Two marks are for one change just when they're of one kind, and have a word in common.
+  claim result
+    == (@kind == other.kind
+      and @passage.scene == other.passage.scene
+      and @passage.paragraph == other.passage.paragraph
+      and max(@passage.start, other.passage.start) < min(@passage.end, other.passage.end))
+
   @kind == other.kind and @passage.overlaps(other.passage)
 }
 

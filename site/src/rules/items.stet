@@ -82,18 +82,55 @@ pub fn Item.joined(self, named_in: [Size], other: Item, other_named_in: [Size]) 
         or other.is_needed(scene, other_named_in.has(scene)))
   }
 
+  // It has the changes of both, and no others. One that both had counts once.
+  claim every change in @changes + other.changes { is_kept(change, result.changes) }
+  claim every change in result.changes { @changes.has(change) or other.changes.has(change) }
+  claim has_no_repeats(result.changes)
+
   left_out_of = (@left_out_of + other.left_out_of).filter(scene => {
     not @is_needed(scene, named_in.has(scene))
       and not other.is_needed(scene, other_named_in.has(scene))
   })
 
-  new_changes = other.changes.filter(change => not @changes.any(own => change.repeats(own)))
   Item {
     ..self,
     names: @names + other.names,
     added_to: @added_to + other.added_to,
     left_out_of,
-    changes: @changes + new_changes,
+    changes: without_repeats(@changes + other.changes),
+  }
+}
+
+// Of two marks for one change, a permanent one wins, so that no spare is lost. Otherwise it's the
+// one that ends first, so that a long mark can't swallow two short ones.
+fn without_repeats(changes: [Change]) -> List<Change> {
+  claim every change in changes { is_kept(change, result) }
+  claim every change in result { changes.has(change) }
+  claim has_no_repeats(result)
+
+  ranked = changes.sorted_by(it => (not it.is_permanent, it.passage.end, it.passage.start))
+  var kept = List<Change>()
+  for at, change in ranked {
+    invariant every done in ranked[..at] { is_kept(done, kept) }
+    invariant every winner in kept { ranked[..at].has(winner) }
+    invariant has_no_repeats(kept)
+
+    if not kept.any(other => change.repeats(other)) { kept.push(change) }
+  }
+
+  kept
+}
+
+// It's still marked, and still permanent if it was.
+spec fn is_kept(change: Change, changes: [Change]) -> Bool {
+  any kept in changes {
+    change.repeats(kept) and (kept.is_permanent or not change.is_permanent)
+  }
+}
+
+spec fn has_no_repeats(changes: [Change]) -> Bool {
+  every later in 0..changes.size {
+    every earlier in 0..later { not changes[later].repeats(changes[earlier]) }
   }
 }
 

@@ -59,3 +59,43 @@ test "a joined item has the changes of both, but a tear that both had only once"
     changes: [tear(0, 1), tear(5, 6)],
   }
 }
+
+fn marked(changes: [Change]) -> Item {
+  var item = Item { label: "Coat", category: :costume, names: [] }
+  for change in changes { item.mark(change) }
+  item
+}
+
+fn joined_changes(own: [Change], others: [Change]) -> List<Change> {
+  marked(own).joined([], marked(others), []).changes
+}
+
+test "a change that's permanent for either item is permanent once they're joined" {
+  mendable = Change { ..tear(0, 1), is_permanent: false }
+  expect joined_changes([mendable], [tear(0, 1)]) == [tear(0, 1)]
+  expect joined_changes([tear(0, 1)], [mendable]) == [tear(0, 1)]
+}
+
+test "two tears are still two after a join with one mark that spans them both" {
+  two = [tear(0, 1), tear(4, 5)]
+  expect joined_changes([tear(0, 5)], two) == two and joined_changes(two, [tear(0, 5)]) == two
+}
+
+// With so few words to start on, the marks often overlap.
+type Few = Size where it < 4
+data Tear { start: Few, more_words: Few, is_permanent: Bool }
+
+fn Tear.change(self) -> Change {
+  Change { ..tear(@start, @start + @more_words + 1), is_permanent: @is_permanent }
+}
+
+test "whichever item is joined to the other, it has no fewer tears than either had" (
+  own: List<Tear>,
+  others: List<Tear>,
+) {
+  coat = marked(own.map(it => it.change())).changes
+  mac = marked(others.map(it => it.change())).changes
+  both = joined_changes(coat, mac)
+  expect both.count(it => it.is_permanent) >= coat.count(it => it.is_permanent)
+  expect both == joined_changes(mac, coat)
+}
