@@ -60,10 +60,7 @@ pub fn set_needed(id: Int, in_scenes: [Size], is_needed: Bool) {
 pub fn join(id: Int, other_id: Int) {
   kept = @report.thread(id) else return
   other = @report.thread(other_id) else return
-  change_catalog(it => {
-    it.items[id] = kept.item.joined(kept.named_in, other.item, other.named_in)
-    it.remove(other_id)
-  })
+  change_catalog(it => it.join(id, kept.named_in, other_id, other.named_in))
 }
 
 pub fn undo() {

@@ -1,5 +1,5 @@
 import test_tabs { css, open_tab }
-import ./steps { highlight, mark_change, open_item, open_marked_thaw, open_thaw, pick_item }
+import ./steps { highlight, mark_change, open_item, open_marked_thaw, open_thaw, pick_item, word }
 
 with test_tabs
 
@@ -21,6 +21,23 @@ test "two items are joined into one, with the scenes and changes of both" {
   expect tab.texts(css(".item-row")) == ["Coat 4 scenes"]
   tab.click("Undo")
   expect tab.texts(css(".item-row")) == ["Parka 1 scene", "Coat 3 scenes"]
+}
+
+test "a join keeps a soaking that only the other item had as permanent" {
+  tab = open_thaw()
+  highlight(tab, 3, "coat", "Costume")
+  highlight(tab, 2, "parka", "Costume")
+  for label in ["Coat", "Parka"] {
+    tab.click(word(2, "drenches"))
+    tab.type("Item that changes", label)
+    if label == "Parka" { tab.click("Permanent: can't be undone on set") }
+    tab.click("Mark it")
+  }
+
+  open_item(tab, "Coat")
+  pick_item(tab, "Join with an item that's the same thing…", "parka")
+  tab.click("Close")
+  expect tab.texts(css(".note")) == ["Coat soaked for good"]
 }
 
 test "an item can be added to scenes that don't name it" {

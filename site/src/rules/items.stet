@@ -58,6 +58,13 @@ pub fn Item.is_needed(self, scene: Size, is_named: Bool) -> Bool {
 pub fn Item.set_needed(edit self, scene: Size, is_named: Bool, is_needed: Bool) {
   claim @is_needed(scene, is_named) == (is_needed or @changes_in(scene))
 
+  // No other scene's sheet changes.
+  claim every other: Size {
+    every is_named_there: Bool {
+      other == scene or @is_needed(other, is_named_there) == (old self).is_needed(other, is_named_there)
+    }
+  }
+
   @added_to.retain(other => other != scene)
   @left_out_of.retain(other => other != scene)
   if is_needed and not is_named { @added_to.push(scene) }
@@ -67,6 +74,9 @@ pub fn Item.set_needed(edit self, scene: Size, is_named: Bool, is_needed: Bool) 
 // Marking the same change on any of the same words corrects the first mark, and isn't a second
 // tear.
 pub fn Item.mark(edit self, change: Change) {
+  claim @changes.has(change) and @changes.count(other => change.repeats(other)) == 1
+  claim every other in old @changes { change.repeats(other) or @changes.has(other) }
+
   @changes.retain(other => not change.repeats(other))
   @changes.push(change)
 }
@@ -152,6 +162,9 @@ fn Catalog.is_free(self, name: Str) -> Bool { name_key(name) != "" and @owner_of
 
 // These two do nothing if the name is taken, or has no words in it.
 pub fn Catalog.add(edit self, name: Str, category: Category) {
+  // A new item never takes another's place.
+  claim every other, item in old @items { @items.get(other) == item }
+
   if not @is_free(name) { return }
   id = (@items.keys().max() else 0) + 1
   @items[id] = Item { label: label_for(name, category), category, names: [unicode.trim(name)] }
@@ -173,6 +186,10 @@ fn Catalog.remove_name(edit self, name: Str) {
 
 // An item goes with its last name, unless it's still wanted for a change or a scene.
 pub fn Catalog.erase(edit self, name: Str) {
+  claim every other, was in old @items {
+    if not was.changes.is_empty() { @items.get(other)?.changes == was.changes }
+  }
+
   id = @owner_of(name) else return
   @remove_name(name)
   item = @items[id]
@@ -180,6 +197,18 @@ pub fn Catalog.erase(edit self, name: Str) {
 }
 
 pub fn Catalog.remove(edit self, id: Int) { @items.retain((other, _) => other != id) }
+
+// The other item becomes part of the first. Each comes with the scenes that name it.
+pub fn Catalog.join(edit self, id: Int, named_in: [Size], other_id: Int, other_named_in: [Size]) {
+  require id != other_id and @items.has(id) and @items.has(other_id)
+
+  claim @items.get(id) == (old @items[id]).joined(named_in, old @items[other_id], other_named_in)
+  claim not @items.has(other_id)
+  claim every third: Int { third == id or third == other_id or @items.get(third) == (old @items).get(third) }
+
+  @items[id] = @items[id].joined(named_in, @items[other_id], other_named_in)
+  @remove(other_id)
+}
 
 // The changes that are marked in one paragraph, each after its item's id.
 pub fn Catalog.changes_at(self, scene: Size, paragraph: Size) -> List<(Int, Change)> {
