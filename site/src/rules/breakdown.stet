@@ -24,10 +24,14 @@ pub fn Breakdown.new(script: Script) -> Breakdown {
 }
 
 pub fn as_written(script: Script) -> List<Size> {
+  claim result.size == script.scenes.size and every at, scene in result { scene == at }
+
   List.filled_by(script.scenes.size, index => index)
 }
 
 // Where a scene comes in the story or in the filming, counting from 0.
 pub fn place_in(order: [Size], scene: Size) -> Int {
+  claim 0 <= result < order.size and order[result] == scene
+
   order.find(scene) else panic("an order has every scene")
 }

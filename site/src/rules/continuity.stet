@@ -24,7 +24,12 @@ pub fn copy_name(spare: Int) -> Text {
   if spare == 0 { "Original" } else { "Spare {spare}" }
 }
 
-fn events_of(changes: [Change], story: [Size]) -> List<Event> {
+pub fn events_of(changes: [Change], story: [Size]) -> List<Event> {
+  // Each change happens when the story gets to its scene.
+  claim result.size == changes.size and every at, event in result {
+    event.change == changes[at] and story.get(event.time) == changes[at].passage.scene
+  }
+
   changes.map(change => Event { time: place_in(story, change.passage.scene), change })
 }
 
@@ -62,6 +67,18 @@ pub fn follow(changes: [Change], shots: [Size], story: [Size]) -> List<Appearanc
     }
   }
 
+  // Every spare has a reason, which is an earlier shot that did ruin the copy before it.
+  claim every later, shot in result {
+    match shot.clash {
+      none => shot.spare == 0
+      some(clash) => any earlier in 0..later {
+        shots[earlier] == clash.scene
+          and result[earlier].spare + 1 == shot.spare
+          and is_spoiled(changes, story, clash.scene, shot.scene)
+      }
+    }
+  }
+
   events = events_of(changes, story)
   permanent = events.filter(event => event.change.is_permanent)
   ruins = permanent.map(event => event.time)
@@ -71,6 +88,15 @@ pub fn follow(changes: [Change], shots: [Size], story: [Size]) -> List<Appearanc
     every earlier in 0..later {
       spoils(ruins, times[earlier], times[later])
         == is_spoiled(changes, story, shots[earlier], shots[later])
+    }
+  }
+
+  // Without this, the search for the claim on passing over a copy is a long one.
+  prove every later in 0..shots.size {
+    every passed in 0..copies[later] {
+      any earlier in 0..later {
+        copies[earlier] == passed and is_spoiled(changes, story, shots[earlier], shots[later])
+      }
     }
   }
 
@@ -104,7 +130,7 @@ fn spoiler_of(at: Size, times: [Int], ruins: [Int], copies: [Size]) -> Size? {
 }
 
 // Some permanent change has happened by the end of `filmed`, but not by the start of `needed`.
-spec fn is_spoiled(changes: [Change], story: [Size], filmed: Size, needed: Size) -> Bool {
+pub spec fn is_spoiled(changes: [Change], story: [Size], filmed: Size, needed: Size) -> Bool {
   any change in changes {
     change.is_permanent
       and place_in(story, needed)

@@ -61,7 +61,8 @@ pub fn Item.set_needed(edit self, scene: Size, is_named: Bool, is_needed: Bool) 
   // No other scene's sheet changes.
   claim every other: Size {
     every is_named_there: Bool {
-      other == scene or @is_needed(other, is_named_there) == (old self).is_needed(other, is_named_there)
+      other == scene
+        or @is_needed(other, is_named_there) == (old self).is_needed(other, is_named_there)
     }
   }
 
@@ -204,7 +205,9 @@ pub fn Catalog.join(edit self, id: Int, named_in: [Size], other_id: Int, other_n
 
   claim @items.get(id) == (old @items[id]).joined(named_in, old @items[other_id], other_named_in)
   claim not @items.has(other_id)
-  claim every third: Int { third == id or third == other_id or @items.get(third) == (old @items).get(third) }
+  claim every third: Int {
+    third == id or third == other_id or @items.get(third) == (old @items).get(third)
+  }
 
   @items[id] = @items[id].joined(named_in, @items[other_id], other_named_in)
   @remove(other_id)
