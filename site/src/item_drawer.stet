@@ -6,7 +6,7 @@ import widgets/toasts
 import ./desk
 import ./item_parts { Conditions, ItemName, ItemPicker }
 import ./rules/items { Category }
-import ./rules/report { Thread }
+import ./rules/thread { Thread }
 
 var open_id: Int? = none
 

@@ -5,7 +5,7 @@ import ./item_drawer
 import ./item_parts { ItemName }
 import ./rules/guesses { unmarked_speakers }
 import ./rules/items { Category }
-import ./rules/report { Thread }
+import ./rules/thread { Thread }
 import ./rules/words { name_key }
 
 pub view ItemList() {

@@ -3,7 +3,7 @@ import icons { Icon }
 import ./desk { number_of }
 import ./item_parts { ItemName }
 import ./rules/continuity { Appearance, copy_name }
-import ./rules/report { Thread }
+import ./rules/thread { Thread }
 
 pub view SpareCards() {
   live count = desk.report.spare_count()

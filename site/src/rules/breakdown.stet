@@ -29,9 +29,26 @@ pub fn as_written(script: Script) -> List<Size> {
   List.filled_by(script.scenes.size, index => index)
 }
 
+pub spec fn has_each_scene_once(order: [Size], scene_count: Int) -> Bool {
+  order.all_distinct(scene => scene)
+    and (every scene in order { scene < scene_count })
+    and every scene: Size { scene >= scene_count or order.has(scene) }
+}
+
+// What the test in Breakdown's `where` comes to.
+pub proof fn sorts_to_every_scene(order: [Size], written: [Size]) {
+  require every at, scene in written { scene == at }
+  require order.sorted() == written
+  claim has_each_scene_once(order, written.size)
+}
+
 // Where a scene comes in the story or in the filming, counting from 0.
 pub fn place_in(order: [Size], scene: Size) -> Int {
   claim 0 <= result < order.size and order[result] == scene
+  claim result == rank(order, scene)
 
   order.find(scene) else panic("an order has every scene")
 }
+
+// The same for claims, which would say nothing wherever `place_in` panics.
+pub spec fn rank(order: [Size], scene: Size) -> Int { order.find(scene) else -1 }

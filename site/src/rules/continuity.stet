@@ -1,5 +1,5 @@
 // Follows one item through the filming: how it looks in each scene, and which copy plays it.
-import ./breakdown { place_in }
+import ./breakdown { place_in, rank }
 import ./condition { Change, Condition, Event, condition_at }
 import ./spares { assign_copies, spoils }
 
@@ -133,8 +133,6 @@ fn spoiler_of(at: Size, times: [Int], ruins: [Int], copies: [Size]) -> Size? {
 pub spec fn is_spoiled(changes: [Change], story: [Size], filmed: Size, needed: Size) -> Bool {
   any change in changes {
     change.is_permanent
-      and place_in(story, needed)
-        <= place_in(story, change.passage.scene)
-        <= place_in(story, filmed)
+      and rank(story, needed) <= rank(story, change.passage.scene) <= rank(story, filmed)
   }
 }

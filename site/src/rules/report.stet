@@ -1,12 +1,12 @@
 // Everything that follows from a breakdown, ready to be drawn.
-import ./breakdown { Breakdown }
-import ./continuity { Appearance, copy_name, follow }
-import ./items { Item }
+import ./breakdown { Breakdown, as_written, sorts_to_every_scene }
+import ./continuity { Appearance, copy_name }
+import ./items { Catalog, Item }
 import ./mentions { Mention, find_mentions }
 import ./scenes { Scene }
+import ./thread { Thread, follows_the_story, ruins, shares_out_copies }
 
-// An item, and its appearances in filming order.
-pub data Thread { key id: Int, item: Item, named_in: List<Size>, appearances: List<Appearance> }
+part proofs/report
 
 // One line of a scene's sheet.
 pub data Need { key id: Int, item: Item, appearance: Appearance, has_spares: Bool }
@@ -15,22 +15,120 @@ pub data Need { key id: Int, item: Item, appearance: Appearance, has_spares: Boo
 pub data Report { mentions: List<List<Mention>>, threads: List<Thread>, sheets: List<List<Need>> }
 
 pub fn Report.new(breakdown: Breakdown, scenes: [Scene]) -> Report {
+  require scenes.size == breakdown.script.scenes.size
+  claim result.sheets.size == scenes.size
+    and result.mentions == find_mentions(scenes, breakdown.catalog)
+
+  // However often a scene names an item, it's on that scene's sheet once.
+  claim every scene, sheet in result.sheets {
+    every id, item in breakdown.catalog.items {
+      is_named = result.mentions[scene].any(mention => mention.item == id)
+      sheet.map(need => need.id).count_of(id) == if item.is_needed(scene, is_named) { 1 } else { 0 }
+    }
+  }
+
+  // All that's on a sheet is a highlighted item, in the condition that the story gives it there.
+  claim every scene, sheet in result.sheets {
+    every need in sheet {
+      breakdown.catalog.items.get(need.id) == need.item
+        and need.appearance.scene == scene
+        and follows_the_story(need.appearance, need.item, breakdown.story)
+    }
+  }
+
+  // A spare is called for just when filming needs a state from before a change already filmed.
+  claim every sheet in result.sheets {
+    every need in sheet { has_the_right_copy(need, result.sheets, breakdown) }
+  }
+
   mentions = find_mentions(scenes, breakdown.catalog)
   named = mentions.map(found => found.map(mention => mention.item))
-  needed = scenes.map(scene => breakdown.catalog.needs(scene.index, named[scene.index]))
+  needed = needed_by_scene(breakdown.catalog, named)
+  threads = threads_of(breakdown, named, needed)
+  sheets = sheets_of(threads, needed)
+  prove every sheet in sheets {
+    every need in sheet { keeps_the_rules(need, sheets, breakdown) }
+  } by {
+    keeps_its_threads_rules(need, sheets, threads, breakdown)
+  }
 
-  var threads = breakdown.catalog.items.map((id, item) => {
-    shots = breakdown.filming.filter(scene => needed[scene].has(id))
-    named_in = breakdown.story.filter(scene => named[scene].has(id))
-    Thread { id, item, named_in, appearances: follow(item.changes, shots, breakdown.story) }
-  })
-
-  threads.sort_by(thread => Int(thread.item.category))
-  sheets = scenes.map(scene => needed[scene.index].map(id => need_of(threads, id, scene.index)))
   Report { mentions, threads, sheets }
 }
 
+// It's a spare just if some copy has been ruined for the scene, and it's the first copy that
+// hasn't.
+pub spec fn has_the_right_copy(need: Need, sheets: [List<Need>], breakdown: Breakdown) -> Bool {
+  opaque
+
+  spare = need.appearance.spare
+  (spare > 0) == (any used: Size { is_ruined_for(need, used, sheets, breakdown) })
+    and not is_ruined_for(need, spare, sheets, breakdown)
+    and every passed in 0..spare { is_ruined_for(need, passed, sheets, breakdown) }
+}
+
+// Another sheet has had this copy of the item, in a scene that ruins it for this one.
+pub spec fn is_ruined_for(
+  need: Need,
+  spare: Int,
+  sheets: [List<Need>],
+  breakdown: Breakdown,
+) -> Bool {
+  any filmed: Size {
+    hands_out(sheets, filmed, need.id, spare)
+      and ruins(breakdown, need.item, filmed, need.appearance.scene)
+  }
+}
+
+// A scene's sheet calls for this copy of an item.
+pub spec fn hands_out(sheets: [List<Need>], scene: Size, id: Int, spare: Int) -> Bool {
+  scene < sheets.size
+    and any need in sheets[scene] { need.id == id and need.appearance.spare == spare }
+}
+
+fn needed_by_scene(catalog: Catalog, named: [List<Int>]) -> List<List<Int>> {
+  claim result.size == named.size and every scene, ids in result {
+    every id, item in catalog.items {
+      ids.count_of(id) == if item.is_needed(scene, named[scene].has(id)) { 1 } else { 0 }
+    }
+  }
+
+  List.filled_by(named.size, scene => catalog.needs(scene, named[scene]))
+}
+
+fn threads_of(breakdown: Breakdown, named: [List<Int>], needed: [List<Int>]) -> List<Thread> {
+  proved require needed.size == breakdown.script.scenes.size
+  claim is_permutation(result.map(thread => thread.id), breakdown.catalog.items.keys())
+  claim result.all_distinct(thread => thread.id)
+  claim every thread in result { breakdown.catalog.items.get(thread.id) == thread.item }
+  claim every thread in result {
+    thread.is_in_just(needed) and thread.keeps_the_rules(breakdown)
+  }
+
+  proof sorts_to_every_scene(breakdown.filming, as_written(breakdown.script))
+  var threads = List<Thread>()
+  for id, item in breakdown.catalog.items {
+    threads.push(Thread(id, item, breakdown, named, needed))
+  }
+
+  threads.sort_by(thread => Int(thread.item.category))
+  threads
+}
+
+fn sheets_of(threads: [Thread], needed: [List<Int>]) -> List<List<Need>> {
+  proved require threads.all_distinct(thread => thread.id)
+  proved require every thread in threads { thread.is_in_just(needed) }
+  claim result.size == needed.size
+  claim every scene, sheet in result { sheet.map(need => need.id) == needed[scene] }
+  claim are_from(result, threads)
+  claim every thread in threads { are_true_to(result, thread) }
+
+  List.filled_by(needed.size, scene => needed[scene].map(id => need_of(threads, id, scene)))
+}
+
 fn need_of(threads: [Thread], id: Int, scene: Size) -> Need {
+  claim result.id == id and result.appearance.scene == scene
+  claim any thread in threads { result.is_from(thread) }
+
   thread = threads.first_where(it => it.id == id) else panic("every item has a thread")
   appearance = thread.in_scene(scene) else panic("an item appears wherever it's needed")
   Need { id, item: thread.item, appearance, has_spares: thread.spare_count() > 0 }
@@ -61,9 +159,3 @@ pub fn Need.notes(self, scenes: [Scene]) -> List<Text> {
 pub fn Report.thread(self, id: Int?) -> Thread? { @threads.first_where(thread => thread.id == id) }
 
 pub fn Report.spare_count(self) -> Int { @threads.sum(thread => thread.spare_count()) }
-
-pub fn Thread.spare_count(self) -> Int { @appearances.map(shot => shot.spare).max() else 0 }
-
-pub fn Thread.in_scene(self, scene: Size) -> Appearance? {
-  @appearances.first_where(shot => shot.scene == scene)
-}

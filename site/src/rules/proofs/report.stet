@@ -1,0 +1,72 @@
+// Carries what's proved of each item's thread over to the sheets.
+part of report
+
+// Each line of each sheet comes from a thread.
+spec fn are_from(sheets: [List<Need>], threads: [Thread]) -> Bool {
+  every sheet in sheets {
+    every need in sheet {
+      any thread in threads { need.is_from(thread) }
+    }
+  }
+}
+
+// An item's lines on the sheets are just its thread's appearances.
+spec fn are_true_to(sheets: [List<Need>], thread: Thread) -> Bool {
+  (every scene, sheet in sheets {
+    every need in sheet {
+      if need.id == thread.id { need.appearance.scene == scene and need.is_from(thread) }
+    }
+  }) and every shot in thread.appearances { hands_out(sheets, shot.scene, thread.id, shot.spare) }
+}
+
+spec fn Need.is_from(self, thread: Thread) -> Bool {
+  @id == thread.id and @item == thread.item and thread.appearances.has(@appearance)
+}
+
+spec fn keeps_the_rules(need: Need, sheets: [List<Need>], breakdown: Breakdown) -> Bool {
+  breakdown.catalog.items.get(need.id) == need.item
+    and follows_the_story(need.appearance, need.item, breakdown.story)
+    and has_the_right_copy(need, sheets, breakdown)
+}
+
+proof fn keeps_its_threads_rules(
+  need: Need,
+  sheets: [List<Need>],
+  threads: [Thread],
+  breakdown: Breakdown,
+) {
+  require any thread in threads { need.is_from(thread) }
+  require every thread in threads {
+    breakdown.catalog.items.get(thread.id) == thread.item
+      and are_true_to(sheets, thread)
+      and thread.keeps_the_rules(breakdown)
+  }
+
+  claim keeps_the_rules(need, sheets, breakdown)
+
+  if threads.first_where(it => need.is_from(it)) is some(thread) {
+    prove shares_out_copies(thread.appearances, thread.item, breakdown)
+        and follows_the_story(need.appearance, need.item, breakdown.story) by {
+      unfold thread.keeps_the_rules(breakdown)
+    }
+
+    takes_its_threads_copy(need, sheets, thread, breakdown)
+  }
+}
+
+proof fn takes_its_threads_copy(
+  need: Need,
+  sheets: [List<Need>],
+  thread: Thread,
+  breakdown: Breakdown,
+) {
+  require are_true_to(sheets, thread) and need.is_from(thread)
+  require shares_out_copies(thread.appearances, thread.item, breakdown)
+  claim has_the_right_copy(need, sheets, breakdown)
+
+  prove every used: Int {
+    is_ruined_for(need, used, sheets, breakdown) == any other in thread.appearances {
+      other.spare == used and ruins(breakdown, thread.item, other.scene, need.appearance.scene)
+    }
+  }
+}
