@@ -1,5 +1,5 @@
 // Everything that follows from a breakdown, ready to be drawn.
-import ./breakdown { Breakdown, as_written, sorts_to_every_scene }
+import ./breakdown { Breakdown, as_written, rank, sorts_to_every_scene }
 import ./continuity { Appearance, copy_name }
 import ./items { Catalog, Item }
 import ./mentions { Mention, find_mentions }
@@ -41,6 +41,15 @@ pub fn Report.new(breakdown: Breakdown, scenes: [Scene]) -> Report {
     every need in sheet { has_the_right_copy(need, result.sheets, breakdown) }
   }
 
+  // Nobody is sent for the original after the scene that ruins it, to play an earlier one.
+  claim every sheet in result.sheets {
+    every need in sheet { is_not_the_ruined_original(need, breakdown) }
+  }
+
+  // Each item's spares are counted once, and are just those that some sheet calls for.
+  claim is_permutation(result.threads.map(thread => thread.id), breakdown.catalog.items.keys())
+  claim every thread in result.threads { counts_its_spares(thread, result.sheets) }
+
   mentions = find_mentions(scenes, breakdown.catalog)
   named = mentions.map(found => found.map(mention => mention.item))
   needed = needed_by_scene(breakdown.catalog, named)
@@ -52,7 +61,42 @@ pub fn Report.new(breakdown: Breakdown, scenes: [Scene]) -> Report {
     keeps_its_threads_rules(need, sheets, threads, breakdown)
   }
 
+  prove every thread in threads { counts_its_spares(thread, sheets) } by {
+    counts_what_is_handed_out(thread, sheets, breakdown)
+  }
+
+  prove every thread in threads {
+    every change in thread.item.changes { needed[change.passage.scene].has(thread.id) }
+  }
+
+  prove every sheet in sheets {
+    every need in sheet { is_not_the_ruined_original(need, breakdown) }
+  } by {
+    has_a_spare_after_the_ruin(need, threads, needed, breakdown)
+  }
+
   Report { mentions, threads, sheets }
+}
+
+pub spec fn is_not_the_ruined_original(need: Need, breakdown: Breakdown) -> Bool {
+  opaque
+
+  scene = need.appearance.scene
+  every change in need.item.changes {
+    is_filmed = rank(breakdown.filming, change.passage.scene) < rank(breakdown.filming, scene)
+    is_to_come = rank(breakdown.story, scene) < rank(breakdown.story, change.passage.scene)
+    if change.is_permanent and is_filmed and is_to_come { need.appearance.spare > 0 }
+  }
+}
+
+pub spec fn counts_its_spares(thread: Thread, sheets: [List<Need>]) -> Bool {
+  opaque
+
+  every spare: Size {
+    spare == 0
+      or (spare <= thread.spare_count())
+        == any scene: Size { hands_out(sheets, scene, thread.id, spare) }
+  }
 }
 
 // It's a spare just if some copy has been ruined for the scene, and it's the first copy that
@@ -158,4 +202,8 @@ pub fn Need.notes(self, scenes: [Scene]) -> List<Text> {
 
 pub fn Report.thread(self, id: Int?) -> Thread? { @threads.first_where(thread => thread.id == id) }
 
-pub fn Report.spare_count(self) -> Int { @threads.sum(thread => thread.spare_count()) }
+pub fn Report.spare_count(self) -> Int {
+  claim result == @threads.map(thread => thread.spare_count()).sum()
+
+  @threads.sum(thread => thread.spare_count())
+}

@@ -58,7 +58,12 @@ fn shots_of(id: Int, filming: [Size], needed: [List<Int>]) -> List<Size> {
   filming.filter(scene => needed[scene].has(id))
 }
 
-pub fn Thread.spare_count(self) -> Int { @appearances.map(shot => shot.spare).max() else 0 }
+pub fn Thread.spare_count(self) -> Int {
+  claim every shot in @appearances { shot.spare <= result }
+  claim result == 0 or any shot in @appearances { shot.spare == result }
+
+  @appearances.map(shot => shot.spare).max() else 0
+}
 
 pub fn Thread.in_scene(self, scene: Size) -> Appearance? {
   @appearances.first_where(shot => shot.scene == scene)

@@ -20,7 +20,10 @@ spec fn are_true_to(sheets: [List<Need>], thread: Thread) -> Bool {
 }
 
 spec fn Need.is_from(self, thread: Thread) -> Bool {
-  @id == thread.id and @item == thread.item and thread.appearances.has(@appearance)
+  @id == thread.id
+    and @item == thread.item
+    and thread.appearances.has(@appearance)
+    and @has_spares == (thread.spare_count() > 0)
 }
 
 spec fn keeps_the_rules(need: Need, sheets: [List<Need>], breakdown: Breakdown) -> Bool {
@@ -67,6 +70,43 @@ proof fn takes_its_threads_copy(
   prove every used: Int {
     is_ruined_for(need, used, sheets, breakdown) == any other in thread.appearances {
       other.spare == used and ruins(breakdown, thread.item, other.scene, need.appearance.scene)
+    }
+  }
+}
+
+proof fn counts_what_is_handed_out(thread: Thread, sheets: [List<Need>], breakdown: Breakdown) {
+  require are_true_to(sheets, thread) and thread.keeps_the_rules(breakdown)
+  claim counts_its_spares(thread, sheets)
+
+  prove shares_out_copies(thread.appearances, thread.item, breakdown)
+  prove every spare: Size {
+    spare == 0
+      or (spare <= thread.spare_count()) == any shot in thread.appearances { shot.spare == spare }
+  }
+}
+
+// An item is needed wherever it changes, so the scene that ruins it is one of its own shots.
+proof fn has_a_spare_after_the_ruin(
+  need: Need,
+  threads: [Thread],
+  needed: [List<Int>],
+  breakdown: Breakdown,
+) {
+  require any thread in threads { need.is_from(thread) }
+  require every thread in threads {
+    thread.is_in_just(needed)
+      and thread.keeps_the_rules(breakdown)
+      and every change in thread.item.changes {
+        change.passage.scene < needed.size and needed[change.passage.scene].has(thread.id)
+      }
+  }
+
+  claim is_not_the_ruined_original(need, breakdown)
+
+  if threads.first_where(it => need.is_from(it)) is some(thread) {
+    prove shares_out_copies(thread.appearances, thread.item, breakdown)
+    prove every change in thread.item.changes {
+      any shot in thread.appearances { shot.scene == change.passage.scene }
     }
   }
 }
