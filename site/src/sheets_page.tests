@@ -1,4 +1,6 @@
+import json
 import test_tabs { css, open_tab }
+import ./rules/plain_sheets { Beat, breakdown_of, work_out }
 import ./steps { open_marked_thaw, open_thaw, show, word }
 
 with test_tabs
@@ -49,4 +51,16 @@ test "with nothing highlighted, each scene still has a sheet" {
   tab = open_thaw()
   show(tab, "Sheets")
   expect tab.count(css(".paper")) == 4 and tab.count(css(".need")) == 0
+}
+
+test "the page draws any breakdown's sheets as a crew works them out" (beats: [Beat; 12], seed: u8) {
+  breakdown = breakdown_of(beats, seed)
+  plain = work_out(beats, breakdown.story, breakdown.filming)
+  tab = open_tab("/")
+  tab.store(:unsent, "breakdown", json.encode(breakdown))
+  tab.reload()
+  show(tab, "Sheets")
+  for scene, sheet in plain.sheets { expect tab.texts(css("#sheet-{scene} .need")) == sheet }
+  expect tab.texts(css(".slate")) == breakdown.filming.map(scene => "Scene {scene + 1}")
+  expect tab.is_visible("SPARES TO ORDER: {plain.spares}") == (plain.spares > 0)
 }

@@ -1,6 +1,7 @@
 import json
 import random
 import ./condition { Change, Kind, Passage }
+import ./plain_sheets { Beat, breakdown_of, work_out }
 import ./scenes { read_scenes }
 import ./script { Script }
 
@@ -78,6 +79,25 @@ test "in any order, the copies on the rail are enough" (
     expect (shot.spare > 0) == (rail[0] > wanted) and (shot.spare > 0) == (shot.clash is not none)
     rail[shot.spare] = wanted + changes.count(((at, kind)) => kind.lasts and at == scene)
   }
+}
+
+fn Need.line(self, scenes: [Scene]) -> Text {
+  var parts: List<Text> = [@item.label]
+  if not @item.changes.is_empty() { parts.push(@appearance.summary()) }
+  if @has_spares { parts.push(copy_name(@appearance.spare)) }
+  (parts + @notes(scenes)).join(" ")
+}
+
+test "the sheets and their notes are those that a crew works out by hand" (
+  beats: List<Beat>,
+  seed: u8,
+) {
+  breakdown = breakdown_of(beats, seed)
+  plain = work_out(beats, breakdown.story, breakdown.filming)
+  scenes = read_scenes(breakdown.script)
+  report = Report(breakdown, scenes)
+  expect report.sheets.map(sheet => sheet.reversed().map(need => need.line(scenes))) == plain.sheets
+  expect report.spare_count() == plain.spares
 }
 
 test "a saved breakdown is refused if it loses a scene, or has a change outside the script" {

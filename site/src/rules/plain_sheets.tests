@@ -1,0 +1,148 @@
+// Makes small breakdowns, and works their sheets out as a crew would by hand. It calls none of the
+// rules that it's compared with.
+import random
+import ./breakdown { Breakdown, as_written }
+import ./condition { Change, Kind, Passage }
+import ./items { Catalog, Category }
+import ./script { Script }
+
+// They're highlighted in the reverse of this order, which is that of a sheet.
+pub table Thing | label: Str | category: Category {
+  ana | "ANA" | :cast
+  lamp | "Lamp" | :prop
+  coat | "Coat" | :costume
+}
+
+pub const scene_count = 4
+
+pub type SceneIndex = Size where it < scene_count
+
+// A paragraph that names a thing, and may change it.
+pub data Beat { scene: SceneIndex, thing: Thing, kind: Kind?, is_ticked_permanent: Bool }
+
+fn Beat.is_permanent(self) -> Bool { @kind == :destroyed or (@is_ticked_permanent and @kind != :cleaned) }
+
+// The seed shuffles the story, the filming, and the order in which the changes were marked.
+pub fn breakdown_of(beats: [Beat], seed: u8) -> Breakdown {
+  var scenes = List.filled_by(scene_count, _ => [Text("INT. HUT")].list())
+  var changes = List.filled(Thing.all.size, List<Change>())
+  for beat in beats {
+    scenes[beat.scene].extend(["", "The {beat.thing.name} changes."])
+    kind = beat.kind else continue
+    passage = Passage.word(beat.scene, scenes[beat.scene].size / 2, 2)
+    changes[Int(beat.thing)].push(Change { passage, kind, is_permanent: beat.is_permanent() })
+  }
+
+  script = Script { front: [], scenes }
+  var catalog = Catalog {}, story = as_written(script), filming = as_written(script)
+  var rng = random.new(seed)
+  for at, thing in Thing.all.reversed() {
+    catalog.add(thing.name, thing.category)
+    rng.shuffle(edit changes[Int(thing)])
+    for change in changes[Int(thing)] { catalog.items[at + 1].mark(change) }
+  }
+
+  rng.shuffle(edit story)
+  rng.shuffle(edit filming)
+  Breakdown { script, catalog, story, filming }
+}
+
+// Each sheet has a line for each thing, as the page shows it.
+pub data PlainSheets { sheets: List<List<Text>>, spares: Int }
+
+pub fn work_out(beats: [Beat], story: [Size], filming: [Size]) -> PlainSheets {
+  var plain = PlainSheets { sheets: List.filled(scene_count, List<Text>()), spares: 0 }
+  for thing in Thing.all {
+    own = beats.filter(beat => beat.thing == thing)
+    rail = film(act_out(own, story), filming)
+    plain.spares += max(Int(rail.size) - 1, 0)
+    for spare, shots in rail {
+      for shot in shots {
+        var line = Text(thing.label)
+        if own.any(beat => beat.kind is not none) { line += " {shot.conditions()}" }
+        if spare == 0 and rail.size > 1 { line += " Original" }
+        if spare > 0 { line += " Spare {spare} {reason(shot, spare, rail[spare - 1])}" }
+        plain.sheets[shot.scene].push(line + shot.notes())
+      }
+    }
+  }
+
+  plain
+}
+
+// A thing's damage as one scene opens and closes, and what happens to it in between.
+data Shot { scene: Size, opening: List<Beat>, changes: List<Beat>, closing: List<Beat> }
+
+fn act_out(beats: [Beat], story: [Size]) -> List<Shot> {
+  var shots = List<Shot>(), damage = List<Beat>()
+  for scene in story {
+    if not beats.any(beat => beat.scene == scene) { continue }
+    opening = copy damage
+    changes = beats.filter(beat => beat.scene == scene and beat.kind is not none)
+    for change in changes {
+      if change.kind == :cleaned { damage.retain(it => it.is_permanent()) } else { damage.push(change) }
+    }
+
+    shots.push(Shot { scene, opening, changes, closing: damage })
+  }
+
+  shots
+}
+
+// Returns the shots that each copy plays. Each shot takes the first copy on the rail that will do.
+fn film(shots: [Shot], filming: [Size]) -> List<List<Shot>> {
+  var rail = List<List<Shot>>()
+  for scene in filming {
+    shot = shots.first_where(it => it.scene == scene) else continue
+    if rail.find_where(played => not played.any(it => it.ruins(shot))) is some(usable) {
+      rail[usable].push(shot)
+    } else {
+      rail.push([shot])
+    }
+  }
+
+  rail
+}
+
+fn Shot.ruins(self, other: Shot) -> Bool { lasting(@closing).size > lasting(other.opening).size }
+
+fn lasting(damage: [Beat]) -> List<Beat> { damage.filter(it => it.is_permanent()) }
+
+fn words(damage: [Beat]) -> Text {
+  if damage.is_empty() { return "intact" }
+  if damage.any(it => it.kind == :destroyed) { return "destroyed" }
+  Kind.all.filter(kind => damage.any(it => it.kind == kind)).map(kind => {
+    times = lasting(damage).count(it => it.kind == kind)
+    kind.name + if times > 1 { " ×{times}" } else { "" }
+  }).join(", ")
+}
+
+fn Shot.conditions(self) -> Text {
+  (first, last) = (words(@opening), words(@closing))
+
+  // Damage that becomes permanent may keep its words, but it shows again in another color.
+  is_first_ruin = lasting(@opening).is_empty() and not lasting(@closing).is_empty()
+  if first == last and not is_first_ruin { first } else { "{first} → {last}" }
+}
+
+// `played` has the shots of the copy before this one.
+fn reason(shot: Shot, spare: Int, played: [Shot]) -> Text {
+  culprit = played.first_where(it => it.ruins(shot)) else panic("that copy was passed over")
+  name = if spare == 1 { "Original" } else { "Spare {spare - 1}" }
+  "{name} is already {words(lasting(culprit.closing))}, from scene {culprit.scene + 1}."
+}
+
+fn Shot.notes(self) -> Text {
+  var notes = ""
+  if words(@opening) == "destroyed" {
+    notes += " It's destroyed earlier in the story. Bring what's left of it."
+  }
+
+  steps = @changes.filter_map(beat => match try beat.kind {
+    :cleaned => Text("dry and clean")
+    :destroyed => "destroyed"
+    kind => kind.name + if beat.is_permanent() { " for good" } else { "" }
+  })
+
+  if steps.is_empty() { notes } else { "{notes} Gets {steps.join(", then ")} in this scene." }
+}
