@@ -5,7 +5,7 @@ import ./condition { Change, Passage }
 import ./scenes { Scene, read_scenes }
 import ./script { Script }
 
-// `lost` describes each marked change whose words aren't in the new draft.
+// `lost` describes each marked change whose words weren't all found in the new draft.
 pub data Revision { breakdown: Breakdown, lost: List<Text> }
 
 pub fn revise(earlier: Breakdown, script: Script) -> Revision {
@@ -81,10 +81,11 @@ pub fn places_of(scene: Scene) -> List<Passage> {
   places
 }
 
-// Returns what's left of a passage in the new draft of its scene.
+// Finds a passage in the new draft of its scene. Part of it won't do, or the tear in "rips the
+// coat" would stay on in "folds the coat".
 fn find_again(passage: Passage, before: Scene, after: Scene) -> Passage? {
   (old_places, new_places) = (places_of(before), places_of(after))
-  kept = diff.items(keys_of(before), keys_of(after)).filter_map(step => {
+  kept = compare_words(before, after).filter_map(step => {
     if step is :same(from, to) and old_places[from].overlaps(passage) {
       new_places[to]
     } else {
@@ -92,7 +93,61 @@ fn find_again(passage: Passage, before: Scene, after: Scene) -> Passage? {
     }
   })
 
-  first_stretch(kept)
+  found = try first_stretch(kept)
+  if has_all_of(try keys_at(passage, before), try keys_at(found, after)) { found } else { none }
+}
+
+// It's none if the scene has no such words, which only a damaged copy could ask for.
+fn keys_at(passage: Passage, scene: Scene) -> List<Text>? {
+  paragraph = try scene.paragraphs.get(passage.paragraph)
+  (try paragraph.words.slice(passage.start, passage.end)).map(word => word.key)
+}
+
+// The words are all there, in order. There may be new ones between them, but none at either end.
+fn has_all_of(was: [Text], now: [Text]) -> Bool {
+  var matched: Size = 0
+  for word in now {
+    if was.get(matched) == word { matched += 1 }
+  }
+
+  matched == was.size and now.first() == was.first() and now.last() == was.last()
+}
+
+// Compares two drafts of a scene. The sentences that haven't changed cut both into stretches, and a
+// word is only paired within its own. So a mark can't stray to another sentence that's like its
+// own.
+fn compare_words(before: Scene, after: Scene) -> List<diff.ItemChange> {
+  (old_sentences, new_sentences) = (sentences_of(before), sentences_of(after))
+  var old_words = List<(Int, Text)>(), new_words = List<(Int, Text)>(), stretch = 0
+  for step in diff.items(old_sentences, new_sentences) {
+    match step {
+      :removed(from) => old_words += in_stretch(stretch, old_sentences[from])
+      :added(to) => new_words += in_stretch(stretch, new_sentences[to])
+      :same(from, to) => {
+        old_words += in_stretch(stretch + 1, old_sentences[from])
+        new_words += in_stretch(stretch + 1, new_sentences[to])
+        stretch += 2
+      }
+    }
+  }
+
+  diff.items(old_words, new_words)
+}
+
+fn in_stretch(stretch: Int, sentence: [Text]) -> List<(Int, Text)> {
+  sentence.map(word => (stretch, word))
+}
+
+fn sentences_of(scene: Scene) -> List<List<Text>> {
+  var sentences = List<List<Text>>()
+  for paragraph in scene.paragraphs {
+    for at, word in paragraph.words {
+      if at == 0 or word.before.bytes.any(c => c is '.' | '!' | '?') { sentences.push([]) }
+      sentences[sentences.size - 1].push(word.key)
+    }
+  }
+
+  sentences
 }
 
 // The passage from the first of these words to the last of them that's in the same paragraph.

@@ -1,4 +1,6 @@
 import random
+import ./condition { Kind }
+import ./drafts { Draft, Edit, Gap, Length }
 import ./sample { sample }
 import ./words { phrase }
 
@@ -42,4 +44,148 @@ test "however scenes are cut and shuffled, each mark is on its word or is report
   surviving = marked_words(earlier).filter(word => script.text().contains(" {word}"))
   expect marked_words(revision.breakdown) == surviving
   expect revision.lost.size == marked_words(earlier).size - surviving.size
+}
+
+// Marks each of these stretches of words, none of them in a heading, as a change to an item of its
+// own.
+fn marked(script: Script, marks: [(u8, Length)]) -> Breakdown {
+  var breakdown = Breakdown(script)
+  places = read_scenes(script).flat_map(places_of).filter(place => place.paragraph > 0)
+  if places.is_empty() { return breakdown }
+  for index, (at, length) in marks {
+    passage =
+      first_stretch(places[at % places.size..].first_items(length)) else panic("it has a word")
+    breakdown.catalog.add("prop {index + 1}", :prop)
+    breakdown.catalog.items[index + 1].mark(Change {
+      passage,
+      kind: :torn,
+      is_permanent: index % 2 == 0,
+    })
+  }
+
+  breakdown
+}
+
+fn in_a_hut(action: Str) -> Script { Script.read("INT. HUT\n{action}") }
+
+// What becomes of a mark on the last three words of "Ana rips the coat".
+fn fate_of_the_tear(action: Str) -> List<Text> {
+  revision = revise(marked(in_a_hut("Ana rips the coat."), [(1, 3)]), in_a_hut(action))
+  marked_words(revision.breakdown) + revision.lost
+}
+
+test fate_of_the_tear {
+  "Ben RIPS the coat in two." => ["RIPS the coat"]
+  "Ana rips the red coat."    => ["rips the red coat"]
+  "Ana folds the coat."       => ["Prop 1 torn in scene 1"]
+  "Ana lights the stove."     => ["Prop 1 torn in scene 1"]
+  "Ana rips her coat."        => ["Prop 1 torn in scene 1"]
+  "Ana rips\n\nthe coat."     => ["Prop 1 torn in scene 1"]
+}
+
+test "after any rewriting, each mark is on all its words or is reported" (
+  gaps: [Gap; 16],
+  marks: [(u8, Length); 3],
+  edits: List<Edit>,
+) {
+  var draft = Draft(gaps)
+  earlier = marked(draft.script(), marks)
+  for change in edits { draft.apply(change) }
+  revision = revise(earlier, draft.script())
+
+  var lost = List<Text>(), kept = List<Text>()
+  for index, was in marked_words(earlier) {
+    scene = earlier.catalog.items[index + 1].changes[0].passage.scene
+    if revision.breakdown.catalog.items[index + 1].changes.is_empty() {
+      lost.push("Prop {index + 1} torn in scene {scene + 1}")
+    } else {
+      kept.push(was)
+    }
+  }
+
+  expect revision.lost == lost
+  for index, now in marked_words(revision.breakdown) { expect is_stretched(kept[index], now) }
+}
+
+// The second phrase is the first, perhaps with more words inside it.
+fn is_stretched(was: Str, now: Str) -> Bool {
+  old_words = words.split(was).0.map(word => word.text)
+  new_words = words.split(now).0.map(word => word.text)
+  new_words.filter(word => old_words.has(word)) == old_words
+    and new_words.first() == old_words.first()
+    and new_words.last() == old_words.last()
+}
+
+test "no mark is lost by writing more words, or by cutting others from its scene" (
+  gaps: [Gap; 16],
+  mark: (u8, Length),
+  writes: List<u8>,
+  cuts: List<u8>,
+) {
+  var draft = Draft(gaps.map(gap => if gap is :scene(_) { :paragraph } else { gap }))
+  earlier = marked(draft.script(), [mark])
+  was = marked_words(earlier)[0]
+  for at in cuts { draft.apply(:cut(at, 1)) }
+  for at in writes { draft.apply(:write(at, :space)) }
+  left = keys_of(read_scenes(draft.script())[0])
+  is_whole = words.split(was).0.all(word => left.has(word.key))
+  expect revise(earlier, draft.script()).lost.is_empty() == is_whole
+}
+
+test "a mark whose words change places is reported" {
+  earlier = marked(in_a_hut("Then Ana soaks Ben again."), [(0, 4)])
+  expect revise(earlier, in_a_hut("Then soaks Ana Ben again.")).lost == ["Prop 1 torn in scene 1"]
+}
+
+test "a mark that a damaged copy has off the end of its words is reported" {
+  var earlier = marked(in_a_hut("Ana rips the coat."), [(1, 3)])
+  edit change = earlier.catalog.items[1].changes[0]
+  change.passage =
+    each(Passage { ..change.passage, end: 9 }, Passage { ..change.passage, paragraph: 9 })
+  expect revise(earlier, earlier.script).lost == ["Prop 1 torn in scene 1"]
+}
+
+// The word that's two after each mark, such as the "coat" of "rips the coat".
+fn things_ripped(breakdown: Breakdown) -> List<Text> {
+  scenes = read_scenes(breakdown.script)
+  breakdown.catalog.items.values().flat_map(item => item.changes).map(change => {
+    at = change.passage
+    scenes[at.scene].paragraphs[at.paragraph].words[at.start + 2].text
+  })
+}
+
+test "a mark isn't drawn away by a new sentence that's like its own" {
+  earlier = marked(in_a_hut("Ana rips the coat."), [(1, 1)])
+  revision = revise(earlier, in_a_hut("Ana rips the map. Ana rips the coat."))
+  expect things_ripped(revision.breakdown) == ["coat"]
+}
+
+test "when one of two like sentences is cut, it's that one's mark that goes" {
+  earlier = marked(in_a_hut("Ana rips the map. Ana rips the coat."), [(1, 1), (5, 1)])
+  expect revise(earlier, in_a_hut("Ana rips the coat.")).lost == ["Prop 1 torn in scene 1"]
+}
+
+type Presence = in_both | cut | added
+
+test "however like sentences come and go, one that stays keeps its own mark and gains none" (
+  sentences: [Presence; 5],
+) {
+  ending = each(". ", "! ", "? ", "\n\n")
+  var before = "", after = "", things = List<Int>()
+  for thing, presence in sentences {
+    sentence = "Ana rips the w{thing}{ending}"
+    if presence != :cut { after += sentence }
+    if presence != :added {
+      before += sentence
+      things.push(thing)
+    }
+  }
+
+  for at, thing in things {
+    revision = revise(marked(in_a_hut(before), [(u8(4 * at + 1), 1)]), in_a_hut(after))
+    ripped = things_ripped(revision.breakdown)
+    for other, presence in sentences {
+      if presence == :in_both { expect ripped.has("w{other}") == (other == thing) }
+    }
+  }
 }
