@@ -53,7 +53,10 @@ test "with nothing highlighted, each scene still has a sheet" {
   expect tab.count(css(".paper")) == 4 and tab.count(css(".need")) == 0
 }
 
-test "the page draws any breakdown's sheets as a crew works them out" (beats: [Beat; 12], seed: u8) {
+test "the page draws any breakdown's sheets as a crew works them out" (
+  beats: [Beat; 12],
+  seed: u8,
+) {
   breakdown = breakdown_of(beats, seed)
   plain = work_out(beats, breakdown.story, breakdown.filming)
   tab = open_tab("/")

@@ -10,7 +10,12 @@ pub type Gap = space | comma | dash | sentence | paragraph | scene(Place)
 
 // A position wraps around at the end of the draft.
 pub type Length = Size where 1 <= it <= 4
-pub type Edit = write(at: u8, gap: Gap) | cut(at: u8, length: Length) | move(at: u8, length: Length, to: u8) | repunctuate(at: u8, gap: Gap)
+
+pub type Edit =
+  | write(at: u8, gap: Gap)
+  | cut(at: u8, length: Length)
+  | move(at: u8, length: Length, to: u8)
+  | repunctuate(at: u8, gap: Gap)
 
 pub type Draft { words: List<(Gap, Text)> = [], written: Int = 0 }
 

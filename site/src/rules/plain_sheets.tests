@@ -8,9 +8,9 @@ import ./script { Script }
 
 // They're highlighted in the reverse of this order, which is that of a sheet.
 pub table Thing | label: Str | category: Category {
-  ana | "ANA" | :cast
-  lamp | "Lamp" | :prop
-  coat | "Coat" | :costume
+  ana           | "ANA"      | :cast
+  lamp          | "Lamp"     | :prop
+  coat          | "Coat"     | :costume
 }
 
 pub const scene_count = 4
@@ -20,7 +20,9 @@ pub type SceneIndex = Size where it < scene_count
 // A paragraph that names a thing, and may change it.
 pub data Beat { scene: SceneIndex, thing: Thing, kind: Kind?, is_ticked_permanent: Bool }
 
-fn Beat.is_permanent(self) -> Bool { @kind == :destroyed or (@is_ticked_permanent and @kind != :cleaned) }
+fn Beat.is_permanent(self) -> Bool {
+  @kind == :destroyed or (@is_ticked_permanent and @kind != :cleaned)
+}
 
 // The seed shuffles the story, the filming, and the order in which the changes were marked.
 pub fn breakdown_of(beats: [Beat], seed: u8) -> Breakdown {
@@ -61,7 +63,10 @@ pub fn work_out(beats: [Beat], story: [Size], filming: [Size]) -> PlainSheets {
         var line = Text(thing.label)
         if own.any(beat => beat.kind is not none) { line += " {shot.conditions()}" }
         if spare == 0 and rail.size > 1 { line += " Original" }
-        if spare > 0 { line += " Spare {spare} {reason(shot, spare, rail[spare - 1])}" }
+        if spare > 0 {
+          line += " Spare {spare} {reason(shot, spare, rail[spare - 1])}"
+        }
+
         plain.sheets[shot.scene].push(line + shot.notes())
       }
     }
@@ -80,7 +85,11 @@ fn act_out(beats: [Beat], story: [Size]) -> List<Shot> {
     opening = copy damage
     changes = beats.filter(beat => beat.scene == scene and beat.kind is not none)
     for change in changes {
-      if change.kind == :cleaned { damage.retain(it => it.is_permanent()) } else { damage.push(change) }
+      if change.kind == :cleaned {
+        damage.retain(it => it.is_permanent())
+      } else {
+        damage.push(change)
+      }
     }
 
     shots.push(Shot { scene, opening, changes, closing: damage })
@@ -111,10 +120,13 @@ fn lasting(damage: [Beat]) -> List<Beat> { damage.filter(it => it.is_permanent()
 fn words(damage: [Beat]) -> Text {
   if damage.is_empty() { return "intact" }
   if damage.any(it => it.kind == :destroyed) { return "destroyed" }
-  Kind.all.filter(kind => damage.any(it => it.kind == kind)).map(kind => {
-    times = lasting(damage).count(it => it.kind == kind)
-    kind.name + if times > 1 { " ×{times}" } else { "" }
-  }).join(", ")
+  Kind.all
+    .filter(kind => damage.any(it => it.kind == kind))
+    .map(kind => {
+      times = lasting(damage).count(it => it.kind == kind)
+      kind.name + if times > 1 { " ×{times}" } else { "" }
+    })
+    .join(", ")
 }
 
 fn Shot.conditions(self) -> Text {

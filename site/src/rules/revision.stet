@@ -1,6 +1,6 @@
 // Carries a breakdown over to a new draft of its screenplay.
 import diff
-import ./breakdown { Breakdown, as_written, place_in }
+import ./breakdown { Breakdown, as_written, has_each_scene_once, place_in, sorts_to_every_scene }
 import ./condition { Change, Passage }
 import ./scenes { Scene, read_scenes }
 import ./script { Script }
@@ -26,13 +26,39 @@ pub fn revise(earlier: Breakdown, script: Script) -> Revision {
     }
   }
 
+  proof sorts_to_every_scene(earlier.story, as_written(earlier.script))
+  proof sorts_to_every_scene(earlier.filming, as_written(earlier.script))
   story = carry_story(earlier, moved_to, script)
   filming = carry_filming(earlier, moved_to, script)
   Revision { breakdown: Breakdown { script, catalog, story, filming }, lost }
 }
 
 fn follow_moves(scenes: [Size], moved_to: [Size?]) -> List<Size> {
+  claim every scene in result { moved_to.has(scene) }
+  claim every scene in scenes {
+    if moved_to.get(scene) is some(some(to)) { result.has(to) }
+  }
+
+  claim if scenes.all_distinct(scene => scene) and is_one_to_one(moved_to) {
+    result.all_distinct(scene => scene)
+  }
+
   scenes.filter_map(scene => try moved_to.get(scene))
+}
+
+// No two old scenes are taken for the same new one.
+spec fn is_one_to_one(moved_to: [Size?]) -> Bool {
+  every later in 0..moved_to.size {
+    every earlier in 0..later {
+      moved_to[later] is none or moved_to[later] != moved_to[earlier]
+    }
+  }
+}
+
+spec fn is_pairing(moved_to: [Size?], scene_count: Int) -> Bool {
+  is_one_to_one(moved_to) and every to in moved_to {
+    if to is some(scene) { scene < scene_count }
+  }
 }
 
 // Two scenes may be the same one if they share a heading, or this percentage of their words.
@@ -40,11 +66,18 @@ const least_likeness = 50
 
 // Returns each old scene's index in the new draft, pairing off the most alike first.
 fn match_scenes(before: [Scene], after: [Scene]) -> List<Size?> {
+  proved require every at, scene in after { scene.index == at }
+  claim result.size == before.size and is_pairing(result, after.size)
+
   var pairs = List<(Int, Size, Size)>()
   new_words = after.map(scene => Set.of(keys_of(scene)))
   for was in before {
+    invariant every pair in pairs { pair.2 < after.size }
+
     old_words = Set.of(keys_of(was))
     for now in after {
+      invariant every pair in pairs { pair.2 < after.size }
+
       bonus = if was.heading.text == now.heading.text { least_likeness } else { 0 }
       likeness = percent_shared(old_words, new_words[now.index]) + bonus
       if likeness >= least_likeness { pairs.push((-likeness, was.index, now.index)) }
@@ -53,6 +86,8 @@ fn match_scenes(before: [Scene], after: [Scene]) -> List<Size?> {
 
   var moved_to: List<Size?> = List.filled(before.size, none)
   for (_, from, to) in pairs.sorted() {
+    invariant is_pairing(moved_to, after.size)
+
     if moved_to[from] is none and not moved_to.has(to) { moved_to[from] = to }
   }
 
@@ -159,11 +194,21 @@ pub fn first_stretch(places: [Passage]) -> Passage? {
 
 // The story follows the new draft, except that each flashback stays where it had been placed.
 fn carry_story(earlier: Breakdown, moved_to: [Size?], script: Script) -> List<Size> {
+  proved require has_each_scene_once(earlier.story, moved_to.size)
+    and is_pairing(moved_to, script.scenes.size)
+  claim has_each_scene_once(result, script.scenes.size)
+
   placed = diff.items(as_written(earlier.script), earlier.story)
     .filter_map(step => if step is :added(at) { moved_to[earlier.story[at]] } else { none })
   survivors = follow_moves(earlier.story, moved_to)
   var story = as_written(script).filter(scene => not placed.has(scene))
   for at, scene in survivors {
+    invariant story.all_distinct(it => it)
+    invariant every other: Size {
+      story.has(other)
+        == (other < script.scenes.size and (not placed.has(other) or survivors[..at].has(other)))
+    }
+
     if not placed.has(scene) { continue }
     story.insert(if at == 0 { 0 } else { place_in(story, survivors[at - 1]) + 1 }, scene)
   }
@@ -173,6 +218,10 @@ fn carry_story(earlier: Breakdown, moved_to: [Size?], script: Script) -> List<Si
 
 // Once there's a schedule, new scenes go at the end of it.
 fn carry_filming(earlier: Breakdown, moved_to: [Size?], script: Script) -> List<Size> {
+  proved require has_each_scene_once(earlier.filming, moved_to.size)
+    and is_pairing(moved_to, script.scenes.size)
+  claim has_each_scene_once(result, script.scenes.size)
+
   if earlier.filming == as_written(earlier.script) { return as_written(script) }
   scheduled = follow_moves(earlier.filming, moved_to)
   scheduled + as_written(script).filter(scene => not scheduled.has(scene))

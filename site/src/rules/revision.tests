@@ -189,3 +189,34 @@ test "however like sentences come and go, one that stays keeps its own mark and 
     }
   }
 }
+
+// Each scene has a heading of its own, and shares too few words to be taken for another.
+fn rooms(ids: [Size]) -> Script { Script.read(ids.map(id => "INT. R{id}\nw{id}\n").join("")) }
+
+test "scenes that stay keep their order in the story and the filming, and new ones are filmed last" (
+  scenes: [Presence; 7],
+  seed: u8,
+) {
+  ids: List<Size> = List.filled_by(scenes.size, id => id)
+  (before, after) = (ids.filter(id => scenes[id] != :added), ids.filter(id => scenes[id] != :cut))
+  var rng = random.new(seed), story = as_written(rooms(before)), filming = as_written(rooms(before))
+  rng.shuffle(edit story)
+  rng.shuffle(edit filming)
+  revised = revise(Breakdown { ..Breakdown(rooms(before)), story, filming }, rooms(after)).breakdown
+
+  expect revised.story.map(at => after[at]).filter(id => before.has(id))
+    == story.map(at => before[at]).filter(id => after.has(id))
+  expect revised.filming.map(at => after[at])
+    == if filming == filming.sorted() {
+      after
+    } else {
+      filming.map(at => before[at]).filter(id => after.has(id))
+        + after.filter(id => not before.has(id))
+    }
+}
+
+test "the story follows a draft that moves scenes, but a flashback stays where it was placed" {
+  earlier = Breakdown { ..Breakdown(rooms([0, 1, 2, 3, 4])), story: [0, 4, 1, 2, 3] }
+  draft: List<Size> = [0, 1, 3, 2, 4]
+  expect revise(earlier, rooms(draft)).breakdown.story.map(at => draft[at]) == [0, 4, 1, 3, 2]
+}
