@@ -198,8 +198,10 @@ fn carry_story(earlier: Breakdown, moved_to: [Size?], script: Script) -> List<Si
     and is_pairing(moved_to, script.scenes.size)
   claim has_each_scene_once(result, script.scenes.size)
 
-  placed = diff.items(as_written(earlier.script), earlier.story)
-    .filter_map(step => if step is :added(at) { moved_to[earlier.story[at]] } else { none })
+  // Compared this way round, of two scenes that have swapped it's the one that went back that
+  // counts as placed.
+  placed = diff.items(earlier.story, as_written(earlier.script))
+    .filter_map(step => if step is :removed(at) { moved_to[earlier.story[at]] } else { none })
   survivors = follow_moves(earlier.story, moved_to)
   var story = as_written(script).filter(scene => not placed.has(scene))
   for at, scene in survivors {

@@ -220,3 +220,14 @@ test "the story follows a draft that moves scenes, but a flashback stays where i
   draft: List<Size> = [0, 1, 3, 2, 4]
   expect revise(earlier, rooms(draft)).breakdown.story.map(at => draft[at]) == [0, 4, 1, 3, 2]
 }
+
+test "however far a flashback was moved, a new scene follows the one that it's written after" {
+  (flashback, new_at) = (each(1..4), each(0..5))
+  var story: List<Size> = [0, 1, 2, 3], draft: List<Size> = [0, 1, 2, 3]
+  story.remove(flashback)
+  story.insert(each(0..flashback), flashback)
+  draft.insert(new_at, 9)
+  revised = revise(Breakdown { ..Breakdown(rooms([0, 1, 2, 3])), story }, rooms(draft)).breakdown
+  expect revised.story.map(at => draft[at]).filter(id => id != flashback)
+    == draft.filter(id => id != flashback)
+}
