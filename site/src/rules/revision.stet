@@ -2,6 +2,7 @@
 import diff
 import ./breakdown { Breakdown, as_written, has_each_scene_once, place_in, sorts_to_every_scene }
 import ./condition { Change, Passage }
+import ./items { Catalog, Item }
 import ./scenes { Scene, read_scenes }
 import ./script { Script }
 
@@ -9,21 +10,28 @@ import ./script { Script }
 pub data Revision { breakdown: Breakdown, lost: List<Text> }
 
 pub fn revise(earlier: Breakdown, script: Script) -> Revision {
+  claim result.breakdown.script == script
+
+  // No item comes or goes, and each mark is on its words or is reported.
+  claim result.breakdown.catalog.items.keys() == earlier.catalog.items.keys()
+  claim if read_scenes(earlier.script) returns old_scenes
+      and read_scenes(script) returns new_scenes {
+    every id, item in earlier.catalog.items {
+      result.breakdown.catalog.items.get(id) is some(now)
+        and is_carried(item, now, result.lost, old_scenes, new_scenes)
+    }
+  }
+
+  // None is both kept and reported, and no two become one.
+  claim mark_count(result.breakdown.catalog) + result.lost.size == mark_count(earlier.catalog)
+
   (before, after) = (read_scenes(earlier.script), read_scenes(script))
   moved_to = match_scenes(before, after)
-  var catalog = copy earlier.catalog, lost = List<Text>()
-  for _, edit item in catalog.items {
-    item.added_to = follow_moves(item.added_to, moved_to)
-    item.left_out_of = follow_moves(item.left_out_of, moved_to)
-    for change in replace(edit item.changes, []) {
-      scene = before[change.passage.scene]
-      if moved_to[scene.index] is some(index)
-          and find_again(change.passage, scene, after[index]) is some(passage) {
-        item.changes.push(Change { ..change, passage })
-      } else {
-        lost.push("{item.label} {change.kind.label()} in scene {scene.number}")
-      }
-    }
+  var catalog = Catalog {}, lost = List<Text>()
+  for id, item in earlier.catalog.items {
+    (carried, its_lost) = carry_item(item, before, after, moved_to)
+    catalog.items[id] = carried
+    lost += its_lost
   }
 
   proof sorts_to_every_scene(earlier.story, as_written(earlier.script))
@@ -31,6 +39,97 @@ pub fn revise(earlier: Breakdown, script: Script) -> Revision {
   story = carry_story(earlier, moved_to, script)
   filming = carry_filming(earlier, moved_to, script)
   Revision { breakdown: Breakdown { script, catalog, story, filming }, lost }
+}
+
+// Returns the item as it is in the new draft, and the marks that it has lost.
+fn carry_item(
+  item: Item,
+  before: [Scene],
+  after: [Scene],
+  moved_to: [Size?],
+) -> (Item, List<Text>) {
+  proved require every at, scene in after { scene.index == at }
+  claim is_carried(item, result.0, result.1, before, after)
+  claim result.0.changes.size + result.1.size == item.changes.size
+
+  var changes = List<Change>(), lost = List<Text>()
+  for at, change in item.changes {
+    invariant changes.size + lost.size == at
+    invariant every done in item.changes[..at] {
+      (any kept in changes { is_same_mark(done, kept, before, after) })
+        or is_reported(item, done, before, lost)
+    }
+
+    invariant every kept in changes {
+      any was in item.changes { is_same_mark(was, kept, before, after) }
+    }
+
+    scene = before[change.passage.scene]
+    if moved_to[change.passage.scene] is some(index)
+        and find_again(change.passage, scene, after[index]) is some(passage) {
+      changes.push(Change { ..change, passage })
+    } else {
+      lost.push("{item.label} {change.kind.label()} in scene {scene.number}")
+    }
+  }
+
+  added_to = follow_moves(item.added_to, moved_to)
+  (Item { ..item, added_to, left_out_of: follow_moves(item.left_out_of, moved_to), changes }, lost)
+}
+
+spec fn mark_count(catalog: Catalog) -> Int {
+  catalog.items.values().sum(item => item.changes.size)
+}
+
+// It's the same item. Each of its marks is kept or is reported, and none is made up.
+spec fn is_carried(was: Item, now: Item, lost: [Text], before: [Scene], after: [Scene]) -> Bool {
+  opaque
+
+  now.label == was.label
+    and now.category == was.category
+    and now.names == was.names
+    and (every change in was.changes {
+      (any kept in now.changes { is_same_mark(change, kept, before, after) })
+        or is_reported(was, change, before, lost)
+    })
+    and every kept in now.changes {
+      any change in was.changes { is_same_mark(change, kept, before, after) }
+    }
+}
+
+spec fn is_reported(item: Item, change: Change, before: [Scene], lost: [Text]) -> Bool {
+  before.get(change.passage.scene) is some(scene)
+    and lost.has("{item.label} {change.kind.label()} in scene {scene.number}")
+}
+
+spec fn is_same_mark(was: Change, now: Change, before: [Scene], after: [Scene]) -> Bool {
+  now.kind == was.kind
+    and now.is_permanent == was.is_permanent
+    and was.passage.scene < before.size
+    and now.passage.scene < after.size
+    and is_on_its_words(
+      was.passage,
+      now.passage,
+      before[was.passage.scene],
+      after[now.passage.scene],
+    )
+}
+
+// It begins and ends on the same words as it did, and has all the others.
+spec fn is_on_its_words(was: Passage, now: Passage, before: Scene, after: Scene) -> Bool {
+  opaque
+
+  (old_words, new_words) = (words_under(was, before), words_under(now, after))
+  old_words.size > 0
+    and new_words.first() == old_words.first()
+    and new_words.last() == old_words.last()
+    and every word in old_words { new_words.has(word) }
+}
+
+spec fn words_under(passage: Passage, scene: Scene) -> [Text] {
+  if passage.paragraph >= scene.paragraphs.size { return [] }
+  all = scene.paragraphs[passage.paragraph].words
+  if passage.end > all.size { [] } else { all[passage.start..passage.end].map(word => word.key) }
 }
 
 fn follow_moves(scenes: [Size], moved_to: [Size?]) -> List<Size> {
@@ -108,6 +207,8 @@ fn keys_of(scene: Scene) -> List<Text> {
 }
 
 pub fn places_of(scene: Scene) -> List<Passage> {
+  claim every place in result { place.scene == scene.index }
+
   var places = List<Passage>()
   for index, paragraph in scene.paragraphs {
     for word in 0..paragraph.words.size { places.push(Passage.word(scene.index, index, word)) }
@@ -119,6 +220,10 @@ pub fn places_of(scene: Scene) -> List<Passage> {
 // Finds a passage in the new draft of its scene. Part of it won't do, or the tear in "rips the
 // coat" would stay on in "folds the coat".
 fn find_again(passage: Passage, before: Scene, after: Scene) -> Passage? {
+  claim if result is some(now) {
+    now.scene == after.index and is_on_its_words(passage, now, before, after)
+  }
+
   (old_places, new_places) = (places_of(before), places_of(after))
   kept = compare_words(before, after).filter_map(step => {
     if step is :same(from, to) and old_places[from].overlaps(passage) {
@@ -134,14 +239,22 @@ fn find_again(passage: Passage, before: Scene, after: Scene) -> Passage? {
 
 // It's none if the scene has no such words, which only a damaged copy could ask for.
 fn keys_at(passage: Passage, scene: Scene) -> List<Text>? {
+  claim if result is some(keys) { keys.size > 0 and keys == words_under(passage, scene) }
+
   paragraph = try scene.paragraphs.get(passage.paragraph)
   (try paragraph.words.slice(passage.start, passage.end)).map(word => word.key)
 }
 
 // The words are all there, in order. There may be new ones between them, but none at either end.
 fn has_all_of(was: [Text], now: [Text]) -> Bool {
+  claim if result {
+    now.first() == was.first() and now.last() == was.last() and every word in was { now.has(word) }
+  }
+
   var matched: Size = 0
   for word in now {
+    invariant matched <= was.size and every found in was[..matched] { now.has(found) }
+
     if was.get(matched) == word { matched += 1 }
   }
 
@@ -187,6 +300,8 @@ fn sentences_of(scene: Scene) -> List<List<Text>> {
 
 // The passage from the first of these words to the last of them that's in the same paragraph.
 pub fn first_stretch(places: [Passage]) -> Passage? {
+  claim if result is some(stretch) { places.size > 0 and stretch.scene == places[0].scene }
+
   first = try places.first()
   beside = places.filter(it => (it.scene, it.paragraph) == (first.scene, first.paragraph))
   Passage { ..first, end: try beside.map(it => it.end).max() }

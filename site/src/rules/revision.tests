@@ -231,3 +231,17 @@ test "however far a flashback was moved, a new scene follows the one that it's w
   expect revised.story.map(at => draft[at]).filter(id => id != flashback)
     == draft.filter(id => id != flashback)
 }
+
+test "ticks and unticks follow their scenes, and go when those are cut" {
+  var earlier = Breakdown(rooms([0, 1, 2, 3]))
+  earlier.catalog.items[1] = Item {
+    label: "Hat",
+    category: :prop,
+    names: [],
+    added_to: [0, 1],
+    left_out_of: [2, 3],
+  }
+
+  hat = revise(earlier, rooms([3, 9, 1])).breakdown.catalog.items[1]
+  expect hat.added_to == [2] and hat.left_out_of == [0]
+}
