@@ -99,3 +99,38 @@ test "whichever item is joined to the other, it has no fewer tears than either h
   expect both.count(it => it.is_permanent) >= coat.count(it => it.is_permanent)
   expect both == joined_changes(mac, coat)
 }
+
+// Those with the same `meaning` are one name.
+table Spelling | text: Str | meaning: Int {
+  plain | "red coat" | 1
+  shouted | "RED-COAT" | 1
+  short | "coat" | 2
+  key | "Key" | 3
+  wordless | "?" | 0
+}
+
+type Naming = add(Spelling) | add_name(Few, Spelling) | set_names(Few, Spelling, Spelling) | erase(Spelling) | join(Few, Few)
+
+test "however items are named, joined and erased, no name belongs to two" (steps: List<Naming>) {
+  var catalog = Catalog {}
+  for step in steps {
+    match step {
+      :add(name) => {
+        catalog.add(name.text, :prop)
+        expect (catalog.owner_of(name.text) is none) == (name == :wordless)
+      }
+      :add_name(id, name) => catalog.add_name(id, name.text)
+      :set_names(id, first, second) => catalog.set_names(id, [first.text, second.text])
+      :erase(name) => {
+        catalog.erase(name.text)
+        expect catalog.owner_of(name.text) is none
+      }
+      :join(id, other) => if id != other and catalog.items.has(id) and catalog.items.has(other) {
+        catalog.join(id, [], other, [])
+      }
+    }
+
+    meanings = catalog.items.values().flat_map(item => item.names).map(name => Spelling.all.first_where(it => it.text == name)?.meaning)
+    expect meanings.all(meaning => meaning != 0 and meanings.count(it => it == meaning) == 1)
+  }
+}

@@ -38,3 +38,40 @@ test "two names that only share a word are both found" {
 }
 
 expect found_in("Nothing here.", []) == []
+
+// With so few words, names often overlap. One word is inside another.
+type Vocable = red | coat | coats
+type Phrase = List<Vocable> where 1 <= it.size <= 3
+
+test "a name is found wherever its words stand, unless that's inside a longer name" (
+  names: [Phrase; 3],
+  text: [Vocable; 8],
+) {
+  var catalog = Catalog {}, owners = List<Phrase>()
+  for name in names {
+    catalog.add(name.map(it => it.name).join(" "), :prop)
+    if not owners.has(name) { owners.push(name) }
+  }
+
+  var standing = List<Mention>()
+  for start in 0..text.size {
+    for index, name in owners {
+      if text[start..].first_items(name.size) != name { continue }
+      passage = Passage { scene: 0, paragraph: 1, start, end: start + name.size }
+      standing.push(Mention { item: index + 1, passage })
+    }
+  }
+
+  outermost = standing.filter(one => not standing.any(other => {
+    other != one
+      and other.passage.start <= one.passage.start
+      and one.passage.end <= other.passage.end
+  }))
+
+  action = text.map(it => it.name).join(each(" ", "-", "\n"))
+  expect find_mentions(read_scenes(Script.read("INT. HUT\n{action}")), catalog) == [outermost]
+}
+
+test "a name counts in a heading, above a speech, in an aside and in dialogue" {
+  expect found_in("HUT\n(to the hut)\nMy hut!", ["hut"]) == ["1 HUT", "1 HUT", "1 hut", "1 hut"]
+}
