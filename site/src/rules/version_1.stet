@@ -90,7 +90,6 @@ fn kept_as_heading(line: Str) -> Text {
 }
 
 // A name that was highlighted across a margin star has that star in it.
-// A name that was highlighted across a margin star has that star in it.
 fn starless_names(item: Item) -> List<Text> {
   item.names
     .filter(name => name.has('*'))

@@ -78,6 +78,17 @@ test "any old breakdown opens with its orders, and each mark on its word" (
   expect json.try_decode<Breakdown>(json.encode(opened)) == opened
 }
 
+// The test above lays its marks out with `old_paragraphs`, so it wouldn't notice a change there.
+test "version 1's paragraphs are counted as they were then" {
+  lines: List<Text> = [
+    "Rain.", " *", "Wind.", "", "BEN (30) waves", "(to Ana)", "Come", "in.", "CUT TO:",
+    "INSERT - HAT", "Wet.",
+  ]
+  expect old_paragraphs(lines).map(paragraph => paragraph.text()) == [
+    "Rain. * Wind.", "BEN (30) waves", "(to Ana)", "Come in.", "CUT TO:", "INSERT - HAT", "Wet.",
+  ]
+}
+
 test "an old breakdown is refused if it loses a scene or a heading, or has a change outside them" {
   saved = json.encode(saved_with_every_word_marked([:heading], 0))
   expect json.try_decode<Breakdown>(saved) is not none
