@@ -1,7 +1,7 @@
 // Follows one item through the filming: how it looks in each scene, and which copy plays it.
 import ./breakdown { place_in, rank }
 import ./condition { Change, Condition, Event, condition_at }
-import ./spares { assign_copies, spoils }
+import ./spares { assign_copies, spoils, wastes_nothing }
 
 // Why a spare is called for. `scene` is filmed earlier, and leaves the copy before this one in that
 // `condition`.
@@ -120,6 +120,19 @@ pub fn follow(changes: [Change], shots: [Size], story: [Size]) -> List<Appearanc
 
 // The first shot to spoil the copy that comes before the one which the shot `at` uses.
 fn spoiler_of(at: Size, times: [Int], ruins: [Int], copies: [Size]) -> Size? {
+  proved require at < times.size and wastes_nothing(times, ruins, copies)
+  claim match result {
+    some(found) =>
+      found < at and copies[found] + 1 == copies[at] and spoils(ruins, times[found], times[at])
+    none => copies[at] == 0
+  }
+
+  prove if copies[at] > 0 {
+    any shot in 0..at {
+      copies[shot] == copies[at] - 1 and spoils(ruins, times[shot], times[at])
+    }
+  }
+
   for earlier in 0..at {
     if copies[earlier] + 1 == copies[at] and spoils(ruins, times[earlier], times[at]) {
       return earlier

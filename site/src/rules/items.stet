@@ -124,7 +124,6 @@ fn without_repeats(changes: [Change]) -> List<Change> {
   for at, change in ranked {
     invariant every done in ranked[..at] { is_kept(done, kept) }
     invariant every winner in kept { ranked[..at].has(winner) }
-    invariant has_no_repeats(kept)
 
     if not kept.any(other => change.repeats(other)) { kept.push(change) }
   }

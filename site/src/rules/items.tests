@@ -101,15 +101,20 @@ test "whichever item is joined to the other, it has no fewer tears than either h
 }
 
 // Those with the same `meaning` are one name.
-table Spelling | text: Str | meaning: Int {
-  plain | "red coat" | 1
-  shouted | "RED-COAT" | 1
-  short | "coat" | 2
-  key | "Key" | 3
-  wordless | "?" | 0
+table Spelling | text: Str  | meaning: Int {
+  plain        | "red coat" | 1
+  shouted      | "RED-COAT" | 1
+  short        | "coat"     | 2
+  key          | "Key"      | 3
+  wordless     | "?"        | 0
 }
 
-type Naming = add(Spelling) | add_name(Few, Spelling) | set_names(Few, Spelling, Spelling) | erase(Spelling) | join(Few, Few)
+type Naming =
+  | add(Spelling)
+  | add_name(Few, Spelling)
+  | set_names(Few, Spelling, Spelling)
+  | erase(Spelling)
+  | join(Few, Few)
 
 test "however items are named, joined and erased, no name belongs to two" (steps: List<Naming>) {
   var catalog = Catalog {}
@@ -130,7 +135,9 @@ test "however items are named, joined and erased, no name belongs to two" (steps
       }
     }
 
-    meanings = catalog.items.values().flat_map(item => item.names).map(name => Spelling.all.first_where(it => it.text == name)?.meaning)
+    meanings = catalog.items.values()
+      .flat_map(item => item.names)
+      .map(name => Spelling.all.first_where(it => it.text == name)?.meaning)
     expect meanings.all(meaning => meaning != 0 and meanings.count(it => it == meaning) == 1)
   }
 }

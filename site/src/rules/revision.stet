@@ -53,17 +53,7 @@ fn carry_item(
   claim result.0.changes.size + result.1.size == item.changes.size
 
   var changes = List<Change>(), lost = List<Text>()
-  for at, change in item.changes {
-    invariant changes.size + lost.size == at
-    invariant every done in item.changes[..at] {
-      (any kept in changes { is_same_mark(done, kept, before, after) })
-        or is_reported(item, done, before, lost)
-    }
-
-    invariant every kept in changes {
-      any was in item.changes { is_same_mark(was, kept, before, after) }
-    }
-
+  for change in item.changes {
     scene = before[change.passage.scene]
     if moved_to[change.passage.scene] is some(index)
         and find_again(change.passage, scene, after[index]) is some(passage) {
@@ -175,8 +165,6 @@ fn match_scenes(before: [Scene], after: [Scene]) -> List<Size?> {
 
     old_words = Set.of(keys_of(was))
     for now in after {
-      invariant every pair in pairs { pair.2 < after.size }
-
       bonus = if was.heading.text == now.heading.text { least_likeness } else { 0 }
       likeness = percent_shared(old_words, new_words[now.index]) + bonus
       if likeness >= least_likeness { pairs.push((-likeness, was.index, now.index)) }
@@ -185,8 +173,6 @@ fn match_scenes(before: [Scene], after: [Scene]) -> List<Size?> {
 
   var moved_to: List<Size?> = List.filled(before.size, none)
   for (_, from, to) in pairs.sorted() {
-    invariant is_pairing(moved_to, after.size)
-
     if moved_to[from] is none and not moved_to.has(to) { moved_to[from] = to }
   }
 

@@ -42,6 +42,16 @@ fn appearances_of(item: Item, shots: [Size], breakdown: Breakdown) -> List<Appea
     }
   }
 
+  // Without this, the search for the last claim is a long one.
+  prove every later, shot in appearances {
+    every passed in 0..shot.spare {
+      any earlier in 0..later {
+        appearances[earlier].spare == passed
+          and ruins(breakdown, item, appearances[earlier].scene, shot.scene)
+      }
+    }
+  }
+
   appearances
 }
 

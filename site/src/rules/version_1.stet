@@ -121,6 +121,9 @@ fn moved(
   before = places_of(Scene { ..first, index: passage.scene, paragraphs })
   after = places_of(first)
     + pieces[1..].flat_map(piece => places_as_pasted(script.scenes[piece][0], scenes[piece]))
+
+  // Without this, the search for the claim on the result is a long one.
+  prove every place in after { place.scene < scenes.size }
   var kept = List<Passage>()
   for at, place in after {
     if before.get(at) is some(was) and was.overlaps(passage) { kept.push(place) }

@@ -78,7 +78,6 @@ proof fn counts_what_is_handed_out(thread: Thread, sheets: [List<Need>], breakdo
   require are_true_to(sheets, thread) and thread.keeps_the_rules(breakdown)
   claim counts_its_spares(thread, sheets)
 
-  prove shares_out_copies(thread.appearances, thread.item, breakdown)
   prove every spare: Size {
     spare == 0
       or (spare <= thread.spare_count()) == any shot in thread.appearances { shot.spare == spare }
