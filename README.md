@@ -25,6 +25,8 @@ Ctrl+Z or ⌘Z undoes a change. The **Screenplay** menu carries your marks over 
 - **Filming the aftermath counts as filming the change.** If you film the broken lantern before the scene where it breaks, that scene gets a spare. Retakes aren't counted.
 - **Story order** is the script's order, until you move a flashback.
 - **You say whether a change is permanent,** except that destruction always is. A change that isn't permanent lasts until you mark the item dry and clean, and never calls for a spare.
+- **Changes in one scene** happen in the order of their first words. On the same word, a cleaning is last. Damage that becomes permanent may read "torn → torn", in two colors.
+- **A join** counts two marks of one kind as one change if they share a word. It's permanent if either was, and a long mark gives way to two short ones inside it.
 - **Any mention puts an item on the sheet,** even in dialogue, until you untick that scene. It's safer to bring too much. An item that's needed after it's destroyed is listed as destroyed, with a note.
 - **Names match whole words,** so a plural is another name. A name inside a longer one doesn't count. Case doesn't matter, except that a character called Will or Rose needs a capital.
 
@@ -39,6 +41,14 @@ These are simple rules, and won't guess every screenplay right. Where one is wro
 - **A speaker's name** is a line in capitals with another right below it. It has no small letters outside its brackets, and doesn't end in a period, a comma, ! or ?, so `McCOY` and `BEN JR.` are missed. A bracket that isn't closed runs to the end of its line, so an entrance that wraps inside its bracket is still taken for a name. Action right below a speech, with no blank line, is set as more speech, though its items are still found.
 - **Names above a speech that are joined by &, / or AND** are offered separately, each unless its first word is highlighted already. A comma doesn't part them, and nor does anything in brackets. `BAR AND GRILL OWNER` is offered as two people.
 - **A line that begins with INSERT, CLOSE ON, ANGLE ON or BACK TO,** in capitals, is action. So is a shouted `BACK TO WORK!`, and the rest of that speech. Other shots, such as `WIDE ON`, may be taken for a speaker.
+
+## What a new draft keeps
+
+- **A scene is the same one** if it has the same heading, or half of their words are in both. The most alike are paired first, and scene numbers play no part. Ticks follow their scenes.
+- **A mark stays** if all its words are still in its scene, in order and in one paragraph. New words may come between them. Otherwise it's taken off, and the page names it. That can also happen when its sentence is moved.
+- **A mark doesn't stray from or to a sentence that's left as it was.** But if its sentence is cut, and a new one with the marked words takes its place, that counts as a rewording. The same goes for a scene that's replaced by one with its heading.
+- **The filming order** stays, with new scenes at the end. Until you've changed it, it follows the script.
+- **The story order** follows the new draft, except for the scenes that you've placed. Those are taken to be the fewest that explain the old order, so two flashbacks moved back past one scene count as that scene moved forward. Check the order if you add a scene just there.
 
 ## Breakdowns saved in version 1
 
@@ -55,21 +65,32 @@ A saved mark counts scenes, paragraphs and words. So changing how those are foun
 
 The rules are in site/src/rules, which has no state or views. These are **proved**, for every call that returns:
 
-| Rule | File |
-|-|-|
-| An item's condition in a scene depends on its changes and the story order, and never on the filming order. | continuity |
-| Damage never shows before it happens. Permanent damage never goes away, and other damage stays until a cleaning. | condition |
-| A spare is called for exactly when a scene needs a state earlier than a permanent change that's already been filmed. | continuity, spares |
-| No scene is handed a copy that's already been ruined for it, and no other way of sharing out the copies takes fewer. | continuity, spares |
-| However often a scene names an item, it's on that scene's list once. It's there if it's named and not left out, or changes there, and is never there without a reason. | items |
-| Two joined items keep all their names, and are needed in just the scenes that needed either. | items |
-| Splitting loses, repeats and moves no line, and starts a scene at every heading and nowhere else. | script |
-| No two scenes share a number, and the first scene to be given a number keeps it. | scenes |
-| Upgrading a breakdown from version 1 never panics, and leaves every scene in each order once. | version_1 |
+| Rule | Where the proof stops | File |
+|-|-|-|
+| On every sheet, an item's condition comes from its changes and the story order, and never from the filming order. | At the sheets as data. Drawing them is tested. | report, thread, continuity |
+| A sheet calls for a spare exactly when its scene needs a state earlier than a permanent change that's already been filmed. It gets the first copy that hasn't been ruined for it. | As above. | report, thread, continuity, spares |
+| However often a scene names an item, it's on that scene's sheet once. It's there if it's named and not left out, or changes there, and is never there without a reason. | It starts from the names that were found. Finding them is tested. | report, items |
+| The spares to order are just those that the sheets call for, with each item counted once. | At the numbers. Drawing them is tested. | report, thread |
+| No other way of sharing out an item's copies takes fewer. | It's proved of the sharing out, and isn't restated of the sheets. | spares |
+| The scene that's blamed for a spare is filmed earlier, and does ruin the copy before it. | It's proved of one item's shots. The note's wording, and the condition that it names, are tested. | continuity |
+| Damage never shows before it happens. Permanent damage never goes away, and other damage stays until a cleaning. Changes in one scene count, and are listed, in the order of their words. | Making a sentence of that list is tested. | condition, items |
+| A condition names each kind of damage that shows and no other, counts the permanent ones, and has the severity of the worst. It says "intact" only with no damage, and just "destroyed" once that's so. | Its color is left to the page. | condition |
+| Two joined items keep all their names and changes, and are needed in just the scenes that needed either. A change that both had counts once, and is permanent if either was. No other item changes. | It takes the scenes that name each as given. A join across categories can alter those, since only the cast's Will needs a capital. That two tears stay two under one long mark is tested. | items |
+| Marking a change, adding an item or erasing a name loses no other mark. Ticking a scene alters whether the item is needed in no other. | Which of these a button does is tested. | items |
+| In any new draft, each mark either stays, with its kind and permanence, on words that read the same, or is reported lost. None is made up. | The words are **checked on every call,** and a mark that fails is reported. That they're the right occurrence and in order, and that marks aren't lost needlessly, is tested. | revision |
+| Both orders have every scene of a new draft once. | Where each scene goes is tested. | revision |
+| Splitting loses, repeats and moves no line, and starts a scene at every heading and nowhere else. | Cutting the text into lines, and telling which are headings, is tested. | script |
+| No two scenes share a number, and the first scene to be given a number keeps it. | Reading a number, and choosing an unnumbered scene's letter, are tested. | scenes |
+| Upgrading a breakdown from version 1 never panics, and leaves every scene in each order once. | That it's accepted, and keeps its orders and its marks' words, is tested. | version_1 |
 
-That each order has every scene exactly once is **checked on every change,** and when a saved breakdown is opened.
+That each order has every scene exactly once, and that each mark is in a scene, is also **checked on every change,** and when a saved breakdown is opened.
 
-The rest is **only tested**: telling which lines are headings and reading their numbers, choosing an unnumbered scene's letter, leaving out margin stars, telling action from speech, offering the speaking parts, finding names in the text, the order of changes within a scene, putting a condition into words, keeping both items' changes in a join, carrying marks to a new draft, and that a breakdown from version 1 is accepted, and keeps its orders and its marks' words. So is report.stet, which feeds the proved rules and gathers their answers into sheets, and so is all that the page draws, prints and saves.
+The rest is **only tested.** Besides what the table names, that's leaving out margin stars, telling action from speech, offering the speaking parts, that no name belongs to two items, that making the sheets or a new draft never panics, and all that the page draws, prints and saves. The tests that do most are these:
+
+- plain_sheets.tests works out generated breakdowns as a crew would by hand. Both the sheets and the page have to match it, line for line.
+- drafts.tests rewrites generated screenplays, for revision.tests to follow each mark through.
+- mentions.tests compares the names that are found with a plain search.
+- breakdown.tests and version_1.tests pin how each saved version counts words or paragraphs.
 
 ## Stet's parts
 
