@@ -245,3 +245,9 @@ test "ticks and unticks follow their scenes, and go when those are cut" {
   hat = revise(earlier, rooms([3, 9, 1])).breakdown.catalog.items[1]
   expect hat.added_to == [2] and hat.left_out_of == [0]
 }
+
+test "under a new heading, a scene is the same one only if half the words are in both" {
+  earlier = marked(in_a_hut("Rip!"), [(0, 1)])
+  expect revise(earlier, Script.read("INT. BARN\nRip!")).lost == []
+  expect revise(earlier, Script.read("INT. BARN\nRip it!")).lost == ["Prop 1 torn in scene 1"]
+}
