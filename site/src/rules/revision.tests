@@ -251,3 +251,10 @@ test "under a new heading, a scene is the same one only if half the words are in
   expect revise(earlier, Script.read("INT. BARN\nRip!")).lost == []
   expect revise(earlier, Script.read("INT. BARN\nRip it!")).lost == ["Prop 1 torn in scene 1"]
 }
+
+test "a tear stays in its scene when that's reworded, though a later scene read the same" {
+  road = "EXT. ROAD\nAna snags the coat.\n"
+  earlier = marked(Script.read("{road}INT. HUT\nShe sews.\n{road}"), [(1, 1)])
+  revised = revise(earlier, Script.read("{road}Rain.\nINT. HUT\nShe sews.\n{road}")).breakdown
+  expect revised.catalog.items[1].changes.map(change => change.passage.scene) == [0]
+}
