@@ -258,3 +258,48 @@ test "a tear stays in its scene when that's reworded, though a later scene read 
   revised = revise(earlier, Script.read("{road}Rain.\nINT. HUT\nShe sews.\n{road}")).breakdown
   expect revised.catalog.items[1].changes.map(change => change.passage.scene) == [0]
 }
+
+// What becomes of a scene that's like others. It may be given some more words, or none.
+type Twin = cut | kept(more_words: Length?)
+
+test "however many scenes read the same, each keeps its own mark, ticks and place in the filming" (
+  twins: [Twin; 4],
+) {
+  // Each scene comes with an id, which is odd for the rooms between the twins.
+  var alike = List<(Size, Text)>(), edited = List<(Size, Text)>()
+  for at, twin in twins {
+    road = Text("EXT. ROAD\nRip.")
+    room: (Size, Text) = (2 * at + 1, "INT. R{at}\nw{at}")
+    alike.extend([(2 * at, road), room])
+    if twin is :kept(more_words) {
+      more = List.filled_by(more_words else 0, word => " m{word}").join("")
+      edited.push((2 * at, road + more))
+    }
+
+    edited.push(room)
+  }
+
+  for (before, after) in [(alike, edited), (edited, alike)] {
+    var earlier = Breakdown(Script.read(before.map(it => it.1).join("\n")))
+    earlier.filming = earlier.filming.reversed()
+    for scene, (id, _) in before {
+      tear = Change { passage: Passage.word(scene, 1, 0), kind: :torn, is_permanent: true }
+      earlier.catalog.items[id] = Item {
+        label: "Hat",
+        category: :prop,
+        names: [],
+        added_to: [scene],
+        changes: [tear],
+      }
+    }
+
+    revised = revise(earlier, Script.read(after.map(it => it.1).join("\n"))).breakdown
+    staying = before.map(it => it.0).filter(id => after.any(it => it.0 == id))
+    expect revised.filming.first_items(staying.size).map(at => after[at].0) == staying.reversed()
+    for id in staying {
+      hat = revised.catalog.items[id]
+      expect hat.added_to.map(at => after[at].0) == [id]
+      expect hat.changes.map(change => after[change.passage.scene].0) == [id]
+    }
+  }
+}
