@@ -1,5 +1,6 @@
 // Carries a breakdown over to a new draft of its screenplay.
 import diff
+import ./alignment { line_up }
 import ./breakdown { Breakdown, as_written, has_each_scene_once, place_in, sorts_to_every_scene }
 import ./condition { Change, Passage }
 import ./items { Catalog, Item }
@@ -153,30 +154,41 @@ spec fn is_pairing(moved_to: [Size?], scene_count: Int) -> Bool {
 // Two scenes may be the same one if they share a heading, or this percentage of their words.
 const least_likeness = 50
 
-// Returns each old scene's index in the new draft, pairing off the most alike first.
+// Returns each old scene's index in the new draft, pairing off the most alike first. Scenes that
+// read the same are told apart by where they stand among the others.
 fn match_scenes(before: [Scene], after: [Scene]) -> List<Size?> {
-  proved require every at, scene in after { scene.index == at }
   claim result.size == before.size and is_pairing(result, after.size)
 
-  var pairs = List<(Int, Size, Size)>()
-  new_words = after.map(scene => Set.of(keys_of(scene)))
-  for was in before {
-    invariant every pair in pairs { pair.2 < after.size }
+  likeness = compare_scenes(before, after)
+  in_line = Set.of(line_up(likeness))
+  var pairs = List<(Int, Bool, Size, Size)>()
+  for from in 0..before.size {
+    invariant every pair in pairs { pair.3 < after.size }
 
-    old_words = Set.of(keys_of(was))
-    for now in after {
-      bonus = if was.heading.text == now.heading.text { least_likeness } else { 0 }
-      likeness = percent_shared(old_words, new_words[now.index]) + bonus
-      if likeness >= least_likeness { pairs.push((-likeness, was.index, now.index)) }
+    for to in 0..after.size {
+      if likeness[from][to] < least_likeness { continue }
+      pairs.push((-likeness[from][to], not in_line.has((from, to)), from, to))
     }
   }
 
   var moved_to: List<Size?> = List.filled(before.size, none)
-  for (_, from, to) in pairs.sorted() {
+  for (_, _, from, to) in pairs.sorted() {
     if moved_to[from] is none and not moved_to.has(to) { moved_to[from] = to }
   }
 
   moved_to
+}
+
+// How alike each old scene is to each new one.
+fn compare_scenes(before: [Scene], after: [Scene]) -> List<List<Int>> {
+  new_words = after.map(scene => Set.of(keys_of(scene)))
+  before.map(was => {
+    old_words = Set.of(keys_of(was))
+    after.map(now => {
+      bonus = if was.heading.text == now.heading.text { least_likeness } else { 0 }
+      percent_shared(old_words, new_words[now.index]) + bonus
+    })
+  })
 }
 
 fn percent_shared(one: Set<Text>, other: Set<Text>) -> Int {
