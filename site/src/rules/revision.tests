@@ -303,3 +303,9 @@ test "however many scenes read the same, each keeps its own mark, ticks and plac
     }
   }
 }
+
+test "a mark isn't left behind on a like sentence that has changed places with its own" {
+  earlier = marked(in_a_hut("Ana rips the coat. Rain. Wind. Ben rips the map."), [(1, 1)])
+  revision = revise(earlier, in_a_hut("Ben rips the map. Rain. Wind. Ana rips the coat."))
+  expect not things_ripped(revision.breakdown).has("map")
+}
