@@ -309,3 +309,17 @@ test "a mark isn't left behind on a like sentence that has changed places with i
   revision = revise(earlier, in_a_hut("Ben rips the map. Rain. Wind. Ana rips the coat."))
   expect not things_ripped(revision.breakdown).has("map")
 }
+
+test "however like sentences are shuffled, a mark is on its own sentence or is reported" (
+  seed: u8,
+) {
+  sentences = List.filled_by(5, thing => "Ana rips the w{thing}.")
+  var rng = random.new(seed), shuffled = copy sentences
+  rng.shuffle(edit shuffled)
+  for thing in 0..sentences.size {
+    earlier = marked(in_a_hut(sentences.join(" ")), [(u8(4 * thing + 1), 1)])
+    revision = revise(earlier, in_a_hut(shuffled.join(" ")))
+    fate = things_ripped(revision.breakdown) + revision.lost
+    expect fate == ["w{thing}"] or fate == ["Prop 1 torn in scene 1"]
+  }
+}
