@@ -260,13 +260,22 @@ fn has_all_of(was: [Text], now: [Text]) -> Bool {
 }
 
 // Compares two drafts of a scene. The sentences that haven't changed cut both into stretches, and a
-// word is only paired within its own. So a mark can't stray to another sentence that's like its
-// own.
+// word is only paired within its own. A sentence that has moved is in no stretch that the other
+// draft has. So a mark can't stray to another sentence that's like its own.
 fn compare_words(before: Scene, after: Scene) -> List<diff.ItemChange> {
   (old_sentences, new_sentences) = (sentences_of(before), sentences_of(after))
+  steps = diff.items(old_sentences, new_sentences)
+  gone = steps.filter_map(step => if step is :removed(from) { old_sentences[from] } else { none })
+  moved = steps
+    .filter_map(step => if step is :added(to) { new_sentences[to] } else { none })
+    .filter(sentence => gone.has(sentence))
+
   var old_words = List<(Int, Text)>(), new_words = List<(Int, Text)>(), stretch = 0
-  for step in diff.items(old_sentences, new_sentences) {
+  for step in steps {
     match step {
+      :removed(from) if moved.has(old_sentences[from]) =>
+        old_words += in_stretch(-1, old_sentences[from])
+      :added(to) if moved.has(new_sentences[to]) => new_words += in_stretch(-2, new_sentences[to])
       :removed(from) => old_words += in_stretch(stretch, old_sentences[from])
       :added(to) => new_words += in_stretch(stretch, new_sentences[to])
       :same(from, to) => {
