@@ -1,5 +1,5 @@
 import test_tabs { css, open_tab }
-import ./steps { open_marked_thaw, open_thaw, paste_screenplay, show, thaw }
+import ./steps { highlight, mark_change, open_marked_thaw, open_thaw, paste_screenplay, show, thaw }
 
 with test_tabs
 
@@ -66,4 +66,17 @@ test "edits aren't thrown away without asking" {
   tab.click("Cancel")
   tab.click("Discard")
   expect tab.count(css("dialog")) == 0 and tab.count(css(".scene")) == 4
+}
+
+test "a tear that stays on the coat when the ripping is written out is named, to be checked" {
+  tab = open_thaw()
+  highlight(tab, 3, "coat", "Costume")
+  mark_change(tab, 3, "coat")
+  tab.click("Screenplay menu")
+  tab.click("Revise the text…")
+  tab.type("Screenplay text", thaw.replace("A branch rips the coat.", "Ben folds a coat."))
+  tab.click("Use this draft")
+  expect tab.texts(css(".note")) == ["Coat torn for good"]
+  expect tab.screen()
+    .contains("Check these marks, whose sentences have changed: Coat torn in scene 3.")
 }
