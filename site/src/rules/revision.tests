@@ -1,6 +1,7 @@
 import random
 import ./condition { Kind }
 import ./drafts { Draft, Edit, Gap, Length }
+import ./rewording { reworded_marks }
 import ./sample { sample }
 import ./words { phrase }
 
@@ -322,4 +323,31 @@ test "however like sentences are shuffled, a mark is on its own sentence or is r
     fate = things_ripped(revision.breakdown) + revision.lost
     expect fate == ["w{thing}"] or fate == ["Prop 1 torn in scene 1"]
   }
+}
+
+// The sentences of a generated draft that have any of a phrase's words.
+fn sentences_with(text: Str, script: Script) -> List<List<Text>> {
+  wanted = words.split(text).0.map(word => word.text)
+  script.text()
+    .replace(". ", "\n")
+    .lines()
+    .map(sentence => words.split(sentence).0.map(word => word.text))
+    .filter(sentence => sentence.any(word => wanted.has(word)))
+}
+
+test "after any rewriting, a mark that stays is named just if its sentence reads differently" (
+  gaps: [Gap; 16],
+  mark: (u8, Length),
+  edits: [Edit; 3],
+) {
+  var draft = Draft(gaps)
+  earlier = marked(draft.script(), [mark])
+  for change in edits { draft.apply(change) }
+  revised = revise(earlier, draft.script()).breakdown
+
+  was = sentences_with(marked_words(earlier)[0], earlier.script)
+  expect reworded_marks(earlier, revised)
+    == revised.catalog.items[1].changes
+      .filter(_ => sentences_with(marked_words(revised)[0], revised.script) != was)
+      .map(change => "Prop 1 torn in scene {change.passage.scene + 1}")
 }
