@@ -46,7 +46,8 @@ These are simple rules, and won't guess every screenplay right. Where one is wro
 
 - **A scene is the same one** if it has the same heading, or half of their words are in both. The most alike are paired first, and those that read the same are told apart by where they stand. Scene numbers play no part. Ticks follow their scenes.
 - **A mark stays** if all its words are still in its scene, in order and in one paragraph. New words may come between them. Otherwise it's taken off, and the page names it. That can also happen when its sentence is moved.
-- **In its scene, a mark doesn't stray from or to a sentence that still reads as it did.** But if its sentence is cut, and a new one with the marked words takes its place, that counts as a rewording. The same goes for a scene that's replaced by one with its heading.
+- **In its scene, a mark doesn't stray from or to a sentence that still reads as it did.**
+- **A mark whose sentence has changed is named, for you to check.** It stays if its own words do, so a tear that's marked on "coat" outlasts a change from "rips the coat" to "folds the coat". These are named by the new draft's scene numbers, and lost marks by the old one's.
 - **The filming order** stays, with new scenes at the end. Until you've changed it, it follows the script.
 - **The story order** follows the new draft, except for the scenes that you've placed. Those are taken to be the fewest that explain the old order, so two flashbacks moved back past one scene count as that scene moved forward. Check the order if you add a scene just there.
 

@@ -5,6 +5,7 @@ import widgets/toasts
 import ./desk
 import ./rules/breakdown { Breakdown }
 import ./rules/revision { revise }
+import ./rules/rewording { reworded_marks }
 import ./rules/script { Script }
 
 // This outlasts the dialog, so that a stray Escape loses nothing.
@@ -40,12 +41,10 @@ pub view ReviseDialog(on.close) {
 
   fn carry_over(script: Script) {
     revision = revise(desk.breakdown, script)
+    reworded = reworded_marks(desk.breakdown, revision.breakdown)
     desk.save(revision.breakdown)
-    if not revision.lost.is_empty() {
-      lost = revision.lost.join("; ")
-      toasts.show("These marks went with their words: {lost}.", kind: :warning, duration: 0s)
-    }
-
+    warn_of("These marks went with their words", revision.lost)
+    warn_of("Check these marks, whose sentences have changed", reworded)
     on.close()
   }
 
@@ -70,6 +69,11 @@ pub view ReviseDialog(on.close) {
       "Edit it, or paste a new draft. Your highlights, marks and filming order carry over."
     </p>
   </ScriptForm>
+}
+
+fn warn_of(warning: Str, marks: [Text]) {
+  if marks.is_empty() { return }
+  toasts.show("{warning}: {marks.join("; ")}.", kind: :warning, duration: 0s)
 }
 
 view ScriptForm(

@@ -293,7 +293,7 @@ fn in_stretch(stretch: Int, sentence: [Text]) -> List<(Int, Text)> {
   sentence.map(word => (stretch, word))
 }
 
-fn sentences_of(scene: Scene) -> List<List<Text>> {
+pub fn sentences_of(scene: Scene) -> List<List<Text>> {
   var sentences = List<List<Text>>()
   for paragraph in scene.paragraphs {
     for at, word in paragraph.words {

@@ -143,7 +143,9 @@ test "a mark that a damaged copy has off the end of its words is reported" {
   edit change = earlier.catalog.items[1].changes[0]
   change.passage =
     each(Passage { ..change.passage, end: 9 }, Passage { ..change.passage, paragraph: 9 })
-  expect revise(earlier, earlier.script).lost == ["Prop 1 torn in scene 1"]
+  revision = revise(earlier, earlier.script)
+  expect revision.lost == ["Prop 1 torn in scene 1"]
+  expect reworded_marks(earlier, revision.breakdown) == []
 }
 
 // The word that's two after each mark, such as the "coat" of "rips the coat".
