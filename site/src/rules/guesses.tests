@@ -67,3 +67,8 @@ test "however people share a speech, each is offered once, unless they're highli
   expect unmarked_speakers(scenes, find_mentions(scenes, catalog))
     == speaking.filter(part => not highlighted.has(part)).map(part => Text(part.written))
 }
+
+test "the second of two flashbacks in a row is pointed out once the first has been moved" {
+  scenes = read_scenes(Script.read("INT. A\nINT. B - FLASHBACK\nINT. C - FLASHBACK\nINT. D"))
+  expect unplaced_flashback(scenes, [1, 0, 2, 3]) == 2
+}
