@@ -1,3 +1,4 @@
+import random
 import ./mentions { find_mentions }
 import ./scenes { read_scenes }
 import ./script { Script }
@@ -71,4 +72,35 @@ test "however people share a speech, each is offered once, unless they're highli
 test "the second of two flashbacks in a row is pointed out once the first has been moved" {
   scenes = read_scenes(Script.read("INT. A\nINT. B - FLASHBACK\nINT. C - FLASHBACK\nINT. D"))
   expect unplaced_flashback(scenes, [1, 0, 2, 3]) == 2
+}
+
+table Slug | heading: Str                     | is_past: Bool {
+  plain    | "INT. HUT"                       | false
+  before   | "FLASHBACK: INT. HUT"            | true
+  after    | "INT. HUT (FLASHBACK)"           | true
+  weekend  | "INT. HUT - WEEKEND FLASHBACK"   | true
+  dead_end | "EXT. DEAD END - FLASHBACK"      | true
+  end_of   | "INT. HUT - END OF FLASHBACK"    | false
+  end      | "INT. HUT (END FLASHBACK)"       | false
+  ends     | "INT. HUT - FLASHBACK ENDS"      | false
+  back     | "INT. HUT - BACK FROM FLASHBACK" | false
+}
+
+test "in any story, the notice goes only when each flashback is before the present that it left" (
+  slugs: [Slug; 5],
+  seed: u8,
+) {
+  var rng = random.new(seed), story: List<Size> = List.filled_by(slugs.size, scene => scene)
+  rng.shuffle(edit story)
+  var present: Size? = none, late = List<Size>()
+  for scene, slug in slugs {
+    if not slug.is_past {
+      present = scene
+    } else if present is some(left) and place_in(story, scene) > place_in(story, left) {
+      late.push(scene)
+    }
+  }
+
+  scenes = read_scenes(Script.read(slugs.map(slug => Text(slug.heading)).join("\n")))
+  expect unplaced_flashback(scenes, story) == late.first()
 }
