@@ -52,18 +52,27 @@ pub fn unmarked_speakers(scenes: [Scene], mentions: [List<Mention>]) -> List<Tex
   speakers.values()
 }
 
-// The first flashback that still comes after the scene which leads into it.
+// The first flashback that still comes after the scene which it goes back from.
 pub fn unplaced_flashback(scenes: [Scene], story: [Size]) -> Size? {
-  for index in 1..scenes.size {
-    goes_back = is_flashback(scenes[index]) and not is_flashback(scenes[index - 1])
-    if goes_back and place_in(story, index) > place_in(story, index - 1) { return index }
+  for index in 0..scenes.size {
+    present = goes_back_from(index, scenes) else continue
+    if place_in(story, index) > place_in(story, present) { return index }
   }
 
   none
 }
 
+// The last scene in the present that's written before a flashback. It's none for any other scene.
+fn goes_back_from(index: Size, scenes: [Scene]) -> Size? {
+  if not is_flashback(scenes[index]) { return none }
+  scenes[..index].find_last_where(scene => not is_flashback(scene))
+}
+
+const ways_back: List<Text> = [
+  "end flashback", "end of flashback", "flashback ends", "from flashback",
+]
+
 fn is_flashback(scene: Scene) -> Bool {
-  keys = scene.paragraphs[0].words.map(word => word.key)
-  keys.has("flashback")
-    and not name_key(scene.heading.text).replace(" of ", " ").contains("end flashback")
+  scene.paragraphs[0].words.any(word => word.key == "flashback")
+    and not ways_back.any(way => name_key(scene.heading.text).contains(way))
 }

@@ -353,3 +353,9 @@ test "after any rewriting, a mark that stays is named just if its sentence reads
       .filter(_ => sentences_with(marked_words(revised)[0], revised.script) != was)
       .map(change => "Prop 1 torn in scene {change.passage.scene + 1}")
 }
+
+test "a new scene follows the one that it's written after, though two flashbacks have passed that" {
+  flashbacks = "FLASHBACK: INT. SCHOOL\nChalk dust.\nFLASHBACK: EXT. YARD\nA bell.\n"
+  earlier = Breakdown { ..Breakdown(in_a_hut("Rip!\n{flashbacks}")), story: [1, 2, 0] }
+  expect revise(earlier, in_a_hut("Rip!\nEXT. LAKE\n{flashbacks}")).breakdown.story == [2, 3, 0, 1]
+}
