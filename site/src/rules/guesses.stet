@@ -73,6 +73,7 @@ const ways_back: List<Text> = [
 ]
 
 fn is_flashback(scene: Scene) -> Bool {
+  heading = " {name_key(scene.heading.text)}"
   scene.paragraphs[0].words.any(word => word.key == "flashback")
-    and not ways_back.any(way => name_key(scene.heading.text).contains(way))
+    and not ways_back.any(way => heading.contains(" {way}"))
 }
