@@ -359,3 +359,30 @@ test "a new scene follows the one that it's written after, though two flashbacks
   earlier = Breakdown { ..Breakdown(in_a_hut("Rip!\n{flashbacks}")), story: [1, 2, 0] }
   expect revise(earlier, in_a_hut("Rip!\nEXT. LAKE\n{flashbacks}")).breakdown.story == [2, 3, 0, 1]
 }
+
+// The scenes with these ids, of which some say that they're flashbacks.
+fn with_flashbacks(ids: [Size], flashbacks: [Size]) -> Script {
+  lines = ids.map(id => "INT. R{id}{if flashbacks.has(id) { " - FLASHBACK" } else { "" }}\nw{id}\n")
+  Script.read(lines.join(""))
+}
+
+test "wherever a run of flashbacks was placed, a new scene is in it only if it's written inside it" {
+  (ids, new) = (List.filled_by(5, id => Size(id)), Size(9))
+  start = each(1..ids.size)
+  (end, placed_at, new_at) = (each(start + 1..=ids.size), each(0..start), each(0..=ids.size))
+
+  // Often only the first scene of a run says what it is.
+  said = each(ids[start..end], ids[start..start + 1])
+  story = ids[..placed_at] + ids[start..end] + ids[placed_at..start] + ids[end..]
+  earlier = Breakdown { ..Breakdown(with_flashbacks(ids, said)), story }
+  draft = ids[..new_at] + [new] + ids[new_at..]
+  revised = revise(earlier, with_flashbacks(draft, said)).breakdown.story.map(at => draft[at])
+
+  past = draft.filter(id => start <= id < end or (id == new and start < new_at < end))
+  expect revised.filter(id => id != new) == story
+  expect revised.filter(id => not past.has(id)) == draft.filter(id => not past.has(id))
+  expect revised[place_in(revised, past[0])..].first_items(past.size) == past
+  if not past.has(new) and new_at >= placed_at {
+    expect place_in(revised, past[0]) < place_in(revised, new)
+  }
+}
