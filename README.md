@@ -35,7 +35,7 @@ Ctrl+Z or ⌘Z undoes a change. The **Screenplay** menu carries your marks over 
 These are simple rules, and won't guess every screenplay right. Where one is wrong, use **Revise the text**.
 
 - **A heading** starts with INT., EXT. or the like, and may have a scene number. A period in front makes a heading of any other line, as in `.A DREAM`.
-- **FLASHBACK, FLASH FORWARD, DREAM or DREAM SEQUENCE,** and then a dash or a colon, may come before a heading. It keeps those words, and takes its location and strip color from the rest. Other wordings, such as `FLASHBACK TO:`, `FLASH-FORWARD` or `MONTAGE`, start no scene. Only flashbacks are pointed out as scenes to place.
+- **FLASHBACK, FLASH FORWARD, DREAM or DREAM SEQUENCE,** and then a dash or a colon, may come before a heading. It keeps those words, and takes its location and strip color from the rest. Other wordings, such as `FLASHBACK TO:`, `FLASH-FORWARD` or `MONTAGE`, start no scene. Only flashbacks are pointed out as scenes to place, each until it's before the scene that it goes back from.
 - **A star that ends a line,** after a space or a tab or on its own, is a margin mark, and never changes a sheet. The line is read as if it weren't there, so a lone star is a blank line, and so is `* * *`. Other stars stay, even a margin's if it touches the last word, and **Revise the text** shows them all.
 - **A scene keeps the number that the screenplay gives it.** If a number is given twice, the later scene counts as unnumbered. An unnumbered scene takes the digits of the last numbered scene before it, and the first letter that makes a number no other scene has: 2A, or else 2B, with 2AA after 2Z. Before the first numbered scene, the letter goes in front: A1, B1. A screenplay with no numbers counts 1, 2, 3. The letters are worked out again for each draft, so to keep one, write it into the heading.
 - **A speaker's name** is a line in capitals with another right below it. It has no small letters outside its brackets, and doesn't end in a period, a comma, ! or ?, so `McCOY` and `BEN JR.` are missed. A bracket that isn't closed runs to the end of its line, so an entrance that wraps inside its bracket is still taken for a name. Action right below a speech, with no blank line, is set as more speech, though its items are still found.
@@ -49,7 +49,8 @@ These are simple rules, and won't guess every screenplay right. Where one is wro
 - **In its scene, a mark doesn't stray from or to a sentence that still reads as it did.**
 - **A mark whose sentence has changed is named, for you to check.** It stays if its own words do, so a tear that's marked on "coat" outlasts a change from "rips the coat" to "folds the coat". These are named by the new draft's scene numbers, and lost marks by the old one's.
 - **The filming order** stays, with new scenes at the end. Until you've changed it, it follows the script.
-- **The story order** follows the new draft, except for the scenes that you've placed. Those are taken to be the fewest that explain the old order, so two flashbacks moved back past one scene count as that scene moved forward. Check the order if you add a scene just there.
+- **The story order** follows the new draft, except for the scenes that you've placed. Those are taken to be the fewest that explain the old order.
+- **A new scene happens between those that it's written between,** or if the story parts those, in the present. Unless a heading says FLASHBACK, two scenes moved back past one count as that one moved forward, so check the order if you add a scene just there.
 
 ## Breakdowns saved in version 1
 

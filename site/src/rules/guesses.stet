@@ -62,6 +62,18 @@ pub fn unplaced_flashback(scenes: [Scene], story: [Size]) -> Size? {
   none
 }
 
+// The flashbacks that have been moved back, and the scenes that went along with them.
+pub fn placed_flashbacks(scenes: [Scene], story: [Size]) -> List<Size> {
+  var placed = List<Size>()
+  for at, scene in story {
+    went_back = goes_back_from(scene, scenes) is some(present) and at < place_in(story, present)
+    went_along = at > 0 and story[at - 1] + 1 == scene and placed.has(story[at - 1])
+    if went_back or went_along { placed.push(scene) }
+  }
+
+  placed
+}
+
 // The last scene in the present that's written before a flashback. It's none for any other scene.
 fn goes_back_from(index: Size, scenes: [Scene]) -> Size? {
   if not is_flashback(scenes[index]) { return none }

@@ -3,6 +3,7 @@ import diff
 import ./alignment { line_up }
 import ./breakdown { Breakdown, as_written, has_each_scene_once, place_in, sorts_to_every_scene }
 import ./condition { Change, Passage }
+import ./guesses { placed_flashbacks }
 import ./items { Catalog, Item }
 import ./scenes { Scene, read_scenes }
 import ./script { Script }
@@ -35,9 +36,8 @@ pub fn revise(earlier: Breakdown, script: Script) -> Revision {
     lost += its_lost
   }
 
-  proof sorts_to_every_scene(earlier.story, as_written(earlier.script))
   proof sorts_to_every_scene(earlier.filming, as_written(earlier.script))
-  story = carry_story(earlier, moved_to, script)
+  story = carry_story(earlier.story, before, moved_to, script)
   filming = carry_filming(earlier, moved_to, script)
   Revision { breakdown: Breakdown { script, catalog, story, filming }, lost }
 }
@@ -315,29 +315,48 @@ pub fn first_stretch(places: [Passage]) -> Passage? {
 }
 
 // The story follows the new draft, except that each flashback stays where it had been placed.
-fn carry_story(earlier: Breakdown, moved_to: [Size?], script: Script) -> List<Size> {
-  proved require has_each_scene_once(earlier.story, moved_to.size)
-    and is_pairing(moved_to, script.scenes.size)
+fn carry_story(earlier: [Size], before: [Scene], moved_to: [Size?], script: Script) -> List<Size> {
   claim has_each_scene_once(result, script.scenes.size)
 
-  // Compared this way round, of two scenes that have swapped it's the one that went back that
-  // counts as placed.
-  placed = diff.items(earlier.story, as_written(earlier.script))
-    .filter_map(step => if step is :removed(at) { moved_to[earlier.story[at]] } else { none })
-  survivors = follow_moves(earlier.story, moved_to)
-  var story = as_written(script).filter(scene => not placed.has(scene))
-  for at, scene in survivors {
-    invariant story.all_distinct(it => it)
-    invariant every other: Size {
-      story.has(other)
-        == (other < script.scenes.size and (not placed.has(other) or survivors[..at].has(other)))
-    }
+  kept = reorder(follow_moves(earlier, moved_to), follow_moves(fewest_placed(earlier), moved_to))
+  flashbacks = placed_flashbacks(before, earlier)
+  others = fewest_placed(earlier.filter(scene => not flashbacks.has(scene)))
+  out_of_order = follow_moves(flashbacks + others, moved_to)
+  as_written(script).sorted_by(scene => place_among(kept, scene, out_of_order))
+}
 
+// The fewest scenes that would have to be moved to get this order from the script's. Compared this
+// way round, of two that have swapped it's the one that went back.
+fn fewest_placed(story: [Size]) -> List<Size> {
+  diff.items(story, story.sorted())
+    .filter_map(step => if step is :removed(at) { story[at] } else { none })
+}
+
+// Puts a story's scenes in the new draft's order, but leaves each placed one after the scene that
+// it follows now.
+fn reorder(story: [Size], placed: [Size]) -> List<Size> {
+  var ordered = story.sorted().filter(scene => not placed.has(scene))
+  for at, scene in story {
     if not placed.has(scene) { continue }
-    story.insert(if at == 0 { 0 } else { place_in(story, survivors[at - 1]) + 1 }, scene)
+    ordered.insert(if at == 0 { 0 } else { place_in(ordered, story[at - 1]) + 1 }, scene)
   }
 
-  story
+  ordered
+}
+
+// How many of the `kept` scenes happen before this one. A new scene goes between those that it's
+// written between. If the story parts them, it goes before the next that isn't told `out_of_order`.
+fn place_among(kept: [Size], scene: Size, out_of_order: [Size]) -> Int {
+  if kept.find(scene) is some(at) { return at }
+  later = kept.filter(other => other > scene)
+  if kept.filter(other => other < scene).max() is some(previous)
+      and later.min() is some(next)
+      and place_in(kept, previous) + 1 == place_in(kept, next) {
+    return place_in(kept, next)
+  }
+
+  present = later.filter(other => not out_of_order.has(other)).min() else return kept.size
+  place_in(kept, present)
 }
 
 // Once there's a schedule, new scenes go at the end of it.
