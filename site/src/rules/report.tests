@@ -106,3 +106,13 @@ test "a saved breakdown is refused if it loses a scene, or has a change outside 
   expect json.try_decode<Breakdown>(saved.replace(`"filming":[0,`, `"filming":[1,`)) is none
   expect json.try_decode<Breakdown>(saved.replace(`"scene":3`, `"scene":6`)) is none
 }
+
+test "a sheet tells a tear that has to be undone from the one that has ruined the original" {
+  var breakdown = coat_story([(0, :torn), (2, :torn)])
+  breakdown.catalog.items[1].changes[0].is_permanent = false
+  breakdown.filming = [2, 1, 0, 3, 4, 5]
+  sheets = report_on(breakdown).sheets
+  expect sheets[1][0].line(read_scenes(breakdown.script))
+    == "Coat torn for now Spare 1 Original is already torn, from scene 3."
+  expect sheets[2][0].appearance.summary() == "torn for now → torn, torn for now"
+}
