@@ -53,3 +53,28 @@ test "each kind of damage is named once, and only the permanent kind is counted"
   ]
   expect story(events)[2] == "torn, soaked, muddied, bloodied, burnt ×2, broken"
 }
+
+// What the crew has to know: how many times each kind of damage is done for real, and whether it's
+// also to be faked.
+fn to_prepare(damage: [Event]) -> List<(Int, Bool)> {
+  Kind.all.map(kind => {
+    own = damage.map(it => it.change).filter(it => it.kind == kind)
+    (own.count(it => it.is_permanent), own.any(it => not it.is_permanent))
+  })
+}
+
+type Mishap = Kind where it.leaves_a_choice()
+
+test "two conditions read the same just when the crew would prepare them alike" (
+  shared: List<(Mishap, Bool)>,
+  one: (Mishap, Bool)?,
+  other: (Mishap, Bool)?,
+) {
+  both = [one, other].map(extra => {
+    damage = shared + [extra].filter_map(it => it)
+    damage.map(((kind, is_permanent)) => event(0, kind, is_permanent: is_permanent))
+  })
+
+  reads_the_same = condition_at(both[0], 1).text == condition_at(both[1], 1).text
+  expect reads_the_same == (to_prepare(both[0]) == to_prepare(both[1]))
+}
