@@ -25,7 +25,8 @@ Ctrl+Z or ⌘Z undoes a change. The **Screenplay** menu carries your marks over 
 - **Filming the aftermath counts as filming the change.** If you film the broken lantern before the scene where it breaks, that scene gets a spare. Retakes aren't counted.
 - **Story order** is the script's order, until you move a flashback.
 - **You say whether a change is permanent,** except that destruction always is. A change that isn't permanent lasts until you mark the item dry and clean, and never calls for a spare.
-- **Changes in one scene** happen in the order of their first words. On the same word, a cleaning is last. Damage that becomes permanent may read "torn → torn", in two colors.
+- **A condition says how long its damage lasts, where that's unusual.** "Torn", "burnt" and "broken" are permanent unless they read "for now". "Soaked", "muddied" and "bloodied" aren't, unless they read "for good".
+- **Changes in one scene** happen in the order of their first words. On the same word, a cleaning is last.
 - **A join** counts two marks of one kind as one change if they share a word. It's permanent if either was, and a long mark gives way to two short ones inside it.
 - **Any mention puts an item on the sheet,** even in dialogue, until you untick that scene. It's safer to bring too much. An item that's needed after it's destroyed is listed as destroyed, with a note.
 - **Names match whole words,** so a plural is another name. A name inside a longer one doesn't count. Case doesn't matter, except that a character called Will or Rose needs a capital.
@@ -76,7 +77,7 @@ The rules are in site/src/rules, which has no state or views. These are **proved
 | No other way of sharing out an item's copies takes fewer. | It's proved of the sharing out, and isn't restated of the sheets. | spares |
 | The scene that's blamed for a spare is filmed earlier, and does ruin the copy before it. | It's proved of one item's shots. The note's wording, and the condition that it names, are tested. | continuity |
 | Damage never shows before it happens. Permanent damage never goes away, and other damage stays until a cleaning. Changes in one scene count, and are listed, in the order of their words. | Making a sentence of that list is tested. | condition, items |
-| A condition names each kind of damage that shows and no other, counts the permanent ones, and has the severity of the worst. It says "intact" only with no damage, and just "destroyed" once that's so. | Its color is left to the page. | condition |
+| A condition names each kind of permanent and of passing damage that shows and no other, counts the permanent ones, and has the severity of the worst. It says "intact" only with no damage, and just "destroyed" once that's so. | That its words tell any two states apart is tested, and its color is left to the page. | condition |
 | Two joined items keep all their names and changes, and are needed in just the scenes that needed either. A change that both had counts once, and is permanent if either was. No other item changes. | It takes the scenes that name each as given. A join across categories can alter those, since only the cast's Will needs a capital. That two tears stay two under one long mark is tested. | items |
 | Marking a change, adding an item or erasing a name loses no other mark. Ticking a scene alters whether the item is needed in no other. | Which of these a button does is tested. | items |
 | In any new draft, each mark either stays, with its kind and permanence, on words that read the same, or is reported lost. None is made up. | The words are **checked on every call,** and a mark that fails is reported. That they're the right occurrence and in order, and that marks aren't lost needlessly, is tested. | revision |

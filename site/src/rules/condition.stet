@@ -126,7 +126,8 @@ pub fn condition_at(events: [Event], time: Int) -> Condition {
   claim (result.severity == :destroyed) == is_destroyed
   claim (result.severity == :damaged) == (is_ruined and not is_destroyed)
 
-  // The words name each kind of damage once, and no other, unless there's nothing left to describe.
+  // The words name each kind of permanent and of passing damage once, and no other, unless there's
+  // nothing left to describe.
   claim if is_destroyed { result.text == "destroyed" }
   claim if not is_destroyed and not showing.is_empty() {
     result.text == Kind.all.flat_map(kind => words_for(kind, showing)).join(", ")
@@ -146,9 +147,12 @@ pub fn condition_at(events: [Event], time: Int) -> Condition {
   for at, kind in Kind.all {
     invariant parts == Kind.all[..at].flat_map(done => words_for(done, showing))
 
-    if not damage.any(change => change.kind == kind) { continue }
     times = damage.count(change => change.kind == kind and change.is_permanent)
-    parts.push(if times > 1 { "{kind.name} ×{times}" } else { kind.name })
+    if times == 1 { parts.push(kind.as_permanent()) }
+    if times > 1 { parts.push("{kind.as_permanent()} ×{times}") }
+    if damage.any(change => change.kind == kind and not change.is_permanent) {
+      parts.push(kind.as_passing())
+    }
   }
 
   severity: Severity = if damage.any(change => change.is_permanent) { :damaged } else { :messy }
@@ -157,6 +161,21 @@ pub fn condition_at(events: [Event], time: Int) -> Condition {
 
 spec fn words_for(kind: Kind, damage: [Change]) -> [Text] {
   lasting = damage.count(change => change.kind == kind and change.is_permanent)
-  if lasting >= 2 { return ["{kind.name} ×{lasting}"] }
-  if any change in damage { change.kind == kind } { ["{kind.name}"] } else { [] }
+  is_passing = any change in damage { change.kind == kind and not change.is_permanent }
+  washes_out = kind is :soaked | :muddied | :bloodied | :cleaned
+  for_good = if washes_out { "{kind.name} for good" } else { "{kind.name}" }
+  for_now = if washes_out { "{kind.name}" } else { "{kind.name} for now" }
+  passing: [Text] = if is_passing { [for_now] } else { [] }
+  if lasting == 0 { return passing }
+  if lasting == 1 { return [for_good] + passing }
+  ["{for_good} ×{lasting}"] + passing
+}
+
+// A condition says how long its damage lasts only where that isn't usual for the kind.
+fn Kind.as_permanent(self) -> Text {
+  if @lasts { @name } else { "{@name} for good" }
+}
+
+fn Kind.as_passing(self) -> Text {
+  if @lasts { "{@name} for now" } else { @name }
 }

@@ -20,7 +20,7 @@ test "a tear stays, and a soaking lasts until the item is dried" {
 }
 
 test "a soaking that's marked permanent doesn't dry out" {
-  expect story([event(0, :soaked, is_permanent: true), event(1, :cleaned)])[4] == "soaked"
+  expect story([event(0, :soaked, is_permanent: true), event(1, :cleaned)])[4] == "soaked for good"
 }
 
 test "tears are counted, and nothing else matters once an item is destroyed" {
@@ -39,7 +39,7 @@ test "the severity is that of the worst damage" {
   expect List.filled_by(4, time => condition_at(events, time).severity) == Severity.all
 }
 
-test "each kind of damage is named once, and only the permanent kind is counted" {
+test "permanent and passing damage are each named once, and only the permanent is counted" {
   events = [
     event(0, :broken),
     event(0, :burnt),
@@ -51,7 +51,7 @@ test "each kind of damage is named once, and only the permanent kind is counted"
     event(1, :burnt),
     event(1, :torn, is_permanent: false),
   ]
-  expect story(events)[2] == "torn, soaked, muddied, bloodied, burnt ×2, broken"
+  expect story(events)[2] == "torn, torn for now, soaked, muddied, bloodied, burnt ×2, broken"
 }
 
 // What the crew has to know: how many times each kind of damage is done for real, and whether it's

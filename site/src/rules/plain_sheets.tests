@@ -120,21 +120,24 @@ fn lasting(damage: [Beat]) -> List<Beat> { damage.filter(it => it.is_permanent()
 fn words(damage: [Beat]) -> Text {
   if damage.is_empty() { return "intact" }
   if damage.any(it => it.kind == :destroyed) { return "destroyed" }
-  Kind.all
-    .filter(kind => damage.any(it => it.kind == kind))
-    .map(kind => {
-      times = lasting(damage).count(it => it.kind == kind)
-      kind.name + if times > 1 { " ×{times}" } else { "" }
-    })
-    .join(", ")
+  var parts = List<Text>()
+  for kind in Kind.all {
+    washes_out = kind is :soaked | :muddied | :bloodied
+    (for_good, for_now) = if washes_out { (" for good", "") } else { ("", " for now") }
+    times = lasting(damage).count(it => it.kind == kind)
+    if times > 0 {
+      parts.push(kind.name + for_good + if times > 1 { " ×{times}" } else { "" })
+    }
+
+    if damage.count(it => it.kind == kind) > times { parts.push(kind.name + for_now) }
+  }
+
+  parts.join(", ")
 }
 
 fn Shot.conditions(self) -> Text {
   (first, last) = (words(@opening), words(@closing))
-
-  // Damage that becomes permanent may keep its words, but it shows again in another color.
-  is_first_ruin = lasting(@opening).is_empty() and not lasting(@closing).is_empty()
-  if first == last and not is_first_ruin { first } else { "{first} → {last}" }
+  if first == last { first } else { "{first} → {last}" }
 }
 
 // `played` has the shots of the copy before this one.
