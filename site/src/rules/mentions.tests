@@ -75,3 +75,7 @@ test "a name is found wherever its words stand, unless that's inside a longer na
 test "a name counts in a heading, above a speech, in an aside and in dialogue" {
   expect found_in("HUT\n(to the hut)\nMy hut!", ["hut"]) == ["1 HUT", "1 HUT", "1 hut", "1 hut"]
 }
+
+test "a name is found where its line breaks at its hyphen" {
+  expect found_in("She grabs the walkie-\ntalkie.", ["walkie-talkie"]) == ["1 walkie- talkie"]
+}
