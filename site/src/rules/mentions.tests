@@ -79,3 +79,16 @@ test "a name counts in a heading, above a speech, in an aside and in dialogue" {
 test "a name is found where its line breaks at its hyphen" {
   expect found_in("She grabs the walkie-\ntalkie.", ["walkie-talkie"]) == ["1 walkie- talkie"]
 }
+
+// Word processors have hyphens and spaces of their own.
+const joiners: List<Text> = [" ", "\u{a0}", "\t", "-", "\u{2010}", "\u{2011}"]
+const wraps: List<Text> = ["", "\n", "  \r\n    ", "   *\n"]
+
+test "a name is found however its words are joined and wrapped, but not across a dash" {
+  (wrap, name) = (each(wraps), "walkie{each(joiners)}talkie")
+  for joiner in joiners {
+    expect found_in("A walkie{joiner}{wrap}talkie.", [name]).size == 1
+  }
+
+  for dash in [" - ", "--", "—"] { expect found_in("A walkie{dash}{wrap}talkie.", [name]) == [] }
+}
