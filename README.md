@@ -29,7 +29,7 @@ Ctrl+Z or ⌘Z undoes a change. The **Screenplay** menu carries your marks over 
 - **Changes in one scene** happen in the order of their first words. On the same word, a cleaning is last.
 - **A join** counts two marks of one kind as one change if they share a word. It's permanent if either was, and a long mark gives way to two short ones inside it.
 - **Any mention puts an item on the sheet,** even in dialogue, until you untick that scene. It's safer to bring too much. An item that's needed after it's destroyed is listed as destroyed, with a note.
-- **Names match whole words,** so a plural is another name. A name inside a longer one doesn't count. Case doesn't matter, except that a character called Will or Rose needs a capital.
+- **Names match whole words,** so a plural is another name. A name inside a longer one doesn't count. A hyphen counts as a space, even at the end of a line. Case doesn't matter, except that a character called Will or Rose needs a capital.
 
 ## How a screenplay is read
 

@@ -46,8 +46,10 @@ pub fn phrase_key(words: [Word]) -> Text {
   key
 }
 
+// A hyphen has a space after it where a line was wrapped, but only a dash has one before it.
 fn punctuation(gap: Str) -> Text {
-  if gap == "-" { "" } else { unicode.trim(gap).replace("’", "'") }
+  is_hyphen = gap.trim_suffix(" ") is "-" | "\u{2010}" | "\u{2011}"
+  if is_hyphen { "" } else { unicode.trim(gap).replace("’", "'") }
 }
 
 // It's empty if the name has no words.
