@@ -104,3 +104,14 @@ test "in any story, the notice goes only when each flashback is before the prese
   scenes = read_scenes(Script.read(slugs.map(slug => Text(slug.heading)).join("\n")))
   expect unplaced_flashback(scenes, story) == late.first()
 }
+
+fn offered(cue: Str, highlighted: Str) -> List<Text> {
+  var catalog = Catalog {}
+  catalog.add(highlighted, :prop)
+  scenes = read_scenes(Script.read("INT. HUT\n{cue}\nWhere to?"))
+  unmarked_speakers(scenes, find_mentions(scenes, catalog))
+}
+
+test "the taxi driver is offered, though the taxi is highlighted" {
+  expect offered("TAXI DRIVER", "taxi") == ["TAXI DRIVER"]
+}
