@@ -115,3 +115,15 @@ fn offered(cue: Str, highlighted: Str) -> List<Text> {
 test "the taxi driver is offered, though the taxi is highlighted" {
   expect offered("TAXI DRIVER", "taxi") == ["TAXI DRIVER"]
 }
+
+test "whichever words of a cue are highlighted, its speaker is offered unless all the name is" {
+  name = each("OLD TAXI DRIVER", "MARA'S MOTHER", "COP #2")
+  cue = name + each("", " (V.O.)", " [FILTERED]", " [ON TV] (CONT'D)")
+  (all, own) = (words.split(cue).0, words.split(name).0)
+  for start in 0..all.size {
+    for end in start + 1..=all.size {
+      expected: List<Text> = if start == 0 and end >= own.size { [] } else { [name] }
+      expect offered(cue, words.phrase(all[start..end])) == expected
+    }
+  }
+}
