@@ -40,7 +40,7 @@ These are simple rules, and won't guess every screenplay right. Where one is wro
 - **A star that ends a line,** after a space or a tab or on its own, is a margin mark, and never changes a sheet. The line is read as if it weren't there, so a lone star is a blank line, and so is `* * *`. Other stars stay, even a margin's if it touches the last word, and **Revise the text** shows them all.
 - **A scene keeps the number that the screenplay gives it.** If a number is given twice, the later scene counts as unnumbered. An unnumbered scene takes the digits of the last numbered scene before it, and the first letter that makes a number no other scene has: 2A, or else 2B, with 2AA after 2Z. Before the first numbered scene, the letter goes in front: A1, B1. A screenplay with no numbers counts 1, 2, 3. The letters are worked out again for each draft, so to keep one, write it into the heading.
 - **A speaker's name** is a line in capitals with another right below it. It has no small letters outside its brackets, and doesn't end in a period, a comma, ! or ?, so `McCOY` and `BEN JR.` are missed. A bracket that isn't closed runs to the end of its line, so an entrance that wraps inside its bracket is still taken for a name. Action right below a speech, with no blank line, is set as more speech, though its items are still found.
-- **Names above a speech that are joined by &, / or AND** are offered separately, each unless its first word is highlighted already. A comma doesn't part them, and nor does anything in brackets. `BAR AND GRILL OWNER` is offered as two people.
+- **Names above a speech that are joined by &, / or AND** are offered separately, each unless all of it is highlighted already. So `MARA'S MOTHER` is offered beside Mara, and so is `MARA'S VOICE`, which you can join with her. A comma doesn't part them, and nor does anything in brackets. `BAR AND GRILL OWNER` is offered as two people.
 - **A line that begins with INSERT, CLOSE ON, ANGLE ON or BACK TO,** in capitals, is action. So is a shouted `BACK TO WORK!`, and the rest of that speech. Other shots, such as `WIDE ON`, may be taken for a speaker.
 
 ## What a new draft keeps

@@ -2,8 +2,8 @@
 import unicode
 import ./words { name_key }
 
-// `first_word` is where the name begins among the cue's words.
-pub data Speaker { name: Text, first_word: Size }
+// The name is the cue's words from `start` up to `end`.
+pub data Speaker { name: Text, start: Size, end: Size }
 
 // Names may be joined by &, / or AND, outside the brackets.
 pub fn speakers_in(line: Str) -> List<Speaker> {
@@ -13,9 +13,10 @@ pub fn speakers_in(line: Str) -> List<Speaker> {
   joined = blot_brackets(cue).replace("/", "&").replace(" AND ", " &&& ")
   var found = List<Speaker>(), start = 0
   for part in joined.split('&') {
-    name = before_brackets(cue[start..start + part.size])
+    name = before_brackets(cue[start..start + part.size]).cut_text(" [").0
     if name_key(name) != "" {
-      found.push(Speaker { name, first_word: words.split(cue[..start]).0.size })
+      first_word = words.split(cue[..start]).0.size
+      found.push(Speaker { name, start: first_word, end: first_word + words.split(name).0.size })
     }
 
     start += part.size + 1

@@ -1,4 +1,4 @@
-fn names(cue: Str) -> List<Text> { speakers_in(cue).map(it => "{it.first_word} {it.name}") }
+fn names(cue: Str) -> List<Text> { speakers_in(cue).map(it => "{it.start} {it.name}") }
 
 expect names("NADIA (to Will) AND WILL") == ["0 NADIA", "4 WILL"]
 expect names("NADIA & / AND") == ["0 NADIA"]
@@ -7,5 +7,5 @@ expect names("[ANNOUNCER]") == ["0 [ANNOUNCER]"]
 test "in any cue, each name begins at the word that's given for it" (parts: List<Text>) {
   cue = parts.join(each(" AND ", "/"))
   (all, _) = words.split(cue)
-  expect speakers_in(cue).all(it => all[it.first_word].key == words.split(it.name).0[0].key)
+  expect speakers_in(cue).all(it => all[it.start].key == words.split(it.name).0[0].key)
 }

@@ -41,9 +41,9 @@ pub fn unmarked_speakers(scenes: [Scene], mentions: [List<Mention>]) -> List<Tex
   for scene in scenes {
     for index, paragraph in scene.paragraphs {
       if paragraph.style != :cue { continue }
+      highlights = mentions[scene.index].map(it => it.passage).filter(it => it.paragraph == index)
       for speaker in speakers_in(paragraph.text()) {
-        first_word = Passage.word(scene.index, index, speaker.first_word)
-        if mentions[scene.index].any(mention => mention.passage.overlaps(first_word)) { continue }
+        if highlights.any(it => it.start <= speaker.start and speaker.end <= it.end) { continue }
         speakers[name_key(speaker.name)] = speaker.name
       }
     }
