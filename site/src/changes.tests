@@ -45,3 +45,13 @@ test "in a scene that names no item, one has to be chosen" {
   tab.click("Mark it")
   expect tab.texts(css("#scene-1 .note")) == ["Branch soaked"]
 }
+
+test "the keyboard can mark a change in a scene that has no highlight" {
+  tab = open_thaw()
+  highlight(tab, 3, "coat", "Costume")
+  tab.press_in("Pick a word in scene 2", "enter")
+  for key in ["down", "right", "right", "right", "right"] { tab.press(key) }
+  tab.type("Item that changes", "Coat")
+  tab.press_in("Mark it", "enter")
+  expect tab.texts(css(".marked, .note")) == ["drenches", "Coat soaked"]
+}
