@@ -1,5 +1,5 @@
-import test_tabs { css }
-import ./steps { highlight, open_thaw, pick_item, word }
+import test_tabs { css, open_tab }
+import ./steps { highlight, open_thaw, paste_screenplay, pick_item, word }
 
 with test_tabs
 
@@ -63,4 +63,27 @@ test "the box closes at a click elsewhere, and if its script is undone" {
   tab.click(word(4, "this"))
   tab.press("ctrl+z")
   expect tab.texts(css("h1")) == ["THE LAST FERRY"] and tab.count(css("#pen-box, .picked")) == 0
+}
+
+test "the arrow keys reach every word that can be clicked, and stop at the scene's ends" {
+  tab = open_tab("/")
+  paste_screenplay(tab, "INT. HUT\nA coat.\n\n...\n\nANA\n(softly)\nOh.\nEXT. LAKE")
+  highlight(tab, 1, "coat", "Costume")
+  all = tab.texts(css("#scene-0 .word"))
+  tab.press_in("Pick a word in scene 1", "enter")
+  for (key, route) in [("right", all), ("left", all.reversed())] {
+    for text in route {
+      expect tab.texts(css(".picked")) == [text]
+      tab.press(key)
+    }
+  }
+
+  for key in ["down", "down", "down", "up"] { tab.press(key) }
+  expect tab.texts(css(".picked")) == ["ANA"]
+
+  // A field keeps its own arrows, and Escape leaves the focus where the word is.
+  tab.press_in("Or as another name for…", "left")
+  expect tab.texts(css(".picked")) == ["ANA"]
+  tab.press_in("Close", "escape")
+  expect tab.is_focused(css(".cue > p"))
 }
