@@ -18,7 +18,7 @@ The page opens on a marked-up sample. Choose **Paste your screenplay** to start 
 3. **Filming.** Drag the strips into filming order, and see which spares that takes, and why.
 4. **Sheets** prints a page for each scene, and one for the spares.
 
-Ctrl+Z or ⌘Z undoes a change. The **Screenplay** menu carries your marks over to a new draft, and saves or opens a copy.
+To pick a word by keyboard, press Enter on a scene's number or on a highlight, and use the arrow keys. Ctrl+Z or ⌘Z undoes a change. The **Screenplay** menu carries your marks over to a new draft, and saves or opens a copy.
 
 ## Where the brief left a choice
 

@@ -30,6 +30,7 @@ pub view Help() {
     <span>
       <strong>"Click a word, or drag across several,"</strong>
       " to highlight an item or mark a change to one."
+      " Or press a scene's number, and use the arrow keys."
     </span>
   </p>
 }

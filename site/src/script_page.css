@@ -36,6 +36,7 @@
 }
 
 .line p { margin: 0; overflow-wrap: anywhere; -webkit-user-select: none; user-select: none }
+.line p { scroll-margin-block: 7rem 2rem }
 .action, .cue, .transition { margin-top: 1em }
 .heading p { font-weight: 700 }
 .cue p { padding-inline-start: 36% }

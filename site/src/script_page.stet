@@ -3,7 +3,7 @@ import ./changes { ChangeNote }
 import ./desk
 import ./item_list { Help, ItemList }
 import ./pen_box { PenBox }
-import ./picking { highlight_id, pick }
+import ./picking { highlight_id, paragraph_id, pick }
 import ./rules/condition { Passage }
 import ./rules/guesses { kind_suggested_by }
 import ./rules/mentions { Mention }
@@ -11,7 +11,7 @@ import ./rules/runs { runs }
 import ./rules/scenes { Paragraph, Scene }
 
 pub view ScriptPage() {
-  <div class="marking">
+  <div class="marking" on.keydown={picking.follow_arrow(event)}>
     <div class="above"><Help/></div>
     <Screenplay/>
     <ItemList/>
@@ -23,7 +23,13 @@ view Screenplay() {
     <FrontMatter/>
     for scene in desk.scenes {
       <section class="scene" id="scene-{scene.index}" aria-label="Scene {scene.number}">
-        <span class="scene-number">{scene.number}</span>
+        <button
+          class="plain scene-number"
+          aria-label="Pick a word in scene {scene.number}"
+          on.click={pick(Passage.word(scene.index, 0, 0))}
+        >
+          {scene.number}
+        </button>
         for index, paragraph in scene.paragraphs key index {
           <Line scene={scene.index} index={index} paragraph={paragraph}/>
         }
@@ -57,7 +63,7 @@ view Line(scene: Size, index: Size, paragraph: Paragraph) {
   live picked = if @has_pick { picking.picked } else { none }
 
   <div class="line {paragraph.style.name}">
-    <p>
+    <p id={paragraph_id(scene, index)} tabindex="-1">
       for run in runs(paragraph.words.size, @mentions) {
         passage = Passage { scene, paragraph: index, start: run.start, end: run.end }
         {paragraph.words[run.start].before}
