@@ -80,3 +80,12 @@ test "a tear that stays on the coat when the ripping is written out is named, to
   expect tab.screen()
     .contains("Check these marks, whose sentences have changed: Coat torn in scene 3.")
 }
+
+test "the browser asks before a reload throws away edits to the text" {
+  tab = open_thaw()
+  tab.click("Screenplay menu")
+  tab.click("Revise the text…")
+  tab.type("Screenplay text", "INT. CAR")
+  tab.reload()
+  expect tab.browser_messages() == ["Leave site?"]
+}
