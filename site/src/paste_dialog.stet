@@ -1,4 +1,5 @@
 // Where a screenplay is pasted in, or revised.
+import router
 import uploads { DropZone, FileButton }
 import widgets/dialog { AlertDialog, confirm }
 import widgets/toasts
@@ -86,6 +87,12 @@ view ScriptForm(
 ) {
   var has_bad_file = false
   live script = Script.read(@text)
+
+  task guard_the_text {
+    run while not @text.is_blank() and @text != desk.script.text()
+
+    await router.ask_before_leaving("Leave without using this text?")
+  }
 
   action read_file(files: List<File>) {
     restart if running

@@ -81,11 +81,12 @@ test "a tear that stays on the coat when the ripping is written out is named, to
     .contains("Check these marks, whose sentences have changed: Coat torn in scene 3.")
 }
 
-test "the browser asks before a reload throws away edits to the text" {
+test "the browser asks before a reload, just if that would throw away some text" {
+  (errand, has_typed) = (each("Revise the text…", "New screenplay…"), each(true, false))
   tab = open_thaw()
   tab.click("Screenplay menu")
-  tab.click("Revise the text…")
-  tab.type("Screenplay text", "INT. CAR")
+  tab.click(errand)
+  if has_typed { tab.type("Screenplay text", "INT. CAR") }
   tab.reload()
-  expect tab.browser_messages() == ["Leave site?"]
+  expect tab.browser_messages() == if has_typed { ["Leave site?"] } else { [] }
 }
