@@ -90,3 +90,13 @@ test "the browser asks before a reload, just if that would throw away some text"
   tab.reload()
   expect tab.browser_messages() == if has_typed { ["Leave site?"] } else { [] }
 }
+
+const outdated = "The screenplay has been changed in another tab. This draft would take its place."
+
+test "a draft that was begun before another tab's new screenplay warns that it would replace it" {
+  tab = open_thaw()
+  tab.click("Screenplay menu")
+  tab.click("Revise the text…")
+  paste_screenplay(open_tab("/"), "FROST\nINT. CAVE")
+  expect tab.is_visible(outdated)
+}
