@@ -100,3 +100,27 @@ test "a draft that was begun before another tab's new screenplay warns that it w
   paste_screenplay(open_tab("/"), "FROST\nINT. CAVE")
   expect tab.is_visible(outdated)
 }
+
+test "whatever another tab does while a draft is open, the draft keeps it or warns first" {
+  tab = open_thaw()
+  tab.click("Screenplay menu")
+  tab.click("Revise the text…")
+  other = open_tab("/")
+  match each("highlight", "schedule", "revise") {
+    "highlight" => highlight(other, 3, "coat", "Costume")
+    "schedule" => {
+      show(other, "Filming")
+      other.click("By location")
+    }
+    else => {
+      other.click("Screenplay menu")
+      other.click("Revise the text…")
+      other.type("Screenplay text", thaw.replace("ice", "bridge"))
+      other.click("Use this draft")
+    }
+  }
+
+  (theirs, has_warned) = (other.stored(:unsent, "breakdown"), tab.is_visible(outdated))
+  tab.click("Use this draft")
+  expect has_warned == (other.stored(:unsent, "breakdown") != theirs)
+}
