@@ -38,6 +38,7 @@ pub view ReplacementWarning() {
 }
 
 pub view ReviseDialog(on.close) {
+  var original = desk.script.text()
   var text = desk.script.text()
 
   fn carry_over(script: Script) {
@@ -52,7 +53,7 @@ pub view ReviseDialog(on.close) {
   action cancel() {
     skip if running
 
-    is_unchanged = @text == desk.script.text()
+    is_unchanged = @text == @original
     if is_unchanged
         or await confirm("Discard your edits?", accept: "Discard", decline: "Keep editing") {
       await on.close()
@@ -69,6 +70,11 @@ pub view ReviseDialog(on.close) {
     <p class="muted">
       "Edit it, or paste a new draft. Your highlights, marks and filming order carry over."
     </p>
+    if desk.script.text() != @original {
+      <p class="alert warning" role="alert">
+        "The screenplay has been changed in another tab. This draft would take its place."
+      </p>
+    }
   </ScriptForm>
 }
 
