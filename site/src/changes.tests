@@ -55,3 +55,11 @@ test "the keyboard can mark a change in a scene that has no highlight" {
   tab.press_in("Mark it", "enter")
   expect tab.texts(css(".marked, .note")) == ["drenches", "Coat soaked"]
 }
+
+test "a change can't be marked for an item that Undo has just taken away" {
+  tab = open_marked_thaw()
+  highlight(tab, 3, "branch", "Prop")
+  tab.click(word(3, "A"))
+  tab.press("ctrl+z")
+  expect tab.is_disabled("Mark it")
+}
