@@ -1,5 +1,5 @@
-import test_tabs { css }
-import ./steps { highlight, mark_change, open_marked_thaw, open_thaw, word }
+import test_tabs { css, open_tab }
+import ./steps { highlight, mark_change, open_item, open_marked_thaw, open_thaw, word }
 
 with test_tabs
 
@@ -62,4 +62,16 @@ test "a change can't be marked for an item that Undo has just taken away" {
   tab.click(word(3, "A"))
   tab.press("ctrl+z")
   expect tab.is_disabled("Mark it")
+}
+
+test "whichever item another tab removes under the form, a mark that's offered is made" {
+  tab = open_marked_thaw()
+  tab.click(word(1, "fine"))
+  (other, removed) = (open_tab("/"), each("ANA", "Coat"))
+  open_item(other, removed)
+  other.click("Delete this item")
+  expect tab.is_disabled("Mark it") == (removed == "Coat")
+  if removed == "Coat" { tab.type("Item that changes", "ANA") }
+  tab.click("Mark it")
+  expect tab.texts(css("#scene-0 .marked")) == ["fine"]
 }
