@@ -18,6 +18,13 @@ pub view ChangeForm(passage: Passage, words: [Word], on.done) {
     @kind.lasts
   }
 
+  // Undo or another tab can take the item away.
+  task forget_an_item_that_goes {
+    run while @item_id is not none and desk.catalog.item(@item_id) is none
+
+    @item_id = none
+  }
+
   fn mark() {
     change = Change { passage, kind: @kind, is_permanent: @is_permanent }
     desk.change_item(@item_id else return, item => item.mark(change))
