@@ -1,4 +1,5 @@
 import test_tabs { css, open_tab }
+import ./steps { paste_screenplay }
 
 with test_tabs
 
@@ -9,4 +10,10 @@ test "the page opens on a sample, split into its scenes and highlighted" {
   expect tab.texts(css("#scene-3 mark.prop")) == ["lantern", "envelope", "lamp"]
   expect tab.texts(css("#scene-2 .action > p"))[0]
     == "Rain, all at once. JUNE (70s) ties up for the night in a captain's cap. She doesn't turn round."
+}
+
+test "a line that's on no sheet is shown, even if it has the title in it" {
+  tab = open_tab("/")
+  paste_screenplay(tab, "RAIN\nOVER BLACK, RAIN soaks a coat.\nINT. CAVE")
+  expect tab.texts(css(".front p")) == ["OVER BLACK, RAIN soaks a coat."]
 }
