@@ -17,3 +17,10 @@ test "a line that's on no sheet is shown, even if it has the title in it" {
   paste_screenplay(tab, "RAIN\nOVER BLACK, RAIN soaks a coat.\nINT. CAVE")
   expect tab.texts(css(".front p")) == ["OVER BLACK, RAIN soaks a coat."]
 }
+
+test "each line above the first heading shows once, as the title or above the script" {
+  (first, second) = (each("RAIN", "RAIN at sea"), each("RAIN", "More RAIN at sea"))
+  tab = open_tab("/")
+  paste_screenplay(tab, "\n{first}\n\n{second}\nby Ana\nINT. CAVE")
+  expect tab.texts(css("h1, .front p")) == [first, second, "by Ana"]
+}
