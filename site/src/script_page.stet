@@ -43,8 +43,7 @@ view Screenplay() {
 
 // The top bar has the title, so this shows only if there's more than that.
 view FrontMatter() {
-  lines =
-    desk.script.front_matter().filter(line => not line.is_blank() and not line.contains(desk.title))
+  lines = desk.script.preamble()
 
   if lines.is_empty() { return }
   <div class="front">

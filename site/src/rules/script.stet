@@ -54,8 +54,15 @@ fn split_before(
 
 pub fn Script.text(self) -> Text { (@front + @scenes.flatten()).join("\n") }
 
-// The lines before the first heading, as they're shown.
-pub fn Script.front_matter(self) -> List<Text> { @front.map(line => Text(without_margin(line))) }
+fn Script.front_matter(self) -> List<Text> { @front.map(line => Text(without_margin(line))) }
+
+// The lines before the first heading, as they're shown, apart from the one that gives the title.
+pub fn Script.preamble(self) -> List<Text> {
+  var lines = @front_matter().filter(line => not line.is_blank())
+  title = @title()
+  if lines.find_where(line => line.contains(title)) is some(at) { _ = lines.remove(at) }
+  lines
+}
 
 // The title is the first line, unless the screenplay gets straight down to business.
 pub fn Script.title(self) -> Text {
