@@ -74,3 +74,7 @@ test "a flashback or a dream is no heading without a dash or a colon, and a head
     }
   }
 }
+
+test "a nightclub by day isn't a night scene" {
+  expect not heading_of("INT. HOTEL - NIGHTCLUB - DAY").is_night
+}
