@@ -78,3 +78,13 @@ test "a flashback or a dream is no heading without a dash or a colon, and a head
 test "a nightclub by day isn't a night scene" {
   expect not heading_of("INT. HOTEL - NIGHTCLUB - DAY").is_night
 }
+
+test "with any dashes, a heading is dark by its hour, and its location is its first place" {
+  (dash, room) = (each(" - ", " -- ", " – ", "—"), each("BAR", "NIGHTCLUB", "KNIGHT'S HALL"))
+  opening = each("INT. ", "INT{dash}")
+  dark = ["NIGHT", "NIGHT.", "MIDNIGHT", "NIGHTTIME", "NIGHTFALL", "THAT EVENING", "DUSK (1962)"]
+  for hour in dark[..] + ["DAY", "DAWN", "A FORTNIGHT LATER", "DAY (NIGHTMARE)"] {
+    heading = heading_of("{opening}HOTEL{dash}{room}{dash}{hour}")
+    expect heading.is_night == dark.has(hour) and heading.location == "HOTEL"
+  }
+}
