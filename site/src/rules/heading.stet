@@ -15,7 +15,11 @@ table setting_for(prefix: Str) -> Setting? {
 }
 
 const dashes: List<Text> = [" - ", "--", "–", "—"]
-const dark_hours: List<Text> = ["NIGHT", "EVENING", "DUSK"]
+
+const dark_hours: List<Text> = [
+  "NIGHT", "MIDNIGHT", "NIGHTTIME", "NIGHTFALL", "TONIGHT", "EVENING", "DUSK",
+]
+
 const lead_ins: List<Text> = ["FLASHBACK", "FLASH FORWARD", "DREAM", "DREAM SEQUENCE"]
 
 // Returns none if the line isn't a scene heading.
@@ -46,8 +50,10 @@ fn read_ordinary(number: Text?, written: Str) -> Heading? {
   if forced is none and (setting == :unstated or reads_as_prose(written)) { return none }
 
   location_end = dashes.filter_map(dash => place.find_bytes(dash)).min() else place.size
-  is_night =
-    dark_hours.any(hour => place[location_end..].contains(hour) or place.ends_with(" {hour}"))
+  later_words = place[location_end..].bytes.split_where(c => c is not 'A'..='Z')
+  is_night = dark_hours.any(
+    hour => later_words.any(word => word == hour.bytes) or place.ends_with(" {hour}")
+  )
   Heading { number, text, setting, location: place[..location_end].trim(), is_night }
 }
 
@@ -82,7 +88,8 @@ fn cut_setting(text: Str) -> (Setting, Text) {
   for end in reverse 1..min(text.size, "INT. / EXT. ".size) {
     if text[end] is not '.' | ' ' | ':' { continue }
     if setting_for(text[..end].replace(".", "").replace(" ", "")) is some(setting) {
-      (_, place) = unicode.split_prefix_where(text[end..], c => c is '.' | ' ' | ':' | '-')
+      (_, place) =
+        unicode.split_prefix_where(text[end..], c => c is '.' | ' ' or is_dash_or_colon(c))
       return (setting, place)
     }
   }

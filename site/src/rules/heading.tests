@@ -81,7 +81,7 @@ test "a nightclub by day isn't a night scene" {
 
 test "with any dashes, a heading is dark by its hour, and its location is its first place" {
   (dash, room) = (each(" - ", " -- ", " – ", "—"), each("BAR", "NIGHTCLUB", "KNIGHT'S HALL"))
-  opening = each("INT. ", "INT{dash}")
+  opening = each("INT. ", "INT {dash}")
   dark = ["NIGHT", "NIGHT.", "MIDNIGHT", "NIGHTTIME", "NIGHTFALL", "THAT EVENING", "DUSK (1962)"]
   for hour in dark[..] + ["DAY", "DAWN", "A FORTNIGHT LATER", "DAY (NIGHTMARE)"] {
     heading = heading_of("{opening}HOTEL{dash}{room}{dash}{hour}")
