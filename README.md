@@ -72,14 +72,14 @@ The rules are in site/src/rules, which has no state or views. These are **proved
 |-|-|-|
 | On every sheet, an item's condition comes from its changes and the story order, and never from the filming order. | At the sheets as data. Drawing them is tested. | report, thread, continuity |
 | A sheet calls for a spare exactly when its scene needs a state earlier than a permanent change that's already been filmed. It gets the first copy that hasn't been ruined for it. | As above. | report, thread, continuity, spares |
-| However often a scene names an item, it's on that scene's sheet once. It's there if it's named and not left out, or changes there, and is never there without a reason. | It starts from the names that were found. Finding them is tested. | report, items |
+| However often a scene names an item, it's on that scene's sheet once. It's there if it's named and not left out, is ticked, or changes there, and is never there without a reason. | It starts from the names that were found. Finding them is tested. | report, items |
 | The spares to order are just those that the sheets call for, with each item counted once. | At the numbers. Drawing them is tested. | report, thread |
 | No other way of sharing out an item's copies takes fewer. | It's proved of the sharing out, and isn't restated of the sheets. | spares |
 | The scene that's blamed for a spare is filmed earlier, and does ruin the copy before it. | It's proved of one item's shots. The note's wording, and the condition that it names, are tested. | continuity |
 | Damage never shows before it happens. Permanent damage never goes away, and other damage stays until a cleaning. Changes in one scene count, and are listed, in the order of their words. | Making a sentence of that list is tested. | condition, items |
 | A condition names each kind of permanent and of passing damage that shows and no other, counts the permanent ones, and has the severity of the worst. It says "intact" only with no damage, and just "destroyed" once that's so. | That its words tell any two states apart is tested, and its color is left to the page. | condition |
 | Two joined items keep all their names and changes, and are needed in just the scenes that needed either. A change that both had counts once, and is permanent if either was. No other item changes. | It takes the scenes that name each as given. A join across categories can alter those, since only the cast's Will needs a capital. That two tears stay two under one long mark is tested. | items |
-| Marking a change, adding an item or erasing a name loses no other mark. Ticking a scene alters whether the item is needed in no other. | Which of these a button does is tested. | items |
+| Marking a change makes up no other, and replaces only that item's marks of the same kind that share a word with it. Adding an item or erasing a name loses no mark. Ticking a scene alters whether the item is needed in no other. | Which of these a button does is tested. | items |
 | In any new draft, each mark either stays, with its kind and permanence, on words that read the same, or is reported lost. None is made up. | The words are **checked on every call,** and a mark that fails is reported. That they're the right occurrence and in order, and that marks aren't lost needlessly, is tested. | revision |
 | Both orders have every scene of a new draft once. | Where each scene goes is tested. | revision |
 | Splitting loses, repeats and moves no line, and starts a scene at every heading and nowhere else. | Cutting the text into lines, and telling which are headings, is tested. | script |

@@ -44,6 +44,9 @@ pub fn Item.is_needed(self, scene: Size, is_named: Bool) -> Bool {
   // Nothing that a scene names is missed, unless someone has chosen to leave it out.
   claim if is_named and not @left_out_of.has(scene) { result }
 
+  // Nor is anything that someone has ticked for it.
+  claim if @added_to.has(scene) { result }
+
   // Nothing is called for without a reason.
   claim if result { is_named or @added_to.has(scene) or @changes_in(scene) }
 
@@ -77,6 +80,7 @@ pub fn Item.set_needed(edit self, scene: Size, is_named: Bool, is_needed: Bool) 
 pub fn Item.mark(edit self, change: Change) {
   claim @changes.has(change) and @changes.count(other => change.repeats(other)) == 1
   claim every other in old @changes { change.repeats(other) or @changes.has(other) }
+  claim every other in @changes { other == change or (old @changes).has(other) }
 
   @changes.retain(other => not change.repeats(other))
   @changes.push(change)
