@@ -9,6 +9,16 @@ It runs in the browser with no server, and keeps your work there. It's written i
     stet prove          # proves the claims
     stet release        # writes the site to site/dist
 
+## Questions for the owner
+
+Each of these can give a wrong sheet with no warning, and the brief doesn't settle it.
+
+1. **Should a prop be able to share its name with a character?** Once ROSE is in the cast, "rose" can't be a prop, so the flower has to be highlighted by a longer name, such as "red rose". And a prop GUY that's joined to one of the cast then needs a capital, so it drops out of a scene that says "the guy". The alternative is to let you say which names need their capital.
+2. **Should a tick outlast the rewriting of its scene?** A coat that was unticked while it was only talked of stays off that sheet when a new draft has it worn. And when a scene is split, only one half keeps its ticks. The alternative is to name such ticks, as the page does marks.
+3. **Should more lines be headings?** `1) INT. HUT`, `12a INT. HUT`, `SCENE 1 - INT. HUT`, `INT—HUT` and `EST. HUT` aren't, so each becomes part of the scene before. Reading them takes a new saved version.
+4. **Should scene numbers pair the scenes of two drafts?** Only words do, so two short scenes that swap headings can swap their ticks and places too. Numbers would settle that in a locked script, but mislead in one that's renumbered.
+5. **Should drying and cleaning be two changes?** "Dry and clean" ends all damage that isn't permanent, so drying off a soaked coat also takes away its blood.
+
 ## Using it
 
 The page opens on a marked-up sample. Choose **Paste your screenplay** to start your own.
@@ -27,7 +37,8 @@ To pick a word by keyboard, press Enter on a scene's number or on a highlight, a
 - **You say whether a change is permanent,** except that destruction always is. A change that isn't permanent lasts until you mark the item dry and clean, and never calls for a spare.
 - **A condition says how long its damage lasts, where that's unusual.** "Torn", "burnt" and "broken" are permanent unless they read "for now". "Soaked", "muddied" and "bloodied" aren't, unless they read "for good".
 - **Changes in one scene** happen in the order of their first words. On the same word, a cleaning is last.
-- **A join** counts two marks of one kind as one change if they share a word. It's permanent if either was, and a long mark gives way to two short ones inside it.
+- **A join** counts two marks of one kind as one change if they share a word. It's permanent if either was, and a long mark gives way to two short ones inside it, unless only the long one is permanent.
+- **Marking again corrects a mark.** A new one replaces that item's marks of the same kind that share a word with it, even two of them, and even permanent ones.
 - **Any mention puts an item on the sheet,** even in dialogue, until you untick that scene. It's safer to bring too much. An item that's needed after it's destroyed is listed as destroyed, with a note.
 - **Names match whole words,** so a plural is another name. A name inside a longer one doesn't count. A hyphen counts as a space, even at the end of a line. Case doesn't matter, except that a character called Will or Rose needs a capital.
 
@@ -80,7 +91,7 @@ The rules are in site/src/rules, which has no state or views. These are **proved
 | A condition names each kind of permanent and of passing damage that shows and no other, counts the permanent ones, and has the severity of the worst. It says "intact" only with no damage, and just "destroyed" once that's so. | That its words tell any two states apart is tested, and its color is left to the page. | condition |
 | Two joined items keep all their names and changes, and are needed in just the scenes that needed either. A change that both had counts once, and is permanent if either was. No other item changes. | It takes the scenes that name each as given. A join across categories can alter those, since only the cast's Will needs a capital. That two tears stay two under one long mark is tested. | items |
 | Marking a change makes up no other, and replaces only that item's marks of the same kind that share a word with it. Adding an item or erasing a name loses no mark. Ticking a scene alters whether the item is needed in no other. | Which of these a button does is tested. | items |
-| In any new draft, each mark either stays, with its kind and permanence, on words that read the same, or is reported lost. None is made up. | The words are **checked on every call,** and a mark that fails is reported. That they're the right occurrence and in order, and that marks aren't lost needlessly, is tested. | revision |
+| In any new draft, each mark either stays, with its kind and permanence, on words that read the same, or is reported lost. None is made up. | The words are **checked on every call,** and a mark that fails is reported. That they're the right occurrence, in the right scene and in order, is tested. So is that marks aren't lost needlessly, that reworded ones are named, and that ticks follow their scenes. | revision |
 | Both orders have every scene of a new draft once. | Where each scene goes is tested. | revision |
 | Splitting loses, repeats and moves no line, and starts a scene at every heading and nowhere else. | Cutting the text into lines, and telling which are headings, is tested. | script |
 | No two scenes share a number, and the first scene to be given a number keeps it. | Reading a number, and choosing an unnumbered scene's letter, are tested. | scenes |
