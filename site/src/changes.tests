@@ -1,5 +1,7 @@
-import test_tabs { css, open_tab }
-import ./steps { highlight, mark_change, open_item, open_marked_thaw, open_thaw, word }
+import test_tabs { BrowserTab, css, open_tab }
+import ./steps {
+  highlight, mark_change, open_item, open_marked_thaw, open_thaw, open_with, show, word,
+}
 
 with test_tabs
 
@@ -74,4 +76,37 @@ test "whichever item another tab removes under the form, a mark that's offered i
   if removed == "Coat" { tab.type("Item that changes", "ANA") }
   tab.click("Mark it")
   expect tab.texts(css("#scene-0 .marked")) == ["fine"]
+}
+
+fn open_bloodied_shirt() -> BrowserTab {
+  tab = open_with("""
+    EXT. ALLEY - NIGHT
+
+    Ana bleeds on her shirt.
+
+    EXT. RIVER - NIGHT
+
+    The river soaks the shirt.
+
+    INT. HUT - NIGHT
+
+    The shirt dries by the fire.
+
+    INT. POLICE STATION - DAY
+
+    The sergeant stares at the shirt.
+    """)
+  highlight(tab, 1, "shirt", "Costume")
+  mark_change(tab, 1, "bleeds")
+  tab
+}
+
+test "a shirt that dries is still bloodied" {
+  tab = open_bloodied_shirt()
+  mark_change(tab, 2, "soaks")
+  mark_change(tab, 3, "dries")
+  show(tab, "Sheets")
+  expect tab.texts(css("#sheet-3 .need")) == ["Shirt bloodied"]
+  expect tab.texts(css("#sheet-2 .need > *"))
+    == ["Shirt soaked, bloodied → bloodied", "Gets dried off in this scene."]
 }

@@ -1,14 +1,8 @@
 // What the page makes of the things that a numbered shooting script has.
 import test_tabs { BrowserTab, css, open_tab }
-import ./steps { highlight, mark_change, move_up, paste_screenplay, show, thaw }
+import ./steps { highlight, mark_change, move_up, open_with, paste_screenplay, show, thaw }
 
 with test_tabs
-
-fn open_with(text: Str) -> BrowserTab {
-  tab = open_tab("/")
-  paste_screenplay(tab, text)
-  tab
-}
 
 test "a flashback has its own sheet, and a spare for the cake that's been destroyed" {
   tab = open_with(

@@ -25,11 +25,13 @@ pub fn paste_screenplay(tab: BrowserTab, text: Str) {
   tab.click("Split into scenes")
 }
 
-pub fn open_thaw() -> BrowserTab {
+pub fn open_with(text: Str) -> BrowserTab {
   tab = open_tab("/")
-  paste_screenplay(tab, thaw)
+  paste_screenplay(tab, text)
   tab
 }
+
+pub fn open_thaw() -> BrowserTab { open_with(thaw) }
 
 // A word that's in a scene just once. Scenes are numbered from 1 here, as they are on the page.
 pub fn word(scene: Int, text: Str) -> Text { css("#scene-{scene - 1} .word", text: text) }
