@@ -1,3 +1,5 @@
+import ./guesses { kind_suggested_by }
+
 fn event(
   time: Size,
   kind: Kind,
@@ -77,4 +79,19 @@ test "two conditions read the same just when the crew would prepare them alike" 
 
   reads_the_same = condition_at(both[0], 1).text == condition_at(both[1], 1).text
   expect reads_the_same == (to_prepare(both[0]) == to_prepare(both[1]))
+}
+
+test "whatever an item has been through, a drying takes just its water, and a wash all that passes" (
+  damage: List<(Mishap, Bool)>,
+) {
+  word = each("dries", "dried", "washes", "washed", "cleans", "cleaned")
+  kind = kind_suggested_by(word) else panic("it should suggest a change")
+  before = damage.map(((mishap, is_permanent)) => event(0, mishap, is_permanent: is_permanent))
+  left = before.filter(it => {
+    it.change.is_permanent or (word.starts_with("dri") and it.change.kind != :soaked)
+  })
+
+  // It comes on the same word as the damage, on a later word, or in a later scene.
+  remedy = each(event(0, kind), event(0, kind, word: 1), event(1, kind))
+  expect damage_at([remedy] + before, 2) == left
 }
