@@ -17,7 +17,6 @@ Each of these can give a wrong sheet with no warning, and the brief doesn't sett
 2. **Should a tick outlast the rewriting of its scene?** A coat that was unticked while it was only talked of stays off that sheet when a new draft has it worn. And when a scene is split, only one half keeps its ticks. The alternative is to name such ticks, as the page does marks.
 3. **Should more lines be headings?** `1) INT. HUT`, `12a INT. HUT`, `SCENE 1 - INT. HUT`, `INT—HUT` and `EST. HUT` aren't, so each becomes part of the scene before. Reading them takes a new saved version.
 4. **Should scene numbers pair the scenes of two drafts?** Only words do, so two short scenes that swap headings can swap their ticks and places too. Numbers would settle that in a locked script, but mislead in one that's renumbered.
-5. **Should drying and cleaning be two changes?** "Dry and clean" ends all damage that isn't permanent, so drying off a soaked coat also takes away its blood.
 
 ## Using it
 
@@ -35,8 +34,9 @@ To pick a word by keyboard, press Enter on a scene's number or on a highlight, a
 - **Filming the aftermath counts as filming the change.** If you film the broken lantern before the scene where it breaks, that scene gets a spare. Retakes aren't counted.
 - **Story order** is the script's order, until you move a flashback.
 - **You say whether a change is permanent,** except that destruction always is. A change that isn't permanent lasts until you mark the item dry and clean, and never calls for a spare.
+- **"Dried off" ends only a soaking that isn't permanent,** so blood and mud stay. "Dries" and "dried" suggest it. It's never permanent itself, and so is never the reason for a spare. Like any mark, it puts its item on that scene's sheet.
 - **A condition says how long its damage lasts, where that's unusual.** "Torn", "burnt" and "broken" are permanent unless they read "for now". "Soaked", "muddied" and "bloodied" aren't, unless they read "for good".
-- **Changes in one scene** happen in the order of their first words. On the same word, a cleaning is last.
+- **Changes in one scene** happen in the order of their first words. On the same word, a drying or a cleaning comes after damage.
 - **A join** counts two marks of one kind as one change if they share a word. It's permanent if either was, and a long mark gives way to two short ones inside it, unless only the long one is permanent.
 - **Marking again corrects a mark.** A new one replaces that item's marks of the same kind that share a word with it, even two of them, and even permanent ones.
 - **Any mention puts an item on the sheet,** even in dialogue, until you untick that scene. It's safer to bring too much. An item that's needed after it's destroyed is listed as destroyed, with a note.
@@ -87,7 +87,7 @@ The rules are in site/src/rules, which has no state or views. These are **proved
 | The spares to order are just those that the sheets call for, with each item counted once. | At the numbers. Drawing them is tested. | report, thread |
 | No other way of sharing out an item's copies takes fewer. | It's proved of the sharing out, and isn't restated of the sheets. | spares |
 | The scene that's blamed for a spare is filmed earlier, and does ruin the copy before it. | It's proved of one item's shots. The note's wording, and the condition that it names, are tested. | continuity |
-| Damage never shows before it happens. Permanent damage never goes away, and other damage stays until a cleaning. Changes in one scene count, and are listed, in the order of their words. | Making a sentence of that list is tested. | condition, items |
+| Damage never shows before it happens. Permanent damage never goes away, and other damage stays until a cleaning, or for a soaking, a drying. A drying ends nothing else, and is never permanent. Changes in one scene count, and are listed, in the order of their words. | Making a sentence of that list is tested. | condition, items |
 | A condition names each kind of permanent and of passing damage that shows and no other, counts the permanent ones, and has the severity of the worst. It says "intact" only with no damage, and just "destroyed" once that's so. | That its words tell any two states apart is tested, and its color is left to the page. | condition |
 | Two joined items keep all their names and changes, and are needed in just the scenes that needed either. A change that both had counts once, and is permanent if either was. No other item changes. | It takes the scenes that name each as given. A join across categories can alter those, since only the cast's Will needs a capital. That two tears stay two under one long mark is tested. | items |
 | Marking a change makes up no other, and replaces only that item's marks of the same kind that share a word with it. Adding an item or erasing a name loses no mark. Ticking a scene alters whether the item is needed in no other. | Which of these a button does is tested. | items |

@@ -110,3 +110,18 @@ test "a shirt that dries is still bloodied" {
   expect tab.texts(css("#sheet-2 .need > *"))
     == ["Shirt soaked, bloodied → bloodied", "Gets dried off in this scene."]
 }
+
+test "a cleaning does take the blood, and a drying doesn't end a soaking that's permanent" {
+  (is_permanent, remedy, left) =
+    each((false, "dry and clean", "intact"), (true, "dried off", "soaked for good, bloodied"))
+  tab = open_bloodied_shirt()
+  tab.click(word(2, "soaks"))
+  if is_permanent { tab.click(permanent) }
+  tab.click("Mark it")
+  tab.click(word(3, "dries"))
+  tab.type("What happens to it", remedy)
+  expect tab.is_disabled(permanent) and not tab.is_checked(permanent)
+  tab.click("Mark it")
+  show(tab, "Sheets")
+  expect tab.texts(css("#sheet-3 .need")) == ["Shirt {left}"]
+}

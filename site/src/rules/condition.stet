@@ -10,16 +10,28 @@ pub table Kind | lasts: Bool {
   burnt        | true
   broken       | true
   destroyed    | true
+  dried        | false
   cleaned      | false
 }
 
 pub Kind is Json
 
-// Nothing comes back from being destroyed, and a cleaning does no damage.
-pub fn Kind.leaves_a_choice(self) -> Bool { self is not :destroyed | :cleaned }
+fn Kind.is_remedy(self) -> Bool { self is :dried | :cleaned }
+
+// Whether it ends that kind of damage, where the damage isn't permanent.
+fn Kind.ends(self, damage: Kind) -> Bool {
+  self == :cleaned or (self == :dried and damage == :soaked)
+}
+
+// Nothing comes back from being destroyed, and a remedy does no damage.
+pub fn Kind.leaves_a_choice(self) -> Bool { self != :destroyed and not @is_remedy() }
 
 pub fn Kind.label(self) -> Text {
-  if self == :cleaned { "dry and clean" } else { @name }
+  match self {
+    :dried => "dried off"
+    :cleaned => "dry and clean"
+    else => @name
+  }
 }
 
 // Some words in a row, from `start` up to `end`, in one paragraph of the script.
@@ -38,19 +50,20 @@ pub fn Passage.overlaps(self, other: Passage) -> Bool {
 pub data Change is Json { passage: Passage, kind: Kind, is_permanent: Bool }
   where kind.leaves_a_choice() or is_permanent == kind.lasts
 
-// Destruction is always permanent, and a cleaning never is.
+// Destruction is always permanent, and a drying or a cleaning never is. So neither calls for a
+// spare.
 claim every change: Change {
   (change.kind != :destroyed or change.is_permanent)
-    and not (change.kind == :cleaned and change.is_permanent)
+    and not (change.kind is :dried | :cleaned and change.is_permanent)
 }
 
 pub fn Change.text(self) -> Text {
   if @is_permanent and @kind.leaves_a_choice() { "{@kind.label()} for good" } else { @kind.label() }
 }
 
-// A scene's changes happen in the order that they're read in. On the same word, a cleaning is last.
+// A scene's changes happen in the order that they're read in. On the same word, a remedy is last.
 pub fn Change.place_in_scene(self) -> (Size, Size, Bool) {
-  (@passage.paragraph, @passage.start, @kind == :cleaned)
+  (@passage.paragraph, @passage.start, @kind.is_remedy())
 }
 
 // The order that `place_in_scene` has to give. A mark on several words counts from its first.
@@ -58,7 +71,7 @@ pub spec fn is_read_before(one: Change, other: Change) -> Bool {
   (here, there) = (one.passage, other.passage)
   if here.paragraph != there.paragraph { return here.paragraph < there.paragraph }
   if here.start != there.start { return here.start < there.start }
-  one.kind != :cleaned and other.kind == :cleaned
+  one.kind is not :dried | :cleaned and other.kind is :dried | :cleaned
 }
 
 pub fn Change.repeats(self, other: Change) -> Bool {
@@ -87,7 +100,7 @@ spec fn happens_before(one: Event, other: Event) -> Bool {
 pub fn damage_at(events: [Event], time: Int) -> List<Event> {
   // Damage never shows before it has happened, and none is made up.
   claim every event in result {
-    event.time < time and events.has(event) and event.change.kind != :cleaned
+    event.time < time and events.has(event) and event.change.kind is not :dried | :cleaned
   }
 
   // Permanent damage never goes away.
@@ -96,18 +109,23 @@ pub fn damage_at(events: [Event], time: Int) -> List<Event> {
   }
 
   // Other damage shows until the item is cleaned, in a later scene or further on in the same one.
+  // A drying ends a soaking in the same way, and ends nothing else.
   claim every event in events {
-    if event.change.kind != :cleaned and not event.change.is_permanent and event.time < time {
+    kind = event.change.kind
+    if kind is not :dried | :cleaned and not event.change.is_permanent and event.time < time {
       result.has(event) == every later in events {
-        not (later.change.kind == :cleaned and happens_before(event, later) and later.time < time)
+        ends_it = later.change.kind == :cleaned or (later.change.kind == :dried and kind == :soaked)
+        not (ends_it and happens_before(event, later) and later.time < time)
       }
     }
   }
 
-  cleanings = events.filter(event => event.time < time and event.change.kind == :cleaned)
+  remedies = events.filter(event => event.time < time and event.change.kind.is_remedy())
   events.filter(event => {
-    is_cleaned_off = not event.change.is_permanent and cleanings.any(it => event.comes_before(it))
-    event.time < time and event.change.kind != :cleaned and not is_cleaned_off
+    kind = event.change.kind
+    has_ended = not event.change.is_permanent
+      and remedies.any(it => it.change.kind.ends(kind) and event.comes_before(it))
+    event.time < time and not kind.is_remedy() and not has_ended
   })
 }
 
@@ -162,7 +180,7 @@ pub fn condition_at(events: [Event], time: Int) -> Condition {
 spec fn words_for(kind: Kind, damage: [Change]) -> [Text] {
   lasting = damage.count(change => change.kind == kind and change.is_permanent)
   is_passing = any change in damage { change.kind == kind and not change.is_permanent }
-  washes_out = kind is :soaked | :muddied | :bloodied | :cleaned
+  washes_out = kind is :soaked | :muddied | :bloodied | :dried | :cleaned
   for_good = if washes_out { "{kind.name} for good" } else { "{kind.name}" }
   for_now = if washes_out { "{kind.name}" } else { "{kind.name} for now" }
   passing: [Text] = if is_passing { [for_now] } else { [] }

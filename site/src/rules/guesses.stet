@@ -18,7 +18,8 @@ pub table kind_suggested_by(word: Str) -> Kind? {
   "breaks" or "broken" or "cracks" or "cracked" or "snaps" => :broken
   "shatters" or "shattered" or "smashes" or "smashed" => :broken
   "destroys" or "destroyed" or "explodes" or "crushes" or "crushed" => :destroyed
-  "dries" or "dried" or "washes" or "washed" or "cleans" or "cleaned" => :cleaned
+  "dries" or "dried"                       => :dried
+  "washes" or "washed" or "cleans" or "cleaned" => :cleaned
   else                                     => none
 }
 

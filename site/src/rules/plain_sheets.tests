@@ -21,7 +21,7 @@ pub type SceneIndex = Size where it < scene_count
 pub data Beat { scene: SceneIndex, thing: Thing, kind: Kind?, is_ticked_permanent: Bool }
 
 fn Beat.is_permanent(self) -> Bool {
-  @kind == :destroyed or (@is_ticked_permanent and @kind != :cleaned)
+  @kind == :destroyed or (@is_ticked_permanent and @kind != :dried and @kind != :cleaned)
 }
 
 // The seed shuffles the story, the filming, and the order in which the changes were marked.
@@ -87,6 +87,8 @@ fn act_out(beats: [Beat], story: [Size]) -> List<Shot> {
     for change in changes {
       if change.kind == :cleaned {
         damage.retain(it => it.is_permanent())
+      } else if change.kind == :dried {
+        damage.retain(it => it.is_permanent() or it.kind != :soaked)
       } else {
         damage.push(change)
       }
@@ -155,6 +157,7 @@ fn Shot.notes(self) -> Text {
 
   steps = @changes.filter_map(beat => match try beat.kind {
     :cleaned => Text("dry and clean")
+    :dried => "dried off"
     :destroyed => "destroyed"
     kind => kind.name + if beat.is_permanent() { " for good" } else { "" }
   })

@@ -116,3 +116,20 @@ test "a sheet tells a tear that has to be undone from the one that has ruined th
     == "Coat torn for now Spare 1 Original is already torn, from scene 3."
   expect sheets[2][0].appearance.summary() == "torn for now → torn, torn for now"
 }
+
+test "in any breakdown, each sheet calls for the same copies with its dryings as without" (
+  beats: List<(Beat, Bool)>,
+  seed: u8,
+) {
+  dried = breakdown_of(
+    beats.map(((beat, dries)) => Beat { ..beat, kind: if dries { :dried } else { beat.kind } }),
+    seed,
+  )
+  var left_wet = copy dried
+  for _, edit item in left_wet.catalog.items { item.changes.retain(it => it.kind != :dried) }
+  copies = [dried, left_wet].map(breakdown => {
+    report_on(breakdown).sheets.map(sheet => sheet.map(need => (need.id, need.appearance.spare)))
+  })
+
+  expect copies[0] == copies[1]
+}

@@ -15,7 +15,7 @@ pub fn sample() -> Breakdown {
 }
 
 fn sample_items(scenes: [Scene]) -> List<Item> {
-  dried = change(scenes[5], "dried", :cleaned)
+  dried = change(scenes[5], "dried", :dried)
   soaked = change(scenes[2], "drenches", :soaked)
   [
     Item { ..item(:cast, "MARA", ["Mara"]), changes: [soaked, dried] },
