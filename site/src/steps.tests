@@ -74,3 +74,18 @@ pub fn move_up(tab: BrowserTab, board: Str, heading: Str, places: Int) {
   for _ in 0..places { tab.press("up") }
   tab.press("space")
 }
+
+// Takes a new draft, which has `now` wherever the screenplay has `was`.
+pub fn rewrite(tab: BrowserTab, was: Str, now: Str) {
+  tab.click("Screenplay menu")
+  tab.click("Revise the text…")
+  tab.type("Screenplay text", tab.value("Screenplay text").replace(was, now))
+  tab.click("Use this draft")
+}
+
+// Ticks an item for a scene, or unticks it.
+pub fn toggle_needed(tab: BrowserTab, label: Str, scene: Int) {
+  open_item(tab, label)
+  tab.click("Needed in scene {scene}")
+  tab.click("Close")
+}
