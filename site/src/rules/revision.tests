@@ -1,6 +1,7 @@
 import random
 import ./condition { Kind }
 import ./drafts { Draft, Edit, Gap, Length }
+import ./report { Report }
 import ./rewording { reworded_marks }
 import ./sample { sample }
 import ./words { phrase }
@@ -385,4 +386,43 @@ test "wherever a run of flashbacks was placed, a new scene is in it only if it's
   if not past.has(new) and new_at >= placed_at {
     expect place_in(revised, past[0]) < place_in(revised, new)
   }
+}
+
+// How a sentence ends, and the item that it names there.
+table Subject   | words: Str       | label: Str {
+  nothing       | "the rain"       | ""
+  coat          | "the coat"       | "Coat"
+  other_name    | "a red\nparka"   | "Coat"
+  after_a_title | "Mr. Lee's coat" | "Coat"
+  longer_name   | "the coat hook"  | "Coat hook"
+}
+
+test "however sentences come, go and move, an untick is lifted just if a new one names its item" (
+  sentences: [(Presence, Subject); 4],
+  is_reversed: Bool,
+) {
+  ending = each(". ", "?\n\n")
+  var before = List<Text>(), after = List<Text>(), named_anew = List<Str>()
+  for at, (presence, subject) in sentences {
+    sentence = "Ana w{at} {subject.words}{ending}"
+    if presence != :added { before.push(sentence) }
+    if presence != :cut {
+      after.insert(if is_reversed { 0 } else { after.size }, sentence)
+    }
+
+    if presence == :added { named_anew.push(subject.label) }
+  }
+
+  // The barn has had all the new sentences from the start, and is unticked too.
+  barn = "\nINT. BARN\n{after.join("")}"
+  var earlier = Breakdown(in_a_hut(before.join("") + barn))
+  earlier.catalog.add("coat", :costume)
+  earlier.catalog.add("coat hook", :prop)
+  earlier.catalog.add_name(1, "red parka")
+  for _, edit item in earlier.catalog.items { item.left_out_of = [0, 1, 0] }
+
+  revision = revise(earlier, Script.read("EXT. LAKE\nINT. HUT\n{after.join("")}{barn}"))
+  sheets = Report(revision.breakdown, read_scenes(revision.breakdown.script)).sheets
+  lifted = earlier.catalog.items.values().map(it => it.label).filter(it => named_anew.has(it))
+  expect sheets[1].map(need => need.item.label) == lifted and sheets[2].is_empty()
 }
