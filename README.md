@@ -14,7 +14,7 @@ It runs in the browser with no server, and keeps your work there. It's written i
 Each of these can give a wrong sheet with no warning, and the brief doesn't settle it.
 
 1. **Should a prop be able to share its name with a character?** Once ROSE is in the cast, "rose" can't be a prop, so the flower has to be highlighted by a longer name, such as "red rose". And a prop GUY that's joined to one of the cast then needs a capital, so it drops out of a scene that says "the guy". The alternative is to let you say which names need their capital.
-2. **Should a tick outlast the rewriting of its scene?** A coat that was unticked while it was only talked of stays off that sheet when a new draft has it worn. And when a scene is split, only one half keeps its ticks. The alternative is to name such ticks, as the page does marks.
+2. **Should a tick outlast the rewriting of its scene?** When a scene is split, only one half keeps its ticks. The alternative is to name such ticks, as the page does marks.
 3. **Should more lines be headings?** `1) INT. HUT`, `12a INT. HUT`, `SCENE 1 - INT. HUT`, `INT—HUT` and `EST. HUT` aren't, so each becomes part of the scene before. Reading them takes a new saved version.
 4. **Should scene numbers pair the scenes of two drafts?** Only words do, so two short scenes that swap headings can swap their ticks and places too. Numbers would settle that in a locked script, but mislead in one that's renumbered.
 
@@ -60,6 +60,8 @@ These are simple rules, and won't guess every screenplay right. Where one is wro
 - **A mark stays** if all its words are still in its scene, in order and in one paragraph. New words may come between them. Otherwise it's taken off, and the page names it. That can also happen when its sentence is moved.
 - **In its scene, a mark doesn't stray from or to a sentence that still reads as it did.**
 - **A mark whose sentence has changed is named, for you to check.** It stays if its own words do, so a tear that's marked on "coat" outlasts a change from "rips the coat" to "folds the coat". These are named by the new draft's scene numbers, and lost marks by the old one's.
+- **An untick is lifted** if its scene now names the item in a sentence that it didn't have. The page names the item and the new scene number, for you to check. Other unticks stay.
+- **A sentence** ends with its paragraph, or at a period, ! or ?, but not at the period of Mr., Mrs., Ms. or Dr. It reads as it did if it has the same words, whatever their case or punctuation.
 - **The filming order** stays, with new scenes at the end. Until you've changed it, it follows the script.
 - **The story order** follows the new draft, except for the scenes that you've placed. Those are taken to be the fewest that explain the old order.
 - **A new scene happens between those that it's written between,** or if the story parts those, in the present. Unless a heading says FLASHBACK, two scenes moved back past one count as that one moved forward, so check the order if you add a scene just there.
@@ -91,7 +93,7 @@ The rules are in site/src/rules, which has no state or views. These are **proved
 | A condition names each kind of permanent and of passing damage that shows and no other, counts the permanent ones, and has the severity of the worst. It says "intact" only with no damage, and just "destroyed" once that's so. | That its words tell any two states apart is tested, and its color is left to the page. | condition |
 | Two joined items keep all their names and changes, and are needed in just the scenes that needed either. A change that both had counts once, and is permanent if either was. No other item changes. | It takes the scenes that name each as given. A join across categories can alter those, since only the cast's Will needs a capital. That two tears stay two under one long mark is tested. | items |
 | Marking a change makes up no other, and replaces only that item's marks of the same kind that share a word with it. Adding an item or erasing a name loses no mark. Ticking a scene alters whether the item is needed in no other. | Which of these a button does is tested. | items |
-| In any new draft, each mark either stays, with its kind and permanence, on words that read the same, or is reported lost. None is made up. | The words are **checked on every call,** and a mark that fails is reported. That they're the right occurrence, in the right scene and in order, is tested. So is that marks aren't lost needlessly, that reworded ones are named, and that ticks follow their scenes. | revision |
+| In any new draft, each mark either stays, with its kind and permanence, on words that read the same, or is reported lost. None is made up. | The words are **checked on every call,** and a mark that fails is reported. That they're the right occurrence, in the right scene and in order, is tested. So is that marks aren't lost needlessly, that reworded ones are named, that ticks follow their scenes, and which unticks are lifted. | revision |
 | Both orders have every scene of a new draft once. | Where each scene goes is tested. | revision |
 | Splitting loses, repeats and moves no line, and starts a scene at every heading and nowhere else. | Cutting the text into lines, and telling which are headings, is tested. | script |
 | No two scenes share a number, and the first scene to be given a number keeps it. | Reading a number, and choosing an unnumbered scene's letter, are tested. | scenes |

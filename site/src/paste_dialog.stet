@@ -47,6 +47,7 @@ pub view ReviseDialog(on.close) {
     desk.save(revision.breakdown)
     warn_of("These marks went with their words", revision.lost)
     warn_of("Check these marks, whose sentences have changed", reworded)
+    warn_of("Check these items, which were unticked but are named in new sentences", revision.lifted)
     on.close()
   }
 
@@ -78,9 +79,9 @@ pub view ReviseDialog(on.close) {
   </ScriptForm>
 }
 
-fn warn_of(warning: Str, marks: [Text]) {
-  if marks.is_empty() { return }
-  toasts.show("{warning}: {marks.join("; ")}.", kind: :warning, duration: 0s)
+fn warn_of(warning: Str, details: [Text]) {
+  if details.is_empty() { return }
+  toasts.show("{warning}: {details.join("; ")}.", kind: :warning, duration: 0s)
 }
 
 view ScriptForm(

@@ -5,11 +5,13 @@ import ./breakdown { Breakdown, as_written, has_each_scene_once, place_in, sorts
 import ./condition { Change, Passage }
 import ./guesses { placed_flashbacks }
 import ./items { Catalog, Item }
+import ./rewording { outdated_unticks }
 import ./scenes { Scene, read_scenes }
 import ./script { Script }
 
-// `lost` describes each marked change whose words weren't all found in the new draft.
-pub data Revision { breakdown: Breakdown, lost: List<Text> }
+// `lost` describes each marked change whose words weren't all found in the new draft, and
+// `lifted` each untick that's been taken off because a new sentence names its item.
+pub data Revision { breakdown: Breakdown, lost: List<Text>, lifted: List<Text> }
 
 pub fn revise(earlier: Breakdown, script: Script) -> Revision {
   claim result.breakdown.script == script
@@ -29,25 +31,30 @@ pub fn revise(earlier: Breakdown, script: Script) -> Revision {
 
   (before, after) = (read_scenes(earlier.script), read_scenes(script))
   moved_to = match_scenes(before, after)
-  var catalog = Catalog {}, lost = List<Text>()
+  outdated = outdated_unticks(earlier.catalog, before, after, moved_to)
+  var catalog = Catalog {}, lost = List<Text>(), lifted = List<Text>()
   for id, item in earlier.catalog.items {
-    (carried, its_lost) = carry_item(item, before, after, moved_to)
+    named_anew = outdated.filter(it => it.0 == id).map(it => it.1)
+    (carried, its_lost) = carry_item(item, before, after, moved_to, named_anew)
     catalog.items[id] = carried
     lost += its_lost
+    lifted += named_anew.map(scene => "{item.label} in scene {after[scene].number}")
   }
 
   proof sorts_to_every_scene(earlier.filming, as_written(earlier.script))
   story = carry_story(earlier.story, before, moved_to, script)
   filming = carry_filming(earlier, moved_to, script)
-  Revision { breakdown: Breakdown { script, catalog, story, filming }, lost }
+  Revision { breakdown: Breakdown { script, catalog, story, filming }, lost, lifted }
 }
 
-// Returns the item as it is in the new draft, and the marks that it has lost.
+// Returns the item as it is in the new draft, and the marks that it has lost. It's no longer left
+// out of the new scenes in `named_anew`.
 fn carry_item(
   item: Item,
   before: [Scene],
   after: [Scene],
   moved_to: [Size?],
+  named_anew: [Size],
 ) -> (Item, List<Text>) {
   proved require every at, scene in after { scene.index == at }
   claim is_carried(item, result.0, result.1, before, after)
@@ -65,7 +72,8 @@ fn carry_item(
   }
 
   added_to = follow_moves(item.added_to, moved_to)
-  (Item { ..item, added_to, left_out_of: follow_moves(item.left_out_of, moved_to), changes }, lost)
+  left_out_of = follow_moves(item.left_out_of, moved_to).filter(scene => not named_anew.has(scene))
+  (Item { ..item, added_to, left_out_of, changes }, lost)
 }
 
 spec fn mark_count(catalog: Catalog) -> Int {
@@ -297,12 +305,18 @@ pub fn sentences_of(scene: Scene) -> List<List<Text>> {
   var sentences = List<List<Text>>()
   for paragraph in scene.paragraphs {
     for at, word in paragraph.words {
-      if at == 0 or word.before.bytes.any(c => c is '.' | '!' | '?') { sentences.push([]) }
+      if at == 0 or ends_sentence(paragraph.words[at - 1].key, word.before) { sentences.push([]) }
       sentences[sentences.size - 1].push(word.key)
     }
   }
 
   sentences
+}
+
+// "Ana wears Mr. Lee's coat" is one sentence, or its coat wouldn't be in a new one when "wears" is.
+fn ends_sentence(word: Str, gap: Str) -> Bool {
+  is_title = word is "mr" | "mrs" | "ms" | "dr" and gap.trim() == "."
+  not is_title and gap.bytes.any(c => c is '.' | '!' | '?')
 }
 
 // The passage from the first of these words to the last of them that's in the same paragraph.

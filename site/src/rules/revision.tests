@@ -19,7 +19,7 @@ fn marked_words(breakdown: Breakdown) -> List<Text> {
   })
 }
 
-expect revise(sample(), sample().script) == Revision { breakdown: sample(), lost: [] }
+expect revise(sample(), sample().script) == Revision { breakdown: sample(), lost: [], lifted: [] }
 
 test "a new scene is filmed last, and isn't drawn into the flashback that it follows" {
   revised = rewritten("Tomorrow.", "Tomorrow.\nEXT. SEA - NIGHT\nWaves.").breakdown
@@ -425,4 +425,5 @@ test "however sentences come, go and move, an untick is lifted just if a new one
   sheets = Report(revision.breakdown, read_scenes(revision.breakdown.script)).sheets
   lifted = earlier.catalog.items.values().map(it => it.label).filter(it => named_anew.has(it))
   expect sheets[1].map(need => need.item.label) == lifted and sheets[2].is_empty()
+  expect revision.lifted == lifted.map(label => "{label} in scene 2")
 }

@@ -1,7 +1,9 @@
-// Finds the marks that a new draft has kept, but may no longer mean. Only a person can tell whether
-// a sentence still tears the coat.
+// Finds the marks and unticks that a new draft may have made wrong. Only a person can tell whether
+// a sentence still tears the coat, or only talks of it.
 import ./breakdown { Breakdown }
 import ./condition { Passage }
+import ./items { Catalog }
+import ./mentions { Mention, find_mentions }
 import ./revision { places_of, sentences_of }
 import ./scenes { Scene, read_scenes }
 
@@ -21,6 +23,33 @@ pub fn reworded_marks(earlier: Breakdown, revised: Breakdown) -> List<Text> {
   }
 
   reworded
+}
+
+// Each item's id with each new scene that it's unticked for, if that names it in a new sentence.
+pub fn outdated_unticks(
+  catalog: Catalog,
+  before: [Scene],
+  after: [Scene],
+  moved_to: [Size?],
+) -> List<(Int, Size)> {
+  (old_mentions, new_mentions) = (find_mentions(before, catalog), find_mentions(after, catalog))
+  var outdated = List<(Int, Size)>()
+  for id, item in catalog.items {
+    for from in 0..before.size {
+      if not item.left_out_of.has(from) { continue }
+      to = moved_to[from] else continue
+      known = sentences_naming(id, old_mentions[from], before)
+      if sentences_naming(id, new_mentions[to], after).any(it => not known.has(it)) {
+        outdated.push((id, to))
+      }
+    }
+  }
+
+  outdated
+}
+
+fn sentences_naming(id: Int, mentions: [Mention], scenes: [Scene]) -> List<List<Text>> {
+  mentions.filter(it => it.item == id).flat_map(it => sentences_around(it.passage, scenes))
 }
 
 // Each sentence that has a word of the passage, as its words' keys.
