@@ -1,6 +1,6 @@
 // What the sheets say once a marked-up screenplay has been rewritten.
 import test_tabs { css }
-import ./steps { highlight, open_with, rewrite, show, toggle_needed }
+import ./steps { highlight, mark_change, move_up, open_with, rewrite, show, toggle_needed }
 
 with test_tabs
 
@@ -24,4 +24,37 @@ test "a coat that was unticked while it was only talked of is back on the sheet 
   tab.click("Undo")
   expect tab.count(css("#sheet-1 .need")) == 0
   expect tab.texts(css("#sheet-1 .opening")) == ["Ana eats with Ben."]
+}
+
+test "both halves of a scene that's split keep its tick, and the tear and its spare stay" {
+  tab = open_with("""
+    INT. HUT - DAY
+
+    Ana buttons her coat. She takes a hat.
+
+    EXT. LAKE - DAY
+
+    Ana walks out on the ice. She stops and listens.
+
+    A branch rips the coat.
+
+    INT. HUT - NIGHT
+
+    Ana hangs up the coat.
+    """)
+  highlight(tab, 1, "coat", "Costume")
+  highlight(tab, 1, "hat", "Prop")
+  toggle_needed(tab, "Hat", 2)
+  mark_change(tab, 2, "rips")
+  show(tab, "Filming")
+  move_up(tab, "main", "EXT. LAKE - DAY", 1)
+  rewrite(tab, "A branch", "EXT. WOODS - DAY\n\nA branch")
+  expect tab.texts(css(".toast")) == []
+  expect tab.texts(css(".strip-number")) == ["2", "3", "1", "4"]
+
+  show(tab, "Sheets")
+  expect tab.texts(css("#sheet-0 .need p")) == ["Hat", "Coat intact Spare 1"]
+  expect tab.texts(css("#sheet-1 .need p")) == ["Hat"]
+  expect tab.texts(css("#sheet-2 .need p")) == ["Hat", "Coat intact → torn Original"]
+  expect tab.texts(css("#sheet-3 .need p")) == ["Coat torn Original"]
 }
