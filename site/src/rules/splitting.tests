@@ -1,0 +1,88 @@
+// What a new draft keeps of a scene that has had a heading put into it.
+import random
+import ./breakdown { Breakdown }
+import ./condition { Change, Passage }
+import ./drafts { Place }
+import ./items { Item }
+import ./revision { first_stretch, places_of, revise }
+import ./scenes { read_scenes }
+import ./script { Script }
+
+// With so few, pieces often read alike. Some wrap, and some are set by what's above them.
+table Line  | text: Str {
+  action    | "Ana rips the coat."
+  wrapped   | "Ana rips the"
+  paragraph | "\nThe hut. The coat."
+  cue       | "BEN"
+  aside     | "(to the coat)"
+}
+
+// A scene of the new draft. Unless its heading has been put in, it began one in the old draft too.
+data Piece { is_put_in: Bool, place: Place, line: Line, more: Line? }
+
+fn script_of(pieces: [Piece], is_split: Bool) -> Script {
+  var text = ""
+  for at, piece in pieces {
+    if is_split or at == 0 or not piece.is_put_in { text += "EXT. {piece.place.name}\n" }
+    text += "{piece.line.text}\n{piece.more?.text else ""}\n".replace("\n\n", "\n")
+  }
+
+  Script.read(text)
+}
+
+// The old scene that each piece was in.
+fn origins_of(pieces: [Piece]) -> List<Size> {
+  List.filled_by(pieces.size, at => pieces[1..=at].count(piece => not piece.is_put_in))
+}
+
+fn places_below_headings(script: Script) -> List<Passage> {
+  read_scenes(script).flat_map(places_of).filter(place => place.paragraph > 0)
+}
+
+test "wherever headings are put in, each piece has its scene's ticks and its place in both orders" (
+  pieces: [Piece; 6],
+  seed: u8,
+) {
+  var earlier = Breakdown(script_of(pieces, is_split: false)), rng = random.new(seed)
+  rng.shuffle(edit earlier.story)
+  rng.shuffle(edit earlier.filming)
+  half = earlier.story.size / 2
+  (added_to, left_out_of) = (earlier.story[..half].list(), earlier.story[half..].list())
+  earlier.catalog.items[1] = Item {
+    label: "Coat",
+    category: :prop,
+    names: ["coat"],
+    added_to,
+    left_out_of,
+  }
+
+  revised = revise(earlier, script_of(pieces, is_split: true)).breakdown
+  (origins, coat) = (origins_of(pieces), revised.catalog.items[1])
+  for (was, now) in [
+    (earlier.story, revised.story),
+    (earlier.filming, revised.filming),
+    (added_to, coat.added_to),
+    (left_out_of, coat.left_out_of),
+  ] {
+    expect now == was.flat_map(scene => revised.story.sorted().filter(it => origins[it] == scene))
+  }
+}
+
+test "wherever headings are put in, each mark stays on its words, as far as their paragraph goes" (
+  pieces: [Piece; 5],
+) {
+  length = each(1, 3)
+  (before, after) = (script_of(pieces, is_split: false), script_of(pieces, is_split: true))
+  (old_places, new_places) = (places_below_headings(before), places_below_headings(after))
+  var earlier = Breakdown(before), changes = List<Change>(), expected = List<Passage?>()
+  for at in 0..old_places.size {
+    passage = first_stretch(old_places[at..].first_items(length)) else panic("it has a word")
+    changes.push(Change { passage, kind: :torn, is_permanent: true })
+    expected.push(first_stretch(new_places[at..].first_items(passage.end - passage.start)))
+  }
+
+  earlier.catalog.items[1] = Item { label: "Coat", category: :prop, names: [], changes }
+  revision = revise(earlier, after)
+  expect revision.lost == []
+  expect revision.breakdown.catalog.items[1].changes.map(it => some(it.passage)) == expected
+}
