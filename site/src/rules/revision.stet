@@ -1,10 +1,10 @@
 // Carries a breakdown over to a new draft of its screenplay.
 import diff
-import ./alignment { line_up }
-import ./breakdown { Breakdown, as_written, has_each_scene_once, place_in, sorts_to_every_scene }
+import ./breakdown { Breakdown, as_written, has_each_scene_once, place_in }
 import ./condition { Change, Passage }
 import ./guesses { placed_flashbacks }
 import ./items { Catalog, Item }
+import ./pairing { find_origins, successors }
 import ./rewording { outdated_unticks }
 import ./scenes { Scene, read_scenes }
 import ./script { Script }
@@ -30,20 +30,19 @@ pub fn revise(earlier: Breakdown, script: Script) -> Revision {
   claim mark_count(result.breakdown.catalog) + result.lost.size == mark_count(earlier.catalog)
 
   (before, after) = (read_scenes(earlier.script), read_scenes(script))
-  moved_to = match_scenes(before, after)
-  outdated = outdated_unticks(earlier.catalog, before, after, moved_to)
+  origins = find_origins(before, after)
+  outdated = outdated_unticks(earlier.catalog, before, after, origins)
   var catalog = Catalog {}, lost = List<Text>(), lifted = List<Text>()
   for id, item in earlier.catalog.items {
     named_anew = outdated.filter(it => it.0 == id).map(it => it.1)
-    (carried, its_lost) = carry_item(item, before, after, moved_to, named_anew)
+    (carried, its_lost) = carry_item(item, before, after, origins, named_anew)
     catalog.items[id] = carried
     lost += its_lost
     lifted += named_anew.map(scene => "{item.label} in scene {after[scene].number}")
   }
 
-  proof sorts_to_every_scene(earlier.filming, as_written(earlier.script))
-  story = carry_story(earlier.story, before, moved_to, script)
-  filming = carry_filming(earlier, moved_to, script)
+  story = carry_story(earlier.story, before, origins, script)
+  filming = carry_filming(earlier, origins, script)
   Revision { breakdown: Breakdown { script, catalog, story, filming }, lost, lifted }
 }
 
@@ -53,7 +52,7 @@ fn carry_item(
   item: Item,
   before: [Scene],
   after: [Scene],
-  moved_to: [Size?],
+  origins: [Size?],
   named_anew: [Size],
 ) -> (Item, List<Text>) {
   proved require every at, scene in after { scene.index == at }
@@ -63,7 +62,7 @@ fn carry_item(
   var changes = List<Change>(), lost = List<Text>()
   for change in item.changes {
     scene = before[change.passage.scene]
-    if moved_to[change.passage.scene] is some(index)
+    if origins.find(change.passage.scene) is some(index)
         and find_again(change.passage, scene, after[index]) is some(passage) {
       changes.push(Change { ..change, passage })
     } else {
@@ -71,8 +70,8 @@ fn carry_item(
     }
   }
 
-  added_to = follow_moves(item.added_to, moved_to)
-  left_out_of = follow_moves(item.left_out_of, moved_to).filter(scene => not named_anew.has(scene))
+  added_to = follow_moves(item.added_to, origins)
+  left_out_of = follow_moves(item.left_out_of, origins).filter(scene => not named_anew.has(scene))
   (Item { ..item, added_to, left_out_of, changes }, lost)
 }
 
@@ -131,85 +130,12 @@ spec fn words_under(passage: Passage, scene: Scene) -> [Text] {
   if passage.end > all.size { [] } else { all[passage.start..passage.end].map(word => word.key) }
 }
 
-fn follow_moves(scenes: [Size], moved_to: [Size?]) -> List<Size> {
-  claim every scene in result { moved_to.has(scene) }
-  claim every scene in scenes {
-    if moved_to.get(scene) is some(some(to)) { result.has(to) }
+fn follow_moves(scenes: [Size], origins: [Size?]) -> List<Size> {
+  claim every to: Size {
+    result.has(to) == (origins.get(to) is some(some(from)) and scenes.has(from))
   }
 
-  claim if scenes.all_distinct(scene => scene) and is_one_to_one(moved_to) {
-    result.all_distinct(scene => scene)
-  }
-
-  scenes.filter_map(scene => try moved_to.get(scene))
-}
-
-// No two old scenes are taken for the same new one.
-spec fn is_one_to_one(moved_to: [Size?]) -> Bool {
-  every later in 0..moved_to.size {
-    every earlier in 0..later {
-      moved_to[later] is none or moved_to[later] != moved_to[earlier]
-    }
-  }
-}
-
-spec fn is_pairing(moved_to: [Size?], scene_count: Int) -> Bool {
-  is_one_to_one(moved_to) and every to in moved_to {
-    if to is some(scene) { scene < scene_count }
-  }
-}
-
-// Two scenes may be the same one if they share a heading, or this percentage of their words.
-const least_likeness = 50
-
-// Returns each old scene's index in the new draft, pairing off the most alike first. Scenes that
-// read the same are told apart by where they stand among the others.
-fn match_scenes(before: [Scene], after: [Scene]) -> List<Size?> {
-  claim result.size == before.size and is_pairing(result, after.size)
-
-  likeness = compare_scenes(before, after)
-  in_line = Set.of(line_up(likeness))
-  var pairs = List<(Int, Bool, Size, Size)>()
-  for from in 0..before.size {
-    invariant every pair in pairs { pair.3 < after.size }
-
-    for to in 0..after.size {
-      if likeness[from][to] < least_likeness { continue }
-      pairs.push((-likeness[from][to], not in_line.has((from, to)), from, to))
-    }
-  }
-
-  var moved_to: List<Size?> = List.filled(before.size, none)
-  for (_, _, from, to) in pairs.sorted() {
-    if moved_to[from] is none and not moved_to.has(to) { moved_to[from] = to }
-  }
-
-  moved_to
-}
-
-// How alike each old scene is to each new one.
-fn compare_scenes(before: [Scene], after: [Scene]) -> List<List<Int>> {
-  new_words = after.map(scene => Set.of(keys_of(scene)))
-  before.map(was => {
-    old_words = Set.of(keys_of(was))
-    after.map(now => {
-      bonus = if was.heading.text == now.heading.text { least_likeness } else { 0 }
-      percent_shared(old_words, new_words[now.index]) + bonus
-    })
-  })
-}
-
-fn percent_shared(one: Set<Text>, other: Set<Text>) -> Int {
-  var in_both = 0
-  for word in one {
-    if other.has(word) { in_both += 1 }
-  }
-
-  100 * in_both / (one.size + other.size - in_both)
-}
-
-fn keys_of(scene: Scene) -> List<Text> {
-  scene.paragraphs.flat_map(paragraph => paragraph.words.map(word => word.key))
+  scenes.flat_map(scene => successors(scene, origins))
 }
 
 pub fn places_of(scene: Scene) -> List<Passage> {
@@ -329,13 +255,13 @@ pub fn first_stretch(places: [Passage]) -> Passage? {
 }
 
 // The story follows the new draft, except that each flashback stays where it had been placed.
-fn carry_story(earlier: [Size], before: [Scene], moved_to: [Size?], script: Script) -> List<Size> {
+fn carry_story(earlier: [Size], before: [Scene], origins: [Size?], script: Script) -> List<Size> {
   claim has_each_scene_once(result, script.scenes.size)
 
-  kept = reorder(follow_moves(earlier, moved_to), follow_moves(fewest_placed(earlier), moved_to))
+  kept = reorder(follow_moves(earlier, origins), follow_moves(fewest_placed(earlier), origins))
   flashbacks = placed_flashbacks(before, earlier)
   others = fewest_placed(earlier.filter(scene => not flashbacks.has(scene)))
-  out_of_order = follow_moves(flashbacks + others, moved_to)
+  out_of_order = follow_moves(flashbacks + others, origins)
   as_written(script).sorted_by(scene => place_among(kept, scene, out_of_order))
 }
 
@@ -374,12 +300,10 @@ fn place_among(kept: [Size], scene: Size, out_of_order: [Size]) -> Int {
 }
 
 // Once there's a schedule, new scenes go at the end of it.
-fn carry_filming(earlier: Breakdown, moved_to: [Size?], script: Script) -> List<Size> {
-  proved require has_each_scene_once(earlier.filming, moved_to.size)
-    and is_pairing(moved_to, script.scenes.size)
+fn carry_filming(earlier: Breakdown, origins: [Size?], script: Script) -> List<Size> {
   claim has_each_scene_once(result, script.scenes.size)
 
   if earlier.filming == as_written(earlier.script) { return as_written(script) }
-  scheduled = follow_moves(earlier.filming, moved_to)
-  scheduled + as_written(script).filter(scene => not scheduled.has(scene))
+  scheduled = follow_moves(earlier.filming, origins)
+  as_written(script).sorted_by(scene => scheduled.find(scene) else scheduled.size)
 }

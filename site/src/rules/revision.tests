@@ -1,6 +1,7 @@
 import random
 import ./condition { Kind }
 import ./drafts { Draft, Edit, Gap, Length }
+import ./pairing { keys_of }
 import ./report { Report }
 import ./rewording { reworded_marks }
 import ./sample { sample }

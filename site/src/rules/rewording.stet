@@ -30,14 +30,14 @@ pub fn outdated_unticks(
   catalog: Catalog,
   before: [Scene],
   after: [Scene],
-  moved_to: [Size?],
+  origins: [Size?],
 ) -> List<(Int, Size)> {
   (old_mentions, new_mentions) = (find_mentions(before, catalog), find_mentions(after, catalog))
   var outdated = List<(Int, Size)>()
   for id, item in catalog.items {
-    for from in 0..before.size {
+    for to, origin in origins {
+      from = origin else continue
       if not item.left_out_of.has(from) { continue }
-      to = moved_to[from] else continue
       known = sentences_naming(id, old_mentions[from], before)
       if sentences_naming(id, new_mentions[to], after).any(it => not known.has(it)) {
         outdated.push((id, to))
