@@ -14,7 +14,6 @@ It runs in the browser with no server, and keeps your work there. It's written i
 Each of these can give a wrong sheet with no warning, and the brief doesn't settle it.
 
 1. **Should a prop be able to share its name with a character?** Once ROSE is in the cast, "rose" can't be a prop, so the flower has to be highlighted by a longer name, such as "red rose". And a prop GUY that's joined to one of the cast then needs a capital, so it drops out of a scene that says "the guy". The alternative is to let you say which names need their capital.
-2. **Should a tick outlast the rewriting of its scene?** When a scene is split, only one half keeps its ticks. The alternative is to name such ticks, as the page does marks.
 3. **Should more lines be headings?** `1) INT. HUT`, `12a INT. HUT`, `SCENE 1 - INT. HUT`, `INT—HUT` and `EST. HUT` aren't, so each becomes part of the scene before. Reading them takes a new saved version.
 4. **Should scene numbers pair the scenes of two drafts?** Only words do, so two short scenes that swap headings can swap their ticks and places too. Numbers would settle that in a locked script, but mislead in one that's renumbered.
 
@@ -57,6 +56,7 @@ These are simple rules, and won't guess every screenplay right. Where one is wro
 ## What a new draft keeps
 
 - **A scene is the same one** if it has the same heading, or half of their words are in both. The most alike are paired first, and those that read the same are told apart by where they stand. Scene numbers play no part. Ticks follow their scenes.
+- **Putting a heading into a scene splits it,** and loses no mark or tick. Each half has the scene's ticks and unticks, and the second directly follows the first in both orders. A mark whose words are now in two paragraphs keeps those in the first. An untick is lifted only in a half whose new heading names the item. Several headings can go in at once.
 - **A mark stays** if all its words are still in its scene, in order and in one paragraph. New words may come between them. Otherwise it's taken off, and the page names it. That can also happen when its sentence is moved.
 - **In its scene, a mark doesn't stray from or to a sentence that still reads as it did.**
 - **A mark whose sentence has changed is named, for you to check.** It stays if its own words do, so a tear that's marked on "coat" outlasts a change from "rips the coat" to "folds the coat". These are named by the new draft's scene numbers, and lost marks by the old one's.
@@ -93,7 +93,8 @@ The rules are in site/src/rules, which has no state or views. These are **proved
 | A condition names each kind of permanent and of passing damage that shows and no other, counts the permanent ones, and has the severity of the worst. It says "intact" only with no damage, and just "destroyed" once that's so. | That its words tell any two states apart is tested, and its color is left to the page. | condition |
 | Two joined items keep all their names and changes, and are needed in just the scenes that needed either. A change that both had counts once, and is permanent if either was. No other item changes. | It takes the scenes that name each as given. A join across categories can alter those, since only the cast's Will needs a capital. That two tears stay two under one long mark is tested. | items |
 | Marking a change makes up no other, and replaces only that item's marks of the same kind that share a word with it. Adding an item or erasing a name loses no mark. Ticking a scene alters whether the item is needed in no other. | Which of these a button does is tested. | items |
-| In any new draft, each mark either stays, with its kind and permanence, on words that read the same, or is reported lost. None is made up. | The words are **checked on every call,** and a mark that fails is reported. That they're the right occurrence, in the right scene and in order, is tested. So is that marks aren't lost needlessly, that reworded ones are named, that ticks follow their scenes, and which unticks are lifted. | revision |
+| In any new draft, each mark either stays, with its kind and permanence, on words that read the same, or is reported lost. In a scene that's been split, those may be just its first words, up to the end of a paragraph. None is made up. | The words are **checked on every call,** and a mark that fails is reported. That they're the right occurrence, in the right scene and in order, is tested. So is that marks aren't lost needlessly, that reworded ones are named, and that a split loses none. | revision |
+| A scene in a new draft has the ticks of the one that it comes from, and its unticks, apart from those that are lifted. | It's proved of carrying one item over. Which scene it comes from, and which unticks are lifted and named, are tested. | revision |
 | Both orders have every scene of a new draft once. | Where each scene goes is tested. | revision |
 | Splitting loses, repeats and moves no line, and starts a scene at every heading and nowhere else. | Cutting the text into lines, and telling which are headings, is tested. | script |
 | No two scenes share a number, and the first scene to be given a number keeps it. | Reading a number, and choosing an unnumbered scene's letter, are tested. | scenes |
@@ -105,6 +106,7 @@ The rest is **only tested.** Besides what the table names, that's leaving out ma
 
 - plain_sheets.tests works out generated breakdowns as a crew would by hand. Both the sheets and the page have to match it, line for line.
 - drafts.tests rewrites generated screenplays, for revision.tests to follow each mark through.
+- splitting.tests puts headings in anywhere, and follows each mark, tick and order.
 - mentions.tests compares the names that are found with a plain search.
 - breakdown.tests and version_1.tests pin how each saved version counts words or paragraphs.
 

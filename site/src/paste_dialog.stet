@@ -47,7 +47,10 @@ pub view ReviseDialog(on.close) {
     desk.save(revision.breakdown)
     warn_of("These marks went with their words", revision.lost)
     warn_of("Check these marks, whose sentences have changed", reworded)
-    warn_of("Check these items, which were unticked but are named in new sentences", revision.lifted)
+    warn_of(
+      "Check these items, which were unticked but are named in new sentences",
+      revision.lifted,
+    )
     on.close()
   }
 

@@ -1,28 +1,33 @@
 // Tells which of the old draft's scenes each one in a new draft comes from.
-import ./alignment { line_up }
-import ./scenes { Scene }
+import ./alignment { Fit, line_up }
+import ./scenes { Paragraph, Scene }
 
 // Two scenes may be the same one if they share a heading, or this percentage of their words.
 const least_likeness = 50
 
 // Returns each new scene's index in the old draft, pairing off the most alike first. Scenes that
-// read the same are told apart by where they stand among the others.
+// read the same are told apart by where they stand among the others. The pieces of a scene that's
+// been split stand in a row, and all come from it.
 pub fn find_origins(before: [Scene], after: [Scene]) -> List<Size?> {
   claim result.size == after.size
 
-  likeness = compare_scenes(before, after)
-  in_line = Set.of(line_up(likeness))
-  var pairs = List<(Int, Bool, Size, Size)>()
+  fits = compare_scenes(before, after)
+  in_line = Set.of(line_up(fits))
+  var pairs = List<(Int, Bool, Size, Size, Size)>()
   for from in 0..before.size {
     for to in 0..after.size {
-      if likeness[from][to] < least_likeness { continue }
-      pairs.push((-likeness[from][to], not in_line.has((from, to)), from, to))
+      for fit in fits[from][to] {
+        if fit.likeness < least_likeness { continue }
+        pairs.push((-fit.likeness, not in_line.has((from, to, fit.size)), fit.size, from, to))
+      }
     }
   }
 
   var origins: List<Size?> = List.filled(after.size, none)
-  for (_, _, from, to) in pairs.sorted() {
-    if origins[to] is none and not origins.has(from) { origins[to] = from }
+  for (_, _, size, from, to) in pairs.sorted() {
+    if origins[to..to + size].all(it => it is none) and not origins.has(from) {
+      origins[to..to + size].fill(from)
+    }
   }
 
   origins
@@ -30,21 +35,55 @@ pub fn find_origins(before: [Scene], after: [Scene]) -> List<Size?> {
 
 // The indexes of the new scenes that come from an old one.
 pub fn successors(scene: Size, origins: [Size?]) -> List<Size> {
-  claim every to: Size { result.has(to) == (to < origins.size and origins[to] == scene) }
+  claim every to: Size {
+    result.has(to) == (to < origins.size and origins[to] == scene)
+  }
 
   List.filled_by(origins.size, to => Size(to)).filter(to => origins[to] == scene)
 }
 
-// How alike each old scene is to each new one.
-fn compare_scenes(before: [Scene], after: [Scene]) -> List<List<Int>> {
-  new_words = after.map(scene => Set.of(keys_of(scene)))
+// What has become of an old scene: nothing, one scene, or its pieces.
+pub fn pieces_of(scene: Size, origins: [Size?], after: [Scene]) -> List<Scene> {
+  successors(scene, origins).map(to => after[to])
+}
+
+// How alike each old scene is to each new one, and to its own pieces if they start there.
+fn compare_scenes(before: [Scene], after: [Scene]) -> List<List<List<Fit>>> {
+  new_words = after.map(scene => Set.of(keys_of(scene.paragraphs)))
   before.map(was => {
-    old_words = Set.of(keys_of(was))
+    old_words = Set.of(keys_of(was.paragraphs))
     after.map(now => {
+      var fits = List<Fit>()
+      if count_pieces(was, after[now.index..]) is some(size) {
+        fits.push(Fit { likeness: 100 + least_likeness, size })
+      }
+
       bonus = if was.heading.text == now.heading.text { least_likeness } else { 0 }
-      percent_shared(old_words, new_words[now.index]) + bonus
+      fits.push(Fit { likeness: percent_shared(old_words, new_words[now.index]) + bonus })
+      fits
     })
   })
+}
+
+// Headings have been put into the scene, and none of its words has changed.
+pub fn is_only_split(was: Scene, pieces: [Scene]) -> Bool {
+  count_pieces(was, pieces) == pieces.size
+}
+
+// How many of these scenes, from the first on, have just the old one's words between them. It's
+// none unless that takes two or more.
+fn count_pieces(was: Scene, scenes: [Scene]) -> Size? {
+  if scenes.first()?.heading.text != was.heading.text { return none }
+  body = keys_of(was.paragraphs[1..])
+  var rest = body[..]
+  for at, scene in scenes {
+    rest = try rest.strip_prefix(keys_of(scene.paragraphs[1..]))
+    if rest.is_empty() {
+      return if at == 0 { none } else { at + 1 }
+    }
+  }
+
+  none
 }
 
 fn percent_shared(one: Set<Text>, other: Set<Text>) -> Int {
@@ -56,6 +95,6 @@ fn percent_shared(one: Set<Text>, other: Set<Text>) -> Int {
   100 * in_both / (one.size + other.size - in_both)
 }
 
-pub fn keys_of(scene: Scene) -> List<Text> {
-  scene.paragraphs.flat_map(paragraph => paragraph.words.map(word => word.key))
+pub fn keys_of(paragraphs: [Paragraph]) -> List<Text> {
+  paragraphs.flat_map(paragraph => paragraph.words.map(word => word.key))
 }

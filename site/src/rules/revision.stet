@@ -4,7 +4,7 @@ import ./breakdown { Breakdown, as_written, has_each_scene_once, place_in }
 import ./condition { Change, Passage }
 import ./guesses { placed_flashbacks }
 import ./items { Catalog, Item }
-import ./pairing { find_origins, successors }
+import ./pairing { find_origins, is_only_split, pieces_of, successors }
 import ./rewording { outdated_unticks }
 import ./scenes { Scene, read_scenes }
 import ./script { Script }
@@ -19,10 +19,11 @@ pub fn revise(earlier: Breakdown, script: Script) -> Revision {
   // No item comes or goes, and each mark is on its words or is reported.
   claim result.breakdown.catalog.items.keys() == earlier.catalog.items.keys()
   claim if read_scenes(earlier.script) returns old_scenes
-      and read_scenes(script) returns new_scenes {
+      and read_scenes(script) returns new_scenes
+      and find_origins(old_scenes, new_scenes) returns came_from {
     every id, item in earlier.catalog.items {
       result.breakdown.catalog.items.get(id) is some(now)
-        and is_carried(item, now, result.lost, old_scenes, new_scenes)
+        and is_carried(item, now, result.lost, old_scenes, new_scenes, came_from)
     }
   }
 
@@ -55,15 +56,20 @@ fn carry_item(
   origins: [Size?],
   named_anew: [Size],
 ) -> (Item, List<Text>) {
-  proved require every at, scene in after { scene.index == at }
-  claim is_carried(item, result.0, result.1, before, after)
+  claim is_carried(item, result.0, result.1, before, after, origins)
   claim result.0.changes.size + result.1.size == item.changes.size
+
+  // Each new scene has the ticks of the one that it comes from, and the unticks that aren't lifted.
+  claim every to, origin in origins {
+    result.0.added_to.has(to) == (origin is some(from) and item.added_to.has(from))
+      and result.0.left_out_of.has(to)
+        == (origin is some(from) and item.left_out_of.has(from) and not named_anew.has(to))
+  }
 
   var changes = List<Change>(), lost = List<Text>()
   for change in item.changes {
     scene = before[change.passage.scene]
-    if origins.find(change.passage.scene) is some(index)
-        and find_again(change.passage, scene, after[index]) is some(passage) {
+    if find_again(change.passage, scene, after, origins) is some(passage) {
       changes.push(Change { ..change, passage })
     } else {
       lost.push("{item.label} {change.kind.label()} in scene {scene.number}")
@@ -80,18 +86,25 @@ spec fn mark_count(catalog: Catalog) -> Int {
 }
 
 // It's the same item. Each of its marks is kept or is reported, and none is made up.
-spec fn is_carried(was: Item, now: Item, lost: [Text], before: [Scene], after: [Scene]) -> Bool {
+spec fn is_carried(
+  was: Item,
+  now: Item,
+  lost: [Text],
+  before: [Scene],
+  after: [Scene],
+  origins: [Size?],
+) -> Bool {
   opaque
 
   now.label == was.label
     and now.category == was.category
     and now.names == was.names
     and (every change in was.changes {
-      (any kept in now.changes { is_same_mark(change, kept, before, after) })
+      (any kept in now.changes { is_same_mark(change, kept, before, after, origins) })
         or is_reported(was, change, before, lost)
     })
     and every kept in now.changes {
-      any change in was.changes { is_same_mark(change, kept, before, after) }
+      any change in was.changes { is_same_mark(change, kept, before, after, origins) }
     }
 }
 
@@ -100,28 +113,39 @@ spec fn is_reported(item: Item, change: Change, before: [Scene], lost: [Text]) -
     and lost.has("{item.label} {change.kind.label()} in scene {scene.number}")
 }
 
-spec fn is_same_mark(was: Change, now: Change, before: [Scene], after: [Scene]) -> Bool {
+spec fn is_same_mark(
+  was: Change,
+  now: Change,
+  before: [Scene],
+  after: [Scene],
+  origins: [Size?],
+) -> Bool {
   now.kind == was.kind
     and now.is_permanent == was.is_permanent
     and was.passage.scene < before.size
-    and now.passage.scene < after.size
-    and is_on_its_words(
-      was.passage,
-      now.passage,
-      before[was.passage.scene],
-      after[now.passage.scene],
-    )
+    and is_on_its_words(was.passage, now.passage, before[was.passage.scene], after, origins)
 }
 
-// It begins and ends on the same words as it did, and has all the others.
-spec fn is_on_its_words(was: Passage, now: Passage, before: Scene, after: Scene) -> Bool {
+// It begins and ends on the same words as it did, and has all the others. Or its scene has been
+// split, and it has the first of them, up to where a paragraph now ends.
+spec fn is_on_its_words(
+  was: Passage,
+  now: Passage,
+  before: Scene,
+  after: [Scene],
+  origins: [Size?],
+) -> Bool {
   opaque
 
-  (old_words, new_words) = (words_under(was, before), words_under(now, after))
-  old_words.size > 0
-    and new_words.first() == old_words.first()
+  scene = after.get(now.scene) else return false
+  (old_words, new_words) = (words_under(was, before), words_under(now, scene))
+  is_whole = new_words.first() == old_words.first()
     and new_words.last() == old_words.last()
     and every word in old_words { new_words.has(word) }
+  is_cut_short = origins.count_of(was.scene) > 1
+    and old_words.starts_with(new_words)
+    and scene.paragraphs.get(now.paragraph)?.words.size == now.end
+  old_words.size > 0 and new_words.size > 0 and (is_whole or is_cut_short)
 }
 
 spec fn words_under(passage: Passage, scene: Scene) -> [Text] {
@@ -150,23 +174,34 @@ pub fn places_of(scene: Scene) -> List<Passage> {
 }
 
 // Finds a passage in the new draft of its scene. Part of it won't do, or the tear in "rips the
-// coat" would stay on in "folds the coat".
-fn find_again(passage: Passage, before: Scene, after: Scene) -> Passage? {
-  claim if result is some(now) {
-    now.scene == after.index and is_on_its_words(passage, now, before, after)
-  }
+// coat" would stay on in "folds the coat", unless the scene has only been split.
+fn find_again(passage: Passage, before: Scene, after: [Scene], origins: [Size?]) -> Passage? {
+  claim if result is some(now) { is_on_its_words(passage, now, before, after, origins) }
 
-  (old_places, new_places) = (places_of(before), places_of(after))
-  kept = compare_words(before, after).filter_map(step => {
-    if step is :same(from, to) and old_places[from].overlaps(passage) {
-      new_places[to]
-    } else {
-      none
-    }
+  pieces = pieces_of(passage.scene, origins, after)
+  is_split = is_only_split(before, pieces)
+  kept = if is_split { count_off_words(before, pieces) } else { pair_words(before, pieces) }
+  found = try first_stretch(kept.filter(it => it.0.overlaps(passage)).map(it => it.1))
+  scene = after[found.scene]
+  (was, now) = (try keys_at(passage, before), try keys_at(found, scene))
+  is_cut_short =
+    is_split and was.starts_with(now) and found.end == scene.paragraphs[found.paragraph].words.size
+  if has_all_of(was, now) or is_cut_short { found } else { none }
+}
+
+// Each word's old place and its new one, in a scene that has only had headings put into it.
+fn count_off_words(before: Scene, pieces: [Scene]) -> List<(Passage, Passage)> {
+  new_places = places_of(pieces[0]) + pieces[1..].flat_map(places_of).filter(it => it.paragraph > 0)
+  old_places = places_of(before)
+  List.filled_by(old_places.size, at => (old_places[at], new_places[at]))
+}
+
+// The same for a scene that may have been rewritten, of which only some words are left.
+fn pair_words(before: Scene, pieces: [Scene]) -> List<(Passage, Passage)> {
+  (old_places, new_places) = (places_of(before), pieces.flat_map(places_of))
+  compare_words(sentences_of(before), pieces.flat_map(sentences_of)).filter_map(step => {
+    if step is :same(from, to) { (old_places[from], new_places[to]) } else { none }
   })
-
-  found = try first_stretch(kept)
-  if has_all_of(try keys_at(passage, before), try keys_at(found, after)) { found } else { none }
 }
 
 // It's none if the scene has no such words, which only a damaged copy could ask for.
@@ -196,8 +231,10 @@ fn has_all_of(was: [Text], now: [Text]) -> Bool {
 // Compares two drafts of a scene. The sentences that haven't changed cut both into stretches, and a
 // word is only paired within its own. A sentence that has moved is in no stretch that the other
 // draft has. So a mark can't stray to another sentence that's like its own.
-fn compare_words(before: Scene, after: Scene) -> List<diff.ItemChange> {
-  (old_sentences, new_sentences) = (sentences_of(before), sentences_of(after))
+fn compare_words(
+  old_sentences: [List<Text>],
+  new_sentences: [List<Text>],
+) -> List<diff.ItemChange> {
   steps = diff.items(old_sentences, new_sentences)
   gone = steps.filter_map(step => if step is :removed(from) { old_sentences[from] } else { none })
   moved = steps

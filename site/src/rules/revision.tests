@@ -107,7 +107,29 @@ test "after any rewriting, each mark is on all its words or is reported" (
   }
 
   expect revision.lost == lost
-  for index, now in marked_words(revision.breakdown) { expect is_stretched(kept[index], now) }
+  for index, now in marked_words(revision.breakdown) {
+    expect is_stretched(kept[index], now)
+      or is_cut_short_in_a_split(kept[index], now, earlier.script, draft.script())
+  }
+}
+
+// The second phrase is the start of the first, whose scene is now several with just the same words.
+fn is_cut_short_in_a_split(was: Str, now: Str, before: Script, after: Script) -> Bool {
+  old_words = words.split(was).0.map(word => word.key)
+  new_words = words.split(now).0.map(word => word.key)
+  body = bodies_of(before).first_where(it => it.has(old_words[0])) else panic("it was in a scene")
+  new_bodies = bodies_of(after)
+  for start in 0..new_bodies.size {
+    for end in start + 2..=new_bodies.size {
+      if new_bodies[start..end].flatten() == body { return old_words.starts_with(new_words) }
+    }
+  }
+
+  false
+}
+
+fn bodies_of(script: Script) -> List<List<Text>> {
+  read_scenes(script).map(scene => keys_of(scene.paragraphs[1..]))
 }
 
 // The second phrase is the first, perhaps with more words inside it.
@@ -130,7 +152,7 @@ test "no mark is lost by writing more words, or by cutting others from its scene
   was = marked_words(earlier)[0]
   for at in cuts { draft.apply(:cut(at, 1)) }
   for at in writes { draft.apply(:write(at, :space)) }
-  left = keys_of(read_scenes(draft.script())[0])
+  left = keys_of(read_scenes(draft.script())[0].paragraphs)
   is_whole = words.split(was).0.all(word => left.has(word.key))
   expect revise(earlier, draft.script()).lost.is_empty() == is_whole
 }

@@ -4,6 +4,7 @@ import ./breakdown { Breakdown }
 import ./condition { Passage }
 import ./items { Catalog }
 import ./mentions { Mention, find_mentions }
+import ./pairing { is_only_split, pieces_of }
 import ./revision { places_of, sentences_of }
 import ./scenes { Scene, read_scenes }
 
@@ -38,8 +39,12 @@ pub fn outdated_unticks(
     for to, origin in origins {
       from = origin else continue
       if not item.left_out_of.has(from) { continue }
+
+      // A heading that cuts a sentence in two makes no new one, apart from itself.
+      is_split = is_only_split(before[from], pieces_of(from, origins, after))
+      mentions = new_mentions[to].filter(it => not is_split or it.passage.paragraph == 0)
       known = sentences_naming(id, old_mentions[from], before)
-      if sentences_naming(id, new_mentions[to], after).any(it => not known.has(it)) {
+      if sentences_naming(id, mentions, after).any(it => not known.has(it)) {
         outdated.push((id, to))
       }
     }

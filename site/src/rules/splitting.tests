@@ -86,3 +86,24 @@ test "wherever headings are put in, each mark stays on its words, as far as thei
   expect revision.lost == []
   expect revision.breakdown.catalog.items[1].changes.map(it => some(it.passage)) == expected
 }
+
+test "a heading that's put in lifts the untick of an item that it names, in its own half" {
+  var earlier = Breakdown(Script.read("INT. HUT\nAna misses her car.\nShe drives."))
+  earlier.catalog.items[1] = Item {
+    label: "Car",
+    category: :prop,
+    names: ["car"],
+    left_out_of: [0],
+  }
+
+  revision = revise(earlier, Script.read("INT. HUT\nAna misses her car.\nINT. CAR\nShe drives."))
+  expect revision.lifted == ["Car in scene 2"]
+  expect revision.breakdown.catalog.items[1].left_out_of == [0]
+}
+
+test "cutting the lines that the next scene repeats splits nothing" {
+  var earlier = Breakdown(Script.read("INT. HUT\nAna waits.\nRain.\nEXT. LAKE\nRain."))
+  earlier.filming = [1, 0]
+  draft = Script.read("INT. HUT\nAna waits.\nEXT. LAKE\nRain.")
+  expect revise(earlier, draft).breakdown.filming == [1, 0]
+}
