@@ -1,16 +1,25 @@
 // Tells which of the old draft's scenes each one in a new draft comes from.
 import ./alignment { Fit, line_up }
+import ./revision { sentences_of }
 import ./scenes { Paragraph, Scene }
 
 // Two scenes may be the same one if they share a heading, or this percentage of their words.
 const least_likeness = 50
 
-// Returns each new scene's index in the old draft, pairing off the most alike first. Scenes that
-// read the same are told apart by where they stand among the others. The pieces of a scene that's
-// been split stand in a row, and all come from it.
+// Returns each new scene's index in the old draft. The pieces of a scene that's been split stand in
+// a row, and all come from it.
 pub fn find_origins(before: [Scene], after: [Scene]) -> List<Size?> {
   claim result.size == after.size
 
+  var origins = pair_alike(before, after)
+  for to in 1..after.size { join_if_a_piece(to, to - 1, edit origins, before, after) }
+  for to in reverse 1..after.size { join_if_a_piece(to - 1, to, edit origins, before, after) }
+  origins
+}
+
+// Pairs off the most alike first. Scenes that read the same are told apart by where they stand
+// among the others.
+fn pair_alike(before: [Scene], after: [Scene]) -> List<Size?> {
   fits = compare_scenes(before, after)
   in_line = Set.of(line_up(fits))
   var pairs = List<(Int, Bool, Size, Size, Size)>()
@@ -31,6 +40,30 @@ pub fn find_origins(before: [Scene], after: [Scene]) -> List<Size?> {
   }
 
   origins
+}
+
+// A new scene that's left over is a rewritten piece of its neighbor, if it has a sentence which
+// that has lost.
+fn join_if_a_piece(
+  to: Size,
+  neighbor: Size,
+  edit origins: [Size?],
+  before: [Scene],
+  after: [Scene],
+) {
+  if origins[to] is not none { return }
+  from = origins[neighbor] else return
+  kept = pieces_of(from, origins, after).flat_map(prose_of)
+  lost = prose_of(before[from]).filter(sentence => not kept.has(sentence))
+  if prose_of(after[to]).any(sentence => lost.has(sentence)) { origins[to] = from }
+}
+
+// The sentences of action and speech. Any scene might have the same speaker, or the same CUT TO.
+fn prose_of(scene: Scene) -> List<List<Text>> {
+  sentences_of(Scene {
+    ..scene,
+    paragraphs: scene.paragraphs.filter(it => it.style is :action | :speech),
+  })
 }
 
 // The indexes of the new scenes that come from an old one.

@@ -2,7 +2,7 @@
 import random
 import ./breakdown { Breakdown }
 import ./condition { Change, Passage }
-import ./drafts { Place }
+import ./drafts { Length, Place }
 import ./items { Item }
 import ./revision { first_stretch, places_of, revise }
 import ./scenes { read_scenes }
@@ -106,4 +106,60 @@ test "cutting the lines that the next scene repeats splits nothing" {
   earlier.filming = [1, 0]
   draft = Script.read("INT. HUT\nAna waits.\nEXT. LAKE\nRain.")
   expect revise(earlier, draft).breakdown.filming == [1, 0]
+}
+
+// Each piece keeps one sentence, and gets some more. Any of them may be the most like the old
+// scene.
+test "pieces that are rewritten still have their scene's work, if each keeps a sentence" (
+  lengths: [(Length, Length); 3],
+) {
+  var before = "INT. HUT\n", after = ""
+  for at, (kept, more) in lengths {
+    sentence = "Rip{List.filled_by(3 * kept, word => " w{at}x{word}").join("")}.\n"
+    before += "{sentence}Old w{at}.\n"
+    after += "INT. {["HUT", "BARN", "LOFT"][at]}\n{"New w{at}. ".repeat(more)}{sentence}"
+  }
+
+  var earlier = Breakdown {
+    ..Breakdown(Script.read("EXT. LAKE\n{before}")),
+    story: [1, 0],
+    filming: [1, 0],
+  }
+
+  changes =
+    rips_in(earlier.script).map(passage => Change { passage, kind: :torn, is_permanent: true })
+  earlier.catalog.items[1] = Item {
+    label: "Coat",
+    category: :prop,
+    names: [],
+    added_to: [1],
+    changes,
+  }
+
+  revised = revise(earlier, Script.read("EXT. LAKE\n{after}")).breakdown
+  expect revised.story == [1, 2, 3, 0] and revised.filming == [1, 2, 3, 0]
+  expect revised.catalog.items[1].added_to == [1, 2, 3]
+  expect revised.catalog.items[1].changes.map(it => it.passage) == rips_in(revised.script)
+}
+
+fn rips_in(script: Script) -> List<Passage> {
+  scenes = read_scenes(script)
+  places_below_headings(script)
+    .filter(it => scenes[it.scene].paragraphs[it.paragraph].words[it.start].key == "rip")
+}
+
+// The filming order, from [1, 0], once a hut scene has been given this draft.
+fn filming_after(hut: Str) -> List<Size> {
+  old_hut = "INT. HUT\nAna waits by the cold stove. Rain falls.\n\nBEN\nHello.\n\nCUT TO:"
+  earlier = Breakdown { ..Breakdown(Script.read("EXT. LAKE\n{old_hut}")), filming: [1, 0] }
+  revise(earlier, Script.read("EXT. LAKE\n{hut}")).breakdown.filming
+}
+
+test filming_after {
+  "INT. HUT\nAna waits.\nINT. BARN\nBEN\nHello."                   => [1, 2, 0]
+  "INT. BARN\nRain falls.\nINT. HUT\nAna waits."                   => [1, 2, 0]
+  "INT. HUT\nAna waits.\nINT. BARN\nBEN\nGoodbye.\n\nCUT TO:"      => [1, 0, 2]
+  "INT. HUT\nRain falls.\nINT. BARN\nRain falls."                  => [1, 0, 2]
+  "INT. HUT\nAna waits.\nINT. BARN\nHard rain falls."              => [1, 0, 2]
+  "INT. HUT\nAna waits.\nINT. LOFT\nDust.\nINT. BARN\nRain falls." => [1, 0, 2, 3]
 }
