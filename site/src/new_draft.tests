@@ -1,5 +1,5 @@
 // What the sheets say once a marked-up screenplay has been rewritten.
-import test_tabs { css }
+import test_tabs { BrowserTab, css }
 import ./steps { highlight, mark_change, move_up, open_with, rewrite, show, toggle_needed }
 
 with test_tabs
@@ -57,4 +57,41 @@ test "both halves of a scene that's split keep its tick, and the tear and its sp
   expect tab.texts(css("#sheet-1 .need p")) == ["Hat"]
   expect tab.texts(css("#sheet-2 .need p")) == ["Hat", "Coat intact → torn Original"]
   expect tab.texts(css("#sheet-3 .need p")) == ["Coat torn Original"]
+}
+
+const hall = "2 INT. HALL - DAY\n\nThe vase shatters."
+
+// The vase is broken in the hall, and the film is shot backward.
+fn open_broken_vase() -> BrowserTab {
+  tab = open_with(
+    "1 INT. HUT - DAY\n\nAna waits.\n\n{hall}\n\n3 EXT. YARD - DAY\n\nBen sweeps up the vase."
+  )
+  highlight(tab, 2, "vase", "Prop")
+  mark_change(tab, 2, "shatters")
+  show(tab, "Filming")
+  move_up(tab, "main", "EXT. YARD - DAY", 2)
+  move_up(tab, "main", "INT. HALL - DAY", 1)
+  tab
+}
+
+test "a numbered scene that's relocated and lengthened keeps its mark and its place" {
+  tab = open_broken_vase()
+  rewrite(
+    tab,
+    hall,
+    "2 INT. KITCHEN - NIGHT\n\nThe vase shatters. Ben stares at it for a long while, and then goes out.",
+  )
+  expect tab.texts(css(".toast")) == []
+  expect tab.texts(css(".strip-number")) == ["3", "2", "1"]
+  show(tab, "Sheets")
+  expect tab.texts(css("#sheet-1 .need p")) == ["Vase intact → broken Spare 1"]
+  expect tab.texts(css("#sheet-2 .need p")) == ["Vase broken Original"]
+}
+
+test "a numbered scene that's replaced keeps its place, and its mark is reported" {
+  tab = open_broken_vase()
+  rewrite(tab, hall, "2 EXT. ROOF - NIGHT\n\nRain falls.")
+  expect tab.texts(css(".strip-number")) == ["3", "2", "1"]
+  expect tab.has_text(css(".toast"), "These marks went with their words: Vase broken in scene 2.")
+  expect tab.is_visible("No spares needed")
 }
