@@ -450,3 +450,49 @@ test "however sentences come, go and move, an untick is lifted just if a new one
   expect sheets[1].map(need => need.item.label) == lifted and sheets[2].is_empty()
   expect revision.lifted == lifted.map(label => "{label} in scene 2")
 }
+
+// With only three, a number is often given twice, or is one that the page would make up.
+table Numbering | written: Str {
+  unnumbered    | ""
+  one           | "1"
+  two           | "2"
+  late          | "1A"
+}
+
+// The number that's a scene's own. One that's given twice is only the first scene's.
+fn own_number(numbers: [Numbering], at: Size) -> Numbering? {
+  if numbers[at] == :unnumbered or numbers[..at].has(numbers[at]) { none } else { numbers[at] }
+}
+
+test "however scenes are numbered, words pair them first, and then only their own numbers" (
+  scenes: [(Numbering, Numbering, Bool); 4],
+) {
+  (old_numbers, new_numbers) = (scenes.map(it => it.0), scenes.map(it => it.1))
+  is_replaced = scenes.map(it => it.2)
+  var before = "", after = ""
+  for at in 0..scenes.size {
+    before += "{old_numbers[at].written} INT. R{at}\nw{at}\n"
+    scene = if is_replaced[at] { "EXT. N{at}\nn{at}" } else { "INT. R{at}\nw{at}" }
+    after += "{new_numbers[at].written} {scene}\n"
+  }
+
+  // Each old scene has a hat of its own, which shows where it goes.
+  var earlier = Breakdown(Script.read(before))
+  for from in 0..scenes.size {
+    earlier.catalog.items[from] = Item {
+      label: "Hat",
+      category: :prop,
+      names: [],
+      added_to: [from],
+    }
+  }
+
+  revised = revise(earlier, Script.read(after)).breakdown
+  for from in 0..scenes.size {
+    number = own_number(old_numbers, from)
+    expect revised.catalog.items[from].added_to == as_written(revised.script).filter(to => {
+      if not is_replaced[from] { return to == from }
+      is_replaced[to] and number is not none and own_number(new_numbers, to) == number
+    })
+  }
+}
