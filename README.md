@@ -15,7 +15,6 @@ Each of these can give a wrong sheet with no warning, and the brief doesn't sett
 
 1. **Should a prop be able to share its name with a character?** Once ROSE is in the cast, "rose" can't be a prop, so the flower has to be highlighted by a longer name, such as "red rose". And a prop GUY that's joined to one of the cast then needs a capital, so it drops out of a scene that says "the guy". The alternative is to let you say which names need their capital.
 3. **Should more lines be headings?** `1) INT. HUT`, `12a INT. HUT`, `SCENE 1 - INT. HUT`, `INT—HUT` and `EST. HUT` aren't, so each becomes part of the scene before. Reading them takes a new saved version.
-4. **Should scene numbers pair the scenes of two drafts?** Only words do, so two short scenes that swap headings can swap their ticks and places too. Numbers would settle that in a locked script, but mislead in one that's renumbered.
 
 ## Using it
 
@@ -55,9 +54,10 @@ These are simple rules, and won't guess every screenplay right. Where one is wro
 
 ## What a new draft keeps
 
-- **A scene is the same one** if it has the same heading, or half of their words are in both. The most alike are paired first, and those that read the same are told apart by where they stand. Scene numbers play no part. Ticks follow their scenes.
+- **A scene is the same one** if it has the same heading, or half of their words are in both. The most alike are paired first, and those that read the same are told apart by where they stand. Ticks follow their scenes.
+- **An old scene and a new one that are both left over** are the same if the screenplay itself gives them the same number. A number that the page made up doesn't count, and nor does the second use of one. Words come first, so two short scenes that swap headings can swap their ticks and places too, even if they're numbered.
 - **Putting a heading into a scene splits it,** and loses no mark or tick. Each half has the scene's ticks and unticks, and the second directly follows the first in both orders. A mark whose words are now in two paragraphs keeps those in the first. An untick is lifted only in a half whose new heading names the item. Several headings can go in at once.
-- **Where the halves are also rewritten,** a new scene that's left over is a half of the scene right before or after it, if it has a whole sentence of action or speech that the other has lost. So a half with every sentence changed counts as a new scene, with no ticks and with its marks reported lost. And a half that takes the heading of a scene that's been cut or rewritten may be paired with that scene instead. To be sure, put the heading in first, and rewrite in the next draft.
+- **Where the halves are also rewritten,** a new scene that's still left over is a half of the scene right before or after it, if it has a whole sentence of action or speech that the other has lost. So a half with every sentence changed counts as a new scene, with no ticks and with its marks reported lost. And a half that takes the heading of a scene that's been cut or rewritten may be paired with that scene instead. To be sure, put the heading in first, and rewrite in the next draft.
 - **A mark stays** if all its words are still in its scene, in order and in one paragraph. New words may come between them. Otherwise it's taken off, and the page names it. That can also happen when its sentence is moved.
 - **In its scene, a mark doesn't stray from or to a sentence that still reads as it did.**
 - **A mark whose sentence has changed is named, for you to check.** It stays if its own words do, so a tear that's marked on "coat" outlasts a change from "rips the coat" to "folds the coat". These are named by the new draft's scene numbers, and lost marks by the old one's.

@@ -12,6 +12,7 @@ pub fn find_origins(before: [Scene], after: [Scene]) -> List<Size?> {
   claim result.size == after.size
 
   var origins = pair_alike(before, after)
+  pair_by_number(edit origins, before, after)
   for to in 1..after.size { join_if_a_piece(to, to - 1, edit origins, before, after) }
   for to in reverse 1..after.size { join_if_a_piece(to - 1, to, edit origins, before, after) }
   origins
@@ -40,6 +41,33 @@ fn pair_alike(before: [Scene], after: [Scene]) -> List<Size?> {
   }
 
   origins
+}
+
+// An old scene and a new one that are both left over are the same, if they have the same number.
+fn pair_by_number(edit origins: [Size?], before: [Scene], after: [Scene]) {
+  require origins.size == after.size
+
+  // A number never undoes a pair, and never makes one if the page made it up.
+  claim every to, origin in origins {
+    origin == (old origins)[to]
+      or ((old origins)[to] is none
+        and origin is some(from)
+        and not (old origins).has(from)
+        and from < before.size
+        and before[from].heading.number is not none
+        and before[from].heading.number == after[to].heading.number)
+  }
+
+  for to, now in after {
+    number = own_number(now) else continue
+    from = before.find_where(was => own_number(was) == number) else continue
+    if origins[to] is none and not origins.has(from) { origins[to] = from }
+  }
+}
+
+// The number that the screenplay gives a scene, unless an earlier scene has taken it.
+fn own_number(scene: Scene) -> Text? {
+  if scene.heading.number == scene.number { scene.number } else { none }
 }
 
 // A new scene that's left over is a rewritten piece of its neighbor, if it has a sentence which
