@@ -45,3 +45,28 @@ test "a copy that version 1 saved opens with its mark on the same word" {
   show(tab, "Sheets")
   expect tab.texts(css(".need p")) == ["Cake intact → destroyed"]
 }
+
+const missed_river: Str = embed "saved_in_version_2/river.json"
+
+test "work that version 2 saved gains the scene that it missed, from a file or the browser" {
+  tab = open_tab("/")
+  if each("file", "browser") == "file" {
+    tab.add_file("river.json", "application/json", missed_river.bytes)
+    tab.click("Screenplay menu")
+    tab.click("Open a saved copy…")
+    tab.drop_files(css(".drop-zone"), ["river.json"])
+  } else {
+    tab.store(:unsent, "breakdown", missed_river)
+    tab.reload()
+  }
+
+  expect tab.texts(css(".scene-number")) == ["A2", "2", "2A"]
+  expect tab.texts(css(".marked")) == ["bleeds", "soaks", "dries"]
+  expect tab.texts(css(".note")) == ["Shirt bloodied", "Shirt soaked", "Shirt dry and clean"]
+  show(tab, "Filming")
+  expect tab.texts(css(".strip")) == [
+    "2A INT. BARN - NIGHT Shirt soaked, bloodied → intact",
+    "A2 INT. HUT - DAY Shirt intact → bloodied",
+    "2 EXT. RIVER - DAY Shirt bloodied → soaked, bloodied",
+  ]
+}

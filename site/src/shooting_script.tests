@@ -1,6 +1,8 @@
 // What the page makes of the things that a numbered shooting script has.
 import test_tabs { BrowserTab, css, open_tab }
-import ./steps { highlight, mark_change, move_up, open_with, paste_screenplay, show, thaw }
+import ./steps {
+  highlight, mark_change, move_up, open_item, open_with, paste_screenplay, show, thaw,
+}
 
 with test_tabs
 
@@ -94,4 +96,23 @@ test "a character's entrance is action, and opens the sheet" {
   expect tab.texts(css(".speech > p")) == ["Oh."]
   show(tab, "Sheets")
   expect tab.texts(css(".opening")) == [entrance]
+}
+
+test "each common form of heading starts a scene, and a line that only looks like one doesn't" {
+  lines = [
+    "SCENE 1 - INT. HUT - DAY", "Ana waits.", "SCENE 2: EXT. LAKE - DAY", "Ice.",
+    "3) INT. HALL - DAY", "A vase.", "3a FLASHBACK - INT. STAIRS - DAY *", "Steps.",
+    "INT—CELLAR - NIGHT", "Dark.", "EST. TOWN - DAY", "A sign reads:", "EST. 1920",
+    "SCENE 4 is her favorite.",
+  ]
+  tab = open_with(lines.join("\n\n"))
+  expect tab.texts(css(".scene-number")) == ["1", "2", "3", "3A", "3B", "3C"]
+  add_item(tab, "vase", "Prop")
+  open_item(tab, "Vase")
+  expect tab.texts(css(".journey label > span"))
+    == ["HUT", "LAKE", "HALL", "STAIRS", "CELLAR", "TOWN"]
+  tab.click("Close")
+  show(tab, "Filming")
+  expect tab.texts(css(".strip.interior.night .strip-number")) == ["3B"]
+  expect tab.texts(css(".strip.exterior:not(.night) .strip-number")) == ["2", "3C"]
 }
