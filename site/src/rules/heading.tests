@@ -88,3 +88,57 @@ test "with any dashes, a heading is dark by its hour, and its location is its fi
     expect heading.is_night == dark.has(hour) and heading.location == "HOTEL"
   }
 }
+
+test "any number, lead-in, setting and star go together, and each gives its own part of the heading" {
+  (numbered, number): (Str, Text?) = each(
+    ("%", none),
+    ("3 %", "3"),
+    ("3) %", "3"),
+    ("3) %  3)", "3"),
+    ("3a %", "3A"),
+    ("3a. %", "3A"),
+    ("3a % 3a", "3A"),
+    ("3a % 3A", "3A"),
+    ("a3) %", "A3"),
+    ("SCENE 3 - %", "3"),
+    ("SCENE  3: %", "3"),
+    ("Scene 12b—%", "12B"),
+  )
+  openings: List<(Text, Setting)> = [
+    ("INT. ", :interior), ("INT—", :interior), ("EXT–", :exterior), ("EXT— ", :exterior),
+    ("INT./EXT—", :both), ("EST. ", :exterior), ("EST.", :exterior),
+  ]
+  for (opening, setting) in openings {
+    rest = "{opening}ÉCOLE - NIGHT"
+    for (lead_in, star) in [("", ""), ("", " *"), ("FLASHBACK - ", ""), ("DREAM: ", "\t*")] {
+      heading = Heading { number, text: lead_in + rest, setting, location: "ÉCOLE", is_night: true }
+      expect Heading.read(numbered.replace("%", lead_in + rest) + star) == heading
+      expect Heading.read(lead_in + numbered.replace("%", rest) + star) == heading
+    }
+  }
+}
+
+test "no number or lead-in makes a heading of a line that only looks like one" {
+  line = each(
+    "EST. 1920",
+    "EST.",
+    "EST TOWN",
+    "Est. town",
+    "EST. by her father",
+    "ESTATE - DAY",
+    "INT-HUT",
+    "INT—",
+    "int—hut",
+    "EXT—what?",
+    "int/ext—car",
+    "INTO—THE WOODS",
+    "is her favorite.",
+    "",
+  )
+  for before in ["", "3) ", "3a ", "SCENE 3 - ", "SCENE 3: ", "FLASHBACK - "] {
+    expect Heading.read(before + line) is none
+  }
+}
+
+expect Heading.read("SCENE ONE - INT. HALL") is none and Heading.read("A) INT. HALL") is none
+expect heading_of("SCENE 3 - INT. ROOM 3").text == "INT. ROOM 3"
