@@ -2,7 +2,7 @@
 import json { Json }
 import ./items { Catalog }
 import ./script { Script }
-import ./version_1 { BreakdownV1 }
+import ./version_2 { BreakdownV2 }
 
 // `story` and `filming` each have every scene's index once. They differ from the script's order by
 // its flashbacks, and by the schedule.
@@ -15,8 +15,8 @@ pub data Breakdown { script: Script, catalog: Catalog, story: List<Size>, filmin
 
 pub Breakdown is Json {
   is_saved = true
-  version = 2
-  fn upgrade(take old: BreakdownV1) -> Breakdown { old.upgraded() }
+  version = 3
+  fn upgrade(take old: BreakdownV2) -> Breakdown { old.upgraded() }
 }
 
 pub fn Breakdown.new(script: Script) -> Breakdown {

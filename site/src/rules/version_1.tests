@@ -1,5 +1,8 @@
 import random
+import ./condition { Change, Passage }
 import ./report { Report }
+import ./scenes { read_scenes }
+import ./words
 
 // Each % becomes a word that's nowhere else in the screenplay.
 table Line        | text: Str                        | began_scene: Bool {
