@@ -9,13 +9,6 @@ It runs in the browser with no server, and keeps your work there. It's written i
     stet prove          # proves the claims
     stet release        # writes the site to site/dist
 
-## Questions for the owner
-
-Each of these can give a wrong sheet with no warning, and the brief doesn't settle it.
-
-1. **Should a prop be able to share its name with a character?** Once ROSE is in the cast, "rose" can't be a prop, so the flower has to be highlighted by a longer name, such as "red rose". And a prop GUY that's joined to one of the cast then needs a capital, so it drops out of a scene that says "the guy". The alternative is to let you say which names need their capital.
-3. **Should more lines be headings?** `1) INT. HUT`, `12a INT. HUT`, `SCENE 1 - INT. HUT`, `INT—HUT` and `EST. HUT` aren't, so each becomes part of the scene before. Reading them takes a new saved version.
-
 ## Using it
 
 The page opens on a marked-up sample. Choose **Paste your screenplay** to start your own.
@@ -39,12 +32,14 @@ To pick a word by keyboard, press Enter on a scene's number or on a highlight, a
 - **Marking again corrects a mark.** A new one replaces that item's marks of the same kind that share a word with it, even two of them, and even permanent ones.
 - **Any mention puts an item on the sheet,** even in dialogue, until you untick that scene. It's safer to bring too much. An item that's needed after it's destroyed is listed as destroyed, with a note.
 - **Names match whole words,** so a plural is another name. A name inside a longer one doesn't count. A hyphen counts as a space, even at the end of a line. Case doesn't matter, except that a character called Will or Rose needs a capital.
+- **A prop can't share a character's name,** and one of the cast such as GUY needs a capital, so "the guy" doesn't call him. The way round both is a longer name: highlight "red rose" as the prop beside ROSE, and add "the guy" as another name for GUY.
 
 ## How a screenplay is read
 
 These are simple rules, and won't guess every screenplay right. Where one is wrong, use **Revise the text**.
 
-- **A heading** starts with INT., EXT. or the like, and may have a scene number. A period in front makes a heading of any other line, as in `.A DREAM`.
+- **A heading** starts with INT., EXT., INT./EXT., I/E or the like. If it's all in capitals, it may also be written `INT HUT`, `INTERIOR HUT`, `INT—HUT` or `EXT—HUT`, with an en or em dash, or `EST. TOWN`, which is an exterior. EST. needs a letter after it, so `EST. 1920` is no heading. A period in front makes a heading of any other line, as in `.A DREAM`.
+- **Its number** may be written `3 INT. HALL`, `3. INT. HALL`, `3) INT. HALL`, `SCENE 3 - INT. HALL`, `SCENE 3: INT. HALL`, `3 INT. HALL 3` or `INT. HALL #3#`. In front of a heading, `3a` is the same number as `3A`. Any of these goes with a lead-in such as FLASHBACK, and with a margin star.
 - **FLASHBACK, FLASH FORWARD, DREAM or DREAM SEQUENCE,** and then a dash or a colon, may come before a heading. It keeps those words, and takes its location and strip color from the rest. Other wordings, such as `FLASHBACK TO:`, `FLASH-FORWARD` or `MONTAGE`, start no scene. Only flashbacks are pointed out as scenes to place, each until it's before the scene that it goes back from.
 - **A star that ends a line,** after a space or a tab or on its own, is a margin mark, and never changes a sheet. The line is read as if it weren't there, so a lone star is a blank line, and so is `* * *`. Other stars stay, even a margin's if it touches the last word, and **Revise the text** shows them all.
 - **A scene keeps the number that the screenplay gives it.** If a number is given twice, the later scene counts as unnumbered. An unnumbered scene takes the digits of the last numbered scene before it, and the first letter that makes a number no other scene has: 2A, or else 2B, with 2AA after 2Z. Before the first numbered scene, the letter goes in front: A1, B1. A screenplay with no numbers counts 1, 2, 3. The letters are worked out again for each draft, so to keep one, write it into the heading.
@@ -67,16 +62,17 @@ These are simple rules, and won't guess every screenplay right. Where one is wro
 - **The story order** follows the new draft, except for the scenes that you've placed. Those are taken to be the fewest that explain the old order.
 - **A new scene happens between those that it's written between,** or if the story parts those, in the present. Unless a heading says FLASHBACK, two scenes moved back past one count as that one moved forward, so check the order if you add a scene just there.
 
-## Breakdowns saved in version 1
+## Breakdowns saved in version 1 or 2
 
-One still opens, from the browser or a file, with its orders and with each marked change on its words. Its text is read again by the rules above.
+One still opens, from the browser or a file, with its orders and ticks, and with each marked change on its words. Its text is read again by the rules above.
 
-- **A flashback or dream that had been missed** becomes a scene. In both orders it follows the scene that it was part of, and it's ticked as that was. One that was above the first heading goes first.
+- **A heading that had been missed,** such as a flashback or `SCENE 2 - EXT. RIVER`, becomes a scene. In both orders it follows the scene that it was part of, and it's ticked as that was. One that was above the first heading goes first.
 - **A mark** whose words are now in two paragraphs keeps those in the first. One that was on a scene's number moves to a word of its heading.
-- **Items stay,** so delete a "NADIA & WILL" yourself, and the two will be offered. A name that was highlighted across a star is also found without it.
-- **A line such as `EXT *`,** which only its star made a heading, gains a period so that it stays one.
+- **"Dry and clean" stays as it is,** even on "dries". To keep the blood, unmark it and mark "dried off".
+- **Items stay,** so delete a "NADIA & WILL" yourself, and the two will be offered. A name that version 1 highlighted across a star is also found without it.
+- **A line such as `EXT *`,** which only its star made a heading in version 1, gains a period so that it stays one.
 
-A saved mark counts scenes, paragraphs and words. So changing how those are found takes a new version of `Breakdown`, with an upgrade like that in version_1.stet.
+A saved mark counts scenes, paragraphs and words. So changing how those are found takes a new version of `Breakdown`, with an upgrade like that in version_2.stet.
 
 ## The rules that it keeps
 
@@ -99,7 +95,7 @@ The rules are in site/src/rules, which has no state or views. These are **proved
 | Both orders have every scene of a new draft once. | Where each scene goes is tested. | revision |
 | Splitting loses, repeats and moves no line, and starts a scene at every heading and nowhere else. | Cutting the text into lines, and telling which are headings, is tested. | script |
 | No two scenes share a number, and the first scene to be given a number keeps it. | Reading a number, and choosing an unnumbered scene's letter, are tested. | scenes |
-| Upgrading a breakdown from version 1 never panics, and leaves every scene in each order once. | That it's accepted, and keeps its orders and its marks' words, is tested. | version_1 |
+| Upgrading a breakdown from version 1 or 2 never panics, and leaves every scene in each order once. | That it's accepted, and keeps its orders, its ticks and its marks' words, is tested. | version_1, version_2 |
 
 That each order has every scene exactly once, and that each mark is in a scene, is also **checked on every change,** and when a saved breakdown is opened.
 
@@ -109,7 +105,7 @@ The rest is **only tested.** Besides what the table names, that's leaving out ma
 - drafts.tests rewrites generated screenplays, for revision.tests to follow each mark through.
 - splitting.tests puts headings in anywhere, and follows each mark, tick and order.
 - mentions.tests compares the names that are found with a plain search.
-- breakdown.tests and version_1.tests pin how each saved version counts words or paragraphs.
+- breakdown.tests and version_1.tests pin how the saved versions count words or paragraphs.
 
 ## Stet's parts
 

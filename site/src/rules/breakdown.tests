@@ -2,7 +2,7 @@ import ./scenes { read_scenes }
 
 // A saved mark counts scenes, paragraphs and words. If this test fails, the marks that people have
 // saved would move, so Breakdown needs a new version before the answer here may change.
-test "version 2 counts a screenplay's words as it always has" {
+test "version 3 counts a screenplay's words as it always has" {
   text = """
     FADE IN:
     4 INT. O'NEILL'S BAR - DAY 4 *
@@ -21,6 +21,9 @@ test "version 2 counts a screenplay's words as it always has" {
     McCOY
     Hello.
     .A DREAM #6#
+    SCENE 7 - INT—HUT
+    EST. 1920
+    7a) EST. TOWN
     """
   counted = read_scenes(Script.read(text)).map(scene => {
     scene.paragraphs.map(paragraph => paragraph.words.map(word => word.text).join("|"))
@@ -39,5 +42,7 @@ test "version 2 counts a screenplay's words as it always has" {
     ],
     ["FLASHBACK|EXT|PIER", "McCOY|Hello"],
     ["A|DREAM"],
+    ["INT|HUT", "EST|1920"],
+    ["EST|TOWN"],
   ]
 }

@@ -35,10 +35,15 @@ pub fn Heading.read(line: Str) -> Heading? {
 
 // Cuts a lead-in such as "FLASHBACK - " from what follows it.
 fn cut_lead_in(line: Str) -> (Text, Str)? {
+  (name, gap, rest) = cut_label(line)
+  if lead_ins.has(name.trim().upper_ascii()) { (name.upper_ascii() + gap, rest) } else { none }
+}
+
+// Returns what's before the first dash or colon, the gap that starts there, and the rest.
+fn cut_label(line: Str) -> (Str, Str, Str) {
   (name, after) = unicode.split_prefix_where(line, c => not is_dash_or_colon(c))
-  if not lead_ins.has(name.trim().upper_ascii()) { return none }
   (gap, rest) = unicode.split_prefix_where(after, c => is_dash_or_colon(c) or c == ' ')
-  (name.upper_ascii() + gap, rest)
+  (name, gap, rest)
 }
 
 fn is_dash_or_colon(c: Char) -> Bool { c is '-' | '–' | '—' | ':' }
@@ -46,7 +51,7 @@ fn is_dash_or_colon(c: Char) -> Bool { c is '-' | '–' | '—' | ':' }
 fn read_ordinary(number: Text?, written: Str) -> Heading? {
   forced = strip_forcing_period(written)
   text = unicode.upper(forced else written)
-  (setting, place) = cut_setting(text)
+  (setting, place) = cut_capital_setting(written) else cut_setting(text)
   if forced is none and (setting == :unstated or reads_as_prose(written)) { return none }
 
   location_end = dashes.filter_map(dash => place.find_bytes(dash)).min() else place.size
@@ -57,7 +62,8 @@ fn read_ordinary(number: Text?, written: Str) -> Heading? {
   Heading { number, text, setting, location: place[..location_end].trim(), is_night }
 }
 
-// A shooting script has the number in both margins, and Fountain writes "#12#" at the end.
+// A shooting script has the number in both margins, and Fountain writes "#12#" at the end. Others
+// write "12)" or "SCENE 12 -" in front.
 fn cut_number(line: Str) -> (Text?, Text) {
   words = unicode.words(line).map(word => Text(word))
   if words.size < 2 { return (none, words.join(" ")) }
@@ -66,9 +72,16 @@ fn cut_number(line: Str) -> (Text?, Text) {
     return (number, words[..last].join(" "))
   }
 
-  number = words[0].strip_suffix(".") else words[0]
-  if not is_number(number) { return (none, words.join(" ")) }
-  end = if words[last] == words[0] { last } else { words.size }
+  spaced = words.join(" ")
+  (label, _, rest) = cut_label(spaced)
+  if label.upper_ascii().trim().strip_prefix("SCENE ") is some(number) and is_number(number) {
+    return (number, rest)
+  }
+
+  first = words[0].upper_ascii()
+  number = first.strip_suffix(".") else first.strip_suffix(")") else first
+  if not is_number(number) { return (none, spaced) }
+  end = if words[last] == words[0] or words[last] == first { last } else { words.size }
   (number, words[1..end].join(" "))
 }
 
@@ -80,18 +93,35 @@ fn is_number(word: Str) -> Bool {
 // In Fountain, a period in front makes a heading of any line.
 fn strip_forcing_period(line: Str) -> Str? {
   rest = try line.strip_prefix(".")
-  (letters, _) = unicode.split_prefix_where(rest, unicode.is_letter)
-  if letters.is_empty() { none } else { rest }
+  if starts_with_letter(rest) { rest } else { none }
+}
+
+fn starts_with_letter(text: Str) -> Bool {
+  not unicode.split_prefix_where(text, unicode.is_letter).0.is_empty()
+}
+
+// "EST. TOWN" and "INT—HUT" only count in capitals. "EST. 1920" is on a sign.
+fn cut_capital_setting(line: Str) -> (Setting, Text)? {
+  if line != unicode.upper(line) { return none }
+  if line.strip_prefix("EST.")?.trim() is some(place) and starts_with_letter(place) {
+    return (:exterior, place)
+  }
+
+  (prefix, after) = unicode.split_prefix_where(line, c => c is not '–' | '—')
+  place = without_gap(after)
+  if place.is_empty() { none } else { (try setting_of(prefix), place) }
+}
+
+fn setting_of(prefix: Str) -> Setting? { setting_for(prefix.replace(".", "").replace(" ", "")) }
+
+fn without_gap(place: Str) -> Str {
+  unicode.split_prefix_where(place, c => c is '.' | ' ' or is_dash_or_colon(c)).1
 }
 
 fn cut_setting(text: Str) -> (Setting, Text) {
   for end in reverse 1..min(text.size, "INT. / EXT. ".size) {
     if text[end] is not '.' | ' ' | ':' { continue }
-    if setting_for(text[..end].replace(".", "").replace(" ", "")) is some(setting) {
-      (_, place) =
-        unicode.split_prefix_where(text[end..], c => c is '.' | ' ' or is_dash_or_colon(c))
-      return (setting, place)
-    }
+    if setting_of(text[..end]) is some(setting) { return (setting, without_gap(text[end..])) }
   }
 
   (:unstated, text)

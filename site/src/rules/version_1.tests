@@ -10,6 +10,7 @@ table Line        | text: Str                        | began_scene: Bool {
   starred_heading | "4 EXT. % 4 *"                   | true
   flashback       | "2 FLASHBACK - INT. % - NIGHT 2" | false
   dream           | "DREAM: 3 INT. %"                | false
+  labeled         | "SCENE 5a - INT—% *"             | false
   blank           | ""                               | false
   star            | "  *"                            | false
   action          | "A % and a %  *"                 | false
