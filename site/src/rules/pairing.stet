@@ -100,7 +100,14 @@ pub fn successors(scene: Size, origins: [Size?]) -> List<Size> {
     result.has(to) == (to < origins.size and origins[to] == scene)
   }
 
-  List.filled_by(origins.size, to => Size(to)).filter(to => origins[to] == scene)
+  claim result.size == origins.count_of(scene)
+
+  var found = List<Size>()
+  for to, origin in origins {
+    if origin == scene { found.push(to) }
+  }
+
+  found
 }
 
 // What has become of an old scene: nothing, one scene, or its pieces.
