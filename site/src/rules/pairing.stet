@@ -118,15 +118,17 @@ pub fn pieces_of(scene: Size, origins: [Size?], after: [Scene]) -> List<Scene> {
 // How alike each old scene is to each new one, and to its own pieces if they start there.
 fn compare_scenes(before: [Scene], after: [Scene]) -> List<List<List<Fit>>> {
   new_words = after.map(scene => Set.of(keys_of(scene.paragraphs)))
+  bodies = after.map(body_of)
   before.map(was => {
-    old_words = Set.of(keys_of(was.paragraphs))
+    (old_words, body) = (Set.of(keys_of(was.paragraphs)), body_of(was))
     after.map(now => {
+      has_its_heading = was.heading.text == now.heading.text
       var fits = List<Fit>()
-      if count_pieces(was, after[now.index..]) is some(size) {
+      if has_its_heading and count_pieces(body, bodies[now.index..]) is some(size) {
         fits.push(Fit { likeness: 100 + least_likeness, size })
       }
 
-      bonus = if was.heading.text == now.heading.text { least_likeness } else { 0 }
+      bonus = if has_its_heading { least_likeness } else { 0 }
       fits.push(Fit { likeness: percent_shared(old_words, new_words[now.index]) + bonus })
       fits
     })
@@ -135,17 +137,17 @@ fn compare_scenes(before: [Scene], after: [Scene]) -> List<List<List<Fit>>> {
 
 // Headings have been put into the scene, and none of its words has changed.
 pub fn is_only_split(was: Scene, pieces: [Scene]) -> Bool {
-  count_pieces(was, pieces) == pieces.size
+  pieces.size > 1
+    and pieces[0].heading.text == was.heading.text
+    and pieces.flat_map(body_of) == body_of(was)
 }
 
-// How many of these scenes, from the first on, have just the old one's words between them. It's
-// none unless that takes two or more.
-fn count_pieces(was: Scene, scenes: [Scene]) -> Size? {
-  if scenes.first()?.heading.text != was.heading.text { return none }
-  body = keys_of(was.paragraphs[1..])
-  var rest = body[..]
-  for at, scene in scenes {
-    rest = try rest.strip_prefix(keys_of(scene.paragraphs[1..]))
+// How many of the bodies, from the first on, make up the whole one. It's none unless that takes two
+// or more.
+fn count_pieces(whole: [Text], bodies: [List<Text>]) -> Size? {
+  var rest = whole
+  for at, body in bodies {
+    rest = try rest.strip_prefix(body)
     if rest.is_empty() {
       return if at == 0 { none } else { at + 1 }
     }
@@ -153,6 +155,9 @@ fn count_pieces(was: Scene, scenes: [Scene]) -> Size? {
 
   none
 }
+
+// The words below a scene's heading.
+fn body_of(scene: Scene) -> List<Text> { keys_of(scene.paragraphs[1..]) }
 
 fn percent_shared(one: Set<Text>, other: Set<Text>) -> Int {
   var in_both = 0
