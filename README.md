@@ -24,8 +24,8 @@ To pick a word by keyboard, press Enter on a scene's number or on a highlight, a
 
 - **Filming the aftermath counts as filming the change.** If you film the broken lantern before the scene where it breaks, that scene gets a spare. Retakes aren't counted.
 - **Story order** is the script's order, until you move a flashback.
-- **You say whether a change is permanent,** except that destruction always is. A change that isn't permanent lasts until you mark the item dry and clean, and never calls for a spare.
-- **"Dried off" ends only a soaking that isn't permanent,** so blood and mud stay. "Dries" and "dried" suggest it. It's never permanent itself, and so is never the reason for a spare. Like any mark, it puts its item on that scene's sheet.
+- **You say whether a change is permanent,** except that destruction always is. A change that isn't permanent lasts until you mark the item dry and clean, or for a soaking dried off, and never calls for a spare.
+- **"Dried off" ends only a soaking that isn't permanent,** so blood and mud stay. "Dries" and "dried" suggest it. It's never permanent itself, and doesn't change which copy plays a scene. Like any mark, it puts its item on the sheet, so one in a scene that didn't need the item counts as ticking that scene.
 - **A condition says how long its damage lasts, where that's unusual.** "Torn", "burnt" and "broken" are permanent unless they read "for now". "Soaked", "muddied" and "bloodied" aren't, unless they read "for good".
 - **Changes in one scene** happen in the order of their first words. On the same word, a drying or a cleaning comes after damage.
 - **A join** counts two marks of one kind as one change if they share a word. It's permanent if either was, and a long mark gives way to two short ones inside it, unless only the long one is permanent.
@@ -52,7 +52,7 @@ These are simple rules, and won't guess every screenplay right. Where one is wro
 - **A scene is the same one** if it has the same heading, or half of their words are in both. The most alike are paired first, and those that read the same are told apart by where they stand. Ticks follow their scenes.
 - **An old scene and a new one that are both left over** are the same if the screenplay itself gives them the same number. A number that the page made up doesn't count, and nor does the second use of one. Words come first, so two short scenes that swap headings can swap their ticks and places too, even if they're numbered.
 - **Putting a heading into a scene splits it,** and loses no mark or tick. Each half has the scene's ticks and unticks, and the second directly follows the first in both orders. A mark whose words are now in two paragraphs keeps those in the first. An untick is lifted only in a half whose new heading names the item. Several headings can go in at once.
-- **Where the halves are also rewritten,** a new scene that's still left over is a half of the scene right before or after it, if it has a whole sentence of action or speech that the other has lost. So a half with every sentence changed counts as a new scene, with no ticks and with its marks reported lost. And a half that takes the heading of a scene that's been cut or rewritten may be paired with that scene instead. To be sure, put the heading in first, and rewrite in the next draft.
+- **Where the halves are also rewritten,** a new scene that's still left over is a half of the scene right before or after it, if it has a whole sentence of action or speech that the other has lost. So a half with every sentence changed counts as a new scene, with no ticks and with its marks reported lost. So do both, if the rules above pair neither with the old scene. And a half that takes the heading of a scene that's been cut or rewritten may be paired with that scene instead. To be sure, put the heading in first, and rewrite in the next draft.
 - **A mark stays** if all its words are still in its scene, in order and in one paragraph. New words may come between them. Otherwise it's taken off, and the page names it. That can also happen when its sentence is moved.
 - **In its scene, a mark doesn't stray from or to a sentence that still reads as it did.**
 - **A mark whose sentence has changed is named, for you to check.** It stays if its own words do, so a tear that's marked on "coat" outlasts a change from "rips the coat" to "folds the coat". These are named by the new draft's scene numbers, and lost marks by the old one's.
@@ -93,7 +93,7 @@ The rules are in site/src/rules, which has no state or views. These are **proved
 | In any new draft, each mark either stays, with its kind and permanence, on words that read the same, or is reported lost. In a scene that's been split, those may be just its first words, up to the end of a paragraph. None is made up. | The words are **checked on every call,** and a mark that fails is reported. That they're the right occurrence, in the right scene and in order, is tested. So is that marks aren't lost needlessly, that reworded ones are named, and that a split loses none. | revision |
 | A scene in a new draft has the ticks of the one that it comes from, and its unticks, apart from those that are lifted. | It's proved of carrying one item over. Which scene it comes from, and which unticks are lifted and named, are tested. | revision |
 | Both orders have every scene of a new draft once. | Where each scene goes is tested. | revision |
-| Splitting loses, repeats and moves no line, and starts a scene at every heading and nowhere else. | Cutting the text into lines, and telling which are headings, is tested. | script |
+| Splitting a screenplay into scenes loses, repeats and moves no line, and starts a scene at every heading and nowhere else. | Cutting the text into lines, and telling which are headings, is tested. | script |
 | No two scenes share a number, and the first scene to be given a number keeps it. | Reading a number, and choosing an unnumbered scene's letter, are tested. | scenes |
 | Upgrading a breakdown from version 1 or 2 never panics, and leaves every scene in each order once. | That it's accepted, and keeps its orders, its ticks and its marks' words, is tested. | version_1, version_2 |
 

@@ -1,6 +1,6 @@
 import test_tabs { BrowserTab, css, open_tab }
 import ./steps {
-  highlight, mark_change, open_item, open_marked_thaw, open_thaw, open_with, show, word,
+  highlight, mark_change, move_up, open_item, open_marked_thaw, open_thaw, open_with, show, word,
 }
 
 with test_tabs
@@ -109,6 +109,9 @@ test "a shirt that dries is still bloodied" {
   expect tab.texts(css("#sheet-3 .need")) == ["Shirt bloodied"]
   expect tab.texts(css("#sheet-2 .need > *"))
     == ["Shirt soaked, bloodied → bloodied", "Gets dried off in this scene."]
+  show(tab, "Filming")
+  move_up(tab, "main", "INT. POLICE STATION - DAY", 3)
+  expect tab.is_visible("No spares needed")
 }
 
 test "a cleaning does take the blood, and a drying doesn't end a soaking that's permanent" {
