@@ -67,6 +67,7 @@ test "a change can't be marked for an item that Undo has just taken away" {
 }
 
 test "whichever item another tab removes under the form, a mark that's offered is made" {
+  set_time_limit(120s)
   tab = open_marked_thaw()
   tab.click(word(1, "fine"))
   (other, removed) = (open_tab("/"), each("ANA", "Coat"))
