@@ -13,7 +13,7 @@ It runs in the browser with no server, and keeps your work there. It's written i
 
 The page opens on a marked-up sample. Choose **Paste your screenplay** to start your own.
 
-1. **Script.** Click a word, or drag across several, and highlight it as an item or as another name for one. The same box marks the moment when something is torn, soaked, destroyed or dried off. Click an item in the list to rename it, join it with another, or choose its scenes.
+1. **Script.** Click a word, or drag across several, and highlight it as an item or as another name for one. The same box marks the moment when something is torn, soaked, destroyed or dried off. Click an item in the list to rename it, join it with another, choose its scenes, or say who wears or carries it.
 2. **Continuity** charts each item's condition in each scene. **Place flashbacks** moves a scene to when it happens.
 3. **Filming.** Drag the strips into filming order, and see which spares that takes, and why.
 4. **Sheets** prints a page for each scene, and one for the spares.
@@ -33,6 +33,21 @@ To pick a word by keyboard, press Enter on a scene's number or on a highlight, a
 - **Any mention puts an item on the sheet,** even in dialogue, until you untick that scene. It's safer to bring too much. An item that's needed after it's destroyed is listed as destroyed, with a note.
 - **Names match whole words,** so a plural is another name. A name inside a longer one doesn't count. A hyphen counts as a space, even at the end of a line. Case doesn't matter, except that a character called Will or Rose needs a capital.
 - **A prop can't share a character's name,** and one of the cast such as GUY needs a capital, so "the guy" doesn't call him. The way round both is a longer name: highlight "red rose" as the prop beside ROSE, and add "the guy" as another name for GUY.
+
+## Who wears or carries it
+
+A costume or a prop can have several **stretches**. Each names one of the cast, a first scene, and a last scene or "the end", as in "Worn by ANA from scene 1 to 5". Add, change and remove them above the item's list of scenes. Each of those takes one Undo.
+
+- **A stretch covers** its two ends and the scenes between them in story order, whichever end comes first. "To the end" runs to the story's last scene.
+- **It brings the item** to each of those scenes whose sheet has that person, and keeps up with names, ticks, marks, the story order and the text. Such a scene counts like any other on the sheets, the chart, the strips and the spares. The filming order plays no part, and nor does a change that's marked on the person.
+- **No stretch brings an item after the scene that destroys it,** in story order. Mentions, ticks and marks still bring it, inside a stretch or outside.
+- **Unticking the item in a scene beats a stretch,** whichever you did first, and ticking it again brings it back. Taking back a tick of your own is an untick too. If nothing else brought the item there at the time, a name that you add later still can.
+- **The sheet says "Worn by ANA."** for a costume, or "Carried by ANA." for a prop, wherever a stretch brings the item, named there or not. So does the item's list of scenes. A handover reads "Carried by ANA and BEN.", with each person once, in the order of the sheet's cast. A mark overrides an untick, so the sheet says it there too.
+- **In a new draft,** a stretch's ends follow their scenes, as ticks do, and it covers both halves of an end that's split. An end that's cut moves inward, to the nearest surviving scene that the stretch covered. If none survives, the stretch goes. The page names one that moves by the new draft's scene numbers, and one that goes by the old draft's.
+- **Joined items keep the stretches of both,** and are needed wherever either was, unless a destruction now stops a stretch. Joined people keep theirs too, so what they wear can gain scenes.
+- **A stretch goes, and the page says so,** if deleting a person, a join or a change of category leaves it without one of the cast, or on something that's neither a costume nor a prop. Erasing a person's last name can delete them. An item that has a stretch outlasts its last name.
+- **"Add it to every scene that has…" is a one-off.** It ticks those scenes, even inside a stretch, and the ticks outlast the stretch.
+- **Stretches are kept** in the browser and in saved copies. Older work opens with none, and with the same sheets.
 
 ## How a screenplay is read
 
