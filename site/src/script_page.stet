@@ -91,7 +91,7 @@ view Highlight(mention: Mention, children: view()) {
   <mark
     id={highlight_id(mention.passage)}
     class="{item.category.name}"
-    class.left-out={not item.is_needed(mention.passage.scene, true)}
+    class.left-out={not item.is_needed(mention.passage.scene, true, false)}
     role="button"
     tabindex="0"
     on.click={pick(mention.passage)}

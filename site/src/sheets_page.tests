@@ -1,6 +1,6 @@
 import json
 import test_tabs { css, open_tab }
-import ./rules/plain_sheets { Beat, breakdown_of, work_out }
+import ./rules/plain_sheets { Beat, Loan, breakdown_of, work_out }
 import ./steps { open_marked_thaw, open_thaw, show, word }
 
 with test_tabs
@@ -55,10 +55,12 @@ test "with nothing highlighted, each scene still has a sheet" {
 
 test "the page draws any breakdown's sheets as a crew works them out" (
   beats: [Beat; 12],
+  loans: [Loan?; 3],
   seed: u8,
 ) {
-  breakdown = breakdown_of(beats, seed)
-  plain = work_out(beats, breakdown.story, breakdown.filming)
+  given = loans.filter_map(loan => loan)
+  breakdown = breakdown_of(beats, seed, loans: given)
+  plain = work_out(beats, breakdown.story, breakdown.filming, loans: given)
   tab = open_tab("/")
   tab.store(:unsent, "breakdown", json.encode(breakdown))
   tab.reload()

@@ -12,6 +12,11 @@ pub data Breakdown { script: Script, catalog: Catalog, story: List<Size>, filmin
     and catalog.items.all(
       (_, item) => item.changes.all(it => it.passage.scene < script.scenes.size)
     )
+    and catalog.items.all(
+      (_, item) => item.stretches.all(
+        it => it.fits(item, catalog) and it.ends_among(script.scenes.size)
+      )
+    )
 
 pub Breakdown is Json {
   is_saved = true

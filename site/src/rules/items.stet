@@ -2,6 +2,7 @@
 import json { Json }
 import unicode
 import ./condition { Change, is_read_before }
+import ./stretches { Stretch }
 import ./words { name_key }
 
 pub table Category | label: Str | plural: Str {
@@ -13,13 +14,16 @@ pub table Category | label: Str | plural: Str {
 
 pub Category is Json
 
+pub fn Category.can_be_held(self) -> Bool { self is :costume | :prop }
+
 pub data Item is Json {
   label: Text,  // What the sheets call it.
   category: Category,
   names: List<Text>,             // What the screenplay calls it.
   added_to: List<Size> = [],     // The scenes that need it without naming it.
-  left_out_of: List<Size> = [],  // The scenes that name it without needing it.
+  left_out_of: List<Size> = [],  // The scenes that name it or hold it without needing it.
   changes: List<Change> = [],
+  stretches: List<Stretch> = [],
 }
 
 pub fn Item.changes_in(self, scene: Size) -> Bool {
@@ -40,32 +44,38 @@ pub fn Item.changes_during(self, scene: Size) -> List<Change> {
     .sorted_by(change => change.place_in_scene())
 }
 
-pub fn Item.is_needed(self, scene: Size, is_named: Bool) -> Bool {
-  // Nothing that a scene names is missed, unless someone has chosen to leave it out.
-  claim if is_named and not @left_out_of.has(scene) { result }
+// `is_held` is whether a stretch gives it to someone who's in the scene.
+pub fn Item.is_needed(self, scene: Size, is_named: Bool, is_held: Bool) -> Bool {
+  // Nothing that a scene names or holds is missed, unless someone has chosen to leave it out.
+  claim if (is_named or is_held) and not @left_out_of.has(scene) { result }
 
   // Nor is anything that someone has ticked for it.
   claim if @added_to.has(scene) { result }
 
   // Nothing is called for without a reason.
-  claim if result { is_named or @added_to.has(scene) or @changes_in(scene) }
+  claim if result {
+    is_named or is_held or @added_to.has(scene) or @changes_in(scene)
+  }
 
   // Nothing is torn in a scene that doesn't have it.
   claim every change in @changes {
     if change.passage.scene == scene { result }
   }
 
-  @changes_in(scene) or @added_to.has(scene) or (is_named and not @left_out_of.has(scene))
+  @changes_in(scene)
+    or @added_to.has(scene)
+    or ((is_named or is_held) and not @left_out_of.has(scene))
 }
 
 pub fn Item.set_needed(edit self, scene: Size, is_named: Bool, is_needed: Bool) {
-  claim @is_needed(scene, is_named) == (is_needed or @changes_in(scene))
+  claim @is_needed(scene, is_named, false) == (is_needed or @changes_in(scene))
 
   // No other scene's sheet changes.
   claim every other: Size {
     every is_named_there: Bool {
       other == scene
-        or @is_needed(other, is_named_there) == (old self).is_needed(other, is_named_there)
+        or @is_needed(other, is_named_there, false)
+          == (old self).is_needed(other, is_named_there, false)
     }
   }
 
@@ -92,9 +102,9 @@ pub fn Item.joined(self, named_in: [Size], other: Item, other_named_in: [Size]) 
 
   // It's needed in just the scenes that needed either.
   claim every scene: Size {
-    result.is_needed(scene, named_in.has(scene) or other_named_in.has(scene))
-      == (@is_needed(scene, named_in.has(scene))
-        or other.is_needed(scene, other_named_in.has(scene)))
+    result.is_needed(scene, named_in.has(scene) or other_named_in.has(scene), false)
+      == (@is_needed(scene, named_in.has(scene), false)
+        or other.is_needed(scene, other_named_in.has(scene), false))
   }
 
   // It has the changes of both, and no others. One that both had counts once.
@@ -103,8 +113,8 @@ pub fn Item.joined(self, named_in: [Size], other: Item, other_named_in: [Size]) 
   claim has_no_repeats(result.changes)
 
   left_out_of = (@left_out_of + other.left_out_of).filter(scene => {
-    not @is_needed(scene, named_in.has(scene))
-      and not other.is_needed(scene, other_named_in.has(scene))
+    not @is_needed(scene, named_in.has(scene), false)
+      and not other.is_needed(scene, other_named_in.has(scene), false)
   })
 
   Item {
@@ -231,18 +241,18 @@ pub fn Catalog.changes_at(self, scene: Size, paragraph: Size) -> List<(Int, Chan
 }
 
 // The ids of the items on a scene's sheet. `named` has an id for each time that the scene names
-// one.
-pub fn Catalog.needs(self, scene: Size, named: [Int]) -> List<Int> {
+// one, and `held` has those of the items that someone there wears or carries.
+pub fn Catalog.needs(self, scene: Size, named: [Int], held: [Int]) -> List<Int> {
   // However often an item is named, it's on the sheet once.
   claim every id, item in @items {
-    result.count_of(id) == if item.is_needed(scene, named.has(id)) { 1 } else { 0 }
+    result.count_of(id) == if item.is_needed(scene, named.has(id), held.has(id)) { 1 } else { 0 }
   }
 
   claim every id in result { @items.has(id) }
 
   var needed = List<Int>()
   for id, item in @items {
-    if item.is_needed(scene, named.has(id)) { needed.push(id) }
+    if item.is_needed(scene, named.has(id), held.has(id)) { needed.push(id) }
   }
 
   needed

@@ -39,7 +39,9 @@ test "erasing an item's last name doesn't lose its changes" {
   expect catalog.items.keys() == [1]
 }
 
-test "an item that's named twice is needed once" { expect coat_and_key().needs(0, [2, 2]) == [2] }
+test "an item that's named twice is needed once" {
+  expect coat_and_key().needs(0, [2, 2], []) == [2]
+}
 
 test "a tear that's marked twice is one tear" {
   var coat = copy coat_and_key().items[1]

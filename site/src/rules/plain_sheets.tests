@@ -5,12 +5,20 @@ import ./breakdown { Breakdown, as_written }
 import ./condition { Change, Kind, Passage }
 import ./items { Catalog, Category }
 import ./script { Script }
+import ./stretches { Stretch }
 
-// They're highlighted in the reverse of this order, which is that of a sheet.
+// This is the order of a sheet. They're highlighted with the categories in reverse.
 pub table Thing | label: Str | category: Category {
   ana           | "ANA"      | :cast
+  ben           | "BEN"      | :cast
   lamp          | "Lamp"     | :prop
   coat          | "Coat"     | :costume
+}
+
+const highlighted: List<Thing> = [:coat, :lamp, :ana, :ben]
+
+pub fn Thing.id(self) -> Int {
+  (highlighted.find(self) else panic("all are highlighted")) + 1
 }
 
 pub const scene_count = 4
@@ -24,8 +32,23 @@ fn Beat.is_permanent(self) -> Bool {
   @kind == :destroyed or (@is_ticked_permanent and @kind != :dried and @kind != :cleaned)
 }
 
+// A stretch, in which the lamp or the coat is with Ana or Ben.
+pub data Loan { is_of_coat: Bool, is_to_ana: Bool, first: SceneIndex, last: SceneIndex? }
+
+pub fn Loan.thing(self) -> Thing {
+  if @is_of_coat { :coat } else { :lamp }
+}
+
+fn Loan.person(self) -> Thing {
+  if @is_to_ana { :ana } else { :ben }
+}
+
+pub fn Loan.stretch(self) -> Stretch {
+  Stretch { person: @person().id(), first: @first, last: @last.map(it => Size(it)) }
+}
+
 // The seed shuffles the story, the filming, and the order in which the changes were marked.
-pub fn breakdown_of(beats: [Beat], seed: u8) -> Breakdown {
+pub fn breakdown_of(beats: [Beat], seed: u8, loans: [Loan] = []) -> Breakdown {
   var scenes = List.filled_by(scene_count, _ => [Text("INT. HUT")].list())
   var changes = List.filled(Thing.all.size, List<Change>())
   for beat in beats {
@@ -38,10 +61,14 @@ pub fn breakdown_of(beats: [Beat], seed: u8) -> Breakdown {
   script = Script { front: [], scenes }
   var catalog = Catalog {}, story = as_written(script), filming = as_written(script)
   var rng = random.new(seed)
-  for at, thing in Thing.all.reversed() {
+  for thing in highlighted {
     catalog.add(thing.name, thing.category)
     rng.shuffle(edit changes[Int(thing)])
-    for change in changes[Int(thing)] { catalog.items[at + 1].mark(change) }
+    for change in changes[Int(thing)] { catalog.items[thing.id()].mark(change) }
+  }
+
+  for loan in loans {
+    catalog.items[loan.thing().id()].stretches.push(loan.stretch())
   }
 
   rng.shuffle(edit story)
@@ -52,20 +79,24 @@ pub fn breakdown_of(beats: [Beat], seed: u8) -> Breakdown {
 // Each sheet has a line for each thing, as the page shows it.
 pub data PlainSheets { sheets: List<List<Text>>, spares: Int }
 
-pub fn work_out(beats: [Beat], story: [Size], filming: [Size]) -> PlainSheets {
+pub fn work_out(beats: [Beat], story: [Size], filming: [Size], loans: [Loan] = []) -> PlainSheets {
   var plain = PlainSheets { sheets: List.filled(scene_count, List<Text>()), spares: 0 }
   for thing in Thing.all {
     own = beats.filter(beat => beat.thing == thing)
-    rail = film(act_out(own, story), filming)
+    holders = hand_out(thing, loans, beats, story)
+    rail = film(act_out(own, holders, story), filming)
     plain.spares += max(Int(rail.size) - 1, 0)
     for spare, shots in rail {
       for shot in shots {
         var line = Text(thing.label)
         if own.any(beat => beat.kind is not none) { line += " {shot.conditions()}" }
         if spare == 0 and rail.size > 1 { line += " Original" }
-        if spare > 0 {
-          line += " Spare {spare} {reason(shot, spare, rail[spare - 1])}"
+        if spare > 0 { line += " Spare {spare}" }
+        if not holders[shot.scene].is_empty() {
+          line += " {if thing == :coat { "Worn" } else { "Carried" }} by {holders[shot.scene].join(" and ")}."
         }
+
+        if spare > 0 { line += " {reason(shot, spare, rail[spare - 1])}" }
 
         plain.sheets[shot.scene].push(line + shot.notes())
       }
@@ -75,13 +106,34 @@ pub fn work_out(beats: [Beat], story: [Size], filming: [Size]) -> PlainSheets {
   plain
 }
 
+// Walks through the story until the thing is destroyed, and returns who has it in each scene.
+fn hand_out(thing: Thing, loans: [Loan], beats: [Beat], story: [Size]) -> List<List<Text>> {
+  var holders = List.filled(scene_count, List<Text>())
+  for at, scene in story {
+    here = beats.filter(beat => beat.scene == scene)
+    running = loans.filter(loan => {
+      ends = [Size(loan.first), loan.last else story[story.size - 1]]
+      loan.thing() == thing
+        and ends.any(end => story[..=at].has(end))
+        and ends.any(end => story[at..].has(end))
+    })
+
+    holders[scene] = Thing.all
+      .filter(it => here.any(beat => beat.thing == it) and running.any(loan => loan.person() == it))
+      .map(it => Text(it.label))
+    if here.any(beat => beat.thing == thing and beat.kind == :destroyed) { break }
+  }
+
+  holders
+}
+
 // A thing's damage as one scene opens and closes, and what happens to it in between.
 data Shot { scene: Size, opening: List<Beat>, changes: List<Beat>, closing: List<Beat> }
 
-fn act_out(beats: [Beat], story: [Size]) -> List<Shot> {
+fn act_out(beats: [Beat], holders: [List<Text>], story: [Size]) -> List<Shot> {
   var shots = List<Shot>(), damage = List<Beat>()
   for scene in story {
-    if not beats.any(beat => beat.scene == scene) { continue }
+    if holders[scene].is_empty() and not beats.any(beat => beat.scene == scene) { continue }
     opening = copy damage
     changes = beats.filter(beat => beat.scene == scene and beat.kind is not none)
     for change in changes {

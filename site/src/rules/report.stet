@@ -4,12 +4,19 @@ import ./continuity { Appearance, copy_name }
 import ./items { Catalog, Item }
 import ./mentions { Mention, find_mentions }
 import ./scenes { Scene }
+import ./stretches { goes_with, held_by, held_items, is_given_to }
 import ./thread { Thread, follows_the_story, ruins, shares_out_copies }
 
 part proofs/report
 
-// One line of a scene's sheet.
-pub data Need { key id: Int, item: Item, appearance: Appearance, has_spares: Bool }
+// One line of a scene's sheet. `holders` has the labels of those on the sheet who wear or carry it.
+pub data Need {
+  key id: Int,
+  item: Item,
+  appearance: Appearance,
+  has_spares: Bool,
+  holders: List<Text>,
+}
 
 // `mentions` and `sheets` have an entry for each scene.
 pub data Report { mentions: List<List<Mention>>, threads: List<Thread>, sheets: List<List<Need>> }
@@ -23,7 +30,9 @@ pub fn Report.new(breakdown: Breakdown, scenes: [Scene]) -> Report {
   claim every scene, sheet in result.sheets {
     every id, item in breakdown.catalog.items {
       is_named = result.mentions[scene].any(mention => mention.item == id)
-      sheet.map(need => need.id).count_of(id) == if item.is_needed(scene, is_named) { 1 } else { 0 }
+      is_held = any need in sheet { is_given_to(item, need.id, scene, breakdown.story) }
+      sheet.map(need => need.id).count_of(id)
+        == if item.is_needed(scene, is_named, is_held) { 1 } else { 0 }
     }
   }
 
@@ -52,9 +61,10 @@ pub fn Report.new(breakdown: Breakdown, scenes: [Scene]) -> Report {
 
   mentions = find_mentions(scenes, breakdown.catalog)
   named = mentions.map(found => found.map(mention => mention.item))
-  needed = needed_by_scene(breakdown.catalog, named)
+  held = held_by_scene(breakdown, named)
+  needed = needed_by_scene(breakdown.catalog, named, held)
   threads = threads_of(breakdown, named, needed)
-  sheets = sheets_of(threads, needed)
+  sheets = sheets_of(threads, needed, breakdown)
   prove every sheet in sheets {
     every need in sheet { keeps_the_rules(need, sheets, breakdown) }
   } by {
@@ -129,14 +139,22 @@ pub spec fn hands_out(sheets: [List<Need>], scene: Size, id: Int, spare: Int) ->
     and any need in sheets[scene] { need.id == id and need.appearance.spare == spare }
 }
 
-fn needed_by_scene(catalog: Catalog, named: [List<Int>]) -> List<List<Int>> {
+fn held_by_scene(breakdown: Breakdown, named: [List<Int>]) -> List<List<Int>> {
+  List.filled_by(
+    named.size,
+    scene => held_items(breakdown.catalog, scene, named[scene], breakdown.story),
+  )
+}
+
+fn needed_by_scene(catalog: Catalog, named: [List<Int>], held: [List<Int>]) -> List<List<Int>> {
   claim result.size == named.size and every scene, ids in result {
     every id, item in catalog.items {
-      ids.count_of(id) == if item.is_needed(scene, named[scene].has(id)) { 1 } else { 0 }
+      ids.count_of(id)
+        == if item.is_needed(scene, named[scene].has(id), held[scene].has(id)) { 1 } else { 0 }
     }
   }
 
-  List.filled_by(named.size, scene => catalog.needs(scene, named[scene]))
+  List.filled_by(named.size, scene => catalog.needs(scene, named[scene], held[scene]))
 }
 
 fn threads_of(breakdown: Breakdown, named: [List<Int>], needed: [List<Int>]) -> List<Thread> {
@@ -158,7 +176,7 @@ fn threads_of(breakdown: Breakdown, named: [List<Int>], needed: [List<Int>]) -> 
   threads
 }
 
-fn sheets_of(threads: [Thread], needed: [List<Int>]) -> List<List<Need>> {
+fn sheets_of(threads: [Thread], needed: [List<Int>], breakdown: Breakdown) -> List<List<Need>> {
   proved require threads.all_distinct(thread => thread.id)
   proved require every thread in threads { thread.is_in_just(needed) }
   claim result.size == needed.size
@@ -166,21 +184,33 @@ fn sheets_of(threads: [Thread], needed: [List<Int>]) -> List<List<Need>> {
   claim are_from(result, threads)
   claim every thread in threads { are_true_to(result, thread) }
 
-  List.filled_by(needed.size, scene => needed[scene].map(id => need_of(threads, id, scene)))
+  List.filled_by(
+    needed.size,
+    scene => needed[scene].map(id => need_of(threads, id, scene, needed[scene], breakdown)),
+  )
 }
 
-fn need_of(threads: [Thread], id: Int, scene: Size) -> Need {
+fn need_of(threads: [Thread], id: Int, scene: Size, on_sheet: [Int], breakdown: Breakdown) -> Need {
   claim result.id == id and result.appearance.scene == scene
   claim any thread in threads { result.is_from(thread) }
 
   thread = threads.first_where(it => it.id == id) else panic("every item has a thread")
   appearance = thread.in_scene(scene) else panic("an item appears wherever it's needed")
-  Need { id, item: thread.item, appearance, has_spares: thread.spare_count() > 0 }
+  holders = on_sheet
+    .filter(person => goes_with(thread.item, person, scene, breakdown.story))
+    .map(person => breakdown.catalog.items[person].label)
+  Need { id, item: thread.item, appearance, has_spares: thread.spare_count() > 0, holders }
+}
+
+// Such as "Worn by ANA". It's none unless a stretch brings the item to this scene.
+pub fn Need.holding(self) -> Text? {
+  if @holders.is_empty() { none } else { held_by(@item, @holders) }
 }
 
 // What the crew should know about an item in this scene, besides its condition.
 pub fn Need.notes(self, scenes: [Scene]) -> List<Text> {
   var notes = List<Text>()
+  if @holding() is some(holding) { notes.push("{holding}.") }
   if @appearance.clash is some(clash) {
     spoiled = copy_name(Int(@appearance.spare) - 1)
     notes.push(

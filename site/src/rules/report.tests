@@ -1,7 +1,7 @@
 import json
 import random
 import ./condition { Change, Kind, Passage }
-import ./plain_sheets { Beat, breakdown_of, work_out }
+import ./plain_sheets { Beat, Loan, breakdown_of, work_out }
 import ./scenes { read_scenes }
 import ./script { Script }
 
@@ -90,13 +90,17 @@ fn Need.line(self, scenes: [Scene]) -> Text {
 
 test "the sheets and their notes are those that a crew works out by hand" (
   beats: List<Beat>,
+  loans: List<Loan>,
   seed: u8,
 ) {
-  breakdown = breakdown_of(beats, seed)
-  plain = work_out(beats, breakdown.story, breakdown.filming)
+  given = if each(false, true) { loans[..] } else { [] }
+  breakdown = breakdown_of(beats, seed, loans: given)
+  plain = work_out(beats, breakdown.story, breakdown.filming, loans: given)
   scenes = read_scenes(breakdown.script)
   report = Report(breakdown, scenes)
-  expect report.sheets.map(sheet => sheet.reversed().map(need => need.line(scenes))) == plain.sheets
+  expect report.sheets.map(
+    sheet => sheet.sorted_by(need => Int(need.item.category)).map(need => need.line(scenes))
+  ) == plain.sheets
   expect report.spare_count() == plain.spares
 }
 
@@ -132,4 +136,19 @@ test "in any breakdown, each sheet calls for the same copies with its dryings as
   })
 
   expect copies[0] == copies[1]
+}
+
+test "a saved breakdown is refused if a stretch lacks a scene or one of the cast, or is on an effect" {
+  loan = Loan { is_of_coat: true, is_to_ana: true, first: 1, last: 2 }
+  breakdown = breakdown_of([], 0, loans: [loan])
+  saved = json.encode(breakdown)
+  expect json.try_decode<Breakdown>(saved) == breakdown
+  (whole, damaged) = each(
+    (`"first":1`, `"first":4`),
+    (`"last":2`, `"last":4`),
+    (`"person":3`, `"person":2`),
+    (`"person":3`, `"person":9`),
+    (`"costume"`, `"effect"`),
+  )
+  expect json.try_decode<Breakdown>(saved.replace(whole, damaged)) is none
 }

@@ -70,6 +70,7 @@ pub fn read_again(
       added_to: pieces_of(item.added_to, pieces),
       left_out_of: pieces_of(item.left_out_of, pieces),
       changes,
+      stretches: [],
     }
   }
 
