@@ -48,12 +48,17 @@ pub fn change_item(id: Int, make_change: fn(edit Item)) {
   change_catalog(it => if edit it.items.get(id) is some(item) { make_change(edit item) })
 }
 
-pub fn set_needed(id: Int, in_scenes: [Size], is_needed: Bool) {
+pub fn set_needed(id: Int, scene: Size, is_needed: Bool) {
+  thread = @report.thread(id) else return
+  (is_named, is_held) = (thread.named_in.has(scene), thread.held_in.has(scene))
+  change_item(id, item => item.set_needed(scene, is_named, is_held, is_needed))
+}
+
+// These ticks take no account of stretches, so that they outlast them.
+pub fn add_to_scenes(id: Int, in_scenes: [Size]) {
   thread = @report.thread(id) else return
   change_item(id, item => {
-    for scene in in_scenes {
-      item.set_needed(scene, thread.named_in.has(scene), is_needed)
-    }
+    for scene in in_scenes { item.set_needed(scene, thread.named_in.has(scene), false, true) }
   })
 }
 

@@ -109,7 +109,7 @@ view Names(thread: Thread) {
 view Journey(thread: Thread) {
   fn accompany(other: Int) {
     leader = desk.report.thread(other) else return
-    desk.set_needed(thread.id, leader.appearances.map(shot => shot.scene), true)
+    desk.add_to_scenes(thread.id, leader.appearances.map(shot => shot.scene))
   }
 
   <section>
@@ -129,7 +129,7 @@ view Journey(thread: Thread) {
               aria-label="Needed in scene {scene.number}"
               checked={shot is not none}
               disabled={thread.item.changes_in(index)}
-              on.change={desk.set_needed(thread.id, [index], checked)}
+              on.change={desk.set_needed(thread.id, index, checked)}
             />
             <b>{scene.number}</b>
             <span>{scene.heading.location}</span>

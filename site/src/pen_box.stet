@@ -125,7 +125,7 @@ view KnownName(id: Int, name: Text, scene: Size) {
           type="checkbox"
           checked={thread.in_scene(scene) is not none}
           disabled={thread.item.changes_in(scene)}
-          on.change={desk.set_needed(id, [scene], checked)}
+          on.change={desk.set_needed(id, scene, checked)}
         />
         "Needed in this scene"
       </label>

@@ -1,7 +1,6 @@
-import json
 import test_tabs { css, open_tab }
 import ./rules/plain_sheets { Beat, Loan, breakdown_of, work_out }
-import ./steps { open_marked_thaw, open_thaw, show, word }
+import ./steps { open_marked_thaw, open_saved, open_thaw, show, word }
 
 with test_tabs
 
@@ -61,9 +60,7 @@ test "the page draws any breakdown's sheets as a crew works them out" (
   given = loans.filter_map(loan => loan)
   breakdown = breakdown_of(beats, seed, loans: given)
   plain = work_out(beats, breakdown.story, breakdown.filming, loans: given)
-  tab = open_tab("/")
-  tab.store(:unsent, "breakdown", json.encode(breakdown))
-  tab.reload()
+  tab = open_saved(breakdown)
   show(tab, "Sheets")
   for scene, sheet in plain.sheets { expect tab.texts(css("#sheet-{scene} .need")) == sheet }
   expect tab.texts(css(".slate")) == breakdown.filming.map(scene => "Scene {scene + 1}")

@@ -1,5 +1,7 @@
 // What a person does on the page, for the page tests to share.
+import json
 import test_tabs { BrowserTab, css, open_tab }
+import ./rules/breakdown { Breakdown }
 
 pub const thaw = """
   THAW
@@ -28,6 +30,13 @@ pub fn paste_screenplay(tab: BrowserTab, text: Str) {
 pub fn open_with(text: Str) -> BrowserTab {
   tab = open_tab("/")
   paste_screenplay(tab, text)
+  tab
+}
+
+pub fn open_saved(breakdown: Breakdown) -> BrowserTab {
+  tab = open_tab("/")
+  tab.store(:unsent, "breakdown", json.encode(breakdown))
+  tab.reload()
   tab
 }
 

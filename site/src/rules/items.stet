@@ -22,6 +22,8 @@ pub data Item is Json {
   names: List<Text>,             // What the screenplay calls it.
   added_to: List<Size> = [],     // The scenes that need it without naming it.
   left_out_of: List<Size> = [],  // The scenes that name it or hold it without needing it.
+  // The scenes whose ticks have been taken back. A new name can bring it there, but no stretch can.
+  taken_back_from: List<Size> = [],
   changes: List<Change> = [],
   stretches: List<Stretch> = [],
 }
@@ -46,15 +48,18 @@ pub fn Item.changes_during(self, scene: Size) -> List<Change> {
 
 // `is_held` is whether a stretch gives it to someone who's in the scene.
 pub fn Item.is_needed(self, scene: Size, is_named: Bool, is_held: Bool) -> Bool {
-  // Nothing that a scene names or holds is missed, unless someone has chosen to leave it out.
-  claim if (is_named or is_held) and not @left_out_of.has(scene) { result }
+  // Nothing that a scene names is missed, unless someone has chosen to leave it out.
+  claim if is_named and not @left_out_of.has(scene) { result }
+
+  // Nor is anything that's worn or carried there, unless it's been unticked.
+  claim if is_held and not @is_unticked(scene) { result }
 
   // Nor is anything that someone has ticked for it.
   claim if @added_to.has(scene) { result }
 
-  // Nothing is called for without a reason.
+  // Nothing is called for without a reason, and a stretch is none where it's been unticked.
   claim if result {
-    is_named or is_held or @added_to.has(scene) or @changes_in(scene)
+    is_named or @added_to.has(scene) or @changes_in(scene) or (is_held and not @is_unticked(scene))
   }
 
   // Nothing is torn in a scene that doesn't have it.
@@ -62,27 +67,42 @@ pub fn Item.is_needed(self, scene: Size, is_named: Bool, is_held: Bool) -> Bool 
     if change.passage.scene == scene { result }
   }
 
-  @changes_in(scene)
-    or @added_to.has(scene)
-    or ((is_named or is_held) and not @left_out_of.has(scene))
+  is_due = is_named or (is_held and not @taken_back_from.has(scene))
+  @changes_in(scene) or @added_to.has(scene) or (is_due and not @left_out_of.has(scene))
 }
 
-pub fn Item.set_needed(edit self, scene: Size, is_named: Bool, is_needed: Bool) {
-  claim @is_needed(scene, is_named, false) == (is_needed or @changes_in(scene))
+pub fn Item.is_unticked(self, scene: Size) -> Bool {
+  claim result == (@left_out_of.has(scene) or @taken_back_from.has(scene))
+
+  @left_out_of.has(scene) or @taken_back_from.has(scene)
+}
+
+pub fn Item.set_needed(edit self, scene: Size, is_named: Bool, is_held: Bool, is_needed: Bool) {
+  claim @is_needed(scene, is_named, is_held) == (is_needed or @changes_in(scene))
+
+  // An untick also beats a stretch that comes later.
+  claim @is_needed(scene, is_named, true) == (is_needed or @changes_in(scene))
 
   // No other scene's sheet changes.
   claim every other: Size {
     every is_named_there: Bool {
-      other == scene
-        or @is_needed(other, is_named_there, false)
-          == (old self).is_needed(other, is_named_there, false)
+      every is_held_there: Bool {
+        other == scene
+          or @is_needed(other, is_named_there, is_held_there) == (old self).is_needed(other, is_named_there, is_held_there)
+      }
     }
   }
 
   @added_to.retain(other => other != scene)
   @left_out_of.retain(other => other != scene)
-  if is_needed and not is_named { @added_to.push(scene) }
-  if is_named and not is_needed { @left_out_of.push(scene) }
+  @taken_back_from.retain(other => other != scene)
+  if is_named or is_held {
+    if not is_needed { @left_out_of.push(scene) }
+  } else if is_needed {
+    @added_to.push(scene)
+  } else {
+    @taken_back_from.push(scene)
+  }
 }
 
 // Marking the same change on any of the same words corrects the first mark, and isn't a second

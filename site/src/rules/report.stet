@@ -63,7 +63,7 @@ pub fn Report.new(breakdown: Breakdown, scenes: [Scene]) -> Report {
   named = mentions.map(found => found.map(mention => mention.item))
   held = held_by_scene(breakdown, named)
   needed = needed_by_scene(breakdown.catalog, named, held)
-  threads = threads_of(breakdown, named, needed)
+  threads = threads_of(breakdown, named, held, needed)
   sheets = sheets_of(threads, needed, breakdown)
   prove every sheet in sheets {
     every need in sheet { keeps_the_rules(need, sheets, breakdown) }
@@ -157,7 +157,7 @@ fn needed_by_scene(catalog: Catalog, named: [List<Int>], held: [List<Int>]) -> L
   List.filled_by(named.size, scene => catalog.needs(scene, named[scene], held[scene]))
 }
 
-fn threads_of(breakdown: Breakdown, named: [List<Int>], needed: [List<Int>]) -> List<Thread> {
+fn threads_of(breakdown: Breakdown, named: [List<Int>], held: [List<Int>], needed: [List<Int>]) -> List<Thread> {
   proved require needed.size == breakdown.script.scenes.size
   claim is_permutation(result.map(thread => thread.id), breakdown.catalog.items.keys())
   claim result.all_distinct(thread => thread.id)
@@ -169,7 +169,7 @@ fn threads_of(breakdown: Breakdown, named: [List<Int>], needed: [List<Int>]) -> 
   proof sorts_to_every_scene(breakdown.filming, as_written(breakdown.script))
   var threads = List<Thread>()
   for id, item in breakdown.catalog.items {
-    threads.push(Thread(id, item, breakdown, named, needed))
+    threads.push(Thread(id, item, breakdown, named, held, needed))
   }
 
   threads.sort_by(thread => Int(thread.item.category))

@@ -5,25 +5,29 @@ import ./continuity { Appearance, events_of, follow, is_spoiled }
 import ./items { Item }
 
 // An item, and its appearances in filming order.
-pub data Thread { key id: Int, item: Item, named_in: List<Size>, appearances: List<Appearance> }
+pub data Thread { key id: Int, item: Item, named_in: List<Size>, held_in: List<Size>, appearances: List<Appearance> }
 
-// `named` and `needed` have the ids of the items that each scene names, and of those that it needs.
+// For each scene, `named`, `held` and `needed` have the ids of the items that it names, that someone
+// there wears or carries, and that it needs.
 pub fn Thread.new(
   id: Int,
   item: Item,
   breakdown: Breakdown,
   named: [List<Int>],
+  held: [List<Int>],
   needed: [List<Int>],
 ) -> Thread {
   proved require has_each_scene_once(breakdown.filming, needed.size)
   claim result.id == id and result.item == item
   claim every scene in breakdown.story { result.named_in.has(scene) == named[scene].has(id) }
+  claim every scene in breakdown.story { result.held_in.has(scene) == held[scene].has(id) }
   claim result.is_in_just(needed)
   claim result.keeps_the_rules(breakdown)
 
   shots = shots_of(id, breakdown.filming, needed)
   named_in = breakdown.story.filter(scene => named[scene].has(id))
-  Thread { id, item, named_in, appearances: appearances_of(item, shots, breakdown) }
+  held_in = breakdown.story.filter(scene => held[scene].has(id))
+  Thread { id, item, named_in, held_in, appearances: appearances_of(item, shots, breakdown) }
 }
 
 // `follow` knows a shot by its place among the item's own, and this by its place in the filming.
