@@ -3,9 +3,12 @@ import storage
 import extra/undo { History }
 import ./rules/breakdown { Breakdown }
 import ./rules/items { Catalog, Item }
+import ./rules/joining { join_items }
 import ./rules/report { Report }
 import ./rules/sample { sample }
 import ./rules/scenes { read_scenes }
+import ./rules/stretches { Stretch, drop_strays }
+import ./warnings { warn_of }
 
 var history = History<Breakdown>.new(max_steps: 100)
 
@@ -41,7 +44,16 @@ pub fn set_filming(filming: List<Size>) { save(Breakdown { ..@breakdown, filming
 pub fn change_catalog(make_change: fn(edit Catalog)) {
   var changed = copy @breakdown.catalog
   make_change(edit changed)
+  warn_of_gone(drop_strays(edit changed))
   save(Breakdown { ..@breakdown, catalog: changed })
+}
+
+// This comes before the change is saved, so that it can still name a person who's been deleted.
+fn warn_of_gone(gone: [(Int, Stretch)]) {
+  warn_of(
+    "These stretches have gone, since each needs one of the cast and a costume or a prop",
+    gone.map(((id, stretch)) => stretch.full_text(@catalog.items[id], @catalog, @scenes)),
+  )
 }
 
 pub fn change_item(id: Int, make_change: fn(edit Item)) {
@@ -65,7 +77,7 @@ pub fn add_to_scenes(id: Int, in_scenes: [Size]) {
 pub fn join(id: Int, other_id: Int) {
   kept = @report.thread(id) else return
   other = @report.thread(other_id) else return
-  change_catalog(it => it.join(id, kept.named_in, other_id, other.named_in))
+  change_catalog(it => warn_of_gone(join_items(edit it, kept, other, @breakdown.story)))
 }
 
 pub fn undo() {

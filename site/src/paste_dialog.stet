@@ -2,12 +2,12 @@
 import router
 import uploads { DropZone, FileButton }
 import widgets/dialog { AlertDialog, confirm }
-import widgets/toasts
 import ./desk
 import ./rules/breakdown { Breakdown }
 import ./rules/revision { revise }
 import ./rules/rewording { reworded_marks }
 import ./rules/script { Script }
+import ./warnings { warn_of }
 
 // This outlasts the dialog, so that a stray Escape loses nothing.
 var draft = ""
@@ -80,11 +80,6 @@ pub view ReviseDialog(on.close) {
       </p>
     }
   </ScriptForm>
-}
-
-fn warn_of(warning: Str, details: [Text]) {
-  if details.is_empty() { return }
-  toasts.show("{warning}: {details.join("; ")}.", kind: :warning, duration: 0s)
 }
 
 view ScriptForm(

@@ -1,7 +1,7 @@
 // What the sheets say of an item that someone wears or carries.
 import test_tabs { BrowserTab, css }
 import ./rules/coat_story { coat_story, with_the_coat_worn }
-import ./steps { move_up, open_item, open_saved, show, toggle_needed }
+import ./steps { highlight, move_up, open_item, open_saved, pick_item, show, toggle_needed, word }
 
 with test_tabs
 
@@ -93,4 +93,68 @@ test "a stretch follows the story order, whichever of its ends comes first" {
   tab.click("Done")
   expect lines(tab, "Coat") == expected
   expect spares(tab) == if places == 1 { [] } else { ["1 spare"] }
+}
+
+const join_field = "Join with an item that's the same thing…"
+
+fn gone(stretch: Str) -> Text {
+  "These stretches have gone, since each needs one of the cast and a costume or a prop: {stretch}."
+}
+
+test "a person who's joined keeps the coat, and one who's deleted loses it until Undo" {
+  tab = open_saved(with_the_coat_worn())
+  highlight(tab, 3, "nurse", "Cast")
+  open_item(tab, "NURSE")
+  pick_item(tab, join_field, "Ana")
+  tab.click("Close")
+  expect tab.count(css(".toast")) == 0
+  joined = lines(tab, "Coat")
+  expect joined[2] == "3 intact Spare 1 Worn by NURSE. Original is already torn, from scene 4."
+  expect sheets_with(tab, "Coat") == "1 2 3 4 5"
+
+  show(tab, "Script")
+  open_item(tab, "NURSE")
+  tab.click("Delete this item")
+  expect tab.is_visible(gone("Coat, worn by NURSE from scene 1 to 5"))
+  expect sheets_with(tab, "Coat") == "1 4"
+  tab.click("Undo")
+  expect lines(tab, "Coat") == joined
+}
+
+test "a stretch is named as it was, whichever way a join or a new category ends it" {
+  tab = open_saved(with_the_coat_worn())
+  (label, field, choice) = each(
+    ("ANA", "Category", "Prop"),
+    ("Coat", "Category", "Effect"),
+    ("Coat", "Category", "Cast"),
+    ("BEN", join_field, "coat"),
+    ("Letter", join_field, "Ana"),
+    ("Coat", join_field, "Ana"),
+  )
+  open_item(tab, label)
+  if field == join_field { pick_item(tab, field, choice) } else { tab.type(field, choice) }
+  tab.click("Close")
+  expect tab.count(css(".toast")) == 1
+    and tab.is_visible(gone("Coat, worn by ANA from scene 1 to 5"))
+  show(tab, "Sheets")
+  expect not tab.has_text(css("main"), " by ANA")
+  tab.click("Undo")
+  expect lines(tab, "Coat") == worn_coat
+}
+
+test "a costume that becomes a prop is carried" {
+  tab = open_saved(with_the_coat_worn())
+  open_item(tab, "Coat")
+  tab.type("Category", "Prop")
+  tab.click("Close")
+  expect lines(tab, "Coat") == worn_coat.map(line => line.replace("Worn", "Carried"))
+  expect tab.count(css(".toast")) == 0
+}
+
+test "erasing a person's last name ends their stretch, and says so" {
+  tab = open_saved(with_the_coat_worn())
+  tab.click(word(2, "Ana"))
+  tab.click("Erase this name")
+  expect tab.is_visible(gone("Coat, worn by ANA from scene 1 to 5"))
+  expect sheets_with(tab, "Coat") == "1 4"
 }

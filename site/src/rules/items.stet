@@ -116,15 +116,24 @@ pub fn Item.mark(edit self, change: Change) {
   @changes.push(change)
 }
 
-// Makes one item of two. `named_in` and `other_named_in` are the scenes that name each.
-pub fn Item.joined(self, named_in: [Size], other: Item, other_named_in: [Size]) -> Item {
+// The scenes that name an item, and those where someone wears or carries it.
+pub data Reasons { named_in: List<Size> = [], held_in: List<Size> = [] }
+
+fn Item.is_needed_for(self, scene: Size, reasons: Reasons) -> Bool {
+  @is_needed(scene, reasons.named_in.has(scene), reasons.held_in.has(scene))
+}
+
+// Makes one item of two.
+pub fn Item.joined(self, reasons: Reasons, other: Item, other_reasons: Reasons) -> Item {
   claim result.names == @names + other.names
+  claim result.stretches == @stretches + other.stretches
 
   // It's needed in just the scenes that needed either.
   claim every scene: Size {
-    result.is_needed(scene, named_in.has(scene) or other_named_in.has(scene), false)
-      == (@is_needed(scene, named_in.has(scene), false)
-        or other.is_needed(scene, other_named_in.has(scene), false))
+    is_named = reasons.named_in.has(scene) or other_reasons.named_in.has(scene)
+    is_held = reasons.held_in.has(scene) or other_reasons.held_in.has(scene)
+    result.is_needed(scene, is_named, is_held)
+      == (@is_needed_for(scene, reasons) or other.is_needed_for(scene, other_reasons))
   }
 
   // It has the changes of both, and no others. One that both had counts once.
@@ -133,8 +142,11 @@ pub fn Item.joined(self, named_in: [Size], other: Item, other_named_in: [Size]) 
   claim has_no_repeats(result.changes)
 
   left_out_of = (@left_out_of + other.left_out_of).filter(scene => {
-    not @is_needed(scene, named_in.has(scene), false)
-      and not other.is_needed(scene, other_named_in.has(scene), false)
+    not @is_needed_for(scene, reasons) and not other.is_needed_for(scene, other_reasons)
+  })
+
+  taken_back_from = (@taken_back_from + other.taken_back_from).filter(scene => {
+    not @is_needed_for(scene, reasons) and not other.is_needed_for(scene, other_reasons)
   })
 
   Item {
@@ -142,7 +154,9 @@ pub fn Item.joined(self, named_in: [Size], other: Item, other_named_in: [Size]) 
     names: @names + other.names,
     added_to: @added_to + other.added_to,
     left_out_of,
+    taken_back_from,
     changes: without_repeats(@changes + other.changes),
+    stretches: @stretches + other.stretches,
   }
 }
 
@@ -218,32 +232,47 @@ fn Catalog.remove_name(edit self, name: Str) {
   for _, edit item in @items { item.names.retain(other => name_key(other) != key) }
 }
 
-// An item goes with its last name, unless it's still wanted for a change or a scene.
+// An item goes with its last name, unless it's still wanted for a change, a scene or a stretch.
 pub fn Catalog.erase(edit self, name: Str) {
   claim every other, was in old @items {
     if not was.changes.is_empty() { @items.get(other)?.changes == was.changes }
   }
 
+  claim every other, was in old @items {
+    if not was.stretches.is_empty() { @items.get(other)?.stretches == was.stretches }
+  }
+
   id = @owner_of(name) else return
   @remove_name(name)
   item = @items[id]
-  if item.names.is_empty() and item.changes.is_empty() and item.added_to.is_empty() { @remove(id) }
+  is_wanted = not (item.changes.is_empty() and item.added_to.is_empty() and item.stretches.is_empty())
+  if item.names.is_empty() and not is_wanted { @remove(id) }
 }
 
 pub fn Catalog.remove(edit self, id: Int) { @items.retain((other, _) => other != id) }
 
-// The other item becomes part of the first. Each comes with the scenes that name it.
-pub fn Catalog.join(edit self, id: Int, named_in: [Size], other_id: Int, other_named_in: [Size]) {
+// The other item becomes part of the first, which also takes over whatever it wore or carried.
+pub fn Catalog.join(edit self, id: Int, reasons: Reasons, other_id: Int, other_reasons: Reasons) {
   require id != other_id and @items.has(id) and @items.has(other_id)
 
-  claim @items.get(id) == (old @items[id]).joined(named_in, old @items[other_id], other_named_in)
+  claim @items.get(id) == (old @items[id]).joined(reasons, old @items[other_id], other_reasons).handed_over(other_id, id)
   claim not @items.has(other_id)
   claim every third: Int {
-    third == id or third == other_id or @items.get(third) == (old @items).get(third)
+    third == id or third == other_id or @items.get(third) == (old @items).get(third).map(it => it.handed_over(other_id, id))
   }
 
-  @items[id] = @items[id].joined(named_in, @items[other_id], other_named_in)
+  @items[id] = @items[id].joined(reasons, @items[other_id], other_reasons)
   @remove(other_id)
+  for _, edit item in @items { item = item.handed_over(other_id, id) }
+}
+
+fn Item.handed_over(self, from: Int, to: Int) -> Item {
+  claim result == Item { ..self, stretches: result.stretches }
+  claim result.stretches.size == @stretches.size and every at, was in @stretches {
+    result.stretches[at] == if was.person == from { Stretch { ..was, person: to } } else { was }
+  }
+
+  Item { ..self, stretches: @stretches.map(it => if it.person == from { Stretch { ..it, person: to } } else { it }) }
 }
 
 // The changes that are marked in one paragraph, each after its item's id.

@@ -54,7 +54,7 @@ test "a tear that's marked twice is one tear" {
 test "a joined item has the changes of both, but a tear that both had only once" {
   coat = Item { label: "Coat", category: :costume, names: ["coat"], changes: [tear(0, 1)] }
   mac = Item { label: "Mac", category: :prop, names: ["mac"], changes: [tear(0, 1), tear(5, 6)] }
-  expect coat.joined([], mac, []) == Item {
+  expect coat.joined(Reasons {}, mac, Reasons {}) == Item {
     label: "Coat",
     category: :costume,
     names: ["coat", "mac"],
@@ -69,7 +69,7 @@ fn marked(changes: [Change]) -> Item {
 }
 
 fn joined_changes(own: [Change], others: [Change]) -> List<Change> {
-  marked(own).joined([], marked(others), []).changes
+  marked(own).joined(Reasons {}, marked(others), Reasons {}).changes
 }
 
 test "a change that's permanent for either item is permanent once they're joined" {
@@ -133,7 +133,7 @@ test "however items are named, joined and erased, no name belongs to two" (steps
         expect catalog.owner_of(name.text) is none
       }
       :join(id, other) => if id != other and catalog.items.has(id) and catalog.items.has(other) {
-        catalog.join(id, [], other, [])
+        catalog.join(id, Reasons {}, other, Reasons {})
       }
     }
 
@@ -142,4 +142,12 @@ test "however items are named, joined and erased, no name belongs to two" (steps
       .map(name => Spelling.all.first_where(it => it.text == name)?.meaning)
     expect meanings.all(meaning => meaning != 0 and meanings.count(it => it == meaning) == 1)
   }
+}
+
+test "erasing an item's last name doesn't lose its stretches" {
+  var catalog = coat_and_key()
+  catalog.add("Ana", :cast)
+  catalog.items[2].stretches.push(Stretch { person: 3, first: 0, last: none })
+  catalog.erase("key")
+  expect catalog.items[2].names == [] and catalog.items[2].stretches.size == 1
 }

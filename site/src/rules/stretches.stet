@@ -2,6 +2,7 @@
 import json { Json }
 import ./breakdown { place_in, rank }
 import ./items { Catalog, Item }
+import ./scenes { Scene }
 
 // `person` is the id of one of the cast. With no `last` scene, it runs to the end of the story.
 pub data Stretch is Json { person: Int, first: Size, last: Size? }
@@ -85,4 +86,40 @@ pub fn held_by(item: Item, people: [Text]) -> Text {
   verb = if item.category == :costume { "Worn" } else { "Carried" }
   (others, last) = (people[..people.size - 1], people[people.size - 1])
   if others.is_empty() { "{verb} by {last}" } else { "{verb} by {others.join(", ")} and {last}" }
+}
+
+// Such as "Worn by ANA from scene 1 to 5".
+pub fn Stretch.text(self, item: Item, catalog: Catalog, scenes: [Scene]) -> Text {
+  end = if @last is some(last) { scenes[last].number } else { "the end" }
+  "{held_by(item, [catalog.items[@person].label])} from scene {scenes[@first].number} to {end}"
+}
+
+// Such as "Coat, worn by ANA from scene 1 to 5".
+pub fn Stretch.full_text(self, item: Item, catalog: Catalog, scenes: [Scene]) -> Text {
+  text = @text(item, catalog, scenes)
+  "{item.label}, {text[..1].lower_ascii()}{text[1..]}"
+}
+
+// Takes off each stretch that no longer fits, and returns it after its item's id.
+pub fn drop_strays(edit catalog: Catalog) -> List<(Int, Stretch)> {
+  claim catalog.items.keys() == (old catalog).items.keys()
+
+  // Just those that don't fit are taken off, and nothing else changes.
+  claim every id, was in (old catalog).items {
+    catalog.items.get(id) == Item { ..was, stretches: was.stretches.filter(it => it.fits(was, old catalog)) }
+  }
+
+  // None goes without being reported.
+  claim every id, was in (old catalog).items {
+    every stretch in was.stretches { catalog.items[id].stretches.has(stretch) or result.has((id, stretch)) }
+  }
+
+  earlier = copy catalog
+  var gone = List<(Int, Stretch)>()
+  for id, item in earlier.items {
+    gone += item.stretches.filter(it => not it.fits(item, earlier)).map(it => (id, it))
+    catalog.items[id].stretches = item.stretches.filter(it => it.fits(item, earlier))
+  }
+
+  gone
 }
