@@ -47,6 +47,8 @@ pub view ReviseDialog(on.close) {
     desk.save(revision.breakdown)
     warn_of("These marks went with their words", revision.lost)
     warn_of("Check these marks, whose sentences have changed", reworded)
+    warn_of("These stretches went with their scenes", revision.stretches.gone)
+    warn_of("Check these stretches, which have had an end cut", revision.stretches.shortened)
     warn_of(
       "Check these items, which were unticked but are named in new sentences",
       revision.lifted,

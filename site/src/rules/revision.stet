@@ -8,10 +8,17 @@ import ./pairing { find_origins, is_only_split, pieces_of, successors }
 import ./rewording { outdated_unticks }
 import ./scenes { Scene, read_scenes }
 import ./script { Script }
+import ./stretch_ends { StretchNews, carry_stretch, stretch_news }
+import ./stretches { Stretch }
 
 // `lost` describes each marked change whose words weren't all found in the new draft, and
 // `lifted` each untick that's been taken off because a new sentence names its item.
-pub data Revision { breakdown: Breakdown, lost: List<Text>, lifted: List<Text> }
+pub data Revision {
+  breakdown: Breakdown,
+  lost: List<Text>,
+  lifted: List<Text>,
+  stretches: StretchNews,
+}
 
 pub fn revise(earlier: Breakdown, script: Script) -> Revision {
   claim result.breakdown.script == script
@@ -33,30 +40,34 @@ pub fn revise(earlier: Breakdown, script: Script) -> Revision {
   (before, after) = (read_scenes(earlier.script), read_scenes(script))
   origins = find_origins(before, after)
   outdated = outdated_unticks(earlier.catalog, before, after, origins)
+  story = carry_story(earlier.story, before, origins, script)
   var catalog = Catalog {}, lost = List<Text>(), lifted = List<Text>()
   for id, item in earlier.catalog.items {
     named_anew = outdated.filter(it => it.0 == id).map(it => it.1)
-    (carried, its_lost) = carry_item(item, before, after, origins, named_anew)
+    stretches = item.stretches.filter_map(it => carry_stretch(it, earlier.story, origins, story))
+    (carried, its_lost) = carry_item(item, before, after, origins, named_anew, stretches)
     catalog.items[id] = carried
     lost += its_lost
     lifted += named_anew.map(scene => "{item.label} in scene {after[scene].number}")
   }
 
-  story = carry_story(earlier.story, before, origins, script)
   filming = carry_filming(earlier, origins, script)
-  Revision { breakdown: Breakdown { script, catalog, story, filming }, lost, lifted }
+  stretches = stretch_news(earlier, before, after, origins, story)
+  Revision { breakdown: Breakdown { script, catalog, story, filming }, lost, lifted, stretches }
 }
 
-// Returns the item as it is in the new draft, and the marks that it has lost. It's no longer left
-// out of the new scenes in `named_anew`.
+// Returns the item as it is in the new draft, where it has these stretches, and the marks that it
+// has lost. It's no longer left out of the new scenes in `named_anew`.
 fn carry_item(
   item: Item,
   before: [Scene],
   after: [Scene],
   origins: [Size?],
   named_anew: [Size],
+  stretches: List<Stretch>,
 ) -> (Item, List<Text>) {
   claim is_carried(item, result.0, result.1, before, after, origins)
+  claim result.0.stretches == stretches
   claim result.0.changes.size + result.1.size == item.changes.size
 
   // Each new scene has the ticks of the one that it comes from, and the unticks that aren't lifted.
@@ -64,6 +75,8 @@ fn carry_item(
     result.0.added_to.has(to) == (origin is some(from) and item.added_to.has(from))
       and result.0.left_out_of.has(to)
         == (origin is some(from) and item.left_out_of.has(from) and not named_anew.has(to))
+      and result.0.taken_back_from.has(to)
+        == (origin is some(from) and item.taken_back_from.has(from) and not named_anew.has(to))
   }
 
   var changes = List<Change>(), lost = List<Text>()
@@ -78,7 +91,9 @@ fn carry_item(
 
   added_to = follow_moves(item.added_to, origins)
   left_out_of = follow_moves(item.left_out_of, origins).filter(scene => not named_anew.has(scene))
-  (Item { ..item, added_to, left_out_of, changes }, lost)
+  taken_back_from =
+    follow_moves(item.taken_back_from, origins).filter(scene => not named_anew.has(scene))
+  (Item { ..item, added_to, left_out_of, taken_back_from, changes, stretches }, lost)
 }
 
 spec fn mark_count(catalog: Catalog) -> Int {

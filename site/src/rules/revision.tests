@@ -20,7 +20,8 @@ fn marked_words(breakdown: Breakdown) -> List<Text> {
   })
 }
 
-expect revise(sample(), sample().script) == Revision { breakdown: sample(), lost: [], lifted: [] }
+expect revise(sample(), sample().script)
+  == Revision { breakdown: sample(), lost: [], lifted: [], stretches: StretchNews {} }
 
 test "a new scene is filmed last, and isn't drawn into the flashback that it follows" {
   revised = rewritten("Tomorrow.", "Tomorrow.\nEXT. SEA - NIGHT\nWaves.").breakdown

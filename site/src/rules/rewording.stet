@@ -38,7 +38,10 @@ pub fn outdated_unticks(
   for id, item in catalog.items {
     for to, origin in origins {
       from = origin else continue
-      if not item.left_out_of.has(from) { continue }
+
+      // A tick that's been taken back holds only against a stretch.
+      is_unticked = if item.stretches.is_empty() { item.left_out_of.has(from) } else { item.is_unticked(from) }
+      if not is_unticked { continue }
 
       // A heading that cuts a sentence in two makes no new one, apart from itself.
       is_split = is_only_split(before[from], pieces_of(from, origins, after))
