@@ -23,3 +23,4 @@ section { display: grid; grid-template-columns: minmax(0, 1fr); gap: 0.5rem }
 
 .journey label { display: flex; align-items: center; gap: 0.6rem; font: 0.85rem/1.4rem var(--font-script) }
 .journey label:not(:has(:checked)) { color: var(--muted-foreground) }
+.journey .holding { margin-inline-end: auto; color: var(--muted-foreground); overflow-wrap: anywhere }

@@ -7,6 +7,7 @@ import ./desk
 import ./item_parts { Conditions, ItemName, ItemPicker }
 import ./rules/items { Category }
 import ./rules/thread { Thread }
+import ./stretch_list { StretchList }
 
 var open_id: Int? = none
 
@@ -114,6 +115,7 @@ view Journey(thread: Thread) {
 
   <section>
     <h3 class="eyebrow">"Scenes that need it, in story order"</h3>
+    <StretchList key={desk.script} thread={thread}/>
     <ol class="journey">
       for index in desk.breakdown.story {
         scene = desk.scenes[index]
@@ -134,6 +136,8 @@ view Journey(thread: Thread) {
             <b>{scene.number}</b>
             <span>{scene.heading.location}</span>
           </label>
+          need = desk.report.sheets[index].first_where(it => it.id == thread.id)
+          if need?.holding() is some(holding) { <small class="holding">{holding}</small> }
           if shot is some(appearance) { <Conditions appearance={appearance}/> }
         </li>
       }

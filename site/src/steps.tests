@@ -92,6 +92,21 @@ pub fn rewrite(tab: BrowserTab, was: Str, now: Str) {
   tab.click("Use this draft")
 }
 
+// Fills in the form for a stretch. A scene is given as in "1 HUT".
+pub fn choose_stretch(tab: BrowserTab, person: Str, first: Str, last: Str) {
+  tab.type(css(".stretches label:first-child select"), person)
+  tab.type("From scene", first)
+  tab.type("To", last)
+}
+
+pub fn add_stretch(tab: BrowserTab, label: Str, person: Str, first: Str, last: Str) {
+  open_item(tab, label)
+  tab.click("Add a stretch")
+  choose_stretch(tab, person, first, last)
+  tab.click("Add")
+  tab.click("Close")
+}
+
 // Ticks an item for a scene, or unticks it.
 pub fn toggle_needed(tab: BrowserTab, label: Str, scene: Int) {
   open_item(tab, label)

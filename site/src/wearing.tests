@@ -2,7 +2,8 @@
 import test_tabs { BrowserTab, css }
 import ./rules/coat_story { coat_story, with_the_coat_worn }
 import ./steps {
-  highlight, move_up, open_item, open_saved, pick_item, rewrite, show, toggle_needed, word,
+  add_stretch, highlight, move_up, open_item, open_saved, pick_item, rewrite, show, toggle_needed,
+  word,
 }
 
 with test_tabs
@@ -33,6 +34,53 @@ const worn_coat: List<Text> = [
   "4 intact → torn Original Worn by ANA. Gets torn for good in this scene.",
   "5 torn Original Worn by ANA.",
 ]
+
+fn add_the_coats_stretch(tab: BrowserTab) { add_stretch(tab, "Coat", "ANA", "1 HUT", "5 CAFE") }
+
+test "a stretch brings the coat wherever Ana is, at the cost of a spare, until one Undo" {
+  tab = open_saved(coat_story())
+  expect tab.texts(css(".item-row")).has("Coat 2 scenes") and spares(tab) == []
+  add_the_coats_stretch(tab)
+  expect tab.texts(css(".item-row")).has("Coat 1 spare 4 scenes")
+  expect lines(tab, "Coat") == worn_coat and tab.is_visible("SPARES TO ORDER: 1")
+  show(tab, "Continuity")
+  expect tab.texts(css("tbody tr:nth-child(4) > *")).join("|")
+    == "Coat|intact|intact Spare 1||intact → torn|torn|||1"
+  show(tab, "Filming")
+  expect tab.texts(css(".strip"))[2] == "2 EXT. LAKE - DAY Coat intact Spare 1"
+  tab.click("Undo")
+  expect sheets_with(tab, "Coat") == "1 4" and spares(tab) == []
+}
+
+test "a letter that's handed over is listed once, and is carried no further than its burning" {
+  tab = open_saved(coat_story())
+  add_stretch(tab, "Letter", "BEN", "5 CAFE", "the end")
+  add_stretch(tab, "Letter", "ANA", "1 HUT", "5 CAFE")
+  carried: List<Text> = [
+    "1 intact Carried by ANA.",
+    "2 intact Carried by ANA.",
+    "4 intact Carried by ANA.",
+    "5 intact Carried by ANA and BEN.",
+    "6 intact → destroyed Carried by BEN. Gets destroyed in this scene.",
+  ]
+  expect lines(tab, "Letter") == carried
+
+  show(tab, "Script")
+  tab.click("Unmark Letter destroyed")
+  expect lines(tab, "Letter")[4..] == ["6 Carried by BEN.", "7 Carried by BEN."]
+  tab.click("Undo")
+  show(tab, "Script")
+  toggle_needed(tab, "Letter", 7)
+  expect lines(tab, "Letter")
+    == carried + ["7 destroyed It's destroyed earlier in the story. Bring what's left of it."]
+}
+
+test "an untick beats a stretch that's added later, whether the scene was named or ticked" {
+  tab = open_saved(coat_story())
+  for scene in [1, 2, 2] { toggle_needed(tab, "Coat", scene) }
+  add_the_coats_stretch(tab)
+  expect sheets_with(tab, "Coat") == "4 5"
+}
 
 test "an untick beats a stretch until it's ticked again, and the coat goes only where Ana does" {
   tab = open_saved(with_the_coat_worn())

@@ -83,10 +83,12 @@ pub fn Stretch.ends_among(self, scene_count: Size) -> Bool {
 pub fn held_by(item: Item, people: [Text]) -> Text {
   require people.size > 0
 
-  verb = if item.category == :costume { "Worn" } else { "Carried" }
   (others, last) = (people[..people.size - 1], people[people.size - 1])
-  if others.is_empty() { "{verb} by {last}" } else { "{verb} by {others.join(", ")} and {last}" }
+  names = if others.is_empty() { last } else { "{others.join(", ")} and {last}" }
+  "{holding_words(item)} {names}"
 }
+
+pub fn holding_words(item: Item) -> Text { if item.category == :costume { "Worn by" } else { "Carried by" } }
 
 // Such as "Worn by ANA from scene 1 to 5".
 pub fn Stretch.text(self, item: Item, catalog: Catalog, scenes: [Scene]) -> Text {
