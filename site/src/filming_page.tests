@@ -32,10 +32,11 @@ test "the sample's spares are counted, drawn and explained" {
     "Yellow raincoat 1 spare 2 in all",
   ]
   lantern = ".spare-card:nth-of-type(2)"
-  expect tab.texts(css("{lantern} .rail")) == ["Original 2 7 8", "Spare 1 4", "Spare 2 1 5"]
+  expect tab.texts(css("{lantern} .rail")) == ["Original 2 7 8", "Spare 1 3 4", "Spare 2 1 5"]
   expect tab.texts(css("{lantern} b.damaged")) == ["7", "8"]
   expect tab.texts(css("{lantern} .stop:has(i.damaged)")) == ["4"]
   expect tab.texts(css("{lantern} .reasons li")) == [
+    "Scene 3 needs it intact, after it's filmed broken in 7.",
     "Scene 4 needs it intact, after it's filmed broken in 7.",
     "Scene 1 needs it intact, after it's filmed broken in 4.",
     "Scene 5 needs it intact, after it's filmed broken in 4.",

@@ -13,12 +13,27 @@ test "a sheet lists each item once, in its condition, with the copy to use" {
     "Letter intact Spare 1",
     "Original is already destroyed, from scene 6.",
     "Storm lantern intact → broken Spare 1",
+    "Carried by MARA.",
     "Original is already broken, from scene 7.",
     "Gets broken for good in this scene.",
   ]
-  expect tab.texts(css("#sheet-3 .costume .need")) == ["Yellow raincoat torn, soaked Original"]
+  expect tab.texts(css("#sheet-3 .costume .need"))
+    == ["Yellow raincoat torn, soaked Original", "Captain's cap Worn by JUNE."]
   expect tab.texts(css("#sheet-3 .effect")) == ["Effects None"]
   expect tab.texts(css("#sheet-7 .prop .need")) == ["Storm lantern broken Original", "Teapot"]
+}
+
+test "in the sample, June wears her cap from scene 3 on, and Mara has the lantern on the jetty" {
+  tab = open_tab("/")
+  show(tab, "Sheets")
+  for scene in 1..=8 {
+    cap = tab.texts(css("#sheet-{scene - 1} .need")).filter(line => line.starts_with("Captain"))
+    expect cap == if scene is 3 | 4 | 6 | 7 | 8 { ["Captain's cap Worn by JUNE."] } else { [] }
+  }
+
+  expect tab.texts(css("#sheet-2 .prop .need"))[1]
+    == "Storm lantern intact Spare 1 Carried by MARA. Original is already broken, from scene 7."
+  expect tab.is_visible("SPARES TO ORDER: 4")
 }
 
 test "the printout has the sheets in filming order, or just the one that's chosen" {

@@ -4,6 +4,7 @@ import ./condition { Change, Kind, Passage }
 import ./items { Catalog, Category, Item }
 import ./scenes { Scene, read_scenes }
 import ./script { Script }
+import ./stretches { Stretch }
 
 const screenplay: Str = embed "sample.txt"
 
@@ -15,6 +16,7 @@ pub fn sample() -> Breakdown {
 }
 
 fn sample_items(scenes: [Scene]) -> List<Item> {
+  (mara, june) = (1, 2)  // An item's id is its place in this list.
   dried = change(scenes[5], "dried", :dried)
   soaked = change(scenes[2], "drenches", :soaked)
   [
@@ -29,13 +31,17 @@ fn sample_items(scenes: [Scene]) -> List<Item> {
     Item {
       ..item(:prop, "Storm lantern", ["storm lantern", "lantern", "lamp"]),
       changes: [change(scenes[3], "shatters", :broken)],
+      stretches: [Stretch { person: mara, first: 0, last: 3 }],
     },
     item(:prop, "Teapot", ["teapot"]),
     Item {
       ..item(:costume, "Yellow raincoat", ["yellow raincoat", "raincoat", "oilskin"]),
       changes: [change(scenes[1], "rips", :torn), soaked, dried],
     },
-    item(:costume, "Captain's cap", ["captain's cap", "cap"]),
+    Item {
+      ..item(:costume, "Captain's cap", ["captain's cap", "cap"]),
+      stretches: [Stretch { person: june, first: 2, last: none }],
+    },
     item(:effect, "Fog", ["fog"]),
     item(:effect, "Rain", ["rain"]),
     item(:effect, "Wave", ["wave"]),
