@@ -1,5 +1,5 @@
 // What the sheets say of an item that someone wears or carries.
-import test_tabs { BrowserTab, css }
+import test_tabs { BrowserTab, css, open_tab }
 import ./rules/coat_story { coat_story, with_the_coat_worn }
 import ./steps {
   add_stretch, highlight, move_up, open_item, open_saved, pick_item, rewrite, show, toggle_needed,
@@ -249,4 +249,37 @@ test "a stretch whose scenes are all cut is named beside the lost tear" {
     "These stretches went with their scenes: Coat, worn by ANA from scene 1 to 5.",
   ]
   expect lines(tab, "Coat") == []
+}
+
+// The page saved this before it had stretches. The coat is also ticked in scene 7.
+const older_work: Str = embed "saved_in_version_3/coat.json"
+
+fn open_copy(tab: BrowserTab, contents: [u8]) {
+  tab.add_file("copy.json", "application/json", contents)
+  tab.click("Screenplay menu")
+  tab.click("Open a saved copy…")
+  tab.drop_files(css(".drop-zone"), ["copy.json"])
+}
+
+test "older work opens with no stretch, and one that's added is kept in the browser and in a copy" {
+  tab = open_tab("/")
+  if each("file", "browser") == "file" {
+    open_copy(tab, older_work.bytes)
+  } else {
+    tab.store(:unsent, "breakdown", older_work)
+    tab.reload()
+  }
+
+  expect lines(tab, "Coat")
+    == ["1 intact", "4 intact → torn Gets torn for good in this scene.", "7 torn"]
+  show(tab, "Script")
+  add_the_coats_stretch(tab)
+  tab.reload()
+  expect lines(tab, "Coat") == worn_coat + ["7 torn Original"]
+
+  tab.click("Screenplay menu")
+  tab.click("Save a copy")
+  other = open_tab("/", browser: "laptop")
+  open_copy(other, tab.downloads()[0].body)
+  expect lines(other, "Coat") == worn_coat + ["7 torn Original"]
 }
