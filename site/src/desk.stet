@@ -70,7 +70,9 @@ pub fn set_needed(id: Int, scene: Size, is_needed: Bool) {
 pub fn add_to_scenes(id: Int, in_scenes: [Size]) {
   thread = @report.thread(id) else return
   change_item(id, item => {
-    for scene in in_scenes { item.set_needed(scene, thread.named_in.has(scene), false, true) }
+    for scene in in_scenes {
+      item.set_needed(scene, thread.named_in.has(scene), false, true)
+    }
   })
 }
 

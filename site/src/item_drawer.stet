@@ -136,8 +136,10 @@ view Journey(thread: Thread) {
             <b>{scene.number}</b>
             <span>{scene.heading.location}</span>
           </label>
-          need = desk.report.sheets[index].first_where(it => it.id == thread.id)
-          if need?.holding() is some(holding) { <small class="holding">{holding}</small> }
+          if desk.report.sheets[index].first_where(it => it.id == thread.id)?.holding()
+              is some(holding) {
+            <small class="holding">{holding}</small>
+          }
           if shot is some(appearance) { <Conditions appearance={appearance}/> }
         </li>
       }

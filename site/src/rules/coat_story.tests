@@ -37,8 +37,18 @@ pub fn coat_story() -> Breakdown {
   catalog.add("Ben", :cast)
   catalog.add("coat", :costume)
   catalog.add("letter", :prop)
-  catalog.items[coat].mark(Change { passage: Passage.word(3, 1, 2), kind: :torn, is_permanent: true })
-  catalog.items[letter].mark(Change { passage: Passage.word(5, 1, 1), kind: :destroyed, is_permanent: true })
+  catalog.items[coat].mark(Change {
+    passage: Passage.word(3, 1, 2),
+    kind: :torn,
+    is_permanent: true,
+  })
+
+  catalog.items[letter].mark(Change {
+    passage: Passage.word(5, 1, 1),
+    kind: :destroyed,
+    is_permanent: true,
+  })
+
   breakdown
 }
 

@@ -72,8 +72,6 @@ pub fn Item.is_needed(self, scene: Size, is_named: Bool, is_held: Bool) -> Bool 
 }
 
 pub fn Item.is_unticked(self, scene: Size) -> Bool {
-  claim result == (@left_out_of.has(scene) or @taken_back_from.has(scene))
-
   @left_out_of.has(scene) or @taken_back_from.has(scene)
 }
 
@@ -88,7 +86,8 @@ pub fn Item.set_needed(edit self, scene: Size, is_named: Bool, is_held: Bool, is
     every is_named_there: Bool {
       every is_held_there: Bool {
         other == scene
-          or @is_needed(other, is_named_there, is_held_there) == (old self).is_needed(other, is_named_there, is_held_there)
+          or @is_needed(other, is_named_there, is_held_there)
+            == (old self).is_needed(other, is_named_there, is_held_there)
       }
     }
   }
@@ -245,7 +244,8 @@ pub fn Catalog.erase(edit self, name: Str) {
   id = @owner_of(name) else return
   @remove_name(name)
   item = @items[id]
-  is_wanted = not (item.changes.is_empty() and item.added_to.is_empty() and item.stretches.is_empty())
+  is_wanted =
+    not (item.changes.is_empty() and item.added_to.is_empty() and item.stretches.is_empty())
   if item.names.is_empty() and not is_wanted { @remove(id) }
 }
 
@@ -255,24 +255,42 @@ pub fn Catalog.remove(edit self, id: Int) { @items.retain((other, _) => other !=
 pub fn Catalog.join(edit self, id: Int, reasons: Reasons, other_id: Int, other_reasons: Reasons) {
   require id != other_id and @items.has(id) and @items.has(other_id)
 
-  claim @items.get(id) == (old @items[id]).joined(reasons, old @items[other_id], other_reasons).handed_over(other_id, id)
+  claim @items.get(id)
+    == (old @items[id]).joined(reasons, old @items[other_id], other_reasons)
+      .handed_over(other_id, id)
   claim not @items.has(other_id)
   claim every third: Int {
-    third == id or third == other_id or @items.get(third) == (old @items).get(third).map(it => it.handed_over(other_id, id))
+    third == id
+      or third == other_id
+      or @items.get(third) == (old @items).get(third).map(it => it.handed_over(other_id, id))
   }
 
   @items[id] = @items[id].joined(reasons, @items[other_id], other_reasons)
   @remove(other_id)
-  for _, edit item in @items { item = item.handed_over(other_id, id) }
+  spec merged = @items
+  for _, edit item in @items {
+    invariant every other, was in merged {
+      @items.get(other) == if _rest.has(other) { was } else { was.handed_over(other_id, id) }
+    }
+
+    item = item.handed_over(other_id, id)
+  }
 }
 
-fn Item.handed_over(self, from: Int, to: Int) -> Item {
+fn Item.handed_over(take self, from: Int, to: Int) -> Item {
   claim result == Item { ..self, stretches: result.stretches }
   claim result.stretches.size == @stretches.size and every at, was in @stretches {
     result.stretches[at] == if was.person == from { Stretch { ..was, person: to } } else { was }
   }
 
-  Item { ..self, stretches: @stretches.map(it => if it.person == from { Stretch { ..it, person: to } } else { it }) }
+  Item {
+    ..self,
+    stretches: @stretches.map(it => if it.person == from {
+      Stretch { ..it, person: to }
+    } else {
+      it
+    }),
+  }
 }
 
 // The changes that are marked in one paragraph, each after its item's id.

@@ -4,7 +4,7 @@ import ./continuity { Appearance, copy_name }
 import ./items { Catalog, Item }
 import ./mentions { Mention, find_mentions }
 import ./scenes { Scene }
-import ./stretches { goes_with, held_by, held_items, is_given_to }
+import ./stretches { are_held, goes_with, held_by, held_items, is_given_to }
 import ./thread { Thread, follows_the_story, ruins, shares_out_copies }
 
 part proofs/report
@@ -26,13 +26,20 @@ pub fn Report.new(breakdown: Breakdown, scenes: [Scene]) -> Report {
   claim result.sheets.size == scenes.size
     and result.mentions == find_mentions(scenes, breakdown.catalog)
 
-  // However often a scene names an item, it's on that scene's sheet once.
+  // However often a scene names an item, and however many hold it, it's on that scene's sheet once.
   claim every scene, sheet in result.sheets {
-    every id, item in breakdown.catalog.items {
-      is_named = result.mentions[scene].any(mention => mention.item == id)
-      is_held = any need in sheet { is_given_to(item, need.id, scene, breakdown.story) }
-      sheet.map(need => need.id).count_of(id)
-        == if item.is_needed(scene, is_named, is_held) { 1 } else { 0 }
+    has_each_once(sheet, result.mentions[scene], scene, breakdown)
+  }
+
+  // A stretch puts an item on every sheet that it should, and on no other.
+  claim every scene, sheet in result.sheets {
+    keeps_to_the_stretches(sheet, result.mentions[scene], scene, breakdown)
+  }
+
+  // A line names just those on its sheet who hold the item, in the sheet's order.
+  claim every scene, sheet in result.sheets {
+    every need in sheet {
+      names_its_holders(need, sheet.map(it => it.id), scene, breakdown)
     }
   }
 
@@ -65,6 +72,21 @@ pub fn Report.new(breakdown: Breakdown, scenes: [Scene]) -> Report {
   needed = needed_by_scene(breakdown.catalog, named, held)
   threads = threads_of(breakdown, named, held, needed)
   sheets = sheets_of(threads, needed, breakdown)
+  prove every scene, sheet in sheets {
+    has_each_once(sheet, mentions[scene], scene, breakdown)
+      and keeps_to_the_stretches(sheet, mentions[scene], scene, breakdown)
+  } by {
+    lists_what_is_needed(
+      sheet,
+      mentions[scene],
+      named[scene],
+      held[scene],
+      needed[scene],
+      scene,
+      breakdown,
+    )
+  }
+
   prove every sheet in sheets {
     every need in sheet { keeps_the_rules(need, sheets, breakdown) }
   } by {
@@ -86,6 +108,60 @@ pub fn Report.new(breakdown: Breakdown, scenes: [Scene]) -> Report {
   }
 
   Report { mentions, threads, sheets }
+}
+
+pub spec fn has_each_once(
+  sheet: [Need],
+  mentions: [Mention],
+  scene: Size,
+  breakdown: Breakdown,
+) -> Bool {
+  opaque
+
+  every id, item in breakdown.catalog.items {
+    is_named = mentions.any(mention => mention.item == id)
+    is_held = any need in sheet { is_given_to(item, need.id, scene, breakdown.story) }
+    sheet.map(need => need.id).count_of(id)
+      == if item.is_needed(scene, is_named, is_held) { 1 } else { 0 }
+  }
+}
+
+// Through a stretch, until it's destroyed, an item is on every sheet that its person is on, unless
+// it's been unticked there. Anywhere else, it takes a mention, a tick or a mark.
+pub spec fn keeps_to_the_stretches(
+  sheet: [Need],
+  mentions: [Mention],
+  scene: Size,
+  breakdown: Breakdown,
+) -> Bool {
+  opaque
+
+  every id, item in breakdown.catalog.items {
+    is_listed = any need in sheet { need.id == id }
+    is_held = any need in sheet { is_given_to(item, need.id, scene, breakdown.story) }
+    if is_held and not item.is_unticked(scene) {
+      is_listed
+    } else {
+      not is_listed
+        or mentions.any(mention => mention.item == id)
+        or item.added_to.has(scene)
+        or item.changes_in(scene)
+    }
+  }
+}
+
+pub spec fn names_its_holders(
+  need: Need,
+  on_sheet: [Int],
+  scene: Size,
+  breakdown: Breakdown,
+) -> Bool {
+  opaque
+
+  holders = on_sheet.filter(person => is_given_to(need.item, person, scene, breakdown.story))
+  need.holders.size == holders.size and every at, person in holders {
+    breakdown.catalog.items.get(person)?.label == need.holders[at]
+  }
 }
 
 pub spec fn is_not_the_ruined_original(need: Need, breakdown: Breakdown) -> Bool {
@@ -140,6 +216,10 @@ pub spec fn hands_out(sheets: [List<Need>], scene: Size, id: Int, spare: Int) ->
 }
 
 fn held_by_scene(breakdown: Breakdown, named: [List<Int>]) -> List<List<Int>> {
+  claim result.size == named.size and every scene, ids in result {
+    are_held(ids, breakdown.catalog, scene, named[scene], breakdown.story)
+  }
+
   List.filled_by(
     named.size,
     scene => held_items(breakdown.catalog, scene, named[scene], breakdown.story),
@@ -157,7 +237,12 @@ fn needed_by_scene(catalog: Catalog, named: [List<Int>], held: [List<Int>]) -> L
   List.filled_by(named.size, scene => catalog.needs(scene, named[scene], held[scene]))
 }
 
-fn threads_of(breakdown: Breakdown, named: [List<Int>], held: [List<Int>], needed: [List<Int>]) -> List<Thread> {
+fn threads_of(
+  breakdown: Breakdown,
+  named: [List<Int>],
+  held: [List<Int>],
+  needed: [List<Int>],
+) -> List<Thread> {
   proved require needed.size == breakdown.script.scenes.size
   claim is_permutation(result.map(thread => thread.id), breakdown.catalog.items.keys())
   claim result.all_distinct(thread => thread.id)
@@ -181,6 +266,10 @@ fn sheets_of(threads: [Thread], needed: [List<Int>], breakdown: Breakdown) -> Li
   proved require every thread in threads { thread.is_in_just(needed) }
   claim result.size == needed.size
   claim every scene, sheet in result { sheet.map(need => need.id) == needed[scene] }
+  claim every scene, sheet in result {
+    every need in sheet { names_its_holders(need, needed[scene], scene, breakdown) }
+  }
+
   claim are_from(result, threads)
   claim every thread in threads { are_true_to(result, thread) }
 
@@ -193,6 +282,7 @@ fn sheets_of(threads: [Thread], needed: [List<Int>], breakdown: Breakdown) -> Li
 fn need_of(threads: [Thread], id: Int, scene: Size, on_sheet: [Int], breakdown: Breakdown) -> Need {
   claim result.id == id and result.appearance.scene == scene
   claim any thread in threads { result.is_from(thread) }
+  claim names_its_holders(result, on_sheet, scene, breakdown)
 
   thread = threads.first_where(it => it.id == id) else panic("every item has a thread")
   appearance = thread.in_scene(scene) else panic("an item appears wherever it's needed")

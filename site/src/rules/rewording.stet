@@ -40,7 +40,12 @@ pub fn outdated_unticks(
       from = origin else continue
 
       // A tick that's been taken back holds only against a stretch.
-      is_unticked = if item.stretches.is_empty() { item.left_out_of.has(from) } else { item.is_unticked(from) }
+      is_unticked = if item.stretches.is_empty() {
+        item.left_out_of.has(from)
+      } else {
+        item.is_unticked(from)
+      }
+
       if not is_unticked { continue }
 
       // A heading that cuts a sentence in two makes no new one, apart from itself.

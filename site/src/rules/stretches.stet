@@ -46,6 +46,10 @@ pub fn goes_with(item: Item, person: Int, scene: Size, story: [Size]) -> Bool {
 pub spec fn is_given_to(item: Item, person: Int, scene: Size, story: [Size]) -> Bool {
   opaque
 
+  claim if result {
+    any stretch in item.stretches { stretch.person == person }
+  }
+
   (any stretch in item.stretches {
     stretch.person == person and is_within(stretch, scene, story)
   }) and not is_gone_by(item, scene, story)
@@ -54,11 +58,7 @@ pub spec fn is_given_to(item: Item, person: Int, scene: Size, story: [Size]) -> 
 // The ids of the items that someone in a scene holds, even those that are unticked there. `named`
 // has the ids that the scene names.
 pub fn held_items(catalog: Catalog, scene: Size, named: [Int], story: [Size]) -> List<Int> {
-  claim every id, item in catalog.items {
-    result.has(id) == any other, person in catalog.items {
-      person.is_needed(scene, named.has(other), false) and is_given_to(item, other, scene, story)
-    }
-  }
+  claim are_held(result, catalog, scene, named, story)
 
   // No stretch brings a person, so the cast is known before what they hold.
   present = catalog.needs(scene, named, [])
@@ -68,6 +68,22 @@ pub fn held_items(catalog: Catalog, scene: Size, named: [Int], story: [Size]) ->
   }
 
   held
+}
+
+pub spec fn are_held(
+  ids: [Int],
+  catalog: Catalog,
+  scene: Size,
+  named: [Int],
+  story: [Size],
+) -> Bool {
+  opaque
+
+  every id, item in catalog.items {
+    ids.has(id) == any other, person in catalog.items {
+      person.is_needed(scene, named.has(other), false) and is_given_to(item, other, scene, story)
+    }
+  }
 }
 
 // It's on a costume or a prop, and names one of the cast.
@@ -88,7 +104,9 @@ pub fn held_by(item: Item, people: [Text]) -> Text {
   "{holding_words(item)} {names}"
 }
 
-pub fn holding_words(item: Item) -> Text { if item.category == :costume { "Worn by" } else { "Carried by" } }
+pub fn holding_words(item: Item) -> Text {
+  if item.category == :costume { "Worn by" } else { "Carried by" }
+}
 
 // Such as "Worn by ANA from scene 1 to 5".
 pub fn Stretch.text(self, item: Item, catalog: Catalog, scenes: [Scene]) -> Text {
@@ -108,12 +126,15 @@ pub fn drop_strays(edit catalog: Catalog) -> List<(Int, Stretch)> {
 
   // Just those that don't fit are taken off, and nothing else changes.
   claim every id, was in (old catalog).items {
-    catalog.items.get(id) == Item { ..was, stretches: was.stretches.filter(it => it.fits(was, old catalog)) }
+    catalog.items.get(id)
+      == Item { ..was, stretches: was.stretches.filter(it => it.fits(was, old catalog)) }
   }
 
   // None goes without being reported.
   claim every id, was in (old catalog).items {
-    every stretch in was.stretches { catalog.items[id].stretches.has(stretch) or result.has((id, stretch)) }
+    every stretch in was.stretches {
+      catalog.items[id].stretches.has(stretch) or result.has((id, stretch))
+    }
   }
 
   earlier = copy catalog

@@ -5,10 +5,16 @@ import ./continuity { Appearance, events_of, follow, is_spoiled }
 import ./items { Item }
 
 // An item, and its appearances in filming order.
-pub data Thread { key id: Int, item: Item, named_in: List<Size>, held_in: List<Size>, appearances: List<Appearance> }
+pub data Thread {
+  key id: Int,
+  item: Item,
+  named_in: List<Size>,
+  held_in: List<Size>,
+  appearances: List<Appearance>,
+}
 
-// For each scene, `named`, `held` and `needed` have the ids of the items that it names, that someone
-// there wears or carries, and that it needs.
+// For each scene, `named`, `held` and `needed` have the ids of the items that it names, that
+// someone there wears or carries, and that it needs.
 pub fn Thread.new(
   id: Int,
   item: Item,
@@ -25,9 +31,15 @@ pub fn Thread.new(
   claim result.keeps_the_rules(breakdown)
 
   shots = shots_of(id, breakdown.filming, needed)
-  named_in = breakdown.story.filter(scene => named[scene].has(id))
-  held_in = breakdown.story.filter(scene => held[scene].has(id))
+  named_in = scenes_with(id, breakdown.story, named)
+  held_in = scenes_with(id, breakdown.story, held)
   Thread { id, item, named_in, held_in, appearances: appearances_of(item, shots, breakdown) }
+}
+
+fn scenes_with(id: Int, story: [Size], ids: [List<Int>]) -> List<Size> {
+  claim every scene in story { result.has(scene) == ids[scene].has(id) }
+
+  story.filter(scene => ids[scene].has(id))
 }
 
 // `follow` knows a shot by its place among the item's own, and this by its place in the filming.

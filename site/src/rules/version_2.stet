@@ -56,6 +56,8 @@ pub fn read_again(
   scenes = read_scenes(script)
   var catalog = Catalog {}
   for id, item in old_catalog.items {
+    invariant every _, done in catalog.items { done.stretches.is_empty() }
+
     var changes = List<Change>()
     for change in item.changes {
       invariant every done in changes { done.passage.scene < scenes.size }

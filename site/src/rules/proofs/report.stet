@@ -109,3 +109,62 @@ proof fn has_a_spare_after_the_ruin(
     }
   }
 }
+
+// What's held was worked out before the sheet, from a cast that no stretch adds to.
+proof fn lists_what_is_needed(
+  sheet: [Need],
+  mentions: [Mention],
+  named: [Int],
+  held: [Int],
+  needed: [Int],
+  scene: Size,
+  breakdown: Breakdown,
+) {
+  require named == mentions.map(mention => mention.item) and sheet.map(need => need.id) == needed
+  require are_held(held, breakdown.catalog, scene, named, breakdown.story)
+  require every id, item in breakdown.catalog.items {
+    needed.count_of(id) == if item.is_needed(scene, named.has(id), held.has(id)) { 1 } else { 0 }
+  }
+
+  claim has_each_once(sheet, mentions, scene, breakdown)
+  claim keeps_to_the_stretches(sheet, mentions, scene, breakdown)
+
+  prove every id, item in breakdown.catalog.items {
+    held.has(id) == any person in needed { is_given_to(item, person, scene, breakdown.story) }
+  } by {
+    is_held_by_the_sheets_cast(id, item, named, held, needed, scene, breakdown)
+  }
+
+  prove every id, item in breakdown.catalog.items {
+    held.has(id) == any need in sheet { is_given_to(item, need.id, scene, breakdown.story) }
+  }
+}
+
+proof fn is_held_by_the_sheets_cast(
+  id: Int,
+  item: Item,
+  named: [Int],
+  held: [Int],
+  needed: [Int],
+  scene: Size,
+  breakdown: Breakdown,
+) {
+  require breakdown.catalog.items.get(id) == item
+  require are_held(held, breakdown.catalog, scene, named, breakdown.story)
+  require every other, it in breakdown.catalog.items {
+    needed.has(other) == it.is_needed(scene, named.has(other), held.has(other))
+  }
+
+  claim held.has(id) == any person in needed { is_given_to(item, person, scene, breakdown.story) }
+
+  unfold are_held(held, breakdown.catalog, scene, named, breakdown.story)
+  prove every other, person in breakdown.catalog.items {
+    if person.category == :cast { person.stretches.is_empty() and not held.has(other) }
+  }
+
+  prove every person: Int {
+    if is_given_to(item, person, scene, breakdown.story) {
+      breakdown.catalog.items.get(person)?.category == :cast
+    }
+  }
+}
