@@ -319,6 +319,11 @@ pub fn Catalog.needs(self, scene: Size, named: [Int], held: [Int]) -> List<Int> 
 
   var needed = List<Int>()
   for id, item in @items {
+    invariant every done, it in @items {
+      is_listed = not _rest.has(done) and it.is_needed(scene, named.has(done), held.has(done))
+      needed.count_of(done) == if is_listed { 1 } else { 0 }
+    }
+
     if item.is_needed(scene, named.has(id), held.has(id)) { needed.push(id) }
   }
 

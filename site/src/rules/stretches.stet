@@ -62,8 +62,19 @@ pub fn held_items(catalog: Catalog, scene: Size, named: [Int], story: [Size]) ->
 
   // No stretch brings a person, so the cast is known before what they hold.
   present = catalog.needs(scene, named, [])
+  prove every other: Int {
+    present.has(other)
+      == (catalog.items.get(other) is some(person)
+        and person.is_needed(scene, named.has(other), false))
+  }
+
   var held = List<Int>()
   for id, item in catalog.items {
+    invariant every done, it in catalog.items {
+      held.has(done)
+        == (not _rest.has(done) and any person in present { is_given_to(it, person, scene, story) })
+    }
+
     if present.any(person => goes_with(item, person, scene, story)) { held.push(id) }
   }
 
