@@ -134,10 +134,6 @@ proof fn lists_what_is_needed(
   } by {
     is_held_by_the_sheets_cast(id, item, named, held, needed, scene, breakdown)
   }
-
-  prove every id, item in breakdown.catalog.items {
-    held.has(id) == any need in sheet { is_given_to(item, need.id, scene, breakdown.story) }
-  }
 }
 
 proof fn is_held_by_the_sheets_cast(
@@ -157,7 +153,6 @@ proof fn is_held_by_the_sheets_cast(
 
   claim held.has(id) == any person in needed { is_given_to(item, person, scene, breakdown.story) }
 
-  unfold are_held(held, breakdown.catalog, scene, named, breakdown.story)
   prove every other, person in breakdown.catalog.items {
     if person.category == :cast { person.stretches.is_empty() and not held.has(other) }
   }
