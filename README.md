@@ -47,7 +47,7 @@ A costume or a prop can have several **stretches**. Each names one of the cast, 
 - **Joined items keep the stretches of both,** and are needed wherever either was, unless a destruction now stops a stretch. Joined people keep theirs too, so what they wear can gain scenes.
 - **A stretch goes, and the page says so,** if deleting a person, a join or a change of category leaves it without one of the cast, or on something that's neither a costume nor a prop. Erasing a person's last name can delete them. An item that has a stretch outlasts its last name.
 - **"Add it to every scene that has…" is a one-off.** It ticks those scenes, even inside a stretch, and the ticks outlast the stretch.
-- **Stretches are kept** in the browser and in saved copies. Older work opens with none, and with the same sheets.
+- **Stretches are kept** in the browser and in saved copies. Older work opens with none, and with the same sheets. The page from before stretches opens newer work too, but drops them, so reload any tab that still has it.
 
 ## How a screenplay is read
 
@@ -97,28 +97,32 @@ The rules are in site/src/rules, which has no state or views. These are **proved
 |-|-|-|
 | On every sheet, an item's condition comes from its changes and the story order, and never from the filming order. | At the sheets as data. Drawing them is tested. | report, thread, continuity |
 | A sheet calls for a spare exactly when its scene needs a state earlier than a permanent change that's already been filmed. It gets the first copy that hasn't been ruined for it. | As above. | report, thread, continuity, spares |
-| However often a scene names an item, it's on that scene's sheet once. It's there if it's named and not left out, is ticked, or changes there, and is never there without a reason. | It starts from the names that were found. Finding them is tested. | report, items |
+| However often a scene names an item, it's on that scene's sheet once. It's there if it's named and not left out, is ticked, changes there, or is brought by a stretch, and is never there without a reason. | It starts from the names that were found. Finding them is tested. | report, items |
+| Through a stretch, until the item is destroyed, it's on every sheet that its person is on, unless it's unticked there. A stretch puts it on no other sheet, and the filming order plays no part. Its line lists just the people on that sheet who have it, in the sheet's order. | As above. Making "Worn by ANA." of that list is tested. | report, stretches |
+| When stretches are cleared up after a change, just those go that lack one of the cast, or a costume or a prop, and each is reported. Erasing a name takes none off its item. | That every change is followed by this, and that the page shows the report, is tested. | stretches, items |
 | The spares to order are just those that the sheets call for, with each item counted once. | At the numbers. Drawing them is tested. | report, thread |
 | No other way of sharing out an item's copies takes fewer. | It's proved of the sharing out, and isn't restated of the sheets. | spares |
 | The scene that's blamed for a spare is filmed earlier, and does ruin the copy before it. | It's proved of one item's shots. The note's wording, and the condition that it names, are tested. | continuity |
 | Damage never shows before it happens. Permanent damage never goes away, and other damage stays until a cleaning, or for a soaking, a drying. A drying ends nothing else, and is never permanent. Changes in one scene count, and are listed, in the order of their words. | Making a sentence of that list is tested. | condition, items |
 | A condition names each kind of permanent and of passing damage that shows and no other, counts the permanent ones, and has the severity of the worst. It says "intact" only with no damage, and just "destroyed" once that's so. | That its words tell any two states apart is tested, and its color is left to the page. | condition |
-| Two joined items keep all their names and changes, and are needed in just the scenes that needed either. A change that both had counts once, and is permanent if either was. No other item changes. | It takes the scenes that name each as given. A join across categories can alter those, since only the cast's Will needs a capital. That two tears stay two under one long mark is tested. | items |
-| Marking a change makes up no other, and replaces only that item's marks of the same kind that share a word with it. Adding an item or erasing a name loses no mark. Ticking a scene alters whether the item is needed in no other. | Which of these a button does is tested. | items |
+| Two joined items keep all their names, changes and stretches, and are needed in just the scenes that needed either. A change that both had counts once, and is permanent if either was. No other item changes, except that a joined person's stretches pass to the one who's kept. | It takes as given the scenes that name each, and those that its stretches reach. A join across categories can alter the first, since only the cast's Will needs a capital. That a destruction stops the other's stretches is tested, and so is dropping those that don't suit the kept category. That two tears stay two under one long mark is tested. | items |
+| Marking a change makes up no other, and replaces only that item's marks of the same kind that share a word with it. Adding an item or erasing a name loses no mark. Ticking a scene alters whether the item is needed in no other, and an untick beats a stretch, even a later one. | Which of these a button does is tested. | items |
 | In any new draft, each mark either stays, with its kind and permanence, on words that read the same, or is reported lost. In a scene that's been split, those may be just its first words, up to the end of a paragraph. None is made up. | The words are **checked on every call,** and a mark that fails is reported. That they're the right occurrence, in the right scene and in order, is tested. So is that marks aren't lost needlessly, that reworded ones are named, and that a split loses none. | revision |
 | A scene in a new draft has the ticks of the one that it comes from, and its unticks, apart from those that are lifted. | It's proved of carrying one item over. Which scene it comes from, and which unticks are lifted and named, are tested. | revision |
+| In a new draft, a stretch goes only if every scene that it covered is cut. Otherwise it keeps its person, and covers every piece of each end that's left. Each that goes or loses an end is named. | It's proved of carrying one stretch over, and of listing those to name. That a draft saves and shows those, and where a cut end moves to, are tested. | stretch_ends |
 | Both orders have every scene of a new draft once. | Where each scene goes is tested. | revision |
 | Splitting a screenplay into scenes loses, repeats and moves no line, and starts a scene at every heading and nowhere else. | Cutting the text into lines, and telling which are headings, is tested. | script |
 | No two scenes share a number, and the first scene to be given a number keeps it. | Reading a number, and choosing an unnumbered scene's letter, are tested. | scenes |
 | Upgrading a breakdown from version 1 or 2 never panics, and leaves every scene in each order once. | That it's accepted, and keeps its orders, its ticks and its marks' words, is tested. | version_1, version_2 |
 
-That each order has every scene exactly once, and that each mark is in a scene, is also **checked on every change,** and when a saved breakdown is opened.
+That each order has every scene exactly once, that each mark is in a scene, and that each stretch is on a costume or a prop and has its scenes and one of the cast, is also **checked on every change,** and when a saved breakdown is opened.
 
 The rest is **only tested.** Besides what the table names, that's leaving out margin stars, telling action from speech, offering the speaking parts, that no name belongs to two items, that making the sheets or a new draft never panics, and all that the page draws, prints and saves. The tests that do most are these:
 
 - plain_sheets.tests works out generated breakdowns as a crew would by hand. Both the sheets and the page have to match it, line for line.
 - drafts.tests rewrites generated screenplays, for revision.tests to follow each mark through.
 - splitting.tests puts headings in anywhere, and follows each mark, tick and order.
+- stretch_ends.tests cuts, splits, adds and moves scenes under a stretch, and joining.tests joins items that have stretches and unticks.
 - mentions.tests compares the names that are found with a plain search.
 - breakdown.tests and version_1.tests pin how the saved versions count words or paragraphs.
 
