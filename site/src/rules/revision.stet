@@ -43,6 +43,13 @@ pub fn revise(earlier: Breakdown, script: Script) -> Revision {
   story = carry_story(earlier.story, before, origins, script)
   var catalog = Catalog {}, lost = List<Text>(), lifted = List<Text>()
   for id, item in earlier.catalog.items {
+    // Without this, the search for the claim on marks is a long one.
+    invariant every done, was in earlier.catalog.items {
+      _rest.has(done)
+        or (catalog.items.get(done) is some(now)
+          and is_carried(was, now, lost, before, after, origins))
+    }
+
     named_anew = outdated.filter(it => it.0 == id).map(it => it.1)
     stretches = item.stretches.filter_map(it => carry_stretch(it, earlier.story, origins, story))
     (carried, its_lost) = carry_item(item, before, after, origins, named_anew, stretches)
