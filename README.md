@@ -15,8 +15,8 @@ The page opens on a marked-up sample. Choose **Paste your screenplay** to start 
 
 1. **Script.** Click a word, or drag across several, and highlight it as an item or as another name for one. The same box marks the moment when something is torn, soaked, destroyed or dried off. Click an item in the list to rename it, join it with another, choose its scenes, or say who wears or carries it.
 2. **Continuity** charts each item's condition in each scene. **Place flashbacks** moves a scene to when it happens.
-3. **Filming.** Drag the strips into filming order, and see which spares that takes, and why.
-4. **Sheets** prints a page for each scene, and one for the spares.
+3. **Filming.** Drag the strips into filming order, and see which spares that takes, and why. Cross each scene off once it's filmed.
+4. **Sheets** prints a page for each scene, or for those still to film, and one for the spares.
 
 To pick a word by keyboard, press Enter on a scene's number or on a highlight, and use the arrow keys. Ctrl+Z or ⌘Z undoes a change. The **Screenplay** menu carries your marks over to a new draft, and saves or opens a copy.
 
@@ -48,6 +48,18 @@ A costume or a prop can have several **stretches**. Each names one of the cast, 
 - **A stretch goes, and the page says so,** if deleting a person, a join or a change of category leaves it without one of the cast, or on something that's neither a costume nor a prop. Erasing a person's last name can delete them. An item that has a stretch outlasts its last name.
 - **"Add it to every scene that has…" is a one-off.** It ticks those scenes, even inside a stretch, and the ticks outlast the stretch.
 - **Stretches are kept** in the browser and in saved copies. Older work opens with none, and with the same sheets. The page from before stretches opens newer work too, but drops them, so reload any tab that still has it.
+
+## Crossing scenes off
+
+Each strip on the Filming screen has a **Filmed** box, for the mouse or the keyboard. Crossing a scene off takes one Undo, and so does clearing its box.
+
+- **A filmed scene's strip is dimmed,** and the screen counts them, as in "2 of 5 filmed". There's no count while there are none.
+- **Crossing off changes neither order, and no condition or spare.** If you film a scene out of turn, drag its strip to where you filmed it, so that the spares are right.
+- **"Still to film"** is "All scenes" without the filmed scenes' sheets, so its spares sheet still counts the whole shoot. With every scene crossed off it has no sheet at all, and says "Everything is filmed."
+- **The Sheets screen opens on "Still to film"** once any scene is crossed off, and otherwise on "All scenes".
+- **A sheet's corner** gives its place in the whole filming order, as in "3 of 5", or "3 of 5 · Filmed" once it's crossed off.
+- **In a new draft,** a scene stays crossed off if the page takes it for the same scene, however it's been rewritten. Both halves of a split one do, and a new scene isn't crossed off. Two scenes that are run together are taken for one of them, so check that box. "What a new draft keeps" says which scenes count as the same.
+- **What's crossed off is kept** in the browser and in saved copies. Older work, the sample and a new screenplay open with nothing crossed off. The page from before this box opens newer work too, but drops what's crossed off, so reload any tab that still has it.
 
 ## How a screenplay is read
 
