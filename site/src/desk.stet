@@ -4,6 +4,7 @@ import extra/undo { History }
 import ./rules/breakdown { Breakdown }
 import ./rules/items { Catalog, Item }
 import ./rules/joining { join_items }
+import ./rules/progress { with_filmed }
 import ./rules/report { Report }
 import ./rules/sample { sample }
 import ./rules/scenes { read_scenes }
@@ -40,6 +41,8 @@ pub fn save(changed: Breakdown) {
 pub fn set_story(story: List<Size>) { save(Breakdown { ..@breakdown, story }) }
 
 pub fn set_filming(filming: List<Size>) { save(Breakdown { ..@breakdown, filming }) }
+
+pub fn set_filmed(scene: Size, is_filmed: Bool) { save(with_filmed(@breakdown, scene, is_filmed)) }
 
 pub fn change_catalog(make_change: fn(edit Catalog)) {
   var changed = copy @breakdown.catalog

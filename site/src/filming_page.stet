@@ -2,16 +2,24 @@
 import icons { Icon }
 import ./desk
 import ./item_parts { Conditions, SpareTag }
+import ./rules/progress { filmed_count }
 import ./rules/schedule { by_location }
 import ./spare_cards { SpareCards }
 import ./stripboard { StripColors, Stripboard }
 
 pub view FilmingPage() {
+  live filmed = filmed_count(desk.breakdown)
+
   <div class="filming">
     <section class="stack">
       <header class="screen-header">
         <hgroup>
-          <h2>"Filming order"</h2>
+          <div class="title">
+            <h2>"Filming order"</h2>
+            <p class="progress" role="status">
+              if @filmed > 0 { "{@filmed} of {desk.scenes.size} filmed" }
+            </p>
+          </div>
           <p>"Drag the strips into the order that you'll film them in."</p>
         </hgroup>
         <button on.click={desk.set_filming(by_location(desk.breakdown.filming, desk.scenes))}>
@@ -26,14 +34,29 @@ pub view FilmingPage() {
       <Stripboard
         order={desk.breakdown.filming}
         label="Scenes in filming order"
+        dimmed={desk.breakdown.filmed}
         on.reorder={desk.set_filming(value)}
       >
         view details(scene) { <Watched scene={scene}/> }
+        view control(scene) { <FilmedBox scene={scene}/> }
       </Stripboard>
       <StripColors/>
     </section>
     <SpareCards/>
   </div>
+}
+
+// The strip doesn't hear a press here, or a click that slipped would start to drag it.
+view FilmedBox(scene: Size) {
+  <label class="filmed-box" on.pointerdown={event.stop_propagation()}>
+    <input
+      type="checkbox"
+      aria-label="Filmed scene {desk.number_of(scene)}"
+      checked={desk.breakdown.filmed.has(scene)}
+      on.change={desk.set_filmed(scene, checked)}
+    />
+    "Filmed"
+  </label>
 }
 
 // The items in a scene that change at some point in the story.

@@ -113,3 +113,32 @@ pub fn toggle_needed(tab: BrowserTab, label: Str, scene: Int) {
   tab.click("Needed in scene {scene}")
   tab.click("Close")
 }
+
+const shoot_lines = """
+  1 INT. HUT - DAY
+  Ana buttons her coat.
+  2 EXT. LAKE - DAY
+  Ana walks on the ice.
+  She stops to listen.
+  3 EXT. ROAD - DAY
+  Ben waits by a gate.
+  4 EXT. WOODS - DAY
+  A branch rips the coat.
+  5 INT. CAFE - NIGHT
+  Ana meets Ben.
+  """
+
+pub fn shoot_text() -> Text { shoot_lines.replace("\n", "\n\n") }
+
+// Five scenes, to be filmed in the order 2, 3, 4, 1, 5. The coat is torn in 4, so 1 takes a spare.
+pub fn open_shoot() -> BrowserTab {
+  tab = open_with(shoot_text())
+  highlight(tab, 1, "coat", "Costume")
+  mark_change(tab, 4, "rips")
+  show(tab, "Filming")
+  for heading in ["EXT. LAKE - DAY", "EXT. ROAD - DAY", "EXT. WOODS - DAY"] {
+    move_up(tab, "main", heading, 1)
+  }
+
+  tab
+}

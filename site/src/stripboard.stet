@@ -2,7 +2,15 @@
 import extra/sortable { Move, Sortable }
 import ./desk
 
-pub view Stripboard(order: [Size], label: Str, details: view(Size), on.reorder: List<Size>) {
+// `details` goes below a strip's heading, and `control` at its end.
+pub view Stripboard(
+  order: [Size],
+  label: Str,
+  dimmed: [Size] = [],
+  details: view(Size),
+  control: view(Size),
+  on.reorder: List<Size>,
+) {
   fn reorder(move: Move<Size>) {
     var moved = order.list()
     move.apply(edit moved, index => index)
@@ -19,13 +27,18 @@ pub view Stripboard(order: [Size], label: Str, details: view(Size), on.reorder: 
   >
     view row(index) {
       scene = desk.scenes.get(index) else return
-      <div class="strip {scene.heading.setting.name}" class.night={scene.heading.is_night}>
+      <div
+        class="strip {scene.heading.setting.name}"
+        class.night={scene.heading.is_night}
+        class.dimmed={dimmed.has(index)}
+      >
         <b class="strip-number">{scene.number}</b>
         <div>
           <p class="strip-heading">{scene.heading.text}</p>
           details(index)
         </div>
       </div>
+      control(index)
     }
   </Sortable>
 }

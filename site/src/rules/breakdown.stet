@@ -5,10 +5,17 @@ import ./script { Script }
 import ./version_2 { BreakdownV2 }
 
 // `story` and `filming` each have every scene's index once. They differ from the script's order by
-// its flashbacks, and by the schedule.
-pub data Breakdown { script: Script, catalog: Catalog, story: List<Size>, filming: List<Size> }
+// its flashbacks, and by the schedule. `filmed` has the scenes that have been crossed off.
+pub data Breakdown {
+  script: Script,
+  catalog: Catalog,
+  story: List<Size>,
+  filming: List<Size>,
+  filmed: List<Size> = [],
+}
   where story.sorted() == as_written(script)
     and filming.sorted() == as_written(script)
+    and filmed.all(scene => scene < script.scenes.size)
     and catalog.items.all(
       (_, item) => item.changes.all(it => it.passage.scene < script.scenes.size)
     )

@@ -25,7 +25,7 @@ pub fn BreakdownV1.upgraded(self) -> BreakdownV2 {
 
   scenes = @script.scenes.map(lines => [kept_as_heading(lines[0])] + lines[1..])
   layouts = @script.scenes.map(lines => old_paragraphs(lines[1..]))
-  Breakdown { script, catalog, story, filming } = take read_again(
+  Breakdown { script, catalog, story, filming, .. } = take read_again(
     Script { front: @script.front, scenes },
     layouts,
     with_starless_names(@catalog),

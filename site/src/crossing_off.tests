@@ -1,0 +1,78 @@
+// Crossing scenes off once they're filmed.
+import test_tabs { BrowserTab, css }
+import ./steps { move_up, open_shoot, show }
+
+with test_tabs
+
+fn toggle_filmed(tab: BrowserTab, numbers: [Int]) {
+  show(tab, "Filming")
+  for number in numbers { tab.click("Filmed scene {number}") }
+}
+
+// The scenes whose boxes are ticked, which have to be the dimmed ones, and then the count.
+fn progress(tab: BrowserTab) -> (Text, Text) {
+  show(tab, "Filming")
+  ticked = tab.texts(css(".strip-number")).filter(it => tab.is_checked("Filmed scene {it}"))
+  expect tab.texts(css(".dimmed .strip-number")) == ticked
+  (ticked.join(" "), tab.texts(css(".progress")).join(""))
+}
+
+test "scenes that are crossed off are dimmed and counted, and no order or spare changes" {
+  tab = open_shoot()
+  strips = tab.texts(css(".strip"))
+  expect tab.texts(css(".strip-number")) == ["2", "3", "4", "1", "5"]
+  expect progress(tab) == ("", "")
+  toggle_filmed(tab, [2, 3])
+  expect progress(tab) == ("2 3", "2 of 5 filmed")
+  toggle_filmed(tab, [1])
+  expect tab.texts(css(".strip")) == strips and tab.is_visible("1 spare needed")
+  toggle_filmed(tab, [2, 1, 3])
+  expect progress(tab) == ("", "")
+}
+
+test "the boxes work by keyboard alone, and crossing off or clearing takes one Undo" {
+  tab = open_shoot()
+  tab.focus("As the story goes")
+  for number in [2, 3] {
+    for _ in 0..2 { tab.press("tab") }  // The strip's handle comes first.
+    expect tab.is_focused("Filmed scene {number}")
+    tab.press("space")
+  }
+
+  tab.press("ctrl+z")
+  expect tab.is_visible("1 of 5 filmed") and not tab.is_checked("Filmed scene 3")
+  tab.press("ctrl+shift+z")
+  expect tab.is_visible("2 of 5 filmed") and tab.is_checked("Filmed scene 3")
+  tab.press("space")
+  expect progress(tab) == ("2", "1 of 5 filmed")
+  tab.click("Undo")
+  expect progress(tab) == ("2 3", "2 of 5 filmed")
+}
+
+test "a click on a box's word ticks it even if the mouse slips, and moves no strip" {
+  tab = open_shoot()
+  box = css(".stripboard > li:nth-child(3) .filmed-box")
+  before = tab.bounding_box(box)
+  tab.point_at(box, 40.0, 14.0)
+  tab.pointer_down()
+  tab.point_at(box, 40.0 + each(0.0, 10.0), 14.0)
+  tab.pointer_up()
+  expect progress(tab) == ("4", "1 of 5 filmed") and tab.bounding_box(box) == before
+}
+
+test "a scene stays crossed off when an order or an item changes" {
+  tab = open_shoot()
+  toggle_filmed(tab, [3])
+  move_up(tab, "main", "EXT. ROAD - DAY", 1)
+  expect tab.texts(css(".strip-number")) == ["3", "2", "4", "1", "5"]
+  expect progress(tab) == ("3", "1 of 5 filmed")
+  tab.click("As the story goes")
+  show(tab, "Script")
+  tab.click("Unmark Coat torn")
+  show(tab, "Continuity")
+  tab.click("Place flashbacks")
+  expect tab.count(css("dialog .strip")) == 5 and tab.count(css("dialog :is(input, .dimmed)")) == 0
+  move_up(tab, "dialog", "EXT. ROAD - DAY", 2)
+  tab.click("Done")
+  expect progress(tab) == ("3", "1 of 5 filmed")
+}

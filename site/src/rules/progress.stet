@@ -1,0 +1,14 @@
+// How far the filming has got.
+import ./breakdown { Breakdown }
+
+// Crosses a scene off, or takes that back.
+pub fn with_filmed(breakdown: Breakdown, scene: Size, is_filmed: Bool) -> Breakdown {
+  require scene < breakdown.script.scenes.size
+
+  others = breakdown.filmed.filter(other => other != scene)
+  Breakdown { ..breakdown, filmed: if is_filmed { (others + [scene]).sorted() } else { others } }
+}
+
+pub fn filmed_count(breakdown: Breakdown) -> Int {
+  breakdown.filming.count(scene => breakdown.filmed.has(scene))
+}
