@@ -1,6 +1,6 @@
 // Crossing scenes off once they're filmed.
 import test_tabs { BrowserTab, css }
-import ./steps { move_up, open_shoot, show }
+import ./steps { move_up, open_shoot, rewrite, shoot_text, show }
 
 with test_tabs
 
@@ -75,4 +75,32 @@ test "a scene stays crossed off when an order or an item changes" {
   move_up(tab, "dialog", "EXT. ROAD - DAY", 2)
   tab.click("Done")
   expect progress(tab) == ("3", "1 of 5 filmed")
+}
+
+// Takes one new draft that has all these changes.
+fn redraft(tab: BrowserTab, changes: [(Str, Str)]) {
+  var draft = shoot_text()
+  for (was, now) in changes { draft = draft.replace(was, now) }
+  rewrite(tab, shoot_text(), draft)
+}
+
+test "both halves of a split scene stay crossed off, and a new scene isn't" {
+  tab = open_shoot()
+  toggle_filmed(tab, [2])
+  redraft(tab, [
+    ("She stops", "2A EXT. SHORE - DAY\n\nShe stops"),
+    ("meets Ben.", "meets Ben.\n\n6 EXT. STATION - DAY\n\nA train pulls in."),
+  ])
+  expect progress(tab) == ("2 2A", "2 of 7 filmed")
+  tab.click("Undo")
+  expect progress(tab) == ("2", "1 of 5 filmed")
+}
+
+const lake = "2 EXT. LAKE - DAY\n\nAna walks on the ice.\n\nShe stops to listen.\n\n"
+
+test "a rewritten scene stays crossed off, and a cut one passes that to no other" {
+  tab = open_shoot()
+  toggle_filmed(tab, [2, 3])
+  redraft(tab, [(lake, ""), ("Ben waits by a gate.", "Ben paces and smokes.")])
+  expect progress(tab) == ("3", "1 of 4 filmed")
 }

@@ -59,8 +59,10 @@ pub fn revise(earlier: Breakdown, script: Script) -> Revision {
   }
 
   filming = carry_filming(earlier, origins, script)
+  filmed = follow_moves(earlier.filmed, origins).sorted()
   stretches = stretch_news(earlier, before, after, origins, story)
-  Revision { breakdown: Breakdown { script, catalog, story, filming }, lost, lifted, stretches }
+  breakdown = Breakdown { script, catalog, story, filming, filmed }
+  Revision { breakdown, lost, lifted, stretches }
 }
 
 // Returns the item as it is in the new draft, where it has these stretches, and the marks that it

@@ -243,6 +243,19 @@ test "scenes that stay keep their order in the story and the filming, and new on
     }
 }
 
+test "however scenes are cut, added and moved, just those that were crossed off still are" (
+  scenes: [(Presence, Bool); 7],
+  seed: u8,
+) {
+  ids: List<Size> = List.filled_by(scenes.size, id => id)
+  before = ids.filter(id => scenes[id].0 != :added)
+  var rng = random.new(seed), after = ids.filter(id => scenes[id].0 != :cut)
+  rng.shuffle(edit after)
+  filmed = as_written(rooms(before)).filter(at => scenes[before[at]].1)
+  revised = revise(Breakdown { ..Breakdown(rooms(before)), filmed }, rooms(after)).breakdown
+  expect revised.filmed.map(at => after[at]) == after.filter(id => scenes[id] == (:in_both, true))
+}
+
 test "the story follows a draft that moves scenes, but a flashback stays where it was placed" {
   earlier = Breakdown { ..Breakdown(rooms([0, 1, 2, 3, 4])), story: [0, 4, 1, 2, 3] }
   draft: List<Size> = [0, 1, 3, 2, 4]

@@ -68,6 +68,16 @@ test "wherever headings are put in, each piece has its scene's ticks and its pla
   }
 }
 
+test "wherever headings are put in, a piece is crossed off just if its scene was" (
+  pieces: [Piece; 6],
+  is_filmed: [Bool; 6],
+) {
+  var earlier = Breakdown(script_of(pieces, is_split: false))
+  earlier.filmed = earlier.story.filter(scene => is_filmed[scene])
+  revised = revise(earlier, script_of(pieces, is_split: true)).breakdown
+  for piece, scene in origins_of(pieces) { expect revised.filmed.has(piece) == is_filmed[scene] }
+}
+
 test "wherever headings are put in, each mark stays on its words, as far as their paragraph goes" (
   pieces: [Piece; 5],
 ) {
