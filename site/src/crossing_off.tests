@@ -1,6 +1,6 @@
 // Crossing scenes off once they're filmed.
 import test_tabs { BrowserTab, css }
-import ./steps { move_up, open_shoot, rewrite, shoot_text, show }
+import ./steps { move_up, open_item, open_shoot, rewrite, shoot_text, show }
 
 with test_tabs
 
@@ -15,6 +15,15 @@ fn progress(tab: BrowserTab) -> (Text, Text) {
   ticked = tab.texts(css(".strip-number")).filter(it => tab.is_checked("Filmed scene {it}"))
   expect tab.texts(css(".dimmed .strip-number")) == ticked
   (ticked.join(" "), tab.texts(css(".progress")).join(""))
+}
+
+// The choice of sheets, and then the number on each sheet.
+fn printout(tab: BrowserTab) -> (Text, Text) {
+  show(tab, "Sheets")
+  sheets = tab.texts(css(".slate, #spares-sheet > header")).map(it => it.replace("Scene ", ""))
+  expect tab.count(css(".paper")) == sheets.size
+  expect tab.is_visible("Everything is filmed.") == sheets.is_empty()
+  (tab.texts(css("select option:checked")).join(""), sheets.join(" "))
 }
 
 test "scenes that are crossed off are dimmed and counted, and no order or spare changes" {
@@ -45,6 +54,7 @@ test "the boxes work by keyboard alone, and crossing off or clearing takes one U
   expect tab.is_visible("2 of 5 filmed") and tab.is_checked("Filmed scene 3")
   tab.press("space")
   expect progress(tab) == ("2", "1 of 5 filmed")
+  expect printout(tab) == ("Still to film", "3 4 1 5 SPARES TO ORDER: 1")
   tab.click("Undo")
   expect progress(tab) == ("2 3", "2 of 5 filmed")
 }
@@ -92,6 +102,8 @@ test "both halves of a split scene stay crossed off, and a new scene isn't" {
     ("meets Ben.", "meets Ben.\n\n6 EXT. STATION - DAY\n\nA train pulls in."),
   ])
   expect progress(tab) == ("2 2A", "2 of 7 filmed")
+  expect printout(tab) == ("Still to film", "3 4 1 5 6 SPARES TO ORDER: 1")
+  show(tab, each("Filming", "Sheets"))
   tab.click("Undo")
   expect progress(tab) == ("2", "1 of 5 filmed")
 }
@@ -103,4 +115,47 @@ test "a rewritten scene stays crossed off, and a cut one passes that to no other
   toggle_filmed(tab, [2, 3])
   redraft(tab, [(lake, ""), ("Ben waits by a gate.", "Ben paces and smokes.")])
   expect progress(tab) == ("3", "1 of 4 filmed")
+  expect printout(tab) == ("Still to film", "4 1 5 SPARES TO ORDER: 1")
+}
+
+test "with nothing crossed off, Sheets opens on all the scenes" {
+  tab = open_shoot()
+  expect printout(tab) == ("All scenes", "2 3 4 1 5 SPARES TO ORDER: 1")
+  expect tab.texts(css("#sheet-1 .place")) == ["1 of 5"]
+  tab.type("Sheets to print", "Still to film")
+  expect printout(tab) == ("Still to film", "2 3 4 1 5 SPARES TO ORDER: 1")
+}
+
+test "Sheets opens on what's still to film, and a filmed scene's sheet says that it is" {
+  tab = open_shoot()
+  toggle_filmed(tab, [2, 3])
+  expect printout(tab) == ("Still to film", "4 1 5 SPARES TO ORDER: 1")
+  expect tab.texts(css(".place")) == ["3 of 5", "4 of 5", "5 of 5"]
+  expect tab.texts(css("#sheet-0 .need"))
+    == ["Coat intact Spare 1 Original is already torn, from scene 4."]
+  tab.type("Sheets to print", "All scenes")
+  expect printout(tab) == ("All scenes", "2 3 4 1 5 SPARES TO ORDER: 1")
+  expect tab.texts(css(".place"))
+    == ["1 of 5 · Filmed", "2 of 5 · Filmed", "3 of 5", "4 of 5", "5 of 5"]
+  tab.type("Sheets to print", "Scene 3")
+  expect printout(tab) == ("Scene 3", "3") and tab.texts(css(".place")) == ["2 of 5 · Filmed"]
+}
+
+test "once everything is filmed there's no sheet still to film, not even for the spares" {
+  tab = open_shoot()
+  has_spare = each(false, true)
+  if not has_spare {
+    show(tab, "Script")
+    open_item(tab, "Coat")
+    tab.click("Delete this item")
+  }
+
+  spares = if has_spare { " SPARES TO ORDER: 1" } else { "" }
+  toggle_filmed(tab, [2, 3, 4, 1])
+  expect printout(tab) == ("Still to film", "5{spares}")
+  toggle_filmed(tab, [5])
+  expect progress(tab) == ("2 3 4 1 5", "5 of 5 filmed")
+  expect printout(tab) == ("Still to film", "") and tab.is_visible("Everything is filmed.")
+  tab.type("Sheets to print", "All scenes")
+  expect printout(tab) == ("All scenes", "2 3 4 1 5{spares}")
 }

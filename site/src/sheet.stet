@@ -13,7 +13,8 @@ pub view NeedsSheet(index: Size) {
     <p class="eyebrow running-head">
       <span>"{desk.title} · Needs sheet"</span>
       <span class="place">
-        "Filmed {place_in(desk.breakdown.filming, index) + 1} of {desk.scenes.size}"
+        "{place_in(desk.breakdown.filming, index) + 1} of {desk.scenes.size}"
+        if desk.breakdown.filmed.has(index) { " · Filmed" }
       </span>
     </p>
     <header>

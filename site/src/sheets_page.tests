@@ -7,7 +7,7 @@ with test_tabs
 test "a sheet lists each item once, in its condition, with the copy to use" {
   tab = open_tab("/")
   show(tab, "Sheets")
-  expect tab.texts(css("#sheet-3 .place")) == ["Filmed 5 of 8"]
+  expect tab.texts(css("#sheet-3 .place")) == ["5 of 8"]
   expect tab.texts(css("#sheet-3 .cast .need")) == ["MARA soaked", "JUNE"]
   expect tab.texts(css("#sheet-3 .prop .need > *")) == [
     "Letter intact Spare 1",
@@ -80,4 +80,16 @@ test "the page draws any breakdown's sheets as a crew works them out" (
   for scene, sheet in plain.sheets { expect tab.texts(css("#sheet-{scene} .need")) == sheet }
   expect tab.texts(css(".slate")) == breakdown.filming.map(scene => "Scene {scene + 1}")
   expect tab.is_visible("SPARES TO ORDER: {plain.spares}") == (plain.spares > 0)
+}
+
+test "whichever scenes are crossed off, just the others are still to film, in filming order" {
+  var breakdown = breakdown_of([], 0), left = List<Text>()
+  breakdown.filming = [2, 0, 3, 1]
+  for scene in copy breakdown.filming {
+    if each(false, true) { breakdown.filmed.push(scene) } else { left.push("Scene {scene + 1}") }
+  }
+
+  tab = open_saved(breakdown)
+  show(tab, "Sheets")
+  expect tab.texts(css(".slate")) == left
 }

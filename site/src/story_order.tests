@@ -11,7 +11,7 @@ test "a scene that's moved to the start of the story gets the coat back intact, 
   tab.click("Done")
   show(tab, "Sheets")
   expect tab.texts(css("#sheet-3 .need p")) == ["Coat intact Spare 1"]
-  expect tab.texts(css("#sheet-3 .place")) == ["Filmed 4 of 4"]
+  expect tab.texts(css("#sheet-3 .place")) == ["4 of 4"]
 }
 
 test "the page points out a flashback that hasn't been placed" {
