@@ -2,6 +2,8 @@
 import json
 import test_tabs { BrowserTab, css, open_tab }
 import ./rules/breakdown { Breakdown }
+import ./rules/condition { Change, Passage }
+import ./rules/script { Script }
 
 pub const thaw = """
   THAW
@@ -132,13 +134,12 @@ pub fn shoot_text() -> Text { shoot_lines.replace("\n", "\n\n") }
 
 // Five scenes, to be filmed in the order 2, 3, 4, 1, 5. The coat is torn in 4, so 1 takes a spare.
 pub fn open_shoot() -> BrowserTab {
-  tab = open_with(shoot_text())
-  highlight(tab, 1, "coat", "Costume")
-  mark_change(tab, 4, "rips")
+  var shoot = Breakdown(Script.read(shoot_text()))
+  shoot.filming = [1, 2, 3, 0, 4]
+  shoot.catalog.add("coat", :costume)
+  rips = Passage.word(3, 1, 2)
+  shoot.catalog.items[1].mark(Change { passage: rips, kind: :torn, is_permanent: true })
+  tab = open_saved(shoot)
   show(tab, "Filming")
-  for heading in ["EXT. LAKE - DAY", "EXT. ROAD - DAY", "EXT. WOODS - DAY"] {
-    move_up(tab, "main", heading, 1)
-  }
-
   tab
 }
