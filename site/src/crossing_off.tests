@@ -1,6 +1,8 @@
 // Crossing scenes off once they're filmed.
-import test_tabs { BrowserTab, css }
-import ./steps { move_up, open_item, open_shoot, rewrite, shoot_text, show }
+import test_tabs { BrowserTab, css, open_tab }
+import ./steps {
+  move_up, open_copy, open_item, open_shoot, paste_screenplay, rewrite, shoot_text, show,
+}
 
 with test_tabs
 
@@ -158,4 +160,59 @@ test "once everything is filmed there's no sheet still to film, not even for the
   expect printout(tab) == ("Still to film", "") and tab.is_visible("Everything is filmed.")
   tab.type("Sheets to print", "All scenes")
   expect printout(tab) == ("All scenes", "2 3 4 1 5{spares}")
+}
+
+test "what's crossed off is kept in the browser and in a copy, but not in a new screenplay" {
+  tab = open_shoot()
+  toggle_filmed(tab, [2, 3])
+  tab.reload()
+  expect progress(tab) == ("2 3", "2 of 5 filmed")
+
+  tab.click("Screenplay menu")
+  tab.click("Save a copy")
+  other = open_tab("/", browser: "laptop")
+  expect progress(other) == ("", "")
+  open_copy(other, tab.downloads()[0].body)
+  expect progress(other) == ("2 3", "2 of 5 filmed")
+
+  paste_screenplay(tab, shoot_text())
+  expect progress(tab) == ("", "")
+}
+
+// The page saved this before it had Filmed boxes. Ana wears the coat from scene 1 to 5.
+const older_work: Str = embed "saved_in_version_3/worn_coat.json"
+
+test "older work opens with nothing crossed off, and with its stretches" {
+  tab = open_shoot()
+  toggle_filmed(tab, [2, 3])
+  if each("file", "browser") == "file" {
+    open_copy(tab, older_work.bytes)
+  } else {
+    tab.store(:unsent, "breakdown", older_work)
+    tab.reload()
+  }
+
+  expect progress(tab) == ("", "")
+  expect printout(tab) == ("All scenes", "2 3 4 1 5 SPARES TO ORDER: 1")
+  expect tab.texts(css("#sheet-4 .need")) == ["ANA", "Coat torn Original Worn by ANA."]
+}
+
+test "a copy that crosses off a scene that it doesn't have is refused" {
+  tab = open_tab("/")
+  scene = each(4, 5)
+  open_copy(tab, older_work.replace(`"story"`, `"filmed":[` + "{scene}" + `],"story"`).bytes)
+  expect tab.is_visible("That file isn't a saved breakdown.") == (scene == 5)
+}
+
+test "two tabs cross scenes off in turn, and a draft that's open in one loses none of them" {
+  first = open_shoot()
+  second = open_tab("/")
+  toggle_filmed(first, [2])
+  toggle_filmed(second, [3])
+  first.click("Screenplay menu")
+  first.click("Revise the text…")
+  first.type("Screenplay text", shoot_text().replace("1 INT.", "INT. BARN\n\n1 INT."))
+  toggle_filmed(second, [4])
+  first.click("Use this draft")
+  for tab in [first, second] { expect progress(tab) == ("2 3 4", "3 of 6 filmed") }
 }

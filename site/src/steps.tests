@@ -42,6 +42,13 @@ pub fn open_saved(breakdown: Breakdown) -> BrowserTab {
   tab
 }
 
+pub fn open_copy(tab: BrowserTab, contents: [u8]) {
+  tab.add_file("copy.json", "application/json", contents)
+  tab.click("Screenplay menu")
+  tab.click("Open a saved copy…")
+  tab.drop_files(css(".drop-zone"), ["copy.json"])
+}
+
 pub fn open_thaw() -> BrowserTab { open_with(thaw) }
 
 // A word that's in a scene just once. Scenes are numbered from 1 here, as they are on the page.

@@ -2,8 +2,8 @@
 import test_tabs { BrowserTab, css, open_tab }
 import ./rules/coat_story { coat_story, with_the_coat_worn }
 import ./steps {
-  add_stretch, highlight, move_up, open_item, open_saved, pick_item, rewrite, show, toggle_needed,
-  word,
+  add_stretch, highlight, move_up, open_copy, open_item, open_saved, pick_item, rewrite, show,
+  toggle_needed, word,
 }
 
 with test_tabs
@@ -253,13 +253,6 @@ test "a stretch whose scenes are all cut is named beside the lost tear" {
 
 // The page saved this before it had stretches. The coat is also ticked in scene 7.
 const older_work: Str = embed "saved_in_version_3/coat.json"
-
-fn open_copy(tab: BrowserTab, contents: [u8]) {
-  tab.add_file("copy.json", "application/json", contents)
-  tab.click("Screenplay menu")
-  tab.click("Open a saved copy…")
-  tab.drop_files(css(".drop-zone"), ["copy.json"])
-}
 
 test "older work opens with no stretch, and one that's added is kept in the browser and in a copy" {
   tab = open_tab("/")
