@@ -4,6 +4,12 @@ import ./breakdown { Breakdown }
 // Crosses a scene off, or takes that back.
 pub fn with_filmed(breakdown: Breakdown, scene: Size, is_filmed: Bool) -> Breakdown {
   require scene < breakdown.script.scenes.size
+  claim result.filmed.has(scene) == is_filmed
+  claim every other: Size {
+    other == scene or result.filmed.has(other) == breakdown.filmed.has(other)
+  }
+
+  claim identical(result, Breakdown { ..breakdown, filmed: result.filmed })
 
   others = breakdown.filmed.filter(other => other != scene)
   Breakdown { ..breakdown, filmed: if is_filmed { (others + [scene]).sorted() } else { others } }

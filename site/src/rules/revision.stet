@@ -37,6 +37,16 @@ pub fn revise(earlier: Breakdown, script: Script) -> Revision {
   // None is both kept and reported, and no two become one.
   claim mark_count(result.breakdown.catalog) + result.lost.size == mark_count(earlier.catalog)
 
+  // A scene is crossed off just if the one that it comes from was, so a new scene never is.
+  claim if read_scenes(earlier.script) returns old_scenes
+      and read_scenes(script) returns new_scenes
+      and find_origins(old_scenes, new_scenes) returns came_from {
+    every to: Size {
+      result.breakdown.filmed.has(to)
+        == (came_from.get(to) is some(some(from)) and earlier.filmed.has(from))
+    }
+  }
+
   (before, after) = (read_scenes(earlier.script), read_scenes(script))
   origins = find_origins(before, after)
   outdated = outdated_unticks(earlier.catalog, before, after, origins)
