@@ -122,18 +122,20 @@ The rules are in site/src/rules, which has no state or views. These are **proved
 | In any new draft, each mark either stays, with its kind and permanence, on words that read the same, or is reported lost. In a scene that's been split, those may be just its first words, up to the end of a paragraph. None is made up. | The words are **checked on every call,** and a mark that fails is reported. That they're the right occurrence, in the right scene and in order, is tested. So is that marks aren't lost needlessly, that reworded ones are named, and that a split loses none. | revision |
 | A scene in a new draft has the ticks of the one that it comes from, and its unticks, apart from those that are lifted. | It's proved of carrying one item over. Which scene it comes from, and which unticks are lifted and named, are tested. | revision |
 | In a new draft, a stretch goes only if every scene that it covered is cut. Otherwise it keeps its person, and covers every piece of each end that's left. Each that goes or loses an end is named. | It's proved of carrying one stretch over, and of listing those to name. That a draft saves and shows those, and where a cut end moves to, are tested. | stretch_ends |
+| Ticking or clearing a scene's Filmed box crosses off or clears just that scene, and changes nothing else. In a new draft, a scene is crossed off just if the one that it comes from was, so a new scene isn't. | Which scene it comes from is tested. So is that a box acts on its own scene, and that other changes, a reload and a saved copy keep what's crossed off. | progress, revision |
+| "Still to film" has every scene that isn't crossed off, once, and no other, so it's empty only when all are. "All scenes" and a single scene's choice leave none out for being filmed. | At the list of scenes. Its order, the spares sheet, the choice that Sheets opens on, and drawing the sheets are tested. | printout |
 | Both orders have every scene of a new draft once. | Where each scene goes is tested. | revision |
 | Splitting a screenplay into scenes loses, repeats and moves no line, and starts a scene at every heading and nowhere else. | Cutting the text into lines, and telling which are headings, is tested. | script |
 | No two scenes share a number, and the first scene to be given a number keeps it. | Reading a number, and choosing an unnumbered scene's letter, are tested. | scenes |
 | Upgrading a breakdown from version 1 or 2 never panics, and leaves every scene in each order once. | That it's accepted, and keeps its orders, its ticks and its marks' words, is tested. | version_1, version_2 |
 
-That each order has every scene exactly once, that each mark is in a scene, and that each stretch is on a costume or a prop and has its scenes and one of the cast, is also **checked on every change,** and when a saved breakdown is opened.
+That each order has every scene exactly once, that each mark is in a scene, that only scenes of the screenplay are crossed off, and that each stretch is on a costume or a prop and has its scenes and one of the cast, is also **checked on every change,** and when a saved breakdown is opened.
 
 The rest is **only tested.** Besides what the table names, that's leaving out margin stars, telling action from speech, offering the speaking parts, that no name belongs to two items, that making the sheets or a new draft never panics, and all that the page draws, prints and saves. The tests that do most are these:
 
 - plain_sheets.tests works out generated breakdowns as a crew would by hand. Both the sheets and the page have to match it, line for line.
 - drafts.tests rewrites generated screenplays, for revision.tests to follow each mark through.
-- splitting.tests puts headings in anywhere, and follows each mark, tick and order.
+- splitting.tests puts headings in anywhere, and follows each mark, tick and order, and what's crossed off.
 - stretch_ends.tests cuts, splits, adds and moves scenes under a stretch, and joining.tests joins items that have stretches and unticks.
 - mentions.tests compares the names that are found with a plain search.
 - breakdown.tests and version_1.tests pin how the saved versions count words or paragraphs.
