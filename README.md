@@ -103,35 +103,63 @@ A saved mark counts scenes, paragraphs and words. So changing how those are foun
 
 ## The rules that it keeps
 
-The rules are in site/src/rules, which has no state or views. These are **proved**, for every call that returns:
+The rules are in site/src/rules, which has no state or views. Those in the tables are **proved**, for every call that returns. A *tick* or an *untick* is your choice that a scene does or doesn't need an item, and a *mark* is a change that you've marked on some words.
 
-| Rule | Where the proof stops | File |
+The proofs share these limits:
+
+- **They stop short of the screen.** What each button does, and all that the page draws, prints and saves, is only tested.
+- **They start from the names that were found.** Finding an item's names in the text is only tested.
+- **Spares go by the order of the strips, and ignore the Filmed boxes.** A spare can be missed if a scene that's still to film stands above one that's crossed off. A new draft, "By location" and "As the story goes" can each put one there.
+- **Which old scene a new draft's scene comes from is a guess,** and is only tested. The proofs follow that guess, right or wrong, and a scene counts as cut if nothing is taken to come from it. So a new scene that's taken for a filmed one is crossed off, and an old scene that's taken for a new one loses its ticks and its Filmed box. REVIEWS.md has examples.
+
+### Sheets, conditions and spares
+
+| Rule | What the proof leaves out | File |
 |-|-|-|
-| On every sheet, an item's condition comes from its changes and the story order, and never from the filming order. | At the sheets as data. Drawing them is tested. | report, thread, continuity |
-| A sheet calls for a spare exactly when its scene needs a state earlier than a permanent change that's already been filmed. It gets the first copy that hasn't been ruined for it. | As above. | report, thread, continuity, spares |
-| However often a scene names an item, it's on that scene's sheet once. It's there if it's named and not left out, is ticked, changes there, or is brought by a stretch, and is never there without a reason. | It starts from the names that were found. Finding them is tested. | report, items |
-| Through a stretch, until the item is destroyed, it's on every sheet that its person is on, unless it's unticked there. A stretch puts it on no other sheet, and the filming order plays no part. Its line lists just the people on that sheet who have it, in the sheet's order. | As above. Making "Worn by ANA." of that list is tested. | report, stretches |
-| When stretches are cleared up after a change, just those go that lack one of the cast, or a costume or a prop, and each is reported. Erasing a name takes none off its item. | That every change is followed by this, and that the page shows the report, is tested. | stretches, items |
-| The spares to order are just those that the sheets call for, with each item counted once. | At the numbers. Drawing them is tested. | report, thread |
-| No other way of sharing out an item's copies takes fewer. | It's proved of the sharing out, and isn't restated of the sheets. | spares |
-| The scene that's blamed for a spare is filmed earlier, and does ruin the copy before it. | It's proved of one item's shots. The note's wording, and the condition that it names, are tested. | continuity |
-| Damage never shows before it happens. Permanent damage never goes away, and other damage stays until a cleaning, or for a soaking, a drying. A drying ends nothing else, and is never permanent. Changes in one scene count, and are listed, in the order of their words. | Making a sentence of that list is tested. | condition, items |
-| A condition names each kind of permanent and of passing damage that shows and no other, counts the permanent ones, and has the severity of the worst. It says "intact" only with no damage, and just "destroyed" once that's so. | That its words tell any two states apart is tested, and its color is left to the page. | condition |
-| Two joined items keep all their names, changes and stretches, and are needed in just the scenes that needed either. A change that both had counts once, and is permanent if either was. No other item changes, except that a joined person's stretches pass to the one who's kept. | It takes as given the scenes that name each, and those that its stretches reach. A join across categories can alter the first, since only the cast's Will needs a capital. That a destruction stops the other's stretches is tested, and so is dropping those that don't suit the kept category. That two tears stay two under one long mark is tested. | items |
-| Marking a change makes up no other, and replaces only that item's marks of the same kind that share a word with it. Adding an item or erasing a name loses no mark. Ticking a scene alters whether the item is needed in no other, and an untick beats a stretch, even a later one. | Which of these a button does is tested. | items |
-| In any new draft, each mark either stays, with its kind and permanence, on words that read the same, or is reported lost. In a scene that's been split, those may be just its first words, up to the end of a paragraph. None is made up. | The words are **checked on every call,** and a mark that fails is reported. That they're the right occurrence, in the right scene and in order, is tested. So is that marks aren't lost needlessly, that reworded ones are named, and that a split loses none. | revision |
-| A scene in a new draft has the ticks of the one that it comes from, and its unticks, apart from those that are lifted. | It's proved of carrying one item over. Which scene it comes from, and which unticks are lifted and named, are tested. | revision |
-| In a new draft, a stretch goes only if every scene that it covered is cut. Otherwise it keeps its person, and covers every piece of each end that's left. Each that goes or loses an end is named. | It's proved of carrying one stretch over, and of listing those to name. That a draft saves and shows those, and where a cut end moves to, are tested. | stretch_ends |
-| Ticking or clearing a scene's Filmed box crosses off or clears just that scene, and changes nothing else. In a new draft, a scene is crossed off just if the one that it comes from was, so a new scene isn't. | Which scene it comes from is tested. So is that a box acts on its own scene, and that other changes, a reload and a saved copy keep what's crossed off. | progress, revision |
-| "Still to film" has every scene that isn't crossed off, once, and no other, so it's empty only when all are. "All scenes" and a single scene's choice leave none out for being filmed. | At the list of scenes. Its order, the spares sheet, the choice that Sheets opens on, and drawing the sheets are tested. | printout |
-| Both orders have every scene of a new draft once. | Where each scene goes is tested. | revision |
-| Splitting a screenplay into scenes loses, repeats and moves no line, and starts a scene at every heading and nowhere else. | Cutting the text into lines, and telling which are headings, is tested. | script |
-| No two scenes share a number, and the first scene to be given a number keeps it. | Reading a number, and choosing an unnumbered scene's letter, are tested. | scenes |
-| Upgrading a breakdown from version 1 or 2 never panics, and leaves every scene in each order once. | That it's accepted, and keeps its orders, its ticks and its marks' words, is tested. | version_1, version_2 |
+| However often a scene names an item, it's on that scene's sheet once. It's there if it's named and not unticked, is ticked, changes there, or is brought by a stretch, and is never there without a reason. | | report, items |
+| On every sheet, an item's condition comes from its changes and the story order, and never from the filming order. | | report, thread, continuity |
+| Damage never shows before it happens. Permanent damage never goes away, and other damage stays until a cleaning, or for a soaking, a drying. A drying ends nothing else, and is never permanent. Changes in one scene count, and are listed, in the order of their words. | The sentence that lists them. | condition, items |
+| A condition names just the kinds of damage that show, permanent or not, and counts the permanent ones. It's rated as severe as the worst. It says "intact" only with no damage, and just "destroyed" once that's so. | That its words tell any two states apart. | condition |
+| A sheet calls for a spare exactly when its scene needs the item as it was before a permanent change, and a scene earlier in the filming order has that change or its aftermath. It gets the first copy that hasn't been ruined for it. | | report, thread, continuity, spares |
+| The spares to order are just those that the sheets call for, with each item counted once. | | report, thread |
+| No other way of sharing out an item's copies takes fewer, in the same filming order. | That this carries over from one item's list of scenes to the sheets. | spares |
+| The scene that's blamed for a spare is earlier in the filming order, and does ruin the copy before it. | That the sheet's note names that scene, and the condition that it gives. | continuity |
+| "Still to film" has every scene that isn't crossed off, once, and no other, so it's empty only when all are. "All scenes" and a single scene's choice leave none out for being filmed. | Its order, the spares sheet, and the choice that Sheets opens on. | printout |
+
+### Stretches, and changes that you make
+
+| Rule | What the proof leaves out | File |
+|-|-|-|
+| Through a stretch, until the item is destroyed, it's on every sheet that its person is on, unless it's unticked there. A stretch puts it on no other sheet, and the filming order plays no part. Its line lists just the people on that sheet who have it, in the sheet's order. | The wording, such as "Worn by ANA." | report, stretches |
+| When stretches are checked after a change, one goes only if its person is no longer in the cast, or its item is no longer a costume or a prop. Every such stretch goes, and is reported. Erasing an item's name takes off none of that item's stretches. | That they're checked after every change. | stretches, items |
+| Two joined items keep all their names, marks and stretches, and are needed in just the scenes that needed either. A change that both had counts once, and is permanent if either was. No other item changes, except that a joined person's stretches pass to the one who's kept. | Which scenes name the joined item, and which its stretches reach. A new category can alter the first, since only the cast's Will needs a capital, and a destruction the second. Also that stretches go if they don't suit the new category, and that two tears stay two under one long mark. | items |
+| Marking a change makes up no other, and replaces only that item's marks of the same kind that share a word with it. Adding an item or erasing a name loses no mark. | | items |
+| Ticking or unticking an item in one scene doesn't alter whether it's needed in another. An untick beats a stretch, even a later one. | | items |
+| Crossing a scene off, or clearing its Filmed box, changes nothing else. | That other changes leave the boxes alone. | progress |
+
+### New drafts
+
+| Rule | What the proof leaves out | File |
+|-|-|-|
+| Each mark either stays, with its kind and permanence, on words that read the same, or is reported lost. In a scene that's been split, it may keep just its first words, up to the end of a paragraph. None is made up. The words are **checked on every call,** and a mark that fails is reported. | That they're the right occurrence of those words, in the right scene and in order. Also that marks aren't lost needlessly, that reworded ones are named, and that putting in a heading loses none. | revision |
+| When an item is carried over, each scene has the ticks of the one that it comes from, and its unticks, apart from those that are lifted. | That the draft saves those, and which unticks are lifted and named. | revision |
+| When a stretch is carried over, it goes only if every scene that it covered is cut. Otherwise it keeps its person, and covers every piece of each end that's left. Each that goes or loses an end is reported. | That the draft saves those, and where a cut end moves to. | stretch_ends |
+| A scene is crossed off just if the one that it comes from was. One that comes from none isn't. | | revision |
+| The story order and the filming order each have every scene once. | Where each scene goes, and so that a flashback keeps its place. | revision |
+
+### Reading a screenplay, and older work
+
+| Rule | What the proof leaves out | File |
+|-|-|-|
+| Splitting a screenplay into scenes loses, repeats and moves no line, and starts a scene at every heading and nowhere else. | Cutting the text into lines, and telling which are headings. | script |
+| No two scenes share a number, and the first scene to be given a number keeps it. | Reading a number, and choosing an unnumbered scene's letter. | scenes |
+| Upgrading a breakdown from version 1 or 2 never panics, and leaves every scene in each order once. | That it's accepted, and keeps its orders, its ticks and its marks' words. | version_1, version_2 |
+
+### Checked or tested
 
 That each order has every scene exactly once, that each mark is in a scene, that only scenes of the screenplay are crossed off, and that each stretch is on a costume or a prop and has its scenes and one of the cast, is also **checked on every change,** and when a saved breakdown is opened.
 
-The rest is **only tested.** Besides what the table names, that's leaving out margin stars, telling action from speech, offering the speaking parts, that no name belongs to two items, that making the sheets or a new draft never panics, and all that the page draws, prints and saves. The tests that do most are these:
+The rest is **only tested.** Besides what's named above, that's leaving out margin stars, telling action from speech, offering the speaking parts, that no name belongs to two items, and that making the sheets or a new draft never panics. The tests that do most are these:
 
 - plain_sheets.tests works out generated breakdowns as a crew would by hand. Both the sheets and the page have to match it, line for line.
 - drafts.tests rewrites generated screenplays, for revision.tests to follow each mark through.
