@@ -1,5 +1,67 @@
 # Reviews
 
+## 2027-01-08, of 297d48f
+
+The code is the same as in the review below, so its bugs and questions still stand. I drove the built page in Chromium, and looked where that review didn't. ⏎ and **the shoot** mean what they do there, and ↵ is a line break with no blank line.
+
+These were fine:
+
+- **Saving:** several tabs at once, a frozen tab, the Back button, a killed browser, and copies from versions 1, 2 and 3.
+- **Text:** 336 ways of writing a heading that README.md allows, and drafts of the sample that only rewrap it, number it, star it or add page breaks.
+- **Controls:** touch at a phone's size, dragging a strip up a long list, the chart's search and sort, and printing in dark mode. About 10,000 random clicks, keys and drafts raised no error.
+- **Size:** with 40,000 words and 150 items, the slowest step took 12 s.
+
+### Bugs, worst first
+
+**1. Someone who gains a speech stays off the sheet, if her name was called out in that scene.**
+
+- **Input:** Paste `1 INT. HUT - DAY⏎Ana buttons her coat.⏎2 EXT. LAKE - DAY⏎Ben searches the shore.⏎BEN↵Ana!` Highlight Ana, Ben and the coat, and have Ana wear it from 1 to the end. Untick Ana in scene 2, where she's only called for. Take a draft that adds `⏎She steps out of the reeds.⏎ANA↵Over here.`
+- **Right:** The untick is lifted and named, and sheet 2 has Ana and her coat. She now speaks there, and README.md lifts an untick when the scene names the item in a sentence that it didn't have. It also says that sentences with the same words read the same, but no owner would take Ben's shout for the name above her speech.
+- **Seen:** Sheet 2 has only BEN, with no warning. With `ANA (smiling)` above the speech, all is right.
+
+**2. A new scene beside a flash forward happens at the wrong time.**
+
+- **Input:** Paste `1 INT. HUT - DAY⏎Ana buttons her coat.⏎2 FLASH FORWARD - EXT. DUMP - DAY⏎Years on, a fire destroys the coat.⏎3 EXT. WOODS - DAY⏎A branch rips the coat.` Highlight the coat, mark it destroyed on "destroys" and torn on "rips", and move 2 to the end of the story. Take a draft that puts `1A EXT. YARD - DAY⏎Snow settles on the coat.` above scene 2.
+- **Right:** The story is 1, 1A, 3, 2, and the coat is intact in 1A. README.md puts a new scene "in the present" where the story parts its neighbors. Its limit is for two scenes moved back past one, and this is one moved forward past one.
+- **Seen:** The story is 1, 3, 1A, 2, and 1A's sheet says "Coat torn", with no warning. A new scene written between 2 and 3 also lands after 3.
+- **A new last scene goes wrong too.** Add `4 INT. CAFE - DAY⏎Ana hangs up the coat.` in place of 1A. It happens after the flash forward, and its sheet says "destroyed" and "Bring what's left of it."
+
+**3. The notice sticks on a flashback that's been placed, and so never names one that hasn't.**
+
+- **Input:** Paste `1 INT. HUT - DAY⏎A nail rips the coat.⏎2 FLASHBACK - INT. SHOP - DAY⏎Ana shops.⏎3 EXT. STREET - CONTINUOUS⏎She runs.⏎4 FLASHBACK - EXT. PARK - DAY⏎She sits.⏎5 INT. CAFE - DAY⏎Ben waits.⏎6 FLASHBACK - INT. SCHOOL - DAY⏎Ana hangs up the coat.` Highlight the coat, and mark it torn on "rips". Scenes 2 to 4 are one flashback, so make the story 2, 3, 4, 1, 5, 6.
+- **Right:** The notice names scene 6. README.md points out each flashback "until it's before the scene that it goes back from", and 4 is now before every scene in the present.
+- **Seen:** It says "Scene 4 is a flashback. Say when it happens", and can't be dismissed. Scene 6 isn't named, and its sheet says "Coat torn". The notice stays after 6 is placed too.
+
+**4. Some night scenes are taken for day, and "By location" can then call for a needless spare.**
+
+- **Input:** Paste `1 INT. HUT - NIGHT⏎A nail rips the coat.⏎2 INT. HUT - CONTINUOUS⏎Ana drops the coat.` Highlight the coat, mark it torn on "rips", and press "By location".
+- **Right:** Scene 2 is the same night in the same room, so the order stays 1, 2, with no spare.
+- **Seen:** Scene 2's strip has the color for "Inside, day". It's moved ahead of 1, and it's "1 spare needed".
+- **A heading that says NIGHT does it too.** `INT. HUT. NIGHT.`, as British scripts write it, gets a day strip. "By location" also takes it and `INT. HUT. DAY.` for two places, and leaves `EXT. LAKE. DAY.` between them.
+
+**5. A long list of lost marks runs off the window, and can't be scrolled.**
+
+- **Input:** In a window of 1366 by 768, have 40 scenes that each read "Rain soaks the yellow raincoat.", with a mark on each "soaks". Take a draft that changes that word to "wets".
+- **Right:** All 40 can be read. README.md says that the page names each mark that it takes off, and this is the only list of them.
+- **Seen:** It's cut off at the 36th, and the wheel scrolls the script behind it. A draft's other warnings stand above this one, so it's then cut off sooner.
+
+**6. A character who's typed in small letters needs no capital.**
+
+- **Input:** Paste `1 INT. HUT - DAY⏎Will waits.⏎2 EXT. LAKE - DAY⏎The ice will crack.` In "Or type a name", add `will` as Cast.
+- **Right:** He's on sheet 1 alone. README.md says that "a character called Will or Rose needs a capital".
+- **Seen:** WILL is on both sheets. Typing `Will` gives the same label, and just sheet 1.
+
+### For the owner to decide
+
+README.md gives or allows each of these. I saw each one, and the page warns only where I say so.
+
+1. **Should a draft name a stretch that loses scenes because its end has moved?** In the shoot, have Ana wear the coat from 1 to the end. Take a draft that moves scene 1 to just above 4. Ana is on the ice in scene 2 with no coat on her sheet.
+2. **Should a new name lift an untick?** Untick the coat in a scene that only says "Where is your coat?" Take a draft that adds "Ana pulls on the parka.", and highlight "parka" as another name for the coat. The coat stays off that sheet. Highlighting the parka as an item and then joining the two puts it on.
+3. **Should a PDF's page breaks be left out?** With `(CONTINUED)↵2.↵1 CONTINUED: 1↵ANA↵Hello.` in a scene, "1 CONTINUED: 1" is offered as a speaking part, and ANA isn't. "Add them to the cast" puts it on the sheet.
+4. **Should a speaker be able to start a scene?** `INTERIOR DESIGNER↵It all has to go.` does, and takes the rest of its scene with it.
+5. **Should "Ana'd" name Ana,** as "Ana's" does? A scene that only says "Ana'd rather swim." doesn't call her.
+6. **Should a text file that isn't UTF-8 open?** One saved as Windows-1252 with a curly apostrophe, or as UTF-16, is refused with "That file isn't plain text."
+
 ## 2027-01-08, of cf90364
 
 I drove the page in Chromium, and printed it to PDF. I tried new drafts that cut, split, move, repeat and rewrite scenes, with scenes crossed off and flashbacks placed. I also tried odd text, damaged copies, full storage, the same draft twice, and replacing the work and then undoing that.
