@@ -1,15 +1,10 @@
 // Crossing scenes off once they're filmed.
 import test_tabs { BrowserTab, css, open_tab }
 import ./steps {
-  move_up, open_copy, open_item, open_shoot, paste_screenplay, rewrite, shoot_text, show,
+  move_up, open_copy, open_item, open_shoot, paste_screenplay, rewrite, shoot_text, show, toggle_filmed,
 }
 
 with test_tabs
-
-fn toggle_filmed(tab: BrowserTab, numbers: [Int]) {
-  show(tab, "Filming")
-  for number in numbers { tab.click("Filmed scene {number}") }
-}
 
 // The scenes whose boxes are ticked, which have to be the dimmed ones, and then the count.
 fn progress(tab: BrowserTab) -> (Text, Text) {

@@ -139,14 +139,28 @@ const shoot_lines = """
 
 pub fn shoot_text() -> Text { shoot_lines.replace("\n", "\n\n") }
 
-// Five scenes, to be filmed in the order 2, 3, 4, 1, 5. The coat is torn in 4, so 1 takes a spare.
-pub fn open_shoot() -> BrowserTab {
-  var shoot = Breakdown(Script.read(shoot_text()))
-  shoot.filming = [1, 2, 3, 0, 4]
+pub const filmed_as_written: List<Size> = [0, 1, 2, 3, 4]
+
+// Five scenes, and the coat is torn in 4. Unless another order is given, they're to be filmed in
+// the order 2, 3, 4, 1, 5, so 1 takes a spare.
+pub fn open_shoot(filming: List<Size> = [1, 2, 3, 0, 4]) -> BrowserTab {
+  var shoot = Breakdown { ..Breakdown(Script.read(shoot_text())), filming }
   shoot.catalog.add("coat", :costume)
   rips = Passage.word(3, 1, 2)
   shoot.catalog.items[1].mark(Change { passage: rips, kind: :torn, is_permanent: true })
   tab = open_saved(shoot)
   show(tab, "Filming")
   tab
+}
+
+pub fn toggle_filmed(tab: BrowserTab, numbers: [Int]) {
+  show(tab, "Filming")
+  for number in numbers { tab.click("Filmed scene {number}") }
+}
+
+// What each scene's sheet lists, in the script's order, with the notes.
+pub fn all_sheets(tab: BrowserTab) -> List<Text> {
+  show(tab, "Sheets")
+  tab.type("Sheets to print", "All scenes")
+  List.filled_by(tab.count(css(".slate")), at => tab.texts(css("#sheet-{at} .need")).join(" | "))
 }

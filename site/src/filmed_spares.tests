@@ -1,0 +1,45 @@
+// The spares, once some scenes have been crossed off.
+import test_tabs { css }
+import ./steps { all_sheets, filmed_as_written, open_shoot, rewrite, show, toggle_filmed }
+
+with test_tabs
+
+const on_a_spare = "Coat intact Spare 1 Original is already torn, from scene 4."
+const the_tear = "Coat intact → torn Original Gets torn for good in this scene."
+
+test "a tear that's crossed off out of turn calls for a spare, and moves no strip" {
+  tab = open_shoot(filming: filmed_as_written)
+  toggle_filmed(tab, [4])
+  expect tab.is_visible("1 spare needed")
+  expect tab.texts(css(".reasons li")) == ["Scene 1 needs it intact, after it's filmed torn in 4."]
+  expect tab.texts(css(".strip-number")) == ["1", "2", "3", "4", "5"]
+  expect tab.texts(css(".watched > span")) == ["Coat intact Spare 1", "Coat intact → torn"]
+  show(tab, "Continuity")
+  expect tab.texts(css(".band .spare-tag")) == ["Spare 1"]
+  expect all_sheets(tab) == [on_a_spare, "", "", the_tear, ""]
+  expect tab.texts(css("#sheet-0 .place")) == ["1 of 5"] and tab.is_visible("SPARES TO ORDER: 1")
+  tab.click("Undo")
+  show(tab, "Filming")
+  expect tab.is_visible("No spares needed")
+}
+
+test "a new scene that's written above a tear that's been filmed gets a spare" {
+  tab = open_shoot(filming: filmed_as_written)
+  toggle_filmed(tab, [1, 2, 3, 4])
+  expect tab.is_visible("No spares needed")
+  rewrite(tab, "2 EXT.", "1A EXT. YARD - DAY\n\nSnow settles on the coat.\n\n2 EXT.")
+  expect all_sheets(tab) == ["Coat intact Original", on_a_spare, "", "", the_tear, ""]
+}
+
+test "a spare outlasts a new order of the strips, once the tear is crossed off" {
+  tab = open_shoot(filming: [3, 0, 1, 2, 4])
+  toggle_filmed(tab, [4])
+  tab.click("As the story goes")
+  expect all_sheets(tab)[0] == on_a_spare
+}
+
+test "a scene that's crossed off before the tear needs no spare, though its strip is below" {
+  tab = open_shoot(filming: [3, 0, 1, 2, 4])
+  toggle_filmed(tab, [1])
+  expect tab.is_visible("No spares needed")
+}
