@@ -1,4 +1,5 @@
 import test_tabs { css, open_tab }
+import ./rules/breakdown { Breakdown }
 import ./rules/plain_sheets { Beat, Loan, breakdown_of, work_out }
 import ./steps { open_marked_thaw, open_saved, open_thaw, show, word }
 
@@ -74,17 +75,18 @@ test "the page draws any breakdown's sheets as a crew works them out" (
 ) {
   given = loans.filter_map(loan => loan)
   breakdown = breakdown_of(beats, seed, loans: given)
-  plain = work_out(beats, breakdown.story, breakdown.filming, loans: given)
+  plain = work_out(beats, breakdown, loans: given)
   tab = open_saved(breakdown)
   show(tab, "Sheets")
+  tab.type("Sheets to print", "All scenes")
   for scene, sheet in plain.sheets { expect tab.texts(css("#sheet-{scene} .need")) == sheet }
   expect tab.texts(css(".slate")) == breakdown.filming.map(scene => "Scene {scene + 1}")
   expect tab.is_visible("SPARES TO ORDER: {plain.spares}") == (plain.spares > 0)
 }
 
 test "whichever scenes are crossed off, just the others are still to film, in filming order" {
-  var breakdown = breakdown_of([], 0), left = List<Text>()
-  breakdown.filming = [2, 0, 3, 1]
+  var breakdown = Breakdown { ..breakdown_of([], 0), filming: [2, 0, 3, 1], filmed: [] }
+  var left = List<Text>()
   for scene in copy breakdown.filming {
     if each(false, true) { breakdown.filmed.push(scene) } else { left.push("Scene {scene + 1}") }
   }

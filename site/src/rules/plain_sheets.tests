@@ -47,7 +47,8 @@ pub fn Loan.stretch(self) -> Stretch {
   Stretch { person: @person().id(), first: @first, last: @last.map(it => Size(it)) }
 }
 
-// The seed shuffles the story, the filming, and the order in which the changes were marked.
+// The seed shuffles the story, the filming, and the order in which the changes were marked. It also
+// picks the scenes that are crossed off.
 pub fn breakdown_of(beats: [Beat], seed: u8, loans: [Loan] = []) -> Breakdown {
   var scenes = List.filled_by(scene_count, _ => [Text("INT. HUT")].list())
   var changes = List.filled(Thing.all.size, List<Change>())
@@ -73,13 +74,16 @@ pub fn breakdown_of(beats: [Beat], seed: u8, loans: [Loan] = []) -> Breakdown {
 
   rng.shuffle(edit story)
   rng.shuffle(edit filming)
-  Breakdown { script, catalog, story, filming }
+  filmed = as_written(script).filter(_ => rng.below(3) == 0)
+  Breakdown { script, catalog, story, filming, filmed }
 }
 
 // Each sheet has a line for each thing, as the page shows it.
 pub data PlainSheets { sheets: List<List<Text>>, spares: Int }
 
-pub fn work_out(beats: [Beat], story: [Size], filming: [Size], loans: [Loan] = []) -> PlainSheets {
+pub fn work_out(beats: [Beat], breakdown: Breakdown, loans: [Loan] = []) -> PlainSheets {
+  story = breakdown.story
+  filming = breakdown.filming.sorted_by(scene => not breakdown.filmed.has(scene))
   var plain = PlainSheets { sheets: List.filled(scene_count, List<Text>()), spares: 0 }
   for thing in Thing.all {
     own = beats.filter(beat => beat.thing == thing)

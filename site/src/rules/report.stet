@@ -62,6 +62,12 @@ pub fn Report.new(breakdown: Breakdown, scenes: [Scene]) -> Report {
     every need in sheet { is_not_the_ruined_original(need, breakdown) }
   }
 
+  // Wherever the strips stand, a change that's crossed off leaves a spare for each scene before it
+  // that's still to film.
+  claim every sheet in result.sheets {
+    every need in sheet { is_safe_from_what_is_filmed(need, breakdown) }
+  }
+
   // Each item's spares are counted once, and are just those that some sheet calls for.
   claim is_permutation(result.threads.map(thread => thread.id), breakdown.catalog.items.keys())
   claim every thread in result.threads { counts_its_spares(thread, result.sheets) }
@@ -170,6 +176,17 @@ pub spec fn is_not_the_ruined_original(need: Need, breakdown: Breakdown) -> Bool
   scene = need.appearance.scene
   every change in need.item.changes {
     is_filmed = rank(breakdown.filming, change.passage.scene) < rank(breakdown.filming, scene)
+    is_to_come = rank(breakdown.story, scene) < rank(breakdown.story, change.passage.scene)
+    if change.is_permanent and is_filmed and is_to_come { need.appearance.spare > 0 }
+  }
+}
+
+pub spec fn is_safe_from_what_is_filmed(need: Need, breakdown: Breakdown) -> Bool {
+  opaque
+
+  scene = need.appearance.scene
+  every change in need.item.changes {
+    is_filmed = breakdown.filmed.has(change.passage.scene) and not breakdown.filmed.has(scene)
     is_to_come = rank(breakdown.story, scene) < rank(breakdown.story, change.passage.scene)
     if change.is_permanent and is_filmed and is_to_come { need.appearance.spare > 0 }
   }

@@ -95,7 +95,7 @@ test "the sheets and their notes are those that a crew works out by hand" (
 ) {
   given = if each(false, true) { loans[..] } else { [] }
   breakdown = breakdown_of(beats, seed, loans: given)
-  plain = work_out(beats, breakdown.story, breakdown.filming, loans: given)
+  plain = work_out(beats, breakdown, loans: given)
   scenes = read_scenes(breakdown.script)
   report = Report(breakdown, scenes)
   expect report.sheets.map(
