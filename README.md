@@ -54,7 +54,8 @@ A costume or a prop can have several **stretches**. Each names one of the cast, 
 Each strip on the Filming screen has a **Filmed** box, for the mouse or the keyboard. Crossing a scene off takes one Undo, and so does clearing its box.
 
 - **A filmed scene's strip is dimmed,** and the screen counts them, as in "2 of 5 filmed". There's no count while there are none.
-- **Crossing off changes neither order, and no condition or spare.** If you film a scene out of turn, drag its strip to where you filmed it, so that the spares are right.
+- **Crossing off moves no strip, and changes no condition.**
+- **For spares, scenes that are crossed off count as filmed before all the others,** on every screen and sheet. Within each group the strips give the order, so to keep the record of which copy played a filmed scene, leave the filmed strips in the order that you filmed them.
 - **"Still to film"** is "All scenes" without the filmed scenes' sheets, so its spares sheet still counts the whole shoot. With every scene crossed off it has no sheet at all, and says "Everything is filmed."
 - **The Sheets screen opens on "Still to film"** once any scene is crossed off, and otherwise on "All scenes".
 - **A sheet's corner** gives its place in the whole filming order, as in "3 of 5", or "3 of 5 · Filmed" once it's crossed off.
@@ -109,7 +110,6 @@ The proofs share these limits:
 
 - **They stop short of the screen.** What each button does, and all that the page draws, prints and saves, is only tested.
 - **They start from the names that were found.** Finding an item's names in the text is only tested.
-- **Spares go by the order of the strips, and ignore the Filmed boxes.** A spare can be missed if a scene that's still to film stands above one that's crossed off. A new draft, "By location" and "As the story goes" can each put one there.
 - **Which old scene a new draft's scene comes from is a guess,** and is only tested. The proofs follow that guess, right or wrong, and a scene counts as cut if nothing is taken to come from it. So a new scene that's taken for a filmed one is crossed off, and an old scene that's taken for a new one loses its ticks and its Filmed box. REVIEWS.md has examples.
 
 ### Sheets, conditions and spares
@@ -117,13 +117,14 @@ The proofs share these limits:
 | Rule | What the proof leaves out | File |
 |-|-|-|
 | However often a scene names an item, it's on that scene's sheet once. It's there if it's named and not unticked, is ticked, changes there, or is brought by a stretch, and is never there without a reason. | | report, items |
-| On every sheet, an item's condition comes from its changes and the story order, and never from the filming order. | | report, thread, continuity |
+| On every sheet, an item's condition comes from its changes and the story order, and never from the filming order or from what's crossed off. | | report, thread, continuity |
 | Damage never shows before it happens. Permanent damage never goes away, and other damage stays until a cleaning, or for a soaking, a drying. A drying ends nothing else, and is never permanent. Changes in one scene count, and are listed, in the order of their words. | The sentence that lists them. | condition, items |
 | A condition names just the kinds of damage that show, permanent or not, and counts the permanent ones. It's rated as severe as the worst. It says "intact" only with no damage, and just "destroyed" once that's so. | That its words tell any two states apart. | condition |
-| A sheet calls for a spare exactly when its scene needs the item as it was before a permanent change, and a scene earlier in the filming order has that change or its aftermath. It gets the first copy that hasn't been ruined for it. | | report, thread, continuity, spares |
+| A sheet calls for a spare exactly when its scene needs the item as it was before a permanent change, and a scene that's filmed earlier has that change or its aftermath. Those that are crossed off count as filmed first. It gets the first copy that hasn't been ruined for it. | | report, thread, continuity, spares |
+| A scene that's still to film gets a spare whenever it needs an item as it was before a permanent change that's crossed off, wherever the strips stand. | | report |
 | The spares to order are just those that the sheets call for, with each item counted once. | | report, thread |
 | No other way of sharing out an item's copies takes fewer, in the same filming order. | That this carries over from one item's list of scenes to the sheets. | spares |
-| The scene that's blamed for a spare is earlier in the filming order, and does ruin the copy before it. | That the sheet's note names that scene, and the condition that it gives. | continuity |
+| The scene that's blamed for a spare is filmed earlier, and does ruin the copy before it. | That the sheet's note names that scene, and the condition that it gives. | continuity |
 | "Still to film" has every scene that isn't crossed off, once, and no other, so it's empty only when all are. "All scenes" and a single scene's choice leave none out for being filmed. | Its order, the spares sheet, and the choice that Sheets opens on. | printout |
 
 ### Stretches, and changes that you make
@@ -135,7 +136,7 @@ The proofs share these limits:
 | Two joined items keep all their names, marks and stretches, and are needed in just the scenes that needed either. A change that both had counts once, and is permanent if either was. No other item changes, except that a joined person's stretches pass to the one who's kept. | Which scenes name the joined item, and which its stretches reach. A new category can alter the first, since only the cast's Will needs a capital, and a destruction the second. Also that stretches go if they don't suit the new category, and that two tears stay two under one long mark. | items |
 | Marking a change makes up no other, and replaces only that item's marks of the same kind that share a word with it. Adding an item or erasing a name loses no mark. | | items |
 | Ticking or unticking an item in one scene doesn't alter whether it's needed in another. An untick beats a stretch, even a later one. | | items |
-| Crossing a scene off, or clearing its Filmed box, changes nothing else. | That other changes leave the boxes alone. | progress |
+| Crossing a scene off, or clearing its Filmed box, changes no other box, and no order, mark or tick. | That other changes leave the boxes alone. | progress |
 
 ### New drafts
 

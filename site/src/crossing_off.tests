@@ -1,7 +1,8 @@
 // Crossing scenes off once they're filmed.
 import test_tabs { BrowserTab, css, open_tab }
 import ./steps {
-  move_up, open_copy, open_item, open_shoot, paste_screenplay, rewrite, shoot_text, show, toggle_filmed,
+  move_up, open_copy, open_item, open_shoot, paste_screenplay, rewrite, shoot_text, show,
+  toggle_filmed,
 }
 
 with test_tabs
@@ -23,15 +24,16 @@ fn printout(tab: BrowserTab) -> (Text, Text) {
   (tab.texts(css("select option:checked")).join(""), sheets.join(" "))
 }
 
-test "scenes that are crossed off are dimmed and counted, and no order or spare changes" {
+test "scenes that are crossed off are dimmed and counted, and no strip moves" {
   tab = open_shoot()
   strips = tab.texts(css(".strip"))
   expect tab.texts(css(".strip-number")) == ["2", "3", "4", "1", "5"]
   expect progress(tab) == ("", "")
   toggle_filmed(tab, [2, 3])
   expect progress(tab) == ("2 3", "2 of 5 filmed")
-  toggle_filmed(tab, [1])
   expect tab.texts(css(".strip")) == strips and tab.is_visible("1 spare needed")
+  toggle_filmed(tab, [1])
+  expect tab.texts(css(".strip")) == strips.map(it => it.replace(" Spare 1", ""))
   toggle_filmed(tab, [2, 1, 3])
   expect progress(tab) == ("", "")
 }

@@ -66,7 +66,7 @@ pub view SpareCard(thread: Thread) {
   </article>
 }
 
-// The scenes that one copy plays, from left to right in filming order. Each has the color of the
+// The scenes that one copy plays, from left to right as they're filmed. Each has the color of the
 // condition that it begins in, and then of the one that it ends in.
 view Rail(spare: Int, appearances: [Appearance]) {
   <div class="rail">

@@ -3,6 +3,7 @@ import ./breakdown { Breakdown, as_written, rank, sorts_to_every_scene }
 import ./continuity { Appearance, copy_name }
 import ./items { Catalog, Item }
 import ./mentions { Mention, find_mentions }
+import ./progress { is_filmed_before }
 import ./scenes { Scene }
 import ./stretches { are_held, goes_with, held_by, held_items, is_given_to }
 import ./thread { Thread, follows_the_story, ruins, shares_out_copies }
@@ -175,7 +176,7 @@ pub spec fn is_not_the_ruined_original(need: Need, breakdown: Breakdown) -> Bool
 
   scene = need.appearance.scene
   every change in need.item.changes {
-    is_filmed = rank(breakdown.filming, change.passage.scene) < rank(breakdown.filming, scene)
+    is_filmed = is_filmed_before(breakdown, change.passage.scene, scene)
     is_to_come = rank(breakdown.story, scene) < rank(breakdown.story, change.passage.scene)
     if change.is_permanent and is_filmed and is_to_come { need.appearance.spare > 0 }
   }

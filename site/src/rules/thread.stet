@@ -1,10 +1,11 @@
 // Hands the rules of continuity one item of a breakdown, with that breakdown's two orders.
-import ./breakdown { Breakdown, has_each_scene_once, place_in, rank }
+import ./breakdown { Breakdown, has_each_scene_once, place_in }
 import ./condition { condition_at }
 import ./continuity { Appearance, events_of, follow, is_spoiled }
 import ./items { Item }
+import ./progress { is_filmed_before }
 
-// An item, and its appearances in filming order.
+// An item, and its appearances in the order that they're filmed, with those crossed off first.
 pub data Thread {
   key id: Int,
   item: Item,
@@ -30,7 +31,7 @@ pub fn Thread.new(
   claim result.is_in_just(needed)
   claim result.keeps_the_rules(breakdown)
 
-  shots = shots_of(id, breakdown.filming, needed)
+  shots = shots_of(id, breakdown, needed)
   named_in = scenes_with(id, breakdown.story, named)
   held_in = scenes_with(id, breakdown.story, held)
   Thread { id, item, named_in, held_in, appearances: appearances_of(item, shots, breakdown) }
@@ -44,7 +45,7 @@ fn scenes_with(id: Int, story: [Size], ids: [List<Int>]) -> List<Size> {
 
 // `follow` knows a shot by its place among the item's own, and this by its place in the filming.
 fn appearances_of(item: Item, shots: [Size], breakdown: Breakdown) -> List<Appearance> {
-  proved require is_in_order(shots, breakdown.filming)
+  proved require is_in_order(shots, breakdown)
   claim result.size == shots.size and every at, shot in result { shot.scene == shots[at] }
   claim every shot in result { follows_the_story(shot, item, breakdown.story) }
   claim shares_out_copies(result, item, breakdown)
@@ -71,17 +72,19 @@ fn appearances_of(item: Item, shots: [Size], breakdown: Breakdown) -> List<Appea
   appearances
 }
 
-// The scenes that need an item, in filming order.
-fn shots_of(id: Int, filming: [Size], needed: [List<Int>]) -> List<Size> {
-  proved require has_each_scene_once(filming, needed.size)
+// The scenes that need an item, in the order that they're filmed.
+fn shots_of(id: Int, breakdown: Breakdown, needed: [List<Int>]) -> List<Size> {
+  proved require has_each_scene_once(breakdown.filming, needed.size)
   claim every scene in result { scene < needed.size and needed[scene].has(id) }
-  claim every scene in filming {
+  claim every scene in breakdown.filming {
     if needed[scene].has(id) { result.has(scene) }
   }
 
-  claim is_in_order(result, filming)
+  claim is_in_order(result, breakdown)
 
-  filming.filter(scene => needed[scene].has(id))
+  breakdown.filming
+    .filter(scene => needed[scene].has(id))
+    .sorted_by(scene => (not breakdown.filmed.has(scene), place_in(breakdown.filming, scene)))
 }
 
 pub fn Thread.spare_count(self) -> Int {
@@ -140,14 +143,14 @@ pub spec fn follows_the_story(shot: Appearance, item: Item, story: [Size]) -> Bo
 // `filmed` is filmed before `needed`, and leaves the item with a permanent change that it mustn't
 // have yet there.
 pub spec fn ruins(breakdown: Breakdown, item: Item, filmed: Size, needed: Size) -> Bool {
-  rank(breakdown.filming, filmed) < rank(breakdown.filming, needed)
+  is_filmed_before(breakdown, filmed, needed)
     and is_spoiled(item.changes, breakdown.story, filmed, needed)
 }
 
-spec fn is_in_order(scenes: [Size], order: [Size]) -> Bool {
+spec fn is_in_order(scenes: [Size], breakdown: Breakdown) -> Bool {
   every one in 0..scenes.size {
     every other in 0..scenes.size {
-      (rank(order, scenes[one]) < rank(order, scenes[other])) == (one < other)
+      is_filmed_before(breakdown, scenes[one], scenes[other]) == (one < other)
     }
   }
 }
