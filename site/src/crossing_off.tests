@@ -1,7 +1,7 @@
 // Crossing scenes off once they're filmed.
 import test_tabs { BrowserTab, css, open_tab }
 import ./steps {
-  move_up, open_copy, open_item, open_shoot, paste_screenplay, rewrite, shoot_text, show,
+  move_up, open_copy, open_item, open_shoot, paste_screenplay, redraft, shoot_text, show,
   toggle_filmed,
 }
 
@@ -84,13 +84,6 @@ test "a scene stays crossed off when an order or an item changes" {
   move_up(tab, "dialog", "EXT. ROAD - DAY", 2)
   tab.click("Done")
   expect progress(tab) == ("3", "1 of 5 filmed")
-}
-
-// Takes one new draft that has all these changes.
-fn redraft(tab: BrowserTab, changes: [(Str, Str)]) {
-  var draft = shoot_text()
-  for (was, now) in changes { draft = draft.replace(was, now) }
-  rewrite(tab, shoot_text(), draft)
 }
 
 test "both halves of a split scene stay crossed off, and a new scene isn't" {

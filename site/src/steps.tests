@@ -164,3 +164,18 @@ pub fn all_sheets(tab: BrowserTab) -> List<Text> {
   tab.type("Sheets to print", "All scenes")
   List.filled_by(tab.count(css(".slate")), at => tab.texts(css("#sheet-{at} .need")).join(" | "))
 }
+
+// Takes one new draft of the shoot that has all these changes.
+pub fn redraft(tab: BrowserTab, changes: [(Str, Str)]) {
+  var draft = shoot_text()
+  for (was, now) in changes { draft = draft.replace(was, now) }
+  rewrite(tab, shoot_text(), draft)
+}
+
+// The numbers of the scenes whose boxes are ticked.
+pub fn crossed_off(tab: BrowserTab) -> List<Text> {
+  show(tab, "Filming")
+  tab.texts(css(".strip-number")).filter(it => tab.is_checked("Filmed scene {it}"))
+}
+
+pub fn warnings(tab: BrowserTab) -> List<Text> { tab.texts(css(".toast")) }

@@ -1,0 +1,74 @@
+// Which scenes a new draft leaves crossed off, and which of those the page names.
+import test_tabs { BrowserTab }
+import ./steps {
+  all_sheets, crossed_off, filmed_as_written, open_shoot, open_with, redraft, rewrite, show,
+  toggle_filmed, toggle_needed, warnings,
+}
+
+with test_tabs
+
+const house = "EXT. HOUSE - NIGHT\n\nEstablishing."
+
+const twins: List<Text> = [
+  "INT. HUT - DAY\n\nAna wakes.",
+  house,
+  "INT. HALL - NIGHT\n\nBen waits.",
+  house,
+  "INT. ATTIC - NIGHT\n\nAna hides.",
+]
+
+fn numbered(scenes: [Text]) -> List<Text> {
+  List.filled_by(scenes.size, at => "{at + 1} {scenes[at]}\n\n")
+}
+
+test "when one of two twins is cut, the other keeps its own box" {
+  scenes = numbered(twins)
+  tab = open_with(scenes.join(""))
+  filmed = each(2, 4)
+  toggle_filmed(tab, [filmed])
+  rewrite(tab, scenes[1] + scenes[2], "")
+  expect crossed_off(tab) == if filmed == 4 { ["4"] } else { [] }
+  expect warnings(tab) == []
+}
+
+test "twins that are renumbered are told apart by where they stand" {
+  text = numbered(twins).join("")
+  tab = open_with(text)
+  toggle_filmed(tab, [2])
+  opening: List<Text> = ["EXT. SEA - DAY\n\nWaves break.", "EXT. PIER - DAY\n\nGulls cry."]
+  rewrite(tab, text.trim(), numbered(opening + twins).join(""))
+  expect crossed_off(tab) == ["4"] and warnings(tab) == []
+}
+
+fn open_with_the_road_filmed() -> BrowserTab {
+  tab = open_shoot(filming: filmed_as_written)
+  show(tab, "Script")
+  toggle_needed(tab, "Coat", 3)
+  toggle_filmed(tab, [3])
+  tab
+}
+
+const check_these =
+  "Check these scenes, which are still crossed off though their words have changed"
+
+test "a rewritten scene keeps its box and ticks from a new one with its heading, and is named" {
+  tab = open_with_the_road_filmed()
+  redraft(tab, [
+    ("Ben waits by a gate.", "Ben paces and smokes."),
+    ("meets Ben.", "meets Ben.\n\n6 EXT. ROAD - DAY\n\nA bus leaves."),
+  ])
+  expect crossed_off(tab) == ["3"]
+  expect warnings(tab) == ["{check_these}: scene 3."]
+  sheets = all_sheets(tab)
+  expect sheets[2] == "Coat intact" and sheets[5] == ""
+}
+
+test "a new scene that's taken for a filmed one that was cut is named" {
+  tab = open_with_the_road_filmed()
+  redraft(tab, [
+    ("3 EXT. ROAD - DAY\n\nBen waits by a gate.\n\n", ""),
+    ("meets Ben.", "meets Ben.\n\n6 EXT. ROAD - DAY\n\nTrucks roll past."),
+  ])
+  expect crossed_off(tab) == ["6"]
+  expect warnings(tab) == ["{check_these}: scene 6."]
+}
