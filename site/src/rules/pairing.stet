@@ -157,7 +157,7 @@ fn count_pieces(whole: [Text], bodies: [List<Text>]) -> Size? {
 }
 
 // The words below a scene's heading.
-fn body_of(scene: Scene) -> List<Text> { keys_of(scene.paragraphs[1..]) }
+pub fn body_of(scene: Scene) -> List<Text> { keys_of(scene.paragraphs[1..]) }
 
 fn percent_shared(one: Set<Text>, other: Set<Text>) -> Int {
   var in_both = 0

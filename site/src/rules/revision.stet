@@ -4,7 +4,7 @@ import ./breakdown { Breakdown, as_written, has_each_scene_once, place_in }
 import ./condition { Change, Passage }
 import ./guesses { placed_flashbacks }
 import ./items { Catalog, Item }
-import ./pairing { find_origins, is_only_split, pieces_of, successors }
+import ./pairing { body_of, find_origins, is_only_split, pieces_of, successors }
 import ./rewording { outdated_unticks }
 import ./scenes { Scene, read_scenes }
 import ./script { Script }
@@ -12,11 +12,13 @@ import ./stretch_ends { StretchNews, carry_stretch, stretch_news }
 import ./stretches { Stretch }
 
 // `lost` describes each marked change whose words weren't all found in the new draft, and
-// `lifted` each untick that's been taken off because a new sentence names its item.
+// `lifted` each untick that's been taken off because a new sentence names its item. `rewritten` has
+// the scenes that are still crossed off though their words have changed.
 pub data Revision {
   breakdown: Breakdown,
   lost: List<Text>,
   lifted: List<Text>,
+  rewritten: List<Text>,
   stretches: StretchNews,
 }
 
@@ -47,6 +49,16 @@ pub fn revise(earlier: Breakdown, script: Script) -> Revision {
     }
   }
 
+  // Whichever scenes are taken for which, none is left crossed off with words that weren't, unless
+  // it's named.
+  claim if read_scenes(earlier.script) returns old_scenes
+      and read_scenes(script) returns new_scenes {
+    every to in result.breakdown.filmed {
+      result.rewritten.has("scene {new_scenes[to].number}")
+        or has_only_filmed_words(new_scenes[to], old_scenes, earlier.filmed)
+    }
+  }
+
   (before, after) = (read_scenes(earlier.script), read_scenes(script))
   origins = find_origins(before, after)
   outdated = outdated_unticks(earlier.catalog, before, after, origins)
@@ -72,7 +84,7 @@ pub fn revise(earlier: Breakdown, script: Script) -> Revision {
   filmed = follow_moves(earlier.filmed, origins).sorted()
   stretches = stretch_news(earlier, before, after, origins, story)
   breakdown = Breakdown { script, catalog, story, filming, filmed }
-  Revision { breakdown, lost, lifted, stretches }
+  Revision { breakdown, lost, lifted, rewritten: [], stretches }
 }
 
 // Returns the item as it is in the new draft, where it has these stretches, and the marks that it
@@ -113,6 +125,12 @@ fn carry_item(
   taken_back_from =
     follow_moves(item.taken_back_from, origins).filter(scene => not named_anew.has(scene))
   (Item { ..item, added_to, left_out_of, taken_back_from, changes, stretches }, lost)
+}
+
+spec fn has_only_filmed_words(scene: Scene, before: [Scene], filmed: [Size]) -> Bool {
+  every word in body_of(scene) {
+    any from in filmed { from < before.size and body_of(before[from]).has(word) }
+  }
 }
 
 spec fn mark_count(catalog: Catalog) -> Int {

@@ -20,8 +20,13 @@ fn marked_words(breakdown: Breakdown) -> List<Text> {
   })
 }
 
-expect revise(sample(), sample().script)
-  == Revision { breakdown: sample(), lost: [], lifted: [], stretches: StretchNews {} }
+expect revise(sample(), sample().script) == Revision {
+  breakdown: sample(),
+  lost: [],
+  lifted: [],
+  rewritten: [],
+  stretches: StretchNews {},
+}
 
 test "a new scene is filmed last, and isn't drawn into the flashback that it follows" {
   revised = rewritten("Tomorrow.", "Tomorrow.\nEXT. SEA - NIGHT\nWaves.").breakdown
@@ -254,6 +259,36 @@ test "however scenes are cut, added and moved, just those that were crossed off 
   filmed = as_written(rooms(before)).filter(at => scenes[before[at]].1)
   revised = revise(Breakdown { ..Breakdown(rooms(before)), filmed }, rooms(after)).breakdown
   expect revised.filmed.map(at => after[at]) == after.filter(id => scenes[id] == (:in_both, true))
+}
+
+test "after any rewriting, a scene that's crossed off reads as it did when it was, or is named" (
+  gaps: [Gap; 16],
+  edits: [Edit; 2],
+  seed: u8,
+) {
+  var draft = Draft(gaps), rng = random.new(seed)
+  var earlier = Breakdown(draft.script())
+  earlier.filmed = earlier.story.filter(_ => rng.below(3) > 0)
+  for change in edits { draft.apply(change) }
+  revision = revise(earlier, draft.script())
+
+  // No word is used twice, so each scene that's only split is found among its neighbors.
+  (old_bodies, new_bodies) = (bodies_of(earlier.script), bodies_of(draft.script()))
+  filmed_words = earlier.filmed.map(from => old_bodies[from])
+  for to in revision.breakdown.filmed {
+    if revision.rewritten.has("scene {to + 1}") { continue }
+    expect runs_of(new_bodies, around: to).any(run => filmed_words.has(run))
+  }
+}
+
+// The words of each run of scenes that has this one in it.
+fn runs_of(bodies: [List<Text>], around: Size) -> List<List<Text>> {
+  var runs = List<List<Text>>()
+  for start in 0..=around {
+    for end in around + 1..=bodies.size { runs.push(bodies[start..end].flatten()) }
+  }
+
+  runs
 }
 
 test "the story follows a draft that moves scenes, but a flashback stays where it was placed" {

@@ -74,8 +74,11 @@ test "wherever headings are put in, a piece is crossed off just if its scene was
 ) {
   var earlier = Breakdown(script_of(pieces, is_split: false))
   earlier.filmed = earlier.story.filter(scene => is_filmed[scene])
-  revised = revise(earlier, script_of(pieces, is_split: true)).breakdown
-  for piece, scene in origins_of(pieces) { expect revised.filmed.has(piece) == is_filmed[scene] }
+  revision = revise(earlier, script_of(pieces, is_split: true))
+  expect revision.rewritten == []
+  for piece, scene in origins_of(pieces) {
+    expect revision.breakdown.filmed.has(piece) == is_filmed[scene]
+  }
 }
 
 test "wherever headings are put in, each mark stays on its words, as far as their paragraph goes" (
