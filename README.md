@@ -60,6 +60,7 @@ Each strip on the Filming screen has a **Filmed** box, for the mouse or the keyb
 - **The Sheets screen opens on "Still to film"** once any scene is crossed off, and otherwise on "All scenes".
 - **A sheet's corner** gives its place in the whole filming order, as in "3 of 5", or "3 of 5 · Filmed" once it's crossed off.
 - **In a new draft,** a scene stays crossed off if the page takes it for the same scene, however it's been rewritten. Both halves of a split one do, and a new scene isn't crossed off. Two scenes that are run together are taken for one of them, so check that box. "What a new draft keeps" says which scenes count as the same.
+- **The page names each scene that stays crossed off though its words have changed,** by its new number, for you to check. A reworded heading or a moved sentence counts as a change, and so does one in the other half of a split scene. Case, punctuation, a new number and a heading that's put in don't.
 - **What's crossed off is kept** in the browser and in saved copies. Older work, the sample and a new screenplay open with nothing crossed off. The page from before this box opens newer work too, but drops what's crossed off, so reload any tab that still has it.
 
 ## How a screenplay is read
@@ -77,7 +78,8 @@ These are simple rules, and won't guess every screenplay right. Where one is wro
 
 ## What a new draft keeps
 
-- **A scene is the same one** if it has the same heading, or half of their words are in both. The most alike are paired first, and those that read the same are told apart by where they stand. Ticks follow their scenes.
+- **A scene is the same one** if it has the same heading, or half of their words are in both. The heading's words count too, and the most alike are paired first. Ticks follow their scenes.
+- **Scenes that read the same, or have the same heading but under half their words in common,** are told apart by where they stand among the others, and then by the screenplay's own numbers. It's still a guess: if you cut a scene and add another with its heading, the new one is taken for the old.
 - **An old scene and a new one that are both left over** are the same if the screenplay itself gives them the same number. A number that the page made up doesn't count, and nor does the second use of one. Words come first, so two short scenes that swap headings can swap their ticks and places too, even if they're numbered.
 - **Putting a heading into a scene splits it,** and loses no mark or tick. Each half has the scene's ticks and unticks, and the second directly follows the first in both orders. A mark whose words are now in two paragraphs keeps those in the first. An untick is lifted only in a half whose new heading names the item. Several headings can go in at once.
 - **Where the halves are also rewritten,** a new scene that's still left over is a half of the scene right before or after it, if it has a whole sentence of action or speech that the other has lost. So a half with every sentence changed counts as a new scene, with no ticks and with its marks reported lost. So do both, if the rules above pair neither with the old scene. And a half that takes the heading of a scene that's been cut or rewritten may be paired with that scene instead. To be sure, put the heading in first, and rewrite in the next draft.
@@ -110,7 +112,7 @@ The proofs share these limits:
 
 - **They stop short of the screen.** What each button does, and all that the page draws, prints and saves, is only tested.
 - **They start from the names that were found.** Finding an item's names in the text is only tested.
-- **Which old scene a new draft's scene comes from is a guess,** and is only tested. The proofs follow that guess, right or wrong, and a scene counts as cut if nothing is taken to come from it. So a new scene that's taken for a filmed one is crossed off, and an old scene that's taken for a new one loses its ticks and its Filmed box. REVIEWS.md has examples.
+- **Which old scene a new draft's scene comes from is a guess,** and is only tested. The proofs follow that guess, right or wrong, and a scene counts as cut if nothing is taken to come from it. So a new scene that's taken for a filmed one is crossed off, and is named unless it reads the same. An old scene that's taken for a new one loses its ticks and its Filmed box, and isn't named.
 
 ### Sheets, conditions and spares
 

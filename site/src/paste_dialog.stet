@@ -45,6 +45,10 @@ pub view ReviseDialog(on.close) {
     revision = revise(desk.breakdown, script)
     reworded = reworded_marks(desk.breakdown, revision.breakdown)
     desk.save(revision.breakdown)
+    warn_of(
+      "Check these scenes, which are still crossed off though their words have changed",
+      revision.rewritten,
+    )
     warn_of("These marks went with their words", revision.lost)
     warn_of("Check these marks, whose sentences have changed", reworded)
     warn_of("These stretches went with their scenes", revision.stretches.gone)

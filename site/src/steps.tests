@@ -178,4 +178,7 @@ pub fn crossed_off(tab: BrowserTab) -> List<Text> {
   tab.texts(css(".strip-number")).filter(it => tab.is_checked("Filmed scene {it}"))
 }
 
-pub fn warnings(tab: BrowserTab) -> List<Text> { tab.texts(css(".toast")) }
+// What each toast says, without its button.
+pub fn warnings(tab: BrowserTab) -> List<Text> {
+  tab.texts(css(".toast")).map(it => Text(it.trim_suffix(" ×")))
+}

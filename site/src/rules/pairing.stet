@@ -6,6 +6,9 @@ import ./scenes { Paragraph, Scene }
 // Two scenes may be the same one if they share a heading, or this percentage of their words.
 const least_likeness = 50
 
+// Scenes that read the same are more alike than any that just have the same heading and words.
+const word_for_word = least_likeness + 101
+
 // Returns each new scene's index in the old draft. The pieces of a scene that's been split stand in
 // a row, and all come from it.
 pub fn find_origins(before: [Scene], after: [Scene]) -> List<Size?> {
@@ -18,29 +21,92 @@ pub fn find_origins(before: [Scene], after: [Scene]) -> List<Size?> {
   origins
 }
 
-// Pairs off the most alike first. Scenes that read the same are told apart by where they stand
-// among the others.
+// An old scene that may have become `size` new ones in a row. `shared` is the percentage of their
+// words that are in both.
+data Pair { from: Size, to: Size, size: Size = 1, likeness: Int, shared: Int, has_its_number: Bool }
+
+fn Pair.is_possible(self) -> Bool { @likeness >= least_likeness }
+
+fn Pair.is_by_words(self) -> Bool { @shared >= least_likeness }
+
+// The most alike are paired first. But a few words in common don't say which of the scenes with one
+// heading is which, so those that have no more are paired again as equals.
 fn pair_alike(before: [Scene], after: [Scene]) -> List<Size?> {
-  fits = compare_scenes(before, after)
-  in_line = Set.of(line_up(fits))
-  var pairs = List<(Int, Bool, Size, Size, Size)>()
-  for from in 0..before.size {
-    for to in 0..after.size {
-      for fit in fits[from][to] {
-        if fit.likeness < least_likeness { continue }
-        pairs.push((-fit.likeness, not in_line.has((from, to, fit.size)), fit.size, from, to))
-      }
-    }
-  }
+  all = compare_scenes(before, after)
+  sizes = (before.size, after.size)
+  by_words = pair_off(all, [], sizes).filter(it => it.is_by_words())
+  equals = all
+    .filter(it => not it.is_by_words())
+    .map(it => Pair { ..it, likeness: min(it.likeness, least_likeness) })
 
   var origins: List<Size?> = List.filled(after.size, none)
-  for (_, _, size, from, to) in pairs.sorted() {
-    if origins[to..to + size].all(it => it is none) and not origins.has(from) {
-      origins[to..to + size].fill(from)
-    }
+  for pair in pair_off(all, pair_off(equals, by_words, sizes), sizes) {
+    origins[pair.to..pair.to + pair.size].fill(pair.from)
   }
 
   origins
+}
+
+// Adds to the `settled` pairs from those that are `offered`, the most alike first. Those that are
+// as alike are told apart by where they stand, and then by their numbers. `sizes` counts the scenes
+// of both drafts.
+fn pair_off(offered: [Pair], settled: [Pair], sizes: (Size, Size)) -> List<Pair> {
+  var taken = Taken.by(settled), chosen = settled.list()
+  open = offered.filter(it => not taken.has_any_of(it))
+  in_line = Set.of(line_up(fits_of(settled + open, sizes)))
+  possible = open.filter(it => it.is_possible())
+  lined_up = Taken.by(possible.filter(it => in_line.has((it.from, it.to, it.size))))
+  ranked = possible.sorted_by(
+    it => (
+      -it.likeness,
+      not in_line.has((it.from, it.to, it.size)),
+      not it.has_its_number,
+      lined_up.has_any_of(it),
+      -it.shared,
+      it.size,
+    )
+  )
+  for pair in ranked {
+    if taken.has_any_of(pair) { continue }
+    taken.add(pair)
+    chosen.push(pair)
+  }
+
+  chosen
+}
+
+// Where a scene stands is judged first by the scenes that have kept their words.
+fn fits_of(pairs: [Pair], sizes: (Size, Size)) -> List<List<List<Fit>>> {
+  var fits = List.filled(sizes.0, List.filled(sizes.1, List<Fit>()))
+  for pair in pairs {
+    likeness = if pair.is_by_words() { pair.likeness } else if pair.is_possible() { 1 } else { 0 }
+    numbers = if pair.is_possible() and pair.has_its_number { 1 } else { 0 }
+    fits[pair.from][pair.to].push(Fit { likeness, hints: (numbers, pair.shared), size: pair.size })
+  }
+
+  fits
+}
+
+// The scenes of each draft that are in some pair.
+data Taken { before: Set<Size> = Set(), after: Set<Size> = Set() }
+
+fn Taken.by(pairs: [Pair]) -> Taken {
+  var taken = Taken {}
+  for pair in pairs { taken.add(pair) }
+  taken
+}
+
+fn Taken.add(edit self, pair: Pair) {
+  @before.add(pair.from)
+  for to in pair.to..pair.to + pair.size { @after.add(to) }
+}
+
+fn Taken.has_any_of(self, pair: Pair) -> Bool {
+  for to in pair.to..pair.to + pair.size {
+    if @after.has(to) { return true }
+  }
+
+  @before.has(pair.from)
 }
 
 // An old scene and a new one that are both left over are the same, if they have the same number.
@@ -116,23 +182,31 @@ pub fn pieces_of(scene: Size, origins: [Size?], after: [Scene]) -> List<Scene> {
 }
 
 // How alike each old scene is to each new one, and to its own pieces if they start there.
-fn compare_scenes(before: [Scene], after: [Scene]) -> List<List<List<Fit>>> {
+fn compare_scenes(before: [Scene], after: [Scene]) -> List<Pair> {
   new_words = after.map(scene => Set.of(keys_of(scene.paragraphs)))
   bodies = after.map(body_of)
-  before.map(was => {
+  var pairs = List<Pair>()
+  for from, was in before {
     (old_words, body) = (Set.of(keys_of(was.paragraphs)), body_of(was))
-    after.map(now => {
-      has_its_heading = was.heading.text == now.heading.text
-      var fits = List<Fit>()
-      if has_its_heading and count_pieces(body, bodies[now.index..]) is some(size) {
-        fits.push(Fit { likeness: 100 + least_likeness, size })
+    for to, now in after {
+      shared = percent_shared(old_words, new_words[to])
+      has_its_number = own_number(was) is some(number) and own_number(now) == number
+      pair = Pair { from, to, likeness: shared, shared, has_its_number }
+      if was.heading.text != now.heading.text {
+        pairs.push(pair)
+        continue
       }
 
-      bonus = if has_its_heading { least_likeness } else { 0 }
-      fits.push(Fit { likeness: percent_shared(old_words, new_words[now.index]) + bonus })
-      fits
-    })
-  })
+      if count_pieces(body, bodies[to..]) is some(size) {
+        pairs.push(Pair { ..pair, size, likeness: word_for_word, shared: 100 })
+      }
+
+      likeness = if body == bodies[to] { word_for_word } else { shared + least_likeness }
+      pairs.push(Pair { ..pair, likeness })
+    }
+  }
+
+  pairs
 }
 
 // Headings have been put into the scene, and none of its words has changed.

@@ -5,7 +5,7 @@ import ./condition { Change, Passage }
 import ./guesses { placed_flashbacks }
 import ./items { Catalog, Item }
 import ./pairing { body_of, find_origins, is_only_split, pieces_of, successors }
-import ./rewording { outdated_unticks }
+import ./rewording { outdated_unticks, rewritten_scenes }
 import ./scenes { Scene, read_scenes }
 import ./script { Script }
 import ./stretch_ends { StretchNews, carry_stretch, stretch_news }
@@ -82,9 +82,10 @@ pub fn revise(earlier: Breakdown, script: Script) -> Revision {
 
   filming = carry_filming(earlier, origins, script)
   filmed = follow_moves(earlier.filmed, origins).sorted()
+  rewritten = rewritten_scenes(filmed, before, after, origins)
   stretches = stretch_news(earlier, before, after, origins, story)
   breakdown = Breakdown { script, catalog, story, filming, filmed }
-  Revision { breakdown, lost, lifted, rewritten: [], stretches }
+  Revision { breakdown, lost, lifted, rewritten, stretches }
 }
 
 // Returns the item as it is in the new draft, where it has these stretches, and the marks that it

@@ -1,10 +1,10 @@
-// Finds the marks and unticks that a new draft may have made wrong. Only a person can tell whether
-// a sentence still tears the coat, or only talks of it.
+// Finds the marks, unticks and Filmed boxes that a new draft may have made wrong. Only a person can
+// tell whether a sentence still tears the coat, or only talks of it.
 import ./breakdown { Breakdown }
 import ./condition { Passage }
 import ./items { Catalog }
 import ./mentions { Mention, find_mentions }
-import ./pairing { is_only_split, pieces_of }
+import ./pairing { body_of, is_only_split, keys_of, pieces_of }
 import ./revision { places_of, sentences_of }
 import ./scenes { Scene, read_scenes }
 
@@ -24,6 +24,26 @@ pub fn reworded_marks(earlier: Breakdown, revised: Breakdown) -> List<Text> {
   }
 
   reworded
+}
+
+// Names each of these new scenes, unless it reads as it did but for its number and the headings
+// that have been put in.
+pub fn rewritten_scenes(
+  scenes: [Size],
+  before: [Scene],
+  after: [Scene],
+  origins: [Size?],
+) -> List<Text> {
+  scenes
+    .filter(to => not reads_as_it_did(to, before, after, origins))
+    .map(to => "scene {after[to].number}")
+}
+
+fn reads_as_it_did(to: Size, before: [Scene], after: [Scene], origins: [Size?]) -> Bool {
+  from = origins[to] else return false
+  (was, pieces) = (before[from], pieces_of(from, origins, after))
+  keys_of(pieces[0].paragraphs[..1]) == keys_of(was.paragraphs[..1])
+    and pieces.flat_map(body_of) == body_of(was)
 }
 
 // Each item's id with each new scene that it's unticked for, if that names it in a new sentence.
