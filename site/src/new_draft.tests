@@ -1,6 +1,11 @@
 // What the sheets say once a marked-up screenplay has been rewritten.
 import test_tabs { BrowserTab, css }
-import ./steps { highlight, mark_change, move_up, open_with, rewrite, show, toggle_needed }
+import ./rules/breakdown { Breakdown }
+import ./rules/condition { Change, Passage }
+import ./rules/script { Script }
+import ./steps {
+  highlight, mark_change, move_up, open_saved, open_with, rewrite, show, toggle_needed,
+}
 
 with test_tabs
 
@@ -94,4 +99,35 @@ test "a numbered scene that's replaced keeps its place, and its mark is reported
   expect tab.texts(css(".strip-number")) == ["3", "2", "1"]
   expect tab.has_text(css(".toast"), "These marks went with their words: Vase broken in scene 2.")
   expect tab.is_visible("No spares needed")
+}
+
+const flashbacks: List<Text> = [
+  "1 INT. HUT - DAY\n\nAna buttons her coat.",
+  "2 FLASHBACK - INT. SHOP - DAY\n\nAna tries on the coat.",
+  "3 FLASHBACK - EXT. STREET - DAY\n\nShe shows the coat to Ben.",
+  "4 EXT. WOODS - DAY\n\nA branch rips the coat.",
+]
+
+// Places the two flashbacks first, and takes a draft that has the scenes in this order. Returns the
+// story, and then each scene's strip.
+fn story_after(order: [Int]) -> (Text, List<Text>) {
+  var earlier = Breakdown { ..Breakdown(Script.read(flashbacks.join("\n\n"))), story: [1, 2, 0, 3] }
+  earlier.catalog.add("coat", :costume)
+  rips = Passage.word(3, 1, 2)
+  earlier.catalog.items[1].mark(Change { passage: rips, kind: :torn, is_permanent: true })
+  tab = open_saved(earlier)
+  rewrite(tab, earlier.script.text(), order.map(number => flashbacks[number - 1]).join("\n\n"))
+  show(tab, "Filming")
+  strips = tab.texts(css(".watched > span"))
+  show(tab, "Continuity")
+  expect tab.count(css(".toast, .notice")) == 0
+  tab.click("Place flashbacks")
+  (tab.texts(css("dialog .strip-number")).join(" "), strips)
+}
+
+test "two flashbacks keep their places when a draft moves them, or moves the scenes around them" {
+  spare = "Coat intact Spare 1"
+  expect story_after([1, 4, 2, 3])
+    == ("2 3 1 4", ["Coat intact", "Coat intact → torn", spare, spare])
+  expect story_after([4, 1, 2, 3]) == ("2 3 4 1", ["Coat intact → torn", "Coat torn", spare, spare])
 }
