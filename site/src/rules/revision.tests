@@ -460,6 +460,51 @@ test "wherever a run of flashbacks was placed, a new scene is in it only if it's
   }
 }
 
+// The story, once a draft has put the scenes in a new order. A scene's id is its old index.
+fn story_after(story: List<Size>, flashbacks: [Size], draft: [Size]) -> List<Size> {
+  earlier = Breakdown { ..Breakdown(with_flashbacks(story.sorted(), flashbacks)), story }
+  revise(earlier, with_flashbacks(draft, flashbacks)).breakdown.story.map(at => draft[at])
+}
+
+test "however a draft moves scenes, placed flashbacks keep their places and the rest follow it" (
+  is_flashback: [Bool; 7],
+  seed: u8,
+) {
+  ids: List<Size> = List.filled_by(is_flashback.size, id => id)
+  (flashbacks, present) =
+    (ids.filter(id => is_flashback[id]), ids.filter(id => not is_flashback[id]))
+  var rng = random.new(seed), story = copy present, draft = copy ids
+  for id in flashbacks { story.insert(rng.below(story.size + 1), id) }
+  rng.shuffle(edit draft)
+  revised = story_after(story, flashbacks, draft)
+  expect revised.filter(id => present.has(id)) == draft.filter(id => present.has(id))
+
+  // Those that stand together have been placed if any is on the wrong side of a scene.
+  for run in story.split_where(id => present.has(id)) {
+    if story.filter(id => present.has(id) or run.has(id)).is_sorted() { continue }
+    for id in run {
+      expect revised[..place_in(revised, id)].last() == story[..place_in(story, id)].last()
+    }
+  }
+}
+
+test "a flashback of several scenes keeps its place, though only its first heading says so" (
+  seed: u8,
+) {
+  ids: List<Size> = List.filled_by(6, id => id)
+  start = each(1..4)
+  past = ids[start..each(start + 1..=ids.size)]
+  var rng = random.new(seed), present = ids.filter(id => not past.has(id))
+  story = past + present
+  rng.shuffle(edit present)
+  at = rng.below(present.size + 1)
+  expect story_after(story, [start], present[..at] + past + present[at..]) == past + present
+}
+
+test "inside a long flashback, the scenes that don't say FLASHBACK still follow the draft" {
+  expect story_after([1, 2, 3, 4, 0, 5], [1], [0, 1, 3, 2, 4, 5]) == [1, 3, 2, 4, 0, 5]
+}
+
 // How a sentence ends, and the item that it names there.
 table Subject   | words: Str       | label: Str {
   nothing       | "the rain"       | ""
