@@ -89,7 +89,8 @@ These are simple rules, and won't guess every screenplay right. Where one is wro
 - **An untick is lifted** if its scene now names the item in a sentence that it didn't have. The page names the item and the new scene number, for you to check. Other unticks stay.
 - **A sentence** ends with its paragraph, or at a period, ! or ?, but not at the period of Mr., Mrs., Ms. or Dr. It reads as it did if it has the same words, whatever their case or punctuation.
 - **The filming order** stays, with new scenes at the end. Until you've changed it, it follows the script.
-- **The story order** follows the new draft, except for the scenes that you've placed. Those are taken to be the fewest that explain the old order.
+- **The story order** follows the new draft, except for the scenes that you've placed. Each of those stays after the scene that it followed, or stays first.
+- **The placed scenes** are taken to be the flashbacks that are out of order, however many stand together, and then the fewest others that explain the old story. Scenes that were moved back along with a flashback count as part of it. If they outnumber those that it passed, and don't say FLASHBACK themselves, they follow the draft's order inside it.
 - **A new scene happens between those that it's written between,** or if the story parts those, in the present. Unless a heading says FLASHBACK, two scenes moved back past one count as that one moved forward, so check the order if you add a scene just there.
 
 ## Breakdowns saved in version 1 or 2

@@ -85,7 +85,7 @@ const ways_back: List<Text> = [
   "end flashback", "end of flashback", "flashback ends", "from flashback",
 ]
 
-fn is_flashback(scene: Scene) -> Bool {
+pub fn is_flashback(scene: Scene) -> Bool {
   heading = " {name_key(scene.heading.text)}"
   scene.paragraphs[0].words.any(word => word.key == "flashback")
     and not ways_back.any(way => heading.contains(" {way}"))

@@ -2,7 +2,7 @@
 import diff
 import ./breakdown { Breakdown, as_written, has_each_scene_once, place_in }
 import ./condition { Change, Passage }
-import ./guesses { placed_flashbacks }
+import ./guesses { is_flashback, placed_flashbacks }
 import ./items { Catalog, Item }
 import ./pairing { body_of, find_origins, is_only_split, pieces_of, successors }
 import ./rewording { outdated_unticks, rewritten_scenes }
@@ -348,11 +348,34 @@ pub fn first_stretch(places: [Passage]) -> Passage? {
 fn carry_story(earlier: [Size], before: [Scene], origins: [Size?], script: Script) -> List<Size> {
   claim has_each_scene_once(result, script.scenes.size)
 
-  kept = reorder(follow_moves(earlier, origins), follow_moves(fewest_placed(earlier), origins))
-  flashbacks = placed_flashbacks(before, earlier)
-  others = fewest_placed(earlier.filter(scene => not flashbacks.has(scene)))
-  out_of_order = follow_moves(flashbacks + others, origins)
-  as_written(script).sorted_by(scene => place_among(kept, scene, out_of_order))
+  placed = follow_moves(placed_scenes(earlier, before), origins)
+  inside = follow_moves(inside_long_flashbacks(earlier, before), origins)
+  story = follow_moves(earlier, origins)
+    .chunks_by(scene => inside.has(scene))
+    .flat_map(run => if inside.has(run[0]) { run.sorted() } else { run.list() })
+  kept = reorder(story, placed)
+  as_written(script).sorted_by(scene => place_among(kept, scene, placed))
+}
+
+// The scenes that have been moved to get this story from the script. Where flashbacks are out of
+// order with other scenes, it's the flashbacks that were moved, however many there are.
+fn placed_scenes(story: [Size], scenes: [Scene]) -> List<Size> {
+  var placed = placed_flashbacks(scenes, story)
+  present = story.filter(scene => not placed.has(scene) and not is_flashback(scenes[scene]))
+  others = fewest_placed(present)
+  unmoved = Set.of(present.filter(scene => not others.has(scene)))
+  for run in story.split_where(scene => not is_flashback(scenes[scene])) {
+    if not story.filter(it => run.has(it) or unmoved.has(it)).is_sorted() { placed.extend(run) }
+  }
+
+  placed + fewest_placed(story.filter(scene => not placed.has(scene)))
+}
+
+// A flashback may be most of the film, and then a draft can still reorder what happens in it. These
+// are the scenes that only went along with one, and that outnumber those which it passed.
+fn inside_long_flashbacks(story: [Size], scenes: [Scene]) -> List<Size> {
+  fewest = fewest_placed(story)
+  placed_flashbacks(scenes, story).filter(it => not is_flashback(scenes[it]) and not fewest.has(it))
 }
 
 // The fewest scenes that would have to be moved to get this order from the script's. Compared this
@@ -375,8 +398,8 @@ fn reorder(story: [Size], placed: [Size]) -> List<Size> {
 }
 
 // How many of the `kept` scenes happen before this one. A new scene goes between those that it's
-// written between. If the story parts them, it goes before the next that isn't told `out_of_order`.
-fn place_among(kept: [Size], scene: Size, out_of_order: [Size]) -> Int {
+// written between. If the story parts them, it goes before the next that isn't `placed`.
+fn place_among(kept: [Size], scene: Size, placed: [Size]) -> Int {
   if kept.find(scene) is some(at) { return at }
   later = kept.filter(other => other > scene)
   if kept.filter(other => other < scene).max() is some(previous)
@@ -385,7 +408,7 @@ fn place_among(kept: [Size], scene: Size, out_of_order: [Size]) -> Int {
     return place_in(kept, next)
   }
 
-  present = later.filter(other => not out_of_order.has(other)).min() else return kept.size
+  present = later.filter(other => not placed.has(other)).min() else return kept.size
   place_in(kept, present)
 }
 
