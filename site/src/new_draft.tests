@@ -4,7 +4,8 @@ import ./rules/breakdown { Breakdown }
 import ./rules/condition { Change, Passage }
 import ./rules/script { Script }
 import ./steps {
-  highlight, mark_change, move_up, open_saved, open_with, rewrite, show, toggle_needed,
+  add_stretch, all_sheets, highlight, mark_change, move_up, open_saved, open_with, rewrite, show,
+  toggle_needed, warnings,
 }
 
 with test_tabs
@@ -130,4 +131,28 @@ test "two flashbacks keep their places when a draft moves them, or moves the sce
   expect story_after([1, 4, 2, 3])
     == ("2 3 1 4", ["Coat intact", "Coat intact → torn", spare, spare])
   expect story_after([4, 1, 2, 3]) == ("2 3 4 1", ["Coat intact → torn", "Coat torn", spare, spare])
+}
+
+// Ana wears the coat throughout, and is unticked in scene 2, where Ben only shouts for her.
+fn open_search_for_ana() -> BrowserTab {
+  tab = open_with(
+    "1 INT. HUT - DAY\n\nAna buttons her coat.\n\n2 EXT. LAKE - DAY\n\nBen searches the shore.\n\nBEN\nAna!"
+  )
+  highlight(tab, 1, "Ana", "Cast")
+  highlight(tab, 1, "coat", "Costume")
+  highlight(tab, 2, "Ben", "Cast")
+  add_stretch(tab, "Coat", "ANA", "1 HUT", "the end")
+  toggle_needed(tab, "ANA", 2)
+  tab
+}
+
+test "someone who was unticked while she was only called for is back once she has a speech" {
+  tab = open_search_for_ana()
+  rewrite(tab, "shore", "reeds")
+  expect all_sheets(tab)[1] == "BEN" and warnings(tab) == []
+  tab.click("Undo")
+  rewrite(tab, "Ana!", "Ana!\n\nShe steps out of the reeds.\n\nANA\nOver here.")
+  expect all_sheets(tab)[1] == "ANA | BEN | Coat Worn by ANA."
+  expect warnings(tab)
+    == ["Check these items, which were unticked but are named in new sentences: ANA in scene 2."]
 }
