@@ -545,6 +545,45 @@ test "however sentences come, go and move, an untick is lifted just if a new one
   expect revision.lifted == lifted.map(label => "{label} in scene 2")
 }
 
+// Lines that name Ana. `speaker` is the name above the speech, if hers is in it.
+table Naming | text: Str                | speaker: Str {
+  shout      | "BEN\nAna!"              | ""
+  glimpse    | "Ana."                   | ""
+  bracket    | "BEN (to Ana)\nHello."   | ""
+  mother     | "ANA'S MOTHER\nHello."   | "ANA'S MOTHER"
+  speech     | "ANA\nHello."            | "ANA"
+  continued  | "ANA (CONT'D)\nGoodbye." | "ANA"
+  together   | "BEN & ANA\nHello."      | "ANA"
+}
+
+// Whether Ana's untick is lifted when the hut's lines are replaced.
+fn lifts_anas_untick(before: Str, after: Str) -> Bool {
+  var earlier = Breakdown(in_a_hut(before))
+  earlier.catalog.add("Ana", :cast)
+  earlier.catalog.items[1].left_out_of = [0]
+  revision = revise(earlier, in_a_hut(after))
+  expect revision.breakdown.catalog.items[1].is_unticked(0) == revision.lifted.is_empty()
+  revision.lifted == ["ANA in scene 1"]
+}
+
+test "however a scene named her, a speech lifts her untick just if that name had none there" (
+  lines: List<Naming>,
+) {
+  added = each(Naming.mother, :speech, :continued, :together)
+  before = lines.first_items(3).map(it => "{it.text}\n\n").join("")
+  expect lifts_anas_untick(before, before + added.text)
+    == not lines.first_items(3).any(it => it.speaker == added.speaker)
+  expect not lifts_anas_untick(before, "{before}Rain falls.")
+}
+
+test lifts_anas_untick {
+  "ANA (V.O.)\nHello.", "ANA (V.O.)\nHello.\n\nANA (O.S.)\nHelp!"   => false
+  "ANA\nHello.", "ANA (V.O.)\nHello."                               => false
+  "ANA (V.O.)\nHello.", "ANA\nHello."                               => true
+  "ANA (O.S.)\nHello.", "ANA (O.S.)\nHello.\n\nANA (CONT'D)\nHelp!" => true
+  "ANA\nHello.", "ANA\nHello.\n\nBEN (to Ana)\nHello."              => true
+}
+
 // With only three, a number is often given twice, or is one that the page would make up.
 table Numbering | written: Str {
   unnumbered    | ""
