@@ -87,6 +87,7 @@ These are simple rules, and won't guess every screenplay right. Where one is wro
 - **In its scene, a mark doesn't stray from or to a sentence that still reads as it did.**
 - **A mark whose sentence has changed is named, for you to check.** It stays if its own words do, so a tear that's marked on "coat" outlasts a change from "rips the coat" to "folds the coat". These are named by the new draft's scene numbers, and lost marks by the old one's.
 - **An untick is lifted** if its scene now names the item in a sentence that it didn't have. The page names the item and the new scene number, for you to check. Other unticks stay.
+- **A name above a speech** counts as a new sentence, unless that name already stood above a speech in the scene. What's in its brackets makes no difference, except that it's new if it had only been V.O., O.S., O.C. or OFF, and now isn't.
 - **A sentence** ends with its paragraph, or at a period, ! or ?, but not at the period of Mr., Mrs., Ms. or Dr. It reads as it did if it has the same words, whatever their case or punctuation.
 - **The filming order** stays, with new scenes at the end. Until you've changed it, it follows the script.
 - **The story order** follows the new draft, except for the scenes that you've placed. Each of those stays after the scene that it followed, or stays first.

@@ -2,11 +2,13 @@
 // tell whether a sentence still tears the coat, or only talks of it.
 import ./breakdown { Breakdown }
 import ./condition { Passage }
+import ./cue { speakers_in }
 import ./items { Catalog }
 import ./mentions { Mention, find_mentions }
 import ./pairing { body_of, is_only_split, keys_of, pieces_of }
 import ./revision { places_of, sentences_of }
 import ./scenes { Scene, read_scenes }
+import ./words { name_key }
 
 // Describes each mark in `revised` whose sentence doesn't read as it did in `earlier`.
 pub fn reworded_marks(earlier: Breakdown, revised: Breakdown) -> List<Text> {
@@ -71,18 +73,40 @@ pub fn outdated_unticks(
       // A heading that cuts a sentence in two makes no new one, apart from itself.
       is_split = is_only_split(before[from], pieces_of(from, origins, after))
       mentions = new_mentions[to].filter(it => not is_split or it.passage.paragraph == 0)
-      known = sentences_naming(id, old_mentions[from], before)
-      if sentences_naming(id, mentions, after).any(it => not known.has(it)) {
-        outdated.push((id, to))
-      }
+      known = passages_naming(id, old_mentions[from])
+      if any_is_new(passages_naming(id, mentions), known, before, after) { outdated.push((id, to)) }
     }
   }
 
   outdated
 }
 
-fn sentences_naming(id: Int, mentions: [Mention], scenes: [Scene]) -> List<List<Text>> {
-  mentions.filter(it => it.item == id).flat_map(it => sentences_around(it.passage, scenes))
+fn passages_naming(id: Int, mentions: [Mention]) -> List<Passage> {
+  mentions.filter(it => it.item == id).map(it => it.passage)
+}
+
+// A name above a speech is only compared with others that were, since "ANA" reads as "Ana!" does.
+fn any_is_new(passages: [Passage], known: [Passage], before: [Scene], after: [Scene]) -> Bool {
+  sentences = known.flat_map(it => sentences_around(it, before))
+  voices = known.filter_map(it => voice_at(it, before))
+  passages.any(passage => match voice_at(passage, after) {
+    some(now) => not voices.any(was => was.name == now.name and (was.is_seen or not now.is_seen))
+    none => sentences_around(passage, after).any(it => not sentences.has(it))
+  })
+}
+
+// A name above a speech. Someone who isn't seen is likely to be unticked for just that reason.
+data Voice { name: Text, is_seen: Bool }
+
+const off_screen: List<Text> = ["(VO", "(OS", "(OC", "(OFF"]
+
+fn voice_at(passage: Passage, scenes: [Scene]) -> Voice? {
+  paragraph = scenes[passage.scene].paragraphs[passage.paragraph]
+  if paragraph.style != :cue { return none }
+  cue = paragraph.text()
+  speaker = try speakers_in(cue).first_where(it => it.start < passage.end and passage.start < it.end)
+  plain = cue.replace(".", "").upper_ascii()
+  Voice { name: name_key(speaker.name), is_seen: not off_screen.any(it => plain.contains(it)) }
 }
 
 // Each sentence that has a word of the passage, as its words' keys.
