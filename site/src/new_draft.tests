@@ -4,8 +4,8 @@ import ./rules/breakdown { Breakdown }
 import ./rules/condition { Change, Passage }
 import ./rules/script { Script }
 import ./steps {
-  add_stretch, all_sheets, highlight, mark_change, move_up, open_saved, open_with, rewrite, show,
-  toggle_needed, warnings,
+  add_stretch, all_sheets, filmed_as_written, highlight, mark_change, move_up, open_saved,
+  open_shoot, open_with, rewrite, show, toggle_needed, warnings,
 }
 
 with test_tabs
@@ -155,4 +155,14 @@ test "someone who was unticked while she was only called for is back once she ha
   expect all_sheets(tab)[1] == "ANA | BEN | Coat Worn by ANA."
   expect warnings(tab)
     == ["Check these items, which were unticked but are named in new sentences: ANA in scene 2."]
+}
+
+test "a mark moves with its sentence" {
+  tab = open_shoot(filming: filmed_as_written)
+  rewrite(tab, "rips the coat.", "rips the coat. Crows scatter.")
+  rewrite(tab, "A branch rips the coat. Crows scatter.", "Crows scatter. A branch rips the coat.")
+  expect warnings(tab) == []
+  expect all_sheets(tab)[3] == "Coat intact → torn Gets torn for good in this scene."
+  show(tab, "Script")
+  expect tab.texts(css("#scene-3 .word.marked")) == ["rips"]
 }
