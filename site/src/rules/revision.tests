@@ -383,21 +383,39 @@ test "however many scenes read the same, each keeps its own mark, ticks and plac
 test "a mark isn't left behind on a like sentence that has changed places with its own" {
   earlier = marked(in_a_hut("Ana rips the coat. Rain. Wind. Ben rips the map."), [(1, 1)])
   revision = revise(earlier, in_a_hut("Ben rips the map. Rain. Wind. Ana rips the coat."))
-  expect not things_ripped(revision.breakdown).has("map")
+  expect things_ripped(revision.breakdown) == ["coat"]
 }
 
-test "however like sentences are shuffled, a mark is on its own sentence or is reported" (
+test "however like sentences come, go and move, one that stays has its own mark, which isn't named" (
+  sentences: [Presence; 5],
   seed: u8,
 ) {
-  sentences = List.filled_by(5, thing => "Ana rips the w{thing}.")
-  var rng = random.new(seed), shuffled = copy sentences
-  rng.shuffle(edit shuffled)
-  for thing in 0..sentences.size {
-    earlier = marked(in_a_hut(sentences.join(" ")), [(u8(4 * thing + 1), 1)])
-    revision = revise(earlier, in_a_hut(shuffled.join(" ")))
-    fate = things_ripped(revision.breakdown) + revision.lost
-    expect fate == ["w{thing}"] or fate == ["Prop 1 torn in scene 1"]
+  (ending, length) = (each(". ", "\n\n"), each(1, 3))
+  all: List<Size> = List.filled_by(sentences.size, thing => thing)
+  before = all.filter(thing => sentences[thing] != :added)
+  var rng = random.new(seed), after = all.filter(thing => sentences[thing] != :cut)
+  rng.shuffle(edit after)
+  scripts = [before, after].map(
+    things => in_a_hut(things.map(thing => "Ana rips the w{thing}{ending}").join(""))
+  )
+  for at, thing in before {
+    earlier = marked(scripts[0], [(u8(4 * at + 1), length)])
+    revision = revise(earlier, scripts[1])
+    ripped = things_ripped(revision.breakdown)
+    if after.has(thing) {
+      expect ripped == ["w{thing}"] and marked_words(revision.breakdown) == marked_words(earlier)
+      expect revision.lost + reworded_marks(earlier, revision.breakdown) == []
+    } else {
+      expect not before.any(other => ripped.has("w{other}"))
+    }
   }
+}
+
+test "two sentences that read the same keep a mark each when both are moved" {
+  earlier = marked(in_a_hut("It rips. It rips. Rain. Wind. Hail."), [(1, 1), (3, 1)])
+  revised = revise(earlier, in_a_hut("Rain. Wind. Hail. It rips. It rips.")).breakdown
+  expect revised.catalog.items.values().flat_map(it => it.changes).map(it => it.passage.start)
+    == [4, 6]
 }
 
 // The sentences of a generated draft that have any of a phrase's words.
