@@ -83,7 +83,7 @@ These are simple rules, and won't guess every screenplay right. Where one is wro
 - **An old scene and a new one that are both left over** are the same if the screenplay itself gives them the same number. A number that the page made up doesn't count, and nor does the second use of one. Words come first, so two short scenes that swap headings can swap their ticks and places too, even if they're numbered.
 - **Putting a heading into a scene splits it,** and loses no mark or tick. Each half has the scene's ticks and unticks, and the second directly follows the first in both orders. A mark whose words are now in two paragraphs keeps those in the first. An untick is lifted only in a half whose new heading names the item. Several headings can go in at once.
 - **Where the halves are also rewritten,** a new scene that's still left over is a half of the scene right before or after it, if it has a whole sentence of action or speech that the other has lost. So a half with every sentence changed counts as a new scene, with no ticks and with its marks reported lost. So do both, if the rules above pair neither with the old scene. And a half that takes the heading of a scene that's been cut or rewritten may be paired with that scene instead. To be sure, put the heading in first, and rewrite in the next draft.
-- **A mark stays** if all its words are still in its scene, in order and in one paragraph. New words may come between them. Otherwise it's taken off, and the page names it. That can also happen when its sentence is moved.
+- **A mark stays** if all its words are still in its scene, in order and in one paragraph. New words may come between them. Otherwise it's taken off, and the page names it. It moves with its sentence inside the scene. But it can be taken off if one draft both rewords that sentence and changes its place among the others, and it is if the sentence goes to another scene.
 - **In its scene, a mark doesn't stray from or to a sentence that still reads as it did.**
 - **A mark whose sentence has changed is named, for you to check.** It stays if its own words do, so a tear that's marked on "coat" outlasts a change from "rips the coat" to "folds the coat". These are named by the new draft's scene numbers, and lost marks by the old one's.
 - **An untick is lifted** if its scene now names the item in a sentence that it didn't have. The page names the item and the new scene number, for you to check. Other unticks stay.
