@@ -1,8 +1,8 @@
 // Which scenes a new draft leaves crossed off, and which of those the page names.
 import test_tabs { BrowserTab }
 import ./steps {
-  all_sheets, crossed_off, filmed_as_written, open_shoot, open_with, redraft, rewrite, show,
-  toggle_filmed, toggle_needed, warnings,
+  all_sheets, crossed_off, filmed_as_written, highlight, open_shoot, open_with, redraft, rewrite,
+  show, toggle_filmed, toggle_needed, warnings,
 }
 
 with test_tabs
@@ -71,4 +71,32 @@ test "a new scene that's taken for a filmed one that was cut is named" {
   ])
   expect crossed_off(tab) == ["6"]
   expect warnings(tab) == ["{check_these}: scene 6."]
+}
+
+const woods = "4 EXT. WOODS - DAY\n\n"
+
+// The ice is ticked in scene 4, whose heading is then taken out.
+fn run_the_woods_into_the_road(filmed: [Int]) -> BrowserTab {
+  tab = open_shoot(filming: filmed_as_written)
+  show(tab, "Script")
+  highlight(tab, 2, "ice", "Prop")
+  toggle_needed(tab, "Ice", 4)
+  toggle_filmed(tab, filmed)
+  rewrite(tab, woods, "")
+  tab
+}
+
+test "two scenes that are run together keep their marks and ticks, and are named if one was filmed" {
+  tab = run_the_woods_into_the_road([each(3, 4)])
+  expect crossed_off(tab) == []
+  expect warnings(tab)
+    == ["Check these joined scenes, which aren't crossed off, since only part was filmed: scene 3."]
+  expect all_sheets(tab)
+    == ["Coat intact", "Ice", "Ice | Coat intact → torn Gets torn for good in this scene.", ""]
+}
+
+test "two filmed scenes that are run together stay crossed off, and their tear keeps its spare" {
+  tab = run_the_woods_into_the_road([3, 4])
+  expect crossed_off(tab) == ["3"] and warnings(tab) == []
+  expect all_sheets(tab)[0] == "Coat intact Spare 1 Original is already torn, from scene 3."
 }
