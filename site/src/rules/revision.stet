@@ -13,12 +13,14 @@ import ./stretches { Stretch }
 
 // `lost` describes each marked change whose words weren't all found in the new draft, and
 // `lifted` each untick that's been taken off because a new sentence names its item. `rewritten` has
-// the scenes that are still crossed off though their words have changed.
+// the scenes that are still crossed off though their words have changed, and `partly_filmed` those
+// that have been joined from scenes of which only some were.
 pub data Revision {
   breakdown: Breakdown,
   lost: List<Text>,
   lifted: List<Text>,
   rewritten: List<Text>,
+  partly_filmed: List<Text>,
   stretches: StretchNews,
 }
 
@@ -85,7 +87,7 @@ pub fn revise(earlier: Breakdown, script: Script) -> Revision {
   rewritten = rewritten_scenes(filmed, before, after, origins)
   stretches = stretch_news(earlier, before, after, origins, story)
   breakdown = Breakdown { script, catalog, story, filming, filmed }
-  Revision { breakdown, lost, lifted, rewritten, stretches }
+  Revision { breakdown, lost, lifted, rewritten, partly_filmed: [], stretches }
 }
 
 // Returns the item as it is in the new draft, where it has these stretches, and the marks that it

@@ -25,6 +25,7 @@ expect revise(sample(), sample().script) == Revision {
   lost: [],
   lifted: [],
   rewritten: [],
+  partly_filmed: [],
   stretches: StretchNews {},
 }
 

@@ -1,12 +1,15 @@
-// What a new draft keeps of a scene that has had a heading put into it.
+// What a new draft keeps of a scene that has had a heading put into it, or its own taken out.
 import random
 import ./breakdown { Breakdown }
+import ./coat_story { coat, with_the_coat_worn }
 import ./condition { Change, Passage }
 import ./drafts { Length, Place }
 import ./items { Item }
+import ./report { Report }
 import ./revision { first_stretch, places_of, revise }
 import ./scenes { read_scenes }
 import ./script { Script }
+import ./stretches { Stretch }
 
 // With so few, pieces often read alike. Some wrap, and some are set by what's above them.
 table Line  | text: Str {
@@ -57,12 +60,12 @@ test "wherever headings are put in, each piece has its scene's ticks and its pla
   }
 
   revised = revise(earlier, script_of(pieces, is_split: true)).breakdown
-  (origins, coat) = (origins_of(pieces), revised.catalog.items[1])
+  (origins, carried) = (origins_of(pieces), revised.catalog.items[1])
   for (was, now) in [
     (earlier.story, revised.story),
     (earlier.filming, revised.filming),
-    (added_to, coat.added_to),
-    (left_out_of, coat.left_out_of),
+    (added_to, carried.added_to),
+    (left_out_of, carried.left_out_of),
   ] {
     expect now == was.flat_map(scene => revised.story.sorted().filter(it => origins[it] == scene))
   }
@@ -84,8 +87,12 @@ test "wherever headings are put in, a piece is crossed off just if its scene was
 test "wherever headings are put in, each mark stays on its words, as far as their paragraph goes" (
   pieces: [Piece; 5],
 ) {
+  expect_marks_to_stay(script_of(pieces, is_split: false), script_of(pieces, is_split: true))
+}
+
+// The two drafts differ only in their headings.
+fn expect_marks_to_stay(before: Script, after: Script) {
   length = each(1, 3)
-  (before, after) = (script_of(pieces, is_split: false), script_of(pieces, is_split: true))
   (old_places, new_places) = (places_below_headings(before), places_below_headings(after))
   var earlier = Breakdown(before), changes = List<Change>(), expected = List<Passage?>()
   for at in 0..old_places.size {
@@ -175,4 +182,123 @@ test filming_after {
   "INT. HUT\nRain falls.\nINT. BARN\nRain falls."                  => [1, 0, 2]
   "INT. HUT\nAna waits.\nINT. BARN\nHard rain falls."              => [1, 0, 2]
   "INT. HUT\nAna waits.\nINT. LOFT\nDust.\nINT. BARN\nRain falls." => [1, 0, 2, 3]
+}
+
+// The rest take headings out, so the pieces are the old scenes, and `origins_of` has the new ones.
+
+test "wherever headings are taken out, each mark stays on its words, as far as their paragraph goes" (
+  pieces: [Piece; 5],
+) {
+  expect_marks_to_stay(script_of(pieces, is_split: true), script_of(pieces, is_split: false))
+}
+
+type Choice = left_alone | ticked | unticked
+
+// What's been said of the coat and of Ben in one scene.
+data Choices { coat: Choice, ben: Choice }
+
+fn choose(edit item: Item, scene: Size, choice: Choice, is_named: Bool) {
+  if choice != :left_alone { item.set_needed(scene, is_named, false, choice == :ticked) }
+}
+
+fn labels_by_scene(breakdown: Breakdown) -> List<List<Text>> {
+  Report(breakdown, read_scenes(breakdown.script)).sheets.map(it => it.map(need => need.item.label))
+}
+
+test "wherever headings are taken out, a joined scene needs just what any of its parts did" (
+  pieces: [Piece; 6],
+  choices: [Choices; 6],
+) {
+  var earlier = Breakdown(script_of(pieces, is_split: true))
+  earlier.catalog.add("coat", :costume)
+  earlier.catalog.add("Ben", :cast)
+  named = labels_by_scene(earlier)
+  for scene, chosen in choices {
+    choose(edit earlier.catalog.items[1], scene, chosen.coat, named[scene].has("Coat"))
+    choose(edit earlier.catalog.items[2], scene, chosen.ben, named[scene].has("BEN"))
+  }
+
+  revision = revise(earlier, script_of(pieces, is_split: false))
+  expect revision.lifted == []
+  (was, joined_into) = (labels_by_scene(earlier), origins_of(pieces))
+  for to, labels in labels_by_scene(revision.breakdown) {
+    parts = earlier.story.filter(from => joined_into[from] == to)
+    for id, item in earlier.catalog.items {
+      is_needed = parts.any(from => was[from].has(item.label))
+      now = revision.breakdown.catalog.items[id]
+      expect labels.has(item.label) == is_needed
+      expect now.added_to.has(to) == parts.any(from => item.added_to.has(from))
+      expect now.is_unticked(to) == (not is_needed and parts.any(from => item.is_unticked(from)))
+    }
+  }
+}
+
+test "wherever headings are taken out, a joined scene has its first part's places, and any end" (
+  pieces: [Piece; 6],
+  seed: u8,
+) {
+  var earlier = Breakdown(script_of(pieces, is_split: true)), rng = random.new(seed)
+  rng.shuffle(edit earlier.story)
+  rng.shuffle(edit earlier.filming)
+  earlier.catalog.add("coat", :costume)
+  earlier.catalog.add("Ben", :cast)
+  (first, last) = (Size(rng.below(6)), each(some(Size(rng.below(6))), none))
+  earlier.catalog.items[1].stretches = [Stretch { person: 2, first, last }]
+
+  revision = revise(earlier, script_of(pieces, is_split: false))
+  (revised, joined_into) = (revision.breakdown, origins_of(pieces))
+  for (was, now) in [(earlier.story, revised.story), (earlier.filming, revised.filming)] {
+    expect now == was.filter(it => it == 0 or not pieces[it].is_put_in).map(it => joined_into[it])
+  }
+
+  expect revised.catalog.items[1].stretches
+    == [Stretch { person: 2, first: joined_into[first], last: last.map(it => joined_into[it]) }]
+  expect revision.stretches.gone + revision.stretches.shortened == []
+}
+
+test "wherever headings are taken out, a scene is crossed off if all of it was, or named if some was" (
+  pieces: [Piece; 6],
+  is_filmed: [Bool; 6],
+) {
+  var earlier = Breakdown(script_of(pieces, is_split: true))
+  earlier.filmed = earlier.story.filter(scene => is_filmed[scene])
+  revision = revise(earlier, script_of(pieces, is_split: false))
+  expect revision.rewritten == []
+  for to in revision.breakdown.story {
+    boxes =
+      earlier.story.filter(from => origins_of(pieces)[from] == to).map(from => is_filmed[from])
+    expect revision.breakdown.filmed.has(to) == not boxes.has(false)
+    expect revision.partly_filmed.has("scene {to + 1}") == (boxes.has(true) and boxes.has(false))
+  }
+}
+
+test "an untick goes when its scene is joined to one that the item is worn in" {
+  var earlier = with_the_coat_worn()
+  earlier.catalog.items[coat].set_needed(1, false, true, false)
+  earlier.catalog.items[coat].set_needed(3, true, true, false)
+  earlier.catalog.items[coat].changes.clear()
+  draft = earlier.script.text().replace("3 EXT. ROAD - DAY", "").replace("5 INT. CAFE - NIGHT", "")
+  expect revise(earlier, Script.read(draft)).breakdown.catalog.items[coat].left_out_of == [1]
+}
+
+// What becomes of a lake scene that has a mark, and is the only one crossed off.
+fn fate_of_the_lake(draft: Str) -> (List<Size>, List<Text>) {
+  script = Script.read("INT. HUT\nAna waits by the stove.\nEXT. LAKE\nRain soaks her.")
+  var earlier = Breakdown { ..Breakdown(script), filmed: [1] }
+  earlier.catalog.add("hat", :costume)
+  earlier.catalog.items[1].mark(Change {
+    passage: Passage.word(1, 1, 1),
+    kind: :soaked,
+    is_permanent: false,
+  })
+
+  revision = revise(earlier, Script.read("INT. HUT\nAna waits by the stove.\n{draft}"))
+  (revision.breakdown.filmed, revision.lost + revision.partly_filmed)
+}
+
+// Nothing is joined if the words are also rewritten, or are only copied.
+test fate_of_the_lake {
+  "Rain soaks her."                             => ([], ["scene 1"])
+  "Hard rain soaks her."                        => ([], ["Hat soaked in scene 2"])
+  "Rain soaks her.\nEXT. LAKE\nRain soaks her." => ([1], [])
 }
