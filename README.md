@@ -43,7 +43,7 @@ A costume or a prop can have several **stretches**. Each names one of the cast, 
 - **No stretch brings an item after the scene that destroys it,** in story order. Mentions, ticks and marks still bring it, inside a stretch or outside.
 - **Unticking the item in a scene beats a stretch,** whichever you did first, and ticking it again brings it back. Taking back a tick of your own is an untick too. If nothing else brought the item there at the time, a name that you add later still can.
 - **The sheet says "Worn by ANA."** for a costume, or "Carried by ANA." for a prop, wherever a stretch brings the item, named there or not. So does the item's list of scenes. A handover reads "Carried by ANA and BEN.", with each person once, in the order of the sheet's cast. A mark overrides an untick, so the sheet says it there too.
-- **In a new draft,** a stretch's ends follow their scenes, as ticks do, and it covers both halves of an end that's split. An end that's cut moves inward, to the nearest surviving scene that the stretch covered. If none survives, the stretch goes. The page names one that moves by the new draft's scene numbers, and one that goes by the old draft's.
+- **In a new draft,** a stretch's ends follow their scenes, as ticks do, and it covers both halves of an end that's split. An end in a scene that's joined goes to the joined scene. An end that's cut moves inward, to the nearest surviving scene that the stretch covered. If none survives, the stretch goes. The page names one that moves by the new draft's scene numbers, and one that goes by the old draft's.
 - **Joined items keep the stretches of both,** and are needed wherever either was, unless a destruction now stops a stretch. Joined people keep theirs too, so what they wear can gain scenes.
 - **A stretch goes, and the page says so,** if deleting a person, a join or a change of category leaves it without one of the cast, or on something that's neither a costume nor a prop. Erasing a person's last name can delete them. An item that has a stretch outlasts its last name.
 - **"Add it to every scene that has…" is a one-off.** It ticks those scenes, even inside a stretch, and the ticks outlast the stretch.
@@ -59,8 +59,8 @@ Each strip on the Filming screen has a **Filmed** box, for the mouse or the keyb
 - **"Still to film"** is "All scenes" without the filmed scenes' sheets, so its spares sheet still counts the whole shoot. With every scene crossed off it has no sheet at all, and says "Everything is filmed."
 - **The Sheets screen opens on "Still to film"** once any scene is crossed off, and otherwise on "All scenes".
 - **A sheet's corner** gives its place in the whole filming order, as in "3 of 5", or "3 of 5 · Filmed" once it's crossed off.
-- **In a new draft,** a scene stays crossed off if the page takes it for the same scene, however it's been rewritten. Both halves of a split one do, and a new scene isn't crossed off. Two scenes that are run together are taken for one of them, so check that box. "What a new draft keeps" says which scenes count as the same.
-- **The page names each scene that stays crossed off though its words have changed,** by its new number, for you to check. A reworded heading or a moved sentence counts as a change, and so does one in the other half of a split scene. Case, punctuation, a new number and a heading that's put in don't.
+- **In a new draft,** a scene stays crossed off if the page takes it for the same scene, however it's been rewritten. Both halves of a split one do, and a new scene isn't crossed off. Scenes that are joined stay crossed off only if all of them were. If just some were, the page names the joined scene. "What a new draft keeps" says which scenes count as the same.
+- **The page names each scene that stays crossed off though its words have changed,** by its new number, for you to check. A reworded heading or a moved sentence counts as a change, and so does one in the other half of a split scene. Case, punctuation, a new number and a heading that's put in or taken out don't.
 - **What's crossed off is kept** in the browser and in saved copies. Older work, the sample and a new screenplay open with nothing crossed off. The page from before this box opens newer work too, but drops what's crossed off, so reload any tab that still has it.
 
 ## How a screenplay is read
@@ -83,10 +83,12 @@ These are simple rules, and won't guess every screenplay right. Where one is wro
 - **An old scene and a new one that are both left over** are the same if the screenplay itself gives them the same number. A number that the page made up doesn't count, and nor does the second use of one. Words come first, so two short scenes that swap headings can swap their ticks and places too, even if they're numbered.
 - **Putting a heading into a scene splits it,** and loses no mark or tick. Each half has the scene's ticks and unticks, and the second directly follows the first in both orders. A mark whose words are now in two paragraphs keeps those in the first. An untick is lifted only in a half whose new heading names the item. Several headings can go in at once.
 - **Where the halves are also rewritten,** a new scene that's still left over is a half of the scene right before or after it, if it has a whole sentence of action or speech that the other has lost. So a half with every sentence changed counts as a new scene, with no ticks and with its marks reported lost. So do both, if the rules above pair neither with the old scene. And a half that takes the heading of a scene that's been cut or rewritten may be paired with that scene instead. To be sure, put the heading in first, and rewrite in the next draft.
+- **Taking a heading out joins its scene to the one above,** if no other word of the two changes. The joined scene has the marks and ticks of both, and each one's unticks unless the other needed that item. It takes the first one's place in both orders. The same goes for three or more. What the lost heading alone named leaves the sheet, and a mark on that heading is reported lost. A scene with nothing below its heading counts as cut, unless it's in the middle of those that are joined.
+- **Where joined scenes are also rewritten,** or have a heading put in, the result is taken for just one of them, or for a new scene. The others count as cut, so their ticks go and their marks are reported lost. To be sure, take the heading out first, and rewrite in the next draft.
 - **A mark stays** if all its words are still in its scene, in order and in one paragraph. New words may come between them. Otherwise it's taken off, and the page names it. It moves with its sentence inside the scene. But it can be taken off if one draft both rewords that sentence and changes its place among the others, and it is if the sentence goes to another scene.
 - **In its scene, a mark doesn't stray from or to a sentence that still reads as it did.**
 - **A mark whose sentence has changed is named, for you to check.** It stays if its own words do, so a tear that's marked on "coat" outlasts a change from "rips the coat" to "folds the coat". These are named by the new draft's scene numbers, and lost marks by the old one's.
-- **An untick is lifted** if its scene now names the item in a sentence that it didn't have. The page names the item and the new scene number, for you to check. Other unticks stay.
+- **An untick is lifted** if its scene now names the item in a sentence that it didn't have. The page names the item and the new scene number, for you to check. Other unticks stay, except in a join.
 - **A name above a speech** counts as a new sentence, unless that name already stood above a speech in the scene. What's in its brackets makes no difference, except that it's new if it had only been V.O., O.S., O.C. or OFF, and now isn't.
 - **A sentence** ends with its paragraph, or at a period, ! or ?, but not at the period of Mr., Mrs., Ms. or Dr. It reads as it did if it has the same words, whatever their case or punctuation.
 - **The filming order** stays, with new scenes at the end. Until you've changed it, it follows the script.

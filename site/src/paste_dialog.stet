@@ -49,6 +49,10 @@ pub view ReviseDialog(on.close) {
       "Check these scenes, which are still crossed off though their words have changed",
       revision.rewritten,
     )
+    warn_of(
+      "Check these joined scenes, which aren't crossed off, since only part was filmed",
+      revision.partly_filmed,
+    )
     warn_of("These marks went with their words", revision.lost)
     warn_of("Check these marks, whose sentences have changed", reworded)
     warn_of("These stretches went with their scenes", revision.stretches.gone)

@@ -9,9 +9,13 @@ const least_likeness = 50
 // Scenes that read the same are more alike than any that just have the same heading and words.
 const word_for_word = least_likeness + 101
 
-// Returns each new scene's index in the old draft. The pieces of a scene that's been split stand in
-// a row, and all come from it.
-pub fn find_origins(before: [Scene], after: [Scene]) -> List<Size?> {
+// The indexes of the old scenes that a new one comes from. There are none if it's new, and several
+// if the headings between them have been taken out.
+pub type Origin = List<Size>
+
+// Returns each new scene's origin. The pieces of a scene that's been split stand in a row, and all
+// come from it.
+pub fn find_origins(before: [Scene], after: [Scene]) -> List<Origin> {
   claim result.size == after.size
 
   var origins = pair_alike(before, after)
@@ -21,9 +25,23 @@ pub fn find_origins(before: [Scene], after: [Scene]) -> List<Size?> {
   origins
 }
 
-// An old scene that may have become `size` new ones in a row. `shared` is the percentage of their
-// words that are in both.
-data Pair { from: Size, to: Size, size: Size = 1, likeness: Int, shared: Int, has_its_number: Bool }
+// Some old scenes in a row, and the new ones that they may have become. One of the two sizes is 1.
+// `shared` is the percentage of their words that are in both.
+data Pair {
+  from: Size,
+  to: Size,
+  old_size: Size = 1,
+  new_size: Size = 1,
+  likeness: Int,
+  shared: Int,
+  has_its_number: Bool,
+}
+
+fn Pair.old_scenes(self) -> List<Size> { List.filled_by(@old_size, at => @from + at) }
+
+fn Pair.new_scenes(self) -> List<Size> { List.filled_by(@new_size, at => @to + at) }
+
+fn Pair.place(self) -> (Size, Size, Size, Size) { (@from, @to, @old_size, @new_size) }
 
 fn Pair.is_possible(self) -> Bool { @likeness >= least_likeness }
 
@@ -31,7 +49,7 @@ fn Pair.is_by_words(self) -> Bool { @shared >= least_likeness }
 
 // The most alike are paired first. But a few words in common don't say which of the scenes with one
 // heading is which, so those that have no more are paired again as equals.
-fn pair_alike(before: [Scene], after: [Scene]) -> List<Size?> {
+fn pair_alike(before: [Scene], after: [Scene]) -> List<Origin> {
   all = compare_scenes(before, after)
   sizes = (before.size, after.size)
   by_words = pair_off(all, [], sizes).filter(it => it.is_by_words())
@@ -39,9 +57,9 @@ fn pair_alike(before: [Scene], after: [Scene]) -> List<Size?> {
     .filter(it => not it.is_by_words())
     .map(it => Pair { ..it, likeness: min(it.likeness, least_likeness) })
 
-  var origins: List<Size?> = List.filled(after.size, none)
+  var origins = List.filled(after.size, List<Size>())
   for pair in pair_off(all, pair_off(equals, by_words, sizes), sizes) {
-    origins[pair.to..pair.to + pair.size].fill(pair.from)
+    for to in pair.new_scenes() { origins[to] = pair.old_scenes() }
   }
 
   origins
@@ -55,15 +73,15 @@ fn pair_off(offered: [Pair], settled: [Pair], sizes: (Size, Size)) -> List<Pair>
   open = offered.filter(it => not taken.has_any_of(it))
   in_line = Set.of(line_up(fits_of(settled + open, sizes)))
   possible = open.filter(it => it.is_possible())
-  lined_up = Taken.by(possible.filter(it => in_line.has((it.from, it.to, it.size))))
+  lined_up = Taken.by(possible.filter(it => in_line.has(it.place())))
   ranked = possible.sorted_by(
     it => (
       -it.likeness,
-      not in_line.has((it.from, it.to, it.size)),
+      not in_line.has(it.place()),
       not it.has_its_number,
       lined_up.has_any_of(it),
       -it.shared,
-      it.size,
+      it.old_size + it.new_size,
     )
   )
   for pair in ranked {
@@ -81,7 +99,12 @@ fn fits_of(pairs: [Pair], sizes: (Size, Size)) -> List<List<List<Fit>>> {
   for pair in pairs {
     likeness = if pair.is_by_words() { pair.likeness } else if pair.is_possible() { 1 } else { 0 }
     numbers = if pair.is_possible() and pair.has_its_number { 1 } else { 0 }
-    fits[pair.from][pair.to].push(Fit { likeness, hints: (numbers, pair.shared), size: pair.size })
+    fits[pair.from][pair.to].push(Fit {
+      likeness,
+      hints: (numbers, pair.shared),
+      rows: pair.old_size,
+      columns: pair.new_size,
+    })
   }
 
   fits
@@ -97,28 +120,24 @@ fn Taken.by(pairs: [Pair]) -> Taken {
 }
 
 fn Taken.add(edit self, pair: Pair) {
-  @before.add(pair.from)
-  for to in pair.to..pair.to + pair.size { @after.add(to) }
+  for from in pair.old_scenes() { @before.add(from) }
+  for to in pair.new_scenes() { @after.add(to) }
 }
 
 fn Taken.has_any_of(self, pair: Pair) -> Bool {
-  for to in pair.to..pair.to + pair.size {
-    if @after.has(to) { return true }
-  }
-
-  @before.has(pair.from)
+  pair.old_scenes().any(from => @before.has(from)) or pair.new_scenes().any(to => @after.has(to))
 }
 
 // An old scene and a new one that are both left over are the same, if they have the same number.
-fn pair_by_number(edit origins: [Size?], before: [Scene], after: [Scene]) {
+fn pair_by_number(edit origins: [Origin], before: [Scene], after: [Scene]) {
   require origins.size == after.size
 
   // A number never undoes a pair, and never makes one if the page made it up.
   claim every to, origin in origins {
     origin == (old origins)[to]
-      or ((old origins)[to] is none
-        and origin is some(from)
-        and not (old origins).has(from)
+      or ((old origins)[to].is_empty()
+        and origin is [from]
+        and not survives(from, old origins)
         and from < before.size
         and before[from].heading.number is not none
         and before[from].heading.number == after[to].heading.number)
@@ -127,7 +146,7 @@ fn pair_by_number(edit origins: [Size?], before: [Scene], after: [Scene]) {
   for to, now in after {
     number = own_number(now) else continue
     from = before.find_where(was => own_number(was) == number) else continue
-    if origins[to] is none and not origins.has(from) { origins[to] = from }
+    if origins[to].is_empty() and not survives(from, origins) { origins[to] = [from] }
   }
 }
 
@@ -141,15 +160,15 @@ fn own_number(scene: Scene) -> Text? {
 fn join_if_a_piece(
   to: Size,
   neighbor: Size,
-  edit origins: [Size?],
+  edit origins: [Origin],
   before: [Scene],
   after: [Scene],
 ) {
-  if origins[to] is not none { return }
-  from = origins[neighbor] else return
+  if not origins[to].is_empty() { return }
+  [from] = copy origins[neighbor] else return
   kept = pieces_of(from, origins, after).flat_map(prose_of)
   lost = prose_of(before[from]).filter(sentence => not kept.has(sentence))
-  if prose_of(after[to]).any(sentence => lost.has(sentence)) { origins[to] = from }
+  if prose_of(after[to]).any(sentence => lost.has(sentence)) { origins[to] = [from] }
 }
 
 // The sentences of action and speech. Any scene might have the same speaker, or the same CUT TO.
@@ -160,34 +179,43 @@ fn prose_of(scene: Scene) -> List<List<Text>> {
   })
 }
 
+// Some new scene comes from this old one.
+pub fn survives(scene: Size, origins: [Origin]) -> Bool { origins.any(origin => origin.has(scene)) }
+
 // The indexes of the new scenes that come from an old one.
-pub fn successors(scene: Size, origins: [Size?]) -> List<Size> {
+pub fn successors(scene: Size, origins: [Origin]) -> List<Size> {
   claim every to: Size {
-    result.has(to) == (to < origins.size and origins[to] == scene)
+    result.has(to) == (to < origins.size and origins[to].has(scene))
   }
 
-  claim result.size == origins.count_of(scene)
+  claim result.size == origins.count(origin => origin.has(scene))
 
   var found = List<Size>()
   for to, origin in origins {
-    if origin == scene { found.push(to) }
+    if origin.has(scene) { found.push(to) }
   }
 
   found
 }
 
 // What has become of an old scene: nothing, one scene, or its pieces.
-pub fn pieces_of(scene: Size, origins: [Size?], after: [Scene]) -> List<Scene> {
+pub fn pieces_of(scene: Size, origins: [Origin], after: [Scene]) -> List<Scene> {
   successors(scene, origins).map(to => after[to])
 }
 
-// How alike each old scene is to each new one, and to its own pieces if they start there.
+// An old scene and those that have been joined with it, in order. It's empty if the scene is cut.
+pub fn parts_with(scene: Size, origins: [Origin], before: [Scene]) -> List<Scene> {
+  origin = origins.first_where(it => it.has(scene)) else return []
+  origin.map(from => before[from])
+}
+
+// How alike each old scene is to each new one, and whether a split or a join starts there.
 fn compare_scenes(before: [Scene], after: [Scene]) -> List<Pair> {
   new_words = after.map(scene => Set.of(keys_of(scene.paragraphs)))
-  bodies = after.map(body_of)
+  (old_bodies, new_bodies) = (before.map(body_of), after.map(body_of))
   var pairs = List<Pair>()
   for from, was in before {
-    (old_words, body) = (Set.of(keys_of(was.paragraphs)), body_of(was))
+    old_words = Set.of(keys_of(was.paragraphs))
     for to, now in after {
       shared = percent_shared(old_words, new_words[to])
       has_its_number = own_number(was) is some(number) and own_number(now) == number
@@ -197,23 +225,28 @@ fn compare_scenes(before: [Scene], after: [Scene]) -> List<Pair> {
         continue
       }
 
-      if count_pieces(body, bodies[to..]) is some(size) {
-        pairs.push(Pair { ..pair, size, likeness: word_for_word, shared: 100 })
+      exact = Pair { ..pair, likeness: word_for_word, shared: 100 }
+      if count_pieces(old_bodies[from], new_bodies[to..]) is some(new_size) {
+        pairs.push(Pair { ..exact, new_size })
       }
 
-      likeness = if body == bodies[to] { word_for_word } else { shared + least_likeness }
-      pairs.push(Pair { ..pair, likeness })
+      if count_pieces(new_bodies[to], old_bodies[from..]) is some(old_size) {
+        pairs.push(Pair { ..exact, old_size })
+      }
+
+      alike = Pair { ..pair, likeness: shared + least_likeness }
+      pairs.push(if old_bodies[from] == new_bodies[to] { exact } else { alike })
     }
   }
 
   pairs
 }
 
-// Headings have been put into the scene, and none of its words has changed.
-pub fn is_only_split(was: Scene, pieces: [Scene]) -> Bool {
-  pieces.size > 1
-    and pieces[0].heading.text == was.heading.text
-    and pieces.flat_map(body_of) == body_of(was)
+// Headings have been put into a scene or taken from between some, and no other word has changed.
+pub fn is_only_recut(parts: [Scene], pieces: [Scene]) -> Bool {
+  (parts.size > 1 or pieces.size > 1)
+    and pieces[0].heading.text == parts[0].heading.text
+    and pieces.flat_map(body_of) == parts.flat_map(body_of)
 }
 
 // How many of the bodies, from the first on, make up the whole one. It's none unless that takes two

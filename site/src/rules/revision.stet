@@ -4,8 +4,8 @@ import ./breakdown { Breakdown, as_written, has_each_scene_once, place_in }
 import ./condition { Change, Passage }
 import ./guesses { is_flashback, placed_flashbacks }
 import ./items { Catalog, Item }
-import ./pairing { body_of, find_origins, is_only_split, pieces_of, successors }
-import ./rewording { outdated_unticks, rewritten_scenes }
+import ./pairing { Origin, body_of, find_origins, is_only_recut, parts_with, pieces_of, successors }
+import ./rewording { outdated_unticks, overruled_unticks, rewritten_scenes }
 import ./scenes { Scene, read_scenes }
 import ./script { Script }
 import ./stretch_ends { StretchNews, carry_stretch, stretch_news }
@@ -41,13 +41,18 @@ pub fn revise(earlier: Breakdown, script: Script) -> Revision {
   // None is both kept and reported, and no two become one.
   claim mark_count(result.breakdown.catalog) + result.lost.size == mark_count(earlier.catalog)
 
-  // A scene is crossed off just if the one that it comes from was, so a new scene never is.
+  // A scene is crossed off just if all that it comes from was, so a new scene never is. If only
+  // some of that was, it's named.
   claim if read_scenes(earlier.script) returns old_scenes
       and read_scenes(script) returns new_scenes
       and find_origins(old_scenes, new_scenes) returns came_from {
-    every to: Size {
-      result.breakdown.filmed.has(to)
-        == (came_from.get(to) is some(some(from)) and earlier.filmed.has(from))
+    every to, origin in came_from {
+      has_filmed = any from in origin { earlier.filmed.has(from) }
+      has_unfilmed = any from in origin { not earlier.filmed.has(from) }
+      result.breakdown.filmed.has(to) == (has_filmed and not has_unfilmed)
+        and if has_filmed and has_unfilmed {
+          result.partly_filmed.has("scene {new_scenes[to].number}")
+        }
     }
   }
 
@@ -64,7 +69,11 @@ pub fn revise(earlier: Breakdown, script: Script) -> Revision {
   (before, after) = (read_scenes(earlier.script), read_scenes(script))
   origins = find_origins(before, after)
   outdated = outdated_unticks(earlier.catalog, before, after, origins)
-  story = carry_story(earlier.story, before, origins, script)
+  overruled = overruled_unticks(earlier, before, origins)
+
+  // In both orders, a joined scene takes the place of its first part.
+  firsts = origins.map(origin => origin.first_items(1).list())
+  story = carry_story(earlier.story, before, firsts, script)
   var catalog = Catalog {}, lost = List<Text>(), lifted = List<Text>()
   for id, item in earlier.catalog.items {
     // Without this, the search for the claim on marks is a long one.
@@ -75,48 +84,49 @@ pub fn revise(earlier: Breakdown, script: Script) -> Revision {
     }
 
     named_anew = outdated.filter(it => it.0 == id).map(it => it.1)
+    lifted_in = named_anew + overruled.filter(it => it.0 == id).map(it => it.1)
     stretches = item.stretches.filter_map(it => carry_stretch(it, earlier.story, origins, story))
-    (carried, its_lost) = carry_item(item, before, after, origins, named_anew, stretches)
+    (carried, its_lost) = carry_item(item, before, after, origins, lifted_in, stretches)
     catalog.items[id] = carried
     lost += its_lost
     lifted += named_anew.map(scene => "{item.label} in scene {after[scene].number}")
   }
 
-  filming = carry_filming(earlier, origins, script)
-  filmed = follow_moves(earlier.filmed, origins).sorted()
+  filming = carry_filming(earlier, firsts, script)
+  (filmed, partly_filmed) = carry_filmed(earlier.filmed, after, origins)
   rewritten = rewritten_scenes(filmed, before, after, origins)
   stretches = stretch_news(earlier, before, after, origins, story)
   breakdown = Breakdown { script, catalog, story, filming, filmed }
-  Revision { breakdown, lost, lifted, rewritten, partly_filmed: [], stretches }
+  Revision { breakdown, lost, lifted, rewritten, partly_filmed, stretches }
 }
 
 // Returns the item as it is in the new draft, where it has these stretches, and the marks that it
-// has lost. It's no longer left out of the new scenes in `named_anew`.
+// has lost. It's no longer left out of the new scenes in `lifted_in`.
 fn carry_item(
   item: Item,
   before: [Scene],
   after: [Scene],
-  origins: [Size?],
-  named_anew: [Size],
+  origins: [Origin],
+  lifted_in: [Size],
   stretches: List<Stretch>,
 ) -> (Item, List<Text>) {
   claim is_carried(item, result.0, result.1, before, after, origins)
   claim result.0.stretches == stretches
   claim result.0.changes.size + result.1.size == item.changes.size
 
-  // Each new scene has the ticks of the one that it comes from, and the unticks that aren't lifted.
+  // Each new scene has the ticks of those that it comes from, and the unticks that aren't lifted.
   claim every to, origin in origins {
-    result.0.added_to.has(to) == (origin is some(from) and item.added_to.has(from))
+    result.0.added_to.has(to) == origin.any(from => item.added_to.has(from))
       and result.0.left_out_of.has(to)
-        == (origin is some(from) and item.left_out_of.has(from) and not named_anew.has(to))
+        == (origin.any(from => item.left_out_of.has(from)) and not lifted_in.has(to))
       and result.0.taken_back_from.has(to)
-        == (origin is some(from) and item.taken_back_from.has(from) and not named_anew.has(to))
+        == (origin.any(from => item.taken_back_from.has(from)) and not lifted_in.has(to))
   }
 
   var changes = List<Change>(), lost = List<Text>()
   for change in item.changes {
     scene = before[change.passage.scene]
-    if find_again(change.passage, scene, after, origins) is some(passage) {
+    if find_again(change.passage, before, after, origins) is some(passage) {
       changes.push(Change { ..change, passage })
     } else {
       lost.push("{item.label} {change.kind.label()} in scene {scene.number}")
@@ -124,10 +134,25 @@ fn carry_item(
   }
 
   added_to = follow_moves(item.added_to, origins)
-  left_out_of = follow_moves(item.left_out_of, origins).filter(scene => not named_anew.has(scene))
+  left_out_of = follow_moves(item.left_out_of, origins).filter(scene => not lifted_in.has(scene))
   taken_back_from =
-    follow_moves(item.taken_back_from, origins).filter(scene => not named_anew.has(scene))
+    follow_moves(item.taken_back_from, origins).filter(scene => not lifted_in.has(scene))
   (Item { ..item, added_to, left_out_of, taken_back_from, changes, stretches }, lost)
+}
+
+// Returns the new scenes that are crossed off, and the names of those that only some part of was.
+fn carry_filmed(earlier: [Size], after: [Scene], origins: [Origin]) -> (List<Size>, List<Text>) {
+  var filmed = List<Size>(), partly_filmed = List<Text>()
+  for to, origin in origins {
+    if not origin.any(from => earlier.has(from)) { continue }
+    if origin.all(from => earlier.has(from)) {
+      filmed.push(to)
+    } else {
+      partly_filmed.push("scene {after[to].number}")
+    }
+  }
+
+  (filmed, partly_filmed)
 }
 
 spec fn has_only_filmed_words(scene: Scene, before: [Scene], filmed: [Size]) -> Bool {
@@ -147,7 +172,7 @@ spec fn is_carried(
   lost: [Text],
   before: [Scene],
   after: [Scene],
-  origins: [Size?],
+  origins: [Origin],
 ) -> Bool {
   opaque
 
@@ -173,7 +198,7 @@ spec fn is_same_mark(
   now: Change,
   before: [Scene],
   after: [Scene],
-  origins: [Size?],
+  origins: [Origin],
 ) -> Bool {
   now.kind == was.kind
     and now.is_permanent == was.is_permanent
@@ -182,13 +207,13 @@ spec fn is_same_mark(
 }
 
 // It begins and ends on the same words as it did, and has all the others. Or its scene has been
-// split, and it has the first of them, up to where a paragraph now ends.
+// split or joined, and it has the first of them, up to where a paragraph now ends.
 spec fn is_on_its_words(
   was: Passage,
   now: Passage,
   before: Scene,
   after: [Scene],
-  origins: [Size?],
+  origins: [Origin],
 ) -> Bool {
   opaque
 
@@ -197,7 +222,9 @@ spec fn is_on_its_words(
   is_whole = new_words.first() == old_words.first()
     and new_words.last() == old_words.last()
     and every word in old_words { new_words.has(word) }
-  is_cut_short = origins.count_of(was.scene) > 1
+  is_split = origins.count(origin => origin.has(was.scene)) > 1
+  is_joined = origins.any(origin => origin.has(was.scene) and origin.size > 1)
+  is_cut_short = (is_split or is_joined)
     and old_words.starts_with(new_words)
     and scene.paragraphs.get(now.paragraph)?.words.size == now.end
   old_words.size > 0 and new_words.size > 0 and (is_whole or is_cut_short)
@@ -209,9 +236,9 @@ spec fn words_under(passage: Passage, scene: Scene) -> [Text] {
   if passage.end > all.size { [] } else { all[passage.start..passage.end].map(word => word.key) }
 }
 
-fn follow_moves(scenes: [Size], origins: [Size?]) -> List<Size> {
+fn follow_moves(scenes: [Size], origins: [Origin]) -> List<Size> {
   claim every to: Size {
-    result.has(to) == (origins.get(to) is some(some(from)) and scenes.has(from))
+    result.has(to) == (to < origins.size and origins[to].any(from => scenes.has(from)))
   }
 
   scenes.flat_map(scene => successors(scene, origins))
@@ -229,26 +256,34 @@ pub fn places_of(scene: Scene) -> List<Passage> {
 }
 
 // Finds a passage in the new draft of its scene. Part of it won't do, or the tear in "rips the
-// coat" would stay on in "folds the coat", unless the scene has only been split.
-fn find_again(passage: Passage, before: Scene, after: [Scene], origins: [Size?]) -> Passage? {
-  claim if result is some(now) { is_on_its_words(passage, now, before, after, origins) }
+// coat" would stay on in "folds the coat", unless the scene has only been split or joined.
+fn find_again(passage: Passage, before: [Scene], after: [Scene], origins: [Origin]) -> Passage? {
+  require passage.scene < before.size
+  claim if result is some(now) {
+    is_on_its_words(passage, now, before[passage.scene], after, origins)
+  }
 
+  own = before[passage.scene]
+  parts = parts_with(passage.scene, origins, before)
   pieces = pieces_of(passage.scene, origins, after)
-  is_split = is_only_split(before, pieces)
-  kept = if is_split { count_off_words(before, pieces) } else { pair_words(before, pieces) }
+  is_recut = is_only_recut(parts, pieces)
+  kept = if is_recut { count_off_words(parts, pieces) } else { pair_words(own, pieces) }
   found = try first_stretch(kept.filter(it => it.0.overlaps(passage)).map(it => it.1))
   scene = after[found.scene]
-  (was, now) = (try keys_at(passage, before), try keys_at(found, scene))
+  (was, now) = (try keys_at(passage, own), try keys_at(found, scene))
   is_cut_short =
-    is_split and was.starts_with(now) and found.end == scene.paragraphs[found.paragraph].words.size
+    is_recut and was.starts_with(now) and found.end == scene.paragraphs[found.paragraph].words.size
   if has_all_of(was, now) or is_cut_short { found } else { none }
 }
 
-// Each word's old place and its new one, in a scene that has only had headings put into it.
-fn count_off_words(before: Scene, pieces: [Scene]) -> List<(Passage, Passage)> {
-  new_places = places_of(pieces[0]) + pieces[1..].flat_map(places_of).filter(it => it.paragraph > 0)
-  old_places = places_of(before)
+// Each word's old place and its new one, where headings have only been put in or taken out.
+fn count_off_words(parts: [Scene], pieces: [Scene]) -> List<(Passage, Passage)> {
+  (old_places, new_places) = (places_under_one_heading(parts), places_under_one_heading(pieces))
   List.filled_by(old_places.size, at => (old_places[at], new_places[at]))
+}
+
+fn places_under_one_heading(scenes: [Scene]) -> List<Passage> {
+  places_of(scenes[0]) + scenes[1..].flat_map(places_of).filter(it => it.paragraph > 0)
 }
 
 // The same for a scene that may have been rewritten, of which only some words are left.
@@ -362,7 +397,7 @@ pub fn first_stretch(places: [Passage]) -> Passage? {
 }
 
 // The story follows the new draft, except that each flashback stays where it had been placed.
-fn carry_story(earlier: [Size], before: [Scene], origins: [Size?], script: Script) -> List<Size> {
+fn carry_story(earlier: [Size], before: [Scene], origins: [Origin], script: Script) -> List<Size> {
   claim has_each_scene_once(result, script.scenes.size)
 
   placed = follow_moves(placed_scenes(earlier, before), origins)
@@ -430,7 +465,7 @@ fn place_among(kept: [Size], scene: Size, placed: [Size]) -> Int {
 }
 
 // Once there's a schedule, new scenes go at the end of it.
-fn carry_filming(earlier: Breakdown, origins: [Size?], script: Script) -> List<Size> {
+fn carry_filming(earlier: Breakdown, origins: [Origin], script: Script) -> List<Size> {
   claim has_each_scene_once(result, script.scenes.size)
 
   if earlier.filming == as_written(earlier.script) { return as_written(script) }

@@ -116,23 +116,29 @@ test "after any rewriting, each mark is on all its words or is reported" (
   expect revision.lost == lost
   for index, now in marked_words(revision.breakdown) {
     expect is_stretched(kept[index], now)
-      or is_cut_short_in_a_split(kept[index], now, earlier.script, draft.script())
+      or is_cut_short_by_a_heading(kept[index], now, earlier.script, draft.script())
   }
 }
 
-// The second phrase is the start of the first, whose scene is now several with just the same words.
-fn is_cut_short_in_a_split(was: Str, now: Str, before: Script, after: Script) -> Bool {
+// The second phrase is the start of the first, whose scene has been split or joined, with just the
+// same words.
+fn is_cut_short_by_a_heading(was: Str, now: Str, before: Script, after: Script) -> Bool {
   old_words = words.split(was).0.map(word => word.key)
   new_words = words.split(now).0.map(word => word.key)
-  body = bodies_of(before).first_where(it => it.has(old_words[0])) else panic("it was in a scene")
-  new_bodies = bodies_of(after)
-  for start in 0..new_bodies.size {
-    for end in start + 2..=new_bodies.size {
-      if new_bodies[start..end].flatten() == body { return old_words.starts_with(new_words) }
-    }
+  (old_bodies, new_bodies) = (bodies_of(before), bodies_of(after))
+  is_split = old_bodies.any(it => it.has(old_words[0]) and long_runs_of(new_bodies).has(it))
+  is_joined = new_bodies.any(it => it.has(old_words[0]) and long_runs_of(old_bodies).has(it))
+  (is_split or is_joined) and old_words.starts_with(new_words)
+}
+
+// The words of each run of two or more scenes.
+fn long_runs_of(bodies: [List<Text>]) -> List<List<Text>> {
+  var runs = List<List<Text>>()
+  for start in 0..bodies.size {
+    for end in start + 2..=bodies.size { runs.push(bodies[start..end].flatten()) }
   }
 
-  false
+  runs
 }
 
 fn bodies_of(script: Script) -> List<List<Text>> {
@@ -273,23 +279,19 @@ test "after any rewriting, a scene that's crossed off reads as it did when it wa
   for change in edits { draft.apply(change) }
   revision = revise(earlier, draft.script())
 
-  // No word is used twice, so each scene that's only split is found among its neighbors.
+  // No word is used twice, so each scene that's only split or joined is found among its neighbors.
   (old_bodies, new_bodies) = (bodies_of(earlier.script), bodies_of(draft.script()))
   filmed_words = earlier.filmed.map(from => old_bodies[from])
+  filmed_runs = earlier.story
+    .split_where(from => not earlier.filmed.has(from))
+    .flat_map(run => long_runs_of(run.map(from => old_bodies[from])))
   for to in revision.breakdown.filmed {
     if revision.rewritten.has("scene {to + 1}") { continue }
-    expect runs_of(new_bodies, around: to).any(run => filmed_words.has(run))
+    body = new_bodies[to]
+    is_a_piece =
+      long_runs_of(new_bodies).any(run => filmed_words.has(run) and body.all(word => run.has(word)))
+    expect filmed_words.has(body) or is_a_piece or filmed_runs.has(body)
   }
-}
-
-// The words of each run of scenes that has this one in it.
-fn runs_of(bodies: [List<Text>], around: Size) -> List<List<Text>> {
-  var runs = List<List<Text>>()
-  for start in 0..=around {
-    for end in around + 1..=bodies.size { runs.push(bodies[start..end].flatten()) }
-  }
-
-  runs
 }
 
 test "the story follows a draft that moves scenes, but a flashback stays where it was placed" {

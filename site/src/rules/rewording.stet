@@ -5,9 +5,10 @@ import ./condition { Passage }
 import ./cue { speakers_in }
 import ./items { Catalog }
 import ./mentions { Mention, find_mentions }
-import ./pairing { body_of, is_only_split, keys_of, pieces_of }
+import ./pairing { Origin, body_of, is_only_recut, keys_of, pieces_of }
 import ./revision { places_of, sentences_of }
 import ./scenes { Scene, read_scenes }
+import ./stretches { held_items }
 import ./words { name_key }
 
 // Describes each mark in `revised` whose sentence doesn't read as it did in `earlier`.
@@ -29,23 +30,23 @@ pub fn reworded_marks(earlier: Breakdown, revised: Breakdown) -> List<Text> {
 }
 
 // Names each of these new scenes, unless it reads as it did but for its number and the headings
-// that have been put in.
+// that have been put in or taken out.
 pub fn rewritten_scenes(
   scenes: [Size],
   before: [Scene],
   after: [Scene],
-  origins: [Size?],
+  origins: [Origin],
 ) -> List<Text> {
   scenes
     .filter(to => not reads_as_it_did(to, before, after, origins))
     .map(to => "scene {after[to].number}")
 }
 
-fn reads_as_it_did(to: Size, before: [Scene], after: [Scene], origins: [Size?]) -> Bool {
-  from = origins[to] else return false
-  (was, pieces) = (before[from], pieces_of(from, origins, after))
-  keys_of(pieces[0].paragraphs[..1]) == keys_of(was.paragraphs[..1])
-    and pieces.flat_map(body_of) == body_of(was)
+fn reads_as_it_did(to: Size, before: [Scene], after: [Scene], origins: [Origin]) -> Bool {
+  from = origins[to].first() else return false
+  (parts, pieces) = (origins[to].map(it => before[it]), pieces_of(from, origins, after))
+  keys_of(pieces[0].paragraphs[..1]) == keys_of(parts[0].paragraphs[..1])
+    and pieces.flat_map(body_of) == parts.flat_map(body_of)
 }
 
 // Each item's id with each new scene that it's unticked for, if that names it in a new sentence.
@@ -53,13 +54,14 @@ pub fn outdated_unticks(
   catalog: Catalog,
   before: [Scene],
   after: [Scene],
-  origins: [Size?],
+  origins: [Origin],
 ) -> List<(Int, Size)> {
   (old_mentions, new_mentions) = (find_mentions(before, catalog), find_mentions(after, catalog))
   var outdated = List<(Int, Size)>()
   for id, item in catalog.items {
     for to, origin in origins {
-      from = origin else continue
+      // A join makes no new sentence.
+      [from] = origin else continue
 
       // A tick that's been taken back holds only against a stretch.
       is_unticked = if item.stretches.is_empty() {
@@ -71,7 +73,7 @@ pub fn outdated_unticks(
       if not is_unticked { continue }
 
       // A heading that cuts a sentence in two makes no new one, apart from itself.
-      is_split = is_only_split(before[from], pieces_of(from, origins, after))
+      is_split = is_only_recut([before[from]], pieces_of(from, origins, after))
       mentions = new_mentions[to].filter(it => not is_split or it.passage.paragraph == 0)
       known = passages_naming(id, old_mentions[from])
       if any_is_new(passages_naming(id, mentions), known, before, after) { outdated.push((id, to)) }
@@ -79,6 +81,30 @@ pub fn outdated_unticks(
   }
 
   outdated
+}
+
+// The same for each joined scene that has one part where the item is unticked, and another that
+// needed it.
+pub fn overruled_unticks(
+  earlier: Breakdown,
+  before: [Scene],
+  origins: [Origin],
+) -> List<(Int, Size)> {
+  catalog = earlier.catalog
+  var overruled = List<(Int, Size)>()
+  for to, origin in origins {
+    if origin.size < 2 { continue }
+    for from in origin {
+      named = find_mentions([before[from]], catalog)[0].map(it => it.item)
+      for id in catalog.needs(from, named, held_items(catalog, from, named, earlier.story)) {
+        if origin.any(other => other != from and catalog.items[id].is_unticked(other)) {
+          overruled.push((id, to))
+        }
+      }
+    }
+  }
+
+  overruled
 }
 
 fn passages_naming(id: Int, mentions: [Mention]) -> List<Passage> {
@@ -104,7 +130,8 @@ fn voice_at(passage: Passage, scenes: [Scene]) -> Voice? {
   paragraph = scenes[passage.scene].paragraphs[passage.paragraph]
   if paragraph.style != :cue { return none }
   cue = paragraph.text()
-  speaker = try speakers_in(cue).first_where(it => it.start < passage.end and passage.start < it.end)
+  speaker =
+    try speakers_in(cue).first_where(it => it.start < passage.end and passage.start < it.end)
   plain = cue.replace(".", "").upper_ascii()
   Voice { name: name_key(speaker.name), is_seen: not off_screen.any(it => plain.contains(it)) }
 }

@@ -1,14 +1,20 @@
-// Finds each stretch's ends in a new draft. `origins` has the old index of each new scene, and
+// Finds each stretch's ends in a new draft. `origins` has the old indexes of each new scene, and
 // `old_story` and `story` are the two drafts' story orders.
 import ./breakdown { Breakdown, place_in, rank }
 import ./items { Item }
+import ./pairing { Origin, survives }
 import ./scenes { Scene }
 import ./stretches { Stretch, is_within }
 
 // It's none if every scene that the stretch covered has been cut.
-pub fn carry_stretch(was: Stretch, old_story: [Size], origins: [Size?], story: [Size]) -> Stretch? {
+pub fn carry_stretch(
+  was: Stretch,
+  old_story: [Size],
+  origins: [Origin],
+  story: [Size],
+) -> Stretch? {
   claim (result is none) == every scene in old_story {
-    not (is_within(was, scene, old_story) and origins.has(scene))
+    not (is_within(was, scene, old_story) and survives(scene, origins))
   }
 
   claim if result is some(now) {
@@ -18,24 +24,24 @@ pub fn carry_stretch(was: Stretch, old_story: [Size], origins: [Size?], story: [
   // It covers every piece of each end that hasn't been cut.
   claim if result is some(now) {
     every scene in story {
-      if origins[scene] is some(from) and (from == was.first or from == was.last) {
+      if any from in origins[scene] { from == was.first or from == was.last } {
         is_within(now, scene, story)
       }
     }
   }
 
-  surviving = old_story.filter(scene => was.covers(scene, old_story) and origins.has(scene))
+  surviving = old_story.filter(scene => was.covers(scene, old_story) and survives(scene, origins))
   if surviving.is_empty() { return none }
   first = nearest(was.first, surviving, old_story)
   last = was.last.map(end => nearest(end, surviving, old_story))
 
   // Either end may be in pieces, and the new draft may have turned the two round.
   (start, end) = outermost(
-    story.filter(scene => origins[scene] is some(from) and (from == first or from == last)),
+    story.filter(scene => origins[scene].any(from => from == first or from == last)),
     story,
   )
   if last is none { return Stretch { ..was, first: start } }
-  if origins[start] == first {
+  if origins[start].has(first) {
     Stretch { ..was, first: start, last: end }
   } else {
     Stretch { ..was, first: end, last: start }
@@ -60,8 +66,8 @@ fn outermost(scenes: [Size], story: [Size]) -> (Size, Size) {
   (start, scenes.max_by(scene => place_in(story, scene)) else start)
 }
 
-fn has_an_end_cut(stretch: Stretch, origins: [Size?]) -> Bool {
-  not origins.has(stretch.first) or not origins.has(stretch.last else stretch.first)
+fn has_an_end_cut(stretch: Stretch, origins: [Origin]) -> Bool {
+  not survives(stretch.first, origins) or not survives(stretch.last else stretch.first, origins)
 }
 
 // `gone` describes each stretch that has no scene left, by the old draft's numbers, and `shortened`
@@ -72,7 +78,7 @@ pub fn stretch_news(
   earlier: Breakdown,
   before: [Scene],
   after: [Scene],
-  origins: [Size?],
+  origins: [Origin],
   story: [Size],
 ) -> StretchNews {
   // Each stretch that goes is named, and so is each that stays but loses an end.
@@ -104,12 +110,13 @@ spec fn is_named_if_hurt(
   earlier: Breakdown,
   before: [Scene],
   after: [Scene],
-  origins: [Size?],
+  origins: [Origin],
   story: [Size],
 ) -> Bool {
   match carry_stretch(was, earlier.story, origins, story) {
     none => news.gone.has(was.full_text(item, earlier.catalog, before))
-    some(now) => (origins.has(was.first) and (was.last is none or origins.has(was.last)))
+    some(now) => (survives(was.first, origins)
+        and (if was.last is some(last) { survives(last, origins) }))
       or news.shortened.has(now.full_text(item, earlier.catalog, after))
   }
 }
