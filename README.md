@@ -148,11 +148,12 @@ The proofs share these limits:
 
 | Rule | What the proof leaves out | File |
 |-|-|-|
-| Each mark either stays, with its kind and permanence, on words that read the same, or is reported lost. In a scene that's been split, it may keep just its first words, up to the end of a paragraph. None is made up. The words are **checked on every call,** and a mark that fails is reported. | That they're the right occurrence of those words, in the right scene and in order. Also that marks aren't lost needlessly, that reworded ones are named, and that putting in a heading loses none. | revision |
-| When an item is carried over, each scene has the ticks of the one that it comes from, and its unticks, apart from those that are lifted. | That the draft saves those, and which unticks are lifted and named. | revision |
+| Each mark either stays, with its kind and permanence, on words that read the same, or is reported lost. In a scene that's been split or joined, it may keep just its first words, up to the end of a paragraph. None is made up. The words are **checked on every call,** and a mark that fails is reported. | That they're the right occurrence of those words, in the right scene and in order. Also that marks aren't lost needlessly, that reworded ones are named, and that moving a sentence, or putting a heading in or taking one out, loses none. | revision |
+| When an item is carried over, each scene has the ticks of those that it comes from, and their unticks, apart from those that are lifted. | That the draft saves those, and which unticks are lifted, by a new sentence or by a join, and which are named. | revision |
 | When a stretch is carried over, it goes only if every scene that it covered is cut. Otherwise it keeps its person, and covers every piece of each end that's left. Each that goes or loses an end is reported. | That the draft saves those, and where a cut end moves to. | stretch_ends |
-| A scene is crossed off just if the one that it comes from was. One that comes from none isn't. | | revision |
-| The story order and the filming order each have every scene once. | Where each scene goes, and so that a flashback keeps its place. | revision |
+| A scene is crossed off just if all those that it comes from were. One that comes from none isn't. If only some were, it's named. | That no other scene is named for that. | revision |
+| However scenes are paired, one that's left crossed off is named, unless each word of its action and speech was in a scene that you had crossed off. | That it's named for any change, even to words that another filmed scene has, and that it's named for nothing else. | revision, rewording |
+| The story order and the filming order each have every scene once. | Where each scene goes, and so that flashbacks keep their places. | revision |
 
 ### Reading a screenplay, and older work
 
@@ -170,7 +171,8 @@ The rest is **only tested.** Besides what's named above, that's leaving out marg
 
 - plain_sheets.tests works out generated breakdowns as a crew would by hand. Both the sheets and the page have to match it, line for line.
 - drafts.tests rewrites generated screenplays, for revision.tests to follow each mark through.
-- splitting.tests puts headings in anywhere, and follows each mark, tick and order, and what's crossed off.
+- splitting.tests puts headings in and takes them out anywhere, and follows each mark, tick and order, and what's crossed off.
+- pairing.tests cuts, adds and rewrites scenes that share a heading, and follows each one's Filmed box.
 - stretch_ends.tests cuts, splits, adds and moves scenes under a stretch, and joining.tests joins items that have stretches and unticks.
 - mentions.tests compares the names that are found with a plain search.
 - breakdown.tests and version_1.tests pin how the saved versions count words or paragraphs.

@@ -200,6 +200,10 @@ pub fn successors(scene: Size, origins: [Origin]) -> List<Size> {
 
 // What has become of an old scene: nothing, one scene, or its pieces.
 pub fn pieces_of(scene: Size, origins: [Origin], after: [Scene]) -> List<Scene> {
+  claim every to, origin in origins {
+    if origin.has(scene) { result.has(after[to]) }
+  }
+
   successors(scene, origins).map(to => after[to])
 }
 

@@ -5,7 +5,7 @@ import ./condition { Change, Passage }
 import ./guesses { is_flashback, placed_flashbacks }
 import ./items { Catalog, Item }
 import ./pairing { Origin, body_of, find_origins, is_only_recut, parts_with, pieces_of, successors }
-import ./rewording { outdated_unticks, overruled_unticks, rewritten_scenes }
+import ./rewording { has_words_only_from, outdated_unticks, overruled_unticks, rewritten_scenes }
 import ./scenes { Scene, read_scenes }
 import ./script { Script }
 import ./stretch_ends { StretchNews, carry_stretch, stretch_news }
@@ -46,14 +46,9 @@ pub fn revise(earlier: Breakdown, script: Script) -> Revision {
   claim if read_scenes(earlier.script) returns old_scenes
       and read_scenes(script) returns new_scenes
       and find_origins(old_scenes, new_scenes) returns came_from {
-    every to, origin in came_from {
-      has_filmed = any from in origin { earlier.filmed.has(from) }
-      has_unfilmed = any from in origin { not earlier.filmed.has(from) }
-      result.breakdown.filmed.has(to) == (has_filmed and not has_unfilmed)
-        and if has_filmed and has_unfilmed {
-          result.partly_filmed.has("scene {new_scenes[to].number}")
-        }
-    }
+    are_boxes_carried(
+      earlier.filmed, result.breakdown.filmed, result.partly_filmed, new_scenes, came_from,
+    )
   }
 
   // Whichever scenes are taken for which, none is left crossed off with words that weren't, unless
@@ -62,7 +57,7 @@ pub fn revise(earlier: Breakdown, script: Script) -> Revision {
       and read_scenes(script) returns new_scenes {
     every to in result.breakdown.filmed {
       result.rewritten.has("scene {new_scenes[to].number}")
-        or has_only_filmed_words(new_scenes[to], old_scenes, earlier.filmed)
+        or has_words_only_from(new_scenes[to], old_scenes, earlier.filmed)
     }
   }
 
@@ -142,6 +137,8 @@ fn carry_item(
 
 // Returns the new scenes that are crossed off, and the names of those that only some part of was.
 fn carry_filmed(earlier: [Size], after: [Scene], origins: [Origin]) -> (List<Size>, List<Text>) {
+  claim are_boxes_carried(earlier, result.0, result.1, after, origins)
+
   var filmed = List<Size>(), partly_filmed = List<Text>()
   for to, origin in origins {
     if not origin.any(from => earlier.has(from)) { continue }
@@ -155,9 +152,20 @@ fn carry_filmed(earlier: [Size], after: [Scene], origins: [Origin]) -> (List<Siz
   (filmed, partly_filmed)
 }
 
-spec fn has_only_filmed_words(scene: Scene, before: [Scene], filmed: [Size]) -> Bool {
-  every word in body_of(scene) {
-    any from in filmed { from < before.size and body_of(before[from]).has(word) }
+spec fn are_boxes_carried(
+  was: [Size],
+  now: [Size],
+  partly_filmed: [Text],
+  after: [Scene],
+  origins: [Origin],
+) -> Bool {
+  (every to in now { to < origins.size }) and every to, origin in origins {
+    has_filmed = any from in origin { was.has(from) }
+    has_unfilmed = any from in origin { not was.has(from) }
+    now.has(to) == (has_filmed and not has_unfilmed)
+      and if has_filmed and has_unfilmed {
+        after.get(to) is some(scene) and partly_filmed.has("scene {scene.number}")
+      }
   }
 }
 

@@ -37,16 +37,35 @@ pub fn rewritten_scenes(
   after: [Scene],
   origins: [Origin],
 ) -> List<Text> {
+  claim every to in scenes {
+    result.has("scene {after[to].number}") or has_words_only_from(after[to], before, origins[to])
+  }
+
   scenes
     .filter(to => not reads_as_it_did(to, before, after, origins))
     .map(to => "scene {after[to].number}")
 }
 
 fn reads_as_it_did(to: Size, before: [Scene], after: [Scene], origins: [Origin]) -> Bool {
+  claim if result { has_words_only_from(after[to], before, origins[to]) }
+
   from = origins[to].first() else return false
   (parts, pieces) = (origins[to].map(it => before[it]), pieces_of(from, origins, after))
+  prove pieces.has(after[to])
+  prove every word in body_of(after[to]) { pieces.flat_map(body_of).has(word) }
+  prove every word in parts.flat_map(body_of) {
+    any part in parts { body_of(part).has(word) }
+  }
+
   keys_of(pieces[0].paragraphs[..1]) == keys_of(parts[0].paragraphs[..1])
     and pieces.flat_map(body_of) == parts.flat_map(body_of)
+}
+
+// Each word of its action and speech is in one of these old scenes.
+pub spec fn has_words_only_from(scene: Scene, before: [Scene], sources: [Size]) -> Bool {
+  every word in body_of(scene) {
+    any from in sources { from < before.size and body_of(before[from]).has(word) }
+  }
 }
 
 // Each item's id with each new scene that it's unticked for, if that names it in a new sentence.
