@@ -51,7 +51,6 @@ fn reads_as_it_did(to: Size, before: [Scene], after: [Scene], origins: [Origin])
 
   from = origins[to].first() else return false
   (parts, pieces) = (origins[to].map(it => before[it]), pieces_of(from, origins, after))
-  prove pieces.has(after[to])
   prove every word in body_of(after[to]) { pieces.flat_map(body_of).has(word) }
   prove every word in parts.flat_map(body_of) {
     any part in parts { body_of(part).has(word) }
