@@ -20,8 +20,8 @@ pub fn find_origins(before: [Scene], after: [Scene]) -> List<Origin> {
 
   var origins = pair_alike(before, after)
   pair_by_number(edit origins, before, after)
-  for to in 1..after.size { join_if_a_piece(to, to - 1, edit origins, before, after) }
-  for to in reverse 1..after.size { join_if_a_piece(to - 1, to, edit origins, before, after) }
+  for to in 1..after.size { adopt_if_a_piece(to, to - 1, edit origins, before, after) }
+  for to in reverse 1..after.size { adopt_if_a_piece(to - 1, to, edit origins, before, after) }
   origins
 }
 
@@ -71,8 +71,9 @@ fn pair_alike(before: [Scene], after: [Scene]) -> List<Origin> {
 fn pair_off(offered: [Pair], settled: [Pair], sizes: (Size, Size)) -> List<Pair> {
   var taken = Taken.by(settled), chosen = settled.list()
   open = offered.filter(it => not taken.has_any_of(it))
-  in_line = Set.of(line_up(fits_of(settled + open, sizes)))
   possible = open.filter(it => it.is_possible())
+  if possible.is_empty() { return chosen }
+  in_line = Set.of(line_up(fits_of(settled + open, sizes)))
   lined_up = Taken.by(possible.filter(it => in_line.has(it.place())))
   ranked = possible.sorted_by(
     it => (
@@ -125,7 +126,15 @@ fn Taken.add(edit self, pair: Pair) {
 }
 
 fn Taken.has_any_of(self, pair: Pair) -> Bool {
-  pair.old_scenes().any(from => @before.has(from)) or pair.new_scenes().any(to => @after.has(to))
+  has_any(@before, pair.from, pair.old_size) or has_any(@after, pair.to, pair.new_size)
+}
+
+fn has_any(scenes: Set<Size>, first: Size, count: Size) -> Bool {
+  for scene in first..first + count {
+    if scenes.has(scene) { return true }
+  }
+
+  false
 }
 
 // An old scene and a new one that are both left over are the same, if they have the same number.
@@ -157,7 +166,7 @@ fn own_number(scene: Scene) -> Text? {
 
 // A new scene that's left over is a rewritten piece of its neighbor, if it has a sentence which
 // that has lost.
-fn join_if_a_piece(
+fn adopt_if_a_piece(
   to: Size,
   neighbor: Size,
   edit origins: [Origin],
@@ -217,12 +226,13 @@ pub fn parts_with(scene: Size, origins: [Origin], before: [Scene]) -> List<Scene
 fn compare_scenes(before: [Scene], after: [Scene]) -> List<Pair> {
   new_words = after.map(scene => Set.of(keys_of(scene.paragraphs)))
   (old_bodies, new_bodies) = (before.map(body_of), after.map(body_of))
+  new_numbers = after.map(own_number)
   var pairs = List<Pair>()
   for from, was in before {
-    old_words = Set.of(keys_of(was.paragraphs))
+    (old_words, number) = (Set.of(keys_of(was.paragraphs)), own_number(was))
     for to, now in after {
       shared = percent_shared(old_words, new_words[to])
-      has_its_number = own_number(was) is some(number) and own_number(now) == number
+      has_its_number = number is not none and new_numbers[to] == number
       pair = Pair { from, to, likeness: shared, shared, has_its_number }
       if was.heading.text != now.heading.text {
         pairs.push(pair)
