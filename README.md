@@ -16,7 +16,7 @@ The page opens on a marked-up sample. Choose **Paste your screenplay** to start 
 1. **Script.** Click a word, or drag across several, and highlight it as an item or as another name for one. The same box marks the moment when something is torn, soaked, destroyed or dried off. Click an item in the list to rename it, join it with another, choose its scenes, or say who wears or carries it.
 2. **Continuity** charts each item's condition in each scene. **Place flashbacks** moves a scene to when it happens.
 3. **Filming.** Drag the strips into filming order, and see which spares that takes, and why. Cross each scene off once it's filmed.
-4. **Sheets** prints a page for each scene, or for those still to film, and one for the spares.
+4. **Sheets** prints a page for each scene, or for those still to film, and one for the spares. On paper, an item's chart of copies is cut off after about 17 scenes, though the count and the reasons are whole.
 
 To pick a word by keyboard, press Enter on a scene's number or on a highlight, and use the arrow keys. Ctrl+Z or ⌘Z undoes a change. The **Screenplay** menu carries your marks over to a new draft, and saves or opens a copy.
 
@@ -31,7 +31,7 @@ To pick a word by keyboard, press Enter on a scene's number or on a highlight, a
 - **A join** counts two marks of one kind as one change if they share a word. It's permanent if either was, and a long mark gives way to two short ones inside it, unless only the long one is permanent.
 - **Marking again corrects a mark.** A new one replaces that item's marks of the same kind that share a word with it, even two of them, and even permanent ones.
 - **Any mention puts an item on the sheet,** even in dialogue, until you untick that scene. It's safer to bring too much. An item that's needed after it's destroyed is listed as destroyed, with a note.
-- **Names match whole words,** so a plural is another name. A name inside a longer one doesn't count. A hyphen counts as a space, even at the end of a line. Case doesn't matter, except that a character called Will or Rose needs a capital.
+- **Names match whole words,** so a plural is another name. A name inside a longer one doesn't count. A hyphen counts as a space, even at the end of a line. Case doesn't matter, except that a character called Will or Rose needs a capital. That only holds if the name that you highlighted or typed has one: a character typed as "will" is called by "The ice will crack."
 - **A prop can't share a character's name,** and one of the cast such as GUY needs a capital, so "the guy" doesn't call him. The way round both is a longer name: highlight "red rose" as the prop beside ROSE, and add "the guy" as another name for GUY.
 
 ## Who wears or carries it
@@ -46,7 +46,7 @@ A costume or a prop can have several **stretches**. Each names one of the cast, 
 - **In a new draft,** a stretch's ends follow their scenes, as ticks do, and it covers both halves of an end that's split. An end in a scene that's joined goes to the joined scene. An end that's cut moves inward, to the nearest surviving scene that the stretch covered. If none survives, the stretch goes. The page names one that moves by the new draft's scene numbers, and one that goes by the old draft's.
 - **Joined items keep the stretches of both,** and are needed wherever either was, unless a destruction now stops a stretch. Joined people keep theirs too, so what they wear can gain scenes.
 - **A stretch goes, and the page says so,** if deleting a person, a join or a change of category leaves it without one of the cast, or on something that's neither a costume nor a prop. Erasing a person's last name can delete them. An item that has a stretch outlasts its last name.
-- **"Add it to every scene that has…" is a one-off.** It ticks those scenes, even inside a stretch, and the ticks outlast the stretch.
+- **"Add it to every scene that has…" is a one-off.** It ticks those scenes, even inside a stretch, and the ticks outlast the stretch. But it leaves no tick in a scene that names the item, so a draft that cuts the name there takes the item off that sheet, with no warning.
 - **Stretches are kept** in the browser and in saved copies. Older work opens with none, and with the same sheets. The page from before stretches opens newer work too, but drops them, so reload any tab that still has it.
 
 ## Crossing scenes off
@@ -69,7 +69,9 @@ These are simple rules, and won't guess every screenplay right. Where one is wro
 
 - **A heading** starts with INT., EXT., INT./EXT., I/E or the like. If it's all in capitals, it may also be written `INT HUT`, `INTERIOR HUT`, `INT—HUT` or `EXT—HUT`, with an en or em dash, or `EST. TOWN`, which is an exterior. EST. needs a letter after it, so `EST. 1920` is no heading. A period in front makes a heading of any other line, as in `.A DREAM`.
 - **Its number** may be written `3 INT. HALL`, `3. INT. HALL`, `3) INT. HALL`, `SCENE 3 - INT. HALL`, `SCENE 3: INT. HALL`, `3 INT. HALL 3` or `INT. HALL #3#`. In front of a heading, `3a` is the same number as `3A`. Any of these goes with a lead-in such as FLASHBACK, and with a margin star.
-- **FLASHBACK, FLASH FORWARD, DREAM or DREAM SEQUENCE,** and then a dash or a colon, may come before a heading. It keeps those words, and takes its location and strip color from the rest. Other wordings, such as `FLASHBACK TO:`, `FLASH-FORWARD` or `MONTAGE`, start no scene. Only flashbacks are pointed out as scenes to place, each until it's before the scene that it goes back from.
+- **FLASHBACK, FLASH FORWARD, DREAM or DREAM SEQUENCE,** and then a dash or a colon, may come before a heading. It keeps those words, and takes its location and strip color from the rest. Other wordings, such as `FLASHBACK TO:`, `FLASH-FORWARD` or `MONTAGE`, start no scene.
+- **Only flashbacks are pointed out as scenes to place,** one at a time, each until it's before the last scene above it that doesn't say FLASHBACK. So if a scene in the middle of a flashback doesn't say so, the notice can stick on one that you've placed, and never name a later one. Write FLASHBACK in each of its headings.
+- **A strip is a night one** if a word such as NIGHT or DUSK comes after a dash in its heading, or ends it. `- CONTINUOUS` after a night scene counts as day, and so does `INT. HUT. NIGHT.`, which is also a different place from `INT. HUT. DAY.` "By location" goes by these, so it can call for a needless spare.
 - **A star that ends a line,** after a space or a tab or on its own, is a margin mark, and never changes a sheet. The line is read as if it weren't there, so a lone star is a blank line, and so is `* * *`. Other stars stay, even a margin's if it touches the last word, and **Revise the text** shows them all.
 - **A scene keeps the number that the screenplay gives it.** If a number is given twice, the later scene counts as unnumbered. An unnumbered scene takes the digits of the last numbered scene before it, and the first letter that makes a number no other scene has: 2A, or else 2B, with 2AA after 2Z. Before the first numbered scene, the letter goes in front: A1, B1. A screenplay with no numbers counts 1, 2, 3. The letters are worked out again for each draft, so to keep one, write it into the heading.
 - **A speaker's name** is a line in capitals with another right below it. It has no small letters outside its brackets, and doesn't end in a period, a comma, ! or ?, so `McCOY` and `BEN JR.` are missed. A bracket that isn't closed runs to the end of its line, so an entrance that wraps inside its bracket is still taken for a name. Action right below a speech, with no blank line, is set as more speech, though its items are still found.
@@ -81,7 +83,8 @@ These are simple rules, and won't guess every screenplay right. Where one is wro
 - **A scene is the same one** if it has the same heading, or half of their words are in both. The heading's words count too, and the most alike are paired first. Ticks follow their scenes.
 - **Scenes that read the same, or have the same heading but under half their words in common,** are told apart by where they stand among the others, and then by the screenplay's own numbers. It's still a guess: if you cut a scene and add another with its heading, the new one is taken for the old.
 - **An old scene and a new one that are both left over** are the same if the screenplay itself gives them the same number. A number that the page made up doesn't count, and nor does the second use of one. Words come first, so two short scenes that swap headings can swap their ticks and places too, even if they're numbered.
-- **Putting a heading into a scene splits it,** and loses no mark or tick. Each half has the scene's ticks and unticks, and the second directly follows the first in both orders. A mark whose words are now in two paragraphs keeps those in the first. An untick is lifted only in a half whose new heading names the item. Several headings can go in at once.
+- **Putting a heading into a scene splits it,** and loses no mark or tick if the halves stay side by side. Each half has the scene's ticks and unticks, and the second directly follows the first in both orders. A mark whose words are now in two paragraphs keeps those in the first. An untick is lifted only in a half whose new heading names the item. Several headings can go in at once.
+- **A split with a new scene between its halves,** such as a cutaway, isn't seen as one. One half is taken for a new scene, which has no ticks and isn't crossed off. The page reports its marks lost, but doesn't name its ticks. Put the heading in first, and add the cutaway in the next draft.
 - **Where the halves are also rewritten,** a new scene that's still left over is a half of the scene right before or after it, if it has a whole sentence of action or speech that the other has lost. So a half with every sentence changed counts as a new scene, with no ticks and with its marks reported lost. So do both, if the rules above pair neither with the old scene. And a half that takes the heading of a scene that's been cut or rewritten may be paired with that scene instead. To be sure, put the heading in first, and rewrite in the next draft.
 - **Taking a heading out joins its scene to the one above,** if no other word of the two changes. The joined scene has the marks and ticks of both, and each one's unticks unless the other needed that item. It takes the first one's place in both orders. The same goes for three or more. What the lost heading alone named leaves the sheet, and a mark on that heading is reported lost. A scene with nothing below its heading counts as cut, unless it's in the middle of those that are joined.
 - **Where joined scenes are also rewritten,** or have a heading put in, the result is taken for just one of them, or for a new scene. The others count as cut, so their ticks go and their marks are reported lost. To be sure, take the heading out first, and rewrite in the next draft.
@@ -94,7 +97,8 @@ These are simple rules, and won't guess every screenplay right. Where one is wro
 - **The filming order** stays, with new scenes at the end. Until you've changed it, it follows the script.
 - **The story order** follows the new draft, except for the scenes that you've placed. Each of those stays after the scene that it followed, or stays first.
 - **The placed scenes** are taken to be the flashbacks that are out of order, however many stand together, and then the fewest others that explain the old story. Scenes that were moved back along with a flashback count as part of it. If they outnumber those that it passed, and don't say FLASHBACK themselves, they follow the draft's order inside it.
-- **A new scene happens between those that it's written between,** or if the story parts those, in the present. Unless a heading says FLASHBACK, two scenes moved back past one count as that one moved forward, so check the order if you add a scene just there.
+- **A new scene happens between those that it's written between,** or if the story parts those, in the present. Unless a heading says FLASHBACK, two scenes moved back past one count as that one moved forward, so check the order if you add a scene just there. Check it beside a flash forward too. One that's been moved past a single scene counts as that scene moved back, so a new scene next to it happens too late. A new last scene happens after a flash forward that ends the story. The page warns of neither.
+- **A long warning runs off the window,** and can't be scrolled. At 1366 by 768, about 35 lost marks fit, or fewer below other warnings. Undo brings them all back, so take such a draft in parts.
 
 ## Breakdowns saved in version 1 or 2
 
