@@ -45,14 +45,6 @@ pub view ReviseDialog(on.close) {
     revision = revise(desk.breakdown, script)
     reworded = reworded_marks(desk.breakdown, revision.breakdown)
     desk.save(revision.breakdown)
-    warn_of(
-      "Check these scenes, which are still crossed off though their words have changed",
-      revision.rewritten,
-    )
-    warn_of(
-      "Check these joined scenes, which aren't crossed off, since only part was filmed",
-      revision.partly_filmed,
-    )
     warn_of("These marks went with their words", revision.lost)
     warn_of("Check these marks, whose sentences have changed", reworded)
     warn_of("These stretches went with their scenes", revision.stretches.gone)
@@ -60,6 +52,16 @@ pub view ReviseDialog(on.close) {
     warn_of(
       "Check these items, which were unticked but are named in new sentences",
       revision.lifted,
+    )
+
+    // The last warnings stand on top, where a long list of marks can't push them off the window.
+    warn_of(
+      "Check these scenes, which are still crossed off though their words have changed",
+      revision.rewritten,
+    )
+    warn_of(
+      "Check these joined scenes, which aren't crossed off, since only part was filmed",
+      revision.partly_filmed,
     )
     on.close()
   }
