@@ -59,7 +59,7 @@ Each strip on the Filming screen has a **Filmed** box, for the mouse or the keyb
 - **"Still to film"** is "All scenes" without the filmed scenes' sheets, so its spares sheet still counts the whole shoot. With every scene crossed off it has no sheet at all, and says "Everything is filmed."
 - **The Sheets screen opens on "Still to film"** once any scene is crossed off, and otherwise on "All scenes".
 - **A sheet's corner** gives its place in the whole filming order, as in "3 of 5", or "3 of 5 · Filmed" once it's crossed off.
-- **In a new draft,** a scene stays crossed off if the page takes it for the same scene, however it's been rewritten. Both halves of a split one do, and a new scene isn't crossed off. Scenes that are joined stay crossed off only if all of them were. If just some were, the page names the joined scene. "What a new draft keeps" says which scenes count as the same.
+- **In a new draft,** a scene stays crossed off if the page takes it for the same scene, however it's been rewritten. Both halves of a split one do, and a scene that's taken for a new one isn't crossed off. Scenes that are joined stay crossed off only if all of them were. If just some were, the page names the joined scene. "What a new draft keeps" says which scenes count as the same.
 - **The page names each scene that stays crossed off though its words have changed,** by its new number, for you to check. A reworded heading or a moved sentence counts as a change, and so does one in the other half of a split scene. Case, punctuation, a new number and a heading that's put in or taken out don't.
 - **What's crossed off is kept** in the browser and in saved copies. Older work, the sample and a new screenplay open with nothing crossed off. The page from before this box opens newer work too, but drops what's crossed off, so reload any tab that still has it.
 
@@ -86,7 +86,7 @@ These are simple rules, and won't guess every screenplay right. Where one is wro
 - **Putting a heading into a scene splits it,** and loses no mark or tick if the halves stay side by side. Each half has the scene's ticks and unticks, and the second directly follows the first in both orders. A mark whose words are now in two paragraphs keeps those in the first. An untick is lifted only in a half whose new heading names the item. Several headings can go in at once.
 - **A split with a new scene between its halves,** such as a cutaway, isn't seen as one. One half is taken for a new scene, which has no ticks and isn't crossed off. The page reports its marks lost, but doesn't name its ticks. Put the heading in first, and add the cutaway in the next draft.
 - **Where the halves are also rewritten,** a new scene that's still left over is a half of the scene right before or after it, if it has a whole sentence of action or speech that the other has lost. So a half with every sentence changed counts as a new scene, with no ticks and with its marks reported lost. So do both, if the rules above pair neither with the old scene. And a half that takes the heading of a scene that's been cut or rewritten may be paired with that scene instead. To be sure, put the heading in first, and rewrite in the next draft.
-- **Taking a heading out joins its scene to the one above,** if no other word of the two changes. The joined scene has the marks and ticks of both, and each one's unticks unless the other needed that item. It takes the first one's place in both orders. The same goes for three or more. What the lost heading alone named leaves the sheet, and a mark on that heading is reported lost. A scene with nothing below its heading counts as cut, unless it's in the middle of those that are joined.
+- **Taking a heading out joins its scene to the one above,** if no other word of the two changes. The joined scene has the marks and ticks of both, and each one's unticks unless the other needed that item. It takes the first one's place in both orders. The same goes for three or more. What the lost heading alone named leaves the sheet, and a mark on that heading is reported lost. Taking out a heading that has nothing below it counts as cutting that scene, unless it's in the middle of those that are joined.
 - **Where joined scenes are also rewritten,** or have a heading put in, the result is taken for just one of them, or for a new scene. The others count as cut, so their ticks go and their marks are reported lost. To be sure, take the heading out first, and rewrite in the next draft.
 - **A mark stays** if all its words are still in its scene, in order and in one paragraph. New words may come between them. Otherwise it's taken off, and the page names it. It moves with its sentence inside the scene. But it can be taken off if one draft both rewords that sentence and changes its place among the others, and it is if the sentence goes to another scene.
 - **In its scene, a mark doesn't stray from or to a sentence that still reads as it did.**
