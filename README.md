@@ -97,6 +97,7 @@ These are simple rules, and won't guess every screenplay right. Where one is wro
 - **The filming order** stays, with new scenes at the end. Until you've changed it, it follows the script.
 - **The story order** follows the new draft, except for the scenes that you've placed. Each of those stays after the scene that it followed, or stays first.
 - **The placed scenes** are taken to be the flashbacks that are out of order, however many stand together, and then the fewest others that explain the old story. Scenes that were moved back along with a flashback count as part of it. If they outnumber those that it passed, and don't say FLASHBACK themselves, they follow the draft's order inside it.
+- **A flash forward that's written right before a flashback** makes the scenes after the two count as part of that flashback, so a draft may not move them in the story. Say that scenes 1 to 6 have the story 1, 3, 4, 5, 6, 2, with 2 the flash forward and 3 the flashback. A draft that puts 5 first gives 1, 3, 5, 4, 6, 2, with no warning.
 - **A new scene happens between those that it's written between,** or if the story parts those, in the present. Unless a heading says FLASHBACK, two scenes moved back past one count as that one moved forward, so check the order if you add a scene just there. Check it beside a flash forward too. One that's been moved past a single scene counts as that scene moved back, so a new scene next to it happens too late. A new last scene happens after a flash forward that ends the story. The page warns of neither.
 - **A long warning runs off the window,** and can't be scrolled. At 1366 by 768, about 35 lost marks fit, or fewer below other warnings. Undo brings them all back, so take such a draft in parts.
 

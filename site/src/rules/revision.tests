@@ -526,6 +526,11 @@ test "inside a long flashback, the scenes that don't say FLASHBACK still follow 
   expect story_after([1, 2, 3, 4, 0, 5], [1], [0, 1, 3, 2, 4, 5]) == [1, 3, 2, 4, 0, 5]
 }
 
+// This is a limit that README.md gives. The scene with id 4 would rightly come first.
+test "after a flash forward that's written right before a flashback, the rest counts as flashback" {
+  expect story_after([0, 2, 3, 4, 5, 1], [2], [4, 0, 1, 2, 3, 5]) == [0, 2, 4, 3, 5, 1]
+}
+
 // How a sentence ends, and the item that it names there.
 table Subject   | words: Str       | label: Str {
   nothing       | "the rain"       | ""
