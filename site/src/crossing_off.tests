@@ -1,19 +1,11 @@
 // Crossing scenes off once they're filmed.
 import test_tabs { BrowserTab, css, open_tab }
 import ./steps {
-  move_up, open_copy, open_item, open_shoot, paste_screenplay, redraft, shoot_text, show,
-  toggle_filmed,
+  begin_draft, move_up, open_copy, open_item, open_shoot, paste_screenplay, progress, redraft,
+  shoot_text, show, toggle_filmed,
 }
 
 with test_tabs
-
-// The scenes whose boxes are ticked, which have to be the dimmed ones, and then the count.
-fn progress(tab: BrowserTab) -> (Text, Text) {
-  show(tab, "Filming")
-  ticked = tab.texts(css(".strip-number")).filter(it => tab.is_checked("Filmed scene {it}"))
-  expect tab.texts(css(".dimmed .strip-number")) == ticked
-  (ticked.join(" "), tab.texts(css(".progress")).join(""))
-}
 
 // The choice of sheets, and then the number on each sheet.
 fn printout(tab: BrowserTab) -> (Text, Text) {
@@ -199,8 +191,7 @@ test "two tabs cross scenes off in turn, and a draft that's open in one loses no
   second = open_tab("/")
   toggle_filmed(first, [2])
   toggle_filmed(second, [3])
-  first.click("Screenplay menu")
-  first.click("Revise the text…")
+  begin_draft(first)
   first.type("Screenplay text", shoot_text().replace("1 INT.", "INT. BARN\n\n1 INT."))
   toggle_filmed(second, [4])
   first.click("Use this draft")

@@ -1,5 +1,8 @@
 import test_tabs { css, open_tab }
-import ./steps { highlight, mark_change, open_marked_thaw, open_thaw, paste_screenplay, show, thaw }
+import ./steps {
+  begin_draft, highlight, mark_change, open_marked_thaw, open_thaw, paste_screenplay, redraft,
+  rewrite, show, thaw,
+}
 
 with test_tabs
 
@@ -46,19 +49,14 @@ test "a text file can be dropped in, but not a PDF" {
 
 test "a new draft keeps the marks that it can, and names the others" {
   tab = open_marked_thaw()
-  tab.click("Screenplay menu")
-  tab.click("Revise the text…")
-  tab.press_in("Screenplay text", "ctrl+a")
-  tab.paste("Screenplay text", thaw.replace("THAW", "INT. CAR").replace("drenches", "spares"))
-  tab.click("Use this draft")
+  redraft(tab, [("THAW", "INT. CAR"), ("drenches", "spares")])
   expect tab.texts(css("#scene-3 .note")) == ["Coat torn for good"] and tab.count(css(".note")) == 1
   expect tab.has_text(css(".toast"), "These marks went with their words: Coat soaked in scene 2.")
 }
 
 test "edits aren't thrown away without asking" {
   tab = open_thaw()
-  tab.click("Screenplay menu")
-  tab.click("Revise the text…")
+  begin_draft(tab)
   tab.type("Screenplay text", "INT. CAR")
   tab.press("escape")
   tab.click("Keep editing")
@@ -72,10 +70,7 @@ test "a tear that stays on the coat when the ripping is written out is named, to
   tab = open_thaw()
   highlight(tab, 3, "coat", "Costume")
   mark_change(tab, 3, "coat")
-  tab.click("Screenplay menu")
-  tab.click("Revise the text…")
-  tab.type("Screenplay text", thaw.replace("A branch rips the coat.", "Ben folds a coat."))
-  tab.click("Use this draft")
+  rewrite(tab, "A branch rips the coat.", "Ben folds a coat.")
   expect tab.texts(css(".note")) == ["Coat torn for good"]
   expect tab.screen()
     .contains("Check these marks, whose sentences have changed: Coat torn in scene 3.")
@@ -95,16 +90,14 @@ const outdated = "The screenplay has been changed in another tab. This draft wou
 
 test "a draft that was begun before another tab's new screenplay warns that it would replace it" {
   tab = open_thaw()
-  tab.click("Screenplay menu")
-  tab.click("Revise the text…")
+  begin_draft(tab)
   paste_screenplay(open_tab("/"), "FROST\nINT. CAVE")
   expect tab.is_visible(outdated)
 }
 
 test "whatever another tab does while a draft is open, the draft keeps it or warns first" {
   tab = open_thaw()
-  tab.click("Screenplay menu")
-  tab.click("Revise the text…")
+  begin_draft(tab)
   other = open_tab("/")
   match each("highlight", "schedule", "revise") {
     "highlight" => highlight(other, 3, "coat", "Costume")
@@ -112,12 +105,7 @@ test "whatever another tab does while a draft is open, the draft keeps it or war
       show(other, "Filming")
       other.click("By location")
     }
-    else => {
-      other.click("Screenplay menu")
-      other.click("Revise the text…")
-      other.type("Screenplay text", thaw.replace("ice", "bridge"))
-      other.click("Use this draft")
-    }
+    else => rewrite(other, "ice", "bridge")
   }
 
   (theirs, has_warned) = (other.stored(:unsent, "breakdown"), tab.is_visible(outdated))

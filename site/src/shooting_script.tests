@@ -1,7 +1,7 @@
 // What the page makes of the things that a numbered shooting script has.
 import test_tabs { BrowserTab, css, open_tab }
 import ./steps {
-  highlight, mark_change, move_up, open_item, open_with, paste_screenplay, show, thaw,
+  begin_draft, highlight, mark_change, move_up, open_item, open_with, paste_screenplay, show, thaw,
 }
 
 with test_tabs
@@ -37,8 +37,7 @@ test "revision stars hide no item, and are still there when the text is revised"
   expect tab.texts(css(".need")) == ["Wedding dress"]
   expect tab.texts(css(".slate, .paper h3, .opening"))
     == ["Scene 4", "INT. TAXI - DAY", "Nadia gathers up the wedding dress. It is *very* long."]
-  tab.click("Screenplay menu")
-  tab.click("Revise the text…")
+  begin_draft(tab)
   expect tab.value("Screenplay text") == text
 }
 

@@ -93,13 +93,23 @@ pub fn move_up(tab: BrowserTab, board: Str, heading: Str, places: Int) {
   tab.press("space")
 }
 
-// Takes a new draft, which has `now` wherever the screenplay has `was`.
-pub fn rewrite(tab: BrowserTab, was: Str, now: Str) {
+pub fn begin_draft(tab: BrowserTab) {
   tab.click("Screenplay menu")
   tab.click("Revise the text…")
-  tab.type("Screenplay text", tab.value("Screenplay text").replace(was, now))
+}
+
+// Pastes in one new draft, which has all these changes.
+pub fn redraft(tab: BrowserTab, changes: [(Str, Str)]) {
+  begin_draft(tab)
+  var draft = tab.value("Screenplay text")
+  for (was, now) in changes { draft = draft.replace(was, now) }
+  tab.press_in("Screenplay text", "ctrl+a")
+  tab.paste("Screenplay text", draft)
   tab.click("Use this draft")
 }
+
+// Takes a new draft, which has `now` wherever the screenplay has `was`.
+pub fn rewrite(tab: BrowserTab, was: Str, now: Str) { redraft(tab, [(was, now)]) }
 
 // Fills in the form for a stretch. A scene is given as in "1 HUT".
 pub fn choose_stretch(tab: BrowserTab, person: Str, first: Str, last: Str) {
@@ -165,20 +175,21 @@ pub fn all_sheets(tab: BrowserTab) -> List<Text> {
   List.filled_by(tab.count(css(".slate")), at => tab.texts(css("#sheet-{at} .need")).join(" | "))
 }
 
-// Takes one new draft of the shoot that has all these changes.
-pub fn redraft(tab: BrowserTab, changes: [(Str, Str)]) {
-  var draft = shoot_text()
-  for (was, now) in changes { draft = draft.replace(was, now) }
-  rewrite(tab, shoot_text(), draft)
-}
-
-// The numbers of the scenes whose boxes are ticked.
+// The numbers of the scenes whose boxes are ticked, which have to be the dimmed ones.
 pub fn crossed_off(tab: BrowserTab) -> List<Text> {
   show(tab, "Filming")
-  tab.texts(css(".strip-number")).filter(it => tab.is_checked("Filmed scene {it}"))
+  ticked = tab.texts(css(".strip-number")).filter(it => tab.is_checked("Filmed scene {it}"))
+  expect tab.texts(css(".dimmed .strip-number")) == ticked
+  ticked
 }
 
-// What each toast says, without its button.
+// Those numbers, and then the screen's count of them.
+pub fn progress(tab: BrowserTab) -> (Text, Text) {
+  (crossed_off(tab).join(" "), tab.texts(css(".progress")).join(""))
+}
+
+// What each toast says, without its button. All of them have to be warnings.
 pub fn warnings(tab: BrowserTab) -> List<Text> {
+  expect tab.count(css(".toast:not([data-kind=warning])")) == 0
   tab.texts(css(".toast")).map(it => Text(it.trim_suffix(" ×")))
 }

@@ -3,7 +3,7 @@ import test_tabs { BrowserTab, css, open_tab }
 import ./rules/coat_story { coat_story, with_the_coat_worn }
 import ./steps {
   add_stretch, highlight, move_up, open_copy, open_item, open_saved, pick_item, rewrite, show,
-  toggle_needed, word,
+  toggle_needed, warnings, word,
 }
 
 with test_tabs
@@ -207,11 +207,6 @@ test "erasing a person's last name ends their stretch, and says so" {
   tab.click("Erase this name")
   expect tab.is_visible(gone("Coat, worn by ANA from scene 1 to 5"))
   expect sheets_with(tab, "Coat") == "1 4"
-}
-
-// Each without the button that dismisses it.
-fn warnings(tab: BrowserTab) -> List<Text> {
-  tab.texts(css(".toast[data-kind=warning]")).map(it => it.replace(" ×", ""))
 }
 
 test "a stretch takes in a scene that's added, and both halves of an end that's split" {
