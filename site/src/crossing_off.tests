@@ -1,20 +1,11 @@
 // Crossing scenes off once they're filmed.
-import test_tabs { BrowserTab, css, open_tab }
+import test_tabs { css, open_tab }
 import ./steps {
-  begin_draft, move_up, open_copy, open_item, open_shoot, paste_screenplay, progress, redraft,
-  shoot_text, show, toggle_filmed,
+  move_up, open_copy, open_item, open_shoot, paste_screenplay, printout, progress, shoot_text, show,
+  toggle_filmed,
 }
 
 with test_tabs
-
-// The choice of sheets, and then the number on each sheet.
-fn printout(tab: BrowserTab) -> (Text, Text) {
-  show(tab, "Sheets")
-  sheets = tab.texts(css(".slate, #spares-sheet > header")).map(it => it.replace("Scene ", ""))
-  expect tab.count(css(".paper")) == sheets.size
-  expect tab.is_visible("Everything is filmed.") == sheets.is_empty()
-  (tab.texts(css("select option:checked")).join(""), sheets.join(" "))
-}
 
 test "scenes that are crossed off are dimmed and counted, and no strip moves" {
   tab = open_shoot()
@@ -76,30 +67,6 @@ test "a scene stays crossed off when an order or an item changes" {
   move_up(tab, "dialog", "EXT. ROAD - DAY", 2)
   tab.click("Done")
   expect progress(tab) == ("3", "1 of 5 filmed")
-}
-
-test "both halves of a split scene stay crossed off, and a new scene isn't" {
-  tab = open_shoot()
-  toggle_filmed(tab, [2])
-  redraft(tab, [
-    ("She stops", "2A EXT. SHORE - DAY\n\nShe stops"),
-    ("meets Ben.", "meets Ben.\n\n6 EXT. STATION - DAY\n\nA train pulls in."),
-  ])
-  expect progress(tab) == ("2 2A", "2 of 7 filmed")
-  expect printout(tab) == ("Still to film", "3 4 1 5 6 SPARES TO ORDER: 1")
-  show(tab, each("Filming", "Sheets"))
-  tab.click("Undo")
-  expect progress(tab) == ("2", "1 of 5 filmed")
-}
-
-const lake = "2 EXT. LAKE - DAY\n\nAna walks on the ice.\n\nShe stops to listen.\n\n"
-
-test "a rewritten scene stays crossed off, and a cut one passes that to no other" {
-  tab = open_shoot()
-  toggle_filmed(tab, [2, 3])
-  redraft(tab, [(lake, ""), ("Ben waits by a gate.", "Ben paces and smokes.")])
-  expect progress(tab) == ("3", "1 of 4 filmed")
-  expect printout(tab) == ("Still to film", "4 1 5 SPARES TO ORDER: 1")
 }
 
 test "with nothing crossed off, Sheets opens on all the scenes" {
@@ -184,16 +151,4 @@ test "a copy that crosses off a scene that it doesn't have is refused" {
   scene = each(4, 5)
   open_copy(tab, older_work.replace(`"story"`, `"filmed":[` + "{scene}" + `],"story"`).bytes)
   expect tab.is_visible("That file isn't a saved breakdown.") == (scene == 5)
-}
-
-test "two tabs cross scenes off in turn, and a draft that's open in one loses none of them" {
-  first = open_shoot()
-  second = open_tab("/")
-  toggle_filmed(first, [2])
-  toggle_filmed(second, [3])
-  begin_draft(first)
-  first.type("Screenplay text", shoot_text().replace("1 INT.", "INT. BARN\n\n1 INT."))
-  toggle_filmed(second, [4])
-  first.click("Use this draft")
-  for tab in [first, second] { expect progress(tab) == ("2 3 4", "3 of 6 filmed") }
 }

@@ -1,11 +1,11 @@
 // The spares, once some scenes have been crossed off.
 import test_tabs { css }
-import ./steps { all_sheets, filmed_as_written, open_shoot, rewrite, show, toggle_filmed }
+import ./steps { all_sheets, filmed_as_written, open_shoot, show, toggle_filmed }
 
 with test_tabs
 
-const on_a_spare = "Coat intact Spare 1 Original is already torn, from scene 4."
-const the_tear = "Coat intact → torn Original Gets torn for good in this scene."
+pub const on_a_spare = "Coat intact Spare 1 Original is already torn, from scene 4."
+pub const the_tear = "Coat intact → torn Original Gets torn for good in this scene."
 
 test "a tear that's crossed off out of turn calls for a spare, and moves no strip" {
   tab = open_shoot(filming: filmed_as_written)
@@ -21,14 +21,6 @@ test "a tear that's crossed off out of turn calls for a spare, and moves no stri
   tab.click("Undo")
   show(tab, "Filming")
   expect tab.is_visible("No spares needed")
-}
-
-test "a new scene that's written above a tear that's been filmed gets a spare" {
-  tab = open_shoot(filming: filmed_as_written)
-  toggle_filmed(tab, [1, 2, 3, 4])
-  expect tab.is_visible("No spares needed")
-  rewrite(tab, "2 EXT.", "1A EXT. YARD - DAY\n\nSnow settles on the coat.\n\n2 EXT.")
-  expect all_sheets(tab) == ["Coat intact Original", on_a_spare, "", "", the_tear, ""]
 }
 
 test "a spare outlasts a new order of the strips, once the tear is crossed off" {

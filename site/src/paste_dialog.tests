@@ -1,8 +1,5 @@
 import test_tabs { css, open_tab }
-import ./steps {
-  begin_draft, highlight, mark_change, open_marked_thaw, open_thaw, paste_screenplay, redraft,
-  rewrite, show, thaw,
-}
+import ./steps { open_thaw, paste_screenplay, show, thaw }
 
 with test_tabs
 
@@ -47,35 +44,6 @@ test "a text file can be dropped in, but not a PDF" {
   expect tab.texts(css(".found")) == ["Found 4 scenes."]
 }
 
-test "a new draft keeps the marks that it can, and names the others" {
-  tab = open_marked_thaw()
-  redraft(tab, [("THAW", "INT. CAR"), ("drenches", "spares")])
-  expect tab.texts(css("#scene-3 .note")) == ["Coat torn for good"] and tab.count(css(".note")) == 1
-  expect tab.has_text(css(".toast"), "These marks went with their words: Coat soaked in scene 2.")
-}
-
-test "edits aren't thrown away without asking" {
-  tab = open_thaw()
-  begin_draft(tab)
-  tab.type("Screenplay text", "INT. CAR")
-  tab.press("escape")
-  tab.click("Keep editing")
-  expect tab.value("Screenplay text") == "INT. CAR"
-  tab.click("Cancel")
-  tab.click("Discard")
-  expect tab.count(css("dialog")) == 0 and tab.count(css(".scene")) == 4
-}
-
-test "a tear that stays on the coat when the ripping is written out is named, to be checked" {
-  tab = open_thaw()
-  highlight(tab, 3, "coat", "Costume")
-  mark_change(tab, 3, "coat")
-  rewrite(tab, "A branch rips the coat.", "Ben folds a coat.")
-  expect tab.texts(css(".note")) == ["Coat torn for good"]
-  expect tab.screen()
-    .contains("Check these marks, whose sentences have changed: Coat torn in scene 3.")
-}
-
 test "the browser asks before a reload, just if that would throw away some text" {
   (errand, has_typed) = (each("Revise the text…", "New screenplay…"), each(true, false))
   tab = open_thaw()
@@ -84,31 +52,4 @@ test "the browser asks before a reload, just if that would throw away some text"
   if has_typed { tab.type("Screenplay text", "INT. CAR") }
   tab.reload()
   expect tab.browser_messages() == if has_typed { ["Leave site?"] } else { [] }
-}
-
-const outdated = "The screenplay has been changed in another tab. This draft would take its place."
-
-test "a draft that was begun before another tab's new screenplay warns that it would replace it" {
-  tab = open_thaw()
-  begin_draft(tab)
-  paste_screenplay(open_tab("/"), "FROST\nINT. CAVE")
-  expect tab.is_visible(outdated)
-}
-
-test "whatever another tab does while a draft is open, the draft keeps it or warns first" {
-  tab = open_thaw()
-  begin_draft(tab)
-  other = open_tab("/")
-  match each("highlight", "schedule", "revise") {
-    "highlight" => highlight(other, 3, "coat", "Costume")
-    "schedule" => {
-      show(other, "Filming")
-      other.click("By location")
-    }
-    else => rewrite(other, "ice", "bridge")
-  }
-
-  (theirs, has_warned) = (other.stored(:unsent, "breakdown"), tab.is_visible(outdated))
-  tab.click("Use this draft")
-  expect has_warned == (other.stored(:unsent, "breakdown") != theirs)
 }

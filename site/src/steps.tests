@@ -193,3 +193,26 @@ pub fn warnings(tab: BrowserTab) -> List<Text> {
   expect tab.count(css(".toast:not([data-kind=warning])")) == 0
   tab.texts(css(".toast")).map(it => Text(it.trim_suffix(" ×")))
 }
+
+// An item's line on each sheet that has it, after the scene's number and in the numbers' order.
+pub fn lines_for(tab: BrowserTab, label: Str) -> List<Text> {
+  show(tab, "Sheets")
+  var found = List<Text>()
+  for scene in 0..tab.count(css(".slate")) {
+    number = tab.texts(css("#sheet-{scene} .slate"))[0].replace("Scene ", "")
+    for line in tab.texts(css("#sheet-{scene} .need")) {
+      if line.strip_prefix(label) is some(rest) { found.push("{number}{rest}") }
+    }
+  }
+
+  found
+}
+
+// The choice of sheets, and then the number on each sheet.
+pub fn printout(tab: BrowserTab) -> (Text, Text) {
+  show(tab, "Sheets")
+  sheets = tab.texts(css(".slate, #spares-sheet > header")).map(it => it.replace("Scene ", ""))
+  expect tab.count(css(".paper")) == sheets.size
+  expect tab.is_visible("Everything is filmed.") == sheets.is_empty()
+  (tab.texts(css("select option:checked")).join(""), sheets.join(" "))
+}

@@ -2,33 +2,19 @@
 import test_tabs { BrowserTab, css, open_tab }
 import ./rules/coat_story { coat_story, with_the_coat_worn }
 import ./steps {
-  add_stretch, highlight, move_up, open_copy, open_item, open_saved, pick_item, rewrite, show,
-  toggle_needed, warnings, word,
+  add_stretch, highlight, lines_for, move_up, open_copy, open_item, open_saved, pick_item, show,
+  toggle_needed, word,
 }
 
 with test_tabs
 
-// An item's line on each sheet that has it, after the scene's number and in the numbers' order.
-fn lines(tab: BrowserTab, label: Str) -> List<Text> {
-  show(tab, "Sheets")
-  var found = List<Text>()
-  for scene in 0..tab.count(css(".slate")) {
-    number = tab.texts(css("#sheet-{scene} .slate"))[0].replace("Scene ", "")
-    for line in tab.texts(css("#sheet-{scene} .need")) {
-      if line.strip_prefix(label) is some(rest) { found.push("{number}{rest}") }
-    }
-  }
-
-  found
-}
-
 fn sheets_with(tab: BrowserTab, label: Str) -> Text {
-  lines(tab, label).map(line => Text(line.cut(' ').0)).join(" ")
+  lines_for(tab, label).map(line => Text(line.cut(' ').0)).join(" ")
 }
 
 fn spares(tab: BrowserTab) -> List<Text> { tab.texts(css("[role=tab] .spare-tag")) }
 
-const worn_coat: List<Text> = [
+pub const worn_coat: List<Text> = [
   "1 intact Original Worn by ANA.",
   "2 intact Spare 1 Worn by ANA. Original is already torn, from scene 4.",
   "4 intact → torn Original Worn by ANA. Gets torn for good in this scene.",
@@ -42,7 +28,7 @@ test "a stretch brings the coat wherever Ana is, at the cost of a spare, until o
   expect tab.texts(css(".item-row")).has("Coat 2 scenes") and spares(tab) == []
   add_the_coats_stretch(tab)
   expect tab.texts(css(".item-row")).has("Coat 1 spare 4 scenes")
-  expect lines(tab, "Coat") == worn_coat and tab.is_visible("SPARES TO ORDER: 1")
+  expect lines_for(tab, "Coat") == worn_coat and tab.is_visible("SPARES TO ORDER: 1")
   show(tab, "Continuity")
   expect tab.texts(css("tbody tr:nth-child(4) > *")).join("|")
     == "Coat|intact|intact Spare 1||intact → torn|torn|||1"
@@ -63,15 +49,15 @@ test "a letter that's handed over is listed once, and is carried no further than
     "5 intact Carried by ANA and BEN.",
     "6 intact → destroyed Carried by BEN. Gets destroyed in this scene.",
   ]
-  expect lines(tab, "Letter") == carried
+  expect lines_for(tab, "Letter") == carried
 
   show(tab, "Script")
   tab.click("Unmark Letter destroyed")
-  expect lines(tab, "Letter")[4..] == ["6 Carried by BEN.", "7 Carried by BEN."]
+  expect lines_for(tab, "Letter")[4..] == ["6 Carried by BEN.", "7 Carried by BEN."]
   tab.click("Undo")
   show(tab, "Script")
   toggle_needed(tab, "Letter", 7)
-  expect lines(tab, "Letter")
+  expect lines_for(tab, "Letter")
     == carried + ["7 destroyed It's destroyed earlier in the story. Bring what's left of it."]
 }
 
@@ -88,11 +74,11 @@ test "an untick beats a stretch until it's ticked again, and the coat goes only 
   expect sheets_with(tab, "Coat") == "1 4 5" and spares(tab) == []
   show(tab, "Script")
   toggle_needed(tab, "Coat", 2)
-  expect lines(tab, "Coat") == worn_coat and spares(tab) == ["1 spare"]
+  expect lines_for(tab, "Coat") == worn_coat and spares(tab) == ["1 spare"]
 
   show(tab, "Script")
   for scene in [2, 4] { toggle_needed(tab, "ANA", scene) }
-  expect lines(tab, "Coat") == [
+  expect lines_for(tab, "Coat") == [
     "1 intact Worn by ANA.",
     "4 intact → torn Gets torn for good in this scene.",
     "5 torn Worn by ANA.",
@@ -141,7 +127,7 @@ test "a stretch follows the story order, whichever of its ends comes first" {
   tab.click("Place flashbacks")
   move_up(tab, "dialog", heading, places)
   tab.click("Done")
-  expect lines(tab, "Coat") == expected
+  expect lines_for(tab, "Coat") == expected
   expect spares(tab) == if places == 1 { [] } else { ["1 spare"] }
 }
 
@@ -158,7 +144,7 @@ test "a person who's joined keeps the coat, and one who's deleted loses it until
   pick_item(tab, join_field, "Ana")
   tab.click("Close")
   expect tab.count(css(".toast")) == 0
-  joined = lines(tab, "Coat")
+  joined = lines_for(tab, "Coat")
   expect joined[2] == "3 intact Spare 1 Worn by NURSE. Original is already torn, from scene 4."
   expect sheets_with(tab, "Coat") == "1 2 3 4 5"
 
@@ -168,7 +154,7 @@ test "a person who's joined keeps the coat, and one who's deleted loses it until
   expect tab.is_visible(gone("Coat, worn by NURSE from scene 1 to 5"))
   expect sheets_with(tab, "Coat") == "1 4"
   tab.click("Undo")
-  expect lines(tab, "Coat") == joined
+  expect lines_for(tab, "Coat") == joined
 }
 
 test "a stretch is named as it was, whichever way a join or a new category ends it" {
@@ -189,7 +175,7 @@ test "a stretch is named as it was, whichever way a join or a new category ends 
   show(tab, "Sheets")
   expect not tab.has_text(css("main"), " by ANA")
   tab.click("Undo")
-  expect lines(tab, "Coat") == worn_coat
+  expect lines_for(tab, "Coat") == worn_coat
 }
 
 test "a costume that becomes a prop is carried" {
@@ -197,7 +183,7 @@ test "a costume that becomes a prop is carried" {
   open_item(tab, "Coat")
   tab.type("Category", "Prop")
   tab.click("Close")
-  expect lines(tab, "Coat") == worn_coat.map(line => line.replace("Worn", "Carried"))
+  expect lines_for(tab, "Coat") == worn_coat.map(line => line.replace("Worn", "Carried"))
   expect tab.count(css(".toast")) == 0
 }
 
@@ -207,43 +193,6 @@ test "erasing a person's last name ends their stretch, and says so" {
   tab.click("Erase this name")
   expect tab.is_visible(gone("Coat, worn by ANA from scene 1 to 5"))
   expect sheets_with(tab, "Coat") == "1 4"
-}
-
-test "a stretch takes in a scene that's added, and both halves of an end that's split" {
-  tab = open_saved(with_the_coat_worn())
-  rewrite(tab, "3 EXT. ROAD", "2A EXT. BRIDGE - DAY\n\nAna crosses.\n\n3 EXT. ROAD")
-  expect lines(tab, "Coat")[2]
-    == "2A intact Spare 1 Worn by ANA. Original is already torn, from scene 4."
-  tab.click("Undo")
-  rewrite(tab, "Ana pays", "5A INT. LOBBY - NIGHT\n\nAna pays")
-  expect lines(tab, "Coat") == worn_coat + ["5A torn Original Worn by ANA."]
-  expect warnings(tab) == []
-}
-
-// The screenplay from one scene's heading up to another's.
-fn scenes_between(from: Str, to: Str) -> Text {
-  text = coat_story().script.text()
-  text[(text.find_bytes(from) else 0)..(text.find_bytes(to) else 0)]
-}
-
-test "a stretch whose last scene is cut ends sooner, and is named" {
-  tab = open_saved(with_the_coat_worn())
-  rewrite(tab, scenes_between("5 INT.", "6 INT."), "")
-  expect warnings(tab)
-    == ["Check these stretches, which have had an end cut: Coat, worn by ANA from scene 1 to 4."]
-  expect lines(tab, "Coat") == worn_coat[..3]
-  tab.click("Undo")
-  expect lines(tab, "Coat") == worn_coat
-}
-
-test "a stretch whose scenes are all cut is named beside the lost tear" {
-  tab = open_saved(with_the_coat_worn())
-  rewrite(tab, scenes_between("1 INT.", "6 INT."), "")
-  expect warnings(tab).sorted() == [
-    "These marks went with their words: Coat torn in scene 4.",
-    "These stretches went with their scenes: Coat, worn by ANA from scene 1 to 5.",
-  ]
-  expect lines(tab, "Coat") == []
 }
 
 // The page saved this before it had stretches. The coat is also ticked in scene 7.
@@ -258,16 +207,16 @@ test "older work opens with no stretch, and one that's added is kept in the brow
     tab.reload()
   }
 
-  expect lines(tab, "Coat")
+  expect lines_for(tab, "Coat")
     == ["1 intact", "4 intact → torn Gets torn for good in this scene.", "7 torn"]
   show(tab, "Script")
   add_the_coats_stretch(tab)
   tab.reload()
-  expect lines(tab, "Coat") == worn_coat + ["7 torn Original"]
+  expect lines_for(tab, "Coat") == worn_coat + ["7 torn Original"]
 
   tab.click("Screenplay menu")
   tab.click("Save a copy")
   other = open_tab("/", browser: "laptop")
   open_copy(other, tab.downloads()[0].body)
-  expect lines(other, "Coat") == worn_coat + ["7 torn Original"]
+  expect lines_for(other, "Coat") == worn_coat + ["7 torn Original"]
 }

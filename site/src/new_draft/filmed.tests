@@ -1,11 +1,44 @@
 // Which scenes a new draft leaves crossed off, and which of those the page names.
 import test_tabs { BrowserTab }
-import ./steps {
-  all_sheets, crossed_off, filmed_as_written, highlight, open_shoot, open_with, redraft, rewrite,
-  show, toggle_filmed, toggle_needed, warnings,
+import ../filmed_spares { on_a_spare, the_tear }
+import ../steps {
+  all_sheets, crossed_off, filmed_as_written, highlight, open_shoot, open_with, printout, progress,
+  redraft, rewrite, show, toggle_filmed, toggle_needed, warnings,
 }
 
 with test_tabs
+
+test "both halves of a split scene stay crossed off, and a new scene isn't" {
+  tab = open_shoot()
+  toggle_filmed(tab, [2])
+  redraft(tab, [
+    ("She stops", "2A EXT. SHORE - DAY\n\nShe stops"),
+    ("meets Ben.", "meets Ben.\n\n6 EXT. STATION - DAY\n\nA train pulls in."),
+  ])
+  expect progress(tab) == ("2 2A", "2 of 7 filmed")
+  expect printout(tab) == ("Still to film", "3 4 1 5 6 SPARES TO ORDER: 1")
+  show(tab, each("Filming", "Sheets"))
+  tab.click("Undo")
+  expect progress(tab) == ("2", "1 of 5 filmed")
+}
+
+const lake = "2 EXT. LAKE - DAY\n\nAna walks on the ice.\n\nShe stops to listen.\n\n"
+
+test "a rewritten scene stays crossed off, and a cut one passes that to no other" {
+  tab = open_shoot()
+  toggle_filmed(tab, [2, 3])
+  redraft(tab, [(lake, ""), ("Ben waits by a gate.", "Ben paces and smokes.")])
+  expect progress(tab) == ("3", "1 of 4 filmed")
+  expect printout(tab) == ("Still to film", "4 1 5 SPARES TO ORDER: 1")
+}
+
+test "a new scene that's written above a tear that's been filmed gets a spare" {
+  tab = open_shoot(filming: filmed_as_written)
+  toggle_filmed(tab, [1, 2, 3, 4])
+  expect tab.is_visible("No spares needed")
+  rewrite(tab, "2 EXT.", "1A EXT. YARD - DAY\n\nSnow settles on the coat.\n\n2 EXT.")
+  expect all_sheets(tab) == ["Coat intact Original", on_a_spare, "", "", the_tear, ""]
+}
 
 const house = "EXT. HOUSE - NIGHT\n\nEstablishing."
 
