@@ -1,6 +1,9 @@
 // The spares, once some scenes have been crossed off.
 import test_tabs { css }
-import ./steps { all_sheets, filmed_as_written, open_shoot, show, toggle_filmed }
+import ./steps {
+  all_sheets, filmed_as_written, open_shoot, open_shoot_with_cast, rewrite, show, tear_the_coat,
+  toggle_filmed,
+}
 
 with test_tabs
 
@@ -34,4 +37,20 @@ test "a scene that's crossed off before the tear needs no spare, though its stri
   tab = open_shoot(filming: [3, 0, 1, 2, 4])
   toggle_filmed(tab, [1])
   expect tab.is_visible("No spares needed")
+}
+
+test "a scene that's crossed off comes first on the item's card, but keeps its column in the chart" {
+  tab = open_shoot_with_cast(filming: [1, 0, 2, 3, 4])
+  rewrite(tab, "Ana walks on the ice.", "Ana snags the coat on the ice.")
+  tear_the_coat(tab, 2, "snags")
+  toggle_filmed(tab, [4])
+  expect tab.is_visible("2 spares needed")
+  expect tab.texts(css(".rail")) == ["Original 4", "Spare 1 2", "Spare 2 1"]
+  expect tab.texts(css(".reasons li")) == [
+    "Scene 2 needs it intact, after it's filmed torn ×2 in 4.",
+    "Scene 1 needs it intact, after it's filmed torn in 2.",
+  ]
+  show(tab, "Continuity")
+  tab.click("Filming order")
+  expect tab.texts(css("thead th"))[1..6] == [2, 1, 3, 4, 5].map(number => "Scene {number}")
 }

@@ -163,6 +163,23 @@ pub fn open_shoot(filming: List<Size> = [1, 2, 3, 0, 4]) -> BrowserTab {
   tab
 }
 
+// The same on the Script screen, with Ana and Ben highlighted.
+pub fn open_shoot_with_cast(filming: List<Size> = filmed_as_written) -> BrowserTab {
+  tab = open_shoot(filming: filming)
+  show(tab, "Script")
+  highlight(tab, 1, "Ana", "Cast")
+  highlight(tab, 3, "Ben", "Cast")
+  tab
+}
+
+// Marks a tear for good in the coat, whatever the word would suggest.
+pub fn tear_the_coat(tab: BrowserTab, scene: Int, text: Str) {
+  tab.click(word(scene, text))
+  tab.type("Item that changes", "Coat")
+  tab.type("What happens to it", "torn")
+  tab.click("Mark it")
+}
+
 pub fn toggle_filmed(tab: BrowserTab, numbers: [Int]) {
   show(tab, "Filming")
   for number in numbers { tab.click("Filmed scene {number}") }

@@ -2,8 +2,8 @@
 import test_tabs { BrowserTab }
 import ../filmed_spares { on_a_spare, the_tear }
 import ../steps {
-  all_sheets, crossed_off, filmed_as_written, highlight, open_shoot, open_with, printout, progress,
-  redraft, rewrite, show, toggle_filmed, toggle_needed, warnings,
+  all_sheets, crossed_off, filmed_as_written, highlight, open_shoot, open_shoot_with_cast,
+  open_with, printout, progress, redraft, rewrite, show, toggle_filmed, toggle_needed, warnings,
 }
 
 with test_tabs
@@ -104,6 +104,19 @@ test "a new scene that's taken for a filmed one that was cut is named" {
   ])
   expect crossed_off(tab) == ["6"]
   expect warnings(tab) == ["{check_these}: scene 6."]
+}
+
+test "a filmed scene is named for a new word in its heading, but not for case or punctuation" {
+  tab = open_shoot_with_cast()
+  toggle_filmed(tab, [4])
+  (was, now, is_named) = each(
+    ("A branch rips the coat.", "A BRANCH rips the coat!", false),
+    ("WOODS - DAY", "WOODS -- DAY", false),
+    ("WOODS - DAY", "WOODS - NIGHT", true),
+  )
+  rewrite(tab, was, now)
+  expect warnings(tab) == if is_named { ["{check_these}: scene 4."] } else { [] }
+  expect crossed_off(tab) == ["4"] and all_sheets(tab)[0] == "ANA | {on_a_spare}"
 }
 
 const woods = "4 EXT. WOODS - DAY\n\n"

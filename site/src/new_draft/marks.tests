@@ -1,8 +1,8 @@
 // What a new draft does with the changes that are marked.
 import test_tabs { css }
 import ../steps {
-  all_sheets, filmed_as_written, highlight, mark_change, open_marked_thaw, open_shoot, open_thaw,
-  redraft, rewrite, show, warnings,
+  all_sheets, filmed_as_written, highlight, mark_change, open_marked_thaw, open_shoot,
+  open_shoot_with_cast, open_thaw, redraft, rewrite, show, tear_the_coat, warnings,
 }
 
 with test_tabs
@@ -32,4 +32,13 @@ test "a mark moves with its sentence" {
   expect all_sheets(tab)[3] == "Coat intact → torn Gets torn for good in this scene."
   show(tab, "Script")
   expect tab.texts(css("#scene-3 .word.marked")) == ["rips"]
+}
+
+test "a mark on a heading that's taken out is reported, and one below it stays" {
+  tab = open_shoot_with_cast()
+  tear_the_coat(tab, 4, "WOODS")
+  expect all_sheets(tab)[3].starts_with("Coat intact → torn ×2 ")
+  rewrite(tab, "4 EXT. WOODS - DAY", "")
+  expect all_sheets(tab)[2] == "BEN | Coat intact → torn Gets torn for good in this scene."
+  expect warnings(tab) == ["These marks went with their words: Coat torn in scene 4."]
 }

@@ -1,7 +1,10 @@
 // What a new draft does with who wears or carries an item.
-import test_tabs
+import test_tabs { css }
 import ../rules/coat_story { coat_story, with_the_coat_worn }
-import ../steps { lines_for, open_saved, rewrite, warnings }
+import ../steps {
+  add_stretch, all_sheets, crossed_off, lines_for, open_item, open_saved, open_shoot_with_cast,
+  redraft, rewrite, show, toggle_filmed, warnings,
+}
 import ../wearing { worn_coat }
 
 with test_tabs
@@ -41,4 +44,20 @@ test "a stretch whose scenes are all cut is named beside the lost tear" {
     "These stretches went with their scenes: Coat, worn by ANA from scene 1 to 5.",
   ]
   expect lines_for(tab, "Coat") == []
+}
+
+test "a stretch ends in the scene that its last is joined to, which also has that one's tear" {
+  tab = open_shoot_with_cast(filming: [3, 0, 1, 2, 4])
+  add_stretch(tab, "Coat", "ANA", "1 HUT", "4 WOODS")
+  toggle_filmed(tab, [2, 3])
+  redraft(tab, [("3 EXT. ROAD - DAY", ""), ("4 EXT. WOODS - DAY", "")])
+  expect tab.texts(css(".strip-number")) == ["1", "2", "5"] and crossed_off(tab) == []
+  expect tab.is_visible("No spares needed")
+  expect warnings(tab)
+    == ["Check these joined scenes, which aren't crossed off, since only part was filmed: scene 2."]
+  expect all_sheets(tab)[1]
+    == "ANA | BEN | Coat intact → torn Worn by ANA. Gets torn for good in this scene."
+  show(tab, "Script")
+  open_item(tab, "Coat")
+  expect tab.texts(css(".stretch span")) == ["Worn by ANA from scene 1 to 2"]
 }

@@ -1,8 +1,8 @@
 // What a new draft does with ticks and unticks.
 import test_tabs { BrowserTab, css }
 import ../steps {
-  add_stretch, all_sheets, highlight, mark_change, move_up, open_with, rewrite, show, toggle_needed,
-  warnings,
+  add_stretch, all_sheets, highlight, mark_change, move_up, open_item, open_shoot_with_cast,
+  open_with, rewrite, show, toggle_needed, warnings,
 }
 
 with test_tabs
@@ -84,4 +84,29 @@ test "someone who was unticked while she was only called for is back once she ha
   expect all_sheets(tab)[1] == "ANA | BEN | Coat Worn by ANA."
   expect warnings(tab)
     == ["Check these items, which were unticked but are named in new sentences: ANA in scene 2."]
+}
+
+test "a new sentence brings an item where its tick was taken back, and is named only if it's worn" {
+  tab = open_shoot_with_cast()
+  for _ in 0..2 { toggle_needed(tab, "Coat", 3) }
+  is_worn = each(false, true)
+  if is_worn { add_stretch(tab, "Coat", "ANA", "1 HUT", "the end") }
+  rewrite(tab, "by a gate.", "by a gate, with the coat.")
+  expect all_sheets(tab)[2] == "BEN | Coat intact"
+  lifted = "Check these items, which were unticked but are named in new sentences: Coat in scene 3."
+  expect warnings(tab) == if is_worn { [lifted] } else { [] }
+}
+
+test "a tick that was taken back beats a later stretch in both halves of a scene that's split" {
+  tab = open_shoot_with_cast()
+  for _ in 0..2 { toggle_needed(tab, "Coat", 2) }
+  rewrite(tab, "She stops", "2A EXT. SHORE - DAY\n\nShe stops")
+  open_item(tab, "ANA")
+  tab.click("Needed in scene 2A")
+  tab.click("Close")
+  add_stretch(tab, "Coat", "ANA", "1 HUT", "the end")
+  sheets = all_sheets(tab)
+  expect sheets[1] == "ANA" and sheets[2] == "ANA"
+  expect sheets[0] == "ANA | Coat intact Worn by ANA."
+  expect sheets[5] == "ANA | BEN | Coat torn Worn by ANA."
 }
