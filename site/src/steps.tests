@@ -2,7 +2,8 @@
 import json
 import test_tabs { BrowserTab, css, open_tab }
 import ./rules/breakdown { Breakdown }
-import ./rules/condition { Change, Passage }
+import ./rules/condition { Passage }
+import ./rules/fixtures { with_a_torn_coat }
 import ./rules/script { Script }
 
 pub const thaw = """
@@ -154,11 +155,8 @@ pub const filmed_as_written: List<Size> = [0, 1, 2, 3, 4]
 // Five scenes, and the coat is torn in 4. Unless another order is given, they're to be filmed in
 // the order 2, 3, 4, 1, 5, so 1 takes a spare.
 pub fn open_shoot(filming: List<Size> = [1, 2, 3, 0, 4]) -> BrowserTab {
-  var shoot = Breakdown { ..Breakdown(Script.read(shoot_text())), filming }
-  shoot.catalog.add("coat", :costume)
   rips = Passage.word(3, 1, 2)
-  shoot.catalog.items[1].mark(Change { passage: rips, kind: :torn, is_permanent: true })
-  tab = open_saved(shoot)
+  tab = open_saved(Breakdown { ..with_a_torn_coat(Script.read(shoot_text()), [rips]), filming })
   show(tab, "Filming")
   tab
 }

@@ -1,7 +1,8 @@
 // What a new draft does with the filming order and the story order.
 import test_tabs { BrowserTab, css }
 import ../rules/breakdown { Breakdown }
-import ../rules/condition { Change, Passage }
+import ../rules/condition { Passage }
+import ../rules/fixtures { with_a_torn_coat }
 import ../rules/script { Script }
 import ../steps { highlight, mark_change, move_up, open_saved, open_with, rewrite, show }
 
@@ -54,10 +55,8 @@ const flashbacks: List<Text> = [
 // Places the two flashbacks first, and takes a draft that has the scenes in this order. Returns the
 // story, and then each scene's strip.
 fn story_and_strips(order: [Int]) -> (Text, List<Text>) {
-  var earlier = Breakdown { ..Breakdown(Script.read(flashbacks.join("\n\n"))), story: [1, 2, 0, 3] }
-  earlier.catalog.add("coat", :costume)
-  rips = Passage.word(3, 1, 2)
-  earlier.catalog.items[1].mark(Change { passage: rips, kind: :torn, is_permanent: true })
+  (script, rips) = (Script.read(flashbacks.join("\n\n")), Passage.word(3, 1, 2))
+  earlier = Breakdown { ..with_a_torn_coat(script, [rips]), story: [1, 2, 0, 3] }
   tab = open_saved(earlier)
   rewrite(tab, earlier.script.text(), order.map(number => flashbacks[number - 1]).join("\n\n"))
   show(tab, "Filming")

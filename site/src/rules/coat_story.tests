@@ -1,6 +1,7 @@
 // A short story in which a coat and a letter change hands, for the tests of stretches to share.
 import ./breakdown { Breakdown }
 import ./condition { Change, Passage }
+import ./fixtures { tear_at }
 import ./script { Script }
 import ./stretches { Stretch }
 
@@ -37,12 +38,7 @@ pub fn coat_story() -> Breakdown {
   catalog.add("Ben", :cast)
   catalog.add("coat", :costume)
   catalog.add("letter", :prop)
-  catalog.items[coat].mark(Change {
-    passage: Passage.word(3, 1, 2),
-    kind: :torn,
-    is_permanent: true,
-  })
-
+  catalog.items[coat].mark(tear_at(Passage.word(3, 1, 2)))
   catalog.items[letter].mark(Change {
     passage: Passage.word(5, 1, 1),
     kind: :destroyed,

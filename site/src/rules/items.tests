@@ -1,4 +1,5 @@
 import ./condition { Passage }
+import ./fixtures { tear_at }
 
 fn coat_and_key() -> Catalog {
   var catalog = Catalog {}
@@ -8,11 +9,7 @@ fn coat_and_key() -> Catalog {
 }
 
 fn tear(start: Size, end: Size) -> Change {
-  Change {
-    passage: Passage { scene: 3, paragraph: 1, start, end },
-    kind: :torn,
-    is_permanent: true,
-  }
+  tear_at(Passage { scene: 3, paragraph: 1, start, end })
 }
 
 expect label_for("Ana", :cast) == "ANA"

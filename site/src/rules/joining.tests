@@ -1,9 +1,6 @@
 import ./breakdown { Breakdown }
+import ./fixtures { report_on }
 import ./plain_sheets { Beat, Loan, SceneIndex, Thing, breakdown_of }
-import ./report { Report }
-import ./scenes { read_scenes }
-
-fn report_on(breakdown: Breakdown) -> Report { Report(breakdown, read_scenes(breakdown.script)) }
 
 fn thread_of(breakdown: Breakdown, thing: Thing) -> Thread {
   report_on(breakdown).thread(thing.id()) else panic("it's highlighted")

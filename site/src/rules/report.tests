@@ -1,6 +1,7 @@
 import json
 import random
 import ./condition { Change, Kind, Passage }
+import ./fixtures { report_on }
 import ./plain_sheets { Beat, Loan, breakdown_of, work_out }
 import ./scenes { read_scenes }
 import ./script { Script }
@@ -16,8 +17,6 @@ fn coat_story(changes: [(Size, Kind)]) -> Breakdown {
 
   breakdown
 }
-
-fn report_on(breakdown: Breakdown) -> Report { Report(breakdown, read_scenes(breakdown.script)) }
 
 test "a coat that's filmed torn, and then needed intact, takes a spare" {
   var breakdown = coat_story([(1, :soaked), (3, :torn)])

@@ -1,8 +1,7 @@
 import random
-import ./condition { Kind }
 import ./drafts { Draft, Edit, Gap, Length }
+import ./fixtures { report_on, tear_at }
 import ./pairing { keys_of }
-import ./report { Report }
 import ./rewording { reworded_marks }
 import ./sample { sample }
 import ./words { phrase }
@@ -362,13 +361,12 @@ test "however many scenes read the same, each keeps its own mark, ticks and plac
     var earlier = Breakdown(Script.read(before.map(it => it.1).join("\n")))
     earlier.filming = earlier.filming.reversed()
     for scene, (id, _) in before {
-      tear = Change { passage: Passage.word(scene, 1, 0), kind: :torn, is_permanent: true }
       earlier.catalog.items[id] = Item {
         label: "Hat",
         category: :prop,
         names: [],
         added_to: [scene],
-        changes: [tear],
+        changes: [tear_at(Passage.word(scene, 1, 0))],
       }
     }
 
@@ -565,7 +563,7 @@ test "however sentences come, go and move, an untick is lifted just if a new one
   for _, edit item in earlier.catalog.items { item.left_out_of = [0, 1, 0] }
 
   revision = revise(earlier, Script.read("EXT. LAKE\nINT. HUT\n{after.join("")}{barn}"))
-  sheets = Report(revision.breakdown, read_scenes(revision.breakdown.script)).sheets
+  sheets = report_on(revision.breakdown).sheets
   lifted = earlier.catalog.items.values().map(it => it.label).filter(it => named_anew.has(it))
   expect sheets[1].map(need => need.item.label) == lifted and sheets[2].is_empty()
   expect revision.lifted == lifted.map(label => "{label} in scene 2")

@@ -4,8 +4,8 @@ import ./breakdown { Breakdown }
 import ./coat_story { coat, with_the_coat_worn }
 import ./condition { Change, Passage }
 import ./drafts { Length, Place }
+import ./fixtures { report_on, with_a_torn_coat }
 import ./items { Item }
-import ./report { Report }
 import ./revision { first_stretch, places_of, revise }
 import ./scenes { read_scenes }
 import ./script { Script }
@@ -94,15 +94,14 @@ test "wherever headings are put in, each mark stays on its words, as far as thei
 fn expect_marks_to_stay(before: Script, after: Script) {
   length = each(1, 3)
   (old_places, new_places) = (places_below_headings(before), places_below_headings(after))
-  var earlier = Breakdown(before), changes = List<Change>(), expected = List<Passage?>()
+  var tears = List<Passage>(), expected = List<Passage?>()
   for at in 0..old_places.size {
     passage = first_stretch(old_places[at..].first_items(length)) else panic("it has a word")
-    changes.push(Change { passage, kind: :torn, is_permanent: true })
+    tears.push(passage)
     expected.push(first_stretch(new_places[at..].first_items(passage.end - passage.start)))
   }
 
-  earlier.catalog.items[1] = Item { label: "Coat", category: :prop, names: [], changes }
-  revision = revise(earlier, after)
+  revision = revise(with_a_torn_coat(before, tears), after)
   expect revision.lost == []
   expect revision.breakdown.catalog.items[1].changes.map(it => some(it.passage)) == expected
 }
@@ -140,21 +139,14 @@ test "pieces that are rewritten still have their scene's work, if each keeps a s
     after += "INT. {["HUT", "BARN", "LOFT"][at]}\n{"New w{at}. ".repeat(more)}{sentence}"
   }
 
+  script = Script.read("EXT. LAKE\n{before}")
   var earlier = Breakdown {
-    ..Breakdown(Script.read("EXT. LAKE\n{before}")),
+    ..with_a_torn_coat(script, rips_in(script)),
     story: [1, 0],
     filming: [1, 0],
   }
 
-  changes =
-    rips_in(earlier.script).map(passage => Change { passage, kind: :torn, is_permanent: true })
-  earlier.catalog.items[1] = Item {
-    label: "Coat",
-    category: :prop,
-    names: [],
-    added_to: [1],
-    changes,
-  }
+  earlier.catalog.items[1].added_to = [1]
 
   revised = revise(earlier, Script.read("EXT. LAKE\n{after}")).breakdown
   expect revised.story == [1, 2, 3, 0] and revised.filming == [1, 2, 3, 0]
@@ -202,7 +194,7 @@ fn choose(edit item: Item, scene: Size, choice: Choice, is_named: Bool) {
 }
 
 fn labels_by_scene(breakdown: Breakdown) -> List<List<Text>> {
-  Report(breakdown, read_scenes(breakdown.script)).sheets.map(it => it.map(need => need.item.label))
+  report_on(breakdown).sheets.map(it => it.map(need => need.item.label))
 }
 
 test "wherever headings are taken out, a joined scene needs just what any of its parts did" (

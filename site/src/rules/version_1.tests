@@ -1,6 +1,6 @@
 import random
-import ./condition { Change, Passage }
-import ./report { Report }
+import ./condition { Passage }
+import ./fixtures { report_on, tear_at }
 import ./scenes { read_scenes }
 import ./words
 
@@ -41,7 +41,7 @@ fn saved_with_every_word_marked(lines: [Line], seed: u8) -> BreakdownV1 {
     location = words.split(pasted[0]).0.filter(word => word.text.starts_with("W"))
     for at, word in location + words.split(pasted[1..].join(" ")).0 {
       if not word.text.starts_with("W") { continue }
-      change = Change { passage: places[at], kind: :torn, is_permanent: true }
+      change = tear_at(places[at])
       item = items.Item { label: word.text, category: :prop, names: [], changes: [change] }
       catalog.items[catalog.items.size + 1] = item
     }
@@ -119,8 +119,7 @@ test "a flashback that was missed follows the scene that it was in, and is ticke
 fn saved_with_a_mark(lines: List<Text>, paragraph: Size, start: Size, end: Size) -> BreakdownV1 {
   var catalog = Catalog {}
   catalog.add("hat", :costume)
-  passage = Passage { scene: 0, paragraph, start, end }
-  catalog.items[1].mark(Change { passage, kind: :torn, is_permanent: true })
+  catalog.items[1].mark(tear_at(Passage { scene: 0, paragraph, start, end }))
   BreakdownV1 { script: ScriptV1 { front: [], scenes: [lines] }, catalog, story: [0], filming: [0] }
 }
 
@@ -150,5 +149,5 @@ test "an item that was highlighted across a margin star stays on its sheet" {
   catalog.add("wedding  * dress", :costume)
   script = ScriptV1 { front: [], scenes: [["INT. TAXI", "A wedding  *", "dress."]] }
   opened = open(BreakdownV1 { script, catalog, story: [0], filming: [0] })
-  expect Report(opened, read_scenes(opened.script)).sheets[0].map(need => need.id) == [1]
+  expect report_on(opened).sheets[0].map(need => need.id) == [1]
 }
