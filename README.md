@@ -175,10 +175,10 @@ That each order has every scene exactly once, that each mark is in a scene, that
 The rest is **only tested.** Besides what's named above, that's leaving out margin stars, telling action from speech, offering the speaking parts, that no name belongs to two items, and that making the sheets or a new draft never panics. The tests that do most are these:
 
 - plain_sheets.tests works out generated breakdowns as a crew would by hand. Both the sheets and the page have to match it, line for line.
-- drafts.tests rewrites generated screenplays, for revision.tests to follow each mark through.
+- generated_drafts.tests rewrites generated screenplays, for revision.tests to follow each mark through.
 - splitting.tests puts headings in and takes them out anywhere, and follows each mark, tick and order, and what's crossed off.
 - pairing.tests cuts, adds and rewrites scenes that share a heading, and follows each one's Filmed box.
-- stretch_ends.tests cuts, splits, adds and moves scenes under a stretch, and joining.tests joins items that have stretches and unticks.
+- stretch_ends.tests cuts, splits, adds and moves scenes under a stretch, and joined_items.tests joins items that have stretches and unticks.
 - mentions.tests compares the names that are found with a plain search.
 - breakdown.tests and version_1.tests pin how the saved versions count words or paragraphs.
 

@@ -3,7 +3,7 @@ import storage
 import extra/undo { History }
 import ./rules/breakdown { Breakdown }
 import ./rules/items { Catalog, Item }
-import ./rules/joining { join_items }
+import ./rules/joined_items { join_items }
 import ./rules/progress { with_filmed }
 import ./rules/report { Report }
 import ./rules/sample { sample }

@@ -1,6 +1,6 @@
 import test_tabs { css, open_tab }
 import ./rules/breakdown { Breakdown }
-import ./rules/plain_sheets { Beat, Loan, breakdown_of, work_out }
+import ./rules/plain_sheets { Beat, PlainStretch, breakdown_of, work_out }
 import ./steps { open_marked_thaw, open_saved, open_thaw, show, word }
 
 with test_tabs
@@ -70,12 +70,12 @@ test "with nothing highlighted, each scene still has a sheet" {
 
 test "the page draws any breakdown's sheets as a crew works them out" (
   beats: [Beat; 12],
-  loans: [Loan?; 3],
+  stretches: [PlainStretch?; 3],
   seed: u8,
 ) {
-  given = loans.filter_map(loan => loan)
-  breakdown = breakdown_of(beats, seed, loans: given)
-  plain = work_out(beats, breakdown, loans: given)
+  given = stretches.filter_map(stretch => stretch)
+  breakdown = breakdown_of(beats, seed, stretches: given)
+  plain = work_out(beats, breakdown, stretches: given)
   tab = open_saved(breakdown)
   show(tab, "Sheets")
   tab.type("Sheets to print", "All scenes")

@@ -50,12 +50,12 @@ const twins: List<Text> = [
   "INT. ATTIC - NIGHT\n\nAna hides.",
 ]
 
-fn numbered(scenes: [Text]) -> List<Text> {
+fn with_numbers(scenes: [Text]) -> List<Text> {
   List.filled_by(scenes.size, at => "{at + 1} {scenes[at]}\n\n")
 }
 
 test "when one of two twins is cut, the other keeps its own box" {
-  scenes = numbered(twins)
+  scenes = with_numbers(twins)
   tab = open_with(scenes.join(""))
   filmed = each(2, 4)
   toggle_filmed(tab, [filmed])
@@ -65,11 +65,11 @@ test "when one of two twins is cut, the other keeps its own box" {
 }
 
 test "twins that are renumbered are told apart by where they stand" {
-  text = numbered(twins).join("")
+  text = with_numbers(twins).join("")
   tab = open_with(text)
   toggle_filmed(tab, [2])
   opening: List<Text> = ["EXT. SEA - DAY\n\nWaves break.", "EXT. PIER - DAY\n\nGulls cry."]
-  rewrite(tab, text.trim(), numbered(opening + twins).join(""))
+  rewrite(tab, text.trim(), with_numbers(opening + twins).join(""))
   expect crossed_off(tab) == ["4"] and warnings(tab) == []
 }
 

@@ -59,14 +59,14 @@ test "a joined item has the changes of both, but a tear that both had only once"
   }
 }
 
-fn marked(changes: [Change]) -> Item {
+fn coat_with(changes: [Change]) -> Item {
   var item = Item { label: "Coat", category: :costume, names: [] }
   for change in changes { item.mark(change) }
   item
 }
 
 fn joined_changes(own: [Change], others: [Change]) -> List<Change> {
-  marked(own).joined(Reasons {}, marked(others), Reasons {}).changes
+  coat_with(own).joined(Reasons {}, coat_with(others), Reasons {}).changes
 }
 
 test "a change that's permanent for either item is permanent once they're joined" {
@@ -92,8 +92,8 @@ test "whichever item is joined to the other, it has no fewer tears than either h
   own: List<Tear>,
   others: List<Tear>,
 ) {
-  coat = marked(own.map(it => it.change())).changes
-  mac = marked(others.map(it => it.change())).changes
+  coat = coat_with(own.map(it => it.change())).changes
+  mac = coat_with(others.map(it => it.change())).changes
   both = joined_changes(coat, mac)
   expect both.count(it => it.is_permanent) >= coat.count(it => it.is_permanent)
   expect both == joined_changes(mac, coat)

@@ -25,7 +25,7 @@ fn Entry.new_text(self, id: Size) -> Text {
 }
 
 // Crosses off one old scene, and returns the new ones that are then crossed off.
-fn crossed_off(before: Str, filmed: Size, after: Str) -> List<Size> {
+fn boxes_after(before: Str, filmed: Size, after: Str) -> List<Size> {
   earlier = Breakdown { ..Breakdown(Script.read(before)), filmed: [filmed] }
   revise(earlier, Script.read(after)).breakdown.filmed
 }
@@ -44,7 +44,7 @@ test "where scenes keep their numbers, each keeps its own box as others are cut,
   before = old_ids.map(id => "{id + 1} {entries[id].text(id)}").join("")
   after = new_ids.map(id => "{id + 1} {entries[id].new_text(id)}").join("")
   for from, id in old_ids {
-    expect crossed_off(before, from, after).map(to => new_ids[to]) == new_ids.filter(it => it == id)
+    expect boxes_after(before, from, after).map(to => new_ids[to]) == new_ids.filter(it => it == id)
   }
 }
 
@@ -62,7 +62,7 @@ test "whatever the numbers say, a scene that stands between the same two keeps i
   after += "{rng.below(6)} EXT. ROAD\nA0 b0 c0 new words come last.\n"
 
   for scene in as_written(Script.read(before)) {
-    expect crossed_off(before, scene, after) == [scene]
+    expect boxes_after(before, scene, after) == [scene]
   }
 }
 
@@ -70,7 +70,7 @@ test "whatever the numbers say, a scene that stands between the same two keeps i
 fn box_goes_to(draft: Str) -> List<Size> {
   hut = "1 INT. HUT - DAY\nAna wakes.\n"
   before = "{hut}2 EXT. ROAD - DAY\nBen waits by a gate.\n3 EXT. ROAD - DAY\nA gate waits by Ben."
-  crossed_off(before, 1, hut + draft)
+  boxes_after(before, 1, hut + draft)
 }
 
 test box_goes_to {
@@ -81,7 +81,7 @@ test box_goes_to {
 test "a rewritten scene is still the same one, though a new one elsewhere has half of its words" {
   before = "3 EXT. ROAD - DAY\nBen waits by a gate."
   after = "3 EXT. ROAD - DAY\nBen paces and smokes.\n4 EXT. FARM - DAY\nAna waits by a gate."
-  expect crossed_off(before, 0, after) == [0]
+  expect boxes_after(before, 0, after) == [0]
 }
 
 test "a twin that's been moved doesn't take the box of one that's rewritten where it stands" {
@@ -89,5 +89,5 @@ test "a twin that's been moved doesn't take the box of one that's rewritten wher
   (attic, yard) = ("INT. ATTIC\nAna hides.\n", "EXT. YARD\nSnow falls.\n")
   before = [twin, hall, twin, attic, yard].join("")
   after = ["EXT. ROAD\nA dog barks twice.\n", hall, attic, yard, twin].join("")
-  expect crossed_off(before, 0, after) == [0] and crossed_off(before, 2, after) == [4]
+  expect boxes_after(before, 0, after) == [0] and boxes_after(before, 2, after) == [4]
 }

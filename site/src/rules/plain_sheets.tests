@@ -32,24 +32,24 @@ fn Beat.is_permanent(self) -> Bool {
   @kind == :destroyed or (@is_ticked_permanent and @kind != :dried and @kind != :cleaned)
 }
 
-// A stretch, in which the lamp or the coat is with Ana or Ben.
-pub data Loan { is_of_coat: Bool, is_to_ana: Bool, first: SceneIndex, last: SceneIndex? }
+// In this stretch, the lamp or the coat is with Ana or Ben.
+pub data PlainStretch { is_of_coat: Bool, is_to_ana: Bool, first: SceneIndex, last: SceneIndex? }
 
-pub fn Loan.thing(self) -> Thing {
+pub fn PlainStretch.thing(self) -> Thing {
   if @is_of_coat { :coat } else { :lamp }
 }
 
-fn Loan.person(self) -> Thing {
+fn PlainStretch.person(self) -> Thing {
   if @is_to_ana { :ana } else { :ben }
 }
 
-pub fn Loan.stretch(self) -> Stretch {
+pub fn PlainStretch.as_saved(self) -> Stretch {
   Stretch { person: @person().id(), first: @first, last: @last.map(it => Size(it)) }
 }
 
 // The seed shuffles the story, the filming, and the order in which the changes were marked. It also
 // picks the scenes that are crossed off.
-pub fn breakdown_of(beats: [Beat], seed: u8, loans: [Loan] = []) -> Breakdown {
+pub fn breakdown_of(beats: [Beat], seed: u8, stretches: [PlainStretch] = []) -> Breakdown {
   var scenes = List.filled_by(scene_count, _ => [Text("INT. HUT")].list())
   var changes = List.filled(Thing.all.size, List<Change>())
   for beat in beats {
@@ -68,8 +68,8 @@ pub fn breakdown_of(beats: [Beat], seed: u8, loans: [Loan] = []) -> Breakdown {
     for change in changes[Int(thing)] { catalog.items[thing.id()].mark(change) }
   }
 
-  for loan in loans {
-    catalog.items[loan.thing().id()].stretches.push(loan.stretch())
+  for stretch in stretches {
+    catalog.items[stretch.thing().id()].stretches.push(stretch.as_saved())
   }
 
   rng.shuffle(edit story)
@@ -81,13 +81,17 @@ pub fn breakdown_of(beats: [Beat], seed: u8, loans: [Loan] = []) -> Breakdown {
 // Each sheet has a line for each thing, as the page shows it.
 pub data PlainSheets { sheets: List<List<Text>>, spares: Int }
 
-pub fn work_out(beats: [Beat], breakdown: Breakdown, loans: [Loan] = []) -> PlainSheets {
+pub fn work_out(
+  beats: [Beat],
+  breakdown: Breakdown,
+  stretches: [PlainStretch] = [],
+) -> PlainSheets {
   story = breakdown.story
   filming = breakdown.filming.sorted_by(scene => not breakdown.filmed.has(scene))
   var plain = PlainSheets { sheets: List.filled(scene_count, List<Text>()), spares: 0 }
   for thing in Thing.all {
     own = beats.filter(beat => beat.thing == thing)
-    holders = hand_out(thing, loans, beats, story)
+    holders = hand_out(thing, stretches, beats, story)
     rail = film(act_out(own, holders, story), filming)
     plain.spares += max(Int(rail.size) - 1, 0)
     for spare, shots in rail {
@@ -111,19 +115,26 @@ pub fn work_out(beats: [Beat], breakdown: Breakdown, loans: [Loan] = []) -> Plai
 }
 
 // Walks through the story until the thing is destroyed, and returns who has it in each scene.
-fn hand_out(thing: Thing, loans: [Loan], beats: [Beat], story: [Size]) -> List<List<Text>> {
+fn hand_out(
+  thing: Thing,
+  stretches: [PlainStretch],
+  beats: [Beat],
+  story: [Size],
+) -> List<List<Text>> {
   var holders = List.filled(scene_count, List<Text>())
   for at, scene in story {
     here = beats.filter(beat => beat.scene == scene)
-    running = loans.filter(loan => {
-      ends = [Size(loan.first), loan.last else story[story.size - 1]]
-      loan.thing() == thing
+    running = stretches.filter(stretch => {
+      ends = [Size(stretch.first), stretch.last else story[story.size - 1]]
+      stretch.thing() == thing
         and ends.any(end => story[..=at].has(end))
         and ends.any(end => story[at..].has(end))
     })
 
     holders[scene] = Thing.all
-      .filter(it => here.any(beat => beat.thing == it) and running.any(loan => loan.person() == it))
+      .filter(
+        it => here.any(beat => beat.thing == it) and running.any(stretch => stretch.person() == it)
+      )
       .map(it => Text(it.label))
     if here.any(beat => beat.thing == thing and beat.kind == :destroyed) { break }
   }

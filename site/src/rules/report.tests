@@ -2,12 +2,12 @@ import json
 import random
 import ./condition { Change, Kind, Passage }
 import ./fixtures { report_on }
-import ./plain_sheets { Beat, Loan, breakdown_of, work_out }
+import ./plain_sheets { Beat, PlainStretch, breakdown_of, work_out }
 import ./scenes { read_scenes }
 import ./script { Script }
 
 // Six scenes, each of which names the coat twice. The coat's id is 1.
-fn coat_story(changes: [(Size, Kind)]) -> Breakdown {
+fn six_huts(changes: [(Size, Kind)]) -> Breakdown {
   var breakdown = Breakdown(Script.read("INT. HUT\nA coat. What a coat!\n".repeat(6)))
   breakdown.catalog.add("coat", :costume)
   for at, (scene, kind) in changes {
@@ -19,7 +19,7 @@ fn coat_story(changes: [(Size, Kind)]) -> Breakdown {
 }
 
 test "a coat that's filmed torn, and then needed intact, takes a spare" {
-  var breakdown = coat_story([(1, :soaked), (3, :torn)])
+  var breakdown = six_huts([(1, :soaked), (3, :torn)])
   breakdown.filming = [2, 3, 4, 0, 1, 5]
   report = report_on(breakdown)
   expect report.sheets.all(sheet => sheet.size == 1)
@@ -32,20 +32,20 @@ test "a coat that's filmed torn, and then needed intact, takes a spare" {
 }
 
 test "a soaking calls for no spare, even if the film is shot backward" {
-  var breakdown = coat_story([(3, :soaked)])
+  var breakdown = six_huts([(3, :soaked)])
   breakdown.filming = [5, 4, 3, 2, 1, 0]
   expect report_on(breakdown).spare_count() == 0
 }
 
 test "a flashback shows the coat as it was then" {
-  var breakdown = coat_story([(2, :destroyed)])
+  var breakdown = six_huts([(2, :destroyed)])
   breakdown.story = [4, 0, 1, 2, 3, 5]
   flashback = report_on(breakdown).sheets[4][0].appearance
   expect flashback.opening.text == "intact" and flashback.spare == 1
 }
 
 test "a sheet tells a scene's changes in the order of their words, and not of their marking" {
-  var breakdown = coat_story([(1, :soaked), (1, :cleaned), (2, :burnt), (1, :muddied)])
+  var breakdown = six_huts([(1, :soaked), (1, :cleaned), (2, :burnt), (1, :muddied)])
   breakdown.catalog.items[1].changes.reverse()
   need = report_on(breakdown).sheets[1][0]
   expect need.notes(read_scenes(breakdown.script))
@@ -60,7 +60,7 @@ test "in any order, the copies on the rail are enough" (
   changes: List<(SceneIndex, Kind)>,
   seed: u8,
 ) {
-  var breakdown = coat_story(changes.map(((scene, kind)) => (Size(scene), kind)))
+  var breakdown = six_huts(changes.map(((scene, kind)) => (Size(scene), kind)))
   var rng = random.new(seed), story = copy breakdown.story, filming = copy breakdown.filming
   rng.shuffle(edit story)
   rng.shuffle(edit filming)
@@ -89,12 +89,12 @@ fn Need.line(self, scenes: [Scene]) -> Text {
 
 test "the sheets and their notes are those that a crew works out by hand" (
   beats: List<Beat>,
-  loans: List<Loan>,
+  stretches: List<PlainStretch>,
   seed: u8,
 ) {
-  given = if each(false, true) { loans[..] } else { [] }
-  breakdown = breakdown_of(beats, seed, loans: given)
-  plain = work_out(beats, breakdown, loans: given)
+  given = if each(false, true) { stretches[..] } else { [] }
+  breakdown = breakdown_of(beats, seed, stretches: given)
+  plain = work_out(beats, breakdown, stretches: given)
   scenes = read_scenes(breakdown.script)
   report = Report(breakdown, scenes)
   expect report.sheets.map(
@@ -104,14 +104,14 @@ test "the sheets and their notes are those that a crew works out by hand" (
 }
 
 test "a saved breakdown is refused if it loses a scene, or has a change outside the script" {
-  saved = json.encode(coat_story([(3, :torn)]))
-  expect json.try_decode<Breakdown>(saved) == coat_story([(3, :torn)])
+  saved = json.encode(six_huts([(3, :torn)]))
+  expect json.try_decode<Breakdown>(saved) == six_huts([(3, :torn)])
   expect json.try_decode<Breakdown>(saved.replace(`"filming":[0,`, `"filming":[1,`)) is none
   expect json.try_decode<Breakdown>(saved.replace(`"scene":3`, `"scene":6`)) is none
 }
 
 test "a sheet tells a tear that has to be undone from the one that has ruined the original" {
-  var breakdown = coat_story([(0, :torn), (2, :torn)])
+  var breakdown = six_huts([(0, :torn), (2, :torn)])
   breakdown.catalog.items[1].changes[0].is_permanent = false
   breakdown.filming = [2, 1, 0, 3, 4, 5]
   sheets = report_on(breakdown).sheets
@@ -138,8 +138,8 @@ test "in any breakdown, each sheet calls for the same copies with its dryings as
 }
 
 test "a saved breakdown is refused if a stretch lacks a scene or one of the cast, or is on an effect" {
-  loan = Loan { is_of_coat: true, is_to_ana: true, first: 1, last: 2 }
-  breakdown = breakdown_of([], 0, loans: [loan])
+  stretch = PlainStretch { is_of_coat: true, is_to_ana: true, first: 1, last: 2 }
+  breakdown = breakdown_of([], 0, stretches: [stretch])
   saved = json.encode(breakdown)
   expect json.try_decode<Breakdown>(saved) == breakdown
   (whole, damaged) = each(

@@ -276,7 +276,7 @@ fn find_again(passage: Passage, before: [Scene], after: [Scene], origins: [Origi
   pieces = pieces_of(passage.scene, origins, after)
   is_recut = is_only_recut(parts, pieces)
   kept = if is_recut { count_off_words(parts, pieces) } else { pair_words(own, pieces) }
-  found = try first_stretch(kept.filter(it => it.0.overlaps(passage)).map(it => it.1))
+  found = try passage_over(kept.filter(it => it.0.overlaps(passage)).map(it => it.1))
   scene = after[found.scene]
   (was, now) = (try keys_at(passage, own), try keys_at(found, scene))
   is_cut_short =
@@ -396,8 +396,8 @@ fn ends_sentence(word: Str, gap: Str) -> Bool {
 }
 
 // The passage from the first of these words to the last of them that's in the same paragraph.
-pub fn first_stretch(places: [Passage]) -> Passage? {
-  claim if result is some(stretch) { places.size > 0 and stretch.scene == places[0].scene }
+pub fn passage_over(places: [Passage]) -> Passage? {
+  claim if result is some(passage) { places.size > 0 and passage.scene == places[0].scene }
 
   first = try places.first()
   beside = places.filter(it => (it.scene, it.paragraph) == (first.scene, first.paragraph))

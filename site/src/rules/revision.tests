@@ -1,5 +1,5 @@
 import random
-import ./drafts { Draft, Edit, Gap, Length }
+import ./generated_drafts { Draft, Edit, Gap, Length }
 import ./fixtures { report_on, tear_at }
 import ./pairing { keys_of }
 import ./rewording { reworded_marks }
@@ -55,15 +55,14 @@ test "however scenes are cut and shuffled, each mark is on its word or is report
   expect revision.lost.size == marked_words(earlier).size - surviving.size
 }
 
-// Marks each of these stretches of words, none of them in a heading, as a change to an item of its
-// own.
+// Marks each of these passages, none of them in a heading, as a change to an item of its own.
 fn marked(script: Script, marks: [(u8, Length)]) -> Breakdown {
   var breakdown = Breakdown(script)
   places = read_scenes(script).flat_map(places_of).filter(place => place.paragraph > 0)
   if places.is_empty() { return breakdown }
   for index, (at, length) in marks {
     passage =
-      first_stretch(places[at % places.size..].first_items(length)) else panic("it has a word")
+      passage_over(places[at % places.size..].first_items(length)) else panic("it has a word")
     breakdown.catalog.add("prop {index + 1}", :prop)
     breakdown.catalog.items[index + 1].mark(Change {
       passage,
@@ -114,7 +113,7 @@ test "after any rewriting, each mark is on all its words or is reported" (
 
   expect revision.lost == lost
   for index, now in marked_words(revision.breakdown) {
-    expect is_stretched(kept[index], now)
+    expect is_filled_out(kept[index], now)
       or is_cut_short_by_a_heading(kept[index], now, earlier.script, draft.script())
   }
 }
@@ -145,7 +144,7 @@ fn bodies_of(script: Script) -> List<List<Text>> {
 }
 
 // The second phrase is the first, perhaps with more words inside it.
-fn is_stretched(was: Str, now: Str) -> Bool {
+fn is_filled_out(was: Str, now: Str) -> Bool {
   old_words = words.split(was).0.map(word => word.text)
   new_words = words.split(now).0.map(word => word.text)
   new_words.filter(word => old_words.has(word)) == old_words
@@ -570,14 +569,14 @@ test "however sentences come, go and move, an untick is lifted just if a new one
 }
 
 // Lines that name Ana. `speaker` is the name above the speech, if hers is in it.
-table Naming | text: Str                | speaker: Str {
-  shout      | "BEN\nAna!"              | ""
-  glimpse    | "Ana."                   | ""
-  bracket    | "BEN (to Ana)\nHello."   | ""
-  mother     | "ANA'S MOTHER\nHello."   | "ANA'S MOTHER"
-  speech     | "ANA\nHello."            | "ANA"
-  continued  | "ANA (CONT'D)\nGoodbye." | "ANA"
-  together   | "BEN & ANA\nHello."      | "ANA"
+table LineOfAna | text: Str                | speaker: Str {
+  shout         | "BEN\nAna!"              | ""
+  glimpse       | "Ana."                   | ""
+  bracket       | "BEN (to Ana)\nHello."   | ""
+  mother        | "ANA'S MOTHER\nHello."   | "ANA'S MOTHER"
+  speech        | "ANA\nHello."            | "ANA"
+  continued     | "ANA (CONT'D)\nGoodbye." | "ANA"
+  together      | "BEN & ANA\nHello."      | "ANA"
 }
 
 // Whether Ana's untick is lifted when the hut's lines are replaced.
@@ -591,9 +590,9 @@ fn lifts_anas_untick(before: Str, after: Str) -> Bool {
 }
 
 test "however a scene named her, a speech lifts her untick just if that name had none there" (
-  lines: List<Naming>,
+  lines: List<LineOfAna>,
 ) {
-  added = each(Naming.mother, :speech, :continued, :together)
+  added = each(LineOfAna.mother, :speech, :continued, :together)
   before = lines.first_items(3).map(it => "{it.text}\n\n").join("")
   expect lifts_anas_untick(before, before + added.text)
     == not lines.first_items(3).any(it => it.speaker == added.speaker)
@@ -617,7 +616,7 @@ table Numbering | written: Str {
 }
 
 // The number that's a scene's own. One that's given twice is only the first scene's.
-fn own_number(numbers: [Numbering], at: Size) -> Numbering? {
+fn numbering_kept(numbers: [Numbering], at: Size) -> Numbering? {
   if numbers[at] == :unnumbered or numbers[..at].has(numbers[at]) { none } else { numbers[at] }
 }
 
@@ -646,10 +645,10 @@ test "however scenes are numbered, words pair them first, and then only their ow
 
   revised = revise(earlier, Script.read(after)).breakdown
   for from in 0..scenes.size {
-    number = own_number(old_numbers, from)
+    number = numbering_kept(old_numbers, from)
     expect revised.catalog.items[from].added_to == as_written(revised.script).filter(to => {
       if not is_replaced[from] { return to == from }
-      is_replaced[to] and number is not none and own_number(new_numbers, to) == number
+      is_replaced[to] and number is not none and numbering_kept(new_numbers, to) == number
     })
   }
 }

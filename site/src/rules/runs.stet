@@ -1,4 +1,4 @@
-// Cuts a paragraph into the stretches that are drawn plain and those that are highlighted.
+// Cuts a paragraph into the runs of words that are drawn plain and those that are highlighted.
 import ./mentions { Mention }
 
 // The words from `start` up to `end`.

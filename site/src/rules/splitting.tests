@@ -3,10 +3,10 @@ import random
 import ./breakdown { Breakdown }
 import ./coat_story { coat, with_the_coat_worn }
 import ./condition { Change, Passage }
-import ./drafts { Length, Place }
+import ./generated_drafts { Length, Place }
 import ./fixtures { report_on, with_a_torn_coat }
 import ./items { Item }
-import ./revision { first_stretch, places_of, revise }
+import ./revision { passage_over, places_of, revise }
 import ./scenes { read_scenes }
 import ./script { Script }
 import ./stretches { Stretch }
@@ -96,9 +96,9 @@ fn expect_marks_to_stay(before: Script, after: Script) {
   (old_places, new_places) = (places_below_headings(before), places_below_headings(after))
   var tears = List<Passage>(), expected = List<Passage?>()
   for at in 0..old_places.size {
-    passage = first_stretch(old_places[at..].first_items(length)) else panic("it has a word")
+    passage = passage_over(old_places[at..].first_items(length)) else panic("it has a word")
     tears.push(passage)
-    expected.push(first_stretch(new_places[at..].first_items(passage.end - passage.start)))
+    expected.push(passage_over(new_places[at..].first_items(passage.end - passage.start)))
   }
 
   revision = revise(with_a_torn_coat(before, tears), after)

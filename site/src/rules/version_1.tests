@@ -58,7 +58,7 @@ fn open(saved: BreakdownV1) -> Breakdown {
   json.try_decode<Breakdown>(json.encode(saved)) else panic("it should open")
 }
 
-fn marked_words(breakdown: Breakdown) -> List<Text> {
+fn phrases_marked(breakdown: Breakdown) -> List<Text> {
   scenes = read_scenes(breakdown.script)
   breakdown.catalog.items.values().flat_map(item => item.changes).map(change => {
     at = change.passage
@@ -72,7 +72,7 @@ test "any old breakdown opens with its orders, and each mark on its word" (
 ) {
   saved = saved_with_every_word_marked(lines, seed)
   opened = open(saved)
-  expect marked_words(opened) == saved.catalog.items.values().map(item => item.label)
+  expect phrases_marked(opened) == saved.catalog.items.values().map(item => item.label)
   for (was, now) in [(saved.story, opened.story), (saved.filming, opened.filming)] {
     expect opened.script.front + now.flat_map(scene => opened.script.scenes[scene])
       == saved.script.front + was.flat_map(scene => saved.script.scenes[scene])
@@ -126,7 +126,7 @@ fn saved_with_a_mark(lines: List<Text>, paragraph: Size, start: Size, end: Size)
 test "a mark on what turns out to be a scene's number stays in that scene's heading" {
   (start, end, marked) = each((0, 1, "FLASHBACK"), (0, 5, "FLASHBACK - INT. BAR"), (4, 5, "BAR"))
   saved = saved_with_a_mark(["INT. HUT", "2 FLASHBACK - INT. BAR 2"], 1, start, end)
-  expect marked_words(open(saved)) == [marked]
+  expect phrases_marked(open(saved)) == [marked]
 }
 
 test "a mark in a starred heading stays there, even if only the star made it a heading" {
@@ -136,12 +136,12 @@ test "a mark in a starred heading stays there, even if only the star made it a h
     ("4 EXT 4 * ", 0, 1, "EXT"),
     ("4 INT. TAXI #5# *", 1, 2, "TAXI"),
   )
-  expect marked_words(open(saved_with_a_mark([heading, "Rain."], 0, start, end))) == [marked]
+  expect phrases_marked(open(saved_with_a_mark([heading, "Rain."], 0, start, end))) == [marked]
 }
 
 test "a mark whose words are now in two paragraphs keeps those in the first" {
   saved = saved_with_a_mark(["INT. HUT", "The hat rips.", " *", "It falls."], 1, 1, 4)
-  expect marked_words(open(saved)) == ["hat rips"]
+  expect phrases_marked(open(saved)) == ["hat rips"]
 }
 
 test "an item that was highlighted across a margin star stays on its sheet" {

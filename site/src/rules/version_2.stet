@@ -6,7 +6,7 @@ import unicode
 import ./breakdown { Breakdown, as_written }
 import ./condition { Change, Passage }
 import ./items { Catalog, Item }
-import ./revision { first_stretch, places_of }
+import ./revision { passage_over, places_of }
 import ./scenes { Paragraph, Scene, read_scenes }
 import ./script { Script, is_heading }
 import ./version_1 { BreakdownV1 }
@@ -69,8 +69,8 @@ pub fn read_again(
 
     catalog.items[id] = Item {
       ..item,
-      added_to: pieces_of(item.added_to, pieces),
-      left_out_of: pieces_of(item.left_out_of, pieces),
+      added_to: new_indexes(item.added_to, pieces),
+      left_out_of: new_indexes(item.left_out_of, pieces),
       changes,
       stretches: [],
     }
@@ -79,8 +79,8 @@ pub fn read_again(
   Breakdown {
     script,
     catalog,
-    story: in_order(script, pieces_of(story, pieces)),
-    filming: in_order(script, pieces_of(filming, pieces)),
+    story: in_order(script, new_indexes(story, pieces)),
+    filming: in_order(script, new_indexes(filming, pieces)),
   }
 }
 
@@ -116,7 +116,7 @@ fn in_order(script: Script, order: [Size]) -> List<Size> {
   as_written(script).sorted_by(scene => order.find(scene) else -1)
 }
 
-fn pieces_of(scenes: [Size], pieces: [List<Size>]) -> List<Size> {
+fn new_indexes(scenes: [Size], pieces: [List<Size>]) -> List<Size> {
   scenes.filter_map(scene => pieces.get(scene)).flatten()
 }
 
@@ -150,7 +150,7 @@ fn moved(
   }
 
   // All that can be missing is a scene number that had been taken for a word of the heading.
-  first_stretch(kept) else Passage.word(first.index, 0, 0)
+  passage_over(kept) else Passage.word(first.index, 0, 0)
 }
 
 // A place for each of a scene's pasted words. Its number gets that of the heading's nearest word.

@@ -1,6 +1,6 @@
 import ./breakdown { Breakdown }
 import ./fixtures { report_on }
-import ./plain_sheets { Beat, Loan, SceneIndex, Thing, breakdown_of }
+import ./plain_sheets { Beat, PlainStretch, SceneIndex, Thing, breakdown_of }
 
 fn thread_of(breakdown: Breakdown, thing: Thing) -> Thread {
   report_on(breakdown).thread(thing.id()) else panic("it's highlighted")
@@ -36,11 +36,11 @@ fn joined(earlier: Breakdown, kept: Thing, other: Thing) -> (Breakdown, List<(In
 
 test "joined items are needed wherever either was, unless a destruction now stops a stretch" (
   beats: [Beat; 10],
-  loans: [Loan; 3],
+  stretches: [PlainStretch; 3],
   clicks: List<(Thing, SceneIndex)>,
   seed: u8,
 ) {
-  earlier = toggled(breakdown_of(beats, seed, loans: loans), clicks)
+  earlier = toggled(breakdown_of(beats, seed, stretches: stretches), clicks)
   var unheld = copy earlier
   for _, edit item in unheld.catalog.items { item.stretches.clear() }
   (later, _) = joined(earlier, :coat, :lamp)
@@ -55,20 +55,22 @@ test "joined items are needed wherever either was, unless a destruction now stop
   }
 }
 
-test "whichever two are joined, each stretch is kept or else is reported" (loans: List<Loan>) {
+test "whichever two are joined, each stretch is kept or else is reported" (
+  stretches: List<PlainStretch>,
+) {
   (kept, other) = (Thing.all[each(0..4)], Thing.all[each(0..4)])
   if kept == other { return }
-  (later, gone) = joined(breakdown_of([], 0, loans: loans), kept, other)
-  for loan in loans {
-    was = loan.stretch()
-    thing = if loan.thing() == other { kept } else { loan.thing() }
+  (later, gone) = joined(breakdown_of([], 0, stretches: stretches), kept, other)
+  for stretch in stretches {
+    was = stretch.as_saved()
+    thing = if stretch.thing() == other { kept } else { stretch.thing() }
     person = if was.person == other.id() { kept.id() } else { was.person }
     is_sound = thing.category != :cast and later.catalog.items[person].category == :cast
     expect later.catalog.items[thing.id()].stretches.has(Stretch { ..was, person }) == is_sound
-    expect gone.has((loan.thing().id(), was)) == not is_sound
+    expect gone.has((stretch.thing().id(), was)) == not is_sound
   }
 
-  expect gone.size + later.catalog.items.values().sum(it => it.stretches.size) == loans.size
+  expect gone.size + later.catalog.items.values().sum(it => it.stretches.size) == stretches.size
 }
 
 // The lamp is unticked in the last scene, where Ana still had the coat.
@@ -78,10 +80,11 @@ test "an untick isn't lifted for a stretch that the join stops" {
     Beat { scene: 3, thing: :lamp, kind: none, is_ticked_permanent: false },
     Beat { scene: 3, thing: :ana, kind: none, is_ticked_permanent: false },
   ]
-  loan = Loan { is_of_coat: true, is_to_ana: true, first: 0, last: none }
-  earlier = toggled(Breakdown { ..breakdown_of(beats, 0, loans: [loan]), story: [0, 1, 2, 3] }, [
-    (:lamp, 3),
-  ])
+  stretch = PlainStretch { is_of_coat: true, is_to_ana: true, first: 0, last: none }
+  earlier = toggled(
+    Breakdown { ..breakdown_of(beats, 0, stretches: [stretch]), story: [0, 1, 2, 3] },
+    [(:lamp, 3)],
+  )
   expect is_on_sheet(earlier, :coat, 3)
     and not is_on_sheet(joined(earlier, :coat, :lamp).0, :coat, 3)
 }
