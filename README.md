@@ -176,7 +176,7 @@ The rest is **only tested.** Besides what's named above, that's leaving out marg
 
 - plain_sheets.tests works out generated breakdowns as a crew would by hand. Both the sheets and the page have to match it, line for line.
 - generated_drafts.tests rewrites generated screenplays, for revision.tests to follow each mark through.
-- splitting.tests puts headings in and takes them out anywhere, and follows each mark, tick and order, and what's crossed off.
+- split_scenes.tests and joined_scenes.tests put headings in and take them out anywhere, and follow each mark, tick and order, and what's crossed off.
 - pairing.tests cuts, adds and rewrites scenes that share a heading, and follows each one's Filmed box.
 - stretch_ends.tests cuts, splits, adds and moves scenes under a stretch, and joined_items.tests joins items that have stretches and unticks.
 - mentions.tests compares the names that are found with a plain search.
