@@ -5,6 +5,7 @@ import ./rules/breakdown { Breakdown }
 import ./rules/items { Catalog, Item }
 import ./rules/joined_items { join_items }
 import ./rules/progress { with_filmed }
+import ./rules/reasons { Reasons }
 import ./rules/report { Report }
 import ./rules/sample { sample }
 import ./rules/scenes { read_scenes }
@@ -65,8 +66,7 @@ pub fn change_item(id: Int, make_change: fn(edit Item)) {
 
 pub fn set_needed(id: Int, scene: Size, is_needed: Bool) {
   thread = @report.thread(id) else return
-  (is_named, is_held) = (thread.named_in.has(scene), thread.held_in.has(scene))
-  change_item(id, item => item.set_needed(scene, is_named, is_held, is_needed))
+  change_item(id, item => item.set_needed(scene, thread.reasons.at(scene), is_needed))
 }
 
 // These ticks take no account of stretches, so that they outlast them.
@@ -74,7 +74,11 @@ pub fn add_to_scenes(id: Int, in_scenes: [Size]) {
   thread = @report.thread(id) else return
   change_item(id, item => {
     for scene in in_scenes {
-      item.set_needed(scene, thread.named_in.has(scene), false, true)
+      item.set_needed(
+        scene,
+        Reasons { ..thread.reasons.at(scene), is_held: false },
+        is_needed: true,
+      )
     }
   })
 }

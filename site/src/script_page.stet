@@ -7,6 +7,7 @@ import ./picking { highlight_id, paragraph_id, pick }
 import ./rules/condition { Passage }
 import ./rules/guesses { kind_suggested_by }
 import ./rules/mentions { Mention }
+import ./rules/reasons { Reasons }
 import ./rules/runs { runs }
 import ./rules/scenes { Paragraph, Scene }
 
@@ -91,7 +92,7 @@ view Highlight(mention: Mention, children: view()) {
   <mark
     id={highlight_id(mention.passage)}
     class="{item.category.name}"
-    class.left-out={not item.is_needed(mention.passage.scene, true, false)}
+    class.left-out={not item.is_needed(mention.passage.scene, Reasons { is_named: true })}
     role="button"
     tabindex="0"
     on.click={pick(mention.passage)}

@@ -2,6 +2,7 @@
 import json { Json }
 import unicode
 import ./condition { Change, is_read_before }
+import ./reasons { Reasons, ReasonsByScene, reasons_for }
 import ./stretches { Stretch }
 import ./words { name_key }
 
@@ -46,20 +47,22 @@ pub fn Item.changes_during(self, scene: Size) -> List<Change> {
     .sorted_by(change => change.place_in_scene())
 }
 
-// `is_held` is whether a stretch gives it to someone who's in the scene.
-pub fn Item.is_needed(self, scene: Size, is_named: Bool, is_held: Bool) -> Bool {
+pub fn Item.is_needed(self, scene: Size, reasons: Reasons) -> Bool {
   // Nothing that a scene names is missed, unless someone has chosen to leave it out.
-  claim if is_named and not @left_out_of.has(scene) { result }
+  claim if reasons.is_named and not @left_out_of.has(scene) { result }
 
   // Nor is anything that's worn or carried there, unless it's been unticked.
-  claim if is_held and not @is_unticked(scene) { result }
+  claim if reasons.is_held and not @is_unticked(scene) { result }
 
   // Nor is anything that someone has ticked for it.
   claim if @added_to.has(scene) { result }
 
   // Nothing is called for without a reason, and a stretch is none where it's been unticked.
   claim if result {
-    is_named or @added_to.has(scene) or @changes_in(scene) or (is_held and not @is_unticked(scene))
+    reasons.is_named
+      or @added_to.has(scene)
+      or @changes_in(scene)
+      or (reasons.is_held and not @is_unticked(scene))
   }
 
   // Nothing is torn in a scene that doesn't have it.
@@ -67,7 +70,7 @@ pub fn Item.is_needed(self, scene: Size, is_named: Bool, is_held: Bool) -> Bool 
     if change.passage.scene == scene { result }
   }
 
-  is_due = is_named or (is_held and not @taken_back_from.has(scene))
+  is_due = reasons.is_named or (reasons.is_held and not @taken_back_from.has(scene))
   @changes_in(scene) or @added_to.has(scene) or (is_due and not @left_out_of.has(scene))
 }
 
@@ -75,27 +78,23 @@ pub fn Item.is_unticked(self, scene: Size) -> Bool {
   @left_out_of.has(scene) or @taken_back_from.has(scene)
 }
 
-pub fn Item.set_needed(edit self, scene: Size, is_named: Bool, is_held: Bool, is_needed: Bool) {
-  claim @is_needed(scene, is_named, is_held) == (is_needed or @changes_in(scene))
+pub fn Item.set_needed(edit self, scene: Size, reasons: Reasons, is_needed: Bool) {
+  claim @is_needed(scene, reasons) == (is_needed or @changes_in(scene))
 
   // An untick also beats a stretch that comes later.
-  claim @is_needed(scene, is_named, true) == (is_needed or @changes_in(scene))
+  claim @is_needed(scene, Reasons { ..reasons, is_held: true }) == (is_needed or @changes_in(scene))
 
   // No other scene's sheet changes.
   claim every other: Size {
-    every is_named_there: Bool {
-      every is_held_there: Bool {
-        other == scene
-          or @is_needed(other, is_named_there, is_held_there)
-            == (old self).is_needed(other, is_named_there, is_held_there)
-      }
+    every there: Reasons {
+      other == scene or @is_needed(other, there) == (old self).is_needed(other, there)
     }
   }
 
   @added_to.retain(other => other != scene)
   @left_out_of.retain(other => other != scene)
   @taken_back_from.retain(other => other != scene)
-  if is_named or is_held {
+  if reasons.is_named or reasons.is_held {
     if not is_needed { @left_out_of.push(scene) }
   } else if is_needed {
     @added_to.push(scene)
@@ -115,24 +114,25 @@ pub fn Item.mark(edit self, change: Change) {
   @changes.push(change)
 }
 
-// The scenes that name an item, and those where someone wears or carries it.
-pub data Reasons { named_in: List<Size> = [], held_in: List<Size> = [] }
-
-fn Item.is_needed_for(self, scene: Size, reasons: Reasons) -> Bool {
-  @is_needed(scene, reasons.named_in.has(scene), reasons.held_in.has(scene))
-}
-
 // Makes one item of two.
-pub fn Item.joined(self, reasons: Reasons, other: Item, other_reasons: Reasons) -> Item {
+pub fn Item.joined(
+  self,
+  reasons: ReasonsByScene,
+  other: Item,
+  other_reasons: ReasonsByScene,
+) -> Item {
   claim result.names == @names + other.names
   claim result.stretches == @stretches + other.stretches
 
   // It's needed in just the scenes that needed either.
   claim every scene: Size {
-    is_named = reasons.named_in.has(scene) or other_reasons.named_in.has(scene)
-    is_held = reasons.held_in.has(scene) or other_reasons.held_in.has(scene)
-    result.is_needed(scene, is_named, is_held)
-      == (@is_needed_for(scene, reasons) or other.is_needed_for(scene, other_reasons))
+    (own, others) = (reasons.at(scene), other_reasons.at(scene))
+    either = Reasons {
+      is_named: own.is_named or others.is_named,
+      is_held: own.is_held or others.is_held,
+    }
+
+    result.is_needed(scene, either) == (@is_needed(scene, own) or other.is_needed(scene, others))
   }
 
   // It has the changes of both, and no others. One that both had counts once.
@@ -141,11 +141,11 @@ pub fn Item.joined(self, reasons: Reasons, other: Item, other_reasons: Reasons) 
   claim has_no_repeats(result.changes)
 
   left_out_of = (@left_out_of + other.left_out_of).filter(scene => {
-    not @is_needed_for(scene, reasons) and not other.is_needed_for(scene, other_reasons)
+    not @is_needed(scene, reasons.at(scene)) and not other.is_needed(scene, other_reasons.at(scene))
   })
 
   taken_back_from = (@taken_back_from + other.taken_back_from).filter(scene => {
-    not @is_needed_for(scene, reasons) and not other.is_needed_for(scene, other_reasons)
+    not @is_needed(scene, reasons.at(scene)) and not other.is_needed(scene, other_reasons.at(scene))
   })
 
   Item {
@@ -252,7 +252,13 @@ pub fn Catalog.erase(edit self, name: Str) {
 pub fn Catalog.remove(edit self, id: Int) { @items.retain((other, _) => other != id) }
 
 // The other item becomes part of the first, which also takes over whatever it wore or carried.
-pub fn Catalog.join(edit self, id: Int, reasons: Reasons, other_id: Int, other_reasons: Reasons) {
+pub fn Catalog.join(
+  edit self,
+  id: Int,
+  reasons: ReasonsByScene,
+  other_id: Int,
+  other_reasons: ReasonsByScene,
+) {
   require id != other_id and @items.has(id) and @items.has(other_id)
 
   claim @items.get(id)
@@ -312,7 +318,7 @@ pub fn Catalog.changes_at(self, scene: Size, paragraph: Size) -> List<(Int, Chan
 pub fn Catalog.needs(self, scene: Size, named: [Int], held: [Int]) -> List<Int> {
   // However often an item is named, it's on the sheet once.
   claim every id, item in @items {
-    result.count_of(id) == if item.is_needed(scene, named.has(id), held.has(id)) { 1 } else { 0 }
+    result.count_of(id) == if item.is_needed(scene, reasons_for(id, named, held)) { 1 } else { 0 }
   }
 
   claim every id in result { @items.has(id) }
@@ -320,11 +326,11 @@ pub fn Catalog.needs(self, scene: Size, named: [Int], held: [Int]) -> List<Int> 
   var needed = List<Int>()
   for id, item in @items {
     invariant every done, it in @items {
-      is_listed = not _rest.has(done) and it.is_needed(scene, named.has(done), held.has(done))
+      is_listed = not _rest.has(done) and it.is_needed(scene, reasons_for(done, named, held))
       needed.count_of(done) == if is_listed { 1 } else { 0 }
     }
 
-    if item.is_needed(scene, named.has(id), held.has(id)) { needed.push(id) }
+    if item.is_needed(scene, reasons_for(id, named, held)) { needed.push(id) }
   }
 
   needed

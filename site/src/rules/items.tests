@@ -51,7 +51,7 @@ test "a tear that's marked twice is one tear" {
 test "a joined item has the changes of both, but a tear that both had only once" {
   coat = Item { label: "Coat", category: :costume, names: ["coat"], changes: [tear(0, 1)] }
   mac = Item { label: "Mac", category: :prop, names: ["mac"], changes: [tear(0, 1), tear(5, 6)] }
-  expect coat.joined(Reasons {}, mac, Reasons {}) == Item {
+  expect coat.joined(ReasonsByScene {}, mac, ReasonsByScene {}) == Item {
     label: "Coat",
     category: :costume,
     names: ["coat", "mac"],
@@ -66,7 +66,7 @@ fn coat_with(changes: [Change]) -> Item {
 }
 
 fn joined_changes(own: [Change], others: [Change]) -> List<Change> {
-  coat_with(own).joined(Reasons {}, coat_with(others), Reasons {}).changes
+  coat_with(own).joined(ReasonsByScene {}, coat_with(others), ReasonsByScene {}).changes
 }
 
 test "a change that's permanent for either item is permanent once they're joined" {
@@ -130,7 +130,7 @@ test "however items are named, joined and erased, no name belongs to two" (steps
         expect catalog.owner_of(name.text) is none
       }
       :join(id, other) => if id != other and catalog.items.has(id) and catalog.items.has(other) {
-        catalog.join(id, Reasons {}, other, Reasons {})
+        catalog.join(id, ReasonsByScene {}, other, ReasonsByScene {})
       }
     }
 

@@ -1,5 +1,6 @@
 // Joins two items of a breakdown, from what its report says of each.
-import ./items { Catalog, Item, Reasons }
+import ./items { Catalog, Item }
+import ./reasons { ReasonsByScene }
 import ./stretches { Stretch, drop_strays, is_destroyed_before }
 import ./thread { Thread }
 
@@ -23,7 +24,7 @@ pub fn join_items(
 }
 
 // Once they're one item, the partner's destruction stops this one's stretches too.
-fn reasons_beside(thread: Thread, partner: Item, story: [Size]) -> Reasons {
-  held_in = thread.held_in.filter(scene => not is_destroyed_before(partner, scene, story))
-  Reasons { named_in: thread.named_in, held_in }
+fn reasons_beside(thread: Thread, partner: Item, story: [Size]) -> ReasonsByScene {
+  held_in = thread.reasons.held_in.filter(scene => not is_destroyed_before(partner, scene, story))
+  ReasonsByScene { ..thread.reasons, held_in }
 }

@@ -17,9 +17,8 @@ fn toggled(start: Breakdown, clicks: [(Thing, SceneIndex)]) -> Breakdown {
     thread = thread_of(breakdown, thing)
     breakdown.catalog.items[thing.id()].set_needed(
       scene,
-      thread.named_in.has(scene),
-      thread.held_in.has(scene),
-      thread.in_scene(scene) is none,
+      thread.reasons.at(scene),
+      is_needed: thread.in_scene(scene) is none,
     )
   }
 

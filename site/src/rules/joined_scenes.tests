@@ -7,6 +7,7 @@ import ./condition { Change, Passage }
 import ./fixtures { report_on }
 import ./items { Item }
 import ./moved_headings { Piece, expect_marks_to_stay, origins_of, script_of }
+import ./reasons { Reasons }
 import ./revision { revise }
 import ./script { Script }
 import ./stretches { Stretch }
@@ -23,7 +24,9 @@ type Choice = left_alone | ticked | unticked
 data Choices { coat: Choice, ben: Choice }
 
 fn choose(edit item: Item, scene: Size, choice: Choice, is_named: Bool) {
-  if choice != :left_alone { item.set_needed(scene, is_named, false, choice == :ticked) }
+  if choice != :left_alone {
+    item.set_needed(scene, Reasons { is_named }, is_needed: choice == :ticked)
+  }
 }
 
 fn labels_by_scene(breakdown: Breakdown) -> List<List<Text>> {
@@ -99,8 +102,12 @@ test "wherever headings are taken out, a scene is crossed off if all of it was, 
 
 test "an untick goes when its scene is joined to one that the item is worn in" {
   var earlier = with_the_coat_worn()
-  earlier.catalog.items[coat].set_needed(1, false, true, false)
-  earlier.catalog.items[coat].set_needed(3, true, true, false)
+  earlier.catalog.items[coat].set_needed(1, Reasons { is_held: true }, is_needed: false)
+  earlier.catalog.items[coat].set_needed(
+    3,
+    Reasons { is_named: true, is_held: true },
+    is_needed: false,
+  )
   earlier.catalog.items[coat].changes.clear()
   draft = earlier.script.text().replace("3 EXT. ROAD - DAY", "").replace("5 INT. CAFE - NIGHT", "")
   expect revise(earlier, Script.read(draft)).breakdown.catalog.items[coat].left_out_of == [1]

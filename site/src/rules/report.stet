@@ -4,6 +4,7 @@ import ./continuity { Appearance, copy_name }
 import ./items { Catalog, Item }
 import ./mentions { Mention, find_mentions }
 import ./progress { is_filmed_before }
+import ./reasons { Reasons, reasons_for }
 import ./scenes { Scene }
 import ./stretches { are_held, goes_with, held_by, held_items, is_given_to }
 import ./thread { Thread, follows_the_story, ruins, shares_out_copies }
@@ -129,7 +130,7 @@ pub spec fn has_each_once(
     is_named = mentions.any(mention => mention.item == id)
     is_held = any need in sheet { is_given_to(item, need.id, scene, breakdown.story) }
     sheet.map(need => need.id).count_of(id)
-      == if item.is_needed(scene, is_named, is_held) { 1 } else { 0 }
+      == if item.is_needed(scene, Reasons { is_named, is_held }) { 1 } else { 0 }
   }
 }
 
@@ -248,7 +249,7 @@ fn needed_by_scene(catalog: Catalog, named: [List<Int>], held: [List<Int>]) -> L
   claim result.size == named.size and every scene, ids in result {
     every id, item in catalog.items {
       ids.count_of(id)
-        == if item.is_needed(scene, named[scene].has(id), held[scene].has(id)) { 1 } else { 0 }
+        == if item.is_needed(scene, reasons_for(id, named[scene], held[scene])) { 1 } else { 0 }
     }
   }
 

@@ -1,5 +1,6 @@
 import random
 import ./coat_story { ana, coat, coat_story, with_the_coat_worn }
+import ./reasons { Reasons }
 import ./revision { revise }
 import ./scenes { read_scenes }
 import ./script { Script }
@@ -86,11 +87,15 @@ test "an untick against a stretch follows its scene, until a new sentence names 
   var earlier = with_the_coat_worn()
 
   // It was unticked either after the stretch was added, or before.
-  earlier.catalog.items[coat].set_needed(1, false, each(true, false), false)
+  earlier.catalog.items[coat].set_needed(
+    1,
+    Reasons { is_held: each(true, false) },
+    is_needed: false,
+  )
   text = "EXT. SKY\nClouds.\n" + earlier.script.text()
   kept = revise(earlier, Script.read(text))
-  expect kept.lifted == [] and not kept.breakdown.catalog.items[coat].is_needed(2, false, true)
-  expect kept.breakdown.catalog.items[coat].is_needed(1, false, true)
+  (carried, held) = (kept.breakdown.catalog.items[coat], Reasons { is_held: true })
+  expect kept.lifted == [] and not carried.is_needed(2, held) and carried.is_needed(1, held)
   named = revise(earlier, Script.read(text.replace("the ice.", "the ice. Her coat flaps.")))
   expect named.lifted == ["Coat in scene 2"]
   expect not named.breakdown.catalog.items[coat].is_unticked(2)

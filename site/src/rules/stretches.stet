@@ -2,6 +2,7 @@
 import json { Json }
 import ./breakdown { place_in, rank }
 import ./items { Catalog, Item }
+import ./reasons { Reasons }
 import ./scenes { Scene }
 
 // `person` is the id of one of the cast. With no `last` scene, it runs to the end of the story.
@@ -65,7 +66,7 @@ pub fn held_items(catalog: Catalog, scene: Size, named: [Int], story: [Size]) ->
   prove every other: Int {
     present.has(other)
       == (catalog.items.get(other) is some(person)
-        and person.is_needed(scene, named.has(other), false))
+        and person.is_needed(scene, Reasons { is_named: named.has(other) }))
   }
 
   var held = List<Int>()
@@ -92,7 +93,8 @@ pub spec fn are_held(
 
   every id, item in catalog.items {
     ids.has(id) == any other, person in catalog.items {
-      person.is_needed(scene, named.has(other), false) and is_given_to(item, other, scene, story)
+      person.is_needed(scene, Reasons { is_named: named.has(other) })
+        and is_given_to(item, other, scene, story)
     }
   }
 }

@@ -4,15 +4,10 @@ import ./condition { condition_at }
 import ./continuity { Appearance, events_of, follow, is_spoiled }
 import ./items { Item }
 import ./progress { is_filmed_before }
+import ./reasons { Reasons, ReasonsByScene }
 
 // An item, and its appearances in the order that they're filmed, with those crossed off first.
-pub data Thread {
-  key id: Int,
-  item: Item,
-  named_in: List<Size>,
-  held_in: List<Size>,
-  appearances: List<Appearance>,
-}
+pub data Thread { key id: Int, item: Item, reasons: ReasonsByScene, appearances: List<Appearance> }
 
 // For each scene, `named`, `held` and `needed` have the ids of the items that it names, that
 // someone there wears or carries, and that it needs.
@@ -26,15 +21,18 @@ pub fn Thread.new(
 ) -> Thread {
   proved require has_each_scene_once(breakdown.filming, needed.size)
   claim result.id == id and result.item == item
-  claim every scene in breakdown.story { result.named_in.has(scene) == named[scene].has(id) }
-  claim every scene in breakdown.story { result.held_in.has(scene) == held[scene].has(id) }
+  claim every scene in breakdown.story { result.reasons.at(scene).is_named == named[scene].has(id) }
+  claim every scene in breakdown.story { result.reasons.at(scene).is_held == held[scene].has(id) }
   claim result.is_in_just(needed)
   claim result.keeps_the_rules(breakdown)
 
   shots = shots_of(id, breakdown, needed)
-  named_in = scenes_with(id, breakdown.story, named)
-  held_in = scenes_with(id, breakdown.story, held)
-  Thread { id, item, named_in, held_in, appearances: appearances_of(item, shots, breakdown) }
+  reasons = ReasonsByScene {
+    named_in: scenes_with(id, breakdown.story, named),
+    held_in: scenes_with(id, breakdown.story, held),
+  }
+
+  Thread { id, item, reasons, appearances: appearances_of(item, shots, breakdown) }
 }
 
 fn scenes_with(id: Int, story: [Size], ids: [List<Int>]) -> List<Size> {

@@ -123,7 +123,7 @@ proof fn lists_what_is_needed(
   require named == mentions.map(mention => mention.item) and sheet.map(need => need.id) == needed
   require are_held(held, breakdown.catalog, scene, named, breakdown.story)
   require every id, item in breakdown.catalog.items {
-    needed.count_of(id) == if item.is_needed(scene, named.has(id), held.has(id)) { 1 } else { 0 }
+    needed.count_of(id) == if item.is_needed(scene, reasons_for(id, named, held)) { 1 } else { 0 }
   }
 
   claim has_each_once(sheet, mentions, scene, breakdown)
@@ -148,7 +148,7 @@ proof fn is_held_by_the_sheets_cast(
   require breakdown.catalog.items.get(id) == item
   require are_held(held, breakdown.catalog, scene, named, breakdown.story)
   require every other, it in breakdown.catalog.items {
-    needed.has(other) == it.is_needed(scene, named.has(other), held.has(other))
+    needed.has(other) == it.is_needed(scene, reasons_for(other, named, held))
   }
 
   claim held.has(id) == any person in needed { is_given_to(item, person, scene, breakdown.story) }
