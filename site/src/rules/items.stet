@@ -20,10 +20,11 @@ pub fn Category.can_be_held(self) -> Bool { self is :costume | :prop }
 pub data Item is Json {
   label: Text,  // What the sheets call it.
   category: Category,
-  names: List<Text>,             // What the screenplay calls it.
-  added_to: List<Size> = [],     // The scenes that need it without naming it.
-  left_out_of: List<Size> = [],  // The scenes that name it or hold it without needing it.
-  // The scenes whose ticks have been taken back. A new name can bring it there, but no stretch can.
+  names: List<Text>,          // What the screenplay calls it.
+  added_to: List<Size> = [],  // The scenes that need it without naming it.
+  // Its unticks are saved as two lists of scenes: those where they beat names, and the others.
+  // Change them through `unticks` and `set_unticks`.
+  left_out_of: List<Size> = [],
   taken_back_from: List<Size> = [],
   changes: List<Change> = [],
   stretches: List<Stretch> = [],
@@ -74,6 +75,25 @@ pub fn Item.is_needed(self, scene: Size, reasons: Reasons) -> Bool {
   @changes_in(scene) or @added_to.has(scene) or (is_due and not @left_out_of.has(scene))
 }
 
+// A choice that a scene doesn't need an item. It always beats a stretch. It beats the item's names
+// too, unless it only took back a tick, since a name that's added later would then be missed.
+pub data Untick { scene: Size, beats_names: Bool }
+
+pub fn Item.unticks(self) -> List<Untick> {
+  @left_out_of.map(scene => Untick { scene, beats_names: true })
+    + @taken_back_from.map(scene => Untick { scene, beats_names: false })
+}
+
+pub fn Item.set_unticks(edit self, unticks: [Untick]) {
+  @left_out_of = unticks.filter(it => it.beats_names).map(it => it.scene)
+  @taken_back_from = unticks.filter(it => not it.beats_names).map(it => it.scene)
+}
+
+// Those that have something to beat: its names, or else a stretch.
+pub fn Item.unticks_in_force(self) -> List<Untick> {
+  @unticks().filter(it => it.beats_names or not @stretches.is_empty())
+}
+
 pub fn Item.is_unticked(self, scene: Size) -> Bool {
   @left_out_of.has(scene) or @taken_back_from.has(scene)
 }
@@ -91,16 +111,12 @@ pub fn Item.set_needed(edit self, scene: Size, reasons: Reasons, is_needed: Bool
     }
   }
 
+  has_a_reason = reasons.is_named or reasons.is_held
   @added_to.retain(other => other != scene)
-  @left_out_of.retain(other => other != scene)
-  @taken_back_from.retain(other => other != scene)
-  if reasons.is_named or reasons.is_held {
-    if not is_needed { @left_out_of.push(scene) }
-  } else if is_needed {
-    @added_to.push(scene)
-  } else {
-    @taken_back_from.push(scene)
-  }
+  if is_needed and not has_a_reason { @added_to.push(scene) }
+  var unticks = @unticks().filter(it => it.scene != scene)
+  if not is_needed { unticks.push(Untick { scene, beats_names: has_a_reason }) }
+  @set_unticks(unticks)
 }
 
 // Marking the same change on any of the same words corrects the first mark, and isn't a second
@@ -140,23 +156,20 @@ pub fn Item.joined(
   claim every change in result.changes { @changes.has(change) or other.changes.has(change) }
   claim has_no_repeats(result.changes)
 
-  left_out_of = (@left_out_of + other.left_out_of).filter(scene => {
-    not @is_needed(scene, reasons.at(scene)) and not other.is_needed(scene, other_reasons.at(scene))
-  })
-
-  taken_back_from = (@taken_back_from + other.taken_back_from).filter(scene => {
-    not @is_needed(scene, reasons.at(scene)) and not other.is_needed(scene, other_reasons.at(scene))
-  })
-
-  Item {
+  var both = Item {
     ..self,
     names: @names + other.names,
     added_to: @added_to + other.added_to,
-    left_out_of,
-    taken_back_from,
     changes: without_repeats(@changes + other.changes),
     stretches: @stretches + other.stretches,
   }
+
+  both.set_unticks((@unticks() + other.unticks()).filter(untick => {
+    scene = untick.scene
+    not @is_needed(scene, reasons.at(scene)) and not other.is_needed(scene, other_reasons.at(scene))
+  }))
+
+  both
 }
 
 // Of two marks for one change, a permanent one wins, so that no spare is lost. Otherwise it's the

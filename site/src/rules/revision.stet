@@ -3,7 +3,7 @@ import diff
 import ./breakdown { Breakdown, as_written, has_each_scene_once, place_in }
 import ./condition { Change, Passage }
 import ./guesses { is_flashback, placed_flashbacks }
-import ./items { Catalog, Item }
+import ./items { Catalog, Item, Untick }
 import ./pairing { Origin, body_of, find_origins, is_only_recut, parts_with, pieces_of, successors }
 import ./rewording { has_words_only_from, outdated_unticks, overruled_unticks, rewritten_scenes }
 import ./scenes { Scene, read_scenes }
@@ -129,10 +129,11 @@ fn carry_item(
   }
 
   added_to = follow_moves(item.added_to, origins)
-  left_out_of = follow_moves(item.left_out_of, origins).filter(scene => not lifted_in.has(scene))
-  taken_back_from =
-    follow_moves(item.taken_back_from, origins).filter(scene => not lifted_in.has(scene))
-  (Item { ..item, added_to, left_out_of, taken_back_from, changes, stretches }, lost)
+  unticks = item.unticks()
+    .flat_map(untick => successors(untick.scene, origins).map(scene => Untick { ..untick, scene }))
+  var carried = Item { ..item, added_to, changes, stretches }
+  carried.set_unticks(unticks.filter(it => not lifted_in.has(it.scene)))
+  (carried, lost)
 }
 
 // Returns the new scenes that are crossed off, and the names of those that only some part of was.

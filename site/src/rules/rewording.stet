@@ -77,18 +77,11 @@ pub fn outdated_unticks(
   (old_mentions, new_mentions) = (find_mentions(before, catalog), find_mentions(after, catalog))
   var outdated = List<(Int, Size)>()
   for id, item in catalog.items {
+    unticks = item.unticks_in_force()
     for to, origin in origins {
       // A join makes no new sentence.
       [from] = origin else continue
-
-      // A tick that's been taken back holds only against a stretch.
-      is_unticked = if item.stretches.is_empty() {
-        item.left_out_of.has(from)
-      } else {
-        item.is_unticked(from)
-      }
-
-      if not is_unticked { continue }
+      if not unticks.any(it => it.scene == from) { continue }
 
       // A heading that cuts a sentence in two makes no new one, apart from itself.
       is_split = is_only_recut([before[from]], pieces_of(from, origins, after))
