@@ -331,7 +331,8 @@ pub fn Catalog.changes_at(self, scene: Size, paragraph: Size) -> List<(Int, Chan
 pub fn Catalog.needs(self, scene: Size, named: [Int], held: [Int]) -> List<Int> {
   // However often an item is named, it's on the sheet once.
   claim every id, item in @items {
-    result.count_of(id) == if item.is_needed(scene, reasons_for(id, named, held)) { 1 } else { 0 }
+    reasons = Reasons { is_named: named.has(id), is_held: held.has(id) }
+    result.count_of(id) == if item.is_needed(scene, reasons) { 1 } else { 0 }
   }
 
   claim every id in result { @items.has(id) }
