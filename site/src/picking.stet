@@ -2,7 +2,7 @@
 import browser
 import ./desk
 import ./rules/condition { Passage }
-import ./rules/revision { places_of }
+import ./rules/wording { places_of }
 
 pub var picked: Passage? = none
 

@@ -1,7 +1,7 @@
 // Tells which of the old draft's scenes each one in a new draft comes from.
 import ./alignment { Fit, line_up }
-import ./revision { sentences_of }
-import ./scenes { Paragraph, Scene }
+import ./scenes { Scene }
+import ./wording { body_of, keys_of, sentences_of }
 
 // Two scenes may be the same one if they share a heading, or this percentage of their words.
 const least_likeness = 50
@@ -277,9 +277,6 @@ fn count_pieces(whole: [Text], bodies: [List<Text>]) -> Size? {
   none
 }
 
-// The words below a scene's heading.
-pub fn body_of(scene: Scene) -> List<Text> { keys_of(scene.paragraphs[1..]) }
-
 fn percent_shared(one: Set<Text>, other: Set<Text>) -> Int {
   var in_both = 0
   for word in one {
@@ -287,8 +284,4 @@ fn percent_shared(one: Set<Text>, other: Set<Text>) -> Int {
   }
 
   100 * in_both / (one.size + other.size - in_both)
-}
-
-pub fn keys_of(paragraphs: [Paragraph]) -> List<Text> {
-  paragraphs.flat_map(paragraph => paragraph.words.map(word => word.key))
 }

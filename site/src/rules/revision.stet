@@ -4,12 +4,13 @@ import ./breakdown { Breakdown, as_written, has_each_scene_once, place_in }
 import ./condition { Change, Passage }
 import ./guesses { is_flashback, placed_flashbacks }
 import ./items { Catalog, Item, Untick }
-import ./pairing { Origin, body_of, find_origins, is_only_recut, parts_with, pieces_of, successors }
+import ./pairing { Origin, find_origins, is_only_recut, parts_with, pieces_of, successors }
 import ./rewording { has_words_only_from, outdated_unticks, overruled_unticks, rewritten_scenes }
 import ./scenes { Scene, read_scenes }
 import ./script { Script }
 import ./stretch_ends { StretchNews, carry_stretch, stretch_news }
 import ./stretches { Stretch }
+import ./wording { passage_over, places_of, sentences_of }
 
 // `lost` describes each marked change whose words weren't all found in the new draft, and
 // `lifted` each untick that's been taken off because a new sentence names its item. `rewritten` has
@@ -253,17 +254,6 @@ fn follow_moves(scenes: [Size], origins: [Origin]) -> List<Size> {
   scenes.flat_map(scene => successors(scene, origins))
 }
 
-pub fn places_of(scene: Scene) -> List<Passage> {
-  claim every place in result { place.scene == scene.index }
-
-  var places = List<Passage>()
-  for index, paragraph in scene.paragraphs {
-    for word in 0..paragraph.words.size { places.push(Passage.word(scene.index, index, word)) }
-  }
-
-  places
-}
-
 // Finds a passage in the new draft of its scene. Part of it won't do, or the tear in "rips the
 // coat" would stay on in "folds the coat", unless the scene has only been split or joined.
 fn find_again(passage: Passage, before: [Scene], after: [Scene], origins: [Origin]) -> Passage? {
@@ -376,33 +366,6 @@ fn compare_words(old_sentences: [List<Text>], new_sentences: [List<Text>]) -> Li
 
 fn in_stretch(stretch: Int, sentence: [Text]) -> List<(Int, Text)> {
   sentence.map(word => (stretch, word))
-}
-
-pub fn sentences_of(scene: Scene) -> List<List<Text>> {
-  var sentences = List<List<Text>>()
-  for paragraph in scene.paragraphs {
-    for at, word in paragraph.words {
-      if at == 0 or ends_sentence(paragraph.words[at - 1].key, word.before) { sentences.push([]) }
-      sentences[sentences.size - 1].push(word.key)
-    }
-  }
-
-  sentences
-}
-
-// "Ana wears Mr. Lee's coat" is one sentence, or its coat wouldn't be in a new one when "wears" is.
-fn ends_sentence(word: Str, gap: Str) -> Bool {
-  is_title = word is "mr" | "mrs" | "ms" | "dr" and gap.trim() == "."
-  not is_title and gap.bytes.any(c => c is '.' | '!' | '?')
-}
-
-// The passage from the first of these words to the last of them that's in the same paragraph.
-pub fn passage_over(places: [Passage]) -> Passage? {
-  claim if result is some(passage) { places.size > 0 and passage.scene == places[0].scene }
-
-  first = try places.first()
-  beside = places.filter(it => (it.scene, it.paragraph) == (first.scene, first.paragraph))
-  Passage { ..first, end: try beside.map(it => it.end).max() }
 }
 
 // The story follows the new draft, except that each flashback stays where it had been placed.

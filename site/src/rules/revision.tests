@@ -1,9 +1,9 @@
 import random
-import ./generated_drafts { Draft, Edit, Gap, Length }
 import ./fixtures { report_on, tear_at }
-import ./pairing { keys_of }
+import ./generated_drafts { Draft, Edit, Gap, Length }
 import ./rewording { reworded_marks }
 import ./sample { sample }
+import ./wording { keys_of }
 import ./words { phrase }
 
 fn rewritten(from: Str, to: Str) -> Revision {

@@ -5,10 +5,10 @@ import ./condition { Passage }
 import ./cue { speakers_in }
 import ./items { Catalog }
 import ./mentions { Mention, find_mentions }
-import ./pairing { Origin, body_of, is_only_recut, keys_of, pieces_of }
-import ./revision { places_of, sentences_of }
+import ./pairing { Origin, is_only_recut, pieces_of }
 import ./scenes { Scene, read_scenes }
 import ./stretches { held_items }
+import ./wording { body_of, keys_of, sentences_around }
 import ./words { name_key }
 
 // Describes each mark in `revised` whose sentence doesn't read as it did in `earlier`.
@@ -145,18 +145,4 @@ fn voice_at(passage: Passage, scenes: [Scene]) -> Voice? {
     try speakers_in(cue).first_where(it => it.start < passage.end and passage.start < it.end)
   plain = cue.replace(".", "").upper_ascii()
   Voice { name: name_key(speaker.name), is_seen: not off_screen.any(it => plain.contains(it)) }
-}
-
-// Each sentence that has a word of the passage, as its words' keys.
-fn sentences_around(passage: Passage, scenes: [Scene]) -> List<List<Text>> {
-  scene = scenes[passage.scene]
-  places = places_of(scene)
-  var found = List<List<Text>>(), start = 0
-  for sentence in sentences_of(scene) {
-    end = start + sentence.size
-    if places[start..end].any(place => place.overlaps(passage)) { found.push(sentence) }
-    start = end
-  }
-
-  found
 }

@@ -6,10 +6,10 @@ import unicode
 import ./breakdown { Breakdown, as_written }
 import ./condition { Change, Passage }
 import ./items { Catalog, Item }
-import ./revision { passage_over, places_of }
 import ./scenes { Paragraph, Scene, read_scenes }
 import ./script { Script, is_heading }
 import ./version_1 { BreakdownV1 }
+import ./wording { passage_over, places_of }
 import ./words
 
 pub data BreakdownV2 { script: Script, catalog: Catalog, story: List<Size>, filming: List<Size> }
