@@ -4,8 +4,8 @@ import uploads { DropZone, FileButton }
 import widgets/dialog { AlertDialog, confirm }
 import ./desk
 import ./rules/breakdown { Breakdown }
-import ./rules/revision { revise }
-import ./rules/rewording { reworded_marks }
+import ./rules/new_draft/revision { revise }
+import ./rules/new_draft/rewording { reworded_marks }
 import ./rules/script { Script }
 import ./warnings { warn_of }
 

@@ -1,15 +1,15 @@
 // Finds the marks, unticks and Filmed boxes that a new draft may have made wrong. Only a person can
 // tell whether a sentence still tears the coat, or only talks of it.
-import ./breakdown { Breakdown }
-import ./condition { Passage }
-import ./cue { speakers_in }
-import ./items { Catalog }
-import ./mentions { Mention, find_mentions }
+import ../breakdown { Breakdown }
+import ../condition { Passage }
+import ../cue { speakers_in }
+import ../items { Catalog }
+import ../mentions { Mention, find_mentions }
 import ./pairing { Origin, is_only_recut, pieces_of }
-import ./scenes { Scene, read_scenes }
-import ./stretches { held_items }
-import ./wording { body_of, keys_of, sentences_around }
-import ./words { name_key }
+import ../scenes { Scene, read_scenes }
+import ../stretches { held_items }
+import ../wording { body_of, keys_of, sentences_around }
+import ../words { name_key }
 
 // Describes each mark in `revised` whose sentence doesn't read as it did in `earlier`.
 pub fn reworded_marks(earlier: Breakdown, revised: Breakdown) -> List<Text> {

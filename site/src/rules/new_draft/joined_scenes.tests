@@ -1,16 +1,16 @@
 // What a new draft keeps of scenes that are joined, when the headings between them are taken out.
 // Here the pieces are the old scenes, and `origins_of` has the new ones.
 import random
-import ./breakdown { Breakdown }
-import ./coat_story { coat, with_the_coat_worn }
-import ./condition { Change, Passage }
-import ./fixtures { report_on }
-import ./items { Item }
+import ../breakdown { Breakdown }
+import ../coat_story { coat, with_the_coat_worn }
+import ../condition { Change, Passage }
+import ../fixtures { report_on }
+import ../items { Item }
 import ./moved_headings { Piece, expect_marks_to_stay, origins_of, script_of }
-import ./reasons { Reasons }
+import ../reasons { Reasons }
 import ./revision { revise }
-import ./script { Script }
-import ./stretches { Stretch }
+import ../script { Script }
+import ../stretches { Stretch }
 
 test "wherever headings are taken out, each mark stays on its words, as far as their paragraph goes" (
   pieces: [Piece; 5],

@@ -1,16 +1,16 @@
 // What a new draft keeps of a scene that has had a heading put into it.
 import random
-import ./breakdown { Breakdown }
-import ./condition { Passage }
-import ./fixtures { with_a_torn_coat }
+import ../breakdown { Breakdown }
+import ../condition { Passage }
+import ../fixtures { with_a_torn_coat }
 import ./generated_drafts { Length }
-import ./items { Item }
+import ../items { Item }
 import ./moved_headings {
   Piece, expect_marks_to_stay, origins_of, places_below_headings, script_of,
 }
 import ./revision { revise }
-import ./scenes { read_scenes }
-import ./script { Script }
+import ../scenes { read_scenes }
+import ../script { Script }
 
 test "wherever headings are put in, each piece has its scene's ticks and its place in both orders" (
   pieces: [Piece; 6],

@@ -1,7 +1,7 @@
 // Tells which of the old draft's scenes each one in a new draft comes from.
 import ./alignment { Fit, line_up }
-import ./scenes { Scene }
-import ./wording { body_of, keys_of, sentences_of }
+import ../scenes { Scene }
+import ../wording { body_of, keys_of, sentences_of }
 
 // Two scenes may be the same one if they share a heading, or this percentage of their words.
 const least_likeness = 50

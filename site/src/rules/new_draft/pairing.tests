@@ -1,8 +1,8 @@
 // Telling apart the scenes that have one heading.
 import random
-import ./breakdown { Breakdown, as_written }
+import ../breakdown { Breakdown, as_written }
 import ./revision { revise }
-import ./script { Script }
+import ../script { Script }
 
 // Twins read the same. Roads have their heading, but words of their own. A room has its own
 // heading.

@@ -1,6 +1,6 @@
 // Makes screenplays, and rewrites them in any way. No word is used twice, so a test can tell just
 // which words a mark is on.
-import ./script { Script }
+import ../script { Script }
 
 // With only two, scenes often share a heading.
 pub type Place = hut | lake

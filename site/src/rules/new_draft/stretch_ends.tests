@@ -1,9 +1,9 @@
 import random
-import ./coat_story { ana, coat, coat_story, with_the_coat_worn }
-import ./reasons { Reasons }
+import ../coat_story { ana, coat, coat_story, with_the_coat_worn }
+import ../reasons { Reasons }
 import ./revision { revise }
-import ./scenes { read_scenes }
-import ./script { Script }
+import ../scenes { read_scenes }
+import ../script { Script }
 
 // What a new draft does to a scene.
 type Fate = kept | cut | split | followed_by_a_new_one

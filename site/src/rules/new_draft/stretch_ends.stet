@@ -1,10 +1,10 @@
 // Finds each stretch's ends in a new draft. `origins` has the old indexes of each new scene, and
 // `old_story` and `story` are the two drafts' story orders.
-import ./breakdown { Breakdown, place_in, rank }
-import ./items { Item }
+import ../breakdown { Breakdown, place_in, rank }
+import ../items { Item }
 import ./pairing { Origin, survives }
-import ./scenes { Scene }
-import ./stretches { Stretch, is_within }
+import ../scenes { Scene }
+import ../stretches { Stretch, is_within }
 
 // It's none if every scene that the stretch covered has been cut.
 pub fn carry_stretch(

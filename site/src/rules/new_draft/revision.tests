@@ -1,10 +1,10 @@
 import random
-import ./fixtures { report_on, tear_at }
+import ../fixtures { report_on, tear_at }
 import ./generated_drafts { Draft, Edit, Gap, Length }
 import ./rewording { reworded_marks }
-import ./sample { sample }
-import ./wording { keys_of }
-import ./words { phrase }
+import ../sample { sample }
+import ../wording { keys_of }
+import ../words { phrase }
 
 fn rewritten(from: Str, to: Str) -> Revision {
   revise(sample(), Script.read(sample().script.text().replace(from, to)))

@@ -1,11 +1,11 @@
 // Makes two drafts that differ only in their headings, for the tests of split and joined scenes.
-import ./condition { Passage }
-import ./fixtures { with_a_torn_coat }
+import ../condition { Passage }
+import ../fixtures { with_a_torn_coat }
 import ./generated_drafts { Place }
 import ./revision { revise }
-import ./scenes { read_scenes }
-import ./script { Script }
-import ./wording { passage_over, places_of }
+import ../scenes { read_scenes }
+import ../script { Script }
+import ../wording { passage_over, places_of }
 
 // With so few, pieces often read alike. Some wrap, and some are set by what's above them.
 pub table Line | text: Str {

@@ -1,16 +1,16 @@
 // Carries a breakdown over to a new draft of its screenplay.
 import diff
-import ./breakdown { Breakdown, as_written, has_each_scene_once, place_in }
-import ./condition { Change, Passage }
-import ./guesses { is_flashback, placed_flashbacks }
-import ./items { Catalog, Item, Untick }
+import ../breakdown { Breakdown, as_written, has_each_scene_once, place_in }
+import ../condition { Change, Passage }
+import ../guesses { is_flashback, placed_flashbacks }
+import ../items { Catalog, Item, Untick }
 import ./pairing { Origin, find_origins, is_only_recut, parts_with, pieces_of, successors }
 import ./rewording { has_words_only_from, outdated_unticks, overruled_unticks, rewritten_scenes }
-import ./scenes { Scene, read_scenes }
-import ./script { Script }
+import ../scenes { Scene, read_scenes }
+import ../script { Script }
 import ./stretch_ends { StretchNews, carry_stretch, stretch_news }
-import ./stretches { Stretch }
-import ./wording { passage_over, places_of, sentences_of }
+import ../stretches { Stretch }
+import ../wording { passage_over, places_of, sentences_of }
 
 // `lost` describes each marked change whose words weren't all found in the new draft, and
 // `lifted` each untick that's been taken off because a new sentence names its item. `rewritten` has
