@@ -1,7 +1,8 @@
 // Tells which of the old draft's scenes each one in a new draft comes from.
-import ./alignment { Fit, line_up }
 import ../scenes { Scene }
 import ../wording { body_of, keys_of, sentences_of }
+import ./alignment { Fit, line_up }
+import ./drafts { Drafts, Origin }
 
 // Two scenes may be the same one if they share a heading, or this percentage of their words.
 const least_likeness = 50
@@ -9,20 +10,15 @@ const least_likeness = 50
 // Scenes that read the same are more alike than any that just have the same heading and words.
 const word_for_word = least_likeness + 101
 
-// The indexes of the old scenes that a new one comes from. There are none if it's new, and several
-// if the headings between them have been taken out.
-pub type Origin = List<Size>
+pub fn pair_scenes(take before: List<Scene>, take after: List<Scene>) -> Drafts {
+  claim result.before == before and result.after == after and result.origins.size == after.size
 
-// Returns each new scene's origin. The pieces of a scene that's been split stand in a row, and all
-// come from it.
-pub fn find_origins(before: [Scene], after: [Scene]) -> List<Origin> {
-  claim result.size == after.size
-
-  var origins = pair_alike(before, after)
-  pair_by_number(edit origins, before, after)
-  for to in 1..after.size { adopt_if_a_piece(to, to - 1, edit origins, before, after) }
-  for to in reverse 1..after.size { adopt_if_a_piece(to - 1, to, edit origins, before, after) }
-  origins
+  origins = pair_alike(before, after)
+  var drafts = Drafts { before, after, origins }
+  pair_by_number(edit drafts)
+  for to in 1..drafts.after.size { adopt_if_a_piece(edit drafts, to, neighbor: to - 1) }
+  for to in reverse 1..drafts.after.size { adopt_if_a_piece(edit drafts, to - 1, neighbor: to) }
+  drafts
 }
 
 // Some old scenes in a row, and the new ones that they may have become. One of the two sizes is 1.
@@ -138,24 +134,24 @@ fn has_any(scenes: Set<Size>, first: Size, count: Size) -> Bool {
 }
 
 // An old scene and a new one that are both left over are the same, if they have the same number.
-fn pair_by_number(edit origins: [Origin], before: [Scene], after: [Scene]) {
-  require origins.size == after.size
+fn pair_by_number(edit drafts: Drafts) {
+  require drafts.origins.size == drafts.after.size
 
   // A number never undoes a pair, and never makes one if the page made it up.
-  claim every to, origin in origins {
-    origin == (old origins)[to]
-      or ((old origins)[to].is_empty()
+  claim every to, origin in drafts.origins {
+    origin == (old drafts).origins[to]
+      or ((old drafts).origins[to].is_empty()
         and origin is [from]
-        and not survives(from, old origins)
-        and from < before.size
-        and before[from].heading.number is not none
-        and before[from].heading.number == after[to].heading.number)
+        and not (old drafts).survives(from)
+        and from < drafts.before.size
+        and drafts.before[from].heading.number is not none
+        and drafts.before[from].heading.number == drafts.after[to].heading.number)
   }
 
-  for to, now in after {
-    number = own_number(now) else continue
-    from = before.find_where(was => own_number(was) == number) else continue
-    if origins[to].is_empty() and not survives(from, origins) { origins[to] = [from] }
+  for to in 0..drafts.after.size {
+    number = own_number(drafts.after[to]) else continue
+    from = drafts.before.find_where(was => own_number(was) == number) else continue
+    if drafts.origins[to].is_empty() and not drafts.survives(from) { drafts.origins[to] = [from] }
   }
 }
 
@@ -166,18 +162,12 @@ fn own_number(scene: Scene) -> Text? {
 
 // A new scene that's left over is a rewritten piece of its neighbor, if it has a sentence which
 // that has lost.
-fn adopt_if_a_piece(
-  to: Size,
-  neighbor: Size,
-  edit origins: [Origin],
-  before: [Scene],
-  after: [Scene],
-) {
-  if not origins[to].is_empty() { return }
-  [from] = copy origins[neighbor] else return
-  kept = pieces_of(from, origins, after).flat_map(prose_of)
-  lost = prose_of(before[from]).filter(sentence => not kept.has(sentence))
-  if prose_of(after[to]).any(sentence => lost.has(sentence)) { origins[to] = [from] }
+fn adopt_if_a_piece(edit drafts: Drafts, to: Size, neighbor: Size) {
+  if not drafts.origins[to].is_empty() { return }
+  [from] = copy drafts.origins[neighbor] else return
+  kept = drafts.pieces_of(from).flat_map(prose_of)
+  lost = prose_of(drafts.before[from]).filter(sentence => not kept.has(sentence))
+  if prose_of(drafts.after[to]).any(sentence => lost.has(sentence)) { drafts.origins[to] = [from] }
 }
 
 // The sentences of action and speech. Any scene might have the same speaker, or the same CUT TO.
@@ -186,40 +176,6 @@ fn prose_of(scene: Scene) -> List<List<Text>> {
     ..scene,
     paragraphs: scene.paragraphs.filter(it => it.style is :action | :speech),
   })
-}
-
-// Some new scene comes from this old one.
-pub fn survives(scene: Size, origins: [Origin]) -> Bool { origins.any(origin => origin.has(scene)) }
-
-// The indexes of the new scenes that come from an old one.
-pub fn successors(scene: Size, origins: [Origin]) -> List<Size> {
-  claim every to: Size {
-    result.has(to) == (to < origins.size and origins[to].has(scene))
-  }
-
-  claim result.size == origins.count(origin => origin.has(scene))
-
-  var found = List<Size>()
-  for to, origin in origins {
-    if origin.has(scene) { found.push(to) }
-  }
-
-  found
-}
-
-// What has become of an old scene: nothing, one scene, or its pieces.
-pub fn pieces_of(scene: Size, origins: [Origin], after: [Scene]) -> List<Scene> {
-  claim every to, origin in origins {
-    if origin.has(scene) { result.has(after[to]) }
-  }
-
-  successors(scene, origins).map(to => after[to])
-}
-
-// An old scene and those that have been joined with it, in order. It's empty if the scene is cut.
-pub fn parts_with(scene: Size, origins: [Origin], before: [Scene]) -> List<Scene> {
-  origin = origins.first_where(it => it.has(scene)) else return []
-  origin.map(from => before[from])
 }
 
 // How alike each old scene is to each new one, and whether a split or a join starts there.
@@ -254,13 +210,6 @@ fn compare_scenes(before: [Scene], after: [Scene]) -> List<Pair> {
   }
 
   pairs
-}
-
-// Headings have been put into a scene or taken from between some, and no other word has changed.
-pub fn is_only_recut(parts: [Scene], pieces: [Scene]) -> Bool {
-  (parts.size > 1 or pieces.size > 1)
-    and pieces[0].heading.text == parts[0].heading.text
-    and pieces.flat_map(body_of) == parts.flat_map(body_of)
 }
 
 // How many of the bodies, from the first on, make up the whole one. It's none unless that takes two

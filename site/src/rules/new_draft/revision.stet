@@ -4,13 +4,14 @@ import ../breakdown { Breakdown, as_written, has_each_scene_once, place_in }
 import ../condition { Change, Passage }
 import ../guesses { is_flashback, placed_flashbacks }
 import ../items { Catalog, Item, Untick }
-import ./pairing { Origin, find_origins, is_only_recut, parts_with, pieces_of, successors }
-import ./rewording { has_words_only_from, outdated_unticks, overruled_unticks, rewritten_scenes }
 import ../scenes { Scene, read_scenes }
 import ../script { Script }
-import ./stretch_ends { StretchNews, carry_stretch, stretch_news }
 import ../stretches { Stretch }
 import ../wording { passage_over, places_of, sentences_of }
+import ./drafts { Drafts, Lineage }
+import ./pairing { pair_scenes }
+import ./rewording { has_words_only_from, outdated_unticks, overruled_unticks, rewritten_scenes }
+import ./stretch_ends { StretchNews, carry_stretch, stretch_news }
 
 // `lost` describes each marked change whose words weren't all found in the new draft, and
 // `lifted` each untick that's been taken off because a new sentence names its item. `rewritten` has
@@ -32,10 +33,10 @@ pub fn revise(earlier: Breakdown, script: Script) -> Revision {
   claim result.breakdown.catalog.items.keys() == earlier.catalog.items.keys()
   claim if read_scenes(earlier.script) returns old_scenes
       and read_scenes(script) returns new_scenes
-      and find_origins(old_scenes, new_scenes) returns came_from {
+      and pair_scenes(old_scenes, new_scenes) returns paired {
     every id, item in earlier.catalog.items {
       result.breakdown.catalog.items.get(id) is some(now)
-        and is_carried(item, now, result.lost, old_scenes, new_scenes, came_from)
+        and is_carried(item, now, result.lost, paired)
     }
   }
 
@@ -46,10 +47,8 @@ pub fn revise(earlier: Breakdown, script: Script) -> Revision {
   // some of that was, it's named.
   claim if read_scenes(earlier.script) returns old_scenes
       and read_scenes(script) returns new_scenes
-      and find_origins(old_scenes, new_scenes) returns came_from {
-    are_boxes_carried(
-      earlier.filmed, result.breakdown.filmed, result.partly_filmed, new_scenes, came_from,
-    )
+      and pair_scenes(old_scenes, new_scenes) returns paired {
+    are_boxes_carried(earlier.filmed, result.breakdown.filmed, result.partly_filmed, paired)
   }
 
   // Whichever scenes are taken for which, none is left crossed off with words that weren't, unless
@@ -62,36 +61,31 @@ pub fn revise(earlier: Breakdown, script: Script) -> Revision {
     }
   }
 
-  (before, after) = (read_scenes(earlier.script), read_scenes(script))
-  origins = find_origins(before, after)
-  outdated = outdated_unticks(earlier.catalog, before, after, origins)
-  overruled = overruled_unticks(earlier, before, origins)
-
-  // In both orders, a joined scene takes the place of its first part.
-  firsts = origins.map(origin => origin.first_items(1).list())
-  story = carry_story(earlier.story, before, firsts, script)
+  drafts = pair_scenes(read_scenes(earlier.script), read_scenes(script))
+  outdated = outdated_unticks(earlier.catalog, drafts)
+  overruled = overruled_unticks(earlier, drafts)
+  story = carry_story(earlier.story, drafts, script)
   var catalog = Catalog {}, lost = List<Text>(), lifted = List<Text>()
   for id, item in earlier.catalog.items {
     // Without this, the search for the claim on marks is a long one.
     invariant every done, was in earlier.catalog.items {
       _rest.has(done)
-        or (catalog.items.get(done) is some(now)
-          and is_carried(was, now, lost, before, after, origins))
+        or (catalog.items.get(done) is some(now) and is_carried(was, now, lost, drafts))
     }
 
     named_anew = outdated.filter(it => it.0 == id).map(it => it.1)
     lifted_in = named_anew + overruled.filter(it => it.0 == id).map(it => it.1)
-    stretches = item.stretches.filter_map(it => carry_stretch(it, earlier.story, origins, story))
-    (carried, its_lost) = carry_item(item, before, after, origins, lifted_in, stretches)
+    stretches = item.stretches.filter_map(it => carry_stretch(it, earlier.story, drafts, story))
+    (carried, its_lost) = carry_item(item, drafts, lifted_in, stretches)
     catalog.items[id] = carried
     lost += its_lost
-    lifted += named_anew.map(scene => "{item.label} in scene {after[scene].number}")
+    lifted += named_anew.map(scene => "{item.label} in scene {drafts.after[scene].number}")
   }
 
-  filming = carry_filming(earlier, firsts, script)
-  (filmed, partly_filmed) = carry_filmed(earlier.filmed, after, origins)
-  rewritten = rewritten_scenes(filmed, before, after, origins)
-  stretches = stretch_news(earlier, before, after, origins, story)
+  filming = carry_filming(earlier, drafts, script)
+  (filmed, partly_filmed) = carry_filmed(earlier.filmed, drafts)
+  rewritten = rewritten_scenes(filmed, drafts)
+  stretches = stretch_news(earlier, drafts, story)
   breakdown = Breakdown { script, catalog, story, filming, filmed }
   Revision { breakdown, lost, lifted, rewritten, partly_filmed, stretches }
 }
@@ -100,18 +94,16 @@ pub fn revise(earlier: Breakdown, script: Script) -> Revision {
 // has lost. It's no longer left out of the new scenes in `lifted_in`.
 fn carry_item(
   item: Item,
-  before: [Scene],
-  after: [Scene],
-  origins: [Origin],
+  drafts: Drafts,
   lifted_in: [Size],
   stretches: List<Stretch>,
 ) -> (Item, List<Text>) {
-  claim is_carried(item, result.0, result.1, before, after, origins)
+  claim is_carried(item, result.0, result.1, drafts)
   claim result.0.stretches == stretches
   claim result.0.changes.size + result.1.size == item.changes.size
 
   // Each new scene has the ticks of those that it comes from, and the unticks that aren't lifted.
-  claim every to, origin in origins {
+  claim every to, origin in drafts.origins {
     result.0.added_to.has(to) == origin.any(from => item.added_to.has(from))
       and result.0.left_out_of.has(to)
         == (origin.any(from => item.left_out_of.has(from)) and not lifted_in.has(to))
@@ -121,52 +113,46 @@ fn carry_item(
 
   var changes = List<Change>(), lost = List<Text>()
   for change in item.changes {
-    scene = before[change.passage.scene]
-    if find_again(change.passage, before, after, origins) is some(passage) {
+    scene = drafts.before[change.passage.scene]
+    if find_again(change.passage, drafts) is some(passage) {
       changes.push(Change { ..change, passage })
     } else {
       lost.push("{item.label} {change.kind.label()} in scene {scene.number}")
     }
   }
 
-  added_to = follow_moves(item.added_to, origins)
+  added_to = drafts.follow(item.added_to)
   unticks = item.unticks()
-    .flat_map(untick => successors(untick.scene, origins).map(scene => Untick { ..untick, scene }))
+    .flat_map(untick => drafts.successors(untick.scene).map(scene => Untick { ..untick, scene }))
   var carried = Item { ..item, added_to, changes, stretches }
   carried.set_unticks(unticks.filter(it => not lifted_in.has(it.scene)))
   (carried, lost)
 }
 
 // Returns the new scenes that are crossed off, and the names of those that only some part of was.
-fn carry_filmed(earlier: [Size], after: [Scene], origins: [Origin]) -> (List<Size>, List<Text>) {
-  claim are_boxes_carried(earlier, result.0, result.1, after, origins)
+fn carry_filmed(earlier: [Size], drafts: Drafts) -> (List<Size>, List<Text>) {
+  claim are_boxes_carried(earlier, result.0, result.1, drafts)
 
   var filmed = List<Size>(), partly_filmed = List<Text>()
-  for to, origin in origins {
+  for to, origin in drafts.origins {
     if not origin.any(from => earlier.has(from)) { continue }
     if origin.all(from => earlier.has(from)) {
       filmed.push(to)
     } else {
-      partly_filmed.push("scene {after[to].number}")
+      partly_filmed.push("scene {drafts.after[to].number}")
     }
   }
 
   (filmed, partly_filmed)
 }
 
-spec fn are_boxes_carried(
-  was: [Size],
-  now: [Size],
-  partly_filmed: [Text],
-  after: [Scene],
-  origins: [Origin],
-) -> Bool {
-  (every to in now { to < origins.size }) and every to, origin in origins {
+spec fn are_boxes_carried(was: [Size], now: [Size], partly_filmed: [Text], drafts: Drafts) -> Bool {
+  (every to in now { to < drafts.origins.size }) and every to, origin in drafts.origins {
     has_filmed = any from in origin { was.has(from) }
     has_unfilmed = any from in origin { not was.has(from) }
     now.has(to) == (has_filmed and not has_unfilmed)
       and if has_filmed and has_unfilmed {
-        after.get(to) is some(scene) and partly_filmed.has("scene {scene.number}")
+        drafts.after.get(to) is some(scene) and partly_filmed.has("scene {scene.number}")
       }
   }
 }
@@ -176,64 +162,45 @@ spec fn mark_count(catalog: Catalog) -> Int {
 }
 
 // It's the same item. Each of its marks is kept or is reported, and none is made up.
-spec fn is_carried(
-  was: Item,
-  now: Item,
-  lost: [Text],
-  before: [Scene],
-  after: [Scene],
-  origins: [Origin],
-) -> Bool {
+spec fn is_carried(was: Item, now: Item, lost: [Text], drafts: Drafts) -> Bool {
   opaque
 
   now.label == was.label
     and now.category == was.category
     and now.names == was.names
     and (every change in was.changes {
-      (any kept in now.changes { is_same_mark(change, kept, before, after, origins) })
-        or is_reported(was, change, before, lost)
+      (any kept in now.changes { is_same_mark(change, kept, drafts) })
+        or is_reported(was, change, drafts, lost)
     })
     and every kept in now.changes {
-      any change in was.changes { is_same_mark(change, kept, before, after, origins) }
+      any change in was.changes { is_same_mark(change, kept, drafts) }
     }
 }
 
-spec fn is_reported(item: Item, change: Change, before: [Scene], lost: [Text]) -> Bool {
-  before.get(change.passage.scene) is some(scene)
+spec fn is_reported(item: Item, change: Change, drafts: Drafts, lost: [Text]) -> Bool {
+  drafts.before.get(change.passage.scene) is some(scene)
     and lost.has("{item.label} {change.kind.label()} in scene {scene.number}")
 }
 
-spec fn is_same_mark(
-  was: Change,
-  now: Change,
-  before: [Scene],
-  after: [Scene],
-  origins: [Origin],
-) -> Bool {
+spec fn is_same_mark(was: Change, now: Change, drafts: Drafts) -> Bool {
   now.kind == was.kind
     and now.is_permanent == was.is_permanent
-    and was.passage.scene < before.size
-    and is_on_its_words(was.passage, now.passage, before[was.passage.scene], after, origins)
+    and was.passage.scene < drafts.before.size
+    and is_on_its_words(was.passage, now.passage, drafts)
 }
 
 // It begins and ends on the same words as it did, and has all the others. Or its scene has been
 // split or joined, and it has the first of them, up to where a paragraph now ends.
-spec fn is_on_its_words(
-  was: Passage,
-  now: Passage,
-  before: Scene,
-  after: [Scene],
-  origins: [Origin],
-) -> Bool {
+spec fn is_on_its_words(was: Passage, now: Passage, drafts: Drafts) -> Bool {
   opaque
 
-  scene = after.get(now.scene) else return false
-  (old_words, new_words) = (words_under(was, before), words_under(now, scene))
+  scene = drafts.after.get(now.scene) else return false
+  (old_words, new_words) = (words_under(was, drafts.before[was.scene]), words_under(now, scene))
   is_whole = new_words.first() == old_words.first()
     and new_words.last() == old_words.last()
     and every word in old_words { new_words.has(word) }
-  is_split = origins.count(origin => origin.has(was.scene)) > 1
-  is_joined = origins.any(origin => origin.has(was.scene) and origin.size > 1)
+  is_split = drafts.origins.count(origin => origin.has(was.scene)) > 1
+  is_joined = drafts.origins.any(origin => origin.has(was.scene) and origin.size > 1)
   is_cut_short = (is_split or is_joined)
     and old_words.starts_with(new_words)
     and scene.paragraphs.get(now.paragraph)?.words.size == now.end
@@ -246,29 +213,18 @@ spec fn words_under(passage: Passage, scene: Scene) -> [Text] {
   if passage.end > all.size { [] } else { all[passage.start..passage.end].map(word => word.key) }
 }
 
-fn follow_moves(scenes: [Size], origins: [Origin]) -> List<Size> {
-  claim every to: Size {
-    result.has(to) == (to < origins.size and origins[to].any(from => scenes.has(from)))
-  }
-
-  scenes.flat_map(scene => successors(scene, origins))
-}
-
 // Finds a passage in the new draft of its scene. Part of it won't do, or the tear in "rips the
 // coat" would stay on in "folds the coat", unless the scene has only been split or joined.
-fn find_again(passage: Passage, before: [Scene], after: [Scene], origins: [Origin]) -> Passage? {
-  require passage.scene < before.size
-  claim if result is some(now) {
-    is_on_its_words(passage, now, before[passage.scene], after, origins)
-  }
+fn find_again(passage: Passage, drafts: Drafts) -> Passage? {
+  require passage.scene < drafts.before.size
+  claim if result is some(now) { is_on_its_words(passage, now, drafts) }
 
-  own = before[passage.scene]
-  parts = parts_with(passage.scene, origins, before)
-  pieces = pieces_of(passage.scene, origins, after)
-  is_recut = is_only_recut(parts, pieces)
-  kept = if is_recut { count_off_words(parts, pieces) } else { pair_words(own, pieces) }
+  own = drafts.before[passage.scene]
+  lineage = try drafts.lineage_of(try drafts.successors(passage.scene).first())
+  is_recut = lineage.is_only_recut()
+  kept = if is_recut { count_off_words(lineage) } else { pair_words(own, lineage.pieces) }
   found = try passage_over(kept.filter(it => it.0.overlaps(passage)).map(it => it.1))
-  scene = after[found.scene]
+  scene = drafts.after[found.scene]
   (was, now) = (try keys_at(passage, own), try keys_at(found, scene))
   is_cut_short =
     is_recut and was.starts_with(now) and found.end == scene.paragraphs[found.paragraph].words.size
@@ -276,8 +232,9 @@ fn find_again(passage: Passage, before: [Scene], after: [Scene], origins: [Origi
 }
 
 // Each word's old place and its new one, where headings have only been put in or taken out.
-fn count_off_words(parts: [Scene], pieces: [Scene]) -> List<(Passage, Passage)> {
-  (old_places, new_places) = (places_under_one_heading(parts), places_under_one_heading(pieces))
+fn count_off_words(lineage: Lineage) -> List<(Passage, Passage)> {
+  (old_places, new_places) =
+    (places_under_one_heading(lineage.parts), places_under_one_heading(lineage.pieces))
   List.filled_by(old_places.size, at => (old_places[at], new_places[at]))
 }
 
@@ -369,12 +326,12 @@ fn in_stretch(stretch: Int, sentence: [Text]) -> List<(Int, Text)> {
 }
 
 // The story follows the new draft, except that each flashback stays where it had been placed.
-fn carry_story(earlier: [Size], before: [Scene], origins: [Origin], script: Script) -> List<Size> {
+fn carry_story(earlier: [Size], drafts: Drafts, script: Script) -> List<Size> {
   claim has_each_scene_once(result, script.scenes.size)
 
-  placed = follow_moves(placed_scenes(earlier, before), origins)
-  inside = follow_moves(inside_long_flashbacks(earlier, before), origins)
-  story = follow_moves(earlier, origins)
+  placed = follow_order(placed_scenes(earlier, drafts.before), drafts)
+  inside = follow_order(inside_long_flashbacks(earlier, drafts.before), drafts)
+  story = follow_order(earlier, drafts)
     .chunks_by(scene => inside.has(scene))
     .flat_map(run => if inside.has(run[0]) { run.sorted() } else { run.list() })
   kept = reorder(story, placed)
@@ -437,10 +394,15 @@ fn place_among(kept: [Size], scene: Size, placed: [Size]) -> Int {
 }
 
 // Once there's a schedule, new scenes go at the end of it.
-fn carry_filming(earlier: Breakdown, origins: [Origin], script: Script) -> List<Size> {
+fn carry_filming(earlier: Breakdown, drafts: Drafts, script: Script) -> List<Size> {
   claim has_each_scene_once(result, script.scenes.size)
 
   if earlier.filming == as_written(earlier.script) { return as_written(script) }
-  scheduled = follow_moves(earlier.filming, origins)
+  scheduled = follow_order(earlier.filming, drafts)
   as_written(script).sorted_by(scene => scheduled.find(scene) else scheduled.size)
+}
+
+// The new scenes that take these old ones' places. A joined scene takes that of its first part.
+fn follow_order(order: [Size], drafts: Drafts) -> List<Size> {
+  order.flat_map(from => drafts.successors(from).filter(to => drafts.origins[to][0] == from))
 }

@@ -5,11 +5,11 @@ import ../condition { Passage }
 import ../cue { speakers_in }
 import ../items { Catalog }
 import ../mentions { Mention, find_mentions }
-import ./pairing { Origin, is_only_recut, pieces_of }
 import ../scenes { Scene, read_scenes }
 import ../stretches { held_items }
-import ../wording { body_of, keys_of, sentences_around }
+import ../wording { body_of, sentences_around }
 import ../words { name_key }
+import ./drafts { Drafts }
 
 // Describes each mark in `revised` whose sentence doesn't read as it did in `earlier`.
 pub fn reworded_marks(earlier: Breakdown, revised: Breakdown) -> List<Text> {
@@ -31,33 +31,15 @@ pub fn reworded_marks(earlier: Breakdown, revised: Breakdown) -> List<Text> {
 
 // Names each of these new scenes, unless it reads as it did but for its number and the headings
 // that have been put in or taken out.
-pub fn rewritten_scenes(
-  scenes: [Size],
-  before: [Scene],
-  after: [Scene],
-  origins: [Origin],
-) -> List<Text> {
+pub fn rewritten_scenes(scenes: [Size], drafts: Drafts) -> List<Text> {
   claim every to in scenes {
-    result.has("scene {after[to].number}") or has_words_only_from(after[to], before, origins[to])
+    result.has("scene {drafts.after[to].number}")
+      or has_words_only_from(drafts.after[to], drafts.before, drafts.origins[to])
   }
 
   scenes
-    .filter(to => not reads_as_it_did(to, before, after, origins))
-    .map(to => "scene {after[to].number}")
-}
-
-fn reads_as_it_did(to: Size, before: [Scene], after: [Scene], origins: [Origin]) -> Bool {
-  claim if result { has_words_only_from(after[to], before, origins[to]) }
-
-  from = origins[to].first() else return false
-  (parts, pieces) = (origins[to].map(it => before[it]), pieces_of(from, origins, after))
-  prove every word in body_of(after[to]) { pieces.flat_map(body_of).has(word) }
-  prove every word in parts.flat_map(body_of) {
-    any part in parts { body_of(part).has(word) }
-  }
-
-  keys_of(pieces[0].paragraphs[..1]) == keys_of(parts[0].paragraphs[..1])
-    and pieces.flat_map(body_of) == parts.flat_map(body_of)
+    .filter(to => not (drafts.lineage_of(to)?.reads_as_it_did() else false))
+    .map(to => "scene {drafts.after[to].number}")
 }
 
 // Each word of its action and speech is in one of these old scenes.
@@ -68,26 +50,22 @@ pub spec fn has_words_only_from(scene: Scene, before: [Scene], sources: [Size]) 
 }
 
 // Each item's id with each new scene that it's unticked for, if that names it in a new sentence.
-pub fn outdated_unticks(
-  catalog: Catalog,
-  before: [Scene],
-  after: [Scene],
-  origins: [Origin],
-) -> List<(Int, Size)> {
-  (old_mentions, new_mentions) = (find_mentions(before, catalog), find_mentions(after, catalog))
+pub fn outdated_unticks(catalog: Catalog, drafts: Drafts) -> List<(Int, Size)> {
+  (old_mentions, new_mentions) =
+    (find_mentions(drafts.before, catalog), find_mentions(drafts.after, catalog))
   var outdated = List<(Int, Size)>()
   for id, item in catalog.items {
     unticks = item.unticks_in_force()
-    for to, origin in origins {
+    for to, origin in drafts.origins {
       // A join makes no new sentence.
       [from] = origin else continue
       if not unticks.any(it => it.scene == from) { continue }
 
       // A heading that cuts a sentence in two makes no new one, apart from itself.
-      is_split = is_only_recut([before[from]], pieces_of(from, origins, after))
+      is_split = drafts.lineage_of(to)?.is_only_recut() else false
       mentions = new_mentions[to].filter(it => not is_split or it.passage.paragraph == 0)
       known = passages_naming(id, old_mentions[from])
-      if any_is_new(passages_naming(id, mentions), known, before, after) { outdated.push((id, to)) }
+      if any_is_new(passages_naming(id, mentions), known, drafts) { outdated.push((id, to)) }
     }
   }
 
@@ -96,17 +74,13 @@ pub fn outdated_unticks(
 
 // The same for each joined scene that has one part where the item is unticked, and another that
 // needed it.
-pub fn overruled_unticks(
-  earlier: Breakdown,
-  before: [Scene],
-  origins: [Origin],
-) -> List<(Int, Size)> {
+pub fn overruled_unticks(earlier: Breakdown, drafts: Drafts) -> List<(Int, Size)> {
   catalog = earlier.catalog
   var overruled = List<(Int, Size)>()
-  for to, origin in origins {
+  for to, origin in drafts.origins {
     if origin.size < 2 { continue }
     for from in origin {
-      named = find_mentions([before[from]], catalog)[0].map(it => it.item)
+      named = find_mentions([drafts.before[from]], catalog)[0].map(it => it.item)
       for id in catalog.needs(from, named, held_items(catalog, from, named, earlier.story)) {
         if origin.any(other => other != from and catalog.items[id].is_unticked(other)) {
           overruled.push((id, to))
@@ -123,12 +97,12 @@ fn passages_naming(id: Int, mentions: [Mention]) -> List<Passage> {
 }
 
 // A name above a speech is only compared with others that were, since "ANA" reads as "Ana!" does.
-fn any_is_new(passages: [Passage], known: [Passage], before: [Scene], after: [Scene]) -> Bool {
-  sentences = known.flat_map(it => sentences_around(it, before))
-  voices = known.filter_map(it => voice_at(it, before))
-  passages.any(passage => match voice_at(passage, after) {
+fn any_is_new(passages: [Passage], known: [Passage], drafts: Drafts) -> Bool {
+  sentences = known.flat_map(it => sentences_around(it, drafts.before))
+  voices = known.filter_map(it => voice_at(it, drafts.before))
+  passages.any(passage => match voice_at(passage, drafts.after) {
     some(now) => not voices.any(was => was.name == now.name and (was.is_seen or not now.is_seen))
-    none => sentences_around(passage, after).any(it => not sentences.has(it))
+    none => sentences_around(passage, drafts.after).any(it => not sentences.has(it))
   })
 }
 

@@ -1,20 +1,14 @@
-// Finds each stretch's ends in a new draft. `origins` has the old indexes of each new scene, and
-// `old_story` and `story` are the two drafts' story orders.
+// Finds each stretch's ends in a new draft. `old_story` and `story` are the two drafts' story
+// orders.
 import ../breakdown { Breakdown, place_in, rank }
 import ../items { Item }
-import ./pairing { Origin, survives }
-import ../scenes { Scene }
 import ../stretches { Stretch, is_within }
+import ./drafts { Drafts }
 
 // It's none if every scene that the stretch covered has been cut.
-pub fn carry_stretch(
-  was: Stretch,
-  old_story: [Size],
-  origins: [Origin],
-  story: [Size],
-) -> Stretch? {
+pub fn carry_stretch(was: Stretch, old_story: [Size], drafts: Drafts, story: [Size]) -> Stretch? {
   claim (result is none) == every scene in old_story {
-    not (is_within(was, scene, old_story) and survives(scene, origins))
+    not (is_within(was, scene, old_story) and drafts.survives(scene))
   }
 
   claim if result is some(now) {
@@ -24,24 +18,24 @@ pub fn carry_stretch(
   // It covers every piece of each end that hasn't been cut.
   claim if result is some(now) {
     every scene in story {
-      if any from in origins[scene] { from == was.first or from == was.last } {
+      if any from in drafts.origins[scene] { from == was.first or from == was.last } {
         is_within(now, scene, story)
       }
     }
   }
 
-  surviving = old_story.filter(scene => was.covers(scene, old_story) and survives(scene, origins))
+  surviving = old_story.filter(scene => was.covers(scene, old_story) and drafts.survives(scene))
   if surviving.is_empty() { return none }
   first = nearest(was.first, surviving, old_story)
   last = was.last.map(end => nearest(end, surviving, old_story))
 
   // Either end may be in pieces, and the new draft may have turned the two round.
   (start, end) = outermost(
-    story.filter(scene => origins[scene].any(from => from == first or from == last)),
+    story.filter(scene => drafts.origins[scene].any(from => from == first or from == last)),
     story,
   )
   if last is none { return Stretch { ..was, first: start } }
-  if origins[start].has(first) {
+  if drafts.origins[start].has(first) {
     Stretch { ..was, first: start, last: end }
   } else {
     Stretch { ..was, first: end, last: start }
@@ -66,35 +60,27 @@ fn outermost(scenes: [Size], story: [Size]) -> (Size, Size) {
   (start, scenes.max_by(scene => place_in(story, scene)) else start)
 }
 
-fn has_an_end_cut(stretch: Stretch, origins: [Origin]) -> Bool {
-  not survives(stretch.first, origins) or not survives(stretch.last else stretch.first, origins)
+fn has_an_end_cut(stretch: Stretch, drafts: Drafts) -> Bool {
+  not drafts.survives(stretch.first) or not drafts.survives(stretch.last else stretch.first)
 }
 
 // `gone` describes each stretch that has no scene left, by the old draft's numbers, and `shortened`
 // each that has had an end moved inward, by the new draft's.
 pub data StretchNews { gone: List<Text> = [], shortened: List<Text> = [] }
 
-pub fn stretch_news(
-  earlier: Breakdown,
-  before: [Scene],
-  after: [Scene],
-  origins: [Origin],
-  story: [Size],
-) -> StretchNews {
+pub fn stretch_news(earlier: Breakdown, drafts: Drafts, story: [Size]) -> StretchNews {
   // Each stretch that goes is named, and so is each that stays but loses an end.
   claim every _, item in earlier.catalog.items {
-    every was in item.stretches {
-      is_named_if_hurt(was, item, result, earlier, before, after, origins, story)
-    }
+    every was in item.stretches { is_named_if_hurt(was, item, result, earlier, drafts, story) }
   }
 
   var news = StretchNews {}
   for _, item in earlier.catalog.items {
     for was in item.stretches {
-      match carry_stretch(was, earlier.story, origins, story) {
-        none => news.gone.push(was.full_text(item, earlier.catalog, before))
-        some(now) => if has_an_end_cut(was, origins) {
-          news.shortened.push(now.full_text(item, earlier.catalog, after))
+      match carry_stretch(was, earlier.story, drafts, story) {
+        none => news.gone.push(was.full_text(item, earlier.catalog, drafts.before))
+        some(now) => if has_an_end_cut(was, drafts) {
+          news.shortened.push(now.full_text(item, earlier.catalog, drafts.after))
         }
       }
     }
@@ -108,15 +94,13 @@ spec fn is_named_if_hurt(
   item: Item,
   news: StretchNews,
   earlier: Breakdown,
-  before: [Scene],
-  after: [Scene],
-  origins: [Origin],
+  drafts: Drafts,
   story: [Size],
 ) -> Bool {
-  match carry_stretch(was, earlier.story, origins, story) {
-    none => news.gone.has(was.full_text(item, earlier.catalog, before))
-    some(now) => (survives(was.first, origins)
-        and (if was.last is some(last) { survives(last, origins) }))
-      or news.shortened.has(now.full_text(item, earlier.catalog, after))
+  match carry_stretch(was, earlier.story, drafts, story) {
+    none => news.gone.has(was.full_text(item, earlier.catalog, drafts.before))
+    some(now) => (drafts.survives(was.first)
+        and (if was.last is some(last) { drafts.survives(last) }))
+      or news.shortened.has(now.full_text(item, earlier.catalog, drafts.after))
   }
 }
