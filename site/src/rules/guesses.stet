@@ -2,6 +2,7 @@
 import ./breakdown { place_in }
 import ./condition { Kind, Passage }
 import ./cue { speakers_in }
+import ./flashbacks { goes_back_from }
 import ./items { Catalog }
 import ./mentions { Mention }
 import ./scenes { Scene }
@@ -61,32 +62,4 @@ pub fn unplaced_flashback(scenes: [Scene], story: [Size]) -> Size? {
   }
 
   none
-}
-
-// The flashbacks that have been moved back, and the scenes that went along with them.
-pub fn placed_flashbacks(scenes: [Scene], story: [Size]) -> List<Size> {
-  var placed = List<Size>()
-  for at, scene in story {
-    went_back = goes_back_from(scene, scenes) is some(present) and at < place_in(story, present)
-    went_along = at > 0 and story[at - 1] + 1 == scene and placed.has(story[at - 1])
-    if went_back or went_along { placed.push(scene) }
-  }
-
-  placed
-}
-
-// The last scene in the present that's written before a flashback. It's none for any other scene.
-fn goes_back_from(index: Size, scenes: [Scene]) -> Size? {
-  if not is_flashback(scenes[index]) { return none }
-  scenes[..index].find_last_where(scene => not is_flashback(scene))
-}
-
-const ways_back: List<Text> = [
-  "end flashback", "end of flashback", "flashback ends", "from flashback",
-]
-
-pub fn is_flashback(scene: Scene) -> Bool {
-  heading = " {name_key(scene.heading.text)}"
-  scene.paragraphs[0].words.any(word => word.key == "flashback")
-    and not ways_back.any(way => heading.contains(" {way}"))
 }
