@@ -1,17 +1,17 @@
 // Carries a breakdown over to a new draft of its screenplay.
-import diff
 import ../breakdown { Breakdown }
 import ../condition { Change, Passage }
 import ../items { Catalog, Item, Untick }
 import ../scenes { Scene, read_scenes }
 import ../script { Script }
 import ../stretches { Stretch }
-import ../wording { passage_over, places_of, sentences_of }
-import ./drafts { Drafts, Lineage }
+import ../wording { passage_over }
+import ./drafts { Drafts }
 import ./orders { carry_filming, carry_story }
 import ./pairing { pair_scenes }
 import ./rewording { has_words_only_from, outdated_unticks, overruled_unticks, rewritten_scenes }
 import ./stretch_ends { StretchNews, carry_stretch, stretch_news }
+import ./word_pairing { count_off_words, pair_words }
 
 // `lost` describes each marked change whose words weren't all found in the new draft, and
 // `lifted` each untick that's been taken off because a new sentence names its item. `rewritten` has
@@ -231,24 +231,6 @@ fn find_again(passage: Passage, drafts: Drafts) -> Passage? {
   if has_all_of(was, now) or is_cut_short { found } else { none }
 }
 
-// Each word's old place and its new one, where headings have only been put in or taken out.
-fn count_off_words(lineage: Lineage) -> List<(Passage, Passage)> {
-  (old_places, new_places) =
-    (places_under_one_heading(lineage.parts), places_under_one_heading(lineage.pieces))
-  List.filled_by(old_places.size, at => (old_places[at], new_places[at]))
-}
-
-fn places_under_one_heading(scenes: [Scene]) -> List<Passage> {
-  places_of(scenes[0]) + scenes[1..].flat_map(places_of).filter(it => it.paragraph > 0)
-}
-
-// The same for a scene that may have been rewritten, of which only some words are left.
-fn pair_words(before: Scene, pieces: [Scene]) -> List<(Passage, Passage)> {
-  (old_places, new_places) = (places_of(before), pieces.flat_map(places_of))
-  compare_words(sentences_of(before), pieces.flat_map(sentences_of))
-    .map(((from, to)) => (old_places[from], new_places[to]))
-}
-
 // It's none if the scene has no such words, which only a damaged copy could ask for.
 fn keys_at(passage: Passage, scene: Scene) -> List<Text>? {
   claim if result is some(keys) { keys.size > 0 and keys == words_under(passage, scene) }
@@ -271,56 +253,4 @@ fn has_all_of(was: [Text], now: [Text]) -> Bool {
   }
 
   matched == was.size and now.first() == was.first() and now.last() == was.last()
-}
-
-// Compares two drafts of a scene, and returns each kept word's old index and its new one. The
-// sentences that stand as they did cut both into stretches, and a word is only paired within its
-// own. So a mark can't stray to another sentence that's like its own. A sentence that has moved is
-// in no stretch that the other draft has, and is paired whole.
-fn compare_words(old_sentences: [List<Text>], new_sentences: [List<Text>]) -> List<(Size, Size)> {
-  steps = diff.items(old_sentences, new_sentences)
-  gone = steps.filter_map(step => if step is :removed(from) { old_sentences[from] } else { none })
-  moved = steps
-    .filter_map(step => if step is :added(to) { new_sentences[to] } else { none })
-    .filter(sentence => gone.has(sentence))
-
-  // `left` and `arrived` have each sentence that has moved, after the index of its first word.
-  var old_words = List<(Int, Text)>(), new_words = List<(Int, Text)>(), stretch = 0
-  var left = List<(Size, List<Text>)>(), arrived = List<(Size, List<Text>)>()
-  for step in steps {
-    match step {
-      :removed(from) if moved.has(old_sentences[from]) => {
-        left.push((old_words.size, old_sentences[from]))
-        old_words += in_stretch(-1, old_sentences[from])
-      }
-      :added(to) if moved.has(new_sentences[to]) => {
-        arrived.push((new_words.size, new_sentences[to]))
-        new_words += in_stretch(-2, new_sentences[to])
-      }
-      :removed(from) => old_words += in_stretch(stretch, old_sentences[from])
-      :added(to) => new_words += in_stretch(stretch, new_sentences[to])
-      :same(from, to) => {
-        old_words += in_stretch(stretch + 1, old_sentences[from])
-        new_words += in_stretch(stretch + 1, new_sentences[to])
-        stretch += 2
-      }
-    }
-  }
-
-  var kept = List<(Size, Size)>()
-  for step in diff.items(old_words, new_words) {
-    if step is :same(from, to) { kept.push((from, to)) }
-  }
-
-  for (from, sentence) in left {
-    at = arrived.find_where(it => it.1 == sentence) else continue
-    (to, _) = arrived.remove(at)
-    for word in 0..sentence.size { kept.push((from + word, to + word)) }
-  }
-
-  kept.sorted()
-}
-
-fn in_stretch(stretch: Int, sentence: [Text]) -> List<(Int, Text)> {
-  sentence.map(word => (stretch, word))
 }
