@@ -4,8 +4,8 @@ import uploads { DropZone, FileButton }
 import widgets/dialog { AlertDialog, confirm }
 import ./desk
 import ./rules/breakdown { Breakdown }
+import ./rules/new_draft/concerns { Concern }
 import ./rules/new_draft/revision { revise }
-import ./rules/new_draft/rewording { reworded_marks }
 import ./rules/script { Script }
 import ./warnings { warn_of }
 
@@ -43,26 +43,8 @@ pub view ReviseDialog(on.close) {
 
   fn carry_over(script: Script) {
     revision = revise(desk.breakdown, script)
-    reworded = reworded_marks(desk.breakdown, revision.breakdown)
     desk.save(revision.breakdown)
-    warn_of("These marks went with their words", revision.lost)
-    warn_of("Check these marks, whose sentences have changed", reworded)
-    warn_of("These stretches went with their scenes", revision.stretches.gone)
-    warn_of("Check these stretches, which have had an end cut", revision.stretches.shortened)
-    warn_of(
-      "Check these items, which were unticked but are named in new sentences",
-      revision.lifted,
-    )
-
-    // The last warnings stand on top, where a long list of marks can't push them off the window.
-    warn_of(
-      "Check these scenes, which are still crossed off though their words have changed",
-      revision.rewritten,
-    )
-    warn_of(
-      "Check these joined scenes, which aren't crossed off, since only part was filmed",
-      revision.partly_filmed,
-    )
+    for concern in Concern.all { warn_of(concern.heading, revision.named(concern)) }
     on.close()
   }
 

@@ -52,10 +52,11 @@ pub fn Drafts.pieces_of(self, from: Size) -> List<Scene> {
 // `pieces` have been split from one.
 pub data Lineage { parts: List<Scene>, pieces: List<Scene> }
 
-// It's none for a scene that's new.
-pub fn Drafts.lineage_of(self, to: Size) -> Lineage? {
-  first = try @origins[to].first()
-  Lineage { parts: @origins[to].map(from => @before[from]), pieces: @pieces_of(first) }
+pub fn Drafts.lineage_of(self, to: Size) -> Lineage {
+  require not @origins[to].is_empty()
+
+  origin = @origins[to]
+  Lineage { parts: origin.map(from => @before[from]), pieces: @pieces_of(origin[0]) }
 }
 
 fn Lineage.keeps_its_body(self) -> Bool { @pieces.flat_map(body_of) == @parts.flat_map(body_of) }

@@ -47,7 +47,7 @@ test "wherever headings are taken out, a joined scene needs just what any of its
   }
 
   revision = revise(earlier, script_of(pieces, is_split: false))
-  expect revision.lifted == []
+  expect revision.named(:lifted_untick) == []
   (was, joined_into) = (labels_by_scene(earlier), origins_of(pieces))
   for to, labels in labels_by_scene(revision.breakdown) {
     parts = earlier.story.filter(from => joined_into[from] == to)
@@ -81,7 +81,7 @@ test "wherever headings are taken out, a joined scene has its first part's place
 
   expect revised.catalog.items[1].stretches
     == [Stretch { person: 2, first: joined_into[first], last: last.map(it => joined_into[it]) }]
-  expect revision.stretches.gone + revision.stretches.shortened == []
+  expect revision.named(:lost_stretch) + revision.named(:shortened_stretch) == []
 }
 
 test "wherever headings are taken out, a scene is crossed off if all of it was, or named if some was" (
@@ -91,12 +91,13 @@ test "wherever headings are taken out, a scene is crossed off if all of it was, 
   var earlier = Breakdown(script_of(pieces, is_split: true))
   earlier.filmed = earlier.story.filter(scene => is_filmed[scene])
   revision = revise(earlier, script_of(pieces, is_split: false))
-  expect revision.rewritten == []
+  expect revision.named(:rewritten_scene) == []
   for to in revision.breakdown.story {
     boxes =
       earlier.story.filter(from => origins_of(pieces)[from] == to).map(from => is_filmed[from])
     expect revision.breakdown.filmed.has(to) == not boxes.has(false)
-    expect revision.partly_filmed.has("scene {to + 1}") == (boxes.has(true) and boxes.has(false))
+    expect revision.named(:partly_filmed_scene).has("scene {to + 1}")
+      == (boxes.has(true) and boxes.has(false))
   }
 }
 
@@ -125,7 +126,7 @@ fn fate_of_the_lake(draft: Str) -> (List<Size>, List<Text>) {
   })
 
   revision = revise(earlier, Script.read("INT. HUT\nAna waits by the stove.\n{draft}"))
-  (revision.breakdown.filmed, revision.lost + revision.partly_filmed)
+  (revision.breakdown.filmed, revision.named(:lost_mark) + revision.named(:partly_filmed_scene))
 }
 
 // Nothing is joined if the words are also rewritten, or are only copied.

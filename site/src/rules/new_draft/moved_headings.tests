@@ -50,6 +50,6 @@ pub fn expect_marks_to_stay(before: Script, after: Script) {
   }
 
   revision = revise(with_a_torn_coat(before, tears), after)
-  expect revision.lost == []
+  expect revision.named(:lost_mark) == []
   expect revision.breakdown.catalog.items[1].changes.map(it => some(it.passage)) == expected
 }

@@ -4,26 +4,20 @@ import ../condition { Change, Passage }
 import ../items { Catalog, Item, Untick }
 import ../scenes { Scene, read_scenes }
 import ../script { Script }
-import ../stretches { Stretch }
-import ../wording { passage_over }
+import ../wording { passage_over, sentences_around }
+import ./concerns { Concern, Warning }
 import ./drafts { Drafts }
 import ./orders { carry_filming, carry_story }
 import ./pairing { pair_scenes }
-import ./rewording { has_words_only_from, outdated_unticks, overruled_unticks, rewritten_scenes }
-import ./stretch_ends { StretchNews, carry_stretch, stretch_news }
+import ./rewording { find_lifts, has_words_only_from }
+import ./stretch_ends { are_named_if_hurt, carry_stretches }
 import ./word_pairing { count_off_words, pair_words }
 
-// `lost` describes each marked change whose words weren't all found in the new draft, and
-// `lifted` each untick that's been taken off because a new sentence names its item. `rewritten` has
-// the scenes that are still crossed off though their words have changed, and `partly_filmed` those
-// that have been joined from scenes of which only some were.
-pub data Revision {
-  breakdown: Breakdown,
-  lost: List<Text>,
-  lifted: List<Text>,
-  rewritten: List<Text>,
-  partly_filmed: List<Text>,
-  stretches: StretchNews,
+pub data Revision { breakdown: Breakdown, warnings: List<Warning> }
+
+// What's warned of for one concern.
+pub fn Revision.named(self, concern: Concern) -> List<Text> {
+  @warnings.filter(it => it.concern == concern).map(it => it.subject)
 }
 
 pub fn revise(earlier: Breakdown, script: Script) -> Revision {
@@ -36,19 +30,20 @@ pub fn revise(earlier: Breakdown, script: Script) -> Revision {
       and pair_scenes(old_scenes, new_scenes) returns paired {
     every id, item in earlier.catalog.items {
       result.breakdown.catalog.items.get(id) is some(now)
-        and is_carried(item, now, result.lost, paired)
+        and is_carried(item, now, result.warnings, paired)
     }
   }
 
   // None is both kept and reported, and no two become one.
-  claim mark_count(result.breakdown.catalog) + result.lost.size == mark_count(earlier.catalog)
+  claim mark_count(result.breakdown.catalog) + lost_count(result.warnings)
+    == mark_count(earlier.catalog)
 
   // A scene is crossed off just if all that it comes from was, so a new scene never is. If only
   // some of that was, it's named.
   claim if read_scenes(earlier.script) returns old_scenes
       and read_scenes(script) returns new_scenes
       and pair_scenes(old_scenes, new_scenes) returns paired {
-    are_boxes_carried(earlier.filmed, result.breakdown.filmed, result.partly_filmed, paired)
+    are_boxes_carried(earlier.filmed, result.breakdown.filmed, result.warnings, paired)
   }
 
   // Whichever scenes are taken for which, none is left crossed off with words that weren't, unless
@@ -56,103 +51,123 @@ pub fn revise(earlier: Breakdown, script: Script) -> Revision {
   claim if read_scenes(earlier.script) returns old_scenes
       and read_scenes(script) returns new_scenes {
     every to in result.breakdown.filmed {
-      result.rewritten.has("scene {new_scenes[to].number}")
+      result.warnings.has(Concern.rewritten_scene.about("scene {new_scenes[to].number}"))
         or has_words_only_from(new_scenes[to], old_scenes, earlier.filmed)
     }
   }
 
+  // Each stretch that goes is named, and so is each that stays but loses an end.
+  claim if read_scenes(earlier.script) returns old_scenes
+      and read_scenes(script) returns new_scenes
+      and pair_scenes(old_scenes, new_scenes) returns paired {
+    every _, item in earlier.catalog.items {
+      are_named_if_hurt(item, result.warnings, earlier, paired, result.breakdown.story)
+    }
+  }
+
   drafts = pair_scenes(read_scenes(earlier.script), read_scenes(script))
-  outdated = outdated_unticks(earlier.catalog, drafts)
-  overruled = overruled_unticks(earlier, drafts)
   story = carry_story(earlier.story, drafts, script)
-  var catalog = Catalog {}, lost = List<Text>(), lifted = List<Text>()
+  filming = carry_filming(earlier, drafts, script)
+  (filmed, box_warnings) = carry_boxes(earlier.filmed, drafts)
+  (lifts, untick_warnings) = find_lifts(earlier, drafts)
+  var catalog = Catalog {}, warnings = box_warnings + untick_warnings
   for id, item in earlier.catalog.items {
     // Without this, the search for the claim on marks is a long one.
     invariant every done, was in earlier.catalog.items {
       _rest.has(done)
-        or (catalog.items.get(done) is some(now) and is_carried(was, now, lost, drafts))
+        or (catalog.items.get(done) is some(now) and is_carried(was, now, warnings, drafts))
     }
 
-    named_anew = outdated.filter(it => it.0 == id).map(it => it.1)
-    lifted_in = named_anew + overruled.filter(it => it.0 == id).map(it => it.1)
-    stretches = item.stretches.filter_map(it => carry_stretch(it, earlier.story, drafts, story))
-    (carried, its_lost) = carry_item(item, drafts, lifted_in, stretches)
-    catalog.items[id] = carried
-    lost += its_lost
-    lifted += named_anew.map(scene => "{item.label} in scene {drafts.after[scene].number}")
+    ticked = carry_ticks(item, lifts.filter(it => it.item == id).map(it => it.to), drafts)
+    (changes, mark_warnings) = carry_marks(item, drafts)
+    (stretches, stretch_warnings) = carry_stretches(item, earlier, drafts, story)
+    catalog.items[id] = Item { ..ticked, changes, stretches }
+    warnings += mark_warnings + stretch_warnings
   }
 
-  filming = carry_filming(earlier, drafts, script)
-  (filmed, partly_filmed) = carry_filmed(earlier.filmed, drafts)
-  rewritten = rewritten_scenes(filmed, drafts)
-  stretches = stretch_news(earlier, drafts, story)
-  breakdown = Breakdown { script, catalog, story, filming, filmed }
-  Revision { breakdown, lost, lifted, rewritten, partly_filmed, stretches }
+  Revision { breakdown: Breakdown { script, catalog, story, filming, filmed }, warnings }
 }
 
-// Returns the item as it is in the new draft, where it has these stretches, and the marks that it
-// has lost. It's no longer left out of the new scenes in `lifted_in`.
-fn carry_item(
-  item: Item,
-  drafts: Drafts,
-  lifted_in: [Size],
-  stretches: List<Stretch>,
-) -> (Item, List<Text>) {
-  claim is_carried(item, result.0, result.1, drafts)
-  claim result.0.stretches == stretches
-  claim result.0.changes.size + result.1.size == item.changes.size
-
+// Returns the item with its ticks and unticks in the new draft. It's no longer unticked in the new
+// scenes in `lifted_in`.
+fn carry_ticks(item: Item, lifted_in: [Size], drafts: Drafts) -> Item {
   // Each new scene has the ticks of those that it comes from, and the unticks that aren't lifted.
   claim every to, origin in drafts.origins {
-    result.0.added_to.has(to) == origin.any(from => item.added_to.has(from))
-      and result.0.left_out_of.has(to)
+    result.added_to.has(to) == origin.any(from => item.added_to.has(from))
+      and result.left_out_of.has(to)
         == (origin.any(from => item.left_out_of.has(from)) and not lifted_in.has(to))
-      and result.0.taken_back_from.has(to)
+      and result.taken_back_from.has(to)
         == (origin.any(from => item.taken_back_from.has(from)) and not lifted_in.has(to))
   }
 
-  var changes = List<Change>(), lost = List<Text>()
-  for change in item.changes {
-    scene = drafts.before[change.passage.scene]
-    if find_again(change.passage, drafts) is some(passage) {
-      changes.push(Change { ..change, passage })
-    } else {
-      lost.push("{item.label} {change.kind.label()} in scene {scene.number}")
-    }
-  }
-
-  added_to = drafts.follow(item.added_to)
   unticks = item.unticks()
     .flat_map(untick => drafts.successors(untick.scene).map(scene => Untick { ..untick, scene }))
-  var carried = Item { ..item, added_to, changes, stretches }
+  var carried = Item { ..item, added_to: drafts.follow(item.added_to) }
   carried.set_unticks(unticks.filter(it => not lifted_in.has(it.scene)))
-  (carried, lost)
+  carried
 }
 
-// Returns the new scenes that are crossed off, and the names of those that only some part of was.
-fn carry_filmed(earlier: [Size], drafts: Drafts) -> (List<Size>, List<Text>) {
-  claim are_boxes_carried(earlier, result.0, result.1, drafts)
+// Returns the item's marks in the new draft, and warns of those that are lost or reworded.
+fn carry_marks(item: Item, drafts: Drafts) -> (List<Change>, List<Warning>) {
+  claim are_marks_carried(item, result.0, result.1, drafts)
+  claim result.0.size + lost_count(result.1) == item.changes.size
 
-  var filmed = List<Size>(), partly_filmed = List<Text>()
-  for to, origin in drafts.origins {
-    if not origin.any(from => earlier.has(from)) { continue }
-    if origin.all(from => earlier.has(from)) {
-      filmed.push(to)
+  var kept = List<Change>(), warnings = List<Warning>()
+  for change in item.changes {
+    if find_again(change.passage, drafts) is some(passage) {
+      kept.push(Change { ..change, passage })
     } else {
-      partly_filmed.push("scene {drafts.after[to].number}")
+      warnings.push(Concern.lost_mark.about(describe(item, change, drafts.before)))
     }
   }
 
-  (filmed, partly_filmed)
+  known = item.changes.map(it => (it.kind, sentences_around(it.passage, drafts.before)))
+  for change in kept {
+    if known.has((change.kind, sentences_around(change.passage, drafts.after))) { continue }
+    warnings.push(Concern.reworded_mark.about(describe(item, change, drafts.after)))
+  }
+
+  (kept, warnings)
 }
 
-spec fn are_boxes_carried(was: [Size], now: [Size], partly_filmed: [Text], drafts: Drafts) -> Bool {
+fn describe(item: Item, change: Change, scenes: [Scene]) -> Text {
+  "{item.label} {change.kind.label()} in scene {scenes[change.passage.scene].number}"
+}
+
+// Returns the new scenes that are crossed off. It warns of those that have been rewritten, and of
+// joined scenes that only some part of was.
+fn carry_boxes(earlier: [Size], drafts: Drafts) -> (List<Size>, List<Warning>) {
+  claim are_boxes_carried(earlier, result.0, result.1, drafts)
+  claim every to in result.0 {
+    result.1.has(Concern.rewritten_scene.about("scene {drafts.after[to].number}"))
+      or has_words_only_from(drafts.after[to], drafts.before, drafts.origins[to])
+  }
+
+  var filmed = List<Size>(), warnings = List<Warning>()
+  for to, origin in drafts.origins {
+    if not origin.any(from => earlier.has(from)) { continue }
+    name = "scene {drafts.after[to].number}"
+    if origin.all(from => earlier.has(from)) {
+      filmed.push(to)
+      if not drafts.lineage_of(to).reads_as_it_did() {
+        warnings.push(Concern.rewritten_scene.about(name))
+      }
+    } else {
+      warnings.push(Concern.partly_filmed_scene.about(name))
+    }
+  }
+
+  (filmed, warnings)
+}
+
+spec fn are_boxes_carried(was: [Size], now: [Size], warnings: [Warning], drafts: Drafts) -> Bool {
   (every to in now { to < drafts.origins.size }) and every to, origin in drafts.origins {
     has_filmed = any from in origin { was.has(from) }
     has_unfilmed = any from in origin { not was.has(from) }
     now.has(to) == (has_filmed and not has_unfilmed)
       and if has_filmed and has_unfilmed {
-        drafts.after.get(to) is some(scene) and partly_filmed.has("scene {scene.number}")
+        drafts.after.get(to) is some(scene)
+          and warnings.has(Concern.partly_filmed_scene.about("scene {scene.number}"))
       }
   }
 }
@@ -161,25 +176,34 @@ spec fn mark_count(catalog: Catalog) -> Int {
   catalog.items.values().sum(item => item.changes.size)
 }
 
-// It's the same item. Each of its marks is kept or is reported, and none is made up.
-spec fn is_carried(was: Item, now: Item, lost: [Text], drafts: Drafts) -> Bool {
-  opaque
+spec fn lost_count(warnings: [Warning]) -> Int { warnings.count(it => it.concern == :lost_mark) }
 
+// It's the same item, and its marks have been carried over.
+spec fn is_carried(was: Item, now: Item, warnings: [Warning], drafts: Drafts) -> Bool {
   now.label == was.label
     and now.category == was.category
     and now.names == was.names
-    and (every change in was.changes {
-      (any kept in now.changes { is_same_mark(change, kept, drafts) })
-        or is_reported(was, change, drafts, lost)
-    })
-    and every kept in now.changes {
-      any change in was.changes { is_same_mark(change, kept, drafts) }
+    and are_marks_carried(was, now.changes, warnings, drafts)
+}
+
+// Each of the item's marks is kept or is reported, and none is made up.
+spec fn are_marks_carried(item: Item, now: [Change], warnings: [Warning], drafts: Drafts) -> Bool {
+  opaque
+
+  (every change in item.changes {
+    (any kept in now { is_same_mark(change, kept, drafts) })
+      or is_reported(item, change, drafts, warnings)
+  })
+    and every kept in now {
+      any change in item.changes { is_same_mark(change, kept, drafts) }
     }
 }
 
-spec fn is_reported(item: Item, change: Change, drafts: Drafts, lost: [Text]) -> Bool {
+spec fn is_reported(item: Item, change: Change, drafts: Drafts, warnings: [Warning]) -> Bool {
   drafts.before.get(change.passage.scene) is some(scene)
-    and lost.has("{item.label} {change.kind.label()} in scene {scene.number}")
+    and warnings.has(
+      Concern.lost_mark.about("{item.label} {change.kind.label()} in scene {scene.number}")
+    )
 }
 
 spec fn is_same_mark(was: Change, now: Change, drafts: Drafts) -> Bool {
@@ -220,7 +244,7 @@ fn find_again(passage: Passage, drafts: Drafts) -> Passage? {
   claim if result is some(now) { is_on_its_words(passage, now, drafts) }
 
   own = drafts.before[passage.scene]
-  lineage = try drafts.lineage_of(try drafts.successors(passage.scene).first())
+  lineage = drafts.lineage_of(try drafts.successors(passage.scene).first())
   is_recut = lineage.is_only_recut()
   kept = if is_recut { count_off_words(lineage) } else { pair_words(own, lineage.pieces) }
   found = try passage_over(kept.filter(it => it.0.overlaps(passage)).map(it => it.1))

@@ -5,21 +5,13 @@ import ../sample { sample }
 import ../wording { keys_of }
 import ../words
 import ./generated_drafts { Draft, Edit, Gap, Length }
-import ./rewording { reworded_marks }
 import ./small_scripts { Presence, bodies_of, in_a_hut, long_runs_of, marked, marked_words, rooms }
 
 fn rewritten(from: Str, to: Str) -> Revision {
   revise(sample(), Script.read(sample().script.text().replace(from, to)))
 }
 
-expect revise(sample(), sample().script) == Revision {
-  breakdown: sample(),
-  lost: [],
-  lifted: [],
-  rewritten: [],
-  partly_filmed: [],
-  stretches: StretchNews {},
-}
+expect revise(sample(), sample().script) == Revision { breakdown: sample(), warnings: [] }
 
 test "a new scene is filmed last, and isn't drawn into the flashback that it follows" {
   revised = rewritten("Tomorrow.", "Tomorrow.\nEXT. SEA - NIGHT\nWaves.").breakdown
@@ -34,7 +26,7 @@ test "a mark follows its words through a new heading and a new paragraph" {
   expect marked_words(revised) == marked_words(sample()) and revised.filming == sample().filming
 }
 
-expect rewritten("rips", "spares").lost == ["Yellow raincoat torn in scene 2"]
+expect rewritten("rips", "spares").named(:lost_mark) == ["Yellow raincoat torn in scene 2"]
 
 test "however scenes are cut and shuffled, each mark is on its word or is reported" (seed: u8) {
   earlier = sample()
@@ -45,13 +37,13 @@ test "however scenes are cut and shuffled, each mark is on its word or is report
   revision = revise(earlier, script)
   surviving = marked_words(earlier).filter(word => script.text().contains(" {word}"))
   expect marked_words(revision.breakdown) == surviving
-  expect revision.lost.size == marked_words(earlier).size - surviving.size
+  expect revision.named(:lost_mark).size == marked_words(earlier).size - surviving.size
 }
 
 // What becomes of a mark on the last three words of "Ana rips the coat".
 fn fate_of_the_tear(action: Str) -> List<Text> {
   revision = revise(marked(in_a_hut("Ana rips the coat."), [(1, 3)]), in_a_hut(action))
-  marked_words(revision.breakdown) + revision.lost
+  marked_words(revision.breakdown) + revision.named(:lost_mark)
 }
 
 test fate_of_the_tear {
@@ -83,7 +75,7 @@ test "after any rewriting, each mark is on all its words or is reported" (
     }
   }
 
-  expect revision.lost == lost
+  expect revision.named(:lost_mark) == lost
   for index, now in marked_words(revision.breakdown) {
     expect is_filled_out(kept[index], now)
       or is_cut_short_by_a_heading(kept[index], now, earlier.script, draft.script())
@@ -123,12 +115,13 @@ test "no mark is lost by writing more words, or by cutting others from its scene
   for at in writes { draft.apply(:write(at, :space)) }
   left = keys_of(read_scenes(draft.script())[0].paragraphs)
   is_whole = words.split(was).0.all(word => left.has(word.key))
-  expect revise(earlier, draft.script()).lost.is_empty() == is_whole
+  expect revise(earlier, draft.script()).named(:lost_mark).is_empty() == is_whole
 }
 
 test "a mark whose words change places is reported" {
   earlier = marked(in_a_hut("Then Ana soaks Ben again."), [(0, 4)])
-  expect revise(earlier, in_a_hut("Then soaks Ana Ben again.")).lost == ["Prop 1 torn in scene 1"]
+  expect revise(earlier, in_a_hut("Then soaks Ana Ben again.")).named(:lost_mark)
+    == ["Prop 1 torn in scene 1"]
 }
 
 test "a mark that a damaged copy has off the end of its words is reported" {
@@ -137,8 +130,8 @@ test "a mark that a damaged copy has off the end of its words is reported" {
   change.passage =
     each(Passage { ..change.passage, end: 9 }, Passage { ..change.passage, paragraph: 9 })
   revision = revise(earlier, earlier.script)
-  expect revision.lost == ["Prop 1 torn in scene 1"]
-  expect reworded_marks(earlier, revision.breakdown) == []
+  expect revision.named(:lost_mark) == ["Prop 1 torn in scene 1"]
+  expect revision.named(:reworded_mark) == []
 }
 
 // The word that's two after each mark, such as the "coat" of "rips the coat".
@@ -158,7 +151,8 @@ test "a mark isn't drawn away by a new sentence that's like its own" {
 
 test "when one of two like sentences is cut, it's that one's mark that goes" {
   earlier = marked(in_a_hut("Ana rips the map. Ana rips the coat."), [(1, 1), (5, 1)])
-  expect revise(earlier, in_a_hut("Ana rips the coat.")).lost == ["Prop 1 torn in scene 1"]
+  expect revise(earlier, in_a_hut("Ana rips the coat.")).named(:lost_mark)
+    == ["Prop 1 torn in scene 1"]
 }
 
 test "however like sentences come and go, one that stays keeps its own mark and gains none" (
@@ -215,7 +209,7 @@ test "after any rewriting, a scene that's crossed off reads as it did when it wa
     .split_where(from => not earlier.filmed.has(from))
     .flat_map(run => long_runs_of(run.map(from => old_bodies[from])))
   for to in revision.breakdown.filmed {
-    if revision.rewritten.has("scene {to + 1}") { continue }
+    if revision.named(:rewritten_scene).has("scene {to + 1}") { continue }
     body = new_bodies[to]
     is_a_piece =
       long_runs_of(new_bodies).any(run => filmed_words.has(run) and body.all(word => run.has(word)))
@@ -239,8 +233,9 @@ test "ticks and unticks follow their scenes, and go when those are cut" {
 
 test "under a new heading, a scene is the same one only if half the words are in both" {
   earlier = marked(in_a_hut("Rip!"), [(0, 1)])
-  expect revise(earlier, Script.read("INT. BARN\nRip!")).lost == []
-  expect revise(earlier, Script.read("INT. BARN\nRip it!")).lost == ["Prop 1 torn in scene 1"]
+  expect revise(earlier, Script.read("INT. BARN\nRip!")).named(:lost_mark) == []
+  expect revise(earlier, Script.read("INT. BARN\nRip it!")).named(:lost_mark)
+    == ["Prop 1 torn in scene 1"]
 }
 
 test "a tear stays in its scene when that's reworded, though a later scene read the same" {
@@ -318,7 +313,7 @@ test "however like sentences come, go and move, one that stays has its own mark,
     ripped = things_ripped(revision.breakdown)
     if after.has(thing) {
       expect ripped == ["w{thing}"] and marked_words(revision.breakdown) == marked_words(earlier)
-      expect revision.lost + reworded_marks(earlier, revision.breakdown) == []
+      expect revision.named(:lost_mark) + revision.named(:reworded_mark) == []
     } else {
       expect not before.any(other => ripped.has("w{other}"))
     }
@@ -350,10 +345,11 @@ test "after any rewriting, a mark that stays is named just if its sentence reads
   var draft = Draft(gaps)
   earlier = marked(draft.script(), [mark])
   for change in edits { draft.apply(change) }
-  revised = revise(earlier, draft.script()).breakdown
+  revision = revise(earlier, draft.script())
 
+  revised = revision.breakdown
   was = sentences_with(marked_words(earlier)[0], earlier.script)
-  expect reworded_marks(earlier, revised)
+  expect revision.named(:reworded_mark)
     == revised.catalog.items[1].changes
       .filter(_ => sentences_with(marked_words(revised)[0], revised.script) != was)
       .map(change => "Prop 1 torn in scene {change.passage.scene + 1}")
@@ -396,7 +392,7 @@ test "however sentences come, go and move, an untick is lifted just if a new one
   sheets = report_on(revision.breakdown).sheets
   lifted = earlier.catalog.items.values().map(it => it.label).filter(it => named_anew.has(it))
   expect sheets[1].map(need => need.item.label) == lifted and sheets[2].is_empty()
-  expect revision.lifted == lifted.map(label => "{label} in scene 2")
+  expect revision.named(:lifted_untick) == lifted.map(label => "{label} in scene 2")
 }
 
 // Lines that name Ana. `speaker` is the name above the speech, if hers is in it.
@@ -416,8 +412,9 @@ fn lifts_anas_untick(before: Str, after: Str) -> Bool {
   earlier.catalog.add("Ana", :cast)
   earlier.catalog.items[1].left_out_of = [0]
   revision = revise(earlier, in_a_hut(after))
-  expect revision.breakdown.catalog.items[1].is_unticked(0) == revision.lifted.is_empty()
-  revision.lifted == ["ANA in scene 1"]
+  expect revision.breakdown.catalog.items[1].is_unticked(0)
+    == revision.named(:lifted_untick).is_empty()
+  revision.named(:lifted_untick) == ["ANA in scene 1"]
 }
 
 test "however a scene named her, a speech lifts her untick just if that name had none there" (

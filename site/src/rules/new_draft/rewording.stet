@@ -5,42 +5,12 @@ import ../condition { Passage }
 import ../cue { speakers_in }
 import ../items { Catalog }
 import ../mentions { Mention, find_mentions }
-import ../scenes { Scene, read_scenes }
+import ../scenes { Scene }
 import ../stretches { held_items }
 import ../wording { body_of, sentences_around }
 import ../words { name_key }
+import ./concerns { Concern, Warning }
 import ./drafts { Drafts }
-
-// Describes each mark in `revised` whose sentence doesn't read as it did in `earlier`.
-pub fn reworded_marks(earlier: Breakdown, revised: Breakdown) -> List<Text> {
-  (before, after) = (read_scenes(earlier.script), read_scenes(revised.script))
-  var reworded = List<Text>()
-  for id, item in revised.catalog.items {
-    known =
-      earlier.catalog.items[id].changes.map(it => (it.kind, sentences_around(it.passage, before)))
-    for change in item.changes {
-      if known.has((change.kind, sentences_around(change.passage, after))) { continue }
-      reworded.push(
-        "{item.label} {change.kind.label()} in scene {after[change.passage.scene].number}"
-      )
-    }
-  }
-
-  reworded
-}
-
-// Names each of these new scenes, unless it reads as it did but for its number and the headings
-// that have been put in or taken out.
-pub fn rewritten_scenes(scenes: [Size], drafts: Drafts) -> List<Text> {
-  claim every to in scenes {
-    result.has("scene {drafts.after[to].number}")
-      or has_words_only_from(drafts.after[to], drafts.before, drafts.origins[to])
-  }
-
-  scenes
-    .filter(to => not (drafts.lineage_of(to)?.reads_as_it_did() else false))
-    .map(to => "scene {drafts.after[to].number}")
-}
 
 // Each word of its action and speech is in one of these old scenes.
 pub spec fn has_words_only_from(scene: Scene, before: [Scene], sources: [Size]) -> Bool {
@@ -49,11 +19,25 @@ pub spec fn has_words_only_from(scene: Scene, before: [Scene], sources: [Size]) 
   }
 }
 
-// Each item's id with each new scene that it's unticked for, if that names it in a new sentence.
-pub fn outdated_unticks(catalog: Catalog, drafts: Drafts) -> List<(Int, Size)> {
+// An item's id, and a new scene where it's no longer to be unticked.
+pub data Lift { item: Int, to: Size }
+
+// Finds the unticks to lift, and warns of those that a new sentence lifts.
+pub fn find_lifts(earlier: Breakdown, drafts: Drafts) -> (List<Lift>, List<Warning>) {
+  outdated = outdated_unticks(earlier.catalog, drafts)
+  warnings = outdated.map(lift => {
+    label = earlier.catalog.items[lift.item].label
+    Concern.lifted_untick.about("{label} in scene {drafts.after[lift.to].number}")
+  })
+
+  (outdated + overruled_unticks(earlier, drafts), warnings)
+}
+
+// Those whose scene now names the item in a new sentence.
+fn outdated_unticks(catalog: Catalog, drafts: Drafts) -> List<Lift> {
   (old_mentions, new_mentions) =
     (find_mentions(drafts.before, catalog), find_mentions(drafts.after, catalog))
-  var outdated = List<(Int, Size)>()
+  var outdated = List<Lift>()
   for id, item in catalog.items {
     unticks = item.unticks_in_force()
     for to, origin in drafts.origins {
@@ -62,28 +46,29 @@ pub fn outdated_unticks(catalog: Catalog, drafts: Drafts) -> List<(Int, Size)> {
       if not unticks.any(it => it.scene == from) { continue }
 
       // A heading that cuts a sentence in two makes no new one, apart from itself.
-      is_split = drafts.lineage_of(to)?.is_only_recut() else false
+      is_split = drafts.lineage_of(to).is_only_recut()
       mentions = new_mentions[to].filter(it => not is_split or it.passage.paragraph == 0)
       known = passages_naming(id, old_mentions[from])
-      if any_is_new(passages_naming(id, mentions), known, drafts) { outdated.push((id, to)) }
+      if any_is_new(passages_naming(id, mentions), known, drafts) {
+        outdated.push(Lift { item: id, to })
+      }
     }
   }
 
   outdated
 }
 
-// The same for each joined scene that has one part where the item is unticked, and another that
-// needed it.
-pub fn overruled_unticks(earlier: Breakdown, drafts: Drafts) -> List<(Int, Size)> {
+// Those whose scene has been joined to one that needed the item.
+fn overruled_unticks(earlier: Breakdown, drafts: Drafts) -> List<Lift> {
   catalog = earlier.catalog
-  var overruled = List<(Int, Size)>()
+  var overruled = List<Lift>()
   for to, origin in drafts.origins {
     if origin.size < 2 { continue }
     for from in origin {
       named = find_mentions([drafts.before[from]], catalog)[0].map(it => it.item)
       for id in catalog.needs(from, named, held_items(catalog, from, named, earlier.story)) {
         if origin.any(other => other != from and catalog.items[id].is_unticked(other)) {
-          overruled.push((id, to))
+          overruled.push(Lift { item: id, to })
         }
       }
     }

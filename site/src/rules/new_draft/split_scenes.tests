@@ -48,7 +48,7 @@ test "wherever headings are put in, a piece is crossed off just if its scene was
   var earlier = Breakdown(script_of(pieces, is_split: false))
   earlier.filmed = earlier.story.filter(scene => is_filmed[scene])
   revision = revise(earlier, script_of(pieces, is_split: true))
-  expect revision.rewritten == []
+  expect revision.named(:rewritten_scene) == []
   for piece, scene in origins_of(pieces) {
     expect revision.breakdown.filmed.has(piece) == is_filmed[scene]
   }
@@ -70,7 +70,7 @@ test "a heading that's put in lifts the untick of an item that it names, in its 
   }
 
   revision = revise(earlier, Script.read("INT. HUT\nAna misses her car.\nINT. CAR\nShe drives."))
-  expect revision.lifted == ["Car in scene 2"]
+  expect revision.named(:lifted_untick) == ["Car in scene 2"]
   expect revision.breakdown.catalog.items[1].left_out_of == [0]
 }
 

@@ -3,10 +3,60 @@
 import ../breakdown { Breakdown, place_in, rank }
 import ../items { Item }
 import ../stretches { Stretch, is_within }
+import ./concerns { Concern, Warning }
 import ./drafts { Drafts }
 
+// Returns the item's stretches in the new draft, and warns of those that go or lose an end.
+pub fn carry_stretches(
+  item: Item,
+  earlier: Breakdown,
+  drafts: Drafts,
+  story: [Size],
+) -> (List<Stretch>, List<Warning>) {
+  claim result.0 == item.stretches.filter_map(it => carry_stretch(it, earlier.story, drafts, story))
+  claim are_named_if_hurt(item, result.1, earlier, drafts, story)
+
+  var kept = List<Stretch>(), warnings = List<Warning>()
+  for was in item.stretches {
+    if carry_stretch(was, earlier.story, drafts, story) is some(now) {
+      kept.push(now)
+      if has_an_end_cut(was, drafts) {
+        warnings.push(
+          Concern.shortened_stretch.about(now.full_text(item, earlier.catalog, drafts.after))
+        )
+      }
+    } else {
+      warnings.push(Concern.lost_stretch.about(was.full_text(item, earlier.catalog, drafts.before)))
+    }
+  }
+
+  (kept, warnings)
+}
+
+// Each of the item's stretches that goes is named, and so is each that stays but loses an end.
+pub spec fn are_named_if_hurt(
+  item: Item,
+  warnings: [Warning],
+  earlier: Breakdown,
+  drafts: Drafts,
+  story: [Size],
+) -> Bool {
+  every was in item.stretches {
+    match carry_stretch(was, earlier.story, drafts, story) {
+      none => warnings.has(
+        Concern.lost_stretch.about(was.full_text(item, earlier.catalog, drafts.before))
+      )
+      some(now) => (drafts.survives(was.first)
+          and (if was.last is some(last) { drafts.survives(last) }))
+        or warnings.has(
+          Concern.shortened_stretch.about(now.full_text(item, earlier.catalog, drafts.after))
+        )
+    }
+  }
+}
+
 // It's none if every scene that the stretch covered has been cut.
-pub fn carry_stretch(was: Stretch, old_story: [Size], drafts: Drafts, story: [Size]) -> Stretch? {
+fn carry_stretch(was: Stretch, old_story: [Size], drafts: Drafts, story: [Size]) -> Stretch? {
   claim (result is none) == every scene in old_story {
     not (is_within(was, scene, old_story) and drafts.survives(scene))
   }
@@ -62,45 +112,4 @@ fn outermost(scenes: [Size], story: [Size]) -> (Size, Size) {
 
 fn has_an_end_cut(stretch: Stretch, drafts: Drafts) -> Bool {
   not drafts.survives(stretch.first) or not drafts.survives(stretch.last else stretch.first)
-}
-
-// `gone` describes each stretch that has no scene left, by the old draft's numbers, and `shortened`
-// each that has had an end moved inward, by the new draft's.
-pub data StretchNews { gone: List<Text> = [], shortened: List<Text> = [] }
-
-pub fn stretch_news(earlier: Breakdown, drafts: Drafts, story: [Size]) -> StretchNews {
-  // Each stretch that goes is named, and so is each that stays but loses an end.
-  claim every _, item in earlier.catalog.items {
-    every was in item.stretches { is_named_if_hurt(was, item, result, earlier, drafts, story) }
-  }
-
-  var news = StretchNews {}
-  for _, item in earlier.catalog.items {
-    for was in item.stretches {
-      match carry_stretch(was, earlier.story, drafts, story) {
-        none => news.gone.push(was.full_text(item, earlier.catalog, drafts.before))
-        some(now) => if has_an_end_cut(was, drafts) {
-          news.shortened.push(now.full_text(item, earlier.catalog, drafts.after))
-        }
-      }
-    }
-  }
-
-  news
-}
-
-spec fn is_named_if_hurt(
-  was: Stretch,
-  item: Item,
-  news: StretchNews,
-  earlier: Breakdown,
-  drafts: Drafts,
-  story: [Size],
-) -> Bool {
-  match carry_stretch(was, earlier.story, drafts, story) {
-    none => news.gone.has(was.full_text(item, earlier.catalog, drafts.before))
-    some(now) => (drafts.survives(was.first)
-        and (if was.last is some(last) { drafts.survives(last) }))
-      or news.shortened.has(now.full_text(item, earlier.catalog, drafts.after))
-  }
 }

@@ -1,9 +1,9 @@
 import random
 import ../coat_story { ana, coat, coat_story, with_the_coat_worn }
 import ../reasons { Reasons }
-import ./revision { revise }
 import ../scenes { read_scenes }
 import ../script { Script }
+import ./revision { revise }
 
 // What a new draft does to a scene.
 type Fate = kept | cut | split | followed_by_a_new_one
@@ -57,8 +57,8 @@ test "however scenes are cut, split, added and moved, a stretch keeps its ends o
   if left.is_empty() {
     end = if last is some(scene) { "{scene + 1}" } else { "the end" }
     expect stretches == []
-    expect revision.stretches
-      == StretchNews { gone: ["Coat, worn by ANA from scene {first + 1} to {end}"] }
+    expect revision.named(:lost_stretch) == ["Coat, worn by ANA from scene {first + 1} to {end}"]
+    expect revision.named(:shortened_stretch) == []
     return
   }
 
@@ -80,7 +80,8 @@ test "however scenes are cut, split, added and moved, a stretch keeps its ends o
   end = if now.last is some(scene) { scenes[scene].number } else { "the end" }
   text = "Coat, worn by ANA from scene {scenes[now.first].number} to {end}"
   has_moved = fates[first] == :cut or fates[last else first] == :cut
-  expect revision.stretches == StretchNews { shortened: if has_moved { [text] } else { [] } }
+  expect revision.named(:shortened_stretch) == if has_moved { [text] } else { [] }
+  expect revision.named(:lost_stretch) == []
 }
 
 test "an untick against a stretch follows its scene, until a new sentence names the item" {
@@ -95,8 +96,10 @@ test "an untick against a stretch follows its scene, until a new sentence names 
   text = "EXT. SKY\nClouds.\n" + earlier.script.text()
   kept = revise(earlier, Script.read(text))
   (carried, held) = (kept.breakdown.catalog.items[coat], Reasons { is_held: true })
-  expect kept.lifted == [] and not carried.is_needed(2, held) and carried.is_needed(1, held)
-  named = revise(earlier, Script.read(text.replace("the ice.", "the ice. Her coat flaps.")))
-  expect named.lifted == ["Coat in scene 2"]
-  expect not named.breakdown.catalog.items[coat].is_unticked(2)
+  expect kept.named(:lifted_untick) == []
+    and not carried.is_needed(2, held)
+    and carried.is_needed(1, held)
+  flapping = revise(earlier, Script.read(text.replace("the ice.", "the ice. Her coat flaps.")))
+  expect flapping.named(:lifted_untick) == ["Coat in scene 2"]
+  expect not flapping.breakdown.catalog.items[coat].is_unticked(2)
 }
