@@ -1,8 +1,13 @@
 // Telling apart the scenes that have one heading.
 import random
 import ../breakdown { Breakdown, as_written }
-import ./revision { revise }
+import ../condition { Passage }
+import ../fixtures { tear_at }
+import ../items { Item }
 import ../script { Script }
+import ./generated_drafts { Length }
+import ./revision { revise }
+import ./small_scripts { in_a_hut, marked }
 
 // Twins read the same. Roads have their heading, but words of their own. A room has its own
 // heading.
@@ -90,4 +95,108 @@ test "a twin that's been moved doesn't take the box of one that's rewritten wher
   before = [twin, hall, twin, attic, yard].join("")
   after = ["EXT. ROAD\nA dog barks twice.\n", hall, attic, yard, twin].join("")
   expect boxes_after(before, 0, after) == [0] and boxes_after(before, 2, after) == [4]
+}
+
+test "under a new heading, a scene is the same one only if half the words are in both" {
+  earlier = marked(in_a_hut("Rip!"), [(0, 1)])
+  expect revise(earlier, Script.read("INT. BARN\nRip!")).named(:lost_mark) == []
+  expect revise(earlier, Script.read("INT. BARN\nRip it!")).named(:lost_mark)
+    == ["Prop 1 torn in scene 1"]
+}
+
+test "a tear stays in its scene when that's reworded, though a later scene read the same" {
+  road = "EXT. ROAD\nAna snags the coat.\n"
+  earlier = marked(Script.read("{road}INT. HUT\nShe sews.\n{road}"), [(1, 1)])
+  revised = revise(earlier, Script.read("{road}Rain.\nINT. HUT\nShe sews.\n{road}")).breakdown
+  expect revised.catalog.items[1].changes.map(change => change.passage.scene) == [0]
+}
+
+// What becomes of a scene that's like others. It may be given some more words, or none.
+type Twin = cut | kept(more_words: Length?)
+
+test "however many scenes read the same, each keeps its own mark, ticks and place in the filming" (
+  twins: [Twin; 4],
+) {
+  // Each scene comes with an id, which is odd for the rooms between the twins.
+  var alike = List<(Size, Text)>(), edited = List<(Size, Text)>()
+  for at, twin in twins {
+    road = Text("EXT. ROAD\nRip.")
+    room: (Size, Text) = (2 * at + 1, "INT. R{at}\nw{at}")
+    alike.extend([(2 * at, road), room])
+    if twin is :kept(more_words) {
+      more = List.filled_by(more_words else 0, word => " m{word}").join("")
+      edited.push((2 * at, road + more))
+    }
+
+    edited.push(room)
+  }
+
+  for (before, after) in [(alike, edited), (edited, alike)] {
+    var earlier = Breakdown(Script.read(before.map(it => it.1).join("\n")))
+    earlier.filming = earlier.filming.reversed()
+    for scene, (id, _) in before {
+      earlier.catalog.items[id] = Item {
+        label: "Hat",
+        category: :prop,
+        names: [],
+        added_to: [scene],
+        changes: [tear_at(Passage.word(scene, 1, 0))],
+      }
+    }
+
+    revised = revise(earlier, Script.read(after.map(it => it.1).join("\n"))).breakdown
+    staying = before.map(it => it.0).filter(id => after.any(it => it.0 == id))
+    expect revised.filming.first_items(staying.size).map(at => after[at].0) == staying.reversed()
+    for id in staying {
+      hat = revised.catalog.items[id]
+      expect hat.added_to.map(at => after[at].0) == [id]
+      expect hat.changes.map(change => after[change.passage.scene].0) == [id]
+    }
+  }
+}
+
+// With only three, a number is often given twice, or is one that the page would make up.
+table Numbering | written: Str {
+  unnumbered    | ""
+  one           | "1"
+  two           | "2"
+  late          | "1A"
+}
+
+// The number that's a scene's own. One that's given twice is only the first scene's.
+fn numbering_kept(numbers: [Numbering], at: Size) -> Numbering? {
+  if numbers[at] == :unnumbered or numbers[..at].has(numbers[at]) { none } else { numbers[at] }
+}
+
+test "however scenes are numbered, words pair them first, and then only their own numbers" (
+  scenes: [(Numbering, Numbering, Bool); 4],
+) {
+  (old_numbers, new_numbers) = (scenes.map(it => it.0), scenes.map(it => it.1))
+  is_replaced = scenes.map(it => it.2)
+  var before = "", after = ""
+  for at in 0..scenes.size {
+    before += "{old_numbers[at].written} INT. R{at}\nw{at}\n"
+    scene = if is_replaced[at] { "EXT. N{at}\nn{at}" } else { "INT. R{at}\nw{at}" }
+    after += "{new_numbers[at].written} {scene}\n"
+  }
+
+  // Each old scene has a hat of its own, which shows where it goes.
+  var earlier = Breakdown(Script.read(before))
+  for from in 0..scenes.size {
+    earlier.catalog.items[from] = Item {
+      label: "Hat",
+      category: :prop,
+      names: [],
+      added_to: [from],
+    }
+  }
+
+  revised = revise(earlier, Script.read(after)).breakdown
+  for from in 0..scenes.size {
+    number = numbering_kept(old_numbers, from)
+    expect revised.catalog.items[from].added_to == as_written(revised.script).filter(to => {
+      if not is_replaced[from] { return to == from }
+      is_replaced[to] and number is not none and numbering_kept(new_numbers, to) == number
+    })
+  }
 }

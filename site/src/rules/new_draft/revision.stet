@@ -1,15 +1,16 @@
 // Carries a breakdown over to a new draft of its screenplay.
 import ../breakdown { Breakdown }
-import ../items { Catalog, Item, Untick }
+import ../items { Catalog, Item }
 import ../scenes { read_scenes }
 import ../script { Script }
+import ./boxes { are_boxes_carried, carry_boxes, has_words_only_from }
 import ./concerns { Concern, Warning }
 import ./drafts { Drafts }
 import ./marks { are_marks_carried, carry_marks, lost_count }
 import ./orders { carry_filming, carry_story }
 import ./pairing { pair_scenes }
-import ./rewording { find_lifts, has_words_only_from }
 import ./stretch_ends { are_named_if_hurt, carry_stretches }
+import ./ticks { carry_ticks, find_lifts }
 
 pub data Revision { breakdown: Breakdown, warnings: List<Warning> }
 
@@ -84,63 +85,6 @@ pub fn revise(earlier: Breakdown, script: Script) -> Revision {
   }
 
   Revision { breakdown: Breakdown { script, catalog, story, filming, filmed }, warnings }
-}
-
-// Returns the item with its ticks and unticks in the new draft. It's no longer unticked in the new
-// scenes in `lifted_in`.
-fn carry_ticks(item: Item, lifted_in: [Size], drafts: Drafts) -> Item {
-  // Each new scene has the ticks of those that it comes from, and the unticks that aren't lifted.
-  claim every to, origin in drafts.origins {
-    result.added_to.has(to) == origin.any(from => item.added_to.has(from))
-      and result.left_out_of.has(to)
-        == (origin.any(from => item.left_out_of.has(from)) and not lifted_in.has(to))
-      and result.taken_back_from.has(to)
-        == (origin.any(from => item.taken_back_from.has(from)) and not lifted_in.has(to))
-  }
-
-  unticks = item.unticks()
-    .flat_map(untick => drafts.successors(untick.scene).map(scene => Untick { ..untick, scene }))
-  var carried = Item { ..item, added_to: drafts.follow(item.added_to) }
-  carried.set_unticks(unticks.filter(it => not lifted_in.has(it.scene)))
-  carried
-}
-
-// Returns the new scenes that are crossed off. It warns of those that have been rewritten, and of
-// joined scenes that only some part of was.
-fn carry_boxes(earlier: [Size], drafts: Drafts) -> (List<Size>, List<Warning>) {
-  claim are_boxes_carried(earlier, result.0, result.1, drafts)
-  claim every to in result.0 {
-    result.1.has(Concern.rewritten_scene.about("scene {drafts.after[to].number}"))
-      or has_words_only_from(drafts.after[to], drafts.before, drafts.origins[to])
-  }
-
-  var filmed = List<Size>(), warnings = List<Warning>()
-  for to, origin in drafts.origins {
-    if not origin.any(from => earlier.has(from)) { continue }
-    name = "scene {drafts.after[to].number}"
-    if origin.all(from => earlier.has(from)) {
-      filmed.push(to)
-      if not drafts.lineage_of(to).reads_as_it_did() {
-        warnings.push(Concern.rewritten_scene.about(name))
-      }
-    } else {
-      warnings.push(Concern.partly_filmed_scene.about(name))
-    }
-  }
-
-  (filmed, warnings)
-}
-
-spec fn are_boxes_carried(was: [Size], now: [Size], warnings: [Warning], drafts: Drafts) -> Bool {
-  (every to in now { to < drafts.origins.size }) and every to, origin in drafts.origins {
-    has_filmed = any from in origin { was.has(from) }
-    has_unfilmed = any from in origin { not was.has(from) }
-    now.has(to) == (has_filmed and not has_unfilmed)
-      and if has_filmed and has_unfilmed {
-        drafts.after.get(to) is some(scene)
-          and warnings.has(Concern.partly_filmed_scene.about("scene {scene.number}"))
-      }
-  }
 }
 
 spec fn mark_count(catalog: Catalog) -> Int {

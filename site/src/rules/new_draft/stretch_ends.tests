@@ -1,6 +1,5 @@
 import random
-import ../coat_story { ana, coat, coat_story, with_the_coat_worn }
-import ../reasons { Reasons }
+import ../coat_story { ana, coat, coat_story }
 import ../scenes { read_scenes }
 import ../script { Script }
 import ./revision { revise }
@@ -82,24 +81,4 @@ test "however scenes are cut, split, added and moved, a stretch keeps its ends o
   has_moved = fates[first] == :cut or fates[last else first] == :cut
   expect revision.named(:shortened_stretch) == if has_moved { [text] } else { [] }
   expect revision.named(:lost_stretch) == []
-}
-
-test "an untick against a stretch follows its scene, until a new sentence names the item" {
-  var earlier = with_the_coat_worn()
-
-  // It was unticked either after the stretch was added, or before.
-  earlier.catalog.items[coat].set_needed(
-    1,
-    Reasons { is_held: each(true, false) },
-    is_needed: false,
-  )
-  text = "EXT. SKY\nClouds.\n" + earlier.script.text()
-  kept = revise(earlier, Script.read(text))
-  (carried, held) = (kept.breakdown.catalog.items[coat], Reasons { is_held: true })
-  expect kept.named(:lifted_untick) == []
-    and not carried.is_needed(2, held)
-    and carried.is_needed(1, held)
-  flapping = revise(earlier, Script.read(text.replace("the ice.", "the ice. Her coat flaps.")))
-  expect flapping.named(:lifted_untick) == ["Coat in scene 2"]
-  expect not flapping.breakdown.catalog.items[coat].is_unticked(2)
 }

@@ -1,22 +1,33 @@
-// Finds the marks, unticks and Filmed boxes that a new draft may have made wrong. Only a person can
-// tell whether a sentence still tears the coat, or only talks of it.
+// Carries ticks and unticks over to a new draft, and lifts the unticks that it has made wrong.
 import ../breakdown { Breakdown }
 import ../condition { Passage }
 import ../cue { speakers_in }
-import ../items { Catalog }
+import ../items { Catalog, Item, Untick }
 import ../mentions { Mention, find_mentions }
 import ../scenes { Scene }
 import ../stretches { held_items }
-import ../wording { body_of, sentences_around }
+import ../wording { sentences_around }
 import ../words { name_key }
 import ./concerns { Concern, Warning }
 import ./drafts { Drafts }
 
-// Each word of its action and speech is in one of these old scenes.
-pub spec fn has_words_only_from(scene: Scene, before: [Scene], sources: [Size]) -> Bool {
-  every word in body_of(scene) {
-    any from in sources { from < before.size and body_of(before[from]).has(word) }
+// Returns the item with its ticks and unticks in the new draft. It's no longer unticked in the new
+// scenes in `lifted_in`.
+pub fn carry_ticks(item: Item, lifted_in: [Size], drafts: Drafts) -> Item {
+  // Each new scene has the ticks of those that it comes from, and the unticks that aren't lifted.
+  claim every to, origin in drafts.origins {
+    result.added_to.has(to) == origin.any(from => item.added_to.has(from))
+      and result.left_out_of.has(to)
+        == (origin.any(from => item.left_out_of.has(from)) and not lifted_in.has(to))
+      and result.taken_back_from.has(to)
+        == (origin.any(from => item.taken_back_from.has(from)) and not lifted_in.has(to))
   }
+
+  unticks = item.unticks()
+    .flat_map(untick => drafts.successors(untick.scene).map(scene => Untick { ..untick, scene }))
+  var carried = Item { ..item, added_to: drafts.follow(item.added_to) }
+  carried.set_unticks(unticks.filter(it => not lifted_in.has(it.scene)))
+  carried
 }
 
 // An item's id, and a new scene where it's no longer to be unticked.
