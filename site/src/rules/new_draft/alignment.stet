@@ -1,46 +1,54 @@
 // Lines up two drafts' scenes, without changing the order of either.
 
-// What it's worth to take some old scenes in a row for some new ones. The `hints` only choose
-// between ways of lining up that have as much `likeness`, and the first counts for more.
-pub data Fit { likeness: Int, hints: (Int, Int) = (0, 0), rows: Size = 1, columns: Size = 1 }
+// Some old scenes in a row that start at `from`, and some new ones that start at `to`.
+pub data Span { from: Size, to: Size, old_size: Size = 1, new_size: Size = 1 }
 
-type Worth = (Int, Int, Int)
+// Each field only chooses between ways of lining up that are equal in those before it.
+pub data Worth { likeness: Int = 0, numbers_kept: Int = 0, words_shared: Int = 0 }
+pub Worth is Ordered
 
-fn Fit.plus(self, rest: Worth) -> Worth {
-  (@likeness + rest.0, @hints.0 + rest.1, @hints.1 + rest.2)
+fn Worth.plus(self, other: Worth) -> Worth {
+  Worth {
+    likeness: @likeness + other.likeness,
+    numbers_kept: @numbers_kept + other.numbers_kept,
+    words_shared: @words_shared + other.words_shared,
+  }
 }
 
-// `fits` has a row for each old scene, with the fits that start at each new one. Returns those, in
-// order on both sides, that are worth the most together, each as its row, its column and how
-// many of each it takes.
-pub fn line_up(fits: [List<List<Fit>>]) -> List<(Size, Size, Size, Size)> {
-  (rows, columns) = (fits.size, fits.first()?.size else 0)
+// What it's worth to take a span's old scenes for its new ones.
+pub data Fit { span: Span, worth: Worth }
 
-  // The most that's to be had from each row and column on.
-  var best: List<List<Worth>> = List.filled(rows + 1, List.filled(columns + 1, (0, 0, 0)))
-  for row in reverse 0..rows {
-    for column in reverse 0..columns {
-      best[row][column] = max(best[row + 1][column], best[row][column + 1])
-      for fit in fits[row][column] {
-        best[row][column] =
-          max(best[row][column], fit.plus(best[row + fit.rows][column + fit.columns]))
-      }
+// The most that's to be had from this fit and those after it.
+fn Fit.with_the_rest(self, best: [List<Worth>]) -> Worth {
+  @worth.plus(best[@span.from + @span.old_size][@span.to + @span.new_size])
+}
+
+// Returns the spans, in order on both sides, that are worth the most together.
+pub fn line_up(fits: [Fit], old_count: Size, new_count: Size) -> List<Span> {
+  var starting_at = List.filled(old_count, List.filled(new_count, List<Fit>()))
+  for fit in fits { starting_at[fit.span.from][fit.span.to].push(fit) }
+
+  // The most that's to be had from each old scene and each new one on.
+  var best = List.filled(old_count + 1, List.filled(new_count + 1, Worth {}))
+  for from in reverse 0..old_count {
+    for to in reverse 0..new_count {
+      var most = max(best[from + 1][to], best[from][to + 1])
+      for fit in starting_at[from][to] { most = max(most, fit.with_the_rest(best)) }
+      best[from][to] = most
     }
   }
 
-  var chosen = List<(Size, Size, Size, Size)>(), row: Size = 0, column: Size = 0
-  while row < rows and column < columns {
-    most = best[row][column]
-    if fits[row][column].first_where(
-      it => it.plus(best[row + it.rows][column + it.columns]) == most
-    ) is some(fit) {
-      chosen.push((row, column, fit.rows, fit.columns))
-      row += fit.rows
-      column += fit.columns
-    } else if most == best[row + 1][column] {
-      row += 1
+  var chosen = List<Span>(), from: Size = 0, to: Size = 0
+  while from < old_count and to < new_count {
+    most = best[from][to]
+    if starting_at[from][to].first_where(it => it.with_the_rest(best) == most) is some(fit) {
+      chosen.push(fit.span)
+      from += fit.span.old_size
+      to += fit.span.new_size
+    } else if most == best[from + 1][to] {
+      from += 1
     } else {
-      column += 1
+      to += 1
     }
   }
 

@@ -1,139 +1,48 @@
-// Tells which of the old draft's scenes each one in a new draft comes from.
+// Tells which of the old draft's scenes each one in a new draft comes from. README.md has these
+// rules, in this order, under "Which scene is which".
 import ../scenes { Scene }
-import ../wording { body_of, keys_of, sentences_of }
-import ./alignment { Fit, line_up }
+import ../wording { sentences_of }
+import ./alignment { Fit, Span, Worth, line_up }
 import ./drafts { Drafts, Origin }
+import ./likeness { Comparison, Pair, compare_scenes, own_number }
 
-// Two scenes may be the same one if they share a heading, or this percentage of their words.
-const least_likeness = 50
-
-// Scenes that read the same are more alike than any that just have the same heading and words.
-const word_for_word = least_likeness + 101
-
+// The surest signs go first, and each step only pairs the scenes that those before it have left.
 pub fn pair_scenes(take before: List<Scene>, take after: List<Scene>) -> Drafts {
   claim result.before == before and result.after == after and result.origins.size == after.size
 
-  origins = pair_alike(before, after)
+  comparison = compare_scenes(before, after)
+  var pairs = pair_by_words(comparison)
+  pairs += pair_by_heading(comparison, pairs)
+  pairs += pair_runners_up(comparison, pairs)
+  origins = origins_from(pairs, after.size)
   var drafts = Drafts { before, after, origins }
   pair_by_number(edit drafts)
-  for to in 1..drafts.after.size { adopt_if_a_piece(edit drafts, to, neighbor: to - 1) }
-  for to in reverse 1..drafts.after.size { adopt_if_a_piece(edit drafts, to - 1, neighbor: to) }
+  adopt_rewritten_pieces(edit drafts)
   drafts
 }
 
-// Some old scenes in a row, and the new ones that they may have become. One of the two sizes is 1.
-// `shared` is the percentage of their words that are in both.
-data Pair {
-  from: Size,
-  to: Size,
-  old_size: Size = 1,
-  new_size: Size = 1,
-  likeness: Int,
-  shared: Int,
-  has_its_number: Bool,
+// 1. Scenes are the same if half of their words are in both, and the most alike are paired first.
+// Those with just a heading in common compete too, so that a rewritten scene isn't lost to one
+// elsewhere that has barely half of its words. But they're only paired in the next step.
+fn pair_by_words(comparison: Comparison) -> List<Pair> {
+  choose(comparison.pairs, [], comparison, it => it.likeness()).filter(it => it.is_by_words())
 }
 
-fn Pair.old_scenes(self) -> List<Size> { List.filled_by(@old_size, at => @from + at) }
-
-fn Pair.new_scenes(self) -> List<Size> { List.filled_by(@new_size, at => @to + at) }
-
-fn Pair.place(self) -> (Size, Size, Size, Size) { (@from, @to, @old_size, @new_size) }
-
-fn Pair.is_possible(self) -> Bool { @likeness >= least_likeness }
-
-fn Pair.is_by_words(self) -> Bool { @shared >= least_likeness }
-
-// The most alike are paired first. But a few words in common don't say which of the scenes with one
-// heading is which, so those that have no more are paired again as equals.
-fn pair_alike(before: [Scene], after: [Scene]) -> List<Origin> {
-  all = compare_scenes(before, after)
-  sizes = (before.size, after.size)
-  by_words = pair_off(all, [], sizes).filter(it => it.is_by_words())
-  equals = all
-    .filter(it => not it.is_by_words())
-    .map(it => Pair { ..it, likeness: min(it.likeness, least_likeness) })
-
-  var origins = List.filled(after.size, List<Size>())
-  for pair in pair_off(all, pair_off(equals, by_words, sizes), sizes) {
-    for to in pair.new_scenes() { origins[to] = pair.old_scenes() }
-  }
-
-  origins
+// 2. Scenes are the same if they have the same heading. A few words in common don't say which of
+// those is which, so all count as equally alike. They go by where they stand among the scenes of
+// step 1, which is why they wait for it.
+fn pair_by_heading(comparison: Comparison, settled: [Pair]) -> List<Pair> {
+  choose(comparison.pairs.filter(it => not it.is_by_words()), settled, comparison, _ => 0)
 }
 
-// Adds to the `settled` pairs from those that are `offered`, the most alike first. Those that are
-// as alike are told apart by where they stand, and then by their numbers. `sizes` counts the scenes
-// of both drafts.
-fn pair_off(offered: [Pair], settled: [Pair], sizes: (Size, Size)) -> List<Pair> {
-  var taken = Taken.by(settled), chosen = settled.list()
-  open = offered.filter(it => not taken.has_any_of(it))
-  possible = open.filter(it => it.is_possible())
-  if possible.is_empty() { return chosen }
-  in_line = Set.of(line_up(fits_of(settled + open, sizes)))
-  lined_up = Taken.by(possible.filter(it => in_line.has(it.place())))
-  ranked = possible.sorted_by(
-    it => (
-      -it.likeness,
-      not in_line.has(it.place()),
-      not it.has_its_number,
-      lined_up.has_any_of(it),
-      -it.shared,
-      it.old_size + it.new_size,
-    )
-  )
-  for pair in ranked {
-    if taken.has_any_of(pair) { continue }
-    taken.add(pair)
-    chosen.push(pair)
-  }
-
-  chosen
+// 3. Two scenes that lost to a heading in step 1 are paired by their words after all, if step 2 has
+// taken neither.
+fn pair_runners_up(comparison: Comparison, settled: [Pair]) -> List<Pair> {
+  choose(comparison.pairs, settled, comparison, it => it.likeness())
 }
 
-// Where a scene stands is judged first by the scenes that have kept their words.
-fn fits_of(pairs: [Pair], sizes: (Size, Size)) -> List<List<List<Fit>>> {
-  var fits = List.filled(sizes.0, List.filled(sizes.1, List<Fit>()))
-  for pair in pairs {
-    likeness = if pair.is_by_words() { pair.likeness } else if pair.is_possible() { 1 } else { 0 }
-    numbers = if pair.is_possible() and pair.has_its_number { 1 } else { 0 }
-    fits[pair.from][pair.to].push(Fit {
-      likeness,
-      hints: (numbers, pair.shared),
-      rows: pair.old_size,
-      columns: pair.new_size,
-    })
-  }
-
-  fits
-}
-
-// The scenes of each draft that are in some pair.
-data Taken { before: Set<Size> = Set(), after: Set<Size> = Set() }
-
-fn Taken.by(pairs: [Pair]) -> Taken {
-  var taken = Taken {}
-  for pair in pairs { taken.add(pair) }
-  taken
-}
-
-fn Taken.add(edit self, pair: Pair) {
-  for from in pair.old_scenes() { @before.add(from) }
-  for to in pair.new_scenes() { @after.add(to) }
-}
-
-fn Taken.has_any_of(self, pair: Pair) -> Bool {
-  has_any(@before, pair.from, pair.old_size) or has_any(@after, pair.to, pair.new_size)
-}
-
-fn has_any(scenes: Set<Size>, first: Size, count: Size) -> Bool {
-  for scene in first..first + count {
-    if scenes.has(scene) { return true }
-  }
-
-  false
-}
-
-// An old scene and a new one that are both left over are the same, if they have the same number.
+// 4. An old scene and a new one that are both left over are the same, if they have the same number.
+// This comes after words, because a new draft may well be renumbered.
 fn pair_by_number(edit drafts: Drafts) {
   require drafts.origins.size == drafts.after.size
 
@@ -155,13 +64,14 @@ fn pair_by_number(edit drafts: Drafts) {
   }
 }
 
-// The number that the screenplay gives a scene, unless an earlier scene has taken it.
-fn own_number(scene: Scene) -> Text? {
-  if scene.heading.number == scene.number { scene.number } else { none }
+// 5. A new scene that's left over is a rewritten piece of its neighbor, if it has a sentence which
+// that has lost. This comes last, since the neighbor has to be paired. Going down the script and
+// then up it finds a row of pieces on either side.
+fn adopt_rewritten_pieces(edit drafts: Drafts) {
+  for to in 1..drafts.after.size { adopt_if_a_piece(edit drafts, to, neighbor: to - 1) }
+  for to in reverse 1..drafts.after.size { adopt_if_a_piece(edit drafts, to - 1, neighbor: to) }
 }
 
-// A new scene that's left over is a rewritten piece of its neighbor, if it has a sentence which
-// that has lost.
 fn adopt_if_a_piece(edit drafts: Drafts, to: Size, neighbor: Size) {
   if not drafts.origins[to].is_empty() { return }
   [from] = copy drafts.origins[neighbor] else return
@@ -178,59 +88,98 @@ fn prose_of(scene: Scene) -> List<List<Text>> {
   })
 }
 
-// How alike each old scene is to each new one, and whether a split or a join starts there.
-fn compare_scenes(before: [Scene], after: [Scene]) -> List<Pair> {
-  new_words = after.map(scene => Set.of(keys_of(scene.paragraphs)))
-  (old_bodies, new_bodies) = (before.map(body_of), after.map(body_of))
-  new_numbers = after.map(own_number)
-  var pairs = List<Pair>()
-  for from, was in before {
-    (old_words, number) = (Set.of(keys_of(was.paragraphs)), own_number(was))
-    for to, now in after {
-      shared = percent_shared(old_words, new_words[to])
-      has_its_number = number is not none and new_numbers[to] == number
-      pair = Pair { from, to, likeness: shared, shared, has_its_number }
-      if was.heading.text != now.heading.text {
-        pairs.push(pair)
-        continue
-      }
-
-      exact = Pair { ..pair, likeness: word_for_word, shared: 100 }
-      if count_pieces(old_bodies[from], new_bodies[to..]) is some(new_size) {
-        pairs.push(Pair { ..exact, new_size })
-      }
-
-      if count_pieces(new_bodies[to], old_bodies[from..]) is some(old_size) {
-        pairs.push(Pair { ..exact, old_size })
-      }
-
-      alike = Pair { ..pair, likeness: shared + least_likeness }
-      pairs.push(if old_bodies[from] == new_bodies[to] { exact } else { alike })
-    }
-  }
-
-  pairs
+// Of two pairs that want the same scene, the one with the lower rank gets it. Each field only
+// counts where those before it are equal.
+data Rank {
+  unlikeness: Int,
+  is_out_of_line: Bool,    // Scenes that are as alike are told apart by where they stand,
+  lacks_its_number: Bool,  // and then by the screenplay's own numbers.
+  breaks_the_line: Bool,   // It wants a scene that a pair in line has.
+  words_unshared: Int,
+  scene_count: Size,  // A scene is only taken to be split or joined if nothing plainer will do.
 }
 
-// How many of the bodies, from the first on, make up the whole one. It's none unless that takes two
-// or more.
-fn count_pieces(whole: [Text], bodies: [List<Text>]) -> Size? {
-  var rest = whole
-  for at, body in bodies {
-    rest = try rest.strip_prefix(body)
-    if rest.is_empty() {
-      return if at == 0 { none } else { at + 1 }
-    }
+Rank is Ordered
+
+// Chooses among the `offered` pairs by rank, so that no scene is in two, or in one that's
+// `settled`.
+fn choose(
+  offered: [Pair],
+  settled: [Pair],
+  comparison: Comparison,
+  likeness: fn(Pair) -> Int,
+) -> List<Pair> {
+  var taken = Taken.by(settled), chosen = List<Pair>()
+  open = offered.filter(it => not taken.has_any_of(it.span))
+  possible = open.filter(it => it.bond != :nothing)
+  if possible.is_empty() { return chosen }
+
+  fits = (settled + open).map(it => Fit { span: it.span, worth: worth_in_line(it) })
+  in_line = Set.of(line_up(fits, comparison.old_count, comparison.new_count))
+  lined_up = Taken.by(possible.filter(it => in_line.has(it.span)))
+  ranked = possible.sorted_by(it => Rank {
+    unlikeness: -likeness(it),
+    is_out_of_line: not in_line.has(it.span),
+    lacks_its_number: not it.has_its_number,
+    breaks_the_line: lined_up.has_any_of(it.span),
+    words_unshared: 100 - it.shared,
+    scene_count: it.span.old_size + it.span.new_size,
+  })
+
+  for pair in ranked {
+    if taken.has_any_of(pair.span) { continue }
+    taken.add(pair.span)
+    chosen.push(pair)
   }
 
-  none
+  chosen
 }
 
-fn percent_shared(one: Set<Text>, other: Set<Text>) -> Int {
-  var in_both = 0
-  for word in one {
-    if other.has(word) { in_both += 1 }
+// The scenes that have kept their words are the landmarks that say where the others stand. So a
+// heading counts for as little as it can, and scenes that can't be paired only break ties.
+fn worth_in_line(pair: Pair) -> Worth {
+  (numbers_kept, words_shared) = (if pair.has_its_number { 1 } else { 0 }, pair.shared)
+  match pair.bond {
+    :nothing => Worth { words_shared }
+    :heading => Worth { likeness: 1, numbers_kept, words_shared }
+    else => Worth { likeness: pair.likeness(), numbers_kept, words_shared }
+  }
+}
+
+fn origins_from(pairs: [Pair], new_count: Size) -> List<Origin> {
+  claim result.size == new_count
+
+  var origins = List.filled(new_count, List<Size>())
+  for pair in pairs {
+    Span { from, to, old_size, new_size } = pair.span
+    for piece in to..to + new_size { origins[piece] = List.filled_by(old_size, at => from + at) }
   }
 
-  100 * in_both / (one.size + other.size - in_both)
+  origins
+}
+
+// The scenes of each draft that are in some pair.
+data Taken { before: Set<Size> = Set(), after: Set<Size> = Set() }
+
+fn Taken.by(pairs: [Pair]) -> Taken {
+  var taken = Taken {}
+  for pair in pairs { taken.add(pair.span) }
+  taken
+}
+
+fn Taken.add(edit self, span: Span) {
+  for from in span.from..span.from + span.old_size { @before.add(from) }
+  for to in span.to..span.to + span.new_size { @after.add(to) }
+}
+
+fn Taken.has_any_of(self, span: Span) -> Bool {
+  has_any(@before, span.from, span.old_size) or has_any(@after, span.to, span.new_size)
+}
+
+fn has_any(scenes: Set<Size>, first: Size, count: Size) -> Bool {
+  for scene in first..first + count {
+    if scenes.has(scene) { return true }
+  }
+
+  false
 }

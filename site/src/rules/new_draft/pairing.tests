@@ -1,4 +1,4 @@
-// Telling apart the scenes that have one heading.
+// Which scene is which, as shown by where its box, its ticks and its marks go.
 import random
 import ../breakdown { Breakdown, as_written }
 import ../condition { Passage }
@@ -87,6 +87,12 @@ test "a rewritten scene is still the same one, though a new one elsewhere has ha
   before = "3 EXT. ROAD - DAY\nBen waits by a gate."
   after = "3 EXT. ROAD - DAY\nBen paces and smokes.\n4 EXT. FARM - DAY\nAna waits by a gate."
   expect boxes_after(before, 0, after) == [0]
+}
+
+test "a scene goes by its words after all, once another has taken the one with its heading" {
+  before = "1 EXT. ROAD - DAY\nBen waits by a gate.\n2 EXT. ROAD - DAY\nA dog barks."
+  after = "EXT. FARM - DAY\nAna waits by a gate.\n2 EXT. ROAD - DAY\nBen paces."
+  expect boxes_after(before, 0, after) == [0] and boxes_after(before, 1, after) == [1]
 }
 
 test "a twin that's been moved doesn't take the box of one that's rewritten where it stands" {
