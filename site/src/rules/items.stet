@@ -80,13 +80,24 @@ pub fn Item.is_needed(self, scene: Size, reasons: Reasons) -> Bool {
 pub data Untick { scene: Size, beats_names: Bool }
 
 pub fn Item.unticks(self) -> List<Untick> {
+  claim @has_just_these(result)
+
   @left_out_of.map(scene => Untick { scene, beats_names: true })
     + @taken_back_from.map(scene => Untick { scene, beats_names: false })
 }
 
 pub fn Item.set_unticks(edit self, unticks: [Untick]) {
+  claim @has_just_these(unticks)
+
   @left_out_of = unticks.filter(it => it.beats_names).map(it => it.scene)
   @taken_back_from = unticks.filter(it => not it.beats_names).map(it => it.scene)
+}
+
+spec fn Item.has_just_these(self, unticks: [Untick]) -> Bool {
+  every scene: Size {
+    @left_out_of.has(scene) == unticks.has(Untick { scene, beats_names: true })
+      and @taken_back_from.has(scene) == unticks.has(Untick { scene, beats_names: false })
+  }
 }
 
 // Those that have something to beat: its names, or else a stretch.
@@ -164,11 +175,12 @@ pub fn Item.joined(
     stretches: @stretches + other.stretches,
   }
 
-  both.set_unticks((@unticks() + other.unticks()).filter(untick => {
+  unticks = (@unticks() + other.unticks()).filter(untick => {
     scene = untick.scene
     not @is_needed(scene, reasons.at(scene)) and not other.is_needed(scene, other_reasons.at(scene))
-  }))
+  })
 
+  both.set_unticks(unticks)
   both
 }
 

@@ -1,7 +1,7 @@
 // Tells which scenes of a new draft are crossed off.
 import ../scenes { Scene }
 import ../wording { body_of }
-import ./concerns { Concern, Warning }
+import ./concerns { Concern, Warning, lost_mark_count, warns_of }
 import ./drafts { Drafts }
 
 // Returns the new scenes that are crossed off. It warns of those that have been rewritten, and of
@@ -9,9 +9,11 @@ import ./drafts { Drafts }
 pub fn carry_boxes(earlier: [Size], drafts: Drafts) -> (List<Size>, List<Warning>) {
   claim are_boxes_carried(earlier, result.0, result.1, drafts)
   claim every to in result.0 {
-    result.1.has(Concern.rewritten_scene.about("scene {drafts.after[to].number}"))
+    warns_of(result.1, :rewritten_scene, "scene {drafts.after[to].number}")
       or has_words_only_from(drafts.after[to], drafts.before, drafts.origins[to])
   }
+
+  claim lost_mark_count(result.1) == 0
 
   var filmed = List<Size>(), warnings = List<Warning>()
   for to, origin in drafts.origins {
@@ -42,7 +44,7 @@ pub spec fn are_boxes_carried(
     now.has(to) == (has_filmed and not has_unfilmed)
       and if has_filmed and has_unfilmed {
         drafts.after.get(to) is some(scene)
-          and warnings.has(Concern.partly_filmed_scene.about("scene {scene.number}"))
+          and warns_of(warnings, :partly_filmed_scene, "scene {scene.number}")
       }
   }
 }

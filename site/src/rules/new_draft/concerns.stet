@@ -18,3 +18,11 @@ pub table Concern     | heading: Str {
 pub data Warning { concern: Concern, subject: Text }
 
 pub fn Concern.about(self, subject: Text) -> Warning { Warning { concern: self, subject } }
+
+pub spec fn warns_of(warnings: [Warning], concern: Concern, subject: Str) -> Bool {
+  any warning in warnings { warning.concern == concern and warning.subject == subject }
+}
+
+pub spec fn lost_mark_count(warnings: [Warning]) -> Int {
+  warnings.count(it => it.concern == :lost_mark)
+}

@@ -3,14 +3,14 @@ import ../condition { Change, Passage }
 import ../items { Item }
 import ../scenes { Scene }
 import ../wording { passage_over, sentences_around }
-import ./concerns { Concern, Warning }
+import ./concerns { Concern, Warning, lost_mark_count, warns_of }
 import ./drafts { Drafts }
 import ./word_pairing { count_off_words, pair_words }
 
 // Returns the item's marks in the new draft, and warns of those that are lost or reworded.
 pub fn carry_marks(item: Item, drafts: Drafts) -> (List<Change>, List<Warning>) {
   claim are_marks_carried(item, result.0, result.1, drafts)
-  claim result.0.size + lost_count(result.1) == item.changes.size
+  claim result.0.size + lost_mark_count(result.1) == item.changes.size
 
   var kept = List<Change>(), warnings = List<Warning>()
   for change in item.changes {
@@ -76,10 +76,6 @@ fn has_all_of(was: [Text], now: [Text]) -> Bool {
   matched == was.size and now.first() == was.first() and now.last() == was.last()
 }
 
-pub spec fn lost_count(warnings: [Warning]) -> Int {
-  warnings.count(it => it.concern == :lost_mark)
-}
-
 // Each of the item's marks is kept or is reported, and none is made up.
 pub spec fn are_marks_carried(
   item: Item,
@@ -100,9 +96,7 @@ pub spec fn are_marks_carried(
 
 spec fn is_reported(item: Item, change: Change, drafts: Drafts, warnings: [Warning]) -> Bool {
   drafts.before.get(change.passage.scene) is some(scene)
-    and warnings.has(
-      Concern.lost_mark.about("{item.label} {change.kind.label()} in scene {scene.number}")
-    )
+    and warns_of(warnings, :lost_mark, "{item.label} {change.kind.label()} in scene {scene.number}")
 }
 
 spec fn is_same_mark(was: Change, now: Change, drafts: Drafts) -> Bool {

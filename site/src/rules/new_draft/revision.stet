@@ -4,9 +4,9 @@ import ../items { Catalog, Item }
 import ../scenes { read_scenes }
 import ../script { Script }
 import ./boxes { are_boxes_carried, carry_boxes, has_words_only_from }
-import ./concerns { Concern, Warning }
+import ./concerns { Concern, Warning, lost_mark_count, warns_of }
 import ./drafts { Drafts }
-import ./marks { are_marks_carried, carry_marks, lost_count }
+import ./marks { are_marks_carried, carry_marks }
 import ./orders { carry_filming, carry_story }
 import ./pairing { pair_scenes }
 import ./stretch_ends { are_named_if_hurt, carry_stretches }
@@ -16,6 +16,9 @@ pub data Revision { breakdown: Breakdown, warnings: List<Warning> }
 
 // What's warned of for one concern.
 pub fn Revision.named(self, concern: Concern) -> List<Text> {
+  claim every subject: Text { result.has(subject) == warns_of(@warnings, concern, subject) }
+  claim result.size == @warnings.count(it => it.concern == concern)
+
   @warnings.filter(it => it.concern == concern).map(it => it.subject)
 }
 
@@ -34,7 +37,7 @@ pub fn revise(earlier: Breakdown, script: Script) -> Revision {
   }
 
   // None is both kept and reported, and no two become one.
-  claim mark_count(result.breakdown.catalog) + lost_count(result.warnings)
+  claim mark_count(result.breakdown.catalog) + lost_mark_count(result.warnings)
     == mark_count(earlier.catalog)
 
   // A scene is crossed off just if all that it comes from was, so a new scene never is. If only
@@ -50,7 +53,7 @@ pub fn revise(earlier: Breakdown, script: Script) -> Revision {
   claim if read_scenes(earlier.script) returns old_scenes
       and read_scenes(script) returns new_scenes {
     every to in result.breakdown.filmed {
-      result.warnings.has(Concern.rewritten_scene.about("scene {new_scenes[to].number}"))
+      warns_of(result.warnings, :rewritten_scene, "scene {new_scenes[to].number}")
         or has_words_only_from(new_scenes[to], old_scenes, earlier.filmed)
     }
   }
@@ -68,9 +71,35 @@ pub fn revise(earlier: Breakdown, script: Script) -> Revision {
   story = carry_story(earlier.story, drafts, script)
   filming = carry_filming(earlier, drafts, script)
   (filmed, box_warnings) = carry_boxes(earlier.filmed, drafts)
+  (catalog, item_warnings) = carry_items(earlier, drafts, story)
+  breakdown = Breakdown { script, catalog, story, filming, filmed }
+  Revision { breakdown, warnings: box_warnings + item_warnings }
+}
+
+// Carries over each item's ticks, marks and stretches. `story` is the new draft's.
+fn carry_items(earlier: Breakdown, drafts: Drafts, story: [Size]) -> (Catalog, List<Warning>) {
+  claim result.0.items.keys() == earlier.catalog.items.keys()
+  claim mark_count(result.0) + lost_mark_count(result.1) == mark_count(earlier.catalog)
+  claim every id, item in earlier.catalog.items {
+    result.0.items.get(id) is some(now) and is_carried(item, now, result.1, drafts)
+  }
+
+  claim every _, item in earlier.catalog.items {
+    are_named_if_hurt(item, result.1, earlier, drafts, story)
+  }
+
   (lifts, untick_warnings) = find_lifts(earlier, drafts)
-  var catalog = Catalog {}, warnings = box_warnings + untick_warnings
+  var catalog = Catalog {}, warnings = untick_warnings
   for id, item in earlier.catalog.items {
+    invariant every other: Int { not (_rest.has(other) and catalog.items.has(other)) }
+    invariant mark_count(catalog)
+        + lost_mark_count(warnings)
+        + _rest.entry_list().sum(it => it.value.changes.size)
+      == mark_count(earlier.catalog)
+    invariant every done, was in earlier.catalog.items {
+      _rest.has(done) or are_named_if_hurt(was, warnings, earlier, drafts, story)
+    }
+
     // Without this, the search for the claim on marks is a long one.
     invariant every done, was in earlier.catalog.items {
       _rest.has(done)
@@ -80,11 +109,17 @@ pub fn revise(earlier: Breakdown, script: Script) -> Revision {
     ticked = carry_ticks(item, lifts.filter(it => it.item == id).map(it => it.to), drafts)
     (changes, mark_warnings) = carry_marks(item, drafts)
     (stretches, stretch_warnings) = carry_stretches(item, earlier, drafts, story)
+    spec marks_before = mark_count(catalog)
+    spec lost_before = lost_mark_count(warnings)
+    spec kept = changes.size
+    prove not catalog.items.has(id)
     catalog.items[id] = Item { ..ticked, changes, stretches }
+    prove mark_count(catalog) == marks_before + kept
     warnings += mark_warnings + stretch_warnings
+    prove lost_mark_count(warnings) == lost_before + item.changes.size - kept
   }
 
-  Revision { breakdown: Breakdown { script, catalog, story, filming, filmed }, warnings }
+  (catalog, warnings)
 }
 
 spec fn mark_count(catalog: Catalog) -> Int {

@@ -3,7 +3,7 @@
 import ../breakdown { Breakdown, place_in, rank }
 import ../items { Item }
 import ../stretches { Stretch, is_within }
-import ./concerns { Concern, Warning }
+import ./concerns { Concern, Warning, lost_mark_count, warns_of }
 import ./drafts { Drafts }
 
 // Returns the item's stretches in the new draft, and warns of those that go or lose an end.
@@ -15,6 +15,7 @@ pub fn carry_stretches(
 ) -> (List<Stretch>, List<Warning>) {
   claim result.0 == item.stretches.filter_map(it => carry_stretch(it, earlier.story, drafts, story))
   claim are_named_if_hurt(item, result.1, earlier, drafts, story)
+  claim lost_mark_count(result.1) == 0
 
   var kept = List<Stretch>(), warnings = List<Warning>()
   for was in item.stretches {
@@ -43,13 +44,13 @@ pub spec fn are_named_if_hurt(
 ) -> Bool {
   every was in item.stretches {
     match carry_stretch(was, earlier.story, drafts, story) {
-      none => warnings.has(
-        Concern.lost_stretch.about(was.full_text(item, earlier.catalog, drafts.before))
-      )
+      none => warns_of(warnings, :lost_stretch, was.full_text(item, earlier.catalog, drafts.before))
       some(now) => (drafts.survives(was.first)
           and (if was.last is some(last) { drafts.survives(last) }))
-        or warnings.has(
-          Concern.shortened_stretch.about(now.full_text(item, earlier.catalog, drafts.after))
+        or warns_of(
+          warnings,
+          :shortened_stretch,
+          now.full_text(item, earlier.catalog, drafts.after),
         )
     }
   }

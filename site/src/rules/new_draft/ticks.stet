@@ -8,7 +8,7 @@ import ../scenes { Scene }
 import ../stretches { held_items }
 import ../wording { sentences_around }
 import ../words { name_key }
-import ./concerns { Concern, Warning }
+import ./concerns { Concern, Warning, lost_mark_count }
 import ./drafts { Drafts }
 
 // Returns the item with its ticks and unticks in the new draft. It's no longer unticked in the new
@@ -23,11 +23,22 @@ pub fn carry_ticks(item: Item, lifted_in: [Size], drafts: Drafts) -> Item {
         == (origin.any(from => item.taken_back_from.has(from)) and not lifted_in.has(to))
   }
 
-  unticks = item.unticks()
-    .flat_map(untick => drafts.successors(untick.scene).map(scene => Untick { ..untick, scene }))
+  unticks = follow_unticks(item.unticks(), drafts)
   var carried = Item { ..item, added_to: drafts.follow(item.added_to) }
   carried.set_unticks(unticks.filter(it => not lifted_in.has(it.scene)))
   carried
+}
+
+fn follow_unticks(unticks: [Untick], drafts: Drafts) -> List<Untick> {
+  claim every to, origin in drafts.origins {
+    every beats_names: Bool {
+      result.has(Untick { scene: to, beats_names })
+        == origin.any(from => unticks.has(Untick { scene: from, beats_names }))
+    }
+  }
+
+  unticks.flat_map(untick => drafts.successors(untick.scene)
+    .map(scene => Untick { ..untick, scene }))
 }
 
 // An item's id, and a new scene where it's no longer to be unticked.
@@ -35,6 +46,8 @@ pub data Lift { item: Int, to: Size }
 
 // Finds the unticks to lift, and warns of those that a new sentence lifts.
 pub fn find_lifts(earlier: Breakdown, drafts: Drafts) -> (List<Lift>, List<Warning>) {
+  claim lost_mark_count(result.1) == 0
+
   outdated = outdated_unticks(earlier.catalog, drafts)
   warnings = outdated.map(lift => {
     label = earlier.catalog.items[lift.item].label
