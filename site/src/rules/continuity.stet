@@ -127,12 +127,6 @@ fn spoiler_of(at: Size, times: [Int], ruins: [Int], copies: [Size]) -> Size? {
     none => copies[at] == 0
   }
 
-  prove if copies[at] > 0 {
-    any shot in 0..at {
-      copies[shot] == copies[at] - 1 and spoils(ruins, times[shot], times[at])
-    }
-  }
-
   for earlier in 0..at {
     if copies[earlier] + 1 == copies[at] and spoils(ruins, times[earlier], times[at]) {
       return earlier

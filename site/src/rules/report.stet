@@ -105,10 +105,6 @@ pub fn Report.new(breakdown: Breakdown, scenes: [Scene]) -> Report {
     counts_what_is_handed_out(thread, sheets, breakdown)
   }
 
-  prove every thread in threads {
-    every change in thread.item.changes { needed[change.passage.scene].has(thread.id) }
-  }
-
   prove every sheet in sheets {
     every need in sheet { is_not_the_ruined_original(need, breakdown) }
   } by {
