@@ -91,11 +91,13 @@ fn carry_items(earlier: Breakdown, drafts: Drafts, story: [Size]) -> (Catalog, L
   (lifts, untick_warnings) = find_lifts(earlier, drafts)
   var catalog = Catalog {}, warnings = untick_warnings
   for id, item in earlier.catalog.items {
+    // Each mark is kept, is reported lost, or is on an item that's still to come.
     invariant every other: Int { not (_rest.has(other) and catalog.items.has(other)) }
     invariant mark_count(catalog)
         + lost_mark_count(warnings)
         + _rest.entry_list().sum(it => it.value.changes.size)
       == mark_count(earlier.catalog)
+
     invariant every done, was in earlier.catalog.items {
       _rest.has(done) or are_named_if_hurt(was, warnings, earlier, drafts, story)
     }
@@ -109,14 +111,8 @@ fn carry_items(earlier: Breakdown, drafts: Drafts, story: [Size]) -> (Catalog, L
     ticked = carry_ticks(item, lifts.filter(it => it.item == id).map(it => it.to), drafts)
     (changes, mark_warnings) = carry_marks(item, drafts)
     (stretches, stretch_warnings) = carry_stretches(item, earlier, drafts, story)
-    spec marks_before = mark_count(catalog)
-    spec lost_before = lost_mark_count(warnings)
-    spec kept = changes.size
-    prove not catalog.items.has(id)
     catalog.items[id] = Item { ..ticked, changes, stretches }
-    prove mark_count(catalog) == marks_before + kept
     warnings += mark_warnings + stretch_warnings
-    prove lost_mark_count(warnings) == lost_before + item.changes.size - kept
   }
 
   (catalog, warnings)
