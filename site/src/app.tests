@@ -1,7 +1,42 @@
 import test_tabs { css, open_blank_tab, open_tab }
-import ./steps { show, word }
+import ./steps { highlight, mark_change, show, word }
 
 with test_tabs
+
+test "README.md's example works as it's shown" {
+  tab = open_tab("/")
+  tab.click("Paste your screenplay")
+  tab.paste(
+    "Screenplay text",
+    """
+      INT. HUT - DAY
+
+      Ana buttons her coat.
+
+      EXT. WOODS - DAY
+
+      A branch rips the coat.
+
+      INT. CAFE - NIGHT
+
+      Ana hangs up the coat.
+      """,
+  )
+  tab.click("Split into scenes")
+  highlight(tab, 1, "Ana", "Cast")
+  highlight(tab, 1, "coat", "Costume")
+  mark_change(tab, 2, "rips")
+  show(tab, "Filming")
+  tab.drag(css(".strip-number", text: "2"), css(".strip-number", text: "1"))
+  expect tab.is_visible("1 spare needed")
+  show(tab, "Sheets")
+  expect tab.texts(css("#sheet-0 .cast .need")) == ["ANA"]
+  expect tab.texts(css("#sheet-0 .costume .need > *"))
+    == ["Coat intact Spare 1", "Original is already torn, from scene 2."]
+  expect tab.texts(css("#sheet-1 .costume .need p")) == ["Coat intact → torn Original"]
+  expect tab.texts(css("#sheet-2 .costume .need p")) == ["Coat torn Original"]
+  expect tab.is_visible("SPARES TO ORDER: 1")
+}
 
 test "on a phone, words are picked by a tap, and every screen fits" {
   tab = open_blank_tab()
